@@ -1,0 +1,39 @@
+# Notes
+
+## Open questions
+1. **Does a follow-up count for advice that was sent after it?** A version is marked, a conversation
+   is followed up, and then a helper with an old screen sends that version there. Read word for word,
+   the spec says that nothing is needed, since there has been a follow-up "since that version was
+   marked". The last thing that the person heard would then be bad advice, and nobody would be told.
+   We take a follow-up to cover only what was sent before it, so that conversation is listed again.
+   In every other case the two readings agree.
+2. **Is a follow-up for the conversation, or for one helper's part in it?** The spec's rule is about
+   the conversation, so one tick clears it for everyone. Whoever ticks is therefore shown every
+   correction that it needs, including those for what another helper sent.
+
+## Rules that always hold
+### Who may do what
+| Person | May |
+|-|-|
+| A visitor | Sign in, or create an account. |
+| A newcomer | Manage their own account, and wait for a maintainer to let them in. |
+| A helper | Read the library, add an answer, and revise one whose current version she wrote. Record her uses. See the conversations that she has recorded a use in, and follow up those that she sent something to. |
+| A maintainer | All of that. Also fix or retire any answer, mark versions as misleading, see and follow up every conversation, and let in, invite or disable helpers. |
+| An admin | All of that. Also give out roles, and demote or disable any other admin. |
+
+### Corrections
+- A conversation needs correcting exactly when it received a misleading version, and hasn't been
+  followed up since that version was marked and sent there.
+- A helper's list has exactly the conversations that need correcting for something that she sent.
+- A tick never clears a correction that wasn't on the screen of whoever ticked.
+- Only a maintainer marks a version as misleading, and never without a correction.
+- The library never offers a misleading version as an answer's current text.
+
+### The record
+- A use is recorded against the version that the helper saw, however old her screen is.
+- A version's text never changes, and no answer or version is ever deleted.
+- A use is never deleted, or moved to another version, conversation or helper.
+- Nobody records anything in someone else's name, or out of order.
+- A helper never learns the reference of a conversation that she had no part in.
+
+## Other rules
