@@ -1,0 +1,39 @@
+// The frame around the screens that need an account.
+import avatar { Avatar }
+import icons { Icon }
+import router
+import widgets/menus
+import ../../src/account
+import ./layout { Layout }
+
+pub view Shell(children: view()) in Layout {
+  live name = await Server.account.my_name()
+  live section = Text(router.segments().first() else "answers")
+
+  task live { await Server.follow_changes() }
+
+  <div class="shell">
+    <header>
+      <a class="brand" href="/">
+        <Icon name={icons.message_square_reply}/>"Answers We Must Take Back"
+      </a>
+      <nav>
+        <a href="/" aria-current={if @section == "answers" { "page" }}>
+          <Icon name={icons.library}/>
+          "Library"
+        </a>
+      </nav>
+      <div class="row">
+        <menus.Menu class="ghost" aria-label="Account menu">
+          view label() {
+            <Avatar name={@name}/>
+            <span class="wide-only">{@name}</span>
+          }
+          <menus.MenuLink href="/account">"Your account"</menus.MenuLink>
+          <menus.MenuItem on.click={Server.sign_out("/")}>"Sign out"</menus.MenuItem>
+        </menus.Menu>
+      </div>
+    </header>
+    <main class="flow">children()</main>
+  </div>
+}

@@ -1,0 +1,44 @@
+// Finding an answer.
+import text_search
+import server/backend { User }
+import ./access
+import ./records { Answer }
+import ./state { State }
+
+pub data Listing { key id: Text, title: Text, topics: List<Text>, excerpt: Text, version: Int }
+
+const excerpt_bytes = 280
+
+// The answers that have every word of `search`, by title.
+export query find(user: User, db: State, search: Text) -> List<Listing> {
+  var found = List<Listing>()
+  for (id, answer) in access.answers(db, user) {
+    text = db.version((id, answer.current)).text
+    if has_words("{answer.title} {answer.topics.join(" ")} {text}", search) {
+      found.push(listing(id, answer, text))
+    }
+  }
+
+  found.sorted_by(it => text_search.fold(it.title))
+}
+
+// The topics that are in use, in alphabetical order.
+export query topics(user: User, db: State) -> List<Text> {
+  all = access.answers(db, user).flat_map(((_, answer)) => copy answer.topics)
+  Set.of(all).into_list().sorted()
+}
+
+fn has_words(text: Str, search: Str) -> Bool {
+  folded = text_search.fold(text)
+  text_search.fold(search).words().all(word => folded.contains(word))
+}
+
+fn listing(id: Str, answer: Answer, text: Str) -> Listing {
+  Listing {
+    id,
+    title: answer.title,
+    topics: answer.topics,
+    excerpt: text.first_bytes(excerpt_bytes),
+    version: answer.current,
+  }
+}

@@ -1,0 +1,37 @@
+import test_tabs { css }
+import server/scenarios { TestClient, anonymous, becomes_true }
+import ./account { joined }
+import ./main { play }
+import ./records { AnswerText, Title, Topics }
+import ./writing { Content }
+
+pub fn add_answer(author: TestClient, title: Title, text: AnswerText, topics: Topics = []) -> Text {
+  author.send(Server.writing.add(Content { title, topics, text }))
+}
+
+test "a helper finds an answer by its words, or by its topic" with scenarios, test_tabs {
+  play(() => {
+    ann = joined("ann")
+    _ = add_answer(ann, "Slow build", "Clear the cache.", ["builds"])
+    _ = add_answer(ann, "Proxy error", "Set the proxy's address.", ["network"])
+    _ = add_answer(ann, "Cache location", "It's in your home folder.", ["setup", "builds"])
+    tab = joined("bo").open_tab("/")
+    expect tab.texts(css("li h2")) == ["Cache location", "Proxy error", "Slow build"]
+    expect tab.texts(css("[aria-label=Topics] button"))
+      == ["All topics", "builds", "network", "setup"]
+
+    tab.click("builds")
+    expect tab.texts(css("li h2")) == ["Cache location", "Slow build"]
+    tab.type("Search the library", "CACHE slow")
+    expect becomes_true(2s, () => tab.texts(css("li h2")) == ["Slow build"])
+    tab.click("network")
+    expect tab.is_visible("No answer matches that. Try fewer words, or add it yourself.")
+  })
+}
+
+test "the library starts empty, and a visitor can't read it" with scenarios, test_tabs {
+  play(() => {
+    expect joined("ann").open_tab("/").has_text(css("main"), "There are no answers yet.")
+    expect anonymous().send(Server.library.find("")) fails e and e.kind is :signed_out
+  })
+}

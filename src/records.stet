@@ -1,0 +1,22 @@
+// The rows that the server saves. A form shows the message that follows each `where`.
+
+pub type UserName = Text
+  where not it.is_blank() and it.char_count() <= 100, "Enter a name of up to 100 characters."
+
+pub type Title = Text
+  where not it.is_blank() and it.char_count() <= 150, "Enter a question of up to 150 characters."
+
+pub type AnswerText = Text
+  where not it.is_blank() and it.char_count() <= 10_000, "Write a reply of up to 10,000 characters."
+
+pub type Topics = List<Text>
+  where it.size <= 6 and it.all(topic => topic.char_count() <= 30),
+    "Choose up to 6 topics, of up to 30 characters each."
+
+// An answer's versions are numbered from 1 to `current`.
+pub data Answer { title: Title, topics: Topics, current: Int }
+
+// An answer's id, and the number of one of its versions.
+pub type VersionKey = (Text, Int)
+
+pub data Version { text: AnswerText, author_id: Text, written_at: Moment }
