@@ -15,3 +15,10 @@
 .sign-in-again > .row { order: -1 }
 .sign-in-again::backdrop { background: var(--background) }
 fieldset[name=code] { display: contents }
+
+/* A main column with a narrow one beside it, which goes below when there's no room. */
+.with-aside { display: grid; grid-template-columns: minmax(0, 1fr); gap: 2rem; align-items: start }
+
+@media (min-width: 72rem) {
+  .with-aside { grid-template-columns: minmax(0, 1fr) 20rem }
+}

@@ -1,8 +1,26 @@
 // Who may do what. Queries and mutations get their rows from these functions, and don't test the
 // user themselves.
+import calls
 import server/backend { User }
 import ./records { Answer }
+import ./roles { Role }
 import ./state { State }
 
+// Someone who has been let in. Only this module can make one, so an export can't skip the check.
+pub check Viewer { pub readonly id: Text, is_maintainer: Bool }
+
+pub fn viewer_for(user: User) -> Viewer {
+  claim succeeds == (user.role >= Role.helper.rank())
+
+  if user.role < Role.helper.rank() {
+    fail calls.forbidden("A maintainer has to let you in first.").with_code("newcomer")
+  }
+
+  Viewer { id: user.id, is_maintainer: user.role >= Role.maintainer.rank() }
+}
+
+// ## The library
+// The whole team may read all of it.
+
 // Every answer, with its id.
-pub fn answers(db: State, _user: User) -> List<(Text, Answer)> { db.answers.all().to_list() }
+pub fn answers(db: State, _viewer: Viewer) -> List<(Text, Answer)> { db.answers.all().to_list() }

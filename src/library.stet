@@ -12,7 +12,7 @@ const excerpt_bytes = 280
 // The answers that have every word of `search`, by title.
 export query find(user: User, db: State, search: Text) -> List<Listing> {
   var found = List<Listing>()
-  for (id, answer) in access.answers(db, user) {
+  for (id, answer) in access.answers(db, access.viewer_for(user)) {
     text = db.version((id, answer.current)).text
     if has_words("{answer.title} {answer.topics.join(" ")} {text}", search) {
       found.push(listing(id, answer, text))
@@ -24,7 +24,7 @@ export query find(user: User, db: State, search: Text) -> List<Listing> {
 
 // The topics that are in use, in alphabetical order.
 export query topics(user: User, db: State) -> List<Text> {
-  all = access.answers(db, user).flat_map(((_, answer)) => copy answer.topics)
+  all = access.answers(db, access.viewer_for(user)).flat_map(((_, answer)) => copy answer.topics)
   Set.of(all).into_list().sorted()
 }
 

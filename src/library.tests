@@ -1,7 +1,7 @@
 import test_tabs { css }
 import server/scenarios { TestClient, anonymous, becomes_true }
-import ./account { joined }
 import ./main { play }
+import ./people { new_helper }
 import ./records { AnswerText, Title, Topics }
 import ./writing { Content }
 
@@ -11,11 +11,11 @@ pub fn add_answer(author: TestClient, title: Title, text: AnswerText, topics: To
 
 test "a helper finds an answer by its words, or by its topic" with scenarios, test_tabs {
   play(() => {
-    ann = joined("ann")
+    ann = new_helper("ann")
     _ = add_answer(ann, "Slow build", "Clear the cache.", ["builds"])
     _ = add_answer(ann, "Proxy error", "Set the proxy's address.", ["network"])
     _ = add_answer(ann, "Cache location", "It's in your home folder.", ["setup", "builds"])
-    tab = joined("bo").open_tab("/")
+    tab = new_helper("bo").open_tab("/")
     expect tab.texts(css("li h2")) == ["Cache location", "Proxy error", "Slow build"]
     expect tab.texts(css("[aria-label=Topics] button"))
       == ["All topics", "builds", "network", "setup"]
@@ -31,7 +31,7 @@ test "a helper finds an answer by its words, or by its topic" with scenarios, te
 
 test "the library starts empty, and a visitor can't read it" with scenarios, test_tabs {
   play(() => {
-    expect joined("ann").open_tab("/").has_text(css("main"), "There are no answers yet.")
+    expect new_helper("ann").open_tab("/").has_text(css("main"), "There are no answers yet.")
     expect anonymous().send(Server.library.find("")) fails e and e.kind is :signed_out
   })
 }

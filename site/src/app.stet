@@ -8,6 +8,7 @@ import ./library_screen
 import ./people_screen
 import ./reset_screens
 import ./sign_in { SignInForm }
+import ./welcome { WaitingNotice, Welcome }
 
 // The page's settings, which an ordinary app leaves as they are.
 const config = site.Config {}
@@ -16,12 +17,14 @@ const config = site.Config {}
 // refused.
 view ErrorPage(error: CallError) at else in Layout {
   // If a session has just ended, the layout is already offering a sign-in.
-  <main class="flow narrow">
-    if error.kind is :signed_out and not Server.session_ended {
-      <SignInForm/>
-    } else {
+  if error.kind is :signed_out and not Server.session_ended {
+    <Welcome><SignInForm/></Welcome>
+  } else if error.code == "newcomer" {
+    <Welcome><WaitingNotice/></Welcome>
+  } else {
+    <main class="flow narrow">
       <h1>{error.message}</h1>
       <a href="/">"Go to the library"</a>
-    }
-  </main>
+    </main>
+  }
 }

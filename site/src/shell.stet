@@ -2,17 +2,19 @@
 import avatar { Avatar }
 import icons { Icon }
 import router
+import widgets/dialog
 import widgets/menus
+import widgets/toasts
 import ../../src/account
 import ./layout { Layout }
 
 pub view Shell(children: view()) in Layout {
-  live name = await Server.account.my_name()
+  live me = await Server.account.me()
   live section = Text(router.segments().first() else "answers")
 
   task live { await Server.follow_changes() }
 
-  <div class="shell">
+  <div class="shell side">
     <header>
       <a class="brand" href="/">
         <Icon name={icons.message_square_reply}/>"Answers We Must Take Back"
@@ -22,18 +24,28 @@ pub view Shell(children: view()) in Layout {
           <Icon name={icons.library}/>
           "Library"
         </a>
+        if @me.is_maintainer {
+          <a href="/people" aria-current={if @section == "people" { "page" }}>
+            <Icon name={icons.users}/>
+            "People"
+          </a>
+        }
       </nav>
-      <div class="row">
-        <menus.Menu class="ghost" aria-label="Account menu">
-          view label() {
-            <Avatar name={@name}/>
-            <span class="wide-only">{@name}</span>
-          }
-          <menus.MenuLink href="/account">"Your account"</menus.MenuLink>
-          <menus.MenuItem on.click={Server.sign_out("/")}>"Sign out"</menus.MenuItem>
-        </menus.Menu>
-      </div>
+      <div class="row"><AccountMenu name={@me.name}/></div>
     </header>
     <main class="flow">children()</main>
   </div>
+  <dialog.ConfirmDialog/>
+  <toasts.ToastList/>
+}
+
+view AccountMenu(name: Str) {
+  <menus.Menu class="ghost" aria-label="Account menu">
+    view label() {
+      <Avatar name={name}/>
+      <span class="wide-only">{name}</span>
+    }
+    <menus.MenuLink href="/account">"Your account"</menus.MenuLink>
+    <menus.MenuItem on.click={Server.sign_out("/")}>"Sign out"</menus.MenuItem>
+  </menus.Menu>
 }
