@@ -24,3 +24,7 @@ pub fn viewer_for(user: User) -> Viewer {
 
 // Every answer, with its id.
 pub fn answers(db: State, _viewer: Viewer) -> List<(Text, Answer)> { db.answers.all().to_list() }
+
+pub fn answer(db: State, _viewer: Viewer, id: Str) -> Answer {
+  db.answers.get(id) else fail calls.not_found("There's no such answer in the library.")
+}

@@ -9,9 +9,7 @@ pub type Title = Text
 pub type AnswerText = Text
   where not it.is_blank() and it.char_count() <= 10_000, "Write a reply of up to 10,000 characters."
 
-pub type Topics = List<Text>
-  where it.size <= 6 and it.all(topic => topic.char_count() <= 30),
-    "Choose up to 6 topics, of up to 30 characters each."
+pub type Topics = List<Text> where it.size <= 6 and it.all(topic => topic.char_count() <= 30)
 
 // An answer's versions are numbered from 1 to `current`.
 pub data Answer { title: Title, topics: Topics, current: Int }

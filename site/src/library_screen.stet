@@ -14,6 +14,7 @@ view LibraryScreen(edit search: Text = "", edit topic: Text = "") at "/" in Shel
       <h1>"Library"</h1>
       <p>"Ready-made replies to the questions that keep coming up."</p>
     </hgroup>
+    <a class="button" href="/answers/new"><Icon name={icons.plus}/>"Add an answer"</a>
   </header>
   <div class="stack">
     <div class="input search">

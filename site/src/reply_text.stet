@@ -1,0 +1,64 @@
+// Draws the text of a reply or a correction. Helpers paste these where Markdown is understood, so
+// code is set apart here too. Everything else is shown as it was typed.
+import extra/code_view
+
+pub view ReplyText(text: Str) {
+  <div class="reply-text">
+    for i, block in blocks(text) key i {
+      match block {
+        :prose(words) => <Prose text={words}/>
+        :code(language, source) => <div class="code">
+          <code_view.Lines text={source} language={language} line_numbers={false} wrap={true}/>
+        </div>
+      }
+    }
+  </div>
+}
+
+view Prose(text: Str) {
+  live parts = text.split('`').list().map(part => Text(part))
+
+  <p>
+    // An even number of parts means that a backtick has no partner.
+    if @parts.size % 2 == 0 {
+      {text}
+    } else {
+      for i, part in @parts key i {
+        if i % 2 == 1 { <code>{part}</code> } else { {part} }
+      }
+    }
+  </p>
+}
+
+type Block = prose(Text) | code(language: Text, source: Text)
+
+const fence = "```"
+
+fn blocks(text: Str) -> List<Block> {
+  var found = List<Block>(), lines = List<Text>()
+  var language: Text? = none  // This is none outside a fence.
+  for line in text.lines() {
+    if line.strip_prefix(fence) is some(name) and not name.has('`') and not name.trim().has(' ') {
+      add_block(edit found, language, lines)
+      lines.clear()
+      language = if language is none { Text(name.trim()) } else { none }
+    } else {
+      lines.push(line)
+    }
+  }
+
+  add_block(edit found, language, lines)
+  found
+}
+
+fn add_block(edit found: List<Block>, language: Text?, lines: [Text]) {
+  text = lines.join("\n")
+  if text.is_blank() { return }
+  found.push(if language is some(name) { :code(name, text) } else { :prose(text.trim()) })
+}
+
+expect blocks("Run:\n\n```sh\nmake\n  test\n```\nDone.")
+  == [:prose("Run:"), :code("sh", "make\n  test"), :prose("Done.")]
+
+expect blocks("```\nnever closed") == [:code("", "never closed")]
+expect blocks("```make``` is all") == [:prose("```make``` is all")]

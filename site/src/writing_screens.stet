@@ -1,0 +1,70 @@
+// The screens for writing an answer.
+import editing { Draft }
+import router
+import text_search
+import widgets/combobox { Option }
+import ../../src/library
+import ../../src/writing { Content }
+import ./layout { Field }
+import ./reply_text { ReplyText }
+import ./shell { Shell }
+
+view NewAnswerScreen() at "/answers/new" in Shell {
+  var draft = Draft<Content>.blank()
+
+  <title>"Add an answer"</title>
+  <h1>"Add an answer"</h1>
+  <div class="columns editor">
+    <form
+      edits={edit @draft}
+      key={1}
+      on.submit={
+        id = await Server.writing.add(form)
+        router.push("/answers/{id}")
+      }
+    >
+      <ContentFields content={edit @draft}/>
+      <footer>
+        <button class="primary">"Add to the library"</button>
+        <button type="button" on.click={router.push("/")}>"Cancel"</button>
+      </footer>
+    </form>
+    <aside class="card stack">
+      <h2>"Preview"</h2>
+      if @draft.text.text().is_blank() { <p class="muted">"Your reply will appear here."</p> }
+      <ReplyText text={@draft.text.text()}/>
+    </aside>
+  </div>
+}
+
+view ContentFields(edit content: Draft<Content>) {
+  <Field label="Question" value={edit @content.title} required autocomplete="off"/>
+  <TopicsField topics={edit @content.topics}/>
+  <div>
+    <label>"Reply" <textarea class="reply" value={edit @content.text} required></textarea></label>
+    <small class="muted">
+      "Helpers copy this exactly as it's typed. Put code between backticks."
+    </small>
+  </div>
+}
+
+view TopicsField(edit topics: Draft<List<Text>>) {
+  var typed = ""
+  live known = Server.library.topics()
+  live offered = @known.map(all => all.filter(it => text_search.contains(it, @typed)).map(option))
+
+  <div class="stack topics">
+    <label for="topics">"Topics"</label>
+    <combobox.MultiSelect
+      id="topics"
+      allows_custom={true}
+      no_options=""
+      chosen={@topics.map(topic => option(topic.text()))}
+      options={@offered}
+      on.search={@typed = value}
+      on.change={@topics.set(value.map(chosen => copy chosen.value))}
+    />
+  </div>
+}
+
+fn option(topic: Text) -> Option { Option { value: topic, label: topic } }
