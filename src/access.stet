@@ -2,7 +2,7 @@
 // user themselves.
 import calls
 import server/backend { User }
-import ./records { Answer }
+import ./records { Answer, Version }
 import ./roles { Role }
 import ./state { State }
 
@@ -27,4 +27,18 @@ pub fn answers(db: State, _viewer: Viewer) -> List<(Text, Answer)> { db.answers.
 
 pub fn answer(db: State, _viewer: Viewer, id: Str) -> Answer {
   db.answers.get(id) else fail calls.not_found("There's no such answer in the library.")
+}
+
+// A helper may mend her own words, but not undo a maintainer's fix to them.
+pub fn may_revise(viewer: Viewer, current: Version) -> Bool {
+  viewer.is_maintainer or current.author_id == viewer.id
+}
+
+pub fn answer_to_revise(db: State, viewer: Viewer, id: Str) -> Answer {
+  found = answer(db, viewer, id)
+  if not may_revise(viewer, db.version((id, found.current))) {
+    fail calls.forbidden("Only a maintainer can fix an answer that someone else wrote last.")
+  }
+
+  found
 }

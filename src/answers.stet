@@ -6,14 +6,34 @@ import ./records { Title, Topics, AnswerText, VersionKey }
 import ./state { State }
 
 // `versions` has the oldest first, and is never empty.
-pub data AnswerPage { id: Text, title: Title, topics: Topics, versions: List<ShownVersion> }
+pub data AnswerPage {
+  id: Text,
+  title: Title,
+  topics: Topics,
+  current: Int,
+  versions: List<ShownVersion>,
+  may_revise: Bool,
+}
 
-pub data ShownVersion { key number: Int, text: AnswerText, author: Text, written_at: Moment }
+pub data ShownVersion {
+  key number: Int,
+  text: AnswerText,
+  note: Text,
+  author: Text,
+  written_at: Moment,
+}
 
 export query one(user: User, db: State, id: Text) -> AnswerPage {
-  answer = access.answer(db, access.viewer_for(user), id)
-  versions = db.versions.all().under(id).keys().map(key => shown_version(db, key))
-  AnswerPage { id, title: answer.title, topics: answer.topics, versions }
+  viewer = access.viewer_for(user)
+  answer = access.answer(db, viewer, id)
+  AnswerPage {
+    id,
+    title: answer.title,
+    topics: answer.topics,
+    current: answer.current,
+    versions: db.versions.all().under(id).keys().map(key => shown_version(db, key)),
+    may_revise: access.may_revise(viewer, db.version((id, answer.current))),
+  }
 }
 
 fn shown_version(db: State, key: VersionKey) -> ShownVersion {
@@ -21,6 +41,7 @@ fn shown_version(db: State, key: VersionKey) -> ShownVersion {
   ShownVersion {
     number: key.1,
     text: version.text,
+    note: version.note,
     author: account.name_of(db, version.author_id),
     written_at: version.written_at,
   }

@@ -9,6 +9,8 @@ pub type Title = Text
 pub type AnswerText = Text
   where not it.is_blank() and it.char_count() <= 10_000, "Write a reply of up to 10,000 characters."
 
+pub type Note = Text where it.char_count() <= 200, "Keep the note to 200 characters."
+
 pub type Topics = List<Text> where it.size <= 6 and it.all(topic => topic.char_count() <= 30)
 
 // An answer's versions are numbered from 1 to `current`.
@@ -17,4 +19,5 @@ pub data Answer { title: Title, topics: Topics, current: Int }
 // An answer's id, and the number of one of its versions.
 pub type VersionKey = (Text, Int)
 
-pub data Version { text: AnswerText, author_id: Text, written_at: Moment }
+// `note` says what changed since the version before.
+pub data Version { text: AnswerText, note: Note, author_id: Text, written_at: Moment }

@@ -20,7 +20,7 @@ test "only a maintainer can set someone else's name" {
 }
 
 fn version_by(author_id: Str, text: records.AnswerText = "Clear the cache.") -> Version {
-  Version { text, author_id, written_at: Moment.epoch() }
+  Version { text, note: "", author_id, written_at: Moment.epoch() }
 }
 
 test "an answer is never deleted" {

@@ -1,9 +1,9 @@
-// Adding an answer.
-import calls
+// Adding an answer, and fixing one.
+import calls { Edit }
 import unicode
 import server/backend { Tx, User }
 import ./access
-import ./records { Answer, AnswerText, Title, Topics, Version }
+import ./records { Answer, AnswerText, Note, Title, Topics, Version }
 import ./state { State }
 
 // The parts of an answer that its author types.
@@ -22,6 +22,41 @@ export mutation add(user: User, edit db: State, edit tx: Tx, content: Content) -
   Content { title, topics, text } = content
   id = tx.new_id()
   db.answers.insert(id, Answer { title, topics: tidied(topics), current: 1 })
-  db.versions.insert((id, 1), Version { text, author_id: viewer.id, written_at: tx.now })
+  db.versions.insert((id, 1), Version { text, note: "", author_id: viewer.id, written_at: tx.now })
   id
+}
+
+// What the form for fixing an answer begins with.
+export query content_to_fix(user: User, db: State, id: Text) -> Content {
+  content_of(db, id, access.answer_to_revise(db, access.viewer_for(user), id))
+}
+
+fn content_of(db: State, id: Str, answer: Answer) -> Content {
+  text = db.version((id, answer.current)).text
+  Content { title: answer.title, topics: answer.topics, text }
+}
+
+// Only the text is ever sent to a conversation, so only a change to that makes a new version.
+export mutation revise(
+  user: User,
+  edit db: State,
+  edit tx: Tx,
+  id: Text,
+  change: Edit<Content>,
+  note: Note = "",
+) -> Content {
+  viewer = access.viewer_for(user)
+  var answer = access.answer_to_revise(db, viewer, id)
+  saved = content_of(db, id, answer)
+  Content { title, topics, text } = change.over(saved)
+  answer.title = title
+  answer.topics = tidied(topics)
+  if text != saved.text {
+    answer.current += 1
+    version = Version { text, note, author_id: viewer.id, written_at: tx.now }
+    db.versions.insert((id, answer.current), version)
+  }
+
+  db.answers.put(id, answer)
+  content_of(db, id, answer)
 }

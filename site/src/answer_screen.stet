@@ -1,21 +1,78 @@
-// One answer.
-import ../../src/answers
-import ./reply_text { ReplyText }
+// One answer: the version that's being read, and the list of them all.
+import icons { Icon }
+import ../../src/answers { AnswerPage, ShownVersion }
+import ./reply_text { Changes, ReplyText }
 import ./shell { Shell }
+import ./version_history { VersionHistory }
 
-view AnswerScreen(id: Text) at "/answers/{id}" in Shell {
+view AnswerScreen(id: Text, version: Int? = none) at "/answers/{id}" in Shell {
   live answer = await Server.answers.one(id)
 
+  // This doesn't follow the answer, so that the text can't change just as a helper goes to use it.
+  var reading = version else @answer.current
+  live shown = @answer.versions.first_where(it => it.number == @reading)
+
   <title>{@answer.title}</title>
+  <AnswerHeader answer={@answer}/>
+  <div class="with-aside">
+    <div class="stack">
+      if @shown is some(chosen) {
+        <Notice answer={@answer} version={chosen} on.show_current={@reading = @answer.current}/>
+        <VersionCard answer={@answer} version={chosen} key={chosen.number}/>
+      } else {
+        <p class="empty">"This answer has no version {@reading}."</p>
+      }
+    </div>
+    <VersionHistory answer={@answer} reading={edit @reading}/>
+  </div>
+}
+
+view AnswerHeader(answer: AnswerPage) {
   <header>
     <hgroup>
-      <h1>{@answer.title}</h1>
+      <h1>{answer.title}</h1>
       <p class="row topics">
-        for topic in @answer.topics { <a class="badge" href="/?topic={topic}">{topic}</a> }
+        for topic in answer.topics { <a class="badge" href="/?topic={topic}">{topic}</a> }
       </p>
     </hgroup>
+    if answer.may_revise {
+      <a class="button" href="/answers/{answer.id}/fix">
+        <Icon name={icons.pencil}/>"Fix this answer"
+      </a>
+    }
   </header>
-  if @answer.versions.last() is some(version) {
-    <article class="card stack"><ReplyText text={version.text}/></article>
+}
+
+// Says why this isn't the version to send, if it isn't.
+view Notice(answer: AnswerPage, version: ShownVersion, on.show_current) {
+  if version.number != answer.current {
+    <div class="alert warning row notice" role="status">
+      <p>"You're reading version {version.number}, and there's a newer one."</p>
+      <button class="small end" on.click={on.show_current()}>
+        "Show version {answer.current}"
+      </button>
+    </div>
   }
+}
+
+view VersionCard(answer: AnswerPage, version: ShownVersion) {
+  var shows_changes = false
+  live previous = answer.versions.first_where(it => it.number + 1 == version.number)
+
+  <article class="card stack">
+    <div class="row">
+      <h2>"Version {version.number}"</h2>
+      if @previous is not none {
+        <label class="end">
+          <input type="checkbox" role="switch" checked={edit @shows_changes}/>
+          "Show what changed"
+        </label>
+      }
+    </div>
+    if @shows_changes and @previous is some(earlier) {
+      <Changes before={earlier.text} after={version.text}/>
+    } else {
+      <ReplyText text={version.text}/>
+    }
+  </article>
 }

@@ -1,6 +1,8 @@
 // Draws the text of a reply or a correction. Helpers paste these where Markdown is understood, so
 // code is set apart here too. Everything else is shown as it was typed.
 import extra/code_view
+import extra/diff_view
+import extra/prose_diff
 
 pub view ReplyText(text: Str) {
   <div class="reply-text">
@@ -13,6 +15,14 @@ pub view ReplyText(text: Str) {
       }
     }
   </div>
+}
+
+pub view Changes(before: Str, after: Str) {
+  <diff_view.Prose
+    before={prose_diff.from_text(before)}
+    after={prose_diff.from_text(after)}
+    whole_text={true}
+  />
 }
 
 view Prose(text: Str) {

@@ -6,7 +6,7 @@ import widgets/combobox { Option }
 import ../../src/library
 import ../../src/writing { Content }
 import ./layout { Field }
-import ./reply_text { ReplyText }
+import ./reply_text { Changes, ReplyText }
 import ./shell { Shell }
 
 view NewAnswerScreen() at "/answers/new" in Shell {
@@ -33,6 +33,49 @@ view NewAnswerScreen() at "/answers/new" in Shell {
       <h2>"Preview"</h2>
       if @draft.text.text().is_blank() { <p class="muted">"Your reply will appear here."</p> }
       <ReplyText text={@draft.text.text()}/>
+    </aside>
+  </div>
+}
+
+view FixAnswerScreen(id: Text) at "/answers/{id}/fix" in Shell {
+  live saved = await Server.writing.content_to_fix(id)
+  var draft = Draft.of(@saved)
+  live is_rewritten = @draft.text.text() != @saved.text
+
+  <title>"Fix an answer"</title>
+  <hgroup>
+    <h1>"Fix an answer"</h1>
+    <p>"Changing the reply makes a new version. The earlier ones are kept."</p>
+  </hgroup>
+  <div class="columns editor">
+    <form
+      edits={edit @draft}
+      key={id}
+      on.submit={
+        await Server.writing.revise(id, form)
+        router.push("/answers/{id}")
+      }
+    >
+      <ContentFields content={edit @draft}/>
+      <Field
+        label="What changed (optional)"
+        name="note"
+        autocomplete="off"
+        disabled={not @is_rewritten}
+      />
+      <footer>
+        <button class="primary">"Save"</button>
+        <button type="button" on.click={router.push("/answers/{id}")}>"Cancel"</button>
+      </footer>
+    </form>
+    <aside class="card stack">
+      if @is_rewritten {
+        <h2>"Your changes"</h2>
+        <Changes before={@saved.text} after={@draft.text.text()}/>
+      } else {
+        <h2>"The reply as it stands"</h2>
+        <ReplyText text={@saved.text}/>
+      }
     </aside>
   </div>
 }
