@@ -1,0 +1,40 @@
+// Works out when two references name the same conversation. Taking one conversation for two only
+// lists it twice, but taking two for one would let a single tick clear both. So this ignores only
+// the differences that are known not to matter.
+import codec
+import sha256
+import unicode
+import url
+
+// This is a hash, so that a key or an address that has it doesn't give the reference away.
+pub fn conversation_id(reference: Str) -> Text {
+  codec.hex(sha256.sha256(canonical(reference))[..16])
+}
+
+fn canonical(reference: Str) -> Text {
+  trimmed = unicode.trim(reference)
+  canonical_link(trimmed) else unicode.lower(trimmed).words().list().join(" ")
+}
+
+// Returns none for anything but a web address.
+fn canonical_link(reference: Str) -> Text? {
+  parts = try url.parse(reference)
+  scheme = try parts.normalized_scheme()
+  if scheme != "http" and scheme != "https" { return none }
+
+  host = try parts.normalized_host()
+  var link: Text = "https://{host.strip_prefix("www.") else host}"
+  if parts.port is some(port) { link += ":{port}" }
+  link += parts.path.strip_suffix("/") else parts.path
+  if parts.query is some(query) { link += "?{query}" }
+  if parts.fragment is some(fragment) and not is_comment(fragment) { link += "#{fragment}" }
+  link
+}
+
+// On GitHub and GitLab, these point to one comment in a thread. Any other fragment is kept, since
+// on Zulip or Matrix that's what names the conversation.
+const comment_anchors: [Str] = ["issuecomment-", "discussioncomment-", "note_"]
+
+fn is_comment(fragment: Str) -> Bool {
+  comment_anchors.any(anchor => fragment.strip_prefix(anchor)?.parse_digits(10) is not none)
+}

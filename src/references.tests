@@ -1,0 +1,27 @@
+fn is_same(first: Str, second: Str) -> Bool { conversation_id(first) == conversation_id(second) }
+
+test "links to one thread name the same conversation" {
+  expect is_same(
+    "https://code.example/kiln/issues/7",
+    each(
+      " https://code.example/kiln/issues/7/ ",
+      "http://WWW.Code.Example/kiln/issues/7",
+      "https://code.example/kiln/issues/7#issuecomment-991",
+      "https://code.example/kiln/issues/7#note_12",
+    ),
+  )
+}
+
+test "links that may lead to different threads are kept apart" {
+  expect not is_same("https://code.example/issues/7", "https://code.example/issues/71")
+  expect not is_same("https://code.example/issues/7", "https://code.example:8443/issues/7")
+  expect not is_same("https://forum.example/view?t=1", "https://forum.example/view?t=2")
+  expect not is_same("https://chat.example/#narrow/topic/a", "https://chat.example/#narrow/topic/b")
+  expect not is_same("https://paste.example/aB", "https://paste.example/Ab")
+  expect not is_same("https://wiki.example/talk#note_on_a", "https://wiki.example/talk#note_on_b")
+}
+
+test "other references are compared without their case or spacing" {
+  expect is_same("Ticket  42 (Zoë)", " ticket 42 (ZOË)")
+  expect not is_same("#42", each("#43", "42", "!42"))
+}
