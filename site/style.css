@@ -22,3 +22,7 @@ fieldset[name=code] { display: contents }
 @media (min-width: 72rem) {
   .with-aside { grid-template-columns: minmax(0, 1fr) 20rem }
 }
+
+/* An alert whose buttons follow its sentence, on the same line if they fit. */
+.notice { display: flex; flex-wrap: wrap; align-items: center; gap: 0.5rem }
+.notice > p { flex: 1 1 16rem; overflow-wrap: anywhere }

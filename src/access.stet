@@ -2,7 +2,7 @@
 // user themselves.
 import calls
 import server/backend { User }
-import ./records { Answer, Version }
+import ./records { Answer, Use, Version, VersionKey }
 import ./roles { Role }
 import ./state { State }
 
@@ -29,6 +29,10 @@ pub fn answer(db: State, _viewer: Viewer, id: Str) -> Answer {
   db.answers.get(id) else fail calls.not_found("There's no such answer in the library.")
 }
 
+pub fn version(db: State, _viewer: Viewer, key: VersionKey) -> Version {
+  db.versions.get(key) else fail calls.not_found("That answer has no such version.")
+}
+
 // A helper may mend her own words, but not undo a maintainer's fix to them.
 pub fn may_revise(viewer: Viewer, current: Version) -> Bool {
   viewer.is_maintainer or current.author_id == viewer.id
@@ -41,4 +45,12 @@ pub fn answer_to_revise(db: State, viewer: Viewer, id: Str) -> Answer {
   }
 
   found
+}
+
+// ## Conversations
+// A helper sees those that she has recorded a use in, and a maintainer sees them all.
+
+pub fn own_use(db: State, viewer: Viewer, id: Str) -> Use {
+  if db.uses.get(id) is some(use) and use.stamp.user_id == viewer.id { return use }
+  fail calls.not_found("That isn't a use that you recorded.")
 }

@@ -2,8 +2,10 @@ import server/access_test { Customer }
 import server/scenarios { anonymous }
 import server/two_worlds
 import ./account { joined, signed_in }
+import ./library { add_answer }
 import ./main { play }
 import ./people { invited, new_helper }
+import ./uses { send_to }
 
 // This fails if a user can see or change what's another's, or use what's only for maintainers. It
 // finds each export by itself. What the team is meant to share is listed here.
@@ -14,6 +16,7 @@ test "each route keeps users apart" with scenarios {
     :shared("/_calls/reset/*"),
     :shared("/_calls/library/*"),
     :shared("/_calls/answers/one"),
+    :shared_input("POST /_calls/uses/record", "answer_id"),
   ])
 }
 
@@ -50,6 +53,7 @@ fn set_up_users(name: Str) -> Customer {
   expect signed_out.post("/_calls/sign_out", "").status() == 204
   ((maintainer, _), (leaver, leaver_id)) =
     (invited("maintainer-{name}", :maintainer), invited("left-{name}", :maintainer))
+  _ = send_to(user, "ticket of {name}", add_answer(user, "Slow build", "Wait."))
   Customer {
     people: [user],
     staff: [copy admin, copy maintainer],  // They may see every user's data.

@@ -15,12 +15,14 @@ pub data AnswerPage {
   may_revise: Bool,
 }
 
+// `reached` counts the conversations that it was sent to.
 pub data ShownVersion {
   key number: Int,
   text: AnswerText,
   note: Text,
   author: Text,
   written_at: Moment,
+  reached: Int,
 }
 
 export query one(user: User, db: State, id: Text) -> AnswerPage {
@@ -44,5 +46,6 @@ fn shown_version(db: State, key: VersionKey) -> ShownVersion {
     note: version.note,
     author: account.name_of(db, version.author_id),
     written_at: version.written_at,
+    reached: db.reached_by(key).size,
   }
 }

@@ -5,21 +5,21 @@ import ./access
 import ./records { Answer }
 import ./state { State }
 
-pub data Listing { key id: Text, title: Text, topics: List<Text>, excerpt: Text, version: Int }
+pub data Listing { key id: Text, title: Text, topics: List<Text>, excerpt: Text, use_count: Int }
 
 const excerpt_bytes = 280
 
-// The answers that have every word of `search`, by title.
+// The answers that have every word of `search`, with the most used first.
 export query find(user: User, db: State, search: Text) -> List<Listing> {
   var found = List<Listing>()
   for (id, answer) in access.answers(db, access.viewer_for(user)) {
     text = db.version((id, answer.current)).text
     if has_words("{answer.title} {answer.topics.join(" ")} {text}", search) {
-      found.push(listing(id, answer, text))
+      found.push(listing(db, id, answer, text))
     }
   }
 
-  found.sorted_by(it => text_search.fold(it.title))
+  found.sorted_by(it => (-it.use_count, text_search.fold(it.title)))
 }
 
 // The topics that are in use, in alphabetical order.
@@ -33,12 +33,12 @@ fn has_words(text: Str, search: Str) -> Bool {
   text_search.fold(search).words().all(word => folded.contains(word))
 }
 
-fn listing(id: Str, answer: Answer, text: Str) -> Listing {
+fn listing(db: State, id: Str, answer: Answer, text: Str) -> Listing {
   Listing {
     id,
     title: answer.title,
     topics: answer.topics,
     excerpt: text.first_bytes(excerpt_bytes),
-    version: answer.current,
+    use_count: db.uses.all_by(it => it.sent_version).under(id).count(),
   }
 }

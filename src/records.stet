@@ -1,4 +1,5 @@
 // The rows that the server saves. A form shows the message that follows each `where`.
+import server/private_rows { Private }
 
 pub type UserName = Text
   where not it.is_blank() and it.char_count() <= 100, "Enter a name of up to 100 characters."
@@ -11,6 +12,10 @@ pub type AnswerText = Text
 
 pub type Note = Text where it.char_count() <= 200, "Keep the note to 200 characters."
 
+pub type Reference = Text
+  where not it.is_blank() and it.char_count() <= 500,
+    "Enter a link or a reference, of up to 500 characters."
+
 pub type Topics = List<Text> where it.size <= 6 and it.all(topic => topic.char_count() <= 30)
 
 // An answer's versions are numbered from 1 to `current`.
@@ -21,3 +26,17 @@ pub type VersionKey = (Text, Int)
 
 // `note` says what changed since the version before.
 pub data Version { text: AnswerText, note: Note, author_id: Text, written_at: Moment }
+
+// Who did something, and when. `at` is only for showing. The order of events goes by `step`, since
+// a clock can give two of them the same time, or be set back.
+pub data Stamp { user_id: Text, at: Moment, step: Int }
+
+// A helper passed a version on to a conversation. Its reference may name a private ticket or
+// whoever asked, so only access.stet can look inside that.
+pub data Use {
+  version: VersionKey,
+  conversation_id: Text,
+  reference: Private<Reference>,
+  stamp: Stamp,
+  was_sent: Bool = true,  // This is false once she has struck it out.
+}

@@ -3,7 +3,7 @@
 import server/members
 import server/saved_state
 import server/store
-import ./records { Answer, UserName, Version, VersionKey }
+import ./records { Answer, Stamp, Use, UserName, Version, VersionKey }
 import ./roles { Role }
 
 pub type State {
@@ -11,9 +11,35 @@ pub type State {
   pub names: store.Table<Text, UserName> = store.Table(),
   pub answers: store.Table<Text, Answer> = store.Table(),
   pub versions: store.Table<VersionKey, Version> = store.Table(),
+  pub uses: store.Table<Text, Use, store.InMemory, UseIndexes> = store.Table(),
+  last_step: Int = 0,
 }
 
 pub State is store.Tables
+
+pub data UseIndexes {
+  user: store.Index<Text>,
+  conversation: store.Index<Text>,
+  sent_version: store.Index<VersionKey>,
+}
+
+pub UseIndexes is store.Indexes<Text, Use> {
+  fn add_keys(edit self, _id: Text, use: Use) {
+    @user.add(use.stamp.user_id)
+    @conversation.add(use.conversation_id)
+    if use.was_sent { @sent_version.add(use.version) }
+  }
+}
+
+pub fn State.next_stamp(edit self, tx: saved_state.Tx) -> Stamp {
+  @last_step += 1
+  Stamp { user_id: tx.user_id, at: tx.now, step: @last_step }
+}
+
+// The ids of the conversations that a version was sent to.
+pub fn State.reached_by(self, key: VersionKey) -> Set<Text> {
+  Set.of(@uses.all_with_key(it => it.sent_version, key).map(row => row.value().conversation_id))
+}
 
 // This is for a key that came from a saved row, since a version is never deleted.
 pub fn State.version(self, key: VersionKey) -> Version {
@@ -41,7 +67,7 @@ pub State is saved_state.Stored {
   // This runs after every change, whichever mutation, job or sign-up made it. If a rule is broken,
   // nothing is saved. A `proved require` shows that no mutation can break its rule.
   fn rules(before: State, after: State, edit tx: saved_state.Tx) {
-    State { names, answers, versions } = after
+    State { names, answers, versions, uses, last_step } = after
 
     only_own_name = names.all_changes(before.names, (member_id, _, _) => member_id == tx.user_id)
     tx.guard_rule(
@@ -60,5 +86,30 @@ pub State is saved_state.Stored {
     is_author = versions.all_new_values(before.versions, it => it.author_id, id => id == tx.user_id)
     kept_authors = tx.keeps_rule("nobody writes a version in someone else's name", is_author)
     proved require kept_authors
+
+    kept_order = tx.keeps_rule("the steps never go back", last_step >= before.last_step)
+    proved require kept_order
+
+    new_uses_are_honest = uses.all_new_values(
+      before.uses,
+      use => (use.stamp, use.version),
+      ((stamp, key)) => is_fresh(stamp, before, after, tx) and before.versions.has(key),
+    )
+    kept_new_uses =
+      tx.keeps_rule("a use is stamped by its helper, for a real version", new_uses_are_honest)
+    proved require kept_new_uses
+
+    uses_stay = uses.all_changes(before.uses, (_, old_use, new_use) => {
+      saved = old_use else return true
+      saved.stamp.user_id == tx.user_id and new_use == Use { ..saved, was_sent: false }
+    })
+
+    kept_uses = tx.keeps_rule("a use can only be struck out, and only by its helper", uses_stay)
+    proved require kept_uses
   }
+}
+
+// Whether a stamp is in the caller's name, and comes after everything that was saved before.
+fn is_fresh(stamp: Stamp, before: State, after: State, tx: saved_state.Tx) -> Bool {
+  stamp.user_id == tx.user_id and before.last_step < stamp.step <= after.last_step
 }

@@ -1,12 +1,14 @@
 // These tests break each rule in `State.rules` on purpose. The mutations never do, so nothing else
 // would notice if a rule were weakened or removed.
+import server/private_rows { Private }
 
 // Returns whether the rules let `user_id` make this edit, starting from a State in which Ann has
-// written one answer.
+// written one answer and used it once.
 fn is_allowed(user_id: Str, role: Int = 0, make_edit: fn(edit State)) -> Bool {
   var before = State {}
   before.answers.insert("cache", Answer { title: "Slow build", topics: [], current: 1 })
   before.versions.insert(("cache", 1), version_by("ann"))
+  add_use(edit before, "first", "ann")
   var after = copy before, tx = saved_state.fake_tx(user_id, Moment.epoch(), role)
   make_edit(edit after)
   saved_state.run_rules(before, after, edit tx)
@@ -23,6 +25,22 @@ fn version_by(author_id: Str, text: records.AnswerText = "Clear the cache.") -> 
   Version { text, note: "", author_id, written_at: Moment.epoch() }
 }
 
+fn stamp_by(edit db: State, user_id: Str) -> Stamp {
+  db.last_step += 1
+  Stamp { user_id, at: Moment.epoch(), step: db.last_step }
+}
+
+fn add_use(edit db: State, id: Str, user_id: Str, number: Int = 1) {
+  stamp = stamp_by(edit db, user_id)
+  reference: records.Reference = "#41"
+  db.uses.insert(id, Use {
+    version: ("cache", number),
+    conversation_id: "41",
+    reference: Private(user_id, reference),
+    stamp,
+  })
+}
+
 test "an answer is never deleted" {
   expect not is_allowed("ann", db => db.answers.remove("cache"))
 }
@@ -35,4 +53,34 @@ test "a version is never changed or deleted" {
 test "nobody writes a version in someone else's name" {
   expect is_allowed("ann", db => db.versions.put(("cache", 2), version_by("ann")))
   expect not is_allowed("ann", db => db.versions.put(("cache", 2), version_by("bo")))
+}
+
+test "the steps never go back" {
+  expect not is_allowed("ann", db => { db.last_step = 0 })
+}
+
+test "a use is stamped by its helper, for a real version" {
+  expect is_allowed("bo", db => add_use(edit db, "second", "bo"))
+  expect not is_allowed("bo", db => add_use(edit db, "second", "ann"))
+  expect not is_allowed("bo", db => add_use(edit db, "second", "bo", number: 9))
+  expect not is_allowed("bo", db => {
+    add_use(edit db, "second", "bo")
+    _ = db.uses.update("second", use => { use.stamp.step += each(-1, 1) })
+  })
+}
+
+test "a use can only be struck out, and only by its helper" {
+  expect is_allowed("ann", db => {
+    _ = db.uses.update("first", use => { use.was_sent = false })
+  })
+
+  expect not is_allowed("bo", db => {
+    _ = db.uses.update("first", use => { use.was_sent = false })
+  })
+
+  expect not is_allowed("ann", db => {
+    _ = db.uses.update("first", use => { use.conversation_id = "42" })
+  })
+
+  expect not is_allowed("ann", db => db.uses.remove("first"))
 }

@@ -3,6 +3,7 @@ import icons { Icon }
 import ../../src/answers { AnswerPage, ShownVersion }
 import ./reply_text { Changes, ReplyText }
 import ./shell { Shell }
+import ./use_form { UseForm }
 import ./version_history { VersionHistory }
 
 view AnswerScreen(id: Text, version: Int? = none) at "/answers/{id}" in Shell {
@@ -74,5 +75,6 @@ view VersionCard(answer: AnswerPage, version: ShownVersion) {
     } else {
       <ReplyText text={version.text}/>
     }
+    <UseForm answer_id={answer.id} version={version}/>
   </article>
 }

@@ -62,7 +62,13 @@ view AnswerCard(answer: Listing) {
     <p class="excerpt muted">{answer.excerpt}</p>
     <div class="row">
       for topic in answer.topics { <span class="badge">{topic}</span> }
-      <small class="muted end">"Version {answer.version}"</small>
+      <small class="muted end">
+        if answer.use_count == 0 {
+          "Not used yet"
+        } else {
+          "Used {answer.use_count.with_noun("time", "times")}"
+        }
+      </small>
     </div>
   </li>
 }

@@ -21,6 +21,9 @@ pub view VersionHistory(answer: AnswerPage, edit reading: Int) {
           </div>
           <small class="muted">"{version.author}, {locale.date_time(version.written_at)}"</small>
           if not version.note.is_blank() { <p>{version.note}</p> }
+          <small class="reach">
+            "Sent to {version.reached.with_noun("conversation", "conversations")}"
+          </small>
         </li>
       }
     </ol>

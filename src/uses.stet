@@ -1,0 +1,42 @@
+// Recording where an answer was used.
+import server/backend { Tx, User }
+import server/private_rows { Private }
+import ./access
+import ./records { Use }
+import ./references
+import ./state { State }
+
+pub type Reference = records.Reference
+
+pub data Receipt { use_id: Text, conversation_id: Text }
+
+// `number` is the version on the helper's screen. It's never refused for being out of date, or
+// swapped for the current one, since that's the text that she has and may already have sent.
+export mutation record(
+  user: User,
+  edit db: State,
+  edit tx: Tx,
+  answer_id: Text,
+  number: Int,
+  reference: Reference,
+) -> Receipt {
+  viewer = access.viewer_for(user)
+  _ = access.version(db, viewer, (answer_id, number))
+  (use_id, conversation_id) = (tx.new_id(), references.conversation_id(reference))
+  stamp = db.next_stamp(tx)
+  db.uses.insert(use_id, Use {
+    version: (answer_id, number),
+    conversation_id,
+    reference: Private(viewer.id, reference),
+    stamp,
+  })
+
+  Receipt { use_id, conversation_id }
+}
+
+// For a text that was never sent, or a reference that was mistyped.
+export mutation strike_out(user: User, edit db: State, id: Text) {
+  var use = access.own_use(db, access.viewer_for(user), id)
+  use.was_sent = false
+  db.uses.put(id, use)
+}

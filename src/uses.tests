@@ -1,0 +1,100 @@
+import test_tabs { BrowserTab, css }
+import server/scenarios { TestClient, kill, start, wait }
+import ./answers
+import ./library { add_answer }
+import ./main { play }
+import ./people { new_helper, new_maintainer }
+import ./writing { rewrite }
+
+with scenarios
+
+pub fn send_to(
+  person: TestClient,
+  reference: Reference,
+  answer_id: Str,
+  number: Int = 1,
+) -> Receipt {
+  person.send(Server.uses.record(answer_id, number, reference))
+}
+
+fn record_by_form(tab: BrowserTab, reference: Str) {
+  tab.type("Where are you sending it?", reference)
+  tab.click("Record and copy")
+}
+
+// How many conversations each version has reached, oldest first.
+fn reach(reader: TestClient, id: Str) -> List<Int> {
+  reader.send(Server.answers.one(id)).versions.map(version => version.reached)
+}
+
+test "a helper notes a conversation, and gets the exact text to paste" with test_tabs {
+  play(() => {
+    ann = new_helper("ann")
+    tab = ann.open_tab("/answers/{add_answer(ann, "Slow build", "Run `clean`.\n\n  Then wait.")}")
+    record_by_form(tab, "#41")
+    expect tab.copied() == "Run `clean`.\n\n  Then wait."
+    expect tab.is_visible("Recorded for #41. It's copied and ready to paste.")
+
+    record_by_form(tab, "#41")
+    record_by_form(tab, "#42")
+    expect tab.texts(css(".reach")) == ["Sent to 2 conversations"]
+    tab.click("I didn't send it")
+    expect tab.texts(css(".reach")) == ["Sent to 1 conversation"]
+    tab.click("Library")
+    expect tab.is_visible("Used 2 times")
+  })
+}
+
+test "a use from an old screen is recorded against the text that she saw" with test_tabs {
+  play(() => {
+    (ann, mo) = (new_helper("ann"), new_maintainer("mo"))
+    id = add_answer(mo, "Slow build", "Delete the cache.")
+    tab = ann.open_tab("/answers/{id}")
+    rewrite(mo, id, "Prune the cache.")
+    wait(each(0s, 10m))
+    record_by_form(tab, "#41")
+    expect tab.copied() == "Delete the cache." and reach(mo, id) == [1, 0]
+
+    tab.click("Show version 2")
+    record_by_form(tab, "#42")
+    expect tab.copied() == "Prune the cache." and reach(mo, id) == [1, 1]
+  })
+}
+
+test "a use is recorded once whatever the network does, and outlasts a restart" with test_tabs {
+  play(() => {
+    ann = new_helper("ann")
+    tab = ann.open_tab("/answers/{add_answer(ann, "Slow build", "Wait.")}")
+    tab.set_network(each(:lost_request(1), :lost_reply(1), :repeat(5s)))
+    record_by_form(tab, "#41")
+    wait(45s)
+    kill()
+    start([])
+    expect ann.send(Server.library.find(""))[0].use_count == 1
+  })
+}
+
+test "a use needs a reference and a version that exists" with test_tabs {
+  play(() => {
+    ann = new_helper("ann")
+    id = add_answer(ann, "Slow build", "Wait.")
+    expect send_to(ann, "#41", id, 2) fails e and e.kind is :not_found
+    tab = ann.open_tab("/answers/{id}")
+    record_by_form(tab, "  ")
+    expect tab.is_visible("Enter a link or a reference, of up to 500 characters.")
+    expect tab.copied() is none
+  })
+}
+
+test "only its helper can strike out a use" {
+  play(() => {
+    ann = new_helper("ann")
+    id = add_answer(ann, "Slow build", "Wait.")
+    striking = Server.uses.strike_out(send_to(ann, "#41", id).use_id)
+    for other in [new_helper("bo"), new_maintainer("mo")] {
+      expect other.send(striking) fails e and e.kind is :not_found
+    }
+
+    expect reach(ann, id) == [1]
+  })
+}
