@@ -2,12 +2,12 @@
 // user themselves.
 import calls
 import server/backend { User }
-import ./records { Answer, Use, Version, VersionKey }
+import ./records { Answer, Mark, Use, Version, VersionKey }
 import ./roles { Role }
 import ./state { State }
 
 // Someone who has been let in. Only this module can make one, so an export can't skip the check.
-pub check Viewer { pub readonly id: Text, is_maintainer: Bool }
+pub check Viewer { pub readonly id: Text, pub readonly is_maintainer: Bool }
 
 pub fn viewer_for(user: User) -> Viewer {
   claim succeeds == (user.role >= Role.helper.rank())
@@ -17,6 +17,16 @@ pub fn viewer_for(user: User) -> Viewer {
   }
 
   Viewer { id: user.id, is_maintainer: user.role >= Role.maintainer.rank() }
+}
+
+pub check Maintainer { pub readonly viewer: Viewer }
+
+pub fn maintainer_for(user: User) -> Maintainer {
+  claim succeeds == (user.role >= Role.maintainer.rank())
+
+  viewer = viewer_for(user)
+  if not viewer.is_maintainer { fail calls.forbidden("Only a maintainer can do that.") }
+  Maintainer { viewer }
 }
 
 // ## The library
@@ -31,6 +41,10 @@ pub fn answer(db: State, _viewer: Viewer, id: Str) -> Answer {
 
 pub fn version(db: State, _viewer: Viewer, key: VersionKey) -> Version {
   db.versions.get(key) else fail calls.not_found("That answer has no such version.")
+}
+
+pub fn mark(db: State, _maintainer: Maintainer, key: VersionKey) -> Mark {
+  db.marks.get(key) else fail calls.not_found("That version is no longer marked as misleading.")
 }
 
 // A helper may mend her own words, but not undo a maintainer's fix to them.

@@ -57,7 +57,7 @@ fn set_up_users(name: Str) -> Customer {
   Customer {
     people: [user],
     staff: [copy admin, copy maintainer],  // They may see every user's data.
-    staff_only: ["/_calls/people/*"],
+    staff_only: ["/_calls/people/*", "/_calls/marking/*"],
     refused: [
       (signed_out, "/_calls/account/me"),
       (joined("new-{name}"), only_for_the_team),

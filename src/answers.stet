@@ -2,7 +2,7 @@
 import server/backend { User }
 import ./access
 import ./account
-import ./records { Title, Topics, AnswerText, VersionKey }
+import ./records { Correction, Mark, Title, Topics, AnswerText, VersionKey }
 import ./state { State }
 
 // `versions` has the oldest first, and is never empty.
@@ -12,7 +12,9 @@ pub data AnswerPage {
   topics: Topics,
   current: Int,
   versions: List<ShownVersion>,
+  is_retired: Bool,
   may_revise: Bool,
+  may_mark: Bool,
 }
 
 // `reached` counts the conversations that it was sent to.
@@ -23,7 +25,10 @@ pub data ShownVersion {
   author: Text,
   written_at: Moment,
   reached: Int,
+  mark: ShownMark?,
 }
+
+pub data ShownMark { correction: Correction, maintainer: Text, at: Moment }
 
 export query one(user: User, db: State, id: Text) -> AnswerPage {
   viewer = access.viewer_for(user)
@@ -34,6 +39,8 @@ export query one(user: User, db: State, id: Text) -> AnswerPage {
     topics: answer.topics,
     current: answer.current,
     versions: db.versions.all().under(id).keys().map(key => shown_version(db, key)),
+    is_retired: answer.is_retired,
+    may_mark: viewer.is_maintainer,
     may_revise: access.may_revise(viewer, db.version((id, answer.current))),
   }
 }
@@ -47,5 +54,11 @@ fn shown_version(db: State, key: VersionKey) -> ShownVersion {
     author: account.name_of(db, version.author_id),
     written_at: version.written_at,
     reached: db.reached_by(key).size,
+    mark: db.marks.get(key).map(mark => shown_mark(db, mark)),
   }
+}
+
+pub fn shown_mark(db: State, mark: Mark) -> ShownMark {
+  maintainer = account.name_of(db, mark.stamp.user_id)
+  ShownMark { correction: mark.correction, maintainer, at: mark.stamp.at }
 }

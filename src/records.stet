@@ -12,6 +12,10 @@ pub type AnswerText = Text
 
 pub type Note = Text where it.char_count() <= 200, "Keep the note to 200 characters."
 
+pub type Correction = Text
+  where not it.is_blank() and it.char_count() <= 1_000,
+    "Write a correction of up to 1,000 characters."
+
 pub type Reference = Text
   where not it.is_blank() and it.char_count() <= 500,
     "Enter a link or a reference, of up to 500 characters."
@@ -19,7 +23,7 @@ pub type Reference = Text
 pub type Topics = List<Text> where it.size <= 6 and it.all(topic => topic.char_count() <= 30)
 
 // An answer's versions are numbered from 1 to `current`.
-pub data Answer { title: Title, topics: Topics, current: Int }
+pub data Answer { title: Title, topics: Topics, current: Int, is_retired: Bool = false }
 
 // An answer's id, and the number of one of its versions.
 pub type VersionKey = (Text, Int)
@@ -30,6 +34,9 @@ pub data Version { text: AnswerText, note: Note, author_id: Text, written_at: Mo
 // Who did something, and when. `at` is only for showing. The order of events goes by `step`, since
 // a clock can give two of them the same time, or be set back.
 pub data Stamp { user_id: Text, at: Moment, step: Int }
+
+// A maintainer found a version to be misleading.
+pub data Mark { correction: Correction, stamp: Stamp }
 
 // A helper passed a version on to a conversation. Its reference may name a private ticket or
 // whoever asked, so only access.stet can look inside that.

@@ -5,6 +5,7 @@ import ./account
 import ./account_mail
 import ./answers
 import ./library
+import ./marking
 import ./people
 import ./reset
 import ./state { database }
@@ -23,6 +24,7 @@ pub fn add(edit router: backend.Router) {
   account.add_routes(edit router)
   answers.add_routes(edit router)
   library.add_routes(edit router)
+  marking.add_routes(edit router)
   people.add_routes(edit router)
   reset.add_routes(edit router)
   uses.add_routes(edit router)

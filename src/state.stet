@@ -3,7 +3,7 @@
 import server/members
 import server/saved_state
 import server/store
-import ./records { Answer, Stamp, Use, UserName, Version, VersionKey }
+import ./records { Answer, Mark, Stamp, Use, UserName, Version, VersionKey }
 import ./roles { Role }
 
 pub type State {
@@ -11,6 +11,7 @@ pub type State {
   pub names: store.Table<Text, UserName> = store.Table(),
   pub answers: store.Table<Text, Answer> = store.Table(),
   pub versions: store.Table<VersionKey, Version> = store.Table(),
+  pub marks: store.Table<VersionKey, Mark> = store.Table(),
   pub uses: store.Table<Text, Use, store.InMemory, UseIndexes> = store.Table(),
   last_step: Int = 0,
 }
@@ -67,7 +68,7 @@ pub State is saved_state.Stored {
   // This runs after every change, whichever mutation, job or sign-up made it. If a rule is broken,
   // nothing is saved. A `proved require` shows that no mutation can break its rule.
   fn rules(before: State, after: State, edit tx: saved_state.Tx) {
-    State { names, answers, versions, uses, last_step } = after
+    State { names, answers, versions, marks, uses, last_step } = after
 
     only_own_name = names.all_changes(before.names, (member_id, _, _) => member_id == tx.user_id)
     tx.guard_rule(
@@ -106,10 +107,38 @@ pub State is saved_state.Stored {
 
     kept_uses = tx.keeps_rule("a use can only be struck out, and only by its helper", uses_stay)
     proved require kept_uses
+
+    only_maintainers_mark =
+      marks.all_changes(before.marks, (_, _, _) => tx.role >= Role.maintainer.rank())
+    kept_markers =
+      tx.keeps_rule("only a maintainer can mark a version, or change a mark", only_maintainers_mark)
+    proved require kept_markers
+
+    marks_are_fresh = marks.all_new_values(
+      before.marks,
+      mark => mark.stamp,
+      stamp => is_fresh(stamp, before, after, tx),
+    )
+    kept_marks = tx.keeps_rule("a mark is stamped by its maintainer", marks_are_fresh)
+    proved require kept_marks
+  }
+
+  // A release also tests these on the rows that it starts with.
+  fn invariants(before: State, after: State, edit checks: saved_state.Checks) {
+    is_safe = after.answers.all_changes(
+      before.answers,
+      (id, _, _) => not after.offers_misleading(id),
+    ) and after.marks.all_changes(before.marks, (key, _, _) => not after.offers_misleading(key.0))
+    kept_offers = checks.keeps_rule("the library never offers a misleading version", is_safe)
+    proved require kept_offers
   }
 }
 
 // Whether a stamp is in the caller's name, and comes after everything that was saved before.
 fn is_fresh(stamp: Stamp, before: State, after: State, tx: saved_state.Tx) -> Bool {
   stamp.user_id == tx.user_id and before.last_step < stamp.step <= after.last_step
+}
+
+fn State.offers_misleading(self, id: Str) -> Bool {
+  @answers.get(id) is some(answer) and not answer.is_retired and @marks.has((id, answer.current))
 }

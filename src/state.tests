@@ -2,12 +2,14 @@
 // would notice if a rule were weakened or removed.
 import server/private_rows { Private }
 
+const maintainer = Role.maintainer.rank()
+
 // Returns whether the rules let `user_id` make this edit, starting from a State in which Ann has
-// written one answer and used it once.
+// written two versions of an answer, and used the first.
 fn is_allowed(user_id: Str, role: Int = 0, make_edit: fn(edit State)) -> Bool {
   var before = State {}
-  before.answers.insert("cache", Answer { title: "Slow build", topics: [], current: 1 })
-  before.versions.insert(("cache", 1), version_by("ann"))
+  before.answers.insert("cache", Answer { title: "Slow build", topics: [], current: 2 })
+  for number in 1..=2 { before.versions.insert(("cache", number), version_by("ann")) }
   add_use(edit before, "first", "ann")
   var after = copy before, tx = saved_state.fake_tx(user_id, Moment.epoch(), role)
   make_edit(edit after)
@@ -18,7 +20,7 @@ fn is_allowed(user_id: Str, role: Int = 0, make_edit: fn(edit State)) -> Bool {
 test "only a maintainer can set someone else's name" {
   expect is_allowed("ann", current => current.names.put("ann", "Ann"))
   expect not is_allowed("bo", current => current.names.put("ann", "Ann"))
-  expect is_allowed("bo", Role.maintainer.rank(), current => current.names.put("ann", "Ann"))
+  expect is_allowed("bo", maintainer, current => current.names.put("ann", "Ann"))
 }
 
 fn version_by(author_id: Str, text: records.AnswerText = "Clear the cache.") -> Version {
@@ -51,8 +53,8 @@ test "a version is never changed or deleted" {
 }
 
 test "nobody writes a version in someone else's name" {
-  expect is_allowed("ann", db => db.versions.put(("cache", 2), version_by("ann")))
-  expect not is_allowed("ann", db => db.versions.put(("cache", 2), version_by("bo")))
+  expect is_allowed("ann", db => db.versions.put(("cache", 3), version_by("ann")))
+  expect not is_allowed("ann", db => db.versions.put(("cache", 3), version_by("bo")))
 }
 
 test "the steps never go back" {
@@ -83,4 +85,23 @@ test "a use can only be struck out, and only by its helper" {
   })
 
   expect not is_allowed("ann", db => db.uses.remove("first"))
+}
+
+fn add_mark(edit db: State, number: Int, user_id: Str) {
+  stamp = stamp_by(edit db, user_id)
+  db.marks.put(("cache", number), Mark { correction: "Don't.", stamp })
+}
+
+test "only a maintainer can mark a version, and in their own name" {
+  expect is_allowed("mo", maintainer, db => add_mark(edit db, 1, "mo"))
+  expect not is_allowed("mo", maintainer, db => add_mark(edit db, 1, "mel"))
+  expect not is_allowed("ann", Role.helper.rank(), db => add_mark(edit db, 1, "ann"))
+}
+
+test "the library never offers a misleading version" {
+  expect not is_allowed("mo", maintainer, db => add_mark(edit db, 2, "mo"))
+  expect is_allowed("mo", maintainer, db => {
+    add_mark(edit db, 2, "mo")
+    _ = db.answers.update("cache", answer => { answer.is_retired = true })
+  })
 }

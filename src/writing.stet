@@ -3,7 +3,8 @@ import calls { Edit }
 import unicode
 import server/backend { Tx, User }
 import ./access
-import ./records { Answer, AnswerText, Note, Title, Topics, Version }
+import ./marking
+import ./records { Answer, AnswerText, Correction, Note, Title, Topics, Version }
 import ./state { State }
 
 // The parts of an answer that its author types.
@@ -36,7 +37,8 @@ fn content_of(db: State, id: Str, answer: Answer) -> Content {
   Content { title: answer.title, topics: answer.topics, text }
 }
 
-// Only the text is ever sent to a conversation, so only a change to that makes a new version.
+// Only the text is ever sent to a conversation, so only a change to that makes a new version. A
+// maintainer can mark earlier ones in the same change.
 export mutation revise(
   user: User,
   edit db: State,
@@ -44,6 +46,8 @@ export mutation revise(
   id: Text,
   change: Edit<Content>,
   note: Note = "",
+  misleading: List<Int> = [],
+  correction: Correction? = none,
 ) -> Content {
   viewer = access.viewer_for(user)
   var answer = access.answer_to_revise(db, viewer, id)
@@ -58,5 +62,10 @@ export mutation revise(
   }
 
   db.answers.put(id, answer)
+  if not misleading.is_empty() or correction is not none {
+    marking.mark_versions(edit db, edit tx, access.maintainer_for(user), id, misleading, correction)
+  }
+
+  marking.check_what_is_offered(db, id)
   content_of(db, id, answer)
 }

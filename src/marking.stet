@@ -1,0 +1,107 @@
+// Taking advice back: marking versions as misleading, and retiring an answer that can't be fixed.
+import calls { Edit, Seen }
+import server/backend { Tx, User }
+import ./access { Maintainer }
+import ./answers { ShownMark }
+import ./records { Mark }
+import ./state { State }
+
+pub type Correction = records.Correction
+
+export mutation mark(
+  user: User,
+  edit db: State,
+  edit tx: Tx,
+  id: Text,
+  misleading: List<Int>,
+  correction: Correction?,
+) {
+  mark_versions(edit db, edit tx, access.maintainer_for(user), id, misleading, correction)
+  check_what_is_offered(db, id)
+}
+
+pub fn mark_versions(
+  edit db: State,
+  edit tx: Tx,
+  maintainer: Maintainer,
+  id: Str,
+  numbers: [Int],
+  typed: Correction?,
+) {
+  if numbers.is_empty() {
+    fail calls.invalid("Tick the versions that this correction is for.")
+  }
+
+  correction = typed else fail calls.invalid(
+    "Write the correction that helpers should pass on.",
+    field: "correction",
+  )
+
+  for number in numbers {
+    _ = access.version(db, maintainer.viewer, (id, number))
+    if db.marks.has((id, number)) {
+      fail calls.invalid("Version {number} has already been marked as misleading.")
+    }
+
+    stamp = db.next_stamp(tx)
+    db.marks.put((id, number), Mark { correction, stamp })
+  }
+}
+
+// With `marks_again`, conversations that were given the old correction need the new one too.
+export mutation reword(
+  user: User,
+  edit db: State,
+  edit tx: Tx,
+  id: Text,
+  number: Int,
+  change: Edit<Correction>,
+  marks_again: Bool,
+) -> Correction {
+  var saved = access.mark(db, access.maintainer_for(user), (id, number))
+  saved.correction = change.over(saved.correction)
+  if marks_again { saved.stamp = db.next_stamp(tx) }
+  db.marks.put((id, number), saved)
+  saved.correction
+}
+
+// For a version that was marked by mistake.
+export mutation unmark(user: User, edit db: State, id: Text, number: Int, seen: Seen<ShownMark>) {
+  saved = access.mark(db, access.maintainer_for(user), (id, number))
+  seen.check_unchanged(answers.shown_mark(db, saved))
+  db.marks.remove((id, number))
+}
+
+export mutation set_retired(
+  user: User,
+  edit db: State,
+  id: Text,
+  seen_current: Seen<Int>,
+  is_retired: Bool,
+) {
+  var answer = access.answer(db, access.maintainer_for(user).viewer, id)
+  seen_current.check_unchanged(answer.current)
+  answer.is_retired = is_retired
+  db.answers.put(id, answer)
+  check_what_is_offered(db, id)
+}
+
+// Refuses a change that would leave the library handing out words that are known to mislead.
+pub fn check_what_is_offered(db: State, id: Str) {
+  answer = db.answers.get(id) else return
+  if answer.is_retired { return }
+  if db.marks.has((id, answer.current)) {
+    fail calls.invalid(
+      "The library can't offer a misleading version. Fix the reply, or have the answer retired."
+    )
+  }
+
+  text = db.version((id, answer.current)).text
+  for key in db.marks.all().under(id).keys() {
+    if db.version(key).text.trim() == text.trim() {
+      fail calls.invalid(
+        "The current reply can't have the same words as version {key.1} while that's marked as misleading."
+      )
+    }
+  }
+}
