@@ -43,6 +43,12 @@ pub fn mark_versions(
       fail calls.invalid("Version {number} has already been marked as misleading.")
     }
 
+    if db.offers((id, number)) {
+      fail calls.invalid(
+        "The library can't offer a misleading version. Fix the reply, or retire the answer first."
+      )
+    }
+
     stamp = db.next_stamp(tx)
     db.marks.put((id, number), Mark { correction, stamp })
   }
@@ -91,9 +97,7 @@ pub fn check_what_is_offered(db: State, id: Str) {
   answer = db.answers.get(id) else return
   if answer.is_retired { return }
   if db.marks.has((id, answer.current)) {
-    fail calls.invalid(
-      "The library can't offer a misleading version. Fix the reply, or have the answer retired."
-    )
+    fail calls.invalid("The library can't offer a misleading version. Fix the reply first.")
   }
 
   text = db.version((id, answer.current)).text

@@ -125,11 +125,20 @@ pub State is saved_state.Stored {
 
   // A release also tests these on the rows that it starts with.
   fn invariants(before: State, after: State, edit checks: saved_state.Checks) {
-    is_safe = after.answers.all_changes(
-      before.answers,
-      (id, _, _) => not after.offers_misleading(id),
-    ) and after.marks.all_changes(before.marks, (key, _, _) => not after.offers_misleading(key.0))
-    kept_offers = checks.keeps_rule("the library never offers a misleading version", is_safe)
+    // This can be broken from either side, by changing an answer or by adding a mark.
+    offers_no_marked = after.answers.all_changes(before.answers, (id, _, new_answer) => {
+      answer = new_answer else return true
+      answer.is_retired or not after.marks.has((id, answer.current))
+    })
+
+    marks_no_offered = after.marks.all_changes(before.marks, (key, old_mark, _) => {
+      old_mark is not none or not after.offers(key)
+    })
+
+    kept_offers = checks.keeps_rule(
+      "the library never offers a misleading version",
+      offers_no_marked and marks_no_offered,
+    )
     proved require kept_offers
   }
 }
@@ -139,6 +148,7 @@ fn is_fresh(stamp: Stamp, before: State, after: State, tx: saved_state.Tx) -> Bo
   stamp.user_id == tx.user_id and before.last_step < stamp.step <= after.last_step
 }
 
-fn State.offers_misleading(self, id: Str) -> Bool {
-  @answers.get(id) is some(answer) and not answer.is_retired and @marks.has((id, answer.current))
+// Whether this is the version that the library hands out for its answer.
+pub fn State.offers(self, key: VersionKey) -> Bool {
+  @answers.get(key.0) is some(answer) and not answer.is_retired and answer.current == key.1
 }

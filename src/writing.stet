@@ -24,6 +24,7 @@ export mutation add(user: User, edit db: State, edit tx: Tx, content: Content) -
   id = tx.new_id()
   db.answers.insert(id, Answer { title, topics: tidied(topics), current: 1 })
   db.versions.insert((id, 1), Version { text, note: "", author_id: viewer.id, written_at: tx.now })
+  marking.check_what_is_offered(db, id)
   id
 }
 
