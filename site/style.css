@@ -26,3 +26,12 @@ fieldset[name=code] { display: contents }
 /* An alert whose buttons follow its sentence, on the same line if they fit. */
 .notice { display: flex; flex-wrap: wrap; align-items: center; gap: 0.5rem }
 .notice > p { flex: 1 1 16rem; overflow-wrap: anywhere }
+
+/* A maintainer's correction looks like an erratum slip, wherever it's shown. */
+.correction {
+  --gap: 0.6rem;
+  padding: 0.9rem 1.1rem;
+  border-inline-start: 3px solid var(--destructive);
+  border-radius: 0 var(--radius) var(--radius) 0;
+  background: color-mix(in oklab, var(--destructive) 7%, var(--card));
+}

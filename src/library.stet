@@ -5,7 +5,14 @@ import ./access
 import ./records { Answer }
 import ./state { State }
 
-pub data Listing { key id: Text, title: Text, topics: List<Text>, excerpt: Text, use_count: Int }
+pub data Listing {
+  key id: Text,
+  title: Text,
+  topics: List<Text>,
+  excerpt: Text,
+  use_count: Int,
+  is_retired: Bool,
+}
 
 const excerpt_bytes = 280
 
@@ -40,5 +47,6 @@ fn listing(db: State, id: Str, answer: Answer, text: Str) -> Listing {
     topics: answer.topics,
     excerpt: text.first_bytes(excerpt_bytes),
     use_count: db.uses.all_by(it => it.sent_version).under(id).count(),
+    is_retired: answer.is_retired,
   }
 }

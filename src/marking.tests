@@ -1,7 +1,9 @@
-import server/scenarios { TestClient }
+import test_tabs { css }
+import server/scenarios { TestClient, becomes_true }
 import ./library { add_answer }
 import ./main { play }
 import ./people { new_helper, new_maintainer }
+import ./uses { send_to }
 import ./writing { Content, rewrite }
 
 with scenarios
@@ -88,5 +90,81 @@ test "a maintainer on an old screen doesn't overwrite or remove another's correc
     expect mo.send(Server.marking.unmark(id, 1, Seen.of(seen))) fails e
       and e.code == "changed_elsewhere"
     expect corrections(mo, id) == ["It loses data.", ""]
+  })
+}
+
+// ## Through the page
+
+test "a maintainer fixes an answer and marks earlier versions in one save" with test_tabs {
+  play(() => {
+    mo = new_maintainer("mo")
+    id = add_fixed_answer(mo)
+    _ = send_to(new_helper("ann"), "#41", id, 2)
+    tab = mo.open_tab("/answers/{id}/fix")
+    tab.type("Reply", "Upgrade.")
+    tab.click("Version 2, sent to 1 conversation")
+    tab.click("Save")
+    expect tab.is_visible("Write the correction that helpers should pass on.")
+    expect corrections(mo, id) == ["", ""]
+
+    tab.type("Correction", "Pruning doesn't help.")
+    tab.click("Save")
+    expect tab.texts(css(".versions .row"))
+      == ["Version 3 Current", "Version 2 Misleading", "Version 1"]
+    expect corrections(mo, id) == ["", "Pruning doesn't help.", ""]
+  })
+}
+
+test "a maintainer marks an old version, edits the correction, and removes it" with test_tabs {
+  play(() => {
+    (ann, mo) = (new_helper("ann"), new_maintainer("mo"))
+    id = add_fixed_answer(mo)
+    expect not ann.open_tab("/answers/{id}?version=1").is_visible("Mark as misleading")
+    tab = mo.open_tab("/answers/{id}")
+    expect not tab.is_visible("Mark as misleading")
+    tab.click("Read version 1")
+    tab.click("Mark as misleading")
+    tab.type("Correction", "Dno't.")
+    tab.click("Ask helpers to correct it")
+    tab.click("Edit the correction")
+    tab.type("Correction", "Don't.")
+    tab.click("Save")
+    expect tab.texts(css(".correction .reply-text")) == ["Don't."]
+
+    tab.click("It wasn't misleading")
+    tab.click("Remove the mark")
+    expect corrections(mo, id) == ["", ""]
+  })
+}
+
+test "a retired answer is set apart, until it's offered again" with test_tabs {
+  play(() => {
+    mo = new_maintainer("mo")
+    tab = mo.open_tab("/answers/{add_fixed_answer(mo)}")
+    tab.click("Retire")
+    tab.click("Retire it")
+    expect tab.is_visible("Mark as misleading") and not tab.is_visible("Record and copy")
+    tab.click("Library")
+    expect tab.count(css(".answers li")) == 0 and tab.texts(css(".retired li")) == ["Slow build"]
+    tab.click("Slow build")
+    tab.click("Offer it again")
+    expect tab.is_visible("Record and copy")
+  })
+}
+
+test "a use that a mark overtakes is recorded, but she's warned and nothing is copied"
+    with test_tabs {
+  play(() => {
+    (ann, mo) = (new_helper("ann"), new_maintainer("mo"))
+    id = add_answer(mo, "Slow build", "Delete the cache.")
+    tab = ann.open_tab("/answers/{id}")
+    tab.type("Where are you sending it?", "#41")
+    tab.set_network(:late_request(2s))
+    tab.click("Record and copy")
+    rewrite(mo, id, "Prune the cache.")
+    take_back(mo, id, 1, "Don't.")
+    expect becomes_true(10s, () => tab.has_text(css("article"), "now on your list to correct"))
+    expect tab.copied() is none
+    expect tab.texts(css(".reach")) == ["Sent to 0 conversations", "Sent to 1 conversation"]
   })
 }

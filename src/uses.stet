@@ -8,7 +8,7 @@ import ./state { State }
 
 pub type Reference = records.Reference
 
-pub data Receipt { use_id: Text, conversation_id: Text }
+pub data Receipt { use_id: Text, conversation_id: Text, is_misleading: Bool }
 
 // `number` is the version on the helper's screen. It's never refused for being out of date, or
 // swapped for the current one, since that's the text that she has and may already have sent.
@@ -31,7 +31,7 @@ export mutation record(
     stamp,
   })
 
-  Receipt { use_id, conversation_id }
+  Receipt { use_id, conversation_id, is_misleading: db.marks.has((answer_id, number)) }
 }
 
 // For a text that was never sent, or a reference that was mistyped.

@@ -1,6 +1,8 @@
 // One answer: the version that's being read, and the list of them all.
 import icons { Icon }
-import ../../src/answers { AnswerPage, ShownVersion }
+import locale
+import ../../src/answers { AnswerPage, ShownMark, ShownVersion }
+import ./marking_forms { MarkActions, MarkButton, RetireButton }
 import ./reply_text { Changes, ReplyText }
 import ./shell { Shell }
 import ./use_form { UseForm }
@@ -36,6 +38,7 @@ view AnswerHeader(answer: AnswerPage) {
         for topic in answer.topics { <a class="badge" href="/?topic={topic}">{topic}</a> }
       </p>
     </hgroup>
+    if answer.may_mark { <RetireButton answer={answer}/> }
     if answer.may_revise {
       <a class="button" href="/answers/{answer.id}/fix">
         <Icon name={icons.pencil}/>"Fix this answer"
@@ -46,8 +49,12 @@ view AnswerHeader(answer: AnswerPage) {
 
 // Says why this isn't the version to send, if it isn't.
 view Notice(answer: AnswerPage, version: ShownVersion, on.show_current) {
-  if version.number != answer.current {
-    <div class="alert warning row notice" role="status">
+  if answer.is_retired {
+    <p class="alert warning" role="status">
+      "This answer has been retired, so please don't send it."
+    </p>
+  } else if version.number != answer.current {
+    <div class="alert warning notice" role="status">
       <p>"You're reading version {version.number}, and there's a newer one."</p>
       <button class="small end" on.click={on.show_current()}>
         "Show version {answer.current}"
@@ -59,10 +66,17 @@ view Notice(answer: AnswerPage, version: ShownVersion, on.show_current) {
 view VersionCard(answer: AnswerPage, version: ShownVersion) {
   var shows_changes = false
   live previous = answer.versions.first_where(it => it.number + 1 == version.number)
+  live is_offered = version.number == answer.current and not answer.is_retired
 
+  if version.mark is some(mark) {
+    <MarkNotice answer={answer} number={version.number} mark={mark}/>
+  }
   <article class="card stack">
     <div class="row">
       <h2>"Version {version.number}"</h2>
+      if answer.may_mark and version.mark is none and not @is_offered {
+        <MarkButton answer={answer} number={version.number}/>
+      }
       if @previous is not none {
         <label class="end">
           <input type="checkbox" role="switch" checked={edit @shows_changes}/>
@@ -75,6 +89,19 @@ view VersionCard(answer: AnswerPage, version: ShownVersion) {
     } else {
       <ReplyText text={version.text}/>
     }
-    <UseForm answer_id={answer.id} version={version}/>
+    <UseForm answer={answer} version={version}/>
   </article>
+}
+
+view MarkNotice(answer: AnswerPage, number: Int, mark: ShownMark) {
+  <div class="correction stack" role="status">
+    <div class="row">
+      <strong>"This version is misleading"</strong>
+      <small class="muted end">"{mark.maintainer}, {locale.date_time(mark.at)}"</small>
+    </div>
+    <ReplyText text={mark.correction}/>
+    if answer.may_mark {
+      <MarkActions id={answer.id} number={number} mark={mark}/>
+    }
+  </div>
 }

@@ -6,7 +6,9 @@ import ./shell { Shell }
 view LibraryScreen(edit search: Text = "", edit topic: Text = "") at "/" in Shell {
   live found = await Server.library.find(@search)
   live topics = await Server.library.topics()
-  live shown = @found.filter(answer => @topic.is_empty() or answer.topics.has(@topic))
+  live on_topic = @found.filter(answer => @topic.is_empty() or answer.topics.has(@topic))
+  live shown = @on_topic.filter(answer => not answer.is_retired)
+  live retired = @on_topic.filter(answer => answer.is_retired)
 
   <title>"Library"</title>
   <header>
@@ -29,7 +31,7 @@ view LibraryScreen(edit search: Text = "", edit topic: Text = "") at "/" in Shel
     </div>
     if not @topics.is_empty() { <TopicFilter topics={@topics} chosen={edit @topic}/> }
   </div>
-  if @shown.is_empty() {
+  if @on_topic.is_empty() {
     <p class="empty">
       if @search.is_blank() and @topic.is_empty() {
         "There are no answers yet. Start with the one that you've typed most often."
@@ -41,6 +43,14 @@ view LibraryScreen(edit search: Text = "", edit topic: Text = "") at "/" in Shel
   <ul class="answers">
     for answer in @shown { <AnswerCard answer={answer}/> }
   </ul>
+  if not @retired.is_empty() {
+    <section>
+      <h2>"Retired"</h2>
+      <ul class="list retired">
+        for answer in @retired { <li><a href="/answers/{answer.id}">{answer.title}</a></li> }
+      </ul>
+    </section>
+  }
 }
 
 view TopicFilter(topics: [Text], edit chosen: Text) {

@@ -1,21 +1,24 @@
 // Where a helper notes a conversation, and gets the text to paste there.
 import icons { Icon }
 import widgets/toasts
-import ../../src/answers { ShownVersion }
+import ../../src/answers { AnswerPage, ShownVersion }
 import ../../src/uses { Receipt, Reference }
 import ./copying { CopyButton }
 import ./layout { Field }
 
 data Recorded { reference: Text, receipt: Receipt, is_copied: Bool }
 
-pub view UseForm(answer_id: Text, version: ShownVersion) {
+pub view UseForm(answer: AnswerPage, version: ShownVersion) {
   var latest: Recorded? = none
+
+  // Text that mustn't be sent can still be recorded, since she may have sent it already.
+  live is_withdrawn = answer.is_retired or version.mark is not none
 
   fn record(reference: Reference) {
     @latest = none
-    text = copy version.text
-    receipt = await Server.uses.record(answer_id, version.number, reference)
-    is_copied = await Clipboard.write(text)
+    (text, wants_copy) = (copy version.text, not @is_withdrawn)
+    receipt = await Server.uses.record(answer.id, version.number, reference)
+    is_copied = wants_copy and not receipt.is_misleading and await Clipboard.write(text)
     @latest = Recorded { reference, receipt, is_copied }
   }
 
@@ -27,26 +30,43 @@ pub view UseForm(answer_id: Text, version: ShownVersion) {
     }
   >
     <Field
-      label="Where are you sending it?"
+      label={if @is_withdrawn { "Already sent it? Say where" } else { "Where are you sending it?" }}
       name="reference"
       placeholder="A link to the conversation, or its ticket number"
       required
       autocomplete="off"
     />
-    <button class="primary"><Icon name={icons.clipboard_copy}/>"Record and copy"</button>
+    if @is_withdrawn {
+      <button>"Record that I sent it"</button>
+    } else {
+      <button class="primary"><Icon name={icons.clipboard_copy}/>"Record and copy"</button>
+    }
   </form>
   if @latest is some(recorded) {
-    <Outcome recorded={recorded} text={version.text} on.struck_out={@latest = none}/>
+    <Outcome recorded={recorded} version={version} on.struck_out={@latest = none}/>
   }
 }
 
-view Outcome(recorded: Recorded, text: Str, on.struck_out) {
-  <div class="alert success row notice" role="status">
+view Outcome(recorded: Recorded, version: ShownVersion, on.struck_out) {
+  live is_misleading = recorded.receipt.is_misleading or version.mark is not none
+
+  <div
+    class="alert notice"
+    class.danger={@is_misleading}
+    class.success={not @is_misleading}
+    role="status"
+  >
     <p>
       "Recorded for {recorded.reference}. "
-      if recorded.is_copied { "It's copied and ready to paste." } else { "Now copy the text." }
+      if @is_misleading {
+        "This version has been taken back, so that conversation is now on your list to correct."
+      } else if recorded.is_copied {
+        "It's copied and ready to paste."
+      } else {
+        "The text hasn't been copied."
+      }
     </p>
-    <CopyButton text={text} label="Copy the text"/>
+    if not @is_misleading { <CopyButton text={version.text} label="Copy the text"/> }
     <button
       class="small"
       on.click={

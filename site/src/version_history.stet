@@ -17,7 +17,11 @@ pub view VersionHistory(answer: AnswerPage, edit reading: Int) {
             >
               "Version {version.number}"
             </button>
-            if version.number == answer.current { <span class="badge success end">"Current"</span> }
+            if version.mark is not none {
+              <span class="badge danger end">"Misleading"</span>
+            } else if version.number == answer.current and not answer.is_retired {
+              <span class="badge success end">"Current"</span>
+            }
           </div>
           <small class="muted">"{version.author}, {locale.date_time(version.written_at)}"</small>
           if not version.note.is_blank() { <p>{version.note}</p> }

@@ -3,9 +3,11 @@ import editing { Draft }
 import router
 import text_search
 import widgets/combobox { Option }
+import ../../src/answers
 import ../../src/library
 import ../../src/writing { Content }
 import ./layout { Field }
+import ./marking_forms { MarkFields }
 import ./reply_text { Changes, ReplyText }
 import ./shell { Shell }
 
@@ -39,6 +41,7 @@ view NewAnswerScreen() at "/answers/new" in Shell {
 
 view FixAnswerScreen(id: Text) at "/answers/{id}/fix" in Shell {
   live saved = await Server.writing.content_to_fix(id)
+  live answer = await Server.answers.one(id)
   var draft = Draft.of(@saved)
   live is_rewritten = @draft.text.text() != @saved.text
 
@@ -63,6 +66,15 @@ view FixAnswerScreen(id: Text) at "/answers/{id}/fix" in Shell {
         autocomplete="off"
         disabled={not @is_rewritten}
       />
+      if @answer.may_mark and @answer.versions.any(version => version.mark is none) {
+        <div class="card stack">
+          <hgroup>
+            <h2>"Did it mislead anyone?"</h2>
+            <p class="muted">"Leave this blank if the old advice did no harm."</p>
+          </hgroup>
+          <MarkFields versions={@answer.versions}/>
+        </div>
+      }
       <footer>
         <button class="primary">"Save"</button>
         <button type="button" on.click={router.push("/answers/{id}")}>"Cancel"</button>

@@ -1,0 +1,137 @@
+// What a maintainer uses to take a version back.
+import calls
+import editing { Draft }
+import icons { Icon }
+import widgets/dialog
+import ../../src/answers { AnswerPage, ShownMark, ShownVersion }
+import ../../src/marking { Correction }
+
+// The fields `misleading` and `correction`, which the form for a fix has too.
+pub view MarkFields(versions: [ShownVersion], ticked: Int? = none) {
+  <fieldset name="misleading">
+    <legend>"Which versions were misleading?"</legend>
+    for version in versions.reversed() if version.mark is none {
+      <label>
+        <input
+          type="checkbox"
+          name="misleading"
+          value="{version.number}"
+          checked={ticked == version.number}
+        />
+        "Version {version.number}, sent to {version.reached.with_noun("conversation", "conversations")}"
+      </label>
+    }
+  </fieldset>
+  <div>
+    <label>"Correction" <textarea name="correction"></textarea></label>
+    <small class="muted">
+      "Helpers paste this into each conversation, so write it to the person who asked."
+    </small>
+  </div>
+}
+
+pub view MarkButton(answer: AnswerPage, number: Int) {
+  var is_open = false
+
+  <button class="small" on.click={@is_open = true}>
+    <Icon name={icons.flag}/>"Mark as misleading"
+  </button>
+  if @is_open {
+    <dialog.Dialog aria-label="Take back bad advice" on.close={@is_open = false}>
+      <form
+        on.submit={
+          await Server.marking.mark(answer.id, form)
+          @is_open = false
+        }
+      >
+        <h2>"Take back bad advice"</h2>
+        <MarkFields versions={answer.versions} ticked={number}/>
+        <footer>
+          <button type="button" on.click={@is_open = false}>"Cancel"</button>
+          <button class="primary">"Ask helpers to correct it"</button>
+        </footer>
+      </form>
+    </dialog.Dialog>
+  }
+}
+
+pub view MarkActions(id: Text, number: Int, mark: ShownMark) {
+  var is_rewording = false
+  live decision = calls.deciding_on(mark)
+
+  fn unmark() {
+    is_sure = await dialog.confirm(
+      "Was version {number} marked by mistake?",
+      detail: "Its correction will be taken off every helper's list.",
+      accept: "Remove the mark",
+      is_destructive: true,
+    )
+    if is_sure { await Server.marking.unmark(id, number, @decision.seen) }
+  }
+
+  <div class="row">
+    <button class="small" on.click={@is_rewording = true}>"Edit the correction"</button>
+    <button class="small ghost" on.click={await unmark()}>"It wasn't misleading"</button>
+  </div>
+  if @is_rewording {
+    <RewordDialog
+      id={id}
+      number={number}
+      correction={mark.correction}
+      on.close={@is_rewording = false}
+    />
+  }
+}
+
+view RewordDialog(id: Text, number: Int, correction: Correction, on.close) {
+  var draft = Draft.of(correction)
+
+  <dialog.Dialog aria-label="The correction for version {number}" on.close={on.close()}>
+    <form
+      edits={edit @draft}
+      key={number}
+      on.submit={
+        await Server.marking.reword(id, number, form)
+        on.close()
+      }
+    >
+      <h2>"The correction for version {number}"</h2>
+      <div><label>"Correction" <textarea value={edit @draft} required></textarea></label></div>
+      <label>
+        <input type="checkbox" name="marks_again"/>
+        "Conversations that were already followed up need this too"
+      </label>
+      <footer>
+        <button type="button" on.click={on.close()}>"Cancel"</button>
+        <button class="primary">"Save"</button>
+      </footer>
+    </form>
+  </dialog.Dialog>
+}
+
+pub view RetireButton(answer: AnswerPage) {
+  live decision = calls.deciding_on(answer.current)
+
+  fn retire() {
+    is_sure = await dialog.confirm(
+      "Retire this answer?",
+      detail: "It won't be offered any more, and its history is kept. If its current version was misleading, you can then mark that too.",
+      accept: "Retire it",
+    )
+    if is_sure {
+      await Server.marking.set_retired(answer.id, @decision.seen, true)
+    }
+  }
+
+  if answer.is_retired {
+    <button
+      class="ghost"
+      on.click={await Server.marking.set_retired(answer.id, @decision.seen, false)}
+    >
+      <Icon name={icons.archive_restore}/>
+      "Offer it again"
+    </button>
+  } else {
+    <button class="ghost" on.click={await retire()}><Icon name={icons.archive}/>"Retire"</button>
+  }
+}
