@@ -9,7 +9,8 @@
    In every other case the two readings agree.
 2. **Is a follow-up for the conversation, or for one helper's part in it?** The spec's rule is about
    the conversation, so one tick clears it for everyone. Whoever ticks is therefore shown every
-   correction that it needs, including those for what another helper sent.
+   correction that it needs, including those for what another helper sent. So a helper who has,
+   or guesses, a reference can record a use there and see what others sent. Her use stays on record.
 
 ## Rules that always hold
 ### Who may do what

@@ -2,7 +2,8 @@
 // user themselves.
 import calls
 import server/backend { User }
-import ./records { Answer, Mark, Use, Version, VersionKey }
+import server/private_rows
+import ./records { Answer, FollowUp, Mark, Use, Version, VersionKey }
 import ./roles { Role }
 import ./state { State }
 
@@ -63,6 +64,49 @@ pub fn answer_to_revise(db: State, viewer: Viewer, id: Str) -> Answer {
 
 // ## Conversations
 // A helper sees those that she has recorded a use in, and a maintainer sees them all.
+
+// This is the only way to look inside a saved reference, as main.stet claims.
+pub fn reference(viewer: Viewer, use: Use) -> Text? {
+  claim if result is not none { viewer.is_maintainer or use.reference.owner == viewer.id }
+
+  owner = if viewer.is_maintainer { use.reference.owner } else { viewer.id }
+  Text(try use.reference.read(private_rows.read_as(owner)))
+}
+
+// A conversation that a viewer may see. A helper gets its reference as she typed it herself.
+pub check Conversation {
+  pub readonly id: Text,
+  pub readonly reference: Text,
+  pub readonly may_follow_up: Bool,
+}
+
+pub fn conversation(db: State, viewer: Viewer, id: Str) -> Conversation {
+  uses = db.uses.all_with_key(it => it.conversation, id).values()
+  visible = uses.filter_map(use => reference(viewer, use))
+  first = visible.first() else fail calls.not_found("That isn't one of your conversations.")
+  has_sent = uses.any(use => use.was_sent and use.stamp.user_id == viewer.id)
+  Conversation { id, reference: first, may_follow_up: viewer.is_maintainer or has_sent }
+}
+
+pub fn conversation_to_follow_up(db: State, viewer: Viewer, id: Str) -> Conversation {
+  found = conversation(db, viewer, id)
+  if not found.may_follow_up {
+    fail calls.forbidden(
+      "Only a maintainer, or a helper who sent something there, can tick that off."
+    )
+  }
+
+  found
+}
+
+pub fn may_undo(viewer: Viewer, follow_up: FollowUp) -> Bool {
+  viewer.is_maintainer or follow_up.stamp.user_id == viewer.id
+}
+
+pub fn follow_up_to_undo(db: State, viewer: Viewer, id: Str) -> FollowUp {
+  if db.follow_ups.get(id) is some(follow_up) and may_undo(viewer, follow_up) { return follow_up }
+  fail calls.not_found("That follow-up has already been undone, or isn't yours.")
+}
 
 pub fn own_use(db: State, viewer: Viewer, id: Str) -> Use {
   if db.uses.get(id) is some(use) and use.stamp.user_id == viewer.id { return use }

@@ -1,11 +1,14 @@
+import calls { Edit }
 import server/access_test { Customer }
-import server/scenarios { anonymous }
+import server/scenarios { TestClient, anonymous }
 import server/two_worlds
 import ./account { joined, signed_in }
+import ./corrections { set_up_correction, tick_first }
 import ./library { add_answer }
 import ./main { play }
 import ./people { invited, new_helper }
 import ./uses { send_to }
+import ./writing { Content }
 
 // This fails if a user can see or change what's another's, or use what's only for maintainers. It
 // finds each export by itself. What the team is meant to share is listed here.
@@ -21,8 +24,7 @@ test "each route keeps users apart" with scenarios {
 }
 
 // The test above lets a `:shared` route send anything. This one plays a scene twice, changing only
-// a secret, and fails if any route then sends an outsider something different. Copy it for each
-// thing that your app hides, such as a private title or a bid.
+// a secret, and fails if any route then sends an outsider something different.
 test "only maintainers can tell what a member's email address is" with scenarios {
   set_time_limit(5m)
   two_worlds.run(play, worlds => {
@@ -34,6 +36,26 @@ test "only maintainers can tell what a member's email address is" with scenarios
       () => admin.post_call(Server.people.invite("Ann", "amy@example.com", :helper)),
     )
   })
+}
+
+// Recording a use is left out, since it's how a helper who already has a reference takes part in
+// that conversation. She's then meant to see what else was sent there (NOTES.md, question 2).
+test "a helper can't tell where another helper sent an answer" with scenarios {
+  set_time_limit(5m)
+  two_worlds.run(
+    play,
+    worlds => {
+      ((ann, _, id), bo) = (set_up_correction(), new_helper("bo"))
+      _ = send_to(bo, "#41", id)
+      _ = worlds.secretly_either(
+        owner: ann,
+        outsiders: [bo, joined("mal"), anonymous()],
+        () => ann.post_call(Server.uses.record(id, 1, "Mail from Zoe")),
+        () => ann.post_call(Server.uses.record(id, 1, "Mail from Yan")),
+      )
+    },
+    except: ["POST /_calls/uses/record"],
+  )
 }
 
 // List what a lower role may use after `except`, so that a route that's added later is refused too.
@@ -53,16 +75,27 @@ fn set_up_users(name: Str) -> Customer {
   expect signed_out.post("/_calls/sign_out", "").status() == 204
   ((maintainer, _), (leaver, leaver_id)) =
     (invited("maintainer-{name}", :maintainer), invited("left-{name}", :maintainer))
-  _ = send_to(user, "ticket of {name}", add_answer(user, "Slow build", "Wait."))
+  newcomer = joined("new-{name}")
+  add_corrections(name, user, maintainer)
   Customer {
     people: [user],
     staff: [copy admin, copy maintainer],  // They may see every user's data.
     staff_only: ["/_calls/people/*", "/_calls/marking/*"],
     refused: [
       (signed_out, "/_calls/account/me"),
-      (joined("new-{name}"), only_for_the_team),
+      (newcomer, only_for_the_team),
       (maintainer, only_for_admins),
     ],
     leavers: [(leaver, admin.new_call(Server.people.set_disabled(leaver_id, true)))],
   }
+}
+
+// Gives a helper one conversation that she has followed up, and one that she still has to.
+fn add_corrections(name: Str, user: TestClient, maintainer: TestClient) {
+  id = add_answer(user, "Slow build", "Wait.")
+  for number in 1..=2 { _ = send_to(user, "{name}'s ticket {number}", id) }
+  saved = maintainer.send(Server.writing.content_to_fix(id))
+  fix = Edit.of(saved, Content { ..saved, text: "Upgrade." })
+  _ = maintainer.send(Server.writing.revise(id, fix, "", [1], "Don't wait."))
+  _ = tick_first(user)
 }

@@ -3,6 +3,7 @@ import calls { Edit }
 import server/backend { Password, Session, User }
 import ../share/joining { anyone_may_join }
 import ./account_mail
+import ./owed
 import ./records
 import ./roles { Role }
 import ./state { database, State }
@@ -11,14 +12,15 @@ pub type UserName = records.UserName
 
 pub fn name_of(db: State, user_id: Str) -> Text { db.names.get(user_id) else "" }
 
-pub data Me { name: UserName, role: Role, is_let_in: Bool, is_maintainer: Bool }
+// `to_correct` counts the conversations on their list.
+pub data Me { name: UserName, role: Role, is_maintainer: Bool, to_correct: Int }
 
 export query me(user: User, db: State) -> Me {
   Me {
     name: db.names.get(user.id) else panic("every account is made with a name"),
     role: roles.with_rank(user.role),
-    is_let_in: user.role >= Role.helper.rank(),
     is_maintainer: user.role >= Role.maintainer.rank(),
+    to_correct: owed.conversation_ids(owed.by_helper(db, user.id)).size,
   }
 }
 

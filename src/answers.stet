@@ -28,7 +28,13 @@ pub data ShownVersion {
   mark: ShownMark?,
 }
 
-pub data ShownMark { correction: Correction, maintainer: Text, at: Moment }
+pub data ShownMark {
+  answer_id: Text,
+  number: Int,
+  correction: Correction,
+  maintainer: Text,
+  at: Moment,
+}
 
 export query one(user: User, db: State, id: Text) -> AnswerPage {
   viewer = access.viewer_for(user)
@@ -54,11 +60,17 @@ fn shown_version(db: State, key: VersionKey) -> ShownVersion {
     author: account.name_of(db, version.author_id),
     written_at: version.written_at,
     reached: db.reached_by(key).size,
-    mark: db.marks.get(key).map(mark => shown_mark(db, mark)),
+    mark: db.marks.get(key).map(mark => shown_mark(db, key, mark)),
   }
 }
 
-pub fn shown_mark(db: State, mark: Mark) -> ShownMark {
+pub fn shown_mark(db: State, key: VersionKey, mark: Mark) -> ShownMark {
   maintainer = account.name_of(db, mark.stamp.user_id)
-  ShownMark { correction: mark.correction, maintainer, at: mark.stamp.at }
+  ShownMark {
+    answer_id: key.0,
+    number: key.1,
+    correction: mark.correction,
+    maintainer,
+    at: mark.stamp.at,
+  }
 }

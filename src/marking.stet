@@ -72,10 +72,11 @@ export mutation reword(
 }
 
 // For a version that was marked by mistake.
-export mutation unmark(user: User, edit db: State, id: Text, number: Int, seen: Seen<ShownMark>) {
-  saved = access.mark(db, access.maintainer_for(user), (id, number))
-  seen.check_unchanged(answers.shown_mark(db, saved))
-  db.marks.remove((id, number))
+export mutation unmark(user: User, edit db: State, seen: Seen<ShownMark>) {
+  key: records.VersionKey = (seen.value.answer_id, seen.value.number)
+  saved = access.mark(db, access.maintainer_for(user), key)
+  seen.check_unchanged(answers.shown_mark(db, key, saved))
+  db.marks.remove(key)
 }
 
 export mutation set_retired(

@@ -42,7 +42,7 @@ test "a helper can't take anything back, even her own answer" {
     take_back(mo, id, 1, "Don't.")
     expect ann.send(Server.marking.reword(id, 1, Edit.of("Don't.", "Do."), false)) fails e
       and e.kind is :forbidden
-    expect ann.send(Server.marking.unmark(id, 1, Seen.of(first_mark(ann, id)))) fails e
+    expect ann.send(Server.marking.unmark(Seen.of(first_mark(ann, id)))) fails e
       and e.kind is :forbidden
     expect ann.send(Server.marking.set_retired(id, Seen.of(2), true)) fails e
       and e.kind is :forbidden
@@ -87,8 +87,7 @@ test "a maintainer on an old screen doesn't overwrite or remove another's correc
     expect take_back(mo, id, 1, "Never.") fails e and e.message.contains("already been marked")
     seen = first_mark(mo, id)
     _ = mel.send(Server.marking.reword(id, 1, Edit.of("Don't.", "It loses data."), false))
-    expect mo.send(Server.marking.unmark(id, 1, Seen.of(seen))) fails e
-      and e.code == "changed_elsewhere"
+    expect mo.send(Server.marking.unmark(Seen.of(seen))) fails e and e.code == "changed_elsewhere"
     expect corrections(mo, id) == ["It loses data.", ""]
   })
 }

@@ -47,3 +47,6 @@ pub data Use {
   stamp: Stamp,
   was_sent: Bool = true,  // This is false once she has struck it out.
 }
+
+// Someone went back to a conversation. This keeps the corrections as they were worded then.
+pub data FollowUp { conversation_id: Text, corrections: List<Text>, stamp: Stamp }

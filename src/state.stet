@@ -3,7 +3,7 @@
 import server/members
 import server/saved_state
 import server/store
-import ./records { Answer, Mark, Stamp, Use, UserName, Version, VersionKey }
+import ./records { Answer, FollowUp, Mark, Stamp, Use, UserName, Version, VersionKey }
 import ./roles { Role }
 
 pub type State {
@@ -13,6 +13,7 @@ pub type State {
   pub versions: store.Table<VersionKey, Version> = store.Table(),
   pub marks: store.Table<VersionKey, Mark> = store.Table(),
   pub uses: store.Table<Text, Use, store.InMemory, UseIndexes> = store.Table(),
+  pub follow_ups: store.Table<Text, FollowUp, store.InMemory, FollowUpIndexes> = store.Table(),
   last_step: Int = 0,
 }
 
@@ -32,6 +33,15 @@ pub UseIndexes is store.Indexes<Text, Use> {
   }
 }
 
+pub data FollowUpIndexes { user: store.Index<Text>, conversation: store.Index<Text> }
+
+pub FollowUpIndexes is store.Indexes<Text, FollowUp> {
+  fn add_keys(edit self, _id: Text, follow_up: FollowUp) {
+    @user.add(follow_up.stamp.user_id)
+    @conversation.add(follow_up.conversation_id)
+  }
+}
+
 pub fn State.next_stamp(edit self, tx: saved_state.Tx) -> Stamp {
   @last_step += 1
   Stamp { user_id: tx.user_id, at: tx.now, step: @last_step }
@@ -45,6 +55,10 @@ pub fn State.reached_by(self, key: VersionKey) -> Set<Text> {
 // This is for a key that came from a saved row, since a version is never deleted.
 pub fn State.version(self, key: VersionKey) -> Version {
   @versions.get(key) else panic("a saved row names a version that doesn't exist")
+}
+
+pub fn State.title_of(self, key: VersionKey) -> Text {
+  @answers.get(key.0)?.title else panic("a saved row names an answer that doesn't exist")
 }
 
 pub const database = saved_state.Database<State>.new()
@@ -68,7 +82,7 @@ pub State is saved_state.Stored {
   // This runs after every change, whichever mutation, job or sign-up made it. If a rule is broken,
   // nothing is saved. A `proved require` shows that no mutation can break its rule.
   fn rules(before: State, after: State, edit tx: saved_state.Tx) {
-    State { names, answers, versions, marks, uses, last_step } = after
+    State { names, answers, versions, marks, uses, follow_ups, last_step } = after
 
     only_own_name = names.all_changes(before.names, (member_id, _, _) => member_id == tx.user_id)
     tx.guard_rule(
@@ -121,6 +135,21 @@ pub State is saved_state.Stored {
     )
     kept_marks = tx.keeps_rule("a mark is stamped by its maintainer", marks_are_fresh)
     proved require kept_marks
+
+    follow_ups_are_honest = follow_ups.all_changes(before.follow_ups, (_, old_row, new_row) => {
+      match (old_row, new_row) {
+        (none, some(added)) => is_fresh(added.stamp, before, after, tx)
+        (some(undone), none) =>
+          undone.stamp.user_id == tx.user_id or tx.role >= Role.maintainer.rank()
+        else => false
+      }
+    })
+
+    kept_follow_ups = tx.keeps_rule(
+      "a follow-up is stamped by whoever made it, and only they or a maintainer can undo it",
+      follow_ups_are_honest,
+    )
+    proved require kept_follow_ups
   }
 
   // A release also tests these on the rows that it starts with.

@@ -5,12 +5,13 @@ import server/private_rows { Private }
 const maintainer = Role.maintainer.rank()
 
 // Returns whether the rules let `user_id` make this edit, starting from a State in which Ann has
-// written two versions of an answer, and used the first.
+// written two versions of an answer, used the first and followed that up.
 fn is_allowed(user_id: Str, role: Int = 0, make_edit: fn(edit State)) -> Bool {
   var before = State {}
   before.answers.insert("cache", Answer { title: "Slow build", topics: [], current: 2 })
   for number in 1..=2 { before.versions.insert(("cache", number), version_by("ann")) }
   add_use(edit before, "first", "ann")
+  add_follow_up(edit before, "first", "ann")
   var after = copy before, tx = saved_state.fake_tx(user_id, Moment.epoch(), role)
   make_edit(edit after)
   saved_state.run_rules(before, after, edit tx)
@@ -104,4 +105,18 @@ test "the library never offers a misleading version" {
     add_mark(edit db, 2, "mo")
     _ = db.answers.update("cache", answer => { answer.is_retired = true })
   })
+}
+
+fn add_follow_up(edit db: State, id: Str, user_id: Str) {
+  stamp = stamp_by(edit db, user_id)
+  db.follow_ups.put(id, FollowUp { conversation_id: "41", corrections: ["Don't."], stamp })
+}
+
+test "a follow-up is stamped by whoever made it, and only they or a maintainer can undo it" {
+  expect is_allowed("bo", db => add_follow_up(edit db, "second", "bo"))
+  expect not is_allowed("bo", db => add_follow_up(edit db, "second", "ann"))
+  expect not is_allowed("ann", db => add_follow_up(edit db, "first", "ann"))
+  expect is_allowed("ann", db => db.follow_ups.remove("first"))
+  expect is_allowed("mo", maintainer, db => db.follow_ups.remove("first"))
+  expect not is_allowed("bo", db => db.follow_ups.remove("first"))
 }

@@ -69,7 +69,7 @@ view VersionCard(answer: AnswerPage, version: ShownVersion) {
   live is_offered = version.number == answer.current and not answer.is_retired
 
   if version.mark is some(mark) {
-    <MarkNotice answer={answer} number={version.number} mark={mark}/>
+    <MarkNotice mark={mark} may_change={answer.may_mark}/>
   }
   <article class="card stack">
     <div class="row">
@@ -93,15 +93,15 @@ view VersionCard(answer: AnswerPage, version: ShownVersion) {
   </article>
 }
 
-view MarkNotice(answer: AnswerPage, number: Int, mark: ShownMark) {
+view MarkNotice(mark: ShownMark, may_change: Bool) {
   <div class="correction stack" role="status">
     <div class="row">
       <strong>"This version is misleading"</strong>
       <small class="muted end">"{mark.maintainer}, {locale.date_time(mark.at)}"</small>
     </div>
     <ReplyText text={mark.correction}/>
-    if answer.may_mark {
-      <MarkActions id={answer.id} number={number} mark={mark}/>
+    if may_change {
+      <MarkActions mark={mark}/>
     }
   </div>
 }

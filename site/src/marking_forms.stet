@@ -4,7 +4,7 @@ import editing { Draft }
 import icons { Icon }
 import widgets/dialog
 import ../../src/answers { AnswerPage, ShownMark, ShownVersion }
-import ../../src/marking { Correction }
+import ../../src/marking
 
 // The fields `misleading` and `correction`, which the form for a fix has too.
 pub view MarkFields(versions: [ShownVersion], ticked: Int? = none) {
@@ -38,6 +38,7 @@ pub view MarkButton(answer: AnswerPage, number: Int) {
   </button>
   if @is_open {
     <dialog.Dialog aria-label="Take back bad advice" on.close={@is_open = false}>
+      // allow(unchecked-edit): This only adds marks, and is refused if a version already has one.
       <form
         on.submit={
           await Server.marking.mark(answer.id, form)
@@ -55,18 +56,18 @@ pub view MarkButton(answer: AnswerPage, number: Int) {
   }
 }
 
-pub view MarkActions(id: Text, number: Int, mark: ShownMark) {
+pub view MarkActions(mark: ShownMark) {
   var is_rewording = false
   live decision = calls.deciding_on(mark)
 
   fn unmark() {
     is_sure = await dialog.confirm(
-      "Was version {number} marked by mistake?",
+      "Was version {mark.number} marked by mistake?",
       detail: "Its correction will be taken off every helper's list.",
       accept: "Remove the mark",
       is_destructive: true,
     )
-    if is_sure { await Server.marking.unmark(id, number, @decision.seen) }
+    if is_sure { await Server.marking.unmark(@decision.seen) }
   }
 
   <div class="row">
@@ -74,28 +75,23 @@ pub view MarkActions(id: Text, number: Int, mark: ShownMark) {
     <button class="small ghost" on.click={await unmark()}>"It wasn't misleading"</button>
   </div>
   if @is_rewording {
-    <RewordDialog
-      id={id}
-      number={number}
-      correction={mark.correction}
-      on.close={@is_rewording = false}
-    />
+    <RewordDialog mark={mark} on.close={@is_rewording = false}/>
   }
 }
 
-view RewordDialog(id: Text, number: Int, correction: Correction, on.close) {
-  var draft = Draft.of(correction)
+view RewordDialog(mark: ShownMark, on.close) {
+  var draft = Draft.of(mark.correction)
 
-  <dialog.Dialog aria-label="The correction for version {number}" on.close={on.close()}>
+  <dialog.Dialog aria-label="The correction for version {mark.number}" on.close={on.close()}>
     <form
       edits={edit @draft}
-      key={number}
+      key={mark.number}
       on.submit={
-        await Server.marking.reword(id, number, form)
+        await Server.marking.reword(mark.answer_id, mark.number, form)
         on.close()
       }
     >
-      <h2>"The correction for version {number}"</h2>
+      <h2>"The correction for version {mark.number}"</h2>
       <div><label>"Correction" <textarea value={edit @draft} required></textarea></label></div>
       <label>
         <input type="checkbox" name="marks_again"/>

@@ -1,0 +1,102 @@
+// A helper's list of conversations to correct, and ticking them off.
+import calls { Seen }
+import server/backend { Tx, User }
+import ./access { Conversation, Viewer }
+import ./account
+import ./owed
+import ./records { FollowUp, Use, VersionKey }
+import ./state { State }
+
+// A conversation that needs correcting.
+pub data Task { reference: Text, due: Due, may_follow_up: Bool }
+
+// All that a tick would clear. The page sends this back with the tick, which is refused if any of
+// it has changed, so that nobody clears a correction that they haven't seen.
+pub data Due { conversation_id: Text, corrections: List<DueCorrection> }
+
+// `marked_step` changes if the version is marked again, even in the same words.
+pub data DueCorrection {
+  answer_id: Text,
+  number: Int,
+  title: Text,
+  text: Text,
+  marked_step: Int,
+  sendings: List<Sending>,
+}
+
+pub data Sending { sender: Text, at: Moment }
+
+// The conversation that got its bad advice longest ago comes first.
+export query mine(user: User, db: State) -> List<Task> {
+  viewer = access.viewer_for(user)
+  ids = owed.conversation_ids(owed.by_helper(db, viewer.id))
+  ids.map(id => task_for(db, access.conversation(db, viewer, id)))
+}
+
+pub fn task_for(db: State, conversation: Conversation) -> Task {
+  Task {
+    reference: conversation.reference,
+    due: due_in(db, conversation),
+    may_follow_up: conversation.may_follow_up,
+  }
+}
+
+fn due_in(db: State, conversation: Conversation) -> Due {
+  uses = owed.in_conversation(db, conversation.id)
+  versions = Set.of(uses.map(use => copy use.version))
+  corrections = versions.map(key => due_correction(db, key, uses.filter(use => use.version == key)))
+  Due { conversation_id: conversation.id, corrections }
+}
+
+fn due_correction(db: State, key: VersionKey, uses: [Use]) -> DueCorrection {
+  mark = db.marks.get(key) else panic("only a marked version needs correcting")
+  DueCorrection {
+    answer_id: key.0,
+    number: key.1,
+    title: db.title_of(key),
+    text: mark.correction,
+    marked_step: mark.stamp.step,
+    sendings: uses.map(use => Sending {
+      sender: account.name_of(db, use.stamp.user_id),
+      at: use.stamp.at,
+    }),
+  }
+}
+
+// Returns the follow-up's id.
+export mutation follow_up(user: User, edit db: State, edit tx: Tx, seen: Seen<Due>) -> Text {
+  conversation =
+    access.conversation_to_follow_up(db, access.viewer_for(user), seen.value.conversation_id)
+  due = due_in(db, conversation)
+  if due.corrections.is_empty() {
+    fail calls.invalid(
+      "That conversation no longer needs correcting. Someone may have just followed it up."
+    )
+  }
+
+  seen.check_unchanged(
+    due,
+    "What this conversation needs has changed since you saw it. Read it again before you tick it off.",
+  )
+  (id, stamp) = (tx.new_id(), db.next_stamp(tx))
+  corrections = due.corrections.map(correction => copy correction.text)
+  db.follow_ups.insert(id, FollowUp { conversation_id: conversation.id, corrections, stamp })
+  id
+}
+
+// For a tick that was a slip.
+export mutation undo(user: User, edit db: State, id: Text) {
+  saved = access.follow_up_to_undo(db, access.viewer_for(user), id)
+  if not is_latest(db, saved) {
+    fail calls.invalid(
+      "That conversation has been followed up again since, so this can't be undone."
+    )
+  }
+
+  db.follow_ups.remove(id)
+}
+
+pub fn is_latest(db: State, saved: FollowUp) -> Bool {
+  others = db.follow_ups.all_with_key(it => it.conversation, saved.conversation_id).values()
+  others.all(other => other.stamp.step <= saved.stamp.step)
+}

@@ -1,0 +1,72 @@
+// The rule for which conversations need correcting. That's never saved, but is worked out from the
+// uses, marks and follow-ups, so it can't fall out of step with them.
+import ./records { Use }
+import ./state { State }
+
+// ## The rule
+
+// A misleading version was sent, and its conversation hasn't been followed up since that version
+// was marked. A follow-up from before it was sent doesn't count (NOTES.md, question 1).
+pub spec fn is_uncorrected(db: State, use: Use) -> Bool {
+  use.was_sent
+    and db.marks.row(use.version) is some(mark)
+    and not (any id: Text {
+      db.follow_ups.row(id) is some(follow_up)
+        and follow_up.conversation_id == use.conversation_id
+        and follow_up.stamp.step > mark.stamp.step
+        and follow_up.stamp.step > use.stamp.step
+    })
+}
+
+pub spec fn is_saved(db: State, use: Use) -> Bool {
+  any id: Text { db.uses.row(id) == use }
+}
+
+// ## Finding what it applies to
+
+pub fn is_owed(db: State, use: Use) -> Bool {
+  claim result == is_uncorrected(db, use)
+
+  if not use.was_sent { return false }
+  mark = db.marks.get(use.version) else return false
+  since = max(mark.stamp.step, use.stamp.step)
+  follow_ups = db.follow_ups.all_with_key(it => it.conversation, use.conversation_id).values()
+  follow_ups.all(follow_up => follow_up.stamp.step <= since)
+}
+
+// The uses in a conversation that need correcting, whoever sent them.
+pub fn in_conversation(db: State, id: Text) -> List<Use> {
+  claim every use in result {
+    is_saved(db, use) and use.conversation_id == id and is_uncorrected(db, use)
+  }
+
+  claim every use: Use {
+    if is_saved(db, use) and use.conversation_id == id and is_uncorrected(db, use) {
+      result.has(use)
+    }
+  }
+
+  db.uses.all_with_key(it => it.conversation, id).values().filter(use => is_owed(db, use))
+}
+
+// One helper's uses that need correcting.
+pub fn by_helper(db: State, id: Text) -> List<Use> {
+  claim every use in result {
+    is_saved(db, use) and use.stamp.user_id == id and is_uncorrected(db, use)
+  }
+
+  claim every use: Use {
+    if is_saved(db, use) and use.stamp.user_id == id and is_uncorrected(db, use) { result.has(use) }
+  }
+
+  db.uses.all_with_key(it => it.user, id).values().filter(use => is_owed(db, use))
+}
+
+// The conversations that these uses were in, each once, in the order of their first use.
+pub fn conversation_ids(uses: [Use]) -> List<Text> {
+  claim every id: Text {
+    result.has(id) == (any use in uses { use.conversation_id == id })
+  }
+
+  Set.of(uses.map(use => copy use.conversation_id)).into_list()
+}
