@@ -80,12 +80,17 @@ pub check Conversation {
   pub readonly may_follow_up: Bool,
 }
 
-pub fn conversation(db: State, viewer: Viewer, id: Str) -> Conversation {
+pub fn find_conversation(db: State, viewer: Viewer, id: Str) -> Conversation? {
   uses = db.uses.all_with_key(it => it.conversation, id).values()
   visible = uses.filter_map(use => reference(viewer, use))
-  first = visible.first() else fail calls.not_found("That isn't one of your conversations.")
+  first = try visible.first()
   has_sent = uses.any(use => use.was_sent and use.stamp.user_id == viewer.id)
   Conversation { id, reference: first, may_follow_up: viewer.is_maintainer or has_sent }
+}
+
+pub fn conversation(db: State, viewer: Viewer, id: Str) -> Conversation {
+  find_conversation(db, viewer, id)
+    else fail calls.not_found("That isn't one of your conversations.")
 }
 
 pub fn conversation_to_follow_up(db: State, viewer: Viewer, id: Str) -> Conversation {

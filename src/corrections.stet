@@ -33,6 +33,19 @@ export query mine(user: User, db: State) -> List<Task> {
   ids.map(id => task_for(db, access.conversation(db, viewer, id)))
 }
 
+pub data Done { key id: Text, conversation_id: Text, reference: Text, at: Moment }
+
+// The user's last few follow-ups, newest first.
+export query my_latest(user: User, db: State) -> List<Done> {
+  viewer = access.viewer_for(user)
+  latest = db.follow_ups.all_with_key(it => it.user, viewer.id).reversed().limit(8)
+  latest.to_list().filter_map(((id, saved)) => {
+    // A former maintainer may have followed up a conversation that she can no longer see.
+    found = try access.find_conversation(db, viewer, saved.conversation_id)
+    some(Done { id, conversation_id: found.id, reference: found.reference, at: saved.stamp.at })
+  })
+}
+
 pub fn task_for(db: State, conversation: Conversation) -> Task {
   Task {
     reference: conversation.reference,

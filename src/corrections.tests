@@ -1,5 +1,6 @@
 import tasks
-import server/scenarios { TestClient }
+import test_tabs { css }
+import server/scenarios { TestClient, becomes_true, wait }
 import ./main { play }
 import ./marking { add_fixed_answer, take_back }
 import ./people { new_helper, new_maintainer }
@@ -125,5 +126,84 @@ test "a helper who sent nothing to a conversation can't tick it, or undo a tick"
     expect bo.send(undoing) fails e and e.kind is :not_found
     mo.send(undoing)
     expect to_correct(ann) == ["#41"]
+  })
+}
+
+// ## Through the page
+
+test "a helper sees only where she sent a misleading version, and ticks it off" with test_tabs {
+  play(() => {
+    (ann, _, id) = set_up_correction()
+    _ = send_to(ann, " https://code.example/issues/7", id)
+    _ = send_to(ann, "#41", id)
+    _ = send_to(ann, "got the good one", id, 2)
+    _ = send_to(new_helper("bo"), "Bo's", id)
+    ann.send(Server.uses.strike_out(send_to(ann, "never sent", id).use_id))
+    tab = ann.open_tab("/corrections")
+    expect tab.texts(css(".task h2")) == ["#41", "code.example/issues/7"]
+    expect tab.texts(css("nav .badge")) == ["2"]
+    expect tab.attribute("Open the conversation", "href") == "https://code.example/issues/7"
+
+    tab.click("I've followed up in #41")
+    expect tab.texts(css(".task h2")) == ["code.example/issues/7"]
+    expect tab.texts(css("nav .badge")) == ["1"] and tab.texts(css("aside a")) == ["#41"]
+    tab.click("I've followed up in https://code.example/issues/7")
+    expect tab.is_visible("Nobody is waiting for a correction from you.")
+    expect tab.texts(css("aside a")) == ["code.example/issues/7", "#41"]
+    expect tab.count(css("nav .badge")) == 0
+  })
+}
+
+test "she's shown the corrections for what others sent too, and copies each once" with test_tabs {
+  play(() => {
+    (ann, mo, _) = set_up_correction()
+    bo = new_helper("bo")
+    (disk, memory) = (add_fixed_answer(mo, "Full disk"), add_fixed_answer(mo, "No memory"))
+    for id in [copy disk, copy memory] { _ = send_to(bo, "#41", id) }
+    take_back(mo, disk, 1, "That frees nothing.")
+    take_back(mo, memory, 1, "That frees nothing.")
+    wait(3h)
+    tab = ann.open_tab("/corrections")
+    expect tab.texts(css(".slip > p")) == [
+      "Version 1 of “Slow build” was sent by ann 3 hours ago.",
+      "Version 1 of “Full disk” was sent by bo 3 hours ago.",
+      "Version 1 of “No memory” was sent by bo 3 hours ago.",
+    ]
+    tab.click("Copy the correction")
+    expect tab.copied() == "Don't delete it.\n\nThat frees nothing."
+  })
+}
+
+test "a tick is stopped once if a correction arrived while her list was open" with test_tabs {
+  play(() => {
+    (ann, mo, _) = set_up_correction()
+    other = add_fixed_answer(mo, "Full disk")
+    _ = send_to(ann, "#41", other)
+    tab = ann.open_tab("/corrections")
+    take_back(mo, other, 1, "That frees nothing.")
+    expect becomes_true(15s, () => tab.count(css(".correction")) == 2)
+    tab.click("I've followed up in #41")
+    expect tab.has_text(css("body"), "has changed since") and to_correct(ann) == ["#41"]
+    tab.click("I've followed up in #41")
+    expect to_correct(ann).is_empty()
+  })
+}
+
+test "a tick can be undone, even if its reply was lost at first" with test_tabs {
+  play(() => {
+    tab = set_up_correction().0.open_tab("/corrections")
+    tab.set_network(each(:ok, :lost_reply(1)))
+    tab.click("I've followed up in #41")
+    expect becomes_true(40s, () => tab.is_visible("Undo"))
+    tab.click("Undo")
+    expect tab.texts(css(".task h2")) == ["#41"] and tab.count(css("aside a")) == 0
+  })
+}
+
+test "a reference that isn't a web address is never made into a link" with test_tabs {
+  play(() => {
+    (ann, _, id) = set_up_correction()
+    _ = send_to(ann, "javascript:alert(1)", id)
+    expect not ann.open_tab("/corrections").is_visible("Open the conversation")
   })
 }

@@ -1,4 +1,6 @@
 // Recording where an answer was used.
+import calls
+import unicode
 import server/backend { Tx, User }
 import server/private_rows { Private }
 import ./access
@@ -22,12 +24,14 @@ export mutation record(
 ) -> Receipt {
   viewer = access.viewer_for(user)
   _ = access.version(db, viewer, (answer_id, number))
-  (use_id, conversation_id) = (tx.new_id(), references.conversation_id(reference))
+  trimmed = Reference.of(unicode.trim(reference))
+    else fail calls.invalid("Enter a link or a reference.", field: "reference")
+  (use_id, conversation_id) = (tx.new_id(), references.conversation_id(trimmed))
   stamp = db.next_stamp(tx)
   db.uses.insert(use_id, Use {
     version: (answer_id, number),
     conversation_id,
-    reference: Private(viewer.id, reference),
+    reference: Private(viewer.id, trimmed),
     stamp,
   })
 

@@ -10,7 +10,6 @@ import ./layout { Layout }
 
 pub view Shell(children: view()) in Layout {
   live me = await Server.account.me()
-  live section = Text(router.segments().first() else "answers")
 
   task live { await Server.follow_changes() }
 
@@ -19,24 +18,35 @@ pub view Shell(children: view()) in Layout {
       <a class="brand" href="/">
         <Icon name={icons.message_square_reply}/>"Answers We Must Take Back"
       </a>
-      <nav>
-        <a href="/" aria-current={if @section == "answers" { "page" }}>
-          <Icon name={icons.library}/>
-          "Library"
-        </a>
-        if @me.is_maintainer {
-          <a href="/people" aria-current={if @section == "people" { "page" }}>
-            <Icon name={icons.users}/>
-            "People"
-          </a>
-        }
-      </nav>
+      <Navigation me={@me}/>
       <div class="row"><AccountMenu name={@me.name}/></div>
     </header>
     <main class="flow">children()</main>
   </div>
   <dialog.ConfirmDialog/>
   <toasts.ToastList/>
+}
+
+view Navigation(me: account.Me) {
+  live section = Text(router.segments().first() else "answers")
+
+  <nav>
+    <a href="/" aria-current={if @section == "answers" { "page" }}>
+      <Icon name={icons.library}/>
+      "Library"
+    </a>
+    <a href="/corrections" aria-current={if @section == "corrections" { "page" }}>
+      <Icon name={icons.list_checks}/>
+      "To correct"
+      if me.to_correct > 0 { <span class="badge danger end">"{me.to_correct}"</span> }
+    </a>
+    if me.is_maintainer {
+      <a href="/people" aria-current={if @section == "people" { "page" }}>
+        <Icon name={icons.users}/>
+        "People"
+      </a>
+    }
+  </nav>
 }
 
 view AccountMenu(name: Str) {

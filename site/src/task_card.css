@@ -1,0 +1,5 @@
+.task { overflow-wrap: anywhere }
+.slip { --gap: 0.5rem }
+h2 { font-family: var(--font-sans); font-size: 1.05rem }
+h2 :global(a) { color: inherit; text-decoration: none }
+h2 :global(a:hover) { text-decoration: underline }

@@ -1,0 +1,73 @@
+// A conversation that needs correcting, with what to tell it and the button that ticks it off.
+import calls
+import icons { Icon }
+import widgets/relative_time { RelativeTime }
+import widgets/toasts
+import ../../src/corrections { Due, DueCorrection, Task }
+import ./copying { CopyButton }
+import ./reference { OutsideLink, short_name }
+import ./reply_text { ReplyText }
+
+// `children` is the card's heading.
+pub view TaskCard(item: Task, children: view()) {
+  live decision = calls.deciding_on(item.due)
+
+  fn tick() {
+    reference = copy item.reference
+    id = await Server.corrections.follow_up(@decision.seen)
+    offer_undo(id, reference)
+  }
+
+  <article class="card stack task" tabindex="-1">
+    <h2>children()</h2>
+    for correction in item.due.corrections key correction.marked_step {
+      <CorrectionSlip correction={correction}/>
+    }
+    <div class="row">
+      <CopyButton text={message_for(item.due)} label="Copy the correction"/>
+      <OutsideLink reference={item.reference}/>
+      if item.may_follow_up {
+        <button
+          class="primary end"
+          aria-label="I've followed up in {item.reference}"
+          on.click={await tick()}
+        >
+          <Icon name={icons.check}/>
+          "I've followed up"
+        </button>
+      }
+    </div>
+  </article>
+}
+
+// This is outside the card, since the card goes as soon as it's ticked.
+action offer_undo(follow_up_id: Text, reference: Text) {
+  overlap if running
+
+  if await toasts.show_with_button("Ticked off {short_name(reference)}.", "Undo", kind: :success) {
+    await Server.corrections.undo(follow_up_id)
+  }
+}
+
+view CorrectionSlip(correction: DueCorrection) {
+  <div class="stack slip">
+    <p class="muted">
+      <a href="/answers/{correction.answer_id}?version={correction.number}">
+        "Version {correction.number} of “{correction.title}”"
+      </a>
+      " was sent"
+      for i, sending in correction.sendings key i {
+        if i > 0 { ", and" }
+        " by {sending.sender} "
+        <RelativeTime at={sending.at} is_past={true}/>
+      }
+      "."
+    </p>
+    <div class="correction"><ReplyText text={correction.text}/></div>
+  </div>
+}
+
+// Versions that were marked together share a correction, which only has to be said once.
+fn message_for(due: Due) -> Text {
+  Set.of(due.corrections.map(correction => copy correction.text)).into_list().join("\n\n")
+}
