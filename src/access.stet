@@ -84,7 +84,7 @@ pub fn find_conversation(db: State, viewer: Viewer, id: Str) -> Conversation? {
   uses = db.uses.all_with_key(it => it.conversation, id).values()
   visible = uses.filter_map(use => reference(viewer, use))
   first = try visible.first()
-  has_sent = uses.any(use => use.was_sent and use.stamp.user_id == viewer.id)
+  has_sent = uses.any(use => use.was_sent and is_own_use(viewer, use))
   Conversation { id, reference: first, may_follow_up: viewer.is_maintainer or has_sent }
 }
 
@@ -113,7 +113,9 @@ pub fn follow_up_to_undo(db: State, viewer: Viewer, id: Str) -> FollowUp {
   fail calls.not_found("That follow-up has already been undone, or isn't yours.")
 }
 
+pub fn is_own_use(viewer: Viewer, use: Use) -> Bool { use.stamp.user_id == viewer.id }
+
 pub fn own_use(db: State, viewer: Viewer, id: Str) -> Use {
-  if db.uses.get(id) is some(use) and use.stamp.user_id == viewer.id { return use }
+  if db.uses.get(id) is some(use) and is_own_use(viewer, use) { return use }
   fail calls.not_found("That isn't a use that you recorded.")
 }

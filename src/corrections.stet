@@ -92,7 +92,7 @@ export mutation follow_up(user: User, edit db: State, edit tx: Tx, seen: Seen<Du
     "What this conversation needs has changed since you saw it. Read it again before you tick it off.",
   )
   (id, stamp) = (tx.new_id(), db.next_stamp(tx))
-  corrections = due.corrections.map(correction => copy correction.text)
+  corrections = Set.of(due.corrections.map(correction => copy correction.text)).into_list()
   db.follow_ups.insert(id, FollowUp { conversation_id: conversation.id, corrections, stamp })
   id
 }

@@ -4,6 +4,7 @@ import server/http
 import ./account
 import ./account_mail
 import ./answers
+import ./conversations
 import ./corrections
 import ./library
 import ./marking
@@ -24,6 +25,7 @@ pub fn config() -> http.Config {
 pub fn add(edit router: backend.Router) {
   account.add_routes(edit router)
   answers.add_routes(edit router)
+  conversations.add_routes(edit router)
   corrections.add_routes(edit router)
   library.add_routes(edit router)
   marking.add_routes(edit router)

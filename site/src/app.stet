@@ -5,6 +5,7 @@ import site
 import ./layout { Layout }
 import ./account_screen
 import ./answer_screen
+import ./conversation_screen
 import ./corrections_screen
 import ./library_screen
 import ./people_screen

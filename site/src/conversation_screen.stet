@@ -1,0 +1,88 @@
+// Everything that one conversation has been sent, and what it still needs.
+import locale
+import widgets/dialog
+import ../../src/conversations { Event, SentText }
+import ../../src/corrections
+import ../../src/uses
+import ./reference { OutsideLink, short_name }
+import ./reply_text { ReplyText }
+import ./shell { Shell }
+import ./status_badge { StatusBadge }
+import ./task_card { TaskCard }
+
+view ConversationScreen(id: Text) at "/conversations/{id}" in Shell {
+  live history = await Server.conversations.history(id)
+
+  <title>{short_name(@history.reference)}</title>
+  <header>
+    <h1>{short_name(@history.reference)}</h1>
+    if @history.to_do is none { <OutsideLink reference={@history.reference}/> }
+  </header>
+  <div class="stack reading" tabindex="-1">
+    if @history.to_do is some(item) {
+      <TaskCard item={item}>"This conversation needs correcting"</TaskCard>
+    } else {
+      <p class="alert success">"Nothing here needs correcting."</p>
+    }
+  </div>
+  <h2>"What happened"</h2>
+  <ol class="timeline reading" tabindex="-1">
+    for entry in @history.events {
+      match entry.what {
+        :sent(sent) => <UseEntry entry={entry} sent={sent}/>
+        :followed_up(texts) => <FollowUpEntry entry={entry} texts={texts}/>
+      }
+    }
+  </ol>
+}
+
+view UseEntry(entry: Event, sent: SentText) {
+  fn strike_out() {
+    is_sure = await dialog.confirm(
+      "Strike out this use?",
+      detail: "Do this only if the text never reached this conversation. It won't be listed for any correction, and you can't undo that.",
+      accept: "Strike it out",
+      is_destructive: true,
+    )
+    if is_sure { await Server.uses.strike_out(entry.id) }
+  }
+
+  <li tabindex="-1">
+    <div class="row">
+      <p class="summary" class.struck={sent.status is :struck_out}>
+        "{entry.person} sent "
+        <a href="/answers/{sent.answer_id}?version={sent.number}">
+          "version {sent.number} of “{sent.title}”"
+        </a>
+      </p>
+      <StatusBadge status={sent.status}/>
+    </div>
+    <div class="row">
+      <small class="muted">{locale.date_time(entry.at)}</small>
+      if entry.may_undo {
+        <button class="link small" on.click={await strike_out()}>"I didn't send it"</button>
+      }
+    </div>
+    <details>
+      <summary>"The text as it was then"</summary>
+      <ReplyText text={sent.text}/>
+    </details>
+  </li>
+}
+
+view FollowUpEntry(entry: Event, texts: [Text]) {
+  <li class="follow-up">
+    <p class="summary">"{entry.person} followed up"</p>
+    <div class="row">
+      <small class="muted">{locale.date_time(entry.at)}</small>
+      if entry.may_undo {
+        <button class="link small" on.click={await Server.corrections.undo(entry.id)}>
+          "Undo this follow-up"
+        </button>
+      }
+    </div>
+    for i, text in texts key i {
+      <div class="correction settled"><ReplyText text={text}/></div>
+    }
+  </li>
+}

@@ -1,0 +1,74 @@
+// The history of one conversation.
+import server/backend { User }
+import ./access { Viewer }
+import ./account
+import ./corrections { Task }
+import ./owed
+import ./records { FollowUp, Use }
+import ./state { State }
+
+// `events` has the oldest first. `to_do` is none unless the conversation needs correcting.
+pub data History { reference: Text, to_do: Task?, events: List<Event> }
+
+pub data Event { key id: Text, person: Text, at: Moment, may_undo: Bool, what: Happening }
+
+pub type Happening = sent(SentText) | followed_up(corrections: List<Text>)
+
+pub data SentText { answer_id: Text, number: Int, title: Text, text: Text, status: Status }
+
+// What has become of a use.
+pub type Status = needs_correcting | corrected | stands | struck_out
+
+pub fn status_of(db: State, use: Use) -> Status {
+  claim (result is :needs_correcting) == owed.is_uncorrected(db, use)
+
+  if not use.was_sent { return :struck_out }
+  if not db.marks.has(use.version) { return :stands }
+  if owed.is_owed(db, use) { :needs_correcting } else { :corrected }
+}
+
+export query history(user: User, db: State, id: Text) -> History {
+  viewer = access.viewer_for(user)
+  conversation = access.conversation(db, viewer, id)
+  var by_step = List<(Int, Event)>()
+  for (use_id, use) in db.uses.all_with_key(it => it.conversation, id).to_list() {
+    by_step.push((use.stamp.step, use_event(db, viewer, use_id, use)))
+  }
+
+  for (follow_up_id, saved) in db.follow_ups.all_with_key(it => it.conversation, id).to_list() {
+    by_step.push((saved.stamp.step, follow_up_event(db, viewer, follow_up_id, saved)))
+  }
+
+  to_do = corrections.task_for(db, conversation)
+  History {
+    reference: conversation.reference,
+    to_do: if to_do.due.corrections.is_empty() { none } else { to_do },
+    events: by_step.sorted_by(entry => entry.0).map(entry => copy entry.1),
+  }
+}
+
+fn use_event(db: State, viewer: Viewer, id: Str, use: Use) -> Event {
+  Event {
+    id,
+    person: account.name_of(db, use.stamp.user_id),
+    at: use.stamp.at,
+    may_undo: use.was_sent and access.is_own_use(viewer, use),
+    what: :sent(SentText {
+      answer_id: use.version.0,
+      number: use.version.1,
+      title: db.title_of(use.version),
+      text: db.version(use.version).text,
+      status: status_of(db, use),
+    }),
+  }
+}
+
+fn follow_up_event(db: State, viewer: Viewer, id: Str, saved: FollowUp) -> Event {
+  Event {
+    id,
+    person: account.name_of(db, saved.stamp.user_id),
+    at: saved.stamp.at,
+    may_undo: access.may_undo(viewer, saved) and corrections.is_latest(db, saved),
+    what: :followed_up(saved.corrections),
+  }
+}
