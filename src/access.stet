@@ -113,6 +113,12 @@ pub fn follow_up_to_undo(db: State, viewer: Viewer, id: Str) -> FollowUp {
   fail calls.not_found("That follow-up has already been undone, or isn't yours.")
 }
 
+// The uses whose references the viewer may read, with their ids.
+pub fn listed_uses(db: State, viewer: Viewer) -> List<(Text, Use)> {
+  if viewer.is_maintainer { return db.uses.all().to_list() }
+  db.uses.all_with_key(it => it.user, viewer.id).to_list()
+}
+
 pub fn is_own_use(viewer: Viewer, use: Use) -> Bool { use.stamp.user_id == viewer.id }
 
 pub fn own_use(db: State, viewer: Viewer, id: Str) -> Use {

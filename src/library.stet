@@ -35,7 +35,8 @@ export query topics(user: User, db: State) -> List<Text> {
   Set.of(all).into_list().sorted()
 }
 
-fn has_words(text: Str, search: Str) -> Bool {
+pub fn has_words(text: Str, search: Str) -> Bool {
+  if search.is_blank() { return true }
   folded = text_search.fold(text)
   text_search.fold(search).words().all(word => folded.contains(word))
 }

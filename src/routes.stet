@@ -11,6 +11,7 @@ import ./marking
 import ./people
 import ./reset
 import ./state { database }
+import ./use_log
 import ./uses
 import ./writing
 
@@ -31,6 +32,7 @@ pub fn add(edit router: backend.Router) {
   marking.add_routes(edit router)
   people.add_routes(edit router)
   reset.add_routes(edit router)
+  use_log.add_routes(edit router)
   uses.add_routes(edit router)
   writing.add_routes(edit router)
   backend.add_sign_out(edit router, database)

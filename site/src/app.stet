@@ -11,6 +11,7 @@ import ./library_screen
 import ./people_screen
 import ./reset_screens
 import ./sign_in { SignInForm }
+import ./use_log_screen
 import ./welcome { WaitingNotice, Welcome }
 import ./writing_screens
 

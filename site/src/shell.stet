@@ -40,6 +40,10 @@ view Navigation(me: account.Me) {
       "To correct"
       if me.to_correct > 0 { <span class="badge danger end">"{me.to_correct}"</span> }
     </a>
+    <a href="/conversations" aria-current={if @section == "conversations" { "page" }}>
+      <Icon name={icons.messages_square}/>
+      "Conversations"
+    </a>
     if me.is_maintainer {
       <a href="/people" aria-current={if @section == "people" { "page" }}>
         <Icon name={icons.users}/>

@@ -31,5 +31,8 @@ pub view VersionHistory(answer: AnswerPage, edit reading: Int) {
         </li>
       }
     </ol>
+    <a href="/conversations?answer={answer.id}">
+      if answer.may_mark { "See where it was sent" } else { "See where you sent it" }
+    </a>
   </aside>
 }

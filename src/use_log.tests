@@ -1,0 +1,47 @@
+import test_tabs { BrowserTab, css }
+import server/scenarios { wait }
+import ./corrections { set_up_correction }
+import ./library { add_answer }
+import ./main { play }
+import ./people { new_helper }
+import ./uses { send_to }
+
+fn listed(tab: BrowserTab) -> List<Text> { tab.texts(css(".row-link")) }
+
+test "a helper's table has her own uses, and a maintainer's has everyone's"
+    with scenarios, test_tabs {
+  play(() => {
+    ((ann, mo, id), bo) = (set_up_correction(), new_helper("bo"))
+    expect bo.open_tab("/conversations").has_text(css("main"), "Nothing has been recorded yet.")
+    _ = send_to(bo, "#42", id, 2)
+    _ = send_to(ann, "#43", add_answer(mo, "Full disk", "Tidy up."))
+    expect listed(ann.open_tab("/conversations")) == ["#43", "#41"]
+
+    wait(2h)
+    tab = mo.open_tab("/conversations")
+    expect tab.texts(css("tbody tr")) == [
+      "#43 Full disk v1 ann 2 hours ago Still stands",
+      "#42 Slow build v2 bo 2 hours ago Still stands",
+      "#41 Slow build v1 ann 2 hours ago Needs correcting",
+    ]
+    tab.visit("/conversations?sort=title")
+    expect listed(tab) == ["#43", "#41", "#42"]
+    tab.visit("/conversations?filter=status:needs_correcting")
+    expect listed(tab) == ["#41"]
+    tab.visit("/conversations?search=slow+bo")
+    expect listed(tab) == ["#42"]
+    tab.visit("/answers/{id}")
+    tab.click("See where it was sent")
+    expect listed(tab) == ["#42", "#41"]
+  })
+}
+
+test "the second page starts where the first one ends" with scenarios {
+  play(() => {
+    ann = new_helper("ann")
+    id = add_answer(ann, "Slow build", "Wait.")
+    for number in 1..=27 { _ = send_to(ann, "#{number}", id) }
+    second = ann.send(Server.use_log.entries(none, Query { page: 2, page_size: 25 }))
+    expect second.total == 27 and second.rows.map(entry => copy entry.reference) == ["#2", "#1"]
+  })
+}
