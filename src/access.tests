@@ -80,7 +80,7 @@ fn set_up_users(name: Str) -> Customer {
   Customer {
     people: [user],
     staff: [copy admin, copy maintainer],  // They may see every user's data.
-    staff_only: ["/_calls/people/*", "/_calls/marking/*"],
+    staff_only: ["/_calls/people/*", "/_calls/marking/*", "/_calls/progress/*"],
     refused: [
       (signed_out, "/_calls/account/me"),
       (newcomer, only_for_the_team),

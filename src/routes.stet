@@ -9,6 +9,7 @@ import ./corrections
 import ./library
 import ./marking
 import ./people
+import ./progress
 import ./reset
 import ./state { database }
 import ./use_log
@@ -31,6 +32,7 @@ pub fn add(edit router: backend.Router) {
   library.add_routes(edit router)
   marking.add_routes(edit router)
   people.add_routes(edit router)
+  progress.add_routes(edit router)
   reset.add_routes(edit router)
   use_log.add_routes(edit router)
   uses.add_routes(edit router)

@@ -9,6 +9,7 @@ import ./conversation_screen
 import ./corrections_screen
 import ./library_screen
 import ./people_screen
+import ./progress_screen
 import ./reset_screens
 import ./sign_in { SignInForm }
 import ./use_log_screen

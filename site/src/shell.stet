@@ -45,6 +45,10 @@ view Navigation(me: account.Me) {
       "Conversations"
     </a>
     if me.is_maintainer {
+      <a href="/progress" aria-current={if @section == "progress" { "page" }}>
+        <Icon name={icons.gauge}/>
+        "Progress"
+      </a>
       <a href="/people" aria-current={if @section == "people" { "page" }}>
         <Icon name={icons.users}/>
         "People"

@@ -1,0 +1,82 @@
+// How far each correction has got. For anyone but a maintainer, the query is refused.
+import locale
+import extra/data_table { DataTable }
+import widgets/relative_time { RelativeTime }
+import ../../src/progress { Retraction, Waiting }
+import ./reference { short_name }
+import ./shell { Shell }
+
+view ProgressScreen() at "/progress" in Shell {
+  live overview = await Server.progress.overview()
+
+  <title>"Progress"</title>
+  <hgroup>
+    <h1>"Progress"</h1>
+    <p>"If a helper is away or has left, open her conversation and follow it up yourself."</p>
+  </hgroup>
+  <dl class="stats">
+    <div><dt>"Conversations to correct"</dt><dd>"{@overview.waiting.size}"</dd></div>
+    <div><dt>"Conversations corrected"</dt><dd>"{@overview.corrected}"</dd></div>
+    <div><dt>"Versions taken back"</dt><dd>"{@overview.retractions.size}"</dd></div>
+  </dl>
+  <div class="with-aside">
+    <div class="stack">
+      <h2>"Still waiting"</h2>
+      <WaitingTable waiting={@overview.waiting}/>
+    </div>
+    <aside class="stack">
+      <h2>"Taken back"</h2>
+      if @overview.retractions.is_empty() {
+        <p class="muted">"No version has been marked as misleading."</p>
+      }
+      for retraction in @overview.retractions key (retraction.answer_id, retraction.number) {
+        <RetractionCard retraction={retraction}/>
+      }
+    </aside>
+  </div>
+}
+
+view WaitingTable(waiting: List<Waiting>) {
+  live columns = [
+    data_table.column("reference", "Conversation"),
+    data_table.column("helpers", "Helpers"),
+    data_table.column("since", "Listed", searchable: false),
+  ]
+  live table =
+    data_table.table(waiting, row => row.conversation_id, @columns, default_sort: "since")
+
+  <DataTable
+    table={@table}
+    label="Conversations to correct"
+    empty="Nobody is waiting for a correction."
+  >
+    view cell(row, field) {
+      match field {
+        "reference" => <a class="row-link" href="/conversations/{row.conversation_id}">
+          {short_name(row.reference)}
+        </a>
+        "since" => <RelativeTime at={row.since} is_past={true}/>
+        else => "{row.helpers}"
+      }
+    }
+  </DataTable>
+}
+
+view RetractionCard(retraction: Retraction) {
+  <div class="card stack retraction">
+    <a href="/answers/{retraction.answer_id}?version={retraction.number}">{retraction.title}</a>
+    <small class="muted">
+      "Version {retraction.number}, marked {locale.date_time(retraction.marked_at)}"
+    </small>
+    if retraction.reached == 0 {
+      <p>"It was never sent."</p>
+    } else {
+      <progress
+        aria-label="Corrected"
+        value={retraction.corrected}
+        max={retraction.reached}
+      ></progress>
+      <p>"{retraction.corrected} of {retraction.reached} corrected"</p>
+    }
+  </div>
+}
