@@ -35,3 +35,13 @@ fieldset[name=code] { display: contents }
   border-radius: 0 var(--radius) var(--radius) 0;
   background: color-mix(in oklab, var(--destructive) 7%, var(--card));
 }
+
+/* The cards space their own contents. */
+article p { margin-block: 0 }
+
+.brand { line-height: 1.15; text-wrap: balance }
+.shell nav .badge.danger { background: var(--destructive); color: var(--background); font-weight: 600 }
+.correction code { background: color-mix(in oklab, currentColor 8%, transparent) }
+
+/* A long link or title breaks inside its cell, so that the last columns stay in view. */
+td.wraps { min-width: 9rem; white-space: normal; overflow-wrap: anywhere }

@@ -164,10 +164,10 @@ test "she's shown the corrections for what others sent too, and copies each once
     take_back(mo, memory, 1, "That frees nothing.")
     wait(3h)
     tab = ann.open_tab("/corrections")
-    expect tab.texts(css(".slip > p")) == [
-      "Version 1 of “Slow build” was sent by ann 3 hours ago.",
-      "Version 1 of “Full disk” was sent by bo 3 hours ago.",
-      "Version 1 of “No memory” was sent by bo 3 hours ago.",
+    expect tab.texts(css(".source")) == [
+      "Slow build Version 1, sent by ann 3 hours ago",
+      "Full disk Version 1, sent by bo 3 hours ago",
+      "No memory Version 1, sent by bo 3 hours ago",
     ]
     tab.click("Copy the correction")
     expect tab.copied() == "Don't delete it.\n\nThat frees nothing."

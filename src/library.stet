@@ -46,8 +46,16 @@ fn listing(db: State, id: Str, answer: Answer, text: Str) -> Listing {
     id,
     title: answer.title,
     topics: answer.topics,
-    excerpt: text.first_bytes(excerpt_bytes),
+    excerpt: excerpt(text),
     use_count: db.uses.all_by(it => it.sent_version).under(id).count(),
     is_retired: answer.is_retired,
   }
 }
+
+// The start of a text, without the backticks that mark its code.
+fn excerpt(text: Str) -> Text {
+  plain = text.lines().filter(line => not line.starts_with("```")).join(" ").replace("`", "")
+  plain.first_bytes(excerpt_bytes)
+}
+
+expect excerpt("Run `it`:\n```sh\nmake\n```") == "Run it: make"

@@ -20,9 +20,9 @@ test "a helper's table has her own uses, and a maintainer's has everyone's"
     wait(2h)
     tab = mo.open_tab("/conversations")
     expect tab.texts(css("tbody tr")) == [
-      "#43 Full disk v1 ann 2 hours ago Still stands",
-      "#42 Slow build v2 bo 2 hours ago Still stands",
-      "#41 Slow build v1 ann 2 hours ago Needs correcting",
+      "#43 Full disk Version 1 ann 2 hours ago Still stands",
+      "#42 Slow build Version 2 bo 2 hours ago Still stands",
+      "#41 Slow build Version 1 ann 2 hours ago Needs correcting",
     ]
     tab.visit("/conversations?sort=title")
     expect listed(tab) == ["#43", "#41", "#42"]
@@ -43,5 +43,14 @@ test "the second page starts where the first one ends" with scenarios {
     for number in 1..=27 { _ = send_to(ann, "#{number}", id) }
     second = ann.send(Server.use_log.entries(none, Query { page: 2, page_size: 25 }))
     expect second.total == 27 and second.rows.map(entry => copy entry.reference) == ["#2", "#1"]
+  })
+}
+
+test "a long reference doesn't push the status out of view" with scenarios, test_tabs {
+  play(() => {
+    (ann, mo, id) = set_up_correction()
+    _ = send_to(ann, "https://forum.example/t/{"hangs".repeat(40)}", id)
+    tab = mo.open_tab("/conversations")
+    expect tab.bounding_boxes(css("td .badge")).all(box => box.x + box.width < 1250.0)
   })
 }

@@ -9,10 +9,12 @@ view AccountScreen() at "/account" in Shell {
   live me = await Server.account.me()
 
   <title>"Your account"</title>
-  <hgroup>
-    <h1>"Your account"</h1>
-    <p>"Your role is {@me.role.name}."</p>
-  </hgroup>
+  <header>
+    <hgroup>
+      <h1>"Your account"</h1>
+      <p>"Your role is {@me.role.name}."</p>
+    </hgroup>
+  </header>
   <div class="columns">
     <NameForm name={@me.name}/>
     <PasswordForm/>

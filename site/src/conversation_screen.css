@@ -30,7 +30,8 @@ li::before {
 }
 
 .follow-up::before { background: var(--success) }
-.summary { font-weight: 500 }
+details { border: 0 }
+.summary { margin: 0; font-weight: 500 }
 .struck { text-decoration: line-through }
-summary { color: var(--muted-foreground); font-weight: 400 }
+summary { width: fit-content; padding-block: 0.25rem; color: var(--muted-foreground); font-weight: 400 }
 .settled { border-color: var(--border); background: var(--muted) }

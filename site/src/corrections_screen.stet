@@ -11,12 +11,14 @@ view CorrectionsScreen() at "/corrections" in Shell {
   live done = await Server.corrections.my_latest()
 
   <title>"To correct"</title>
-  <hgroup>
-    <h1>"To correct"</h1>
-    <p>
-      "You sent advice here that has been taken back. Post the correction, and then tick it off."
-    </p>
-  </hgroup>
+  <header>
+    <hgroup>
+      <h1>"To correct"</h1>
+      <p>
+        "You sent advice here that has been taken back. Post the correction, and then tick it off."
+      </p>
+    </hgroup>
+  </header>
   <div class="with-aside">
     <div class="stack" tabindex="-1">
       if @to_do.is_empty() {

@@ -1,5 +1,4 @@
-.search { font-size: 1.1rem; min-height: 3rem }
-.search input { font-size: inherit }
+.search { font-size: 1.1rem; min-height: 3rem; width: 100%; max-width: none }
 
 .topics { display: flex; flex-wrap: wrap; gap: 0.4rem }
 .topics button { flex: none; border-radius: 1rem }
@@ -7,7 +6,7 @@
 
 .answers {
   display: grid;
-  grid-template-columns: repeat(auto-fill, minmax(min(21rem, 100%), 1fr));
+  grid-template-columns: repeat(auto-fill, minmax(min(18rem, 100%), 1fr));
   gap: 1rem;
   padding: 0;
   list-style: none;
@@ -15,7 +14,7 @@
 
 .card { position: relative; display: flex; flex-direction: column; gap: 0.6rem; overflow-wrap: anywhere }
 .card:hover { border-color: var(--primary) }
-.card h2 { font-size: 1.15rem; line-height: 1.3 }
+.card h2 { font-family: var(--font-heading); font-size: 1.25rem; line-height: 1.3 }
 .card .row { --gap: 0.35rem; margin-top: auto; padding-top: 0.3rem }
 .card a { color: inherit; text-decoration: none }
 

@@ -19,16 +19,14 @@ view LibraryScreen(edit search: Text = "", edit topic: Text = "") at "/" in Shel
     <a class="button" href="/answers/new"><Icon name={icons.plus}/>"Add an answer"</a>
   </header>
   <div class="stack">
-    <div class="input search">
-      <Icon name={icons.search}/>
-      <input
-        type="search"
-        aria-label="Search the library"
-        placeholder="What are they asking about?"
-        value={edit @search}
-        autofocus
-      />
-    </div>
+    <input
+      type="search"
+      class="search"
+      aria-label="Search the library"
+      placeholder="What are they asking about?"
+      value={edit @search}
+      autofocus
+    />
     if not @topics.is_empty() { <TopicFilter topics={@topics} chosen={edit @topic}/> }
   </div>
   if @on_topic.is_empty() {

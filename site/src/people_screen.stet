@@ -19,10 +19,12 @@ view PeopleScreen() at "/people" in Shell {
   live is_admin = @me.role is :admin
 
   <title>"People"</title>
-  <hgroup>
-    <h1>"People"</h1>
-    <p>"Helpers use and add answers. Maintainers also fix them and take them back."</p>
-  </hgroup>
+  <header>
+    <hgroup>
+      <h1>"People"</h1>
+      <p>"Helpers use and add answers. Maintainers also fix them and take them back."</p>
+    </hgroup>
+  </header>
   <div class="with-aside">
     <div class="stack">
       if not @waiting.is_empty() {

@@ -10,10 +10,12 @@ view ProgressScreen() at "/progress" in Shell {
   live overview = await Server.progress.overview()
 
   <title>"Progress"</title>
-  <hgroup>
-    <h1>"Progress"</h1>
-    <p>"If a helper is away or has left, open her conversation and follow it up yourself."</p>
-  </hgroup>
+  <header>
+    <hgroup>
+      <h1>"Progress"</h1>
+      <p>"If a helper is away or has left, open the conversation and follow it up yourself."</p>
+    </hgroup>
+  </header>
   <dl class="stats">
     <div><dt>"Conversations to correct"</dt><dd>"{@overview.waiting.size}"</dd></div>
     <div><dt>"Conversations corrected"</dt><dd>"{@overview.corrected}"</dd></div>
@@ -38,8 +40,8 @@ view ProgressScreen() at "/progress" in Shell {
 
 view WaitingTable(waiting: List<Waiting>) {
   live columns = [
-    data_table.column("reference", "Conversation"),
-    data_table.column("helpers", "Helpers"),
+    data_table.column("reference", "Conversation", cell_class: "wraps"),
+    data_table.column("helpers", "Helpers", cell_class: "wraps"),
     data_table.column("since", "Listed", searchable: false),
   ]
   live table =

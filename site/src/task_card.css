@@ -3,3 +3,4 @@
 h2 { font-family: var(--font-sans); font-size: 1.05rem }
 h2 :global(a) { color: inherit; text-decoration: none }
 h2 :global(a:hover) { text-decoration: underline }
+.source small { display: block }

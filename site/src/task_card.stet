@@ -51,18 +51,17 @@ action offer_undo(follow_up_id: Text, reference: Text) {
 
 view CorrectionSlip(correction: DueCorrection) {
   <div class="stack slip">
-    <p class="muted">
-      <a href="/answers/{correction.answer_id}?version={correction.number}">
-        "Version {correction.number} of “{correction.title}”"
-      </a>
-      " was sent"
-      for i, sending in correction.sendings key i {
-        if i > 0 { ", and" }
-        " by {sending.sender} "
-        <RelativeTime at={sending.at} is_past={true}/>
-      }
-      "."
-    </p>
+    <div class="source">
+      <a href="/answers/{correction.answer_id}?version={correction.number}">{correction.title}</a>
+      <small class="muted">
+        "Version {correction.number}, sent"
+        for i, sending in correction.sendings key i {
+          if i > 0 { ", and" }
+          " by {sending.sender} "
+          <RelativeTime at={sending.at} is_past={true}/>
+        }
+      </small>
+    </div>
     <div class="correction"><ReplyText text={correction.text}/></div>
   </div>
 }

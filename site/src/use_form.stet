@@ -5,6 +5,7 @@ import ../../src/answers { AnswerPage, ShownVersion }
 import ../../src/uses { Receipt, Reference }
 import ./copying { CopyButton }
 import ./layout { Field }
+import ./reference { short_name }
 
 data Recorded { reference: Text, receipt: Receipt, is_copied: Bool }
 
@@ -32,7 +33,7 @@ pub view UseForm(answer: AnswerPage, version: ShownVersion) {
     <Field
       label={if @is_withdrawn { "Already sent it? Say where" } else { "Where are you sending it?" }}
       name="reference"
-      placeholder="A link to the conversation, or its ticket number"
+      placeholder="A link to the thread, or a ticket number"
       required
       autocomplete="off"
     />
@@ -57,7 +58,7 @@ view Outcome(recorded: Recorded, version: ShownVersion, on.struck_out) {
     role="status"
   >
     <p>
-      "Recorded for {recorded.reference}. "
+      "Recorded for {short_name(recorded.reference)}. "
       if @is_misleading {
         "This version has been taken back, so that conversation is now on your list to correct."
       } else if recorded.is_copied {

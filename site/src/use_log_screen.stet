@@ -71,8 +71,8 @@ fn columns_for(is_maintainer: Bool) -> List<data_table.Column> {
   statuses =
     Status.all.map(status => FilterOption { value: status.name, label: status_label(status) })
   [
-    data_table.column("reference", "Conversation"),
-    data_table.column("title", "Answer"),
+    data_table.column("reference", "Conversation", cell_class: "wraps"),
+    data_table.column("title", "Answer", cell_class: "wraps"),
     data_table.column("sender", "Helper", hidden: not is_maintainer),
     data_table.column("at", "Sent"),
     data_table.column("status", "Status", filter: true, options: statuses),
@@ -84,7 +84,7 @@ view Cell(entry: Entry, field: Str) {
     "reference" => <a class="row-link" href="/conversations/{entry.conversation_id}">
       {short_name(entry.reference)}
     </a>
-    "title" => <span>"{entry.title} " <small class="muted">"v{entry.number}"</small></span>
+    "title" => <span>"{entry.title} " <small class="muted">"Version {entry.number}"</small></span>
     "sender" => "{entry.sender}"
     "at" => <RelativeTime at={entry.at} is_past={true}/>
     else => <StatusBadge status={entry.status}/>

@@ -15,7 +15,7 @@ view NewAnswerScreen() at "/answers/new" in Shell {
   var draft = Draft<Content>.blank()
 
   <title>"Add an answer"</title>
-  <h1>"Add an answer"</h1>
+  <header><h1>"Add an answer"</h1></header>
   <div class="columns editor">
     <form
       edits={edit @draft}
@@ -27,8 +27,8 @@ view NewAnswerScreen() at "/answers/new" in Shell {
     >
       <ContentFields content={edit @draft}/>
       <footer>
-        <button class="primary">"Add to the library"</button>
         <button type="button" on.click={router.push("/")}>"Cancel"</button>
+        <button class="primary">"Add to the library"</button>
       </footer>
     </form>
     <aside class="card stack">
@@ -46,10 +46,12 @@ view FixAnswerScreen(id: Text) at "/answers/{id}/fix" in Shell {
   live is_rewritten = @draft.text.text() != @saved.text
 
   <title>"Fix an answer"</title>
-  <hgroup>
-    <h1>"Fix an answer"</h1>
-    <p>"Changing the reply makes a new version. The earlier ones are kept."</p>
-  </hgroup>
+  <header>
+    <hgroup>
+      <h1>"Fix an answer"</h1>
+      <p>"Changing the reply makes a new version. The earlier ones are kept."</p>
+    </hgroup>
+  </header>
   <div class="columns editor">
     <form
       edits={edit @draft}
@@ -76,8 +78,8 @@ view FixAnswerScreen(id: Text) at "/answers/{id}/fix" in Shell {
         </div>
       }
       <footer>
-        <button class="primary">"Save"</button>
         <button type="button" on.click={router.push("/answers/{id}")}>"Cancel"</button>
+        <button class="primary">"Save"</button>
       </footer>
     </form>
     <aside class="card stack">
