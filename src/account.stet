@@ -20,7 +20,7 @@ export query me(user: User, db: State) -> Me {
     name: db.names.get(user.id) else panic("every account is made with a name"),
     role: roles.with_rank(user.role),
     is_maintainer: user.role >= Role.maintainer.rank(),
-    to_correct: owed.conversation_ids(owed.by_helper(db, user.id)).size,
+    to_correct: owed.count_for_helper(db, user.id),
   }
 }
 

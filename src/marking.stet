@@ -3,6 +3,7 @@ import calls { Edit, Seen }
 import server/backend { Tx, User }
 import ./access { Maintainer }
 import ./answers { ShownMark }
+import ./correction_mail
 import ./records { Mark }
 import ./state { State }
 
@@ -51,6 +52,7 @@ pub fn mark_versions(
 
     stamp = db.next_stamp(tx)
     db.marks.put((id, number), Mark { correction, stamp })
+    correction_mail.notify_senders(db, edit tx, (id, number))
   }
 }
 
@@ -66,7 +68,11 @@ export mutation reword(
 ) -> Correction {
   var saved = access.mark(db, access.maintainer_for(user), (id, number))
   saved.correction = change.over(saved.correction)
-  if marks_again { saved.stamp = db.next_stamp(tx) }
+  if marks_again {
+    saved.stamp = db.next_stamp(tx)
+    correction_mail.notify_senders(db, edit tx, (id, number))
+  }
+
   db.marks.put((id, number), saved)
   saved.correction
 }

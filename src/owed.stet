@@ -70,3 +70,5 @@ pub fn conversation_ids(uses: [Use]) -> List<Text> {
 
   Set.of(uses.map(use => copy use.conversation_id)).into_list()
 }
+
+pub fn count_for_helper(db: State, id: Text) -> Int { conversation_ids(by_helper(db, id)).size }

@@ -5,6 +5,7 @@ import ./account
 import ./account_mail
 import ./answers
 import ./conversations
+import ./correction_mail
 import ./corrections
 import ./library
 import ./marking
@@ -40,6 +41,7 @@ pub fn add(edit router: backend.Router) {
   backend.add_sign_out(edit router, database)
   router.background(() => account_mail.send_codes(database))
   router.background(() => account_mail.send_links(database))
+  router.background(() => correction_mail.send_notices())
 }
 
 // Says who sent each request.
