@@ -47,6 +47,12 @@ export query history(user: User, db: State, id: Text) -> History {
   }
 }
 
+// For filling in the form when a helper comes to an answer from a conversation.
+export query reference_of(user: User, db: State, id: Text?) -> Text? {
+  viewer = access.viewer_for(user)
+  access.find_conversation(db, viewer, try id)?.reference
+}
+
 fn use_event(db: State, viewer: Viewer, id: Str, use: Use) -> Event {
   Event {
     id,

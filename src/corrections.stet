@@ -7,8 +7,9 @@ import ./owed
 import ./records { FollowUp, Use, VersionKey }
 import ./state { State }
 
-// A conversation that needs correcting.
-pub data Task { reference: Text, due: Due, may_follow_up: Bool }
+// A conversation that needs correcting. `fixed_answer_ids` are those of its answers that have a
+// better version to send.
+pub data Task { reference: Text, due: Due, fixed_answer_ids: List<Text>, may_follow_up: Bool }
 
 // All that a tick would clear. The page sends this back with the tick, which is refused if any of
 // it has changed, so that nobody clears a correction that they haven't seen.
@@ -47,9 +48,12 @@ export query my_latest(user: User, db: State) -> List<Done> {
 }
 
 pub fn task_for(db: State, conversation: Conversation) -> Task {
+  due = due_in(db, conversation)
+  answer_ids = due.corrections.map(correction => copy correction.answer_id)
   Task {
     reference: conversation.reference,
-    due: due_in(db, conversation),
+    due,
+    fixed_answer_ids: answer_ids.filter(id => db.answers.get(id)?.is_retired == false),
     may_follow_up: conversation.may_follow_up,
   }
 }

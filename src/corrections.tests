@@ -207,3 +207,18 @@ test "a reference that isn't a web address is never made into a link" with test_
     expect not ann.open_tab("/corrections").is_visible("Open the conversation")
   })
 }
+
+test "she sends the fixed answer from her list, and still has to tick it off" with test_tabs {
+  play(() => {
+    (ann, mo, id) = set_up_correction()
+    tab = ann.open_tab("/corrections")
+    tab.click("Send the fixed answer too")
+    expect tab.value("Where are you sending it?") == "#41"
+    tab.click("Record and copy")
+    expect tab.copied() == "Prune the cache." and to_correct(ann) == ["#41"]
+
+    mo.send(Server.marking.set_retired(id, Seen.of(2), true))
+    tab.visit("/corrections")
+    expect not tab.is_visible("Send the fixed answer too")
+  })
+}

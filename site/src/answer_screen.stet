@@ -2,14 +2,20 @@
 import icons { Icon }
 import locale
 import ../../src/answers { AnswerPage, ShownMark, ShownVersion }
+import ../../src/conversations
 import ./marking_forms { MarkActions, MarkButton, RetireButton }
 import ./reply_text { Changes, ReplyText }
 import ./shell { Shell }
 import ./use_form { UseForm }
 import ./version_history { VersionHistory }
 
-view AnswerScreen(id: Text, version: Int? = none) at "/answers/{id}" in Shell {
+view AnswerScreen(
+  id: Text,
+  version: Int? = none,
+  conversation: Text? = none,
+) at "/answers/{id}" in Shell {
   live answer = await Server.answers.one(id)
+  live known_reference = await Server.conversations.reference_of(conversation)
 
   // This doesn't follow the answer, so that the text can't change just as a helper goes to use it.
   var reading = version else @answer.current
@@ -21,7 +27,9 @@ view AnswerScreen(id: Text, version: Int? = none) at "/answers/{id}" in Shell {
     <div class="stack">
       if @shown is some(chosen) {
         <Notice answer={@answer} version={chosen} on.show_current={@reading = @answer.current}/>
-        <VersionCard answer={@answer} version={chosen} key={chosen.number}/>
+        <VersionCard answer={@answer} version={chosen} key={chosen.number}>
+          <UseForm answer={@answer} version={chosen} suggestion={@known_reference else ""}/>
+        </VersionCard>
       } else {
         <p class="empty">"This answer has no version {@reading}."</p>
       }
@@ -63,7 +71,7 @@ view Notice(answer: AnswerPage, version: ShownVersion, on.show_current) {
   }
 }
 
-view VersionCard(answer: AnswerPage, version: ShownVersion) {
+view VersionCard(answer: AnswerPage, version: ShownVersion, children: view()) {
   var shows_changes = false
   live previous = answer.versions.first_where(it => it.number + 1 == version.number)
   live is_offered = version.number == answer.current and not answer.is_retired
@@ -89,7 +97,7 @@ view VersionCard(answer: AnswerPage, version: ShownVersion) {
     } else {
       <ReplyText text={version.text}/>
     }
-    <UseForm answer={answer} version={version}/>
+    children()
   </article>
 }
 

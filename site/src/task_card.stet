@@ -21,7 +21,7 @@ pub view TaskCard(item: Task, children: view()) {
   <article class="card stack task" tabindex="-1">
     <h2>children()</h2>
     for correction in item.due.corrections key correction.marked_step {
-      <CorrectionSlip correction={correction}/>
+      <CorrectionSlip item={item} correction={correction}/>
     }
     <div class="row">
       <CopyButton text={message_for(item.due)} label="Copy the correction"/>
@@ -49,7 +49,7 @@ action offer_undo(follow_up_id: Text, reference: Text) {
   }
 }
 
-view CorrectionSlip(correction: DueCorrection) {
+view CorrectionSlip(item: Task, correction: DueCorrection) {
   <div class="stack slip">
     <div class="source">
       <a href="/answers/{correction.answer_id}?version={correction.number}">{correction.title}</a>
@@ -63,6 +63,14 @@ view CorrectionSlip(correction: DueCorrection) {
       </small>
     </div>
     <div class="correction"><ReplyText text={correction.text}/></div>
+    if item.fixed_answer_ids.has(correction.answer_id) {
+      <a
+        class="fixed"
+        href="/answers/{correction.answer_id}?conversation={item.due.conversation_id}"
+      >
+        "Send the fixed answer too"
+      </a>
+    }
   </div>
 }
 

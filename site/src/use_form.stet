@@ -9,7 +9,7 @@ import ./reference { short_name }
 
 data Recorded { reference: Text, receipt: Receipt, is_copied: Bool }
 
-pub view UseForm(answer: AnswerPage, version: ShownVersion) {
+pub view UseForm(answer: AnswerPage, version: ShownVersion, suggestion: Str) {
   var latest: Recorded? = none
 
   // Text that mustn't be sent can still be recorded, since she may have sent it already.
@@ -33,6 +33,7 @@ pub view UseForm(answer: AnswerPage, version: ShownVersion) {
     <Field
       label={if @is_withdrawn { "Already sent it? Say where" } else { "Where are you sending it?" }}
       name="reference"
+      value={suggestion}
       placeholder="A link to the thread, or a ticket number"
       required
       autocomplete="off"
