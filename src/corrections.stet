@@ -82,6 +82,12 @@ fn due_correction(db: State, key: VersionKey, uses: [Use]) -> DueCorrection {
 
 // Returns the follow-up's id.
 export mutation follow_up(user: User, edit db: State, edit tx: Tx, seen: Seen<Due>) -> Text {
+  // A tick makes no difference to any other conversation.
+  claim every use: Use {
+    use.conversation_id == seen.value.conversation_id
+      or owed.is_uncorrected(db, use) == owed.is_uncorrected(old db, use)
+  }
+
   conversation =
     access.conversation_to_follow_up(db, access.viewer_for(user), seen.value.conversation_id)
   due = due_in(db, conversation)

@@ -4,7 +4,8 @@ import server/backend { Tx, User }
 import ./access { Maintainer }
 import ./answers { ShownMark }
 import ./correction_mail
-import ./records { Mark }
+import ./owed
+import ./records { Mark, Use }
 import ./state { State }
 
 pub type Correction = records.Correction
@@ -29,6 +30,15 @@ pub fn mark_versions(
   numbers: [Int],
   typed: Correction?,
 ) {
+  // Nobody who was sent one of these versions is overlooked.
+  claim if succeeds and (old db).is_in_order() {
+    every use: Use {
+      if use.was_sent and use.version.0 == id and numbers.has(use.version.1) {
+        owed.is_uncorrected(db, use)
+      }
+    }
+  }
+
   if numbers.is_empty() {
     fail calls.invalid("Tick the versions that this correction is for.")
   }

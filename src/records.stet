@@ -46,7 +46,7 @@ pub data Use {
   reference: Private<Reference>,
   stamp: Stamp,
   was_sent: Bool = true,  // This is false once she has struck it out.
-}
+} where reference.owner == stamp.user_id
 
 // Someone went back to a conversation. This keeps the corrections as they were worded then.
 pub data FollowUp { conversation_id: Text, corrections: List<Text>, stamp: Stamp }

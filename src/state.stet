@@ -14,7 +14,7 @@ pub type State {
   pub marks: store.Table<VersionKey, Mark> = store.Table(),
   pub uses: store.Table<Text, Use, store.InMemory, UseIndexes> = store.Table(),
   pub follow_ups: store.Table<Text, FollowUp, store.InMemory, FollowUpIndexes> = store.Table(),
-  last_step: Int = 0,
+  pub readonly last_step: Int = 0,
 }
 
 pub State is store.Tables
@@ -82,7 +82,7 @@ pub State is saved_state.Stored {
   // This runs after every change, whichever mutation, job or sign-up made it. If a rule is broken,
   // nothing is saved. A `proved require` shows that no mutation can break its rule.
   fn rules(before: State, after: State, edit tx: saved_state.Tx) {
-    State { names, answers, versions, marks, uses, follow_ups, last_step } = after
+    State { names, answers, versions, marks, uses, follow_ups, last_step: _ } = after
 
     only_own_name = names.all_changes(before.names, (member_id, _, _) => member_id == tx.user_id)
     tx.guard_rule(
@@ -101,9 +101,6 @@ pub State is saved_state.Stored {
     is_author = versions.all_new_values(before.versions, it => it.author_id, id => id == tx.user_id)
     kept_authors = tx.keeps_rule("nobody writes a version in someone else's name", is_author)
     proved require kept_authors
-
-    kept_order = tx.keeps_rule("the steps never go back", last_step >= before.last_step)
-    proved require kept_order
 
     new_uses_are_honest = uses.all_new_values(
       before.uses,
@@ -169,6 +166,17 @@ pub State is saved_state.Stored {
       offers_no_marked and marks_no_offered,
     )
     proved require kept_offers
+
+    in_order = after.last_step >= before.last_step
+      and after.follow_ups.all_new_values(
+        before.follow_ups,
+        it => it.stamp.step,
+        step => step <= after.last_step,
+      )
+    kept_order =
+      checks.keeps_rule("the steps never go back, and no follow-up is ahead of them", in_order)
+    proved require kept_order
+    proved require if before.is_in_order() and checks.have_passed() { after.is_in_order() }
   }
 }
 
@@ -181,3 +189,12 @@ fn is_fresh(stamp: Stamp, before: State, after: State, tx: saved_state.Tx) -> Bo
 pub fn State.offers(self, key: VersionKey) -> Bool {
   @answers.get(key.0) is some(answer) and not answer.is_retired and answer.current == key.1
 }
+
+// No follow-up is ahead of its time, so none can cover a mark or a use that's still to come.
+pub spec fn State.is_in_order(self) -> Bool {
+  every id: Text {
+    if @follow_ups.row(id) is some(saved) { saved.stamp.step <= @last_step }
+  }
+}
+
+pub proof fn new_state_is_in_order() { claim State {}.is_in_order() }

@@ -58,8 +58,12 @@ test "nobody writes a version in someone else's name" {
   expect not is_allowed("ann", db => db.versions.put(("cache", 3), version_by("bo")))
 }
 
-test "the steps never go back" {
+test "the steps never go back, and no follow-up is ahead of them" {
   expect not is_allowed("ann", db => { db.last_step = 0 })
+  expect not is_allowed("ann", db => {
+    add_follow_up(edit db, "second", "ann")
+    db.last_step -= 1
+  })
 }
 
 test "a use is stamped by its helper, for a real version" {

@@ -4,6 +4,7 @@ import unicode
 import server/backend { Tx, User }
 import server/private_rows { Private }
 import ./access
+import ./owed
 import ./records { Use }
 import ./references
 import ./state { State }
@@ -22,6 +23,17 @@ export mutation record(
   number: Int,
   reference: Reference,
 ) -> Receipt {
+  claim if succeeds {
+    db.uses.row(result.use_id) is some(saved)
+      and saved.version == (answer_id, number)
+      and saved.was_sent
+  }
+
+  // However often the conversation has been followed up, fresh bad advice isn't overlooked.
+  claim if succeeds and (old db).is_in_order() and db.marks.row((answer_id, number)) is not none {
+    db.uses.row(result.use_id) is some(saved) and owed.is_uncorrected(db, saved)
+  }
+
   viewer = access.viewer_for(user)
   _ = access.version(db, viewer, (answer_id, number))
   trimmed = Reference.of(unicode.trim(reference))

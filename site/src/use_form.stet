@@ -23,6 +23,7 @@ pub view UseForm(answer: AnswerPage, version: ShownVersion, suggestion: Str) {
     @latest = Recorded { reference, receipt, is_copied }
   }
 
+  // allow(unchecked-edit): This only adds a use, and its field starts with just a suggestion.
   <form
     key={version.number}
     on.submit={
