@@ -1,0 +1,72 @@
+#!/usr/bin/env python3
+"""Takes the built server through one correction, with the longest reply and many conversations.
+
+To measure a larger team's history by hand, set USES.
+"""
+import http.client
+import json
+import os
+import subprocess
+import time
+import uuid
+
+PORT = int(os.environ["PORT"])
+USES = int(os.environ.get("USES", "300"))
+ADMIN = {"email": "admin@example.com", "password": uuid.uuid4().hex}
+headers = {"content-type": "application/json", "origin": f"http://127.0.0.1:{PORT}"}
+
+
+def connect():
+    for _ in range(300):
+        try:
+            connection = http.client.HTTPConnection("127.0.0.1", PORT, timeout=60)
+            connection.connect()
+            return connection
+        except ConnectionRefusedError:
+            time.sleep(0.1)
+    raise SystemExit("the server didn't start")
+
+
+def call(path, **arguments):
+    key = {"idempotency-key": uuid.uuid4().hex}
+    connection.request("POST", f"/_calls/{path}", json.dumps(arguments), headers | key)
+    reply = connection.getresponse()
+    body = reply.read()
+    assert reply.status == 200, (path, reply.status, body)
+    if cookie := reply.getheader("set-cookie"):
+        headers["cookie"] = cookie.split(";")[0]
+    return json.loads(body)
+
+
+def timed(path, **arguments):
+    start = time.monotonic()
+    result = call(path, **arguments)
+    print(f"{path}: {(time.monotonic() - start) * 1000:.0f} ms")
+    return result
+
+
+def correct_a_popular_answer():
+    call("account/sign_in", **ADMIN)
+    content = {"title": "Slow build", "topics": [], "text": "🔥" * 10_000}
+    answer_id = call("writing/add", content=content)
+    for number in range(USES):
+        reference = f"https://code.example/issues/{number}"
+        call("uses/record", answer_id=answer_id, number=1, reference=reference)
+
+    change = {"was": content, "now": content | {"text": "🧯" * 10_000}}
+    timed("writing/revise", id=answer_id, change=change, note="", misleading=[1], correction="Don't.")
+    assert timed("account/me")["to_correct"] == USES
+    assert timed("use_log/entries", answer_id=None, query={})["total"] == USES
+    assert timed("answers/one", id=answer_id)["versions"][0]["text"] == content["text"]
+    timed("corrections/follow_up", seen=timed("corrections/mine")[0]["due"])
+    assert len(timed("progress/overview")["waiting"]) == USES - 1
+
+
+settings = {"ADMIN_EMAIL": ADMIN["email"], "ADMIN_PASSWORD": ADMIN["password"]}
+server = subprocess.Popen([os.environ["PROGRAM"]], env=os.environ | settings)
+try:
+    connection = connect()
+    correct_a_popular_answer()
+finally:
+    server.terminate()
+    server.wait()
