@@ -9,6 +9,8 @@ import ./main { play }
 import ./people { invited, new_helper }
 import ./uses { send_to }
 import ./writing { Content }
+import ./conversations
+import ./references
 
 // This fails if a user can see or change what's another's, or use what's only for maintainers. It
 // finds each export by itself. What the team is meant to share is listed here.
@@ -98,4 +100,5 @@ fn add_corrections(name: Str, user: TestClient, maintainer: TestClient) {
   fix = Edit.of(saved, Content { ..saved, text: "Upgrade." })
   _ = maintainer.send(Server.writing.revise(id, fix, "", [1], "Don't wait."))
   _ = tick_first(user)
+  _ = user.send(Server.conversations.reference_of(references.conversation_id("{name}'s ticket 2")))
 }

@@ -64,7 +64,9 @@ test "a helper can't open a conversation that she had no part in, but a maintain
   play(() => {
     (_, mo, _) = set_up_correction()
     opening = Server.conversations.history(conversation_id("#41"))
-    expect new_helper("bo").send(opening) fails e and e.kind is :not_found
+    bo = new_helper("bo")
+    expect bo.send(Server.conversations.reference_of(conversation_id("#41"))) is none
+    expect bo.send(opening) fails e and e.kind is :not_found
     expect mo.send(opening).reference == "#41"
   })
 }

@@ -57,11 +57,11 @@ test "a tick from an old screen doesn't clear a correction that wasn't on it" {
     (bo, other) = (new_helper("bo"), add_fixed_answer(mo, "Full disk"))
     _ = send_to(bo, "#41", other)
     seen = first_due(ann)
-    match each(0..3) {
+    as_it_was: records.Correction = "Don't delete it."
+    match each(0..4) {
       0 => take_back(mo, other, 1, "That frees nothing.")
-      1 => _ = mo.send(
-        Server.marking.reword(id, 1, calls.Edit.of("Don't delete it.", "Restore it."), false)
-      )
+      1 => _ = mo.send(Server.marking.reword(id, 1, calls.Edit.of(as_it_was, "Restore it."), false))
+      2 => _ = mo.send(Server.marking.reword(id, 1, calls.Edit.of(as_it_was, as_it_was), true))
       else => _ = send_to(bo, "#41", id)
     }
 

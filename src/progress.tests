@@ -59,3 +59,14 @@ test "a helper isn't offered the team's progress, and can't get it" {
     expect tab.is_visible("Only a maintainer can do that.")
   })
 }
+
+test "advice that's sent after its mark has only been waiting since it was sent" {
+  play(() => {
+    (ann, mo, id) = set_up_correction()
+    wait(3h)
+    _ = send_to(ann, "#42", id)
+    wait(2h)
+    rows = mo.open_tab("/progress").texts(css("tbody tr"))
+    expect rows == ["#41 ann 5 hours ago", "#42 ann 2 hours ago"]
+  })
+}

@@ -98,3 +98,17 @@ test "only its helper can strike out a use" {
     expect reach(ann, id) == [1]
   })
 }
+
+test "the library puts the most used answer first, counting all of its versions" with test_tabs {
+  play(() => {
+    ann = new_helper("ann")
+    (rare, common) =
+      (add_answer(ann, "Full disk", "Tidy up."), add_answer(ann, "Slow build", "Wait."))
+    rewrite(ann, common, "Upgrade.")
+    _ = send_to(ann, "#41", rare)
+    for number in 1..=2 { _ = send_to(ann, "#42", common, number) }
+    tab = ann.open_tab("/")
+    expect tab.texts(css("li h2")) == ["Slow build", "Full disk"]
+    expect tab.texts(css("li small")) == ["Used 2 times", "Used 1 time"]
+  })
+}
