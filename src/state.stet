@@ -82,7 +82,7 @@ pub State is saved_state.Stored {
   // This runs after every change, whichever mutation, job or sign-up made it. If a rule is broken,
   // nothing is saved. A `proved require` shows that no mutation can break its rule.
   fn rules(before: State, after: State, edit tx: saved_state.Tx) {
-    State { names, answers, versions, marks, uses, follow_ups, last_step: _ } = after
+    State { names, answers, versions, marks, uses: _, follow_ups: _, last_step: _ } = after
 
     only_own_name = names.all_changes(before.names, (member_id, _, _) => member_id == tx.user_id)
     tx.guard_rule(
@@ -102,21 +102,10 @@ pub State is saved_state.Stored {
     kept_authors = tx.keeps_rule("nobody writes a version in someone else's name", is_author)
     proved require kept_authors
 
-    new_uses_are_honest = uses.all_new_values(
-      before.uses,
-      use => (use.stamp, use.version),
-      ((stamp, key)) => is_fresh(stamp, before, after, tx) and before.versions.has(key),
+    kept_uses = tx.keeps_rule(
+      "a use is added or struck out only by its helper",
+      uses_are_honest(before, after, tx),
     )
-    kept_new_uses =
-      tx.keeps_rule("a use is stamped by its helper, for a real version", new_uses_are_honest)
-    proved require kept_new_uses
-
-    uses_stay = uses.all_changes(before.uses, (_, old_use, new_use) => {
-      saved = old_use else return true
-      saved.stamp.user_id == tx.user_id and new_use == Use { ..saved, was_sent: false }
-    })
-
-    kept_uses = tx.keeps_rule("a use can only be struck out, and only by its helper", uses_stay)
     proved require kept_uses
 
     only_maintainers_mark =
@@ -133,18 +122,9 @@ pub State is saved_state.Stored {
     kept_marks = tx.keeps_rule("a mark is stamped by its maintainer", marks_are_fresh)
     proved require kept_marks
 
-    follow_ups_are_honest = follow_ups.all_changes(before.follow_ups, (_, old_row, new_row) => {
-      match (old_row, new_row) {
-        (none, some(added)) => is_fresh(added.stamp, before, after, tx)
-        (some(undone), none) =>
-          undone.stamp.user_id == tx.user_id or tx.role >= Role.maintainer.rank()
-        else => false
-      }
-    })
-
     kept_follow_ups = tx.keeps_rule(
-      "a follow-up is stamped by whoever made it, and only they or a maintainer can undo it",
-      follow_ups_are_honest,
+      "a follow-up is never forged or edited",
+      follow_ups_are_honest(before, after, tx),
     )
     proved require kept_follow_ups
   }
@@ -178,6 +158,31 @@ pub State is saved_state.Stored {
     proved require kept_order
     proved require if before.is_in_order() and checks.have_passed() { after.is_in_order() }
   }
+}
+
+// A use is stamped by its helper, for a version that exists. After that she can only strike it out.
+fn uses_are_honest(before: State, after: State, tx: saved_state.Tx) -> Bool {
+  are_stamped = after.uses.all_new_values(
+    before.uses,
+    use => (use.stamp, use.version),
+    ((stamp, key)) => is_fresh(stamp, before, after, tx) and before.versions.has(key),
+  )
+  are_stamped and after.uses.all_changes(before.uses, (_, old_use, new_use) => {
+    saved = old_use else return true
+    saved.stamp.user_id == tx.user_id and new_use == Use { ..saved, was_sent: false }
+  })
+}
+
+// A follow-up is stamped by whoever made it, and only they or a maintainer can undo it.
+fn follow_ups_are_honest(before: State, after: State, tx: saved_state.Tx) -> Bool {
+  is_maintainer = tx.role >= Role.maintainer.rank()
+  after.follow_ups.all_changes(before.follow_ups, (_, old_row, new_row) => {
+    match (old_row, new_row) {
+      (none, some(added)) => is_fresh(added.stamp, before, after, tx)
+      (some(undone), none) => undone.stamp.user_id == tx.user_id or is_maintainer
+      else => false
+    }
+  })
 }
 
 // Whether a stamp is in the caller's name, and comes after everything that was saved before.
