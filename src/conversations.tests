@@ -19,10 +19,10 @@ test "a conversation shows what was sent and what was corrected, in order" with 
     _ = mo.send(Server.marking.reword(id, 1, Edit.of("Don't delete it.", "Restore it."), false))
     tab = ann.open_tab("/conversations/{conversation_id("#41")}")
     expect tab.texts(css(".summary")) == [
-      "ann sent version 1 of “Slow build”",
+      "ann sent version 1 of Slow build",
       "ann followed up",
-      "ann sent version 2 of “Slow build”",
-      "bo sent version 1 of “Slow build”",
+      "ann sent version 2 of Slow build",
+      "bo sent version 1 of Slow build",
     ]
     expect tab.texts(css(".timeline .badge")) == ["Corrected", "Still stands", "Needs correcting"]
     expect tab.texts(css(".correction")) == ["Restore it.", "Don't delete it."]

@@ -1,3 +1,4 @@
+import calls { Edit }
 import tasks
 import test_tabs { css }
 import server/scenarios { TestClient, becomes_true, wait }
@@ -60,8 +61,8 @@ test "a tick from an old screen doesn't clear a correction that wasn't on it" {
     as_it_was: records.Correction = "Don't delete it."
     match each(0..4) {
       0 => take_back(mo, other, 1, "That frees nothing.")
-      1 => _ = mo.send(Server.marking.reword(id, 1, calls.Edit.of(as_it_was, "Restore it."), false))
-      2 => _ = mo.send(Server.marking.reword(id, 1, calls.Edit.of(as_it_was, as_it_was), true))
+      1 => _ = mo.send(Server.marking.reword(id, 1, Edit.of(as_it_was, "Restore it."), false))
+      2 => _ = mo.send(Server.marking.reword(id, 1, Edit.of(as_it_was, as_it_was), true))
       else => _ = send_to(bo, "#41", id)
     }
 

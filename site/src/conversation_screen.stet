@@ -50,10 +50,8 @@ view UseEntry(entry: Event, sent: SentText) {
   <li tabindex="-1">
     <div class="row">
       <p class="summary" class.struck={sent.status is :struck_out}>
-        "{entry.person} sent "
-        <a href="/answers/{sent.answer_id}?version={sent.number}">
-          "version {sent.number} of “{sent.title}”"
-        </a>
+        "{entry.person} sent version {sent.number} of "
+        <a href="/answers/{sent.answer_id}?version={sent.number}">{sent.title}</a>
       </p>
       <StatusBadge status={sent.status}/>
     </div>

@@ -116,6 +116,7 @@ view TopicsField(edit topics: Draft<List<Text>>) {
       id="topics"
       allows_custom={true}
       no_options=""
+      placeholder="Type one, then Enter"
       chosen={@topics.map(topic => option(topic.text()))}
       options={@offered}
       on.search={@typed = value}
