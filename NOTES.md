@@ -38,3 +38,21 @@
 - A helper never learns the reference of a conversation that she had no part in.
 
 ## Other rules
+- Two links are the same conversation if they differ only in http or https, the host's case, "www.",
+  a final slash, or a GitHub or GitLab comment anchor. Other references ignore case and spacing.
+  "#41" and a link to issue 41 are different conversations.
+- An open answer keeps showing the version that it opened with, and announces a newer one.
+- A use of a misleading version or a retired answer can still be recorded, since it may already have
+  been sent. The text of a misleading version isn't copied.
+- A helper can strike out her own use, if she didn't send it or mistyped the reference. It stays in
+  the history, needs no correction, and can't be restored.
+- Sending the fixed answer isn't a follow-up. Only a tick is.
+- A conversation's latest follow-up can be undone, by whoever made it or by a maintainer.
+- Editing a correction reopens nothing, unless the maintainer asks for that, which marks the version
+  again. Removing a mark takes its correction off every list.
+- To mark an answer's current version, fix it in the same save, or retire the answer first. An answer
+  that's on offer can't have the same words as one of its misleading versions.
+- Only a change to the reply makes a new version. A fix doesn't bring back a retired answer.
+- The library lists the most used answers first. Topics are kept in lower case.
+- A helper is emailed when a version that she sent is marked, or marked again, unless her list is
+  empty by then or she has been disabled. A disabled helper's conversations still need correcting.
