@@ -12,6 +12,9 @@ pub check Viewer { pub readonly id: Text, pub readonly is_maintainer: Bool }
 
 pub fn viewer_for(user: User) -> Viewer {
   claim succeeds == (user.role >= Role.helper.rank())
+  claim if succeeds {
+    result.id == user.id and result.is_maintainer == (user.role >= Role.maintainer.rank())
+  }
 
   if user.role < Role.helper.rank() {
     fail calls.forbidden("A maintainer has to let you in first.").with_code("newcomer")
