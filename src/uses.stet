@@ -7,6 +7,7 @@ import ./access
 import ./owed
 import ./records { Use }
 import ./references
+import ./roles { Role }
 import ./state { State }
 
 pub type Reference = records.Reference
@@ -23,15 +24,39 @@ export mutation record(
   number: Int,
   reference: Reference,
 ) -> Receipt {
+  // A use of any version that was ever written is accepted, even if it's old, marked or retired.
+  claim succeeds
+    == (user.role >= Role.helper.rank()
+      and (old db).versions.row((answer_id, number)) is not none
+      and Reference.of(unicode.trim(reference)) is not none)
+
+  // It's saved against that version, in the conversation that she named, as hers.
   claim if succeeds {
     db.uses.row(result.use_id) is some(saved)
       and saved.version == (answer_id, number)
       and saved.was_sent
+      and saved.conversation_id == references.conversation_id(unicode.trim(reference))
+      and saved.stamp.user_id == user.id
+  }
+
+  // The receipt names that conversation, and warns her if the version has been taken back.
+  claim if succeeds {
+    result.conversation_id == references.conversation_id(unicode.trim(reference))
+      and result.is_misleading == (db.marks.row((answer_id, number)) is not none)
   }
 
   // However often the conversation has been followed up, fresh bad advice isn't overlooked.
   claim if succeeds and (old db).is_in_order() and db.marks.row((answer_id, number)) is not none {
     db.uses.row(result.use_id) is some(saved) and owed.is_uncorrected(db, saved)
+  }
+
+  // No other use is changed, or starts or stops needing a correction.
+  claim if succeeds {
+    (old db).uses.row(result.use_id) is none and db.uses.differs_only_at(old db.uses, result.use_id)
+  }
+
+  claim every use: Use {
+    owed.is_uncorrected(db, use) == owed.is_uncorrected(old db, use)
   }
 
   viewer = access.viewer_for(user)
@@ -52,6 +77,21 @@ export mutation record(
 
 // For a text that was never sent, or a reference that was mistyped.
 export mutation strike_out(user: User, edit db: State, id: Text) {
+  // A helper can strike out any use of her own, and nobody else's.
+  claim succeeds
+    == (user.role >= Role.helper.rank() and (old db).uses.row(id)?.stamp.user_id == user.id)
+
+  // That use then needs no correction. Every other needs just what it did, even in that
+  // conversation.
+  claim if succeeds {
+    db.uses.row(id) is some(struck) and not owed.is_uncorrected(db, struck)
+  }
+
+  claim db.uses.differs_only_at(old db.uses, id)
+  claim every other: Use {
+    owed.is_uncorrected(db, other) == owed.is_uncorrected(old db, other)
+  }
+
   var use = access.own_use(db, access.viewer_for(user), id)
   use.was_sent = false
   db.uses.put(id, use)
