@@ -5,7 +5,8 @@ import ./access { Maintainer }
 import ./answers { ShownMark }
 import ./correction_mail
 import ./owed
-import ./records { Mark, Use }
+import ./records { Mark, Use, VersionKey }
+import ./roles { Role }
 import ./state { State }
 
 pub type Correction = records.Correction
@@ -18,6 +19,8 @@ export mutation mark(
   misleading: List<Int>,
   correction: Correction?,
 ) {
+  claim if succeeds and (old db).is_in_order() { owed.is_taken_back(old db, db, id, misleading) }
+
   mark_versions(edit db, edit tx, access.maintainer_for(user), id, misleading, correction)
   check_what_is_offered(db, id)
 }
@@ -38,6 +41,19 @@ pub fn mark_versions(
       }
     }
   }
+
+  // Each gets the correction that was typed, and no other mark, use or follow-up is touched.
+  claim if succeeds {
+    every number in numbers {
+      db.marks.row((id, number)) is some(saved) and saved.correction == typed
+    }
+  }
+
+  claim every key: VersionKey {
+    (key.0 == id and numbers.has(key.1)) or db.marks.row(key) == (old db).marks.row(key)
+  }
+
+  claim identical(db.uses, old db.uses) and identical(db.follow_ups, old db.follow_ups)
 
   if numbers.is_empty() {
     fail calls.invalid("Tick the versions that this correction is for.")
@@ -76,6 +92,18 @@ export mutation reword(
   change: Edit<Correction>,
   marks_again: Bool,
 ) -> Correction {
+  claim if succeeds and not marks_again { owed.is_unchanged(old db, db) }
+  claim if succeeds and marks_again and (old db).is_in_order() {
+    owed.is_taken_back(old db, db, id, [number])
+  }
+
+  // A maintainer's edit of the correction as it stands is accepted, and saved.
+  claim if user.role >= Role.maintainer.rank() and (old db).marks.row((id, number)) is some(was) {
+    if change.over(was.correction) returns typed {
+      succeeds and db.marks.row((id, number))?.correction == typed
+    }
+  }
+
   var saved = access.mark(db, access.maintainer_for(user), (id, number))
   saved.correction = change.over(saved.correction)
   if marks_again {
@@ -89,7 +117,22 @@ export mutation reword(
 
 // For a version that was marked by mistake.
 export mutation unmark(user: User, edit db: State, seen: Seen<ShownMark>) {
-  key: records.VersionKey = (seen.value.answer_id, seen.value.number)
+  spec marked = (seen.value.answer_id, seen.value.number)
+
+  // It takes a maintainer who has seen the mark as it stands.
+  claim succeeds
+    == (user.role >= Role.maintainer.rank()
+      and (old db).marks.row(marked) is some(was)
+      and seen.value == answers.shown_mark(old db, marked, was))
+
+  // Nothing needs correcting for that version any more, and every other needs just what it did.
+  claim if succeeds {
+    every use: Use {
+      owed.is_outstanding(db, use) == (owed.is_outstanding(old db, use) and use.version != marked)
+    }
+  }
+
+  key: VersionKey = (seen.value.answer_id, seen.value.number)
   saved = access.mark(db, access.maintainer_for(user), key)
   seen.check_unchanged(answers.shown_mark(db, key, saved))
   db.marks.remove(key)
@@ -102,6 +145,8 @@ export mutation set_retired(
   seen_current: Seen<Int>,
   is_retired: Bool,
 ) {
+  claim owed.is_unchanged(old db, db)
+
   var answer = access.answer(db, access.maintainer_for(user).viewer, id)
   seen_current.check_unchanged(answer.current)
   answer.is_retired = is_retired

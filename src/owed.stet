@@ -22,6 +22,29 @@ pub spec fn is_saved(db: State, use: Use) -> Bool {
   any id: Text { db.uses.row(id) == use }
 }
 
+// A saved use that needs correcting. Each mutation claims what it does to these, and each list
+// claims that it shows them.
+pub spec fn is_outstanding(db: State, use: Use) -> Bool {
+  is_saved(db, use) and is_uncorrected(db, use)
+}
+
+// A change made no difference to what needs correcting.
+pub spec fn is_unchanged(before: State, after: State) -> Bool {
+  every use: Use { is_outstanding(after, use) == is_outstanding(before, use) }
+}
+
+// After a change, everything that was sent of these versions needs correcting, whatever had been
+// followed up. Every other use needs just what it did.
+pub spec fn is_taken_back(before: State, after: State, answer_id: Str, numbers: [Int]) -> Bool {
+  every use: Use {
+    if use.version.0 == answer_id and numbers.has(use.version.1) {
+      is_outstanding(after, use) == (is_saved(before, use) and use.was_sent)
+    } else {
+      is_outstanding(after, use) == is_outstanding(before, use)
+    }
+  }
+}
+
 // ## Finding what it applies to
 
 pub fn is_owed(db: State, use: Use) -> Bool {

@@ -4,6 +4,7 @@ import unicode
 import server/backend { Tx, User }
 import ./access
 import ./marking
+import ./owed
 import ./records { Answer, AnswerText, Correction, Note, Title, Topics, Version }
 import ./state { State }
 
@@ -19,6 +20,8 @@ fn tidied(topics: [Text]) -> Topics {
 
 // Returns the new answer's id.
 export mutation add(user: User, edit db: State, edit tx: Tx, content: Content) -> Text {
+  claim owed.is_unchanged(old db, db)
+
   viewer = access.viewer_for(user)
   Content { title, topics, text } = content
   id = tx.new_id()
@@ -50,6 +53,10 @@ export mutation revise(
   misleading: List<Int> = [],
   correction: Correction? = none,
 ) -> Content {
+  // A fix by itself neither raises a correction nor clears one.
+  claim if succeeds and misleading.is_empty() { owed.is_unchanged(old db, db) }
+  claim if succeeds and (old db).is_in_order() { owed.is_taken_back(old db, db, id, misleading) }
+
   viewer = access.viewer_for(user)
   var answer = access.answer_to_revise(db, viewer, id)
   saved = content_of(db, id, answer)
