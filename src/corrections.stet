@@ -25,7 +25,8 @@ pub data DueCorrection {
   sendings: List<Sending>,
 }
 
-pub data Sending { sender: Text, at: Moment }
+// `step` tells apart two uses that have the same sender and time.
+pub data Sending { sender: Text, at: Moment, step: Int }
 
 // The conversation that got its bad advice longest ago comes first.
 export query mine(user: User, db: State) -> List<Task> {
@@ -76,6 +77,7 @@ fn due_correction(db: State, key: VersionKey, uses: [Use]) -> DueCorrection {
     sendings: uses.map(use => Sending {
       sender: account.name_of(db, use.stamp.user_id),
       at: use.stamp.at,
+      step: use.stamp.step,
     }),
   }
 }

@@ -1,7 +1,7 @@
 import calls { Edit }
 import tasks
 import test_tabs { css }
-import server/scenarios { TestClient, becomes_true, wait }
+import server/scenarios { TestClient, becomes_true, move_clock, wait }
 import ./main { play }
 import ./marking { add_fixed_answer, take_back }
 import ./people { new_helper, new_maintainer }
@@ -68,6 +68,21 @@ test "a tick from an old screen doesn't clear a correction that wasn't on it" {
 
     expect ann.send(Server.corrections.follow_up(seen)) fails e
       and e.message.contains("Read it again")
+    expect to_correct(ann) == ["#41"]
+  })
+}
+
+// The server's time stands still while its clock catches up, so both uses are stamped alike.
+test "an old tick doesn't clear the same advice sent again, even if the clock was set back" {
+  play(() => {
+    (ann, _, id) = set_up_correction()
+    _ = tick_first(ann)
+    move_clock(-30s)
+    _ = send_to(ann, "#41", id)
+    ticking = Server.corrections.follow_up(first_due(ann))
+    _ = ann.send(ticking)
+    _ = send_to(ann, "#41", id)
+    expect ann.send(ticking) fails e and e.message.contains("Read it again")
     expect to_correct(ann) == ["#41"]
   })
 }
