@@ -28,6 +28,37 @@ pub data DueCorrection {
 // `step` tells apart two uses that have the same sender and time.
 pub data Sending { sender: Text, at: Moment, step: Int }
 
+// Whether this shows a use, with its version's correction as that now stands.
+spec fn DueCorrection.is_for(self, db: State, use: Use) -> Bool {
+  (@answer_id, @number) == use.version
+    and db.marks.row(use.version) is some(mark)
+    and @text == mark.correction
+    and @marked_step == mark.stamp.step
+    and (any sending in @sendings { sending.step == use.stamp.step })
+}
+
+spec fn Due.shows(self, db: State, use: Use) -> Bool {
+  use.conversation_id == @conversation_id
+    and (any correction in @corrections { correction.is_for(db, use) })
+}
+
+// It has every correction that its conversation needs, and no other.
+pub spec fn Due.is_exact(self, db: State) -> Bool {
+  lacks_none = every use: Use {
+    if owed.is_outstanding(db, use) and use.conversation_id == @conversation_id { @shows(db, use) }
+  }
+
+  all_are_needed = every correction in @corrections {
+    any use: Use {
+      owed.is_outstanding(db, use)
+        and use.conversation_id == @conversation_id
+        and correction.is_for(db, use)
+    }
+  }
+
+  lacks_none and all_are_needed
+}
+
 // The conversation that got its bad advice longest ago comes first.
 export query mine(user: User, db: State) -> List<Task> {
   viewer = access.viewer_for(user)
@@ -60,13 +91,33 @@ pub fn task_for(db: State, conversation: Conversation) -> Task {
 }
 
 fn due_in(db: State, conversation: Conversation) -> Due {
+  claim result.conversation_id == conversation.id and result.is_exact(db)
+
   uses = owed.in_conversation(db, conversation.id)
-  versions = Set.of(uses.map(use => copy use.version))
+  versions = owed.version_keys(uses)
   corrections = versions.map(key => due_correction(db, key, uses.filter(use => use.version == key)))
+  prove every i, key in versions {
+    every use in uses {
+      if use.version == key { corrections[i].is_for(db, use) }
+    }
+  }
+
+  prove every use in uses {
+    any correction in corrections { correction.is_for(db, use) }
+  }
+
+  prove every correction in corrections {
+    any use in uses { correction.is_for(db, use) }
+  }
+
   Due { conversation_id: conversation.id, corrections }
 }
 
 fn due_correction(db: State, key: VersionKey, uses: [Use]) -> DueCorrection {
+  claim every use in uses {
+    if use.version == key { result.is_for(db, use) }
+  }
+
   mark = db.marks.get(key) else panic("only a marked version needs correcting")
   DueCorrection {
     answer_id: key.0,
@@ -88,6 +139,24 @@ export mutation follow_up(user: User, edit db: State, edit tx: Tx, seen: Seen<Du
   claim every use: Use {
     use.conversation_id == seen.value.conversation_id
       or owed.is_uncorrected(db, use) == owed.is_uncorrected(old db, use)
+  }
+
+  // It's saved in the name of whoever ticked, and leaves nothing in that conversation to correct.
+  claim if succeeds {
+    db.follow_ups.row(result) is some(saved)
+      and saved.conversation_id == seen.value.conversation_id
+      and saved.stamp.user_id == tx.user_id
+  }
+
+  claim if succeeds and (old db).is_in_order() {
+    not owed.needs_correcting(db, seen.value.conversation_id)
+  }
+
+  // It clears no use that wasn't on their screen, with its correction as that now stands.
+  claim every use: Use {
+    if owed.is_outstanding(old db, use) and not owed.is_outstanding(db, use) {
+      seen.value.shows(old db, use)
+    }
   }
 
   conversation =

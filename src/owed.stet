@@ -1,6 +1,6 @@
 // The rule for which conversations need correcting. That's never saved, but is worked out from the
 // uses, marks and follow-ups, so it can't fall out of step with them.
-import ./records { Use }
+import ./records { Use, VersionKey }
 import ./state { State }
 
 // ## The rule
@@ -26,6 +26,12 @@ pub spec fn is_saved(db: State, use: Use) -> Bool {
 // claims that it shows them.
 pub spec fn is_outstanding(db: State, use: Use) -> Bool {
   is_saved(db, use) and is_uncorrected(db, use)
+}
+
+pub spec fn needs_correcting(db: State, conversation_id: Str) -> Bool {
+  any use: Use {
+    is_outstanding(db, use) and use.conversation_id == conversation_id
+  }
 }
 
 // A change made no difference to what needs correcting.
@@ -92,6 +98,16 @@ pub fn conversation_ids(uses: [Use]) -> List<Text> {
   }
 
   Set.of(uses.map(use => copy use.conversation_id)).into_list()
+}
+
+// The versions that these uses were of, each once, in the order of their first use.
+pub fn version_keys(uses: [Use]) -> List<VersionKey> {
+  claim every use in uses { result.has(use.version) }
+  claim every key in result {
+    any use in uses { use.version == key }
+  }
+
+  Set.of(uses.map(use => copy use.version)).into_list()
 }
 
 pub fn count_for_helper(db: State, id: Text) -> Int { conversation_ids(by_helper(db, id)).size }

@@ -156,7 +156,21 @@ pub State is saved_state.Stored {
     kept_order =
       checks.keeps_rule("the steps never go back, and no follow-up is ahead of them", in_order)
     proved require kept_order
-    proved require if before.is_in_order() and checks.have_passed() { after.is_in_order() }
+    proved require if before.follow_ups_are_past() and checks.have_passed() {
+      after.follow_ups_are_past()
+    }
+
+    uses_in_order =
+      after.uses.all_new_values(before.uses, it => it.stamp.step, step => step <= after.last_step)
+    kept_use_order = checks.keeps_rule("no use is ahead of the steps", uses_in_order)
+    proved require kept_use_order
+    proved require if before.uses_are_past() and checks.have_passed() { after.uses_are_past() }
+
+    marks_in_order =
+      after.marks.all_new_values(before.marks, it => it.stamp.step, step => step <= after.last_step)
+    kept_mark_order = checks.keeps_rule("no mark is ahead of the steps", marks_in_order)
+    proved require kept_mark_order
+    proved require if before.marks_are_past() and checks.have_passed() { after.marks_are_past() }
   }
 }
 
@@ -195,10 +209,27 @@ pub fn State.offers(self, key: VersionKey) -> Bool {
   @answers.get(key.0) is some(answer) and not answer.is_retired and answer.current == key.1
 }
 
-// No follow-up is ahead of its time, so none can cover a mark or a use that's still to come.
+// No row is ahead of its time. So a new follow-up covers every mark and use so far, and none covers
+// one that's still to come. `invariants` proves each part of this for every saved State.
 pub spec fn State.is_in_order(self) -> Bool {
+  @follow_ups_are_past() and @uses_are_past() and @marks_are_past()
+}
+
+spec fn State.follow_ups_are_past(self) -> Bool {
   every id: Text {
     if @follow_ups.row(id) is some(saved) { saved.stamp.step <= @last_step }
+  }
+}
+
+spec fn State.uses_are_past(self) -> Bool {
+  every id: Text {
+    if @uses.row(id) is some(use) { use.stamp.step <= @last_step }
+  }
+}
+
+spec fn State.marks_are_past(self) -> Bool {
+  every key: VersionKey {
+    if @marks.row(key) is some(mark) { mark.stamp.step <= @last_step }
   }
 }
 
