@@ -3,6 +3,7 @@
 import calls
 import server/backend { User }
 import server/private_rows
+import ./owed
 import ./records { Answer, FollowUp, Mark, Use, Version, VersionKey }
 import ./roles { Role }
 import ./state { State }
@@ -70,7 +71,7 @@ pub fn answer_to_revise(db: State, viewer: Viewer, id: Str) -> Answer {
 
 // This is the only way to look inside a saved reference, as main.stet claims.
 pub fn reference(viewer: Viewer, use: Use) -> Text? {
-  claim if result is not none { viewer.is_maintainer or use.reference.owner == viewer.id }
+  claim (result is not none) == (viewer.is_maintainer or use.reference.owner == viewer.id)
 
   owner = if viewer.is_maintainer { use.reference.owner } else { viewer.id }
   Text(try use.reference.read(private_rows.read_as(owner)))
@@ -83,8 +84,29 @@ pub check Conversation {
   pub readonly may_follow_up: Bool,
 }
 
+// Whether she sent something there, and hasn't struck it out.
+pub spec fn has_sent_to(db: State, user_id: Str, conversation_id: Str) -> Bool {
+  any use: Use {
+    owed.is_saved(db, use)
+      and use.was_sent
+      and use.conversation_id == conversation_id
+      and use.stamp.user_id == user_id
+  }
+}
+
 pub fn find_conversation(db: State, viewer: Viewer, id: Str) -> Conversation? {
-  uses = db.uses.all_with_key(it => it.conversation, id).values()
+  claim (result is not none) == any use: Use {
+    owed.is_saved(db, use)
+      and use.conversation_id == id
+      and (viewer.is_maintainer or use.stamp.user_id == viewer.id)
+  }
+
+  claim if result is some(found) {
+    found.id == id
+      and found.may_follow_up == (viewer.is_maintainer or has_sent_to(db, viewer.id, id))
+  }
+
+  uses = owed.uses_in(db, id)
   visible = uses.filter_map(use => reference(viewer, use))
   first = try visible.first()
   has_sent = uses.any(use => use.was_sent and is_own_use(viewer, use))

@@ -5,6 +5,7 @@ import ./access { Conversation, Viewer }
 import ./account
 import ./owed
 import ./records { FollowUp, Use, VersionKey }
+import ./roles { Role }
 import ./state { State }
 
 // A conversation that needs correcting. `fixed_answer_ids` are those of its answers that have a
@@ -133,8 +134,15 @@ fn due_correction(db: State, key: VersionKey, uses: [Use]) -> DueCorrection {
   }
 }
 
+spec fn may_tick(user: User, db: State, conversation_id: Str) -> Bool {
+  user.role >= Role.maintainer.rank()
+    or (user.role >= Role.helper.rank() and access.has_sent_to(db, user.id, conversation_id))
+}
+
 // Returns the follow-up's id.
 export mutation follow_up(user: User, edit db: State, edit tx: Tx, seen: Seen<Due>) -> Text {
+  claim if succeeds { may_tick(user, old db, seen.value.conversation_id) }
+
   // A tick makes no difference to any other conversation.
   claim every use: Use {
     use.conversation_id == seen.value.conversation_id
@@ -178,8 +186,36 @@ export mutation follow_up(user: User, edit db: State, edit tx: Tx, seen: Seen<Du
   id
 }
 
+// A conversation's latest follow-up can be undone, by whoever made it or by a maintainer.
+spec fn may_undo(user: User, db: State, tick: FollowUp) -> Bool {
+  is_last = every id: Text {
+    if db.follow_ups.row(id) is some(other) and other.conversation_id == tick.conversation_id {
+      other.stamp.step <= tick.stamp.step
+    }
+  }
+
+  is_last
+    and (user.role >= Role.maintainer.rank()
+      or (user.role >= Role.helper.rank() and tick.stamp.user_id == user.id))
+}
+
 // For a tick that was a slip.
 export mutation undo(user: User, edit db: State, id: Text) {
+  claim succeeds == ((old db).follow_ups.row(id) is some(tick) and may_undo(user, old db, tick))
+
+  // That follow-up is gone, and the rest of the record is as it was.
+  claim if succeeds { db.follow_ups.row(id) is none }
+  claim db.follow_ups.differs_only_at(old db.follow_ups, id)
+  claim identical(db.uses, old db.uses) and identical(db.marks, old db.marks)
+
+  // It never clears a correction, and reopens none in another conversation.
+  claim every use: Use {
+    if owed.is_outstanding(db, use) != owed.is_outstanding(old db, use) {
+      owed.is_outstanding(db, use)
+        and (old db).follow_ups.row(id)?.conversation_id == use.conversation_id
+    }
+  }
+
   saved = access.follow_up_to_undo(db, access.viewer_for(user), id)
   if not is_latest(db, saved) {
     fail calls.invalid(

@@ -63,6 +63,16 @@ pub fn is_owed(db: State, use: Use) -> Bool {
   follow_ups.all(follow_up => follow_up.stamp.step <= since)
 }
 
+// Every use in a conversation, even one that was struck out.
+pub fn uses_in(db: State, id: Str) -> List<Use> {
+  claim every use in result { is_saved(db, use) and use.conversation_id == id }
+  claim every use: Use {
+    if is_saved(db, use) and use.conversation_id == id { result.has(use) }
+  }
+
+  db.uses.all_with_key(it => it.conversation, id).values()
+}
+
 // The uses in a conversation that need correcting, whoever sent them.
 pub fn in_conversation(db: State, id: Text) -> List<Use> {
   claim every use in result {
@@ -75,7 +85,7 @@ pub fn in_conversation(db: State, id: Text) -> List<Use> {
     }
   }
 
-  db.uses.all_with_key(it => it.conversation, id).values().filter(use => is_owed(db, use))
+  uses_in(db, id).filter(use => is_owed(db, use))
 }
 
 // One helper's uses that need correcting.
