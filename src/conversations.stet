@@ -28,6 +28,11 @@ pub fn status_of(db: State, use: Use) -> Status {
 }
 
 export query history(user: User, db: State, id: Text) -> History {
+  claim if succeeds { (result.to_do is not none) == owed.needs_correcting(db, id) }
+  claim if succeeds and result.to_do is some(item) {
+    item.due.conversation_id == id and item.due.is_exact(db)
+  }
+
   viewer = access.viewer_for(user)
   conversation = access.conversation(db, viewer, id)
   var by_step = List<(Int, Event)>()

@@ -62,9 +62,27 @@ pub spec fn Due.is_exact(self, db: State) -> Bool {
 
 // The conversation that got its bad advice longest ago comes first.
 export query mine(user: User, db: State) -> List<Task> {
+  claim succeeds == (user.role >= Role.helper.rank())
+
+  // It has exactly the conversations that need correcting for something that she sent, each once.
+  claim if succeeds {
+    every id: Text {
+      owed.is_on_list(db, user.id, id) == (any item in result { item.due.conversation_id == id })
+    }
+  }
+
+  claim if succeeds { result.all_distinct(item => item.due.conversation_id) }
+
+  // Each has all the corrections that it needs, whoever's advice they're for, and she may tick it.
+  claim if succeeds {
+    every item in result { item.due.is_exact(db) and item.may_follow_up }
+  }
+
   viewer = access.viewer_for(user)
-  ids = owed.conversation_ids(owed.by_helper(db, viewer.id))
-  ids.map(id => task_for(db, access.conversation(db, viewer, id)))
+  ids = owed.list_for_helper(db, viewer.id)
+  listed = ids.map(id => task_for(db, access.conversation(db, viewer, id)))
+  prove every i, id in ids { listed[i].due.conversation_id == id }
+  listed
 }
 
 pub data Done { key id: Text, conversation_id: Text, reference: Text, at: Moment }
@@ -81,6 +99,9 @@ export query my_latest(user: User, db: State) -> List<Done> {
 }
 
 pub fn task_for(db: State, conversation: Conversation) -> Task {
+  claim result.due.conversation_id == conversation.id and result.due.is_exact(db)
+  claim result.may_follow_up == conversation.may_follow_up
+
   due = due_in(db, conversation)
   answer_ids = due.corrections.map(correction => copy correction.answer_id)
   Task {

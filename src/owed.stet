@@ -34,6 +34,15 @@ pub spec fn needs_correcting(db: State, conversation_id: Str) -> Bool {
   }
 }
 
+// It needs correcting for something that this helper sent.
+pub spec fn is_on_list(db: State, helper_id: Str, conversation_id: Str) -> Bool {
+  any use: Use {
+    is_outstanding(db, use)
+      and use.conversation_id == conversation_id
+      and use.stamp.user_id == helper_id
+  }
+}
+
 // A change made no difference to what needs correcting.
 pub spec fn is_unchanged(before: State, after: State) -> Bool {
   every use: Use { is_outstanding(after, use) == is_outstanding(before, use) }
@@ -107,6 +116,8 @@ pub fn conversation_ids(uses: [Use]) -> List<Text> {
     result.has(id) == (any use in uses { use.conversation_id == id })
   }
 
+  claim result.all_distinct(id => id)
+
   Set.of(uses.map(use => copy use.conversation_id)).into_list()
 }
 
@@ -120,4 +131,12 @@ pub fn version_keys(uses: [Use]) -> List<VersionKey> {
   Set.of(uses.map(use => copy use.version)).into_list()
 }
 
-pub fn count_for_helper(db: State, id: Text) -> Int { conversation_ids(by_helper(db, id)).size }
+// The ids of the conversations on a helper's list.
+pub fn list_for_helper(db: State, helper_id: Text) -> List<Text> {
+  claim every id: Text { result.has(id) == is_on_list(db, helper_id, id) }
+  claim result.all_distinct(id => id)
+
+  conversation_ids(by_helper(db, helper_id))
+}
+
+pub fn count_for_helper(db: State, id: Text) -> Int { list_for_helper(db, id).size }
