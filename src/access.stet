@@ -24,7 +24,7 @@ pub fn viewer_for(user: User) -> Viewer {
   Viewer { id: user.id, is_maintainer: user.role >= Role.maintainer.rank() }
 }
 
-pub check Maintainer { pub readonly viewer: Viewer }
+pub check Maintainer { pub readonly viewer: Viewer } where viewer.is_maintainer
 
 pub fn maintainer_for(user: User) -> Maintainer {
   claim succeeds == (user.role >= Role.maintainer.rank())

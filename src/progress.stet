@@ -5,6 +5,7 @@ import ./access { Maintainer }
 import ./account
 import ./owed
 import ./records { Mark, Use, VersionKey }
+import ./roles { Role }
 import ./state { State }
 
 // `retractions` has the newest first, and `waiting` has the longest wait first.
@@ -26,19 +27,64 @@ pub data Waiting { conversation_id: Text, reference: Text, helpers: Text, since:
 pub Waiting is fields.Fields
 
 export query overview(user: User, db: State) -> Progress {
+  claim succeeds == (user.role >= Role.maintainer.rank())
+  claim if succeeds { is_exact(db, result.waiting) }
+
   maintainer = access.maintainer_for(user)
   marks = db.marks.all().to_list().sorted_by(((_, mark)) => mark.stamp.step).reversed()
-  misled = Set.of(marks.flat_map(((key, _)) => db.reached_by(key).into_list()))
-  waiting = misled.filter_map(id => waiting_in(db, maintainer, id))
+  misled = misled_conversations(db)
+  waiting = waiting_among(db, maintainer, misled)
   Progress {
     retractions: marks.map(((key, mark)) => retraction(db, key, mark)),
     corrected: misled.size - waiting.size,
-    waiting: waiting.sorted_by(it => it.since),
+    waiting,
   }
 }
 
+// These are exactly the conversations that need correcting, each once.
+spec fn is_exact(db: State, waiting: [Waiting]) -> Bool {
+  waiting.all_distinct(it => it.conversation_id) and every id: Text {
+    owed.needs_correcting(db, id) == (any row in waiting { row.conversation_id == id })
+  }
+}
+
+// The ids of the conversations that were sent a misleading version, corrected or not.
+fn misled_conversations(db: State) -> List<Text> {
+  claim every id: Text {
+    if owed.needs_correcting(db, id) { result.has(id) }
+  }
+
+  claim result.all_distinct(id => id)
+
+  sent = db.marks.all().keys().flat_map(key => sendings_of(db, key))
+  prove every use: Use {
+    if owed.is_outstanding(db, use) { sent.has(use) }
+  }
+
+  owed.conversation_ids(sent)
+}
+
+fn sendings_of(db: State, key: VersionKey) -> List<Use> {
+  claim every use: Use {
+    if owed.is_saved(db, use) and use.was_sent and use.version == key { result.has(use) }
+  }
+
+  db.uses.all_with_key(it => it.sent_version, key).values()
+}
+
+fn waiting_among(db: State, maintainer: Maintainer, ids: [Text]) -> List<Waiting> {
+  claim succeeds and every id: Text {
+    (ids.has(id) and owed.needs_correcting(db, id))
+      == (any row in result { row.conversation_id == id })
+  }
+
+  claim if succeeds and ids.all_distinct(id => id) { result.all_distinct(it => it.conversation_id) }
+
+  ids.filter_map(id => waiting_in(db, maintainer, id)).sorted_by(it => it.since)
+}
+
 fn retraction(db: State, key: VersionKey, mark: Mark) -> Retraction {
-  sent = db.uses.all_with_key(it => it.sent_version, key).values()
+  sent = sendings_of(db, key)
   reached = owed.conversation_ids(sent).size
   left = owed.conversation_ids(sent.filter(use => owed.is_owed(db, use))).size
   Retraction {
@@ -53,6 +99,9 @@ fn retraction(db: State, key: VersionKey, mark: Mark) -> Retraction {
 
 // Returns none if the conversation needs no correction.
 fn waiting_in(db: State, maintainer: Maintainer, id: Text) -> Waiting? {
+  claim succeeds and (result is not none) == owed.needs_correcting(db, id)
+  claim if succeeds and result is some(row) { row.conversation_id == id }
+
   uses = owed.in_conversation(db, id)
   since = try uses.map(use => owed_since(db, use)).min()
   helper_ids = Set.of(uses.map(use => copy use.stamp.user_id))
