@@ -78,6 +78,10 @@ export query mine(user: User, db: State) -> List<Task> {
     every item in result { item.due.is_exact(db) and item.may_follow_up }
   }
 
+  claim if succeeds {
+    every item in result { item.due == due_in(db, item.due.conversation_id) }
+  }
+
   viewer = access.viewer_for(user)
   ids = owed.list_for_helper(db, viewer.id)
   listed = ids.map(id => task_for(db, access.conversation(db, viewer, id)))
@@ -100,9 +104,10 @@ export query my_latest(user: User, db: State) -> List<Done> {
 
 pub fn task_for(db: State, conversation: Conversation) -> Task {
   claim result.due.conversation_id == conversation.id and result.due.is_exact(db)
+  claim result.due == due_in(db, conversation.id)
   claim result.may_follow_up == conversation.may_follow_up
 
-  due = due_in(db, conversation)
+  due = due_in(db, conversation.id)
   answer_ids = due.corrections.map(correction => copy correction.answer_id)
   Task {
     reference: conversation.reference,
@@ -112,10 +117,10 @@ pub fn task_for(db: State, conversation: Conversation) -> Task {
   }
 }
 
-fn due_in(db: State, conversation: Conversation) -> Due {
-  claim result.conversation_id == conversation.id and result.is_exact(db)
+fn due_in(db: State, conversation_id: Text) -> Due {
+  claim result.conversation_id == conversation_id and result.is_exact(db)
 
-  uses = owed.in_conversation(db, conversation.id)
+  uses = owed.in_conversation(db, conversation_id)
   versions = owed.version_keys(uses)
   corrections = versions.map(key => due_correction(db, key, uses.filter(use => use.version == key)))
   prove every i, key in versions {
@@ -132,7 +137,7 @@ fn due_in(db: State, conversation: Conversation) -> Due {
     any use in uses { correction.is_for(db, use) }
   }
 
-  Due { conversation_id: conversation.id, corrections }
+  Due { conversation_id, corrections }
 }
 
 fn due_correction(db: State, key: VersionKey, uses: [Use]) -> DueCorrection {
@@ -162,7 +167,11 @@ spec fn may_tick(user: User, db: State, conversation_id: Str) -> Bool {
 
 // Returns the follow-up's id.
 export mutation follow_up(user: User, edit db: State, edit tx: Tx, seen: Seen<Due>) -> Text {
-  claim if succeeds { may_tick(user, old db, seen.value.conversation_id) }
+  // It's accepted from anyone who may tick, unless their screen is out of date.
+  claim succeeds
+    == (may_tick(user, old db, seen.value.conversation_id)
+      and owed.needs_correcting(old db, seen.value.conversation_id)
+      and seen.value == due_in(old db, seen.value.conversation_id))
 
   // A tick makes no difference to any other conversation.
   claim every use: Use {
@@ -181,6 +190,13 @@ export mutation follow_up(user: User, edit db: State, edit tx: Tx, seen: Seen<Du
     not owed.needs_correcting(db, seen.value.conversation_id)
   }
 
+  claim if succeeds {
+    (old db).follow_ups.row(result) is none
+      and db.follow_ups.differs_only_at(old db.follow_ups, result)
+  }
+
+  claim identical(db.uses, old db.uses) and identical(db.marks, old db.marks)
+
   // It clears no use that wasn't on their screen, with its correction as that now stands.
   claim every use: Use {
     if owed.is_outstanding(old db, use) and not owed.is_outstanding(db, use) {
@@ -190,7 +206,7 @@ export mutation follow_up(user: User, edit db: State, edit tx: Tx, seen: Seen<Du
 
   conversation =
     access.conversation_to_follow_up(db, access.viewer_for(user), seen.value.conversation_id)
-  due = due_in(db, conversation)
+  due = due_in(db, conversation.id)
   if due.corrections.is_empty() {
     fail calls.invalid(
       "That conversation no longer needs correcting. Someone may have just followed it up."
@@ -250,4 +266,15 @@ export mutation undo(user: User, edit db: State, id: Text) {
 pub fn is_latest(db: State, saved: FollowUp) -> Bool {
   others = db.follow_ups.all_with_key(it => it.conversation, saved.conversation_id).values()
   others.all(other => other.stamp.step <= saved.stamp.step)
+}
+
+// Nothing calls this. It proves that a tick can be undone straight away, and that this brings back
+// just what it cleared.
+pub fn tick_and_undo(user: User, edit db: State, edit tx: Tx, seen: Seen<Due>) -> ProofOnly<Bool> {
+  claim if user.id == old tx.user_id and (old db).is_in_order() { succeeds and result }
+
+  spec before = db
+  id = follow_up(user, edit db, edit tx, seen) catch _ { return proof_only(true) }
+  undo(user, edit db, id)
+  proof_only(owed.is_unchanged(before, db))
 }
