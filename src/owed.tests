@@ -1,118 +1,356 @@
-// Plays generated histories on the real server, and compares each person's list with a plain model.
-// The model has no steps. It keeps a flag on each use, which a mark raises and a follow-up lowers.
+// Plays generated histories on the real server, and compares each person's list, the progress
+// figures and every refusal with a plain model. The model has no steps. It replays what happened,
+// keeping a flag on each use, which a mark raises and a follow-up lowers.
 import calls { Edit, Seen }
-import server/scenarios { TestClient, kill, start }
+import server/scenarios { Reply, TestClient, kill, move_clock, start }
 import ./answers
-import ./corrections { to_correct }
+import ./conversations
+import ./corrections { Due }
+import ./library { add_answer }
 import ./main { play }
-import ./marking { add_fixed_answer, take_back }
+import ./marking { Correction }
 import ./people { new_helper, new_maintainer }
 import ./progress
+import ./references
 import ./uses { send_to }
-import ./writing { rewrite }
+import ./writing { Content }
 
-type Person = ann | bo
+// ## Histories
+
+type Person = ann | bo | mo  // Mo is the maintainer.
 type Thread = forum | chat
-type Number = Int where 1 <= it <= 2
+type Question = slow_build | full_disk
+
+// Chooses among the versions, marks, uses, ticks or screens so far, counting back from the newest.
+type Age = Int where 0 <= it <= 3
 
 type Action =
-  | send(person: Person, thread: Thread, number: Number)
-  | mark(Number)
-  | tick(person: Person, thread: Thread, is_undone: Bool)
+  | send(person: Person, thread: Thread, question: Question, age: Age)
+  | fix(question: Question, marks_previous: Bool)
+  | mark(question: Question, age: Age)
+  | reword(age: Age, has_new_words: Bool, marks_again: Bool)
+  | tick(person: Person, thread: Thread)
+  | tick_old_screen(Age)
+  | undo(person: Person, age: Age)
+  | retire_or_restore(Question)
   | rare(Mishap)
 
-type Mishap = unmark(Number) | strike_out_latest | restart
+type Mishap = unmark(Age) | strike_out(Age) | restart | set_clock_back
 type Actions = List<Action> where it.size <= 24
 
-data Team { helpers: List<TestClient>, maintainer: TestClient, answer_id: Text }
-data ModelUse { id: Text, person: Person, thread: Thread, number: Int, is_flagged: Bool }
-data Model { sent: List<ModelUse> = [], marked: Set<Int> = Set() }
-
-// Every history starts with these, so that even a short one has something to correct.
+// Every history starts with these, so that even a short one has something to correct and to undo.
 const opening: List<Action> = [
-  :send(:ann, :forum, 1), :send(:bo, :forum, 2), :send(:bo, :chat, 1), :mark(1),
+  :send(:ann, :forum, :slow_build, 0),
+  :send(:bo, :forum, :full_disk, 0),
+  :send(:bo, :chat, :slow_build, 0),
+  :fix(:slow_build, true),
+  :fix(:full_disk, false),
+  :tick(:bo, :chat),
 ]
 
 test "everyone's list agrees with a plain model" (actions: Actions) with scenarios {
   set_time_limit(5m)
+  play_history(actions)
+}
+
+test "the model agrees on histories that are seldom generated" with scenarios {
+  match each(0..4) {
+    // Two ticks are undone much later, the older one first in vain.
+    0 => play_history([
+      :reword(0, false, true), :tick(:mo, :chat), :undo(:bo, 1), :undo(:bo, 0), :undo(:mo, 0),
+      :undo(:bo, 0),
+    ])
+    // A retired answer's current version is marked, and it's only offered again after a fix.
+    1 => play_history([
+      :mark(:full_disk, 0), :retire_or_restore(:full_disk), :send(:mo, :chat, :full_disk, 0),
+      :mark(:full_disk, 0), :retire_or_restore(:full_disk), :fix(:full_disk, false),
+      :retire_or_restore(:full_disk), :tick(:mo, :chat),
+    ])
+    // A screen goes out of date, and is right again once the new use is struck out.
+    2 => play_history([
+      :send(:ann, :forum, :slow_build, 1), :tick_old_screen(2), :rare(:strike_out(0)),
+      :tick_old_screen(2),
+    ])
+    // A mark is removed and made again, so neither the earlier tick nor its screen counts.
+    else => play_history([:rare(:unmark(0)), :mark(:slow_build, 1), :tick_old_screen(2)])
+  }
+}
+
+fn play_history(actions: [Action]) {
   play(() => {
-    maintainer = new_maintainer("mo")
-    answer_id = add_fixed_answer(maintainer)
-    rewrite(maintainer, answer_id, "Upgrade.")
-    team = Team { helpers: [new_helper("ann"), new_helper("bo")], maintainer, answer_id }
+    people = [new_helper("ann"), new_helper("bo"), new_maintainer("mo")]
+    answer_ids = Question.all.map(it => add_answer(people[2], it.name, "Try 1."))
+    team = Team { people, answer_ids }
     var model = Model {}
     for step in opening + actions {
       act(team, edit model, step)
-      compare(team, model)
+      compare_lists(team, edit model)
+      compare_progress(team, model)
     }
   })
 }
 
-fn act(team: Team, edit model: Model, step: Action) {
-  match step {
-    :send(person, thread, number) => {
-      id = send_to(team.helpers[Int(person)], thread.name, team.answer_id, number).use_id
-      model.sent.push(ModelUse { id, person, thread, number, is_flagged: model.marked.has(number) })
+// ## The model
+
+type Wording = (Question, Int)
+
+data ModelAnswer { current: Int = 1, is_retired: Bool = false }
+data ModelUse { id: Text, person: Person, thread: Thread, version: Wording }
+data ModelTick { id: Text, person: Person, thread: Thread }
+
+// `serial` is new whenever the version is marked, or marked again.
+data ModelMark { version: Wording, correction: Correction, serial: Int }
+
+type Event = sent(ModelUse) | marked(Wording) | unmarked(Wording) | ticked(ModelTick)
+
+// A card that was once on someone's list, and what the model said was needed then.
+data Screen { person: Person, thread: Thread, due: Due, needed: List<(ModelUse, ModelMark)> }
+
+// Striking out a use or undoing a tick takes it out of `events`, as if it had never happened.
+data Model {
+  answers: List<ModelAnswer> = [ModelAnswer {}, ModelAnswer {}],
+  marks: List<ModelMark> = [],
+  events: List<Event> = [],
+  screens: List<Screen> = [],
+  serial: Int = 0,
+}
+
+fn Model.sent(self) -> List<ModelUse> {
+  @events.filter_map(event => if event is :sent(use) { some(copy use) } else { none })
+}
+
+fn Model.ticks(self) -> List<ModelTick> {
+  @events.filter_map(event => if event is :ticked(tick) { some(copy tick) } else { none })
+}
+
+fn Model.mark_on(self, version: Wording) -> ModelMark? {
+  copy @marks.first_where(mark => mark.version == version)
+}
+
+fn Model.flagged(self) -> List<ModelUse> {
+  var flags = List<(ModelUse, Bool)>(), misleading = Set<Wording>()
+  for event in @events {
+    match event {
+      :sent(use) => flags.push((use, misleading.has(use.version)))
+      :marked(version) => {
+        misleading.add(version)
+        for edit flag in flags {
+          if flag.0.version == version { flag.1 = true }
+        }
+      }
+      :unmarked(version) => {
+        misleading.swap_remove(version)
+        for edit flag in flags {
+          if flag.0.version == version { flag.1 = false }
+        }
+      }
+      :ticked(tick) => for edit flag in flags {
+        if flag.0.thread == tick.thread { flag.1 = false }
+      }
     }
-    :mark(number) => mark_or_mark_again(team, edit model, number)
-    :tick(person, thread, is_undone) =>
-      tick(team.helpers[Int(person)], edit model, thread, is_undone)
-    :rare(:unmark(number)) => remove_mark(team, edit model, number)
-    :rare(:strike_out_latest) => if model.sent.pop() is some(latest) {
-      team.helpers[Int(latest.person)].send(Server.uses.strike_out(latest.id))
+  }
+
+  flags.filter(flag => flag.1).map(flag => copy flag.0)
+}
+
+fn Model.needed_in(self, thread: Thread) -> List<(ModelUse, ModelMark)> {
+  there = @flagged().filter(use => use.thread == thread)
+  there.map(use => (copy use, @mark_on(use.version) else panic("a flagged use is marked")))
+}
+
+fn Model.add_mark(edit self, version: Wording, correction: Correction) {
+  @marks.retain(mark => mark.version != version)
+  @marks.push(ModelMark { version, correction, serial: @serial })
+  @events.push(:marked(version))
+}
+
+fn Model.version_at(self, question: Question, age: Age) -> Wording {
+  current = @answers[Int(question)].current
+  (question, current - age % current)
+}
+
+fn Model.new_correction(self) -> Correction { "Correction {@serial}." }
+
+fn pick<T: Copy>(items: [T], age: Age) -> T? {
+  if items.is_empty() { none } else { copy items[items.size - 1 - age % items.size] }
+}
+
+// ## Taking each action on both the server and the model
+
+data Team { people: List<TestClient>, answer_ids: List<Text> }
+
+fn Team.client(self, person: Person) -> read TestClient { @people[Int(person)] }
+fn Team.id_of(self, question: Question) -> Text { @answer_ids[Int(question)] }
+
+// Returns whether a call was accepted, once that agrees with the model. A refusal mustn't be a 500.
+fn is_accepted(reply: Reply, should_be: Bool) -> Bool {
+  expect if should_be { reply.status() == 200 } else { 400 <= reply.status() < 500 }
+  should_be
+}
+
+fn act(team: Team, edit model: Model, step: Action) {
+  model.serial += 1
+  match step {
+    :send(person, thread, question, age) => {
+      version = model.version_at(question, age)
+      receipt = send_to(team.client(person), thread.name, team.id_of(question), version.1)
+      expect receipt.is_misleading == (model.mark_on(version) is not none)
+      model.events.push(:sent(ModelUse { id: receipt.use_id, person, thread, version }))
+    }
+    :fix(question, marks_previous) => fix(team, edit model, question, marks_previous)
+    :mark(question, age) => mark_version(team, edit model, model.version_at(question, age))
+    :reword(age, has_new_words, marks_again) => if pick(model.marks, age) is some(mark) {
+      words = if has_new_words { model.new_correction() } else { copy mark.correction }
+      reword(team, edit model, mark, words, marks_again)
+    }
+    :tick(person, thread) => {
+      // Mo's screen has every conversation, so this also tries ticks that aren't allowed.
+      opening_it = Server.conversations.history(references.conversation_id(thread.name))
+      (to_do, needed) = (team.client(:mo).send(opening_it).to_do, model.needed_in(thread))
+      expect (to_do is none) == needed.is_empty()
+      if to_do is some(item) {
+        tick_from(team, edit model, Screen { person, thread, due: item.due, needed })
+      }
+    }
+    :tick_old_screen(age) => if pick(model.screens, age) is some(screen) {
+      tick_from(team, edit model, screen)
+    }
+    :undo(person, age) => if pick(model.ticks(), age) is some(tick) {
+      undo(team, edit model, person, tick)
+    }
+    :retire_or_restore(question) => retire_or_restore(team, edit model, question)
+    :rare(:unmark(age)) => if pick(model.marks, age) is some(mark) {
+      unmark(team, edit model, mark.version)
+    }
+    :rare(:strike_out(age)) => if pick(model.sent(), age) is some(use) {
+      team.client(use.person).send(Server.uses.strike_out(use.id))
+      model.events.retain(event => event != :sent(use))
     }
     :rare(:restart) => {
       kill()
       start([])
     }
+    :rare(:set_clock_back) => move_clock(-40s)
   }
 }
 
-fn mark_or_mark_again(team: Team, edit model: Model, number: Int) {
-  if model.marked.has(number) {
-    again = Server.marking.reword(team.answer_id, number, Edit.of("Don't.", "Don't."), true)
-    _ = team.maintainer.send(again)
+fn fix(team: Team, edit model: Model, question: Question, marks_previous: Bool) {
+  (previous, correction) = (model.version_at(question, 0), model.new_correction())
+  was = Content { title: question.name, text: "Try {previous.1}." }
+  change = Edit.of(was, Content { ..was, text: "Try {previous.1 + 1}." })
+  fixing = if marks_previous {
+    Server.writing.revise(team.id_of(question), change, "", [previous.1], correction)
   } else {
-    take_back(team.maintainer, team.answer_id, number, "Don't.")
+    Server.writing.revise(team.id_of(question), change)
   }
 
-  model.marked.add(number)
-  for edit use in model.sent {
-    if use.number == number { use.is_flagged = true }
+  is_valid = not marks_previous or model.mark_on(previous) is none
+  if not is_accepted(team.client(:mo).post_call(fixing), is_valid) { return }
+  model.answers[Int(question)].current += 1
+  if marks_previous { model.add_mark(previous, correction) }
+}
+
+fn mark_version(team: Team, edit model: Model, version: Wording) {
+  ((question, number), correction) = (version, model.new_correction())
+  answer = model.answers[Int(question)]
+  is_valid = model.mark_on(version) is none and (answer.is_retired or number < answer.current)
+  reply =
+    team.client(:mo).post_call(Server.marking.mark(team.id_of(question), [number], correction))
+  if is_accepted(reply, is_valid) { model.add_mark(version, correction) }
+}
+
+fn reword(team: Team, edit model: Model, mark: ModelMark, words: Correction, marks_again: Bool) {
+  ((question, number), change) = (mark.version, Edit.of(mark.correction, words))
+  _ = team.client(:mo)
+    .send(Server.marking.reword(team.id_of(question), number, change, marks_again))
+  if marks_again { return model.add_mark(mark.version, words) }
+  for edit saved in model.marks {
+    if saved.version == mark.version { saved.correction = words }
   }
 }
 
-fn remove_mark(team: Team, edit model: Model, number: Int) {
-  versions = team.maintainer.send(Server.answers.one(team.answer_id)).versions
-  shown = versions[number - 1].mark else return
-  team.maintainer.send(Server.marking.unmark(Seen.of(shown)))
-  _ = model.marked.swap_remove(number)
-  for edit use in model.sent {
-    if use.number == number { use.is_flagged = false }
+fn unmark(team: Team, edit model: Model, version: Wording) {
+  versions = team.client(:mo).send(Server.answers.one(team.id_of(version.0))).versions
+  shown = versions[version.1 - 1].mark else panic("the server has lost a mark")
+  team.client(:mo).send(Server.marking.unmark(Seen.of(shown)))
+  model.marks.retain(mark => mark.version != version)
+  model.events.push(:unmarked(version))
+}
+
+fn retire_or_restore(team: Team, edit model: Model, question: Question) {
+  ModelAnswer { current, is_retired } = model.answers[Int(question)]
+  setting = Server.marking.set_retired(team.id_of(question), Seen.of(current), not is_retired)
+  if is_accepted(team.client(:mo).post_call(setting), model.mark_on((question, current)) is none) {
+    model.answers[Int(question)].is_retired = not is_retired
   }
 }
 
-fn tick(person: TestClient, edit model: Model, thread: Thread, is_undone: Bool) {
-  listed = person.send(Server.corrections.mine())
-  item = listed.first_where(it => it.reference == thread.name) else return
-  id = person.send(Server.corrections.follow_up(Seen.of(item.due)))
-  if is_undone { return person.send(Server.corrections.undo(id)) }
-  for edit use in model.sent {
-    if use.thread == thread { use.is_flagged = false }
+fn tick_from(team: Team, edit model: Model, screen: Screen) {
+  Screen { person, thread, due, needed } = screen
+  may_tick = person == :mo or model.sent().any(use => use.person == person and use.thread == thread)
+  reply = team.client(person).post_call(Server.corrections.follow_up(Seen.of(due)))
+  if is_accepted(reply, may_tick and needed == model.needed_in(thread)) {
+    model.events.push(:ticked(ModelTick { id: reply.text_at(""), person, thread }))
   }
 }
 
-fn compare(team: Team, model: Model) {
-  flagged = model.sent.filter(use => use.is_flagged)
+fn undo(team: Team, edit model: Model, person: Person, tick: ModelTick) {
+  is_latest = model.ticks().last_where(other => other.thread == tick.thread) == tick
+  reply = team.client(person).post_call(Server.corrections.undo(tick.id))
+  if is_accepted(reply, is_latest and (person == :mo or person == tick.person)) {
+    model.events.retain(event => event != :ticked(tick))
+  }
+}
+
+// ## Comparing them
+
+// This also keeps each new card, for a later tick from an old screen.
+fn compare_lists(team: Team, edit model: Model) {
   for person in Person.all {
-    expected = thread_names(flagged.filter(use => use.person == person))
-    expect to_correct(team.helpers[Int(person)]).sorted() == expected
+    threads = threads_of(model.flagged().filter(use => use.person == person))
+    listed = team.client(person).send(Server.corrections.mine())
+    expect listed.map(item => copy item.reference) == threads.map(thread => Text(thread.name))
+    for i, thread in threads {
+      screen = Screen { person, thread, due: listed[i].due, needed: model.needed_in(thread) }
+      compare_card(team, screen)
+      if not model.screens.has(screen) { model.screens.push(screen) }
+    }
   }
-
-  waiting = team.maintainer.send(Server.progress.overview()).waiting
-  expect waiting.map(it => copy it.reference).sorted() == thread_names(flagged)
 }
 
-fn thread_names(sent: [ModelUse]) -> List<Text> {
-  Thread.all.filter(it => sent.any(use => use.thread == it)).map(it => Text(it.name)).sorted()
+fn compare_card(team: Team, screen: Screen) {
+  shown = screen.due.corrections.flat_map(it => {
+    it.sendings.map(sending => "{it.answer_id} {it.number} {sending.sender} {it.text}")
+  })
+
+  expected = screen.needed.map(((use, mark)) => {
+    "{team.id_of(use.version.0)} {use.version.1} {use.person.name} {mark.correction}"
+  })
+
+  expect shown.sorted() == expected.sorted()
 }
+
+fn compare_progress(team: Team, model: Model) {
+  (overview, flagged) = (team.client(:mo).send(Server.progress.overview()), model.flagged())
+  waiting = threads_of(flagged).map(thread => {
+    senders = Set.of(flagged.filter(use => use.thread == thread).map(use => use.person))
+    "{thread.name}: {senders.map(person => person.name).join(", ")}"
+  })
+
+  expect overview.waiting.map(it => "{it.reference}: {it.helpers}").sorted() == waiting.sorted()
+
+  misled = model.sent().filter(use => model.mark_on(use.version) is not none)
+  expect overview.corrected == threads_of(misled).size - waiting.size
+
+  figures = model.marks.reversed().map(mark => {
+    reached = threads_of(misled.filter(use => use.version == mark.version)).size
+    left = threads_of(flagged.filter(use => use.version == mark.version)).size
+    "{mark.version.0.name} {mark.version.1}: {reached - left} of {reached}"
+  })
+
+  expect overview.retractions.map(it => "{it.title} {it.number}: {it.corrected} of {it.reached}")
+    == figures
+}
+
+// Each once, in the order of its first use.
+fn threads_of(sent: [ModelUse]) -> List<Thread> { Set.of(sent.map(use => use.thread)).into_list() }
