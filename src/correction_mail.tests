@@ -1,8 +1,8 @@
-import calls { Edit }
-import server/scenarios { checkpoint, last_as_reply, wait }
-import ./corrections { set_up_correction }
+import calls { Edit, Seen }
+import server/scenarios { checkpoint, last_as_reply, set_peer, wait }
+import ./corrections { first_due, set_up_correction, tick_first }
 import ./main { play }
-import ./marking { add_fixed_answer }
+import ./marking { add_fixed_answer, first_mark, take_back }
 import ./people { invited, new_helper, new_maintainer }
 import ./uses { send_to }
 import ./writing { rewrite }
@@ -43,5 +43,34 @@ test "rewording a correction sends mail only if the version is marked again" {
     )
     wait(1m)
     expect since.outgoing_calls("MAIL ann@example.com").is_empty() != marks_again
+  })
+}
+
+// Bo's mail shows that the queue did run once the relay was back.
+test "a mail that was held up is skipped if her list has emptied, and otherwise counts it afresh" {
+  play(() => {
+    (ann, bo, mo) = (new_helper("ann"), new_helper("bo"), new_maintainer("mo"))
+    (id, other) = (add_fixed_answer(mo), add_fixed_answer(mo, "Full disk"))
+    receipt = send_to(ann, "#41", id)
+    for number in 42..=43 { _ = send_to(bo, "#{number}", other) }
+
+    since = checkpoint()
+    set_peer("smtp", :down)
+    take_back(mo, id, 1, "Don't.")
+    take_back(mo, other, 1, "That frees nothing.")
+    wait(1m)
+    _ = tick_first(bo)
+    match each(0..4) {
+      0 => _ = tick_first(ann)
+      1 => _ = mo.send(Server.corrections.follow_up(first_due(ann)))
+      2 => ann.send(Server.uses.strike_out(receipt.use_id))
+      else => mo.send(Server.marking.unmark(Seen.of(first_mark(mo, id))))
+    }
+
+    set_peer("smtp", :ok)
+    wait(30m)
+    expect since.outgoing_calls("MAIL ann@example.com").is_empty()
+    to_bo = since.outgoing_calls("MAIL bo@example.com")
+    expect to_bo.size == 1 and last_as_reply(to_bo).contains("You have 1 conversation to")
   })
 }
