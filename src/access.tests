@@ -1,12 +1,13 @@
 import calls { Edit }
 import server/access_test { Customer }
-import server/scenarios { TestClient, anonymous }
+import server/scenarios { TestClient, anonymous, checkpoint, wait }
 import server/two_worlds
 import ./account { joined, signed_in }
-import ./corrections { set_up_correction, tick_first }
+import ./corrections { first_due, set_up_correction, tick_first }
 import ./library { add_answer }
 import ./main { play }
-import ./people { invited, new_helper }
+import ./marking { add_fixed_answer, take_back }
+import ./people { invited, new_helper, new_maintainer }
 import ./uses { send_to }
 import ./writing { Content }
 import ./conversations
@@ -40,8 +41,9 @@ test "only maintainers can tell what a member's email address is" with scenarios
   })
 }
 
-// Recording a use is left out, since it's how a helper who already has a reference takes part in
-// that conversation. She's then meant to see what else was sent there (NOTES.md, question 2).
+// The writes that two_worlds makes up would record a use with the secret itself, and a helper who
+// has a reference is meant to see what else was sent there (NOTES.md, question 2). So Bo records
+// his uses in the scene, where each reply is compared too.
 test "a helper can't tell where another helper sent an answer" with scenarios {
   set_time_limit(5m)
   two_worlds.run(
@@ -55,9 +57,43 @@ test "a helper can't tell where another helper sent an answer" with scenarios {
         () => ann.post_call(Server.uses.record(id, 1, "Mail from Zoe")),
         () => ann.post_call(Server.uses.record(id, 1, "Mail from Yan")),
       )
+
+      expect send_to(bo, "#41", id).is_misleading and not send_to(bo, "#42", id, 2).is_misleading
+      expect send_to(bo, "Mail from Zoe", id, 3) fails e and e.kind is :not_found
     },
     except: ["POST /_calls/uses/record"],
   )
+}
+
+// Both links lead to one conversation, so here no route has to be left out.
+test "a helper who joins a conversation can't tell what link another helper gave for it"
+    with scenarios {
+  set_time_limit(5m)
+  two_worlds.run(play, worlds => {
+    ((ann, _, id), bo) = (set_up_correction(), new_helper("bo"))
+    _ = worlds.secretly_either(
+      owner: ann,
+      outsiders: [bo],
+      () => ann.post_call(Server.uses.record(id, 1, "https://code.example/issues/7#note_1")),
+      () => ann.post_call(Server.uses.record(id, 1, "https://code.example/issues/7#note_2")),
+    )
+
+    _ = send_to(bo, "https://code.example/issues/7", id)
+    expect first_due(bo).value.corrections[0].sendings.map(it => copy it.sender) == ["ann", "bo"]
+  })
+}
+
+test "a reference never reaches the log or a mail" with scenarios {
+  play(() => {
+    (ann, mo, since) = (new_helper("ann"), new_maintainer("mo"), checkpoint())
+    id = add_fixed_answer(mo)
+    _ = send_to(ann, "Mail from Zoe", id)
+    take_back(mo, id, 1, "Don't.")
+    wait(1m)
+    _ = tick_first(ann)
+    expect since.outgoing_calls("MAIL ann@example.com").size == 1
+    expect since.places_reached("Zoe").is_empty()
+  })
 }
 
 // List what a lower role may use after `except`, so that a route that's added later is refused too.

@@ -75,6 +75,38 @@ export mutation record(
   Receipt { use_id, conversation_id, is_misleading: db.marks.has((answer_id, number)) }
 }
 
+type Reply<E> = recorded(Receipt) | refused(E)
+
+fn reply_to<E>(recording: fn() -> Receipt fails E) -> Reply<E> {
+  receipt = recording() catch refusal { return :refused(refusal) }
+  :recorded(receipt)
+}
+
+// Nothing calls this. It proves that the reply to a use, whether it's a receipt or a refusal, is
+// the same whatever uses and follow-ups are saved. So it can't give away a reference, or confirm a
+// guess.
+pub fn reply_hides_other_uses(
+  user: User,
+  edit db: State,
+  edit other_db: State,
+  edit tx: Tx,
+  answer_id: Text,
+  number: Int,
+  reference: Reference,
+) -> ProofOnly<Bool> fails nothing {
+  claim result
+
+  (other_db.names, other_db.answers, other_db.versions, other_db.marks) =
+    (copy db.names, copy db.answers, copy db.versions, copy db.marks)
+  var other_tx = copy tx
+  reply = reply_to(() => record(user, edit db, edit tx, answer_id, number, reference))
+
+  // allow(lost-edit): Neither run is meant to be saved.
+  other_reply =
+    reply_to(() => record(user, edit other_db, edit other_tx, answer_id, number, reference))
+  proof_only(identical(reply, other_reply))
+}
+
 // For a text that was never sent, or a reference that was mistyped.
 export mutation strike_out(user: User, edit db: State, id: Text) {
   // A helper can strike out any use of her own, and nobody else's.
