@@ -9,7 +9,7 @@ import ./main { play }
 import ./marking { add_fixed_answer, take_back }
 import ./people { invited, new_helper, new_maintainer }
 import ./uses { send_to }
-import ./writing { Content }
+import ./writing { Content, rewrite }
 import ./conversations
 import ./references
 
@@ -115,6 +115,7 @@ fn set_up_users(name: Str) -> Customer {
     (invited("maintainer-{name}", :maintainer), invited("left-{name}", :maintainer))
   newcomer = joined("new-{name}")
   add_corrections(name, user, maintainer)
+  mark_in_pairs(maintainer)
   Customer {
     people: [user],
     staff: [copy admin, copy maintainer],  // They may see every user's data.
@@ -137,4 +138,13 @@ fn add_corrections(name: Str, user: TestClient, maintainer: TestClient) {
   _ = maintainer.send(Server.writing.revise(id, fix, "", [1], "Don't wait."))
   _ = tick_first(user)
   _ = user.send(Server.conversations.reference_of(references.conversation_id("{name}'s ticket 2")))
+}
+
+// The test can't make up a call that marks two versions at once, so this shows it both kinds.
+fn mark_in_pairs(maintainer: TestClient) {
+  id = add_answer(maintainer, "Full disk", "Try 1.")
+  for number in 2..=5 { rewrite(maintainer, id, "Try {number}.") }
+  maintainer.send(Server.marking.mark(id, [1, 2], "Don't."))
+  saved = maintainer.send(Server.writing.content_to_fix(id))
+  _ = maintainer.send(Server.writing.revise(id, Edit.of(saved, saved), "", [3, 4], "Don't."))
 }
