@@ -37,6 +37,12 @@ pub data ShownMark {
 }
 
 export query one(user: User, db: State, id: Text) -> AnswerPage {
+  // A use names its version by number, so each number has to come with its own text.
+  claim if succeeds {
+    result.id == id
+      and every shown in result.versions { db.versions.row((id, shown.number))?.text == shown.text }
+  }
+
   viewer = access.viewer_for(user)
   answer = access.answer(db, viewer, id)
   AnswerPage {

@@ -145,6 +145,10 @@ export mutation set_retired(
   seen_current: Seen<Int>,
   is_retired: Bool,
 ) {
+  claim if succeeds {
+    user.role >= Role.maintainer.rank() and db.answers.row(id)?.is_retired == is_retired
+  }
+
   claim owed.is_unchanged(old db, db)
 
   var answer = access.answer(db, access.maintainer_for(user).viewer, id)

@@ -6,6 +6,7 @@ import ./access
 import ./marking
 import ./owed
 import ./records { Answer, AnswerText, Correction, Note, Title, Topics, Version }
+import ./roles { Role }
 import ./state { State }
 
 // The parts of an answer that its author types.
@@ -53,6 +54,12 @@ export mutation revise(
   misleading: List<Int> = [],
   correction: Correction? = none,
 ) -> Content {
+  // A helper can only revise an answer whose current version she wrote.
+  claim if succeeds and user.role < Role.maintainer.rank() {
+    (old db).answers.row(id) is some(was)
+      and (old db).versions.row((id, was.current))?.author_id == user.id
+  }
+
   // A fix by itself neither raises a correction nor clears one.
   claim if succeeds and misleading.is_empty() { owed.is_unchanged(old db, db) }
   claim if succeeds and (old db).is_in_order() { owed.is_taken_back(old db, db, id, misleading) }
