@@ -26,7 +26,7 @@
 - A conversation needs correcting exactly when it received a misleading version, and hasn't been
   followed up since that version was marked and sent there.
 - A helper's list has exactly the conversations that need correcting for something that she sent.
-- A tick never clears a correction that wasn't on the screen of whoever ticked.
+- A tick never clears a correction, or a use, that wasn't on the screen of whoever ticked.
 - Only a maintainer marks a version as misleading, and never without a correction.
 - The library never offers a misleading version as an answer's current text.
 

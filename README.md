@@ -21,21 +21,52 @@ Open http://127.0.0.1:8081 and sign in as that admin. On the People screen, invi
 src/ is the server and site/ is the page. Start reading at src/records.stet for what's saved, src/owed.stet for which conversations need correcting, src/state.stet for the rules on every change, and src/access.stet for who may do what.
 
 ## What's proved
-These trust Stet's store and its sign-in.
-- The server finds exactly the uses that need correcting, for a given helper or conversation: those of a misleading version, with no follow-up since it was marked and sent. Making the lists and figures from those is only tested.
-- Marking a version makes every use of it that isn't struck out need correcting, and a new use of a marked version needs it too, whatever was followed up before. Marking one again, while editing its correction, is only tested.
-- A use is saved against the version that the page names. That the page names the one on its screen, and that an old one isn't refused, is only tested.
-- A tick makes no difference to whether any other conversation needs correcting.
+These are about the server, and calls that don't panic. They trust Stet's store and its sign-in, and take the ranks in src/roles.stet as given. A use *needs correcting* if it isn't struck out, its version is marked, and its conversation has had no follow-up since it was both marked and sent.
+
+**The lists**
+- A helper always gets her list, and it has exactly the conversations that need correcting for something that she sent, each once. Each has every correction that it needs, as now worded, and no other. A conversation's history has the same corrections.
+- A maintainer always gets the progress screen, and its waiting list has exactly the conversations that need correcting, each once.
+- Those proofs know a conversation by its id. The order, the figures, and the references, names, titles and times that are shown are only tested.
+
+**Uses**
+- A helper's use of any version is accepted, however old, marked or retired, if its reference is valid. It's saved as hers, against the version that the page names, in the conversation that her reference leads to. Which references lead to the same one is only tested.
+- The page is sent each version's number with that version's own text. That it then names the one on its screen is only tested.
+- A new use of a marked version needs correcting, whatever was followed up before, and its receipt says that it's marked.
+- A helper can strike out her own uses and nobody else's, and they then need no correction. Neither recording a use nor striking one out makes a difference to any other.
+
+**Marks**
+- Marking a version, by itself, with a fix, or again while rewording its correction, makes every use of it that isn't struck out need correcting. Removing a mark means that none does. Neither makes a difference to any other version.
+- Rewording without marking again, fixing without marking, and adding, retiring or restoring an answer make no difference to what needs correcting.
+- A maintainer whose screen is up to date can always reword or remove a mark. That a valid new answer, fix, mark or retirement is accepted, and that a new text is saved as typed, is only tested.
+
+**Ticks**
+- A tick is accepted exactly when the conversation needs correcting, the corrections that it sends back are up to date, and it's from a maintainer or a helper who sent something there.
+- It's saved, leaves nothing to correct in that conversation, and makes no difference to any other.
+- Every use that it clears was among those that it sent back, with the correction as it then stood. That the page sends back what it showed is only tested.
+- A follow-up can be undone exactly when it's the conversation's latest, by the helper who made it or a maintainer. That clears nothing, and reopens nothing elsewhere. Straight after the tick, it brings back just what was cleared.
+
+**Every change, including any that's added later**
 - No change can delete an answer, alter or delete a version, or alter or delete a use, except that its helper can strike it out.
 - Nobody can save a version, a use, a new mark or a follow-up in someone else's name. Only a maintainer or an admin can change the marks, or undo another's follow-up.
 - An answer's current version is never marked as misleading, unless the answer is retired.
-- A saved reference can only be opened for the helper who typed it, a maintainer or an admin. That no reply gives one away by other means is only tested.
+- No use, mark or follow-up is ahead of the counter that puts them in order. Several of the proofs above rest on that.
+
+**Access**
+- A helper can only revise an answer whose current version she wrote, and can't retire one.
+- A saved reference can only be opened for the helper who typed it, a maintainer or an admin.
+- The reply to recording a use, whether a receipt or a refusal, is the same whatever other uses are saved. That leaves out how the new use's id is made, and how long the reply takes. That no other reply gives a reference away is only tested.
+
+## What's checked as it runs
+- Only a maintainer can set someone else's name. That's checked on every change.
+- Rows that another release saved aren't covered by the proofs. The server won't start if one is ahead of the counter, or if a misleading version is on offer.
 
 ## What's only tested
 Everything else, including the whole page. In particular:
-- A tick is refused if the conversation's corrections have changed since they were shown. That's checked on every call.
-- Which references count as the same conversation, who may tick one off or revise an answer, and the emails.
-- Old screens, people acting at once, lost replies, crashes and restarts. Generated histories are compared with a plain model, in src/owed.tests.
+- The emails: who gets one, that it's skipped if her list has emptied meanwhile, and that no reference is in a mail or the log.
+- That an answer on offer doesn't have the words of one of its misleading versions.
+- People acting at once, lost replies, crashes and restarts.
+- Whole histories. src/owed.tests generates them, with two answers, fixes, retirements, ticks from old screens, late undos and a clock that's set back. After each action it compares the lists, the figures and any refusal with a plain model.
+- That references stay secret. src/access.tests plays a scene with two different ones, and compares all that an outsider is sent, including the replies to their own uses. It leaves out what a helper sees once she has recorded a use with the very reference (NOTES.md, question 2).
 
 ## Parts of the page
 It uses Stet's look, data tables, diff and code views, dialogs, menus, toasts, MultiSelect, avatars, relative times and icons. These were left:

@@ -78,6 +78,7 @@ export query mine(user: User, db: State) -> List<Task> {
     every item in result { item.due.is_exact(db) and item.may_follow_up }
   }
 
+  // Each is just what `follow_up` compares a tick with, so one from a fresh list is accepted.
   claim if succeeds {
     every item in result { item.due == due_in(db, item.due.conversation_id) }
   }
@@ -190,6 +191,7 @@ export mutation follow_up(user: User, edit db: State, edit tx: Tx, seen: Seen<Du
     not owed.needs_correcting(db, seen.value.conversation_id)
   }
 
+  // The rest of the record is as it was.
   claim if succeeds {
     (old db).follow_ups.row(result) is none
       and db.follow_ups.differs_only_at(old db.follow_ups, result)
