@@ -56,20 +56,32 @@ fn misled_conversations(db: State) -> List<Text> {
 
   claim result.all_distinct(id => id)
 
-  sent = db.marks.all().keys().flat_map(key => sendings_of(db, key))
+  marked = db.marks.all().keys()
+  ids = marked.flat_map(key => reached_ids(db, key))
   prove every use: Use {
-    if owed.is_outstanding(db, use) { sent.has(use) }
+    if owed.is_outstanding(db, use) { marked.has(use.version) }
   }
 
-  owed.conversation_ids(sent)
+  prove every key in marked {
+    every id in reached_ids(db, key) { ids.has(id) }
+  }
+
+  prove every use: Use {
+    if owed.is_outstanding(db, use) { ids.has(use.conversation_id) }
+  }
+
+  Set.of(ids).into_list()
 }
 
-fn sendings_of(db: State, key: VersionKey) -> List<Use> {
+// The conversation's id for each time that a version was sent.
+fn reached_ids(db: State, key: VersionKey) -> List<Text> {
   claim every use: Use {
-    if owed.is_saved(db, use) and use.was_sent and use.version == key { result.has(use) }
+    if owed.is_saved(db, use) and use.was_sent and use.version == key {
+      result.has(use.conversation_id)
+    }
   }
 
-  db.uses.all_with_key(it => it.sent_version, key).values()
+  db.uses.all_with_key(it => it.sent_version, key).values().map(use => copy use.conversation_id)
 }
 
 fn waiting_among(db: State, maintainer: Maintainer, ids: [Text]) -> List<Waiting> {
@@ -84,7 +96,7 @@ fn waiting_among(db: State, maintainer: Maintainer, ids: [Text]) -> List<Waiting
 }
 
 fn retraction(db: State, key: VersionKey, mark: Mark) -> Retraction {
-  sent = sendings_of(db, key)
+  sent = db.uses.all_with_key(it => it.sent_version, key).values()
   reached = owed.conversation_ids(sent).size
   left = owed.conversation_ids(sent.filter(use => owed.is_owed(db, use))).size
   Retraction {
