@@ -52,6 +52,17 @@ test "a follow-up doesn't cover bad advice that's sent after it" {
   })
 }
 
+test "two links that differ in case each need their own tick, however they're written" {
+  play(() => {
+    (ann, _, id) = set_up_correction()
+    _ = tick_first(ann)
+    site = each("chat.example", "https://chat.example/größe")
+    for thread in ["aB", "Ab"] { _ = send_to(ann, "{site}/{thread}", id) }
+    _ = tick_first(ann)
+    expect to_correct(ann) == ["{site}/Ab"]
+  })
+}
+
 test "a tick from an old screen doesn't clear a correction that wasn't on it" {
   play(() => {
     (ann, mo, id) = set_up_correction()
