@@ -21,6 +21,27 @@ test "links that may lead to different threads are kept apart" {
   expect not is_same("https://wiki.example/talk#note_on_a", "https://wiki.example/talk#note_on_b")
 }
 
+type Letter = Int where 0 <= it < 6
+type Word = List<Letter> where 1 <= it.size <= 3
+
+// With so few letters, two words often differ only in case.
+fn spelled(word: Word) -> Text {
+  letters: [Str] = ["a", "A", "ö", "Ö", "1", "%"]
+  word.map(letter => letters[letter]).join("")
+}
+
+test "links to different threads are kept apart, however they're written" (one: Word, other: Word) {
+  for (opening, closing) in [("", ""), ("<", ">"), ("See ", ""), ("", " (Zoe)")] {
+    for site in ["https://chat.example", "https://bücher.example", "chat.example", "irc://chat"] {
+      for place in ["/", "/a b/", "?t=", "/#/"] {
+        start: Text = "{opening}{site}{place}"
+        expect is_same("{start}{spelled(one)}{closing}", "{start}{spelled(other)}{closing}")
+          == (one == other)
+      }
+    }
+  }
+}
+
 test "other references are compared without their case or spacing" {
   expect is_same("Ticket  42 (Zoë)", " ticket 42 (ZOË)")
   expect not is_same("#42", each("#43", "42", "!42"))
