@@ -13,8 +13,14 @@ pub fn conversation_id(reference: Str) -> Text {
 
 fn canonical(reference: Str) -> Text {
   trimmed = unicode.trim(reference)
-  canonical_link(trimmed) else unicode.lower(trimmed).words().list().join(" ")
+  if canonical_link(trimmed) is some(link) { return link }
+
+  words = trimmed.words().list().join(" ")
+  if may_hold_link(words) { words } else { unicode.lower(words) }
 }
+
+// Case can be all that tells two links apart, even if they have no scheme or are in a sentence.
+fn may_hold_link(reference: Str) -> Bool { reference.has('/') or reference.has('=') }
 
 // Returns none for anything but a web address.
 fn canonical_link(reference: Str) -> Text? {
