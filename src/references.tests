@@ -12,6 +12,13 @@ test "links to one thread name the same conversation" {
   )
 }
 
+test "a link with accents names one conversation, however a browser copied it" {
+  expect is_same(
+    "https://forum.example/t/Größe",
+    each("http://www.forum.example/t/Größe/#note_12", "https://forum.example/t/Gr%C3%B6%C3%9Fe"),
+  )
+}
+
 test "links that may lead to different threads are kept apart" {
   expect not is_same("https://code.example/issues/7", "https://code.example/issues/71")
   expect not is_same("https://code.example/issues/7", "https://code.example:8443/issues/7")
@@ -44,5 +51,6 @@ test "links to different threads are kept apart, however they're written" (one: 
 
 test "other references are compared without their case or spacing" {
   expect is_same("Ticket  42 (Zoë)", " ticket 42 (ZOË)")
+  expect is_same("ticket 42", each("ticket\u{a0}42", "ticket\u{3000}42"))
   expect not is_same("#42", each("#43", "42", "!42"))
 }
