@@ -39,8 +39,8 @@
 
 ## Other rules
 - Two links are the same conversation if they differ only in http or https, the host's case, "www.",
-  a final slash, or a GitHub or GitLab comment anchor. Other references ignore spacing, and case too
-  unless they have a "/" or an "=", and so may hold a link.
+  a final slash, whether accents after the host are escaped, or a GitHub or GitLab comment anchor.
+  Other references ignore spacing, and case too unless they have a "/" or an "=", and so may hold a link.
   "#41" and a link to issue 41 are different conversations.
 - An open answer keeps showing the version that it opened with, and announces a newer one.
 - A use of a misleading version or a retired answer can still be recorded, since it may already have

@@ -15,7 +15,7 @@ fn canonical(reference: Str) -> Text {
   trimmed = unicode.trim(reference)
   if canonical_link(trimmed) is some(link) { return link }
 
-  words = trimmed.words().list().join(" ")
+  words = unicode.words(trimmed).join(" ")
   if may_hold_link(words) { words } else { unicode.lower(words) }
 }
 
@@ -24,7 +24,9 @@ fn may_hold_link(reference: Str) -> Bool { reference.has('/') or reference.has('
 
 // Returns none for anything but a web address.
 fn canonical_link(reference: Str) -> Text? {
-  parts = try url.parse(reference)
+  // Repairing a valid link can change it, and saved uses have the id of the link as it is.
+  address = if url.parse(reference) is none { try url.repair(reference) } else { Text(reference) }
+  parts = try url.parse(address)
   scheme = try parts.normalized_scheme()
   if scheme != "http" and scheme != "https" { return none }
 
