@@ -6,6 +6,7 @@ import ./main { play }
 import ./marking { add_fixed_answer, take_back }
 import ./people { new_helper, new_maintainer }
 import ./uses { send_to }
+import ./progress
 
 with scenarios
 
@@ -60,6 +61,18 @@ test "two links that differ in case each need their own tick, however they're wr
     for thread in ["aB", "Ab"] { _ = send_to(ann, "{site}/{thread}", id) }
     _ = tick_first(ann)
     expect to_correct(ann) == ["{site}/Ab"]
+  })
+}
+
+test "a link that was mistyped and struck out isn't the one to go back to" {
+  play(() => {
+    (ann, mo, id) = set_up_correction()
+    _ = tick_first(ann)
+    ann.send(Server.uses.strike_out(send_to(ann, "http://www.code.example/7#note_1", id).use_id))
+    _ = send_to(ann, "https://code.example/7#note_2", id)
+    expect to_correct(ann) == ["https://code.example/7#note_2"]
+    expect mo.send(Server.progress.overview()).waiting.map(it => copy it.reference)
+      == to_correct(ann)
   })
 }
 
