@@ -84,13 +84,14 @@ pub check Conversation {
   pub readonly may_follow_up: Bool,
 }
 
+spec fn is_sent_to(db: State, use: Use, conversation_id: Str) -> Bool {
+  owed.is_saved(db, use) and use.was_sent and use.conversation_id == conversation_id
+}
+
 // Whether she sent something there, and hasn't struck it out.
 pub spec fn has_sent_to(db: State, user_id: Str, conversation_id: Str) -> Bool {
   any use: Use {
-    owed.is_saved(db, use)
-      and use.was_sent
-      and use.conversation_id == conversation_id
-      and use.stamp.user_id == user_id
+    is_sent_to(db, use, conversation_id) and use.stamp.user_id == user_id
   }
 }
 
@@ -104,6 +105,17 @@ pub fn find_conversation(db: State, viewer: Viewer, id: Str) -> Conversation? {
   claim if result is some(found) {
     found.id == id
       and found.may_follow_up == (viewer.is_maintainer or has_sent_to(db, viewer.id, id))
+  }
+
+  // It's known by a reference that something was sent to, if the viewer may read one.
+  claim if result is some(found) {
+    every use: Use {
+      if is_sent_to(db, use, id) and reference(viewer, use) is not none {
+        any named: Use {
+          is_sent_to(db, named, id) and reference(viewer, named) == found.reference
+        }
+      }
+    }
   }
 
   uses = owed.uses_in(db, id)
