@@ -47,6 +47,7 @@
   been sent. The text of a misleading version isn't copied.
 - A helper can strike out her own use, if she didn't send it or mistyped the reference. It stays in
   the history, needs no correction, and can't be restored.
+- A conversation is shown by its first reference that wasn't struck out. A helper only sees her own.
 - Sending the fixed answer isn't a follow-up. Only a tick is.
 - A conversation's latest follow-up can be undone, by whoever made it or by a maintainer.
 - Editing a correction reopens nothing, unless the maintainer asks for that, which marks the version

@@ -119,10 +119,10 @@ pub fn find_conversation(db: State, viewer: Viewer, id: Str) -> Conversation? {
   }
 
   uses = owed.uses_in(db, id)
-  visible = uses.filter_map(use => reference(viewer, use))
-  first = try visible.first()
+  visible = uses.filter(use => reference(viewer, use) is not none)
+  first = visible.first_where(use => use.was_sent) else try visible.first()
   has_sent = uses.any(use => use.was_sent and is_own_use(viewer, use))
-  Conversation { id, reference: first, may_follow_up: viewer.is_maintainer or has_sent }
+  Conversation { id, reference: try reference(viewer, first), may_follow_up: viewer.is_maintainer or has_sent }
 }
 
 pub fn conversation(db: State, viewer: Viewer, id: Str) -> Conversation {
