@@ -59,3 +59,4 @@ fn excerpt(text: Str) -> Text {
 }
 
 expect excerpt("Run `it`:\n```sh\nmake\n```") == "Run it: make"
+expect excerpt("```make``` is all") == "make is all"
