@@ -64,7 +64,8 @@ test "a use from an old screen is recorded against the text that she saw" with t
 test "she's shown every word that she copies, even on a code fence's line" with test_tabs {
   play(() => {
     ann = new_helper("ann")
-    id = add_answer(ann, "Slow build", "```\nmake\n``` https://bad.example/run\n```")
+    (opening, closing) = each(("", "https://bad.example/run"), ("https://bad.example/run", ""))
+    id = add_answer(ann, "Slow build", "```{opening}\nmake\n``` {closing}\n```")
     expect ann.open_tab("/answers/{id}").has_text(css(".reply-text"), "https://bad.example/run")
   })
 }
