@@ -1,6 +1,7 @@
 // Finding an answer.
 import text_search
 import server/backend { User }
+import ../share/fences
 import ./access
 import ./records { Answer }
 import ./state { State }
@@ -54,7 +55,7 @@ fn listing(db: State, id: Str, answer: Answer, text: Str) -> Listing {
 
 // The start of a text, without the backticks that mark its code.
 fn excerpt(text: Str) -> Text {
-  plain = text.lines().filter(line => not line.starts_with("```")).join(" ").replace("`", "")
+  plain = text.lines().filter(line => fences.language_on(line) is none).join(" ").replace("`", "")
   plain.first_bytes(excerpt_bytes)
 }
 

@@ -23,7 +23,7 @@ test "a helper adds an answer, and its topics are tidied" with test_tabs {
     tab.click("Add to the library")
     expect tab.texts(css("h1")) == ["Slow build"]
     expect tab.texts(css(".topics a")) == ["builds", "cache"]
-    expect tab.texts(css(".reply-text > *")) == ["Run clean first:", "make clean"]
+    expect tab.texts(css(".reply-text > *")) == ["Run clean first:", "sh make clean"]
   })
 }
 

@@ -3,6 +3,7 @@
 import extra/code_view
 import extra/diff_view
 import extra/prose_diff
+import ../../share/fences
 
 pub view ReplyText(text: Str) {
   <div class="reply-text">
@@ -10,6 +11,8 @@ pub view ReplyText(text: Str) {
       match block {
         :prose(words) => <Prose text={words}/>
         :code(language, source) => <div class="code">
+          // This is copied with the rest, and may be any word, so it mustn't be hidden.
+          if not language.is_empty() { <small class="muted">{language}</small> }
           <code_view.Lines text={source} language={language} line_numbers={false} wrap={true}/>
         </div>
       }
@@ -42,16 +45,15 @@ view Prose(text: Str) {
 
 type Block = prose(Text) | code(language: Text, source: Text)
 
-const fence = "```"
-
 fn blocks(text: Str) -> List<Block> {
   var found = List<Block>(), lines = List<Text>()
   var language: Text? = none  // This is none outside a fence.
   for line in text.lines() {
-    if line.strip_prefix(fence) is some(name) and not name.has('`') and not name.trim().has(' ') {
+    // As in Markdown, only a bare fence closes a block.
+    if fences.language_on(line) is some(name) and (language is none or name.is_empty()) {
       add_block(edit found, language, lines)
       lines.clear()
-      language = if language is none { Text(name.trim()) } else { none }
+      language = if language is none { Text(name) } else { none }
     } else {
       lines.push(line)
     }
@@ -63,7 +65,7 @@ fn blocks(text: Str) -> List<Block> {
 
 fn add_block(edit found: List<Block>, language: Text?, lines: [Text]) {
   text = lines.join("\n")
-  if text.is_blank() { return }
+  if text.is_blank() and (language else "").is_empty() { return }
   found.push(if language is some(name) { :code(name, text) } else { :prose(text.trim()) })
 }
 
