@@ -167,3 +167,17 @@ test "a use that a mark overtakes is recorded, but she's warned and nothing is c
     expect tab.texts(css(".reach")) == ["Sent to 0 conversations", "Sent to 1 conversation"]
   })
 }
+
+test "a use that a retirement overtakes is recorded, but nothing is copied" with test_tabs {
+  play(() => {
+    (ann, mo) = (new_helper("ann"), new_maintainer("mo"))
+    id = add_answer(mo, "Slow build", "Delete the cache.")
+    tab = ann.open_tab("/answers/{id}")
+    tab.type("Where are you sending it?", "#41")
+    tab.set_network(:late_request(2s))
+    tab.click("Record and copy")
+    mo.send(Server.marking.set_retired(id, Seen.of(1), true))
+    expect becomes_true(10s, () => tab.has_text(css("article"), "Recorded for #41."))
+    expect tab.copied() is none
+  })
+}
