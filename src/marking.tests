@@ -1,5 +1,5 @@
 import test_tabs { css }
-import server/scenarios { TestClient, becomes_true }
+import server/scenarios { TestClient, becomes_true, wait }
 import ./library { add_answer }
 import ./main { play }
 import ./people { new_helper, new_maintainer }
@@ -179,5 +179,34 @@ test "a use that a retirement overtakes is recorded, but nothing is copied" with
     mo.send(Server.marking.set_retired(id, Seen.of(1), true))
     expect becomes_true(10s, () => tab.has_text(css("article"), "Recorded for #41."))
     expect tab.copied() is none
+  })
+}
+
+test "text is only handed out while it may be sent, whenever that changes" with test_tabs {
+  play(() => {
+    (ann, mo) = (new_helper("ann"), new_maintainer("mo"))
+    id = add_fixed_answer(mo)
+    (is_marked, is_retired) = (each(false, true), each(false, true))
+    (may_send, changes_at) = (not is_marked and not is_retired, each(0s, 20s, 40s))
+    tab = ann.open_tab("/answers/{id}?version=1")
+    tab.type("Where are you sending it?", "#41")
+    for now in [0s, 20s, 40s] {
+      if now == 20s {
+        tab.set_network(:late_request(2s))
+        tab.click(css("article form button"))
+      }
+
+      if now == changes_at {
+        if is_marked { take_back(mo, id, 1, "Don't.") }
+        mo.send(Server.marking.set_retired(id, Seen.of(2), is_retired))
+      }
+
+      wait(20s)
+    }
+
+    expect tab.has_text(css("article"), "Recorded for #41.")
+    expect (tab.copied() == "Delete the cache.") == (may_send or changes_at == 40s)
+    expect tab.is_visible("Copy the text") == may_send
+    expect tab.has_text(css("article"), "ready to paste") == may_send
   })
 }
