@@ -44,7 +44,7 @@
   "#41" and a link to issue 41 are different conversations.
 - An open answer keeps showing the version that it opened with, and announces a newer one.
 - A use of a misleading version or a retired answer can still be recorded, since it may already have
-  been sent. The text of a misleading version isn't copied.
+  been sent. Its text isn't copied.
 - A helper can strike out her own use, if she didn't send it or mistyped the reference. It stays in
   the history, needs no correction, and can't be restored.
 - A conversation is shown by its first reference that wasn't struck out. A helper only sees her own.

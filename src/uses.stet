@@ -12,7 +12,7 @@ import ./state { State }
 
 pub type Reference = records.Reference
 
-pub data Receipt { use_id: Text, conversation_id: Text, is_misleading: Bool }
+pub data Receipt { use_id: Text, conversation_id: Text, is_misleading: Bool, is_retired: Bool }
 
 // `number` is the version on the helper's screen. It's never refused for being out of date, or
 // swapped for the current one, since that's the text that she has and may already have sent.
@@ -39,10 +39,12 @@ export mutation record(
       and saved.stamp.user_id == user.id
   }
 
-  // The receipt names that conversation, and warns her if the version has been taken back.
+  // The receipt names that conversation, and warns her if the version has been taken back or its
+  // answer retired.
   claim if succeeds {
     result.conversation_id == references.conversation_id(unicode.trim(reference))
       and result.is_misleading == (db.marks.row((answer_id, number)) is not none)
+      and db.answers.row(answer_id)?.is_retired == result.is_retired
   }
 
   // However often the conversation has been followed up, fresh bad advice isn't overlooked.
@@ -72,7 +74,8 @@ export mutation record(
     stamp,
   })
 
-  Receipt { use_id, conversation_id, is_misleading: db.marks.has((answer_id, number)) }
+  answer = db.answers.get(answer_id) else panic("a version's answer is never deleted")
+  Receipt { use_id, conversation_id, is_misleading: db.marks.has((answer_id, number)), is_retired: answer.is_retired }
 }
 
 type Reply<E> = recorded(Receipt) | refused(E)

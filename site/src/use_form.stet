@@ -19,7 +19,8 @@ pub view UseForm(answer: AnswerPage, version: ShownVersion, suggestion: Str) {
     @latest = none
     (text, wants_copy) = (copy version.text, not @is_withdrawn)
     receipt = await Server.uses.record(answer.id, version.number, reference)
-    is_copied = wants_copy and not receipt.is_misleading and await Clipboard.write(text)
+    may_send = not receipt.is_misleading and not receipt.is_retired
+    is_copied = wants_copy and may_send and await Clipboard.write(text)
     @latest = Recorded { reference, receipt, is_copied }
   }
 
@@ -46,30 +47,33 @@ pub view UseForm(answer: AnswerPage, version: ShownVersion, suggestion: Str) {
     }
   </form>
   if @latest is some(recorded) {
-    <Outcome recorded={recorded} version={version} on.struck_out={@latest = none}/>
+    <Outcome recorded={recorded} answer={answer} version={version} on.struck_out={@latest = none}/>
   }
 }
 
-view Outcome(recorded: Recorded, version: ShownVersion, on.struck_out) {
+view Outcome(recorded: Recorded, answer: AnswerPage, version: ShownVersion, on.struck_out) {
   live is_misleading = recorded.receipt.is_misleading or version.mark is not none
+  live may_send = not (@is_misleading or recorded.receipt.is_retired or answer.is_retired)
 
   <div
     class="alert notice"
     class.danger={@is_misleading}
-    class.success={not @is_misleading}
+    class.success={@may_send}
     role="status"
   >
     <p>
       "Recorded for {short_name(recorded.reference)}. "
       if @is_misleading {
         "This version has been taken back, so that conversation is now on your list to correct."
+      } else if not @may_send {
+        "This answer has been retired."
       } else if recorded.is_copied {
         "It's copied and ready to paste."
       } else {
         "The text hasn't been copied."
       }
     </p>
-    if not @is_misleading { <CopyButton text={version.text} label="Copy the text"/> }
+    if @may_send { <CopyButton text={version.text} label="Copy the text"/> }
     <button
       class="small"
       on.click={
