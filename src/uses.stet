@@ -75,7 +75,12 @@ export mutation record(
   })
 
   answer = db.answers.get(answer_id) else panic("a version's answer is never deleted")
-  Receipt { use_id, conversation_id, is_misleading: db.marks.has((answer_id, number)), is_retired: answer.is_retired }
+  Receipt {
+    use_id,
+    conversation_id,
+    is_misleading: db.marks.has((answer_id, number)),
+    is_retired: answer.is_retired,
+  }
 }
 
 type Reply<E> = recorded(Receipt) | refused(E)

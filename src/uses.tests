@@ -61,6 +61,20 @@ test "a use from an old screen is recorded against the text that she saw" with t
   })
 }
 
+test "the conversation that she typed stays when she moves to a newer version" with test_tabs {
+  play(() => {
+    (ann, mo) = (new_helper("ann"), new_maintainer("mo"))
+    id = add_answer(mo, "Slow build", "Delete the cache.")
+    tab = ann.open_tab("/answers/{id}?conversation={send_to(ann, "#41", id).conversation_id}")
+    tab.type("Where are you sending it?", "#99")
+    rewrite(mo, id, "Prune the cache.")
+    wait(30s)
+    tab.click("Show version 2")
+    tab.click("Record and copy")
+    expect tab.is_visible("Recorded for #99. It's copied and ready to paste.")
+  })
+}
+
 test "she's shown every word that she copies, even on a code fence's line" with test_tabs {
   play(() => {
     ann = new_helper("ann")
