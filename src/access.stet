@@ -122,7 +122,11 @@ pub fn find_conversation(db: State, viewer: Viewer, id: Str) -> Conversation? {
   visible = uses.filter(use => reference(viewer, use) is not none)
   first = visible.first_where(use => use.was_sent) else try visible.first()
   has_sent = uses.any(use => use.was_sent and is_own_use(viewer, use))
-  Conversation { id, reference: try reference(viewer, first), may_follow_up: viewer.is_maintainer or has_sent }
+  Conversation {
+    id,
+    reference: try reference(viewer, first),
+    may_follow_up: viewer.is_maintainer or has_sent,
+  }
 }
 
 pub fn conversation(db: State, viewer: Viewer, id: Str) -> Conversation {

@@ -1,10 +1,12 @@
 import test_tabs { BrowserTab, css }
+import extra/data_table { Query }
 import server/scenarios { TestClient, kill, start, wait }
 import ./answers
 import ./library { add_answer }
 import ./main { play }
 import ./people { new_helper, new_maintainer }
 import ./writing { rewrite }
+import ./use_log
 
 with scenarios
 
@@ -72,6 +74,47 @@ test "the conversation that she typed stays when she moves to a newer version" w
     tab.click("Show version 2")
     tab.click("Record and copy")
     expect tab.is_visible("Recorded for #99. It's copied and ready to paste.")
+  })
+}
+
+type Move = type_41 | type_42 | read_first | read_second | press
+
+test "a use has the reference and the version that she last chose" with test_tabs {
+  // This has every run of three moves.
+  var moves = List<Move>()
+  for first in Move.all {
+    for second in Move.all {
+      for third in Move.all { moves.extend([first, second, third]) }
+    }
+  }
+
+  play(() => {
+    ann = new_helper("ann")
+    id = add_answer(ann, "Slow build", "Try 1.")
+    rewrite(ann, id, "Try 2.")
+    tab = ann.open_tab("/answers/{id}")
+    var typed = "", number = 2
+    for move in moves {
+      match move {
+        :type_41 | :type_42 => {
+          typed = if move is :type_41 { "#41" } else { "#42" }
+          tab.type("Where are you sending it?", typed)
+        }
+        :read_first | :read_second => {
+          number = if move is :read_first { 1 } else { 2 }
+          tab.click("Read version {number}")
+        }
+        :press => if not typed.is_empty() {
+          tab.click("Record and copy")
+          saved = ann.send(Server.use_log.entries(none, Query {})).rows[0]
+          expect (saved.reference, saved.number) == (typed, number)
+          expect tab.copied() == "Try {number}."
+          typed = ""
+        }
+      }
+
+      expect tab.value("Where are you sending it?") == typed
+    }
   })
 }
 

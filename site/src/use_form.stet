@@ -55,12 +55,7 @@ view Outcome(recorded: Recorded, answer: AnswerPage, version: ShownVersion, on.s
   live is_misleading = recorded.receipt.is_misleading or version.mark is not none
   live may_send = not (@is_misleading or recorded.receipt.is_retired or answer.is_retired)
 
-  <div
-    class="alert notice"
-    class.danger={@is_misleading}
-    class.success={@may_send}
-    role="status"
-  >
+  <div class="alert notice" class.danger={@is_misleading} class.success={@may_send} role="status">
     <p>
       "Recorded for {short_name(recorded.reference)}. "
       if @is_misleading {
