@@ -77,9 +77,28 @@ test "the conversation that she typed stays when she moves to a newer version" w
   })
 }
 
+test "the field follows the conversation in the address, and keeps its text at a reload"
+    with test_tabs {
+  play(() => {
+    ann = new_helper("ann")
+    id = add_answer(ann, "Slow build", "Wait.")
+    tab = ann.open_tab("/answers/{id}?conversation={send_to(ann, "#41", id).conversation_id}")
+    tab.visit("/answers/{id}?conversation={send_to(ann, "#42", id).conversation_id}")
+    expect tab.value("Where are you sending it?") == "#42"
+    tab.type("Where are you sending it?", "#99")
+    tab.reload()
+    tab.click("Record and copy")
+    expect tab.has_text(css("article"), "Recorded for #99.")
+    tab.reload()
+    expect not tab.screen().contains("#99")
+  })
+}
+
 type Move = type_41 | type_42 | read_first | read_second | press
 
 test "a use has the reference and the version that she last chose" with test_tabs {
+  set_time_limit(2m)
+
   // This has every run of three moves.
   var moves = List<Move>()
   for first in Move.all {

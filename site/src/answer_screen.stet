@@ -17,24 +17,36 @@ view AnswerScreen(
   live answer = await Server.answers.one(id)
   live known_reference = await Server.conversations.reference_of(conversation)
 
-  // This doesn't follow the answer, so that the text can't change just as a helper goes to use it.
-  var reading = version else @answer.current
-  live shown = @answer.versions.first_where(it => it.number == @reading)
-
   <title>{@answer.title}</title>
   <AnswerHeader answer={@answer}/>
+  <Reader
+    answer={@answer}
+    version={version}
+    suggestion={@known_reference else ""}
+    key={conversation else ""}
+  />
+}
+
+view Reader(answer: AnswerPage, version: Int?, suggestion: Str) {
+  // This doesn't follow the answer, so that the text can't change just as a helper goes to use it.
+  var reading = version else answer.current
+  live shown = answer.versions.first_where(it => it.number == @reading)
+
+  // This is here, and not in the form, so that it stays when she moves to another version.
+  var reference = Text(suggestion)
+
   <div class="with-aside">
     <div class="stack">
       if @shown is some(chosen) {
-        <Notice answer={@answer} version={chosen} on.show_current={@reading = @answer.current}/>
-        <VersionCard answer={@answer} version={chosen} key={chosen.number}>
-          <UseForm answer={@answer} version={chosen} suggestion={@known_reference else ""}/>
+        <Notice answer={answer} version={chosen} on.show_current={@reading = answer.current}/>
+        <VersionCard answer={answer} version={chosen} key={chosen.number}>
+          <UseForm answer={answer} version={chosen} typed={edit @reference}/>
         </VersionCard>
       } else {
         <p class="empty">"This answer has no version {@reading}."</p>
       }
     </div>
-    <VersionHistory answer={@answer} reading={edit @reading}/>
+    <VersionHistory answer={answer} reading={edit @reading}/>
   </div>
 }
 

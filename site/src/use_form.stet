@@ -9,7 +9,7 @@ import ./reference { short_name }
 
 data Recorded { reference: Text, receipt: Receipt, is_copied: Bool }
 
-pub view UseForm(answer: AnswerPage, version: ShownVersion, suggestion: Str) {
+pub view UseForm(answer: AnswerPage, version: ShownVersion, edit typed: Text) {
   var latest: Recorded? = none
 
   // Text that mustn't be sent can still be recorded, since she may have sent it already.
@@ -24,18 +24,17 @@ pub view UseForm(answer: AnswerPage, version: ShownVersion, suggestion: Str) {
     @latest = Recorded { reference, receipt, is_copied }
   }
 
-  // allow(unchecked-edit): This only adds a use, and its field starts with just a suggestion.
   <form
     key={version.number}
     on.submit={
       await record(form)
-      form.reset()
+      @typed = ""
     }
   >
     <Field
       label={if @is_withdrawn { "Already sent it? Say where" } else { "Where are you sending it?" }}
       name="reference"
-      value={suggestion}
+      value={edit @typed}
       placeholder="A link to the thread, or a ticket number"
       required
       autocomplete="off"
