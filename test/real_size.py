@@ -1,5 +1,6 @@
 #!/usr/bin/env python3
-"""Takes the built server through one correction, with the longest reply and many conversations.
+"""Takes the built server through corrections at their largest: the longest reply, many
+conversations, and one very long conversation.
 
 To measure a larger team's history by hand, set USES.
 """
@@ -62,11 +63,27 @@ def correct_a_popular_answer():
     assert len(timed("progress/overview")["waiting"]) == USES - 1
 
 
+def correct_a_busy_channel():
+    """A chat channel is one conversation, however many people ask there."""
+    content = {"title": "Full disk", "topics": [], "text": "💾" * 10_000}
+    answer_id = call("writing/add", content=content)
+    change = {"was": content, "now": content | {"text": "Tidy up."}}
+    call("writing/revise", id=answer_id, change=change, note="", misleading=[1], correction="🧹" * 1_000)
+    for number in range(7_000):
+        receipt = call("uses/record", answer_id=answer_id, number=1, reference="#help")
+        if number < 400:
+            call("corrections/follow_up", seen=call("corrections/mine")[-1]["due"])
+
+    history = timed("conversations/history", id=receipt["conversation_id"])
+    assert len(history["events"]) == 7_400
+
+
 settings = {"ADMIN_EMAIL": ADMIN["email"], "ADMIN_PASSWORD": ADMIN["password"]}
 server = subprocess.Popen([os.environ["PROGRAM"]], env=os.environ | settings)
 try:
     connection = connect()
     correct_a_popular_answer()
+    correct_a_busy_channel()
 finally:
     server.terminate()
     server.wait()
