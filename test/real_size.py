@@ -42,7 +42,9 @@ def call(path, **arguments):
 def timed(path, **arguments):
     start = time.monotonic()
     result = call(path, **arguments)
-    print(f"{path}: {(time.monotonic() - start) * 1000:.0f} ms")
+    seconds = time.monotonic() - start
+    print(f"{path}: {seconds * 1000:.0f} ms")
+    assert seconds < 2, f"{path} held up the server for {seconds:.1f} s"
     return result
 
 
@@ -74,8 +76,13 @@ def correct_a_busy_channel():
         if number < 400:
             call("corrections/follow_up", seen=call("corrections/mine")[-1]["due"])
 
+    assert timed("account/me")["to_correct"] == USES
+    assert len(timed("corrections/mine")[-1]["due"]["corrections"][0]["sendings"]) == 6_600
+    assert len(timed("progress/overview")["waiting"]) == USES
+    assert timed("use_log/entries", answer_id=answer_id, query={})["total"] == 7_000
     history = timed("conversations/history", id=receipt["conversation_id"])
     assert len(history["events"]) == 7_400
+    timed("corrections/undo", id=timed("corrections/follow_up", seen=history["to_do"]["due"]))
 
 
 settings = {"ADMIN_EMAIL": ADMIN["email"], "ADMIN_PASSWORD": ADMIN["password"]}
