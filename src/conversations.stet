@@ -8,13 +8,16 @@ import ./records { FollowUp, Use }
 import ./state { State }
 
 // `events` has the oldest first. `to_do` is none unless the conversation needs correcting.
-pub data History { reference: Text, to_do: Task?, events: List<Event> }
+// `texts` has each version that was sent there once, however often it was sent.
+pub data History { reference: Text, to_do: Task?, events: List<Event>, texts: List<VersionText> }
+
+pub data VersionText { answer_id: Text, number: Int, text: Text }
 
 pub data Event { key id: Text, person: Text, at: Moment, may_undo: Bool, what: Happening }
 
 pub type Happening = sent(SentText) | followed_up(corrections: List<Text>)
 
-pub data SentText { answer_id: Text, number: Int, title: Text, text: Text, status: Status }
+pub data SentText { answer_id: Text, number: Int, title: Text, status: Status }
 
 // What has become of a use.
 pub type Status = needs_correcting | corrected | stands | struck_out
@@ -49,6 +52,8 @@ export query history(user: User, db: State, id: Text) -> History {
     reference: conversation.reference,
     to_do: if to_do.due.corrections.is_empty() { none } else { to_do },
     events: by_step.sorted_by(entry => entry.0).map(entry => copy entry.1),
+    texts: owed.version_keys(owed.uses_in(db, id))
+      .map(key => VersionText { answer_id: key.0, number: key.1, text: db.version(key).text }),
   }
 }
 
@@ -68,7 +73,6 @@ fn use_event(db: State, viewer: Viewer, id: Str, use: Use) -> Event {
       answer_id: use.version.0,
       number: use.version.1,
       title: db.title_of(use.version),
-      text: db.version(use.version).text,
       status: status_of(db, use),
     }),
   }

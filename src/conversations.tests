@@ -29,6 +29,8 @@ test "a conversation shows what was sent and what was corrected, in order" with 
     expect tab.count("I didn't send it") == 2
     tab.click(css(".timeline li:first-child summary"))
     expect tab.texts(css("details[open] .reply-text")) == ["Delete the cache."]
+    tab.click(css(".timeline li:nth-child(3) summary"))
+    expect tab.texts(css("details[open] .reply-text")) == ["Delete the cache.", "Prune the cache."]
   })
 }
 

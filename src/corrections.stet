@@ -266,8 +266,7 @@ export mutation undo(user: User, edit db: State, id: Text) {
 }
 
 pub fn is_latest(db: State, saved: FollowUp) -> Bool {
-  others = db.follow_ups.all_with_key(it => it.conversation, saved.conversation_id).values()
-  others.all(other => other.stamp.step <= saved.stamp.step)
+  not owed.is_followed_up_since(db, saved.conversation_id, saved.stamp.step)
 }
 
 // Nothing calls this. It proves that a tick can be undone straight away, and that this brings back

@@ -67,9 +67,20 @@ pub fn is_owed(db: State, use: Use) -> Bool {
 
   if not use.was_sent { return false }
   mark = db.marks.get(use.version) else return false
-  since = max(mark.stamp.step, use.stamp.step)
-  follow_ups = db.follow_ups.all_with_key(it => it.conversation, use.conversation_id).values()
-  follow_ups.all(follow_up => follow_up.stamp.step <= since)
+  not is_followed_up_since(db, use.conversation_id, max(mark.stamp.step, use.stamp.step))
+}
+
+pub fn is_followed_up_since(db: State, conversation_id: Text, step: Int) -> Bool {
+  claim result == any id: Text {
+    db.follow_ups.row(id) is some(follow_up)
+      and follow_up.conversation_id == conversation_id
+      and follow_up.stamp.step > step
+  }
+
+  // This stops at the first row. A proof can't follow `limit` on an index.
+  in_order = db.follow_ups.all_by(it => it.conversation_step).under(conversation_id)
+  for _ in in_order.after((conversation_id, step)) { return true }
+  false
 }
 
 // Every use in a conversation, even one that was struck out.

@@ -33,12 +33,17 @@ pub UseIndexes is store.Indexes<Text, Use> {
   }
 }
 
-pub data FollowUpIndexes { user: store.Index<Text>, conversation: store.Index<Text> }
+pub data FollowUpIndexes {
+  user: store.Index<Text>,
+  conversation: store.Index<Text>,
+  conversation_step: store.Index<(Text, Int)>,
+}
 
 pub FollowUpIndexes is store.Indexes<Text, FollowUp> {
   fn add_keys(edit self, _id: Text, follow_up: FollowUp) {
     @user.add(follow_up.stamp.user_id)
     @conversation.add(follow_up.conversation_id)
+    @conversation_step.add((follow_up.conversation_id, follow_up.stamp.step))
   }
 }
 

@@ -1,7 +1,7 @@
 // Everything that one conversation has been sent, and what it still needs.
 import locale
 import widgets/dialog
-import ../../src/conversations { Event, SentText }
+import ../../src/conversations { Event, SentText, VersionText }
 import ../../src/corrections
 import ../../src/uses
 import ./reference { OutsideLink, short_name }
@@ -29,14 +29,16 @@ view ConversationScreen(id: Text) at "/conversations/{id}" in Shell {
   <ol class="timeline reading" tabindex="-1">
     for entry in @history.events {
       match entry.what {
-        :sent(sent) => <UseEntry entry={entry} sent={sent}/>
+        :sent(sent) => <UseEntry entry={entry} sent={sent} texts={@history.texts}/>
         :followed_up(texts) => <FollowUpEntry entry={entry} texts={texts}/>
       }
     }
   </ol>
 }
 
-view UseEntry(entry: Event, sent: SentText) {
+view UseEntry(entry: Event, sent: SentText, texts: [VersionText]) {
+  var was_opened = false  // A long conversation's texts are too many to draw unasked.
+
   fn strike_out() {
     is_sure = await dialog.confirm(
       "Strike out this use?",
@@ -61,9 +63,14 @@ view UseEntry(entry: Event, sent: SentText) {
         <button class="link small" on.click={await strike_out()}>"I didn't send it"</button>
       }
     </div>
-    <details>
+    <details on.toggle={@was_opened = true}>
       <summary>"The text as it was then"</summary>
-      <ReplyText text={sent.text}/>
+      if @was_opened {
+        version = texts.first_where(
+          it => it.answer_id == sent.answer_id and it.number == sent.number
+        ) else panic("a history has the text of each of its uses")
+        <ReplyText text={version.text}/>
+      }
     </details>
   </li>
 }
