@@ -1,6 +1,6 @@
 #!/usr/bin/env python3
 """Takes the built server through corrections at their largest: the longest reply, many
-conversations, and one very long conversation.
+conversations, and one very long conversation. It also tries the longest searches.
 
 To measure a larger team's history by hand, set USES.
 """
@@ -85,12 +85,20 @@ def correct_a_busy_channel():
     timed("corrections/undo", id=timed("corrections/follow_up", seen=history["to_do"]["due"]))
 
 
+def search_a_large_library():
+    for _ in range(200):
+        call("writing/add", content={"title": "Wordy", "topics": [], "text": "word " * 1_999 + "z"})
+
+    assert len(timed("library/find", search="z " * 400_000)) == 200
+
+
 settings = {"ADMIN_EMAIL": ADMIN["email"], "ADMIN_PASSWORD": ADMIN["password"]}
 server = subprocess.Popen([os.environ["PROGRAM"]], env=os.environ | settings)
 try:
     connection = connect()
     correct_a_popular_answer()
     correct_a_busy_channel()
+    search_a_large_library()
 finally:
     server.terminate()
     server.wait()
