@@ -86,10 +86,16 @@ def correct_a_busy_channel():
 
 
 def search_a_large_library():
+    text = "".join(str(number) for number in range(2_700)) + "z"
     for _ in range(200):
-        call("writing/add", content={"title": "Wordy", "topics": [], "text": "word " * 1_999 + "z"})
+        call("writing/add", content={"title": "Wordy", "topics": [], "text": text})
 
-    assert len(timed("library/find", search="z " * 400_000)) == 200
+    # Words that all match are the costliest, whether they differ or not.
+    different = " ".join(text[at : at + size] for at in range(len(text)) for size in range(3, 11))
+    for search, count in [(different, 200), ("z " * 400_000, 200), ("z" * 800_000, 0)]:
+        assert len(timed("library/find", search=search)) == count
+    for search, count in [("#help " * 130_000, 7_000), ("é" * 130_000, 0)]:
+        assert timed("use_log/entries", answer_id=None, query={"search": search})["total"] == count
 
 
 settings = {"ADMIN_EMAIL": ADMIN["email"], "ADMIN_PASSWORD": ADMIN["password"]}
