@@ -56,5 +56,6 @@
   that's on offer can't have the same words as one of its misleading versions.
 - Only a change to the reply makes a new version. A fix doesn't bring back a retired answer.
 - The library lists the most used answers first. Topics are kept in lower case.
+- A search goes by its first 50 words.
 - A helper is emailed when a version that she sent is marked, or marked again, unless her list is
   empty by then or she has been disabled. A disabled helper's conversations still need correcting.

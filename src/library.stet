@@ -19,10 +19,11 @@ const excerpt_bytes = 280
 
 // The answers that have every word of `search`, with the most used first.
 export query find(user: User, db: State, search: Text) -> List<Listing> {
+  words = words_of(search)
   var found = List<Listing>()
   for (id, answer) in access.answers(db, access.viewer_for(user)) {
     text = db.version((id, answer.current)).text
-    if has_words("{answer.title} {answer.topics.join(" ")} {text}", search) {
+    if has_words("{answer.title} {answer.topics.join(" ")} {text}", words) {
       found.push(listing(db, id, answer, text))
     }
   }
@@ -36,10 +37,22 @@ export query topics(user: User, db: State) -> List<Text> {
   Set.of(all).into_list().sorted()
 }
 
-pub fn has_words(text: Str, search: Str) -> Bool {
-  if search.is_blank() { return true }
+// Each word is looked for in every row, so this limits what one search can cost.
+const max_words = 50
+
+pub type SearchWords = List<Text> where it.size <= max_words
+
+pub fn words_of(search: Str) -> SearchWords {
+  if search.is_blank() { return [] }
+  var words = text_search.fold(search).words().list().map(word => Text(word))
+  words.truncate(max_words)
+  words
+}
+
+pub fn has_words(text: Str, words: SearchWords) -> Bool {
+  if words.is_empty() { return true }
   folded = text_search.fold(text)
-  text_search.fold(search).words().all(word => folded.contains(word))
+  words.all(word => folded.contains(word))
 }
 
 fn listing(db: State, id: Str, answer: Answer, text: Str) -> Listing {

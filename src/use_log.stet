@@ -26,14 +26,13 @@ pub Entry is fields.Fields
 // With an `answer_id`, this has only the uses of that answer.
 export query entries(user: User, db: State, answer_id: Text?, query: Query) -> ServerPage<Entry> {
   viewer = access.viewer_for(user)
-  statuses = query.filter_values("status")
+  (statuses, words) = (query.filter_values("status"), library.words_of(query.search))
   var found = List<Entry>()
   for (id, use) in access.listed_uses(db, viewer) {
     if answer_id is some(wanted) and use.version.0 != wanted { continue }
     entry = entry_for(db, viewer, id, use)
     has_status = statuses.is_empty() or statuses.has(entry.status.name)
-    if has_status
-        and library.has_words("{entry.reference} {entry.title} {entry.sender}", query.search) {
+    if has_status and library.has_words("{entry.reference} {entry.title} {entry.sender}", words) {
       found.push(entry)
     }
   }
