@@ -74,3 +74,18 @@ test "a mail that was held up is skipped if her list has emptied, and otherwise 
     expect to_bo.size == 1 and last_as_reply(to_bo).contains("You have 1 conversation to")
   })
 }
+
+test "she's still told if mail was down for days" {
+  play(() => {
+    (ann, mo) = (new_helper("ann"), new_maintainer("mo"))
+    id = add_fixed_answer(mo)
+    _ = send_to(ann, "#41", id)
+    since = checkpoint()
+    set_peer("smtp", :down)
+    take_back(mo, id, 1, "Don't.")
+    wait(80h)
+    set_peer("smtp", :ok)
+    wait(30m)
+    expect since.outgoing_calls("MAIL ann@example.com").size == 1
+  })
+}
