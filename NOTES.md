@@ -59,3 +59,4 @@
 - A search goes by its first 50 words.
 - A helper is emailed when a version that she sent is marked, or marked again, unless her list is
   empty by then or she has been disabled. A disabled helper's conversations still need correcting.
+  A mail that can't be sent, or that the relay refuses, is tried again until then.

@@ -29,7 +29,15 @@ pub fn notify_senders(db: State, edit tx: Tx, key: VersionKey) {
 // Sends the notices until the server stops. account_mail logs what's wrong with the settings.
 pub fn send_notices() {
   (mailer, site_url) = (mail_settings.mailer(), mail_settings.site_url()) catch _ { return }
-  Notices {}.run_calls(database, :one_peer, job => send_notice(mailer, site_url, job.value))
+
+  // A helper has only one notice waiting, and it ends once her list is empty or she's disabled.
+  options = jobs.Options { give_up: :not_ever }
+  Notices {}.run_calls(
+    database,
+    :one_peer,
+    job => send_notice(mailer, site_url, job.value),
+    options,
+  )
 }
 
 // This counts her list afresh at each try, since it may have been dealt with meanwhile.
