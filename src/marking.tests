@@ -1,5 +1,5 @@
 import test_tabs { css }
-import server/scenarios { TestClient, becomes_true, wait }
+import server/scenarios { TestClient, becomes_true, move_clock, wait }
 import ./library { add_answer }
 import ./main { play }
 import ./people { new_helper, new_maintainer }
@@ -89,6 +89,18 @@ test "a maintainer on an old screen doesn't overwrite or remove another's correc
     _ = mel.send(Server.marking.reword(id, 1, Edit.of("Don't.", "It loses data."), false))
     expect mo.send(Server.marking.unmark(Seen.of(seen))) fails e and e.code == "changed_elsewhere"
     expect corrections(mo, id) == ["It loses data.", ""]
+  })
+}
+
+test "an old screen doesn't remove a mark that was made again, even if the clock was set back" {
+  play(() => {
+    (mo, mel) = (new_maintainer("mo"), new_maintainer("mel"))
+    id = add_fixed_answer(mo)
+    move_clock(-30s)
+    take_back(mel, id, 1, "Don't.")
+    unmarking = Server.marking.unmark(Seen.of(first_mark(mo, id)))
+    _ = mel.send(Server.marking.reword(id, 1, Edit.of("Don't.", "Don't."), true))
+    expect mo.send(unmarking) fails e and e.code == "changed_elsewhere"
   })
 }
 
