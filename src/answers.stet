@@ -80,3 +80,10 @@ pub fn shown_mark(db: State, key: VersionKey, mark: Mark) -> ShownMark {
     at: mark.stamp.at,
   }
 }
+
+// So whoever removes a mark has seen its latest words, and the latest time that it was made.
+pub proof fn changed_marks_look_different(db: State, key: VersionKey, was: Mark, now: Mark) {
+  claim if shown_mark(db, key, was) == shown_mark(db, key, now) {
+    was.correction == now.correction and was.stamp.step == now.stamp.step
+  }
+}
