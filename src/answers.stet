@@ -28,12 +28,14 @@ pub data ShownVersion {
   mark: ShownMark?,
 }
 
+// `step` changes if the version is marked again, even in the same words and at the same time.
 pub data ShownMark {
   answer_id: Text,
   number: Int,
   correction: Correction,
   maintainer: Text,
   at: Moment,
+  step: Int,
 }
 
 export query one(user: User, db: State, id: Text) -> AnswerPage {
@@ -78,6 +80,7 @@ pub fn shown_mark(db: State, key: VersionKey, mark: Mark) -> ShownMark {
     correction: mark.correction,
     maintainer,
     at: mark.stamp.at,
+    step: mark.stamp.step,
   }
 }
 
