@@ -127,8 +127,8 @@ export mutation unmark(user: User, edit db: State, seen: Seen<ShownMark>) {
 
   // Nothing needs correcting for that version any more, and every other needs just what it did.
   claim if succeeds {
-    every use: Use {
-      owed.is_outstanding(db, use) == (owed.is_outstanding(old db, use) and use.version != marked)
+    identical(db.uses, old db.uses) and every use: Use {
+      owed.is_uncorrected(db, use) == (owed.is_uncorrected(old db, use) and use.version != marked)
     }
   }
 

@@ -43,19 +43,21 @@ pub spec fn is_on_list(db: State, helper_id: Str, conversation_id: Str) -> Bool 
   }
 }
 
-// A change made no difference to what needs correcting.
+// A change made no difference to what needs correcting. This and `is_taken_back` also cover uses
+// that aren't saved yet, since a version that nobody has sent may still be on someone's screen.
 pub spec fn is_unchanged(before: State, after: State) -> Bool {
-  every use: Use { is_outstanding(after, use) == is_outstanding(before, use) }
+  identical(after.uses, before.uses)
+    and every use: Use { is_uncorrected(after, use) == is_uncorrected(before, use) }
 }
 
 // After a change, everything that was sent of these versions needs correcting, whatever had been
 // followed up. Every other use needs just what it did.
 pub spec fn is_taken_back(before: State, after: State, answer_id: Str, numbers: [Int]) -> Bool {
-  every use: Use {
+  identical(after.uses, before.uses) and every use: Use {
     if use.version.0 == answer_id and numbers.has(use.version.1) {
-      is_outstanding(after, use) == (is_saved(before, use) and use.was_sent)
+      is_uncorrected(after, use) == use.was_sent
     } else {
-      is_outstanding(after, use) == is_outstanding(before, use)
+      is_uncorrected(after, use) == is_uncorrected(before, use)
     }
   }
 }

@@ -121,10 +121,10 @@ export mutation strike_out(user: User, edit db: State, id: Text) {
   claim succeeds
     == (user.role >= Role.helper.rank() and (old db).uses.row(id)?.stamp.user_id == user.id)
 
-  // That use then needs no correction. Every other needs just what it did, even in that
-  // conversation.
+  // That use then needs no correction, whatever is marked later. Every other needs just what it
+  // did, even in that conversation.
   claim if succeeds {
-    db.uses.row(id) is some(struck) and not owed.is_uncorrected(db, struck)
+    db.uses.row(id) is some(struck) and not struck.was_sent and not owed.is_uncorrected(db, struck)
   }
 
   claim db.uses.differs_only_at(old db.uses, id)
