@@ -99,6 +99,12 @@ pub State is saved_state.Stored {
     kept_answers = tx.keeps_rule("an answer is never deleted", answers_stay)
     proved require kept_answers
 
+    kept_editors = tx.keeps_rule(
+      "a helper only revises what she wrote last, and never retires or restores it",
+      tx.role >= Role.maintainer.rank() or changes_only_own_answers(before, after, tx),
+    )
+    proved require kept_editors
+
     versions_stay = versions.all_old_rows(before.versions, _ => false)
     kept_versions = tx.keeps_rule("a version is never changed or deleted", versions_stay)
     proved require kept_versions
@@ -177,6 +183,14 @@ pub State is saved_state.Stored {
     proved require kept_mark_order
     proved require if before.marks_are_past() and checks.have_passed() { after.marks_are_past() }
   }
+}
+
+fn changes_only_own_answers(before: State, after: State, tx: saved_state.Tx) -> Bool {
+  after.answers.all_changes(before.answers, (id, old_answer, new_answer) => {
+    was = old_answer else return true
+    before.versions.get((id, was.current))?.author_id == tx.user_id
+      and new_answer?.is_retired == was.is_retired
+  })
 }
 
 // A use is stamped by its helper, for a version that exists. After that she can only strike it out.

@@ -48,6 +48,19 @@ test "an answer is never deleted" {
   expect not is_allowed("ann", db => db.answers.remove("cache"))
 }
 
+test "a helper only revises what she wrote last, and never retires or restores it" {
+  (user_id, role) = each(("ann", 1), ("bo", 1), ("mo", maintainer))
+  may_retitle = is_allowed(user_id, role, db => {
+    _ = db.answers.update("cache", answer => { answer.title = "Full disk" })
+  })
+
+  may_retire = is_allowed(user_id, role, db => {
+    _ = db.answers.update("cache", answer => { answer.is_retired = true })
+  })
+
+  expect may_retitle == (user_id != "bo") and may_retire == (user_id == "mo")
+}
+
 test "a version is never changed or deleted" {
   expect not is_allowed("ann", db => db.versions.put(("cache", 1), version_by("ann", "Wait.")))
   expect not is_allowed("ann", db => db.versions.remove(("cache", 1)))

@@ -60,6 +60,11 @@ export mutation revise(
       and (old db).versions.row((id, was.current))?.author_id == user.id
   }
 
+  // Nobody's fix retires an answer, or brings a retired one back.
+  claim if succeeds {
+    db.answers.row(id)?.is_retired == (old db).answers.row(id)?.is_retired
+  }
+
   // A fix by itself neither raises a correction nor clears one.
   claim if succeeds and misleading.is_empty() { owed.is_unchanged(old db, db) }
   claim if succeeds and (old db).is_in_order() { owed.is_taken_back(old db, db, id, misleading) }
