@@ -45,6 +45,27 @@ export query one(user: User, db: State, id: Text) -> AnswerPage {
       and every shown in result.versions { db.versions.row((id, shown.number))?.text == shown.text }
   }
 
+  // None is left out, and each comes with its warning, if it has one.
+  claim if succeeds {
+    every number: Int {
+      if db.versions.row((id, number)) is not none {
+        any shown in result.versions { shown.number == number }
+      }
+    }
+  }
+
+  claim if succeeds {
+    every shown in result.versions {
+      shown.mark?.correction == db.marks.row((id, shown.number))?.correction
+    }
+  }
+
+  claim if succeeds {
+    db.answers.row(id) is some(saved)
+      and result.current == saved.current
+      and result.is_retired == saved.is_retired
+  }
+
   viewer = access.viewer_for(user)
   answer = access.answer(db, viewer, id)
   AnswerPage {
