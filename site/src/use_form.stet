@@ -28,6 +28,7 @@ pub view UseForm(answer: AnswerPage, version: ShownVersion, edit typed: Text) {
     key={version.number}
     on.submit={
       await record(form)
+      form.reset()  // Otherwise the browser shows the emptied field as a mistake.
       @typed = ""
     }
   >
