@@ -11,6 +11,20 @@
    the conversation, so one tick clears it for everyone. Whoever ticks is therefore shown every
    correction that it needs, including those for what another helper sent. So a helper who has,
    or guesses, a reference can record a use there and see what others sent. Her use stays on record.
+   She can then tick it off their lists, even if all that she sent was sound. If she strikes her use
+   out, as for a mistyped reference, her tick stands and she can still read the history. The
+   alternative is that a helper's tick clears only what she sent, and she sees only her own part.
+3. **Is it a version that misleads, or its words?** A mark is on one version. If version 3 went back
+   to the words of version 1, marking only version 1 lists nobody who got version 3. A helper can
+   also offer those words again in a new answer, or with other spacing. The alternative is to mark,
+   or warn of, every version that has the same words.
+4. **May two short references that look alike be different conversations?** "#41" in two trackers,
+   or the tickets "aB7" and "Ab7", are one conversation here, so one tick clears both. The
+   alternatives are to keep case everywhere, and to ask for a link.
+5. **Should a change that isn't a new version say who made it?** A correction that Mel rewords is
+   still shown under the name of Mo, who marked it. A helper who wrote the current version can undo
+   a maintainer's change to its title or topics. And two people can take the same name. The
+   alternative is to save each editor, and make names unique.
 
 ## Rules that always hold
 ### Who may do what
@@ -32,6 +46,7 @@
 
 ### The record
 - A use is recorded against the version that the helper saw, however old her screen is.
+- A reply is drawn with all of its words, so a helper copies none that were hidden from her.
 - A version's text never changes, and no answer or version is ever deleted.
 - A use is never deleted, or moved to another version, conversation or helper.
 - Nobody records anything in someone else's name, or out of order.
@@ -40,9 +55,10 @@
 ## Other rules
 - Two links are the same conversation if they differ only in http or https, the host's case, "www.",
   a final slash, whether accents after the host are escaped, or a GitHub or GitLab comment anchor.
-  Other references ignore spacing, and case too unless they have a "/" or an "=", and so may hold a link.
-  "#41" and a link to issue 41 are different conversations.
-- An open answer keeps showing the version that it opened with, and announces a newer one.
+  Other references ignore spacing, and case too unless they have a "/" or an "=", and so may hold a
+  link. "#41" and a link to issue 41 are different conversations.
+- An open answer keeps showing the version that it opened with, and announces a newer one. What's
+  typed as the reference stays when the helper moves to another version.
 - A use of a misleading version or a retired answer can still be recorded, since it may already have
   been sent. Its text isn't copied.
 - A helper can strike out her own use, if she didn't send it or mistyped the reference. It stays in
@@ -52,8 +68,9 @@
 - A conversation's latest follow-up can be undone, by whoever made it or by a maintainer.
 - Editing a correction reopens nothing, unless the maintainer asks for that, which marks the version
   again. Removing a mark takes its correction off every list.
-- To mark an answer's current version, fix it in the same save, or retire the answer first. An answer
-  that's on offer can't have the same words as one of its misleading versions.
+- To mark an answer's current version, fix it in the same save, or retire the answer first. An
+  answer that's on offer can't have the same text as one of its misleading versions, apart from
+  space at its ends.
 - Only a change to the reply makes a new version. A fix doesn't bring back a retired answer.
 - The library lists the most used answers first. Topics are kept in lower case.
 - A search goes by its first 50 words.

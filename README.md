@@ -4,7 +4,7 @@ A library of stock replies for an open source project's helpers, which remembers
 
 A helper finds an answer, notes the conversation, and gets the text to paste. When a maintainer fixes an answer, they can mark earlier versions as misleading and write a correction. Each helper who sent one is emailed, gets a list of conversations to go back to, and ticks them off. Maintainers see how far each correction has got, and can follow up for someone who has left.
 
-[NOTES.md](NOTES.md) has the rules, who may do what, and two open questions about [SPEC.md](SPEC.md).
+[NOTES.md](NOTES.md) has the rules, who may do what, and five open questions about [SPEC.md](SPEC.md).
 
 ## Starting it
 It's written in Stet. Its tests and `stet run --watch` need Node 22.15 or later, and some tests need Chromium or Python 3.
@@ -26,18 +26,19 @@ These are about the server, and calls that don't panic. They trust Stet's store 
 **The lists**
 - A helper always gets her list, and it has exactly the conversations that need correcting for something that she sent, each once. Each has every correction that it needs, as now worded, and no other. A conversation's history has the same corrections.
 - A maintainer always gets the progress screen, and its waiting list has exactly the conversations that need correcting, each once.
-- Those proofs know a conversation by its id. The order, the figures, and the references, names, titles and times that are shown are only tested.
+- Those proofs know a conversation by its id. The reference that's chosen for it is one that something was sent to, if the viewer may read any such. That each screen then shows it, the order, the figures, and the names, titles and times are only tested.
 
 **Uses**
 - A helper's use of any version is accepted, however old, marked or retired, if its reference is valid. It's saved as hers, against the version that the page names, in the conversation that her reference leads to. Which references lead to the same one is only tested.
-- The page is sent each version's number with that version's own text. That it then names the one on its screen is only tested.
-- A new use of a marked version needs correcting, whatever was followed up before, and its receipt says that it's marked.
-- A helper can strike out her own uses and nobody else's, and they then need no correction. Neither recording a use nor striking one out makes a difference to any other.
+- The page is sent every version of an answer, each with its own number, text and correction, and which one is current. That it draws all of the text, and then names the one on its screen, is only tested.
+- A new use of a marked version needs correcting, whatever was followed up before, and its receipt says that it's marked. A receipt also says whether the answer is retired. That the page then copies nothing is only tested.
+- A helper can strike out her own uses and nobody else's, and they then need no correction, whatever is marked later. Neither recording a use nor striking one out makes a difference to any other.
 
 **Marks**
 - Marking a version, by itself, with a fix, or again while rewording its correction, makes every use of it that isn't struck out need correcting. Removing a mark means that none does. Neither makes a difference to any other version.
 - Rewording without marking again, fixing without marking, and adding, retiring or restoring an answer make no difference to what needs correcting.
-- A maintainer whose screen is up to date can always reword or remove a mark. That a valid new answer, fix, mark or retirement is accepted, and that a new text is saved as typed, is only tested.
+- A fix never retires an answer, or brings one back.
+- A maintainer whose screen is up to date can always reword or remove a mark. They can't remove one whose words are no longer those that they saw, or that has been made again since. That a valid new answer, fix, mark or retirement is accepted, and that a new text is saved as typed, is only tested.
 
 **Ticks**
 - A tick is accepted exactly when the conversation needs correcting, the corrections that it sends back are up to date, and it's from a maintainer or a helper who sent something there.
@@ -48,11 +49,11 @@ These are about the server, and calls that don't panic. They trust Stet's store 
 **Every change, including any that's added later**
 - No change can delete an answer, alter or delete a version, or alter or delete a use, except that its helper can strike it out.
 - Nobody can save a version, a use, a new mark or a follow-up in someone else's name. Only a maintainer or an admin can change the marks, or undo another's follow-up.
+- A helper can only change the title, topics or current version of an answer if she wrote its current version, and can't retire or restore one.
 - An answer's current version is never marked as misleading, unless the answer is retired.
 - No use, mark or follow-up is ahead of the counter that puts them in order. Several of the proofs above rest on that.
 
 **Access**
-- A helper can only revise an answer whose current version she wrote, and can't retire one.
 - A saved reference can only be opened for the helper who typed it, a maintainer or an admin.
 - The reply to recording a use, whether a receipt or a refusal, is the same whatever other uses are saved. That leaves out how the new use's id is made, and how long the reply takes. That no other reply gives a reference away is only tested.
 
@@ -62,8 +63,9 @@ These are about the server, and calls that don't panic. They trust Stet's store 
 
 ## What's only tested
 Everything else, including the whole page. In particular:
-- The emails: who gets one, that it's skipped if her list has emptied meanwhile, and that no reference is in a mail or the log.
-- That an answer on offer doesn't have the words of one of its misleading versions.
+- The emails: who gets one, that it outlasts an outage, that it's skipped if her list has emptied meanwhile, and that no reference is in a mail or the log.
+- That an answer on offer doesn't have the text of one of its misleading versions.
+- Size and speed. test/real_size.py times the built server with 7,000 uses in one conversation, and with the longest searches. Nothing limits how much one helper may save, and an answer's versions and a conversation's history each come in one reply.
 - People acting at once, lost replies, crashes and restarts.
 - Whole histories. src/owed.tests generates them, with two answers, fixes, retirements, ticks from old screens, late undos and a clock that's set back. After each action it compares the lists, the figures and any refusal with a plain model.
 - That references stay secret. src/access.tests plays a scene with two different ones, and compares all that an outsider is sent, including the replies to their own uses. It leaves out what a helper sees once she has recorded a use with the very reference (NOTES.md, question 2).
