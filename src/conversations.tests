@@ -1,10 +1,11 @@
 import calls { Edit }
 import test_tabs { css }
-import server/scenarios
+import server/scenarios { TestClient, becomes_true, checkpoint, wait }
 import ./corrections { set_up_correction, tick_first, to_correct }
 import ./main { play }
-import ./marking
-import ./people { new_helper }
+import ./marking { add_fixed_answer, take_back }
+import ./people { new_helper, new_maintainer }
+import ./progress
 import ./references { conversation_id }
 import ./uses { send_to }
 
@@ -70,5 +71,90 @@ test "a helper can't open a conversation that she had no part in, but a maintain
     expect bo.send(Server.conversations.reference_of(conversation_id("#41"))) is none
     expect bo.send(opening) fails e and e.kind is :not_found
     expect mo.send(opening).reference == "#41"
+  })
+}
+
+// ## Striking out a use after a tick
+
+// Ann and `other` have each sent version 1 to #41, and Mo has marked it. Returns Ann, Mo, the
+// answer's id and the id of the other's use.
+fn set_up_shared(other: TestClient) -> (TestClient, TestClient, Text, Text) {
+  (ann, mo) = (new_helper("ann"), new_maintainer("mo"))
+  id = add_fixed_answer(mo)
+  _ = send_to(ann, "#41", id)
+  receipt = send_to(other, "#41", id)
+  take_back(mo, id, 1, "Don't.")
+  (ann, mo, id, receipt.use_id)
+}
+
+// Who made each of the follow-ups in #41, oldest first.
+fn followed_up_by(reader: TestClient) -> List<Text> {
+  events = reader.send(Server.conversations.history(conversation_id("#41"))).events
+  events.filter(it => it.what is :followed_up(_)).map(it => copy it.person)
+}
+
+test "striking out his last use undoes his tick, and he's told so" with test_tabs {
+  play(() => {
+    bo = new_helper("bo")
+    (ann, mo, id, _) = set_up_shared(bo)
+    wait(1m)
+    _ = tick_first(bo)
+    expect to_correct(ann).is_empty() and to_correct(bo).is_empty()
+
+    (tab, since) = (bo.open_tab("/conversations/{conversation_id("#41")}"), checkpoint())
+    tab.click("I didn't send it")
+    tab.click("Strike it out")
+    expect to_correct(ann) == ["#41"] and to_correct(bo).is_empty()
+    expect tab.has_text(css("body"), "Your follow-up there was undone")
+    expect mo.send(Server.progress.overview()).waiting.map(it => copy it.reference) == ["#41"]
+
+    _ = send_to(bo, "#41", id, 2)
+    wait(10m)
+    expect to_correct(ann) == ["#41"]
+    expect since.outgoing_calls("MAIL ann@example.com").is_empty()
+  })
+}
+
+test "he's told on the answer's page too, and only if a tick was undone" with test_tabs {
+  play(() => {
+    ((ann, _, id), bo, ticks) = (set_up_correction(), new_helper("bo"), each(false, true))
+    tab = bo.open_tab("/answers/{id}?version=1")
+    tab.type("Already sent it? Say where", "#41")
+    tab.click("Record that I sent it")
+    if ticks { _ = tick_first(bo) }
+    tab.set_network(each(:ok, :lost_reply(1)))
+    tab.click("I didn't send it")
+    expect becomes_true(40s, () => tab.has_text(css("body"), "has been struck out"))
+    expect tab.has_text(css("body"), "Your follow-up there was undone") == ticks
+    expect to_correct(ann) == ["#41"]
+  })
+}
+
+test "a tick stays while its helper has a use standing there, and a maintainer's stays anyway" {
+  play(() => {
+    is_maintainer = each(false, true)
+    other = if is_maintainer { new_maintainer("mel") } else { new_helper("bo") }
+    (ann, _, id, first) = set_up_shared(other)
+    second = send_to(other, "#41", id, 2).use_id
+    _ = tick_first(other)
+    other.send(Server.uses.strike_out(first))
+    expect to_correct(ann).is_empty()
+    other.send(Server.uses.strike_out(second))
+    expect to_correct(ann).is_empty() == is_maintainer
+  })
+}
+
+test "his tick is undone even if it isn't the latest, and hers stays" {
+  play(() => {
+    bo = new_helper("bo")
+    (ann, mo, id, use_id) = set_up_shared(bo)
+    _ = tick_first(bo)
+    _ = mo.send(Server.marking.reword(id, 1, Edit.of("Don't.", "Don't."), true))
+    hers = tick_first(ann)
+    bo.send(Server.uses.strike_out(use_id))
+    expect followed_up_by(mo) == ["ann"]
+    expect mo.send(Server.progress.overview()).waiting.is_empty()
+    ann.send(Server.corrections.undo(hers))
+    expect to_correct(ann) == ["#41"]
   })
 }
