@@ -54,7 +54,7 @@ test "everyone's list agrees with a plain model" (actions: Actions) with scenari
 }
 
 test "the model agrees on histories that are seldom generated" with scenarios {
-  match each(0..4) {
+  match each(0..6) {
     // Two ticks are undone much later, the older one first in vain.
     0 => play_history([
       :reword(0, false, true), :tick(:mo, :chat), :undo(:bo, 1), :undo(:bo, 0), :undo(:mo, 0),
@@ -70,6 +70,16 @@ test "the model agrees on histories that are seldom generated" with scenarios {
     2 => play_history([
       :send(:ann, :forum, :slow_build, 1), :tick_old_screen(2), :rare(:strike_out(0)),
       :tick_old_screen(2),
+    ])
+    // Bo strikes out his only use in the forum. Both of his ticks there go, but not his other one.
+    3 => play_history([
+      :tick(:bo, :forum), :send(:ann, :forum, :slow_build, 1), :tick(:bo, :forum),
+      :rare(:strike_out(2)), :undo(:bo, 0),
+    ])
+    // Mo's later tick still covers what Bo's did, until that's undone too.
+    4 => play_history([
+      :tick(:bo, :forum), :send(:mo, :forum, :slow_build, 1), :tick(:mo, :forum),
+      :rare(:strike_out(2)), :rare(:strike_out(0)), :undo(:mo, 0),
     ])
     // A mark is removed and made again, so neither the earlier tick nor its screen counts.
     else => play_history([:rare(:unmark(0)), :mark(:slow_build, 1), :tick_old_screen(2)])
@@ -121,6 +131,10 @@ fn Model.sent(self) -> List<ModelUse> {
 
 fn Model.ticks(self) -> List<ModelTick> {
   @events.filter_map(event => if event is :ticked(tick) { some(copy tick) } else { none })
+}
+
+fn Model.may_tick(self, person: Person, thread: Thread) -> Bool {
+  person == :mo or @sent().any(use => use.person == person and use.thread == thread)
 }
 
 fn Model.mark_on(self, version: Wording) -> ModelMark? {
@@ -223,8 +237,7 @@ fn act(team: Team, edit model: Model, step: Action) {
       unmark(team, edit model, mark.version)
     }
     :rare(:strike_out(age)) => if pick(model.sent(), age) is some(use) {
-      team.client(use.person).send(Server.uses.strike_out(use.id))
-      model.events.retain(event => event != :sent(use))
+      strike_out(team, edit model, use)
     }
     :rare(:restart) => {
       kill()
@@ -287,9 +300,8 @@ fn retire_or_restore(team: Team, edit model: Model, question: Question) {
 
 fn tick_from(team: Team, edit model: Model, screen: Screen) {
   Screen { person, thread, due, needed } = screen
-  may_tick = person == :mo or model.sent().any(use => use.person == person and use.thread == thread)
   reply = team.client(person).post_call(Server.corrections.follow_up(Seen.of(due)))
-  if is_accepted(reply, may_tick and needed == model.needed_in(thread)) {
+  if is_accepted(reply, model.may_tick(person, thread) and needed == model.needed_in(thread)) {
     model.events.push(:ticked(ModelTick { id: reply.text_at(""), person, thread }))
   }
 }
@@ -300,6 +312,15 @@ fn undo(team: Team, edit model: Model, person: Person, tick: ModelTick) {
   if is_accepted(reply, is_latest and (person == :mo or person == tick.person)) {
     model.events.retain(event => event != :ticked(tick))
   }
+}
+
+fn strike_out(team: Team, edit model: Model, use: ModelUse) {
+  team.client(use.person).send(Server.uses.strike_out(use.id))
+  model.events.retain(event => event != :sent(use))
+  if model.may_tick(use.person, use.thread) { return }
+  model.events.retain(event => {
+    not (event is :ticked(tick) and tick.person == use.person and tick.thread == use.thread)
+  })
 }
 
 // ## Comparing them

@@ -57,6 +57,18 @@ pub fn State.reached_by(self, key: VersionKey) -> Set<Text> {
   Set.of(@uses.all_with_key(it => it.sent_version, key).map(row => row.value().conversation_id))
 }
 
+// Whether she has a use in a conversation that she hasn't struck out.
+pub fn State.has_standing_use(self, user_id: Str, conversation_id: Str) -> Bool {
+  uses = @uses.all_with_key(it => it.conversation, conversation_id).values()
+  uses.any(use => use.was_sent and use.stamp.user_id == user_id)
+}
+
+// The ids of the follow-ups that she has made in a conversation.
+pub fn State.follow_ups_by(self, user_id: Str, conversation_id: Str) -> List<Text> {
+  ids = @follow_ups.all_with_key(it => it.conversation, conversation_id).keys()
+  ids.filter(id => @follow_ups.get(id)?.stamp.user_id == user_id)
+}
+
 // This is for a key that came from a saved row, since a version is never deleted.
 pub fn State.version(self, key: VersionKey) -> Version {
   @versions.get(key) else panic("a saved row names a version that doesn't exist")
@@ -138,6 +150,12 @@ pub State is saved_state.Stored {
       follow_ups_are_honest(before, after, tx),
     )
     proved require kept_follow_ups
+
+    kept_ticks = tx.keeps_rule(
+      "a helper who strikes out her last use in a conversation leaves no tick there",
+      tx.role >= Role.maintainer.rank() or leaves_no_stray_tick(before, after),
+    )
+    proved require kept_ticks
   }
 
   // A release also tests these on the rows that it starts with.
@@ -215,6 +233,14 @@ fn follow_ups_are_honest(before: State, after: State, tx: saved_state.Tx) -> Boo
       (some(undone), none) => undone.stamp.user_id == tx.user_id or is_maintainer
       else => false
     }
+  })
+}
+
+fn leaves_no_stray_tick(before: State, after: State) -> Bool {
+  after.uses.all_old_rows(before.uses, use => {
+    not use.was_sent
+      or after.has_standing_use(use.stamp.user_id, use.conversation_id)
+      or after.follow_ups_by(use.stamp.user_id, use.conversation_id).is_empty()
   })
 }
 

@@ -89,15 +89,13 @@ test "a use is stamped by its helper, for a real version" {
   })
 }
 
+fn strike_out_first(edit db: State) {
+  _ = db.uses.update("first", use => { use.was_sent = false })
+}
+
 test "a use can only be struck out, and only by its helper" {
-  expect is_allowed("ann", db => {
-    _ = db.uses.update("first", use => { use.was_sent = false })
-  })
-
-  expect not is_allowed("bo", db => {
-    _ = db.uses.update("first", use => { use.was_sent = false })
-  })
-
+  expect is_allowed("ann", maintainer, db => strike_out_first(edit db))
+  expect not is_allowed("bo", maintainer, db => strike_out_first(edit db))
   expect not is_allowed("ann", db => {
     _ = db.uses.update("first", use => { use.conversation_id = "42" })
   })
@@ -136,4 +134,15 @@ test "a follow-up is stamped by whoever made it, and only they or a maintainer c
   expect is_allowed("ann", db => db.follow_ups.remove("first"))
   expect is_allowed("mo", maintainer, db => db.follow_ups.remove("first"))
   expect not is_allowed("bo", db => db.follow_ups.remove("first"))
+}
+
+test "a helper who strikes out her last use in a conversation leaves no tick there" {
+  (uses_again, undoes_tick) = (each(false, true), each(false, true))
+  may_strike_out = is_allowed("ann", Role.helper.rank(), db => {
+    strike_out_first(edit db)
+    if uses_again { add_use(edit db, "second", "ann") }
+    if undoes_tick { db.follow_ups.remove("first") }
+  })
+
+  expect may_strike_out == (uses_again or undoes_tick)
 }
