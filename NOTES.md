@@ -41,6 +41,8 @@
   followed up since that version was marked and sent there.
 - A helper's list has exactly the conversations that need correcting for something that she sent.
 - A tick never clears a correction, or a use, that wasn't on the screen of whoever ticked.
+- A helper who strikes out her last use in a conversation leaves no tick of hers there. Striking out
+  never clears anyone else's correction.
 - Only a maintainer marks a version as misleading, and never without a correction.
 - The library never offers a misleading version as an answer's current text.
 
@@ -63,9 +65,14 @@
   been sent. Its text isn't copied.
 - A helper can strike out her own use, if she didn't send it or mistyped the reference. It stays in
   the history, needs no correction, and can't be restored.
+- If that was her last standing use there, all of her follow-ups there are undone, even those that
+  aren't the latest, and the page tells her. Whatever no remaining follow-up covers needs correcting
+  again. Recording there again doesn't bring them back. They stay if she's a maintainer or an admin
+  when she strikes out. Striking out the same use twice does nothing more.
 - A conversation is shown by its first reference that wasn't struck out. A helper only sees her own.
 - Sending the fixed answer isn't a follow-up. Only a tick is.
-- A conversation's latest follow-up can be undone, by whoever made it or by a maintainer.
+- A conversation's latest follow-up can be undone, by whoever made it or by a maintainer. No undo
+  sends an email.
 - Editing a correction reopens nothing, unless the maintainer asks for that, which marks the version
   again. Removing a mark takes its correction off every list.
 - To mark an answer's current version, fix it in the same save, or retire the answer first. An

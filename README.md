@@ -32,7 +32,9 @@ These are about the server, and calls that don't panic. They trust Stet's store 
 - A helper's use of any version is accepted, however old, marked or retired, if its reference is valid. It's saved as hers, against the version that the page names, in the conversation that her reference leads to. Which references lead to the same one is only tested.
 - The page is sent every version of an answer, each with its own number, text and correction, and which one is current. That it draws all of the text, and then names the one on its screen, is only tested.
 - A new use of a marked version needs correcting, whatever was followed up before, and its receipt says that it's marked. A receipt also says whether the answer is retired. That the page then copies nothing is only tested.
-- A helper can strike out her own uses and nobody else's, and they then need no correction, whatever is marked later. Neither recording a use nor striking one out makes a difference to any other.
+- Recording a use makes no difference to any other.
+- A helper can strike out her own uses and nobody else's, and they then need no correction, whatever is marked later. That never clears another use's correction.
+- Striking out her last standing use in a conversation undoes all of her follow-ups there, unless she's a maintainer or an admin. No other follow-up is touched, and nothing is reopened elsewhere. The reply says whether any was undone. That the page then tells her is only tested.
 
 **Marks**
 - Marking a version, by itself, with a fix, or again while rewording its correction, makes every use of it that isn't struck out need correcting. Removing a mark means that none does. Neither makes a difference to any other version.
@@ -44,11 +46,12 @@ These are about the server, and calls that don't panic. They trust Stet's store 
 - A tick is accepted exactly when the conversation needs correcting, the corrections that it sends back are up to date, and it's from a maintainer or a helper who sent something there.
 - It's saved, leaves nothing to correct in that conversation, and makes no difference to any other.
 - Every use that it clears was among those that it sent back, with the correction as it then stood. That the page sends back what it showed is only tested.
-- A follow-up can be undone exactly when it's the conversation's latest, by the helper who made it or a maintainer. That clears nothing, and reopens nothing elsewhere. Straight after the tick, it brings back just what was cleared.
+- A follow-up can be undone by itself exactly when it's the conversation's latest, by the helper who made it or a maintainer. That clears nothing, and reopens nothing elsewhere. Straight after the tick, it brings back just what was cleared.
 
 **Every change, including any that's added later**
 - No change can delete an answer, alter or delete a version, or alter or delete a use, except that its helper can strike it out.
 - Nobody can save a version, a use, a new mark or a follow-up in someone else's name. Only a maintainer or an admin can change the marks, or undo another's follow-up.
+- A change in which a helper strikes out her last use in a conversation leaves no follow-up of hers there.
 - A helper can only change the title, topics or current version of an answer if she wrote its current version, and can't retire or restore one.
 - An answer's current version is never marked as misleading, unless the answer is retired.
 - No use, mark or follow-up is ahead of the counter that puts them in order. Several of the proofs above rest on that.

@@ -95,6 +95,12 @@ pub spec fn has_sent_to(db: State, user_id: Str, conversation_id: Str) -> Bool {
   }
 }
 
+pub fn may_follow_up(db: State, viewer: Viewer, conversation_id: Str) -> Bool {
+  claim result == (viewer.is_maintainer or has_sent_to(db, viewer.id, conversation_id))
+
+  viewer.is_maintainer or db.has_standing_use(viewer.id, conversation_id)
+}
+
 pub fn find_conversation(db: State, viewer: Viewer, id: Str) -> Conversation? {
   claim (result is not none) == any use: Use {
     owed.is_saved(db, use)
@@ -118,14 +124,12 @@ pub fn find_conversation(db: State, viewer: Viewer, id: Str) -> Conversation? {
     }
   }
 
-  uses = owed.uses_in(db, id)
-  visible = uses.filter(use => reference(viewer, use) is not none)
+  visible = owed.uses_in(db, id).filter(use => reference(viewer, use) is not none)
   first = visible.first_where(use => use.was_sent) else try visible.first()
-  has_sent = uses.any(use => use.was_sent and is_own_use(viewer, use))
   Conversation {
     id,
     reference: try reference(viewer, first),
-    may_follow_up: viewer.is_maintainer or has_sent,
+    may_follow_up: may_follow_up(db, viewer, id),
   }
 }
 

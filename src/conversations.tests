@@ -1,10 +1,12 @@
 import calls { Edit }
+import tasks
 import test_tabs { css }
 import server/scenarios { TestClient, becomes_true, checkpoint, wait }
-import ./corrections { set_up_correction, tick_first, to_correct }
+import ./account { signed_in }
+import ./corrections { first_due, set_up_correction, tick_first, to_correct }
 import ./main { play }
 import ./marking { add_fixed_answer, take_back }
-import ./people { new_helper, new_maintainer }
+import ./people { invited, new_helper, new_maintainer }
 import ./progress
 import ./references { conversation_id }
 import ./uses { send_to }
@@ -137,9 +139,9 @@ test "a tick stays while its helper has a use standing there, and a maintainer's
     (ann, _, id, first) = set_up_shared(other)
     second = send_to(other, "#41", id, 2).use_id
     _ = tick_first(other)
-    other.send(Server.uses.strike_out(first))
+    _ = other.send(Server.uses.strike_out(first))
     expect to_correct(ann).is_empty()
-    other.send(Server.uses.strike_out(second))
+    _ = other.send(Server.uses.strike_out(second))
     expect to_correct(ann).is_empty() == is_maintainer
   })
 }
@@ -151,10 +153,41 @@ test "his tick is undone even if it isn't the latest, and hers stays" {
     _ = tick_first(bo)
     _ = mo.send(Server.marking.reword(id, 1, Edit.of("Don't.", "Don't."), true))
     hers = tick_first(ann)
-    bo.send(Server.uses.strike_out(use_id))
+    _ = bo.send(Server.uses.strike_out(use_id))
     expect followed_up_by(mo) == ["ann"]
     expect mo.send(Server.progress.overview()).waiting.is_empty()
     ann.send(Server.corrections.undo(hers))
     expect to_correct(ann) == ["#41"]
+  })
+}
+
+test "it goes by her role when she strikes out, and striking out twice undoes nothing" {
+  play(() => {
+    ((mel, mel_id), is_demoted_first) = (invited("mel", :maintainer), each(false, true))
+    (ann, _, _, use_id) = set_up_shared(mel)
+    _ = tick_first(mel)
+    if not is_demoted_first { expect not mel.send(Server.uses.strike_out(use_id)) }
+    signed_in("admin").send(Server.people.set_role(mel_id, :helper))
+    expect mel.send(Server.uses.strike_out(use_id)) == is_demoted_first
+    expect to_correct(ann).is_empty() != is_demoted_first
+  })
+}
+
+test "a tick that races with his striking out doesn't stand, whichever comes first" {
+  play(() => {
+    ((ann, mo, id), bo) = (set_up_correction(), new_helper("bo"))
+    use_ids = [send_to(bo, "#41", id, 2).use_id, send_to(bo, "#41", id, 2).use_id]
+    ticking = Server.corrections.follow_up(first_due(ann))
+    simulate(only: [], () => {
+      _ = tasks.map_index(3, i => {
+        if i == 2 {
+          _ = bo.post_call(ticking)
+        } else {
+          _ = bo.send(Server.uses.strike_out(use_ids[i]))
+        }
+      })
+    })
+
+    expect followed_up_by(mo).is_empty() and to_correct(ann) == ["#41"]
   })
 }

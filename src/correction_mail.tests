@@ -63,7 +63,7 @@ test "a mail that was held up is skipped if her list has emptied, and otherwise 
     match each(0..4) {
       0 => _ = tick_first(ann)
       1 => _ = mo.send(Server.corrections.follow_up(first_due(ann)))
-      2 => ann.send(Server.uses.strike_out(receipt.use_id))
+      2 => _ = ann.send(Server.uses.strike_out(receipt.use_id))
       else => mo.send(Server.marking.unmark(Seen.of(first_mark(mo, id))))
     }
 

@@ -68,7 +68,9 @@ test "a link that was mistyped and struck out isn't the one to go back to" {
   play(() => {
     (ann, mo, id) = set_up_correction()
     _ = tick_first(ann)
-    ann.send(Server.uses.strike_out(send_to(ann, "http://www.code.example/7#note_1", id).use_id))
+    _ = ann.send(
+      Server.uses.strike_out(send_to(ann, "http://www.code.example/7#note_1", id).use_id)
+    )
     _ = send_to(ann, "https://code.example/7#note_2", id)
     expect to_correct(ann) == ["https://code.example/7#note_2"]
     expect mo.send(Server.progress.overview()).waiting.map(it => copy it.reference)
@@ -159,7 +161,7 @@ test "a helper who sent nothing to a conversation can't tick it, or undo a tick"
     (ann, mo, id) = set_up_correction()
     (bo, ticking) = (new_helper("bo"), Server.corrections.follow_up(first_due(ann)))
     expect bo.send(ticking) fails e and e.kind is :not_found
-    bo.send(Server.uses.strike_out(send_to(bo, "#41", id).use_id))
+    _ = bo.send(Server.uses.strike_out(send_to(bo, "#41", id).use_id))
     expect bo.send(ticking) fails e and e.kind is :forbidden
 
     undoing = Server.corrections.undo(ann.send(ticking))
@@ -178,7 +180,7 @@ test "a helper sees only where she sent a misleading version, and ticks it off" 
     _ = send_to(ann, "#41", id)
     _ = send_to(ann, "got the good one", id, 2)
     _ = send_to(new_helper("bo"), "Bo's", id)
-    ann.send(Server.uses.strike_out(send_to(ann, "never sent", id).use_id))
+    _ = ann.send(Server.uses.strike_out(send_to(ann, "never sent", id).use_id))
     tab = ann.open_tab("/corrections")
     expect tab.texts(css(".task h2")) == ["#41", "code.example/issues/7"]
     expect tab.texts(css("nav .badge")) == ["2"]

@@ -315,12 +315,11 @@ fn undo(team: Team, edit model: Model, person: Person, tick: ModelTick) {
 }
 
 fn strike_out(team: Team, edit model: Model, use: ModelUse) {
-  team.client(use.person).send(Server.uses.strike_out(use.id))
   model.events.retain(event => event != :sent(use))
-  if model.may_tick(use.person, use.thread) { return }
-  model.events.retain(event => {
-    not (event is :ticked(tick) and tick.person == use.person and tick.thread == use.thread)
-  })
+  hers = model.ticks().filter(tick => tick.person == use.person and tick.thread == use.thread)
+  undone = hers.filter(tick => not model.may_tick(tick.person, tick.thread))
+  model.events.retain(event => not undone.any(tick => event == :ticked(tick)))
+  expect team.client(use.person).send(Server.uses.strike_out(use.id)) == not undone.is_empty()
 }
 
 // ## Comparing them

@@ -59,12 +59,26 @@ pub fn State.reached_by(self, key: VersionKey) -> Set<Text> {
 
 // Whether she has a use in a conversation that she hasn't struck out.
 pub fn State.has_standing_use(self, user_id: Str, conversation_id: Str) -> Bool {
+  claim result == any id: Text {
+    @uses.row(id) is some(use)
+      and use.was_sent
+      and use.stamp.user_id == user_id
+      and use.conversation_id == conversation_id
+  }
+
   uses = @uses.all_with_key(it => it.conversation, conversation_id).values()
   uses.any(use => use.was_sent and use.stamp.user_id == user_id)
 }
 
 // The ids of the follow-ups that she has made in a conversation.
 pub fn State.follow_ups_by(self, user_id: Str, conversation_id: Str) -> List<Text> {
+  claim every id: Text {
+    result.has(id)
+      == (@follow_ups.row(id) is some(saved)
+        and saved.stamp.user_id == user_id
+        and saved.conversation_id == conversation_id)
+  }
+
   ids = @follow_ups.all_with_key(it => it.conversation, conversation_id).keys()
   ids.filter(id => @follow_ups.get(id)?.stamp.user_id == user_id)
 }

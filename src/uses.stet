@@ -115,24 +115,87 @@ pub fn reply_hides_other_uses(
   proof_only(identical(reply, other_reply))
 }
 
-// For a text that was never sent, or a reference that was mistyped.
-export mutation strike_out(user: User, edit db: State, id: Text) {
+// Striking this out leaves a helper with no use standing in its conversation.
+spec fn is_helpers_last_use(user: User, db: State, id: Str, conversation_id: Str) -> Bool {
+  has_no_other = every other_id: Text {
+    if db.uses.row(other_id) is some(other) and other_id != id and other.was_sent {
+      other.stamp.user_id != user.id or other.conversation_id != conversation_id
+    }
+  }
+
+  user.role < Role.maintainer.rank()
+    and db.uses.row(id) is some(use)
+    and use.was_sent
+    and use.conversation_id == conversation_id
+    and has_no_other
+}
+
+// For a text that was never sent, or a reference that was mistyped. Returns whether that undid any
+// of her follow-ups.
+export mutation strike_out(user: User, edit db: State, id: Text) -> Bool {
   // A helper can strike out any use of her own, and nobody else's.
   claim succeeds
     == (user.role >= Role.helper.rank() and (old db).uses.row(id)?.stamp.user_id == user.id)
 
-  // That use then needs no correction, whatever is marked later. Every other needs just what it
-  // did, even in that conversation.
+  // That use then needs no correction, whatever is marked later.
   claim if succeeds {
     db.uses.row(id) is some(struck) and not struck.was_sent and not owed.is_uncorrected(db, struck)
   }
 
-  claim db.uses.differs_only_at(old db.uses, id)
-  claim every other: Use {
-    owed.is_uncorrected(db, other) == owed.is_uncorrected(old db, other)
+  claim db.uses.differs_only_at(old db.uses, id) and identical(db.marks, old db.marks)
+
+  // If it was a helper's last there, all of her follow-ups there go. Every other one stays.
+  claim if succeeds {
+    every tick_id: Text {
+      if (old db).follow_ups.row(tick_id) is some(tick)
+          and tick.stamp.user_id == user.id
+          and is_helpers_last_use(user, old db, id, tick.conversation_id) {
+        db.follow_ups.row(tick_id) is none
+      } else {
+        db.follow_ups.row(tick_id) == (old db).follow_ups.row(tick_id)
+      }
+    }
   }
 
-  var use = access.own_use(db, access.viewer_for(user), id)
-  use.was_sent = false
-  db.uses.put(id, use)
+  // The reply says whether any went.
+  claim if succeeds {
+    result == any tick_id: Text {
+      db.follow_ups.row(tick_id) != (old db).follow_ups.row(tick_id)
+    }
+  }
+
+  // The proof of State.rules needs this, in that rule's own terms.
+  claim if succeeds
+      and user.role < Role.maintainer.rank()
+      and (old db).uses.row(id) is some(was)
+      and was.was_sent {
+    db.has_standing_use(user.id, was.conversation_id)
+      or db.follow_ups_by(user.id, was.conversation_id).is_empty()
+  }
+
+  // It never clears another use's correction, and reopens none in another conversation.
+  claim every other: Use {
+    if owed.is_uncorrected(db, other) != owed.is_uncorrected(old db, other) {
+      owed.is_uncorrected(db, other)
+        and is_helpers_last_use(user, old db, id, other.conversation_id)
+    }
+  }
+
+  viewer = access.viewer_for(user)
+  use = access.own_use(db, viewer, id)
+  if not use.was_sent { return false }
+  db.uses.put(id, Use { ..use, was_sent: false })
+  if access.may_follow_up(db, viewer, use.conversation_id) { return false }
+
+  tick_ids = db.follow_ups_by(viewer.id, use.conversation_id)
+  for done, tick_id in tick_ids {
+    invariant every key: Text {
+      db.follow_ups.row(key)
+        == if tick_ids[..done].has(key) { none } else { (old db).follow_ups.row(key) }
+    }
+
+    db.follow_ups.remove(tick_id)
+  }
+
+  not tick_ids.is_empty()
 }

@@ -3,11 +3,11 @@ import locale
 import widgets/dialog
 import ../../src/conversations { Event, SentText, VersionText }
 import ../../src/corrections
-import ../../src/uses
 import ./reference { OutsideLink, short_name }
 import ./reply_text { ReplyText }
 import ./shell { Shell }
 import ./status_badge { StatusBadge }
+import ./striking_out { strike_out }
 import ./task_card { TaskCard }
 
 view ConversationScreen(id: Text) at "/conversations/{id}" in Shell {
@@ -39,14 +39,14 @@ view ConversationScreen(id: Text) at "/conversations/{id}" in Shell {
 view UseEntry(entry: Event, sent: SentText, texts: [VersionText]) {
   var was_opened = false  // A long conversation's texts are too many to draw unasked.
 
-  fn strike_out() {
+  fn ask_to_strike_out() {
     is_sure = await dialog.confirm(
       "Strike out this use?",
       detail: "Do this only if the text never reached this conversation. It won't be listed for any correction, and you can't undo that.",
       accept: "Strike it out",
       is_destructive: true,
     )
-    if is_sure { await Server.uses.strike_out(entry.id) }
+    if is_sure { await strike_out(entry.id) }
   }
 
   <li tabindex="-1">
@@ -60,7 +60,7 @@ view UseEntry(entry: Event, sent: SentText, texts: [VersionText]) {
     <div class="row">
       <small class="muted">{locale.date_time(entry.at)}</small>
       if entry.may_undo {
-        <button class="link small" on.click={await strike_out()}>"I didn't send it"</button>
+        <button class="link small" on.click={await ask_to_strike_out()}>"I didn't send it"</button>
       }
     </div>
     <details on.toggle={@was_opened = true}>

@@ -1,11 +1,11 @@
 // Where a helper notes a conversation, and gets the text to paste there.
 import icons { Icon }
-import widgets/toasts
 import ../../src/answers { AnswerPage, ShownVersion }
 import ../../src/uses { Receipt, Reference }
 import ./copying { CopyButton }
 import ./layout { Field }
 import ./reference { short_name }
+import ./striking_out { strike_out }
 
 data Recorded { reference: Text, receipt: Receipt, is_copied: Bool }
 
@@ -72,8 +72,7 @@ view Outcome(recorded: Recorded, answer: AnswerPage, version: ShownVersion, on.s
     <button
       class="small"
       on.click={
-        await Server.uses.strike_out(recorded.receipt.use_id)
-        toasts.show("That use has been struck out.")
+        await strike_out(recorded.receipt.use_id)
         await on.struck_out()
       }
     >
