@@ -1,5 +1,6 @@
 import test_tabs { css }
-import server/scenarios { TestClient, becomes_true, move_clock, wait }
+import server/scenarios { TestClient, becomes_true, checkpoint, move_clock, wait }
+import ./corrections { tick_first, to_correct }
 import ./library { add_answer }
 import ./main { play }
 import ./people { new_helper, new_maintainer }
@@ -16,6 +17,13 @@ pub fn take_back(maintainer: TestClient, id: Str, number: Int, correction: Corre
 pub fn add_fixed_answer(maintainer: TestClient, title: records.Title = "Slow build") -> Text {
   id = add_answer(maintainer, title, "Delete the cache.")
   rewrite(maintainer, id, "Prune the cache.")
+  id
+}
+
+// Returns the id of an answer whose versions have these texts.
+fn add_versions(maintainer: TestClient, texts: [records.AnswerText]) -> Text {
+  id = add_answer(maintainer, "Slow build", texts[0])
+  for text in texts[1..] { rewrite(maintainer, id, text) }
   id
 }
 
@@ -220,5 +228,92 @@ test "text is only handed out while it may be sent, whenever that changes" with 
     expect (tab.copied() == "Delete the cache.") == (may_send or changes_at == 40s)
     expect tab.is_visible("Copy the text") == may_send
     expect tab.has_text(css("article"), "ready to paste") == may_send
+  })
+}
+
+// ## Versions that have the same words
+
+test "marking a version marks those of its answer that have the same words" with test_tabs {
+  play(() => {
+    (ann, bo, mo) = (new_helper("ann"), new_helper("bo"), new_maintainer("mo"))
+    id = add_versions(mo, ["Delete the cache.", "Wait.", "Delete the cache.\n", "Prune the cache."])
+    _ = send_to(ann, "#7", id, 3)
+    _ = send_to(bo, "#8", id, 2)
+    _ = send_to(bo, "#9", add_fixed_answer(mo, "Full disk"))
+    (tab, since) = (mo.open_tab("/answers/{id}?version=1"), checkpoint())
+    tab.click("Mark as misleading")
+    notes = tab.texts(css("fieldset p"))
+    tab.type("Correction", "Don't.")
+    tab.click("Ask helpers to correct it")
+    wait(1m)
+    expect corrections(mo, id) == ["Don't.", "", "Don't.", ""]
+    expect notes == ["Versions 1 and 3 have the same words, so they're marked together."]
+    expect to_correct(ann) == ["#7"] and since.outgoing_calls("MAIL ann@example.com").size == 1
+    expect to_correct(bo).is_empty() and since.outgoing_calls("MAIL bo@example.com").is_empty()
+
+    tab.click("Read version 3")
+    tab.click("It wasn't misleading")
+    tab.click("Remove the mark")
+    expect to_correct(ann).is_empty() and corrections(mo, id) == ["Don't.", "", "", ""]
+  })
+}
+
+test "words that are on offer can only be marked along with a fix" with test_tabs {
+  play(() => {
+    mo = new_maintainer("mo")
+    id = add_versions(mo, ["Delete the cache.", "Wait.", "Delete the cache."])
+    expect take_back(mo, id, 1, "Don't.") fails e and e.message.contains("same words as version 1")
+    expect corrections(mo, id) == ["", "", ""]
+
+    tab = mo.open_tab("/answers/{id}/fix")
+    tab.type("Reply", "Prune the cache.")
+    tab.click("Version 1, sent to 0 conversations")
+    notes = tab.texts(css("fieldset p"))
+    tab.type("Correction", "Don't.")
+    tab.click("Save")
+    expect corrections(mo, id) == ["Don't.", "", "Don't.", ""]
+    expect notes == ["Versions 1 and 3 have the same words, so they're marked together."]
+    expect tab.texts(css(".versions .row"))[0] == "Version 4 Current"
+  })
+}
+
+test "a version that's already marked keeps its mark, and reopens nothing" with test_tabs {
+  play(() => {
+    (ann, mo) = (new_helper("ann"), new_maintainer("mo"))
+    id = add_versions(mo, ["Delete it.", "\u{a0}Delete it.", "Delete it. ", "delete it."])
+    _ = send_to(ann, "#41", id)
+    take_back(mo, id, 3, "Don't.")
+    expect corrections(mo, id) == ["Don't.", "Don't.", "Don't.", ""]
+    _ = tick_first(ann)
+    for version in mo.send(Server.answers.one(id)).versions[1..3] {
+      mo.send(Server.marking.unmark(Seen.of(version.mark else panic("it isn't marked"))))
+    }
+
+    wait(1m)
+    (was, since) = (first_mark(mo, id), checkpoint())
+    expect mo.open_tab("/answers/{id}/fix").texts(css("fieldset p"))
+      == ["Versions 2 and 3 have the same words, so they're marked together."]
+    take_back(mo, id, 2, "Never.")
+    wait(1m)
+    expect corrections(mo, id) == ["Don't.", "Never.", "Never.", ""] and first_mark(mo, id) == was
+    expect to_correct(ann).is_empty() and since.outgoing_calls("MAIL ann@example.com").is_empty()
+  })
+}
+
+test "a retired answer's new reply is marked too if it has the same words" with test_tabs {
+  play(() => {
+    mo = new_maintainer("mo")
+    id = add_fixed_answer(mo)
+    mo.send(Server.marking.set_retired(id, Seen.of(2), true))
+    tab = mo.open_tab("/answers/{id}/fix")
+    expect tab.count(css("fieldset p")) == 0
+    tab.type("Reply", "Delete the cache. ")
+    tab.click("Version 1, sent to 0 conversations")
+    notes = tab.texts(css("fieldset p"))
+    tab.type("Correction", "Don't.")
+    tab.click("Save")
+    expect corrections(mo, id) == ["Don't.", "", "Don't."]
+    expect notes
+      == ["Versions 1 and 3 (your new reply) have the same words, so they're marked together."]
   })
 }
