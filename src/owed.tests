@@ -27,6 +27,7 @@ type Age = Int where 0 <= it <= 3
 type Action =
   | send(person: Person, thread: Thread, question: Question, age: Age)
   | fix(question: Question, marks_previous: Bool)
+  | go_back(question: Question, age: Age, marks_previous: Bool)
   | mark(question: Question, age: Age)
   | reword(age: Age, has_new_words: Bool, marks_again: Bool)
   | tick(person: Person, thread: Thread)
@@ -54,7 +55,7 @@ test "everyone's list agrees with a plain model" (actions: Actions) with scenari
 }
 
 test "the model agrees on histories that are seldom generated" with scenarios {
-  match each(0..6) {
+  match each(0..7) {
     // Two ticks are undone much later, the older one first in vain.
     0 => play_history([
       :reword(0, false, true), :tick(:mo, :chat), :undo(:bo, 1), :undo(:bo, 0), :undo(:mo, 0),
@@ -81,6 +82,12 @@ test "the model agrees on histories that are seldom generated" with scenarios {
       :tick(:bo, :forum), :send(:mo, :forum, :slow_build, 1), :tick(:mo, :forum),
       :rare(:strike_out(2)), :rare(:strike_out(0)), :undo(:mo, 0),
     ])
+    // Versions 1 and 3 are marked together, and after that each goes its own way.
+    5 => play_history([
+      :go_back(:full_disk, 1, false), :send(:ann, :chat, :full_disk, 0), :mark(:full_disk, 2),
+      :fix(:full_disk, true), :tick(:ann, :chat), :reword(0, true, true), :rare(:unmark(0)),
+      :mark(:full_disk, 3), :go_back(:full_disk, 1, false),
+    ])
     // A mark is removed and made again, so neither the earlier tick nor its screen counts.
     else => play_history([:rare(:unmark(0)), :mark(:slow_build, 1), :tick_old_screen(2)])
   }
@@ -104,7 +111,9 @@ fn play_history(actions: [Action]) {
 
 type Wording = (Question, Int)
 
-data ModelAnswer { current: Int = 1, is_retired: Bool = false }
+// `words` has a number for each version, which is the same if their words are.
+data ModelAnswer { words: List<Int> = [1], is_retired: Bool = false }
+
 data ModelUse { id: Text, person: Person, thread: Thread, version: Wording }
 data ModelTick { id: Text, person: Person, thread: Thread }
 
@@ -178,8 +187,34 @@ fn Model.add_mark(edit self, version: Wording, correction: Correction) {
   @events.push(:marked(version))
 }
 
+fn Model.words_of(self, version: Wording) -> Int { @answers[Int(version.0)].words[version.1 - 1] }
+
+fn Model.mark_words(edit self, version: Wording, correction: Correction) {
+  @add_mark(version, correction)
+  for number in 1..=@version_at(version.0, 0).1 {
+    other = (version.0, number)
+    if @words_of(other) == @words_of(version) and @mark_on(other) is none {
+      @add_mark(other, correction)
+    }
+  }
+}
+
+fn Model.offers_bad_words(self) -> Bool {
+  @marks.any(mark => {
+    question = mark.version.0
+    not @answers[Int(question)].is_retired
+      and @words_of(mark.version) == @words_of(@version_at(question, 0))
+  })
+}
+
+// Each version ends in more space than the last, so even the same words make a new one.
+fn Model.content_of(self, question: Question) -> Content {
+  current = @version_at(question, 0)
+  Content { title: question.name, text: "Try {@words_of(current)}.{" ".repeat(current.1 - 1)}" }
+}
+
 fn Model.version_at(self, question: Question, age: Age) -> Wording {
-  current = @answers[Int(question)].current
+  current = @answers[Int(question)].words.size
   (question, current - age % current)
 }
 
@@ -211,7 +246,12 @@ fn act(team: Team, edit model: Model, step: Action) {
       expect receipt.is_misleading == (model.mark_on(version) is not none)
       model.events.push(:sent(ModelUse { id: receipt.use_id, person, thread, version }))
     }
-    :fix(question, marks_previous) => fix(team, edit model, question, marks_previous)
+    :fix(question, marks_previous) =>
+      fix(team, edit model, question, model.version_at(question, 0).1 + 1, marks_previous)
+    :go_back(question, age, marks_previous) => {
+      words = model.words_of(model.version_at(question, age))
+      fix(team, edit model, question, words, marks_previous)
+    }
     :mark(question, age) => mark_version(team, edit model, model.version_at(question, age))
     :reword(age, has_new_words, marks_again) => if pick(model.marks, age) is some(mark) {
       words = if has_new_words { model.new_correction() } else { copy mark.correction }
@@ -247,29 +287,33 @@ fn act(team: Team, edit model: Model, step: Action) {
   }
 }
 
-fn fix(team: Team, edit model: Model, question: Question, marks_previous: Bool) {
+// The new version has the words that were first given this number.
+fn fix(team: Team, edit model: Model, question: Question, words: Int, marks_previous: Bool) {
   (previous, correction) = (model.version_at(question, 0), model.new_correction())
-  was = Content { title: question.name, text: "Try {previous.1}." }
-  change = Edit.of(was, Content { ..was, text: "Try {previous.1 + 1}." })
+  var fixed = copy model
+  fixed.answers[Int(question)].words.push(words)
+  if marks_previous { fixed.mark_words(previous, correction) }
+
+  change = Edit.of(model.content_of(question), fixed.content_of(question))
   fixing = if marks_previous {
     Server.writing.revise(team.id_of(question), change, "", [previous.1], correction)
   } else {
     Server.writing.revise(team.id_of(question), change)
   }
 
-  is_valid = not marks_previous or model.mark_on(previous) is none
-  if not is_accepted(team.client(:mo).post_call(fixing), is_valid) { return }
-  model.answers[Int(question)].current += 1
-  if marks_previous { model.add_mark(previous, correction) }
+  is_valid =
+    (not marks_previous or model.mark_on(previous) is none) and not fixed.offers_bad_words()
+  if is_accepted(team.client(:mo).post_call(fixing), is_valid) { model = fixed }
 }
 
 fn mark_version(team: Team, edit model: Model, version: Wording) {
   ((question, number), correction) = (version, model.new_correction())
-  answer = model.answers[Int(question)]
-  is_valid = model.mark_on(version) is none and (answer.is_retired or number < answer.current)
+  var marked = copy model
+  marked.mark_words(version, correction)
+  is_valid = model.mark_on(version) is none and not marked.offers_bad_words()
   reply =
     team.client(:mo).post_call(Server.marking.mark(team.id_of(question), [number], correction))
-  if is_accepted(reply, is_valid) { model.add_mark(version, correction) }
+  if is_accepted(reply, is_valid) { model = marked }
 }
 
 fn reword(team: Team, edit model: Model, mark: ModelMark, words: Correction, marks_again: Bool) {
@@ -291,10 +335,13 @@ fn unmark(team: Team, edit model: Model, version: Wording) {
 }
 
 fn retire_or_restore(team: Team, edit model: Model, question: Question) {
-  ModelAnswer { current, is_retired } = model.answers[Int(question)]
-  setting = Server.marking.set_retired(team.id_of(question), Seen.of(current), not is_retired)
-  if is_accepted(team.client(:mo).post_call(setting), model.mark_on((question, current)) is none) {
-    model.answers[Int(question)].is_retired = not is_retired
+  (current, is_retired) =
+    (model.version_at(question, 0).1, not model.answers[Int(question)].is_retired)
+  var changed = copy model
+  changed.answers[Int(question)].is_retired = is_retired
+  setting = Server.marking.set_retired(team.id_of(question), Seen.of(current), is_retired)
+  if is_accepted(team.client(:mo).post_call(setting), not changed.offers_bad_words()) {
+    model = changed
   }
 }
 

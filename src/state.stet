@@ -1,5 +1,6 @@
 // What the server saves, and the rules that it follows. Rows are held in memory, and each change is
 // synced to a log on disk before the reply is sent.
+import unicode
 import server/members
 import server/saved_state
 import server/store
@@ -159,6 +160,11 @@ pub State is saved_state.Stored {
     kept_marks = tx.keeps_rule("a mark is stamped by its maintainer", marks_are_fresh)
     proved require kept_marks
 
+    // This is proved and never run, since it compares every pair of an answer's versions.
+    if not tx.skips_proof {
+      proved require leaves_no_words_unmarked(before, after)
+    }
+
     kept_follow_ups = tx.keeps_rule(
       "a follow-up is never forged or edited",
       follow_ups_are_honest(before, after, tx),
@@ -236,6 +242,27 @@ fn uses_are_honest(before: State, after: State, tx: saved_state.Tx) -> Bool {
     saved = old_use else return true
     saved.stamp.user_id == tx.user_id and new_use == Use { ..saved, was_sent: false }
   })
+}
+
+// When a version is newly marked, no version of that answer with the same words is left unmarked.
+spec fn leaves_no_words_unmarked(before: State, after: State) -> Bool {
+  every key: VersionKey {
+    every other: VersionKey {
+      if before.marks.row(key) is none
+          and after.marks.row(key) is not none
+          and after.have_same_words(key, other) {
+        after.marks.row(other) is not none
+      }
+    }
+  }
+}
+
+// They're versions of one answer, and differ at most in the space at their ends.
+pub spec fn State.have_same_words(self, key: VersionKey, other: VersionKey) -> Bool {
+  key.0 == other.0
+    and @versions.row(key) is some(first)
+    and @versions.row(other) is some(second)
+    and unicode.trim(first.text) == unicode.trim(second.text)
 }
 
 // A follow-up is stamped by whoever made it, and only they or a maintainer can undo it.
