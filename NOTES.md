@@ -44,6 +44,8 @@
 - A helper who strikes out her last use in a conversation leaves no tick of hers there. Striking out
   never clears anyone else's correction.
 - Only a maintainer marks a version as misleading, and never without a correction.
+- When a version is newly marked, no version of that answer with the same words is left unmarked.
+  Words are the same if they differ only in the space at their ends.
 - The library never offers a misleading version as an answer's current text.
 
 ### The record
@@ -73,11 +75,15 @@
 - Sending the fixed answer isn't a follow-up. Only a tick is.
 - A conversation's latest follow-up can be undone, by whoever made it or by a maintainer. No undo
   sends an email.
+- Marking a version, by itself or with a fix, also marks that answer's unmarked versions that have
+  the same words, with the same correction. Both forms say which go together. One that's already
+  marked keeps its mark, and reopens nothing. Other answers are untouched. Afterwards each mark is
+  reworded, made again or removed by itself.
 - Editing a correction reopens nothing, unless the maintainer asks for that, which marks the version
   again. Removing a mark takes its correction off every list.
 - To mark an answer's current version, fix it in the same save, or retire the answer first. An
-  answer that's on offer can't have the same text as one of its misleading versions, apart from
-  space at its ends.
+  answer that's on offer can't have the same words as one of its misleading versions, and a save
+  that would leave it so is refused whole.
 - Only a change to the reply makes a new version. A fix doesn't bring back a retired answer.
 - The library lists the most used answers first. Topics are kept in lower case.
 - A search goes by its first 50 words.

@@ -2,7 +2,7 @@
 
 A library of stock replies for an open source project's helpers, which remembers where each version was used.
 
-A helper finds an answer, notes the conversation, and gets the text to paste. When a maintainer fixes an answer, they can mark earlier versions as misleading and write a correction. Each helper who sent one is emailed, gets a list of conversations to go back to, and ticks them off. Maintainers see how far each correction has got, and can follow up for someone who has left.
+A helper finds an answer, notes the conversation, and gets the text to paste. When a maintainer fixes an answer, they can mark earlier versions as misleading and write a correction, which also reaches that answer's other versions with the same words. Each helper who sent one is emailed, gets a list of conversations to go back to, and ticks them off. Maintainers see how far each correction has got, and can follow up for someone who has left.
 
 [NOTES.md](NOTES.md) has the rules, who may do what, and five open questions about [SPEC.md](SPEC.md).
 
@@ -37,7 +37,8 @@ These are about the server, and calls that don't panic. They trust Stet's store 
 - Striking out her last standing use in a conversation undoes all of her follow-ups there, unless she's a maintainer or an admin. No other follow-up is touched, and nothing is reopened elsewhere. The reply says whether any was undone. That the page then tells her is only tested.
 
 **Marks**
-- Marking a version, by itself, with a fix, or again while rewording its correction, makes every use of it that isn't struck out need correcting. Removing a mark means that none does. Neither makes a difference to any other version.
+- Marking a version, by itself, with a fix, or again while rewording its correction, makes every use of it that isn't struck out need correcting. Removing a mark means that none does. Marking again, or removing a mark, makes no difference to any other version.
+- A new mark also goes on that answer's unmarked versions that have the same words, with the same correction and the same effect. No other mark changes. That the forms say so first is only tested.
 - Rewording without marking again, fixing without marking, and adding, retiring or restoring an answer make no difference to what needs correcting.
 - A fix never retires an answer, or brings one back.
 - A maintainer whose screen is up to date can always reword or remove a mark. They can't remove one whose words are no longer those that they saw, or that has been made again since. That a valid new answer, fix, mark or retirement is accepted, and that a new text is saved as typed, is only tested.
@@ -53,6 +54,7 @@ These are about the server, and calls that don't panic. They trust Stet's store 
 - Nobody can save a version, a use, a new mark or a follow-up in someone else's name. Only a maintainer or an admin can change the marks, or undo another's follow-up.
 - A change in which a helper strikes out her last use in a conversation leaves no follow-up of hers there.
 - A helper can only change the title, topics or current version of an answer if she wrote its current version, and can't retire or restore one.
+- When a version is newly marked, no version of that answer with the same words is left unmarked.
 - An answer's current version is never marked as misleading, unless the answer is retired.
 - No use, mark or follow-up is ahead of the counter that puts them in order. Several of the proofs above rest on that.
 
@@ -70,7 +72,7 @@ Everything else, including the whole page. In particular:
 - That an answer on offer doesn't have the text of one of its misleading versions.
 - Size and speed. test/real_size.py times the built server with 7,000 uses in one conversation, and with the longest searches. Nothing limits how much one helper may save, and an answer's versions and a conversation's history each come in one reply.
 - People acting at once, lost replies, crashes and restarts.
-- Whole histories. src/owed.tests generates them, with two answers, fixes, retirements, ticks from old screens, late undos and a clock that's set back. After each action it compares the lists, the figures and any refusal with a plain model.
+- Whole histories. src/owed.tests generates them, with two answers, fixes, words that come back, retirements, ticks from old screens, late undos and a clock that's set back. After each action it compares the lists, the figures and any refusal with a plain model.
 - That references stay secret. src/access.tests plays a scene with two different ones, and compares all that an outsider is sent, including the replies to their own uses. It leaves out what a helper sees once she has recorded a use with the very reference (NOTES.md, question 2).
 
 ## Parts of the page

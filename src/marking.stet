@@ -1,6 +1,7 @@
 // Taking advice back: marking versions as misleading, and retiring an answer that can't be fixed.
 import calls { Edit, Seen }
 import server/backend { Tx, User }
+import ../share/same_words { words_of }
 import ./access { Maintainer }
 import ./answers { ShownMark }
 import ./correction_mail
@@ -11,6 +12,19 @@ import ./state { State }
 
 pub type Correction = records.Correction
 
+// Whether marking these numbers marks a version. It's one of them, or it had no mark and has the
+// same words as one. A fix that's saved with the marks is only in `after`.
+pub spec fn gets_mark(
+  before: State,
+  after: State,
+  id: Str,
+  numbers: [Int],
+  key: VersionKey,
+) -> Bool {
+  has_same_words = any number in numbers { after.have_same_words((id, number), key) }
+  key.0 == id and (numbers.has(key.1) or (before.marks.row(key) is none and has_same_words))
+}
+
 export mutation mark(
   user: User,
   edit db: State,
@@ -19,10 +33,11 @@ export mutation mark(
   misleading: List<Int>,
   correction: Correction?,
 ) {
-  claim if succeeds and (old db).is_in_order() { owed.is_taken_back(old db, db, id, misleading) }
+  claim if succeeds and (old db).is_in_order() {
+    owed.is_taken_back(old db, db, key => gets_mark(old db, db, id, misleading, key))
+  }
 
   mark_versions(edit db, edit tx, access.maintainer_for(user), id, misleading, correction)
-  check_what_is_offered(db, id)
 }
 
 pub fn mark_versions(
@@ -33,7 +48,46 @@ pub fn mark_versions(
   numbers: [Int],
   typed: Correction?,
 ) {
-  // Nobody who was sent one of these versions is overlooked.
+  // Nobody who was sent one of these versions, or the same words, is overlooked.
+  claim if succeeds and (old db).is_in_order() {
+    every use: Use {
+      if use.was_sent and gets_mark(old db, db, id, numbers, use.version) {
+        owed.is_uncorrected(db, use)
+      }
+    }
+  }
+
+  // Each gets the correction that was typed, and no other mark, use or follow-up is touched.
+  claim if succeeds {
+    every key: VersionKey {
+      if gets_mark(old db, db, id, numbers, key) {
+        db.marks.row(key) is some(saved) and saved.correction == typed
+      }
+    }
+  }
+
+  claim every key: VersionKey {
+    gets_mark(old db, db, id, numbers, key) or db.marks.row(key) == (old db).marks.row(key)
+  }
+
+  claim identical(db.uses, old db.uses) and identical(db.follow_ups, old db.follow_ups)
+
+  to_mark = numbers + others_with_same_words(db, id, numbers)
+  mark_each(edit db, edit tx, maintainer, id, to_mark, typed)
+  check_what_is_offered(db, id)
+  prove every key: VersionKey {
+    gets_mark(old db, db, id, numbers, key) == (key.0 == id and to_mark.has(key.1))
+  }
+}
+
+fn mark_each(
+  edit db: State,
+  edit tx: Tx,
+  maintainer: Maintainer,
+  id: Str,
+  numbers: [Int],
+  typed: Correction?,
+) {
   claim if succeeds and (old db).is_in_order() {
     every use: Use {
       if use.was_sent and use.version.0 == id and numbers.has(use.version.1) {
@@ -42,7 +96,6 @@ pub fn mark_versions(
     }
   }
 
-  // Each gets the correction that was typed, and no other mark, use or follow-up is touched.
   claim if succeeds {
     every number in numbers {
       db.marks.row((id, number)) is some(saved) and saved.correction == typed
@@ -82,6 +135,52 @@ pub fn mark_versions(
   }
 }
 
+// The answer's other unmarked versions that have the same words as one of these. That leaves out
+// the one on offer, since check_what_is_offered can say better why the save is refused.
+fn others_with_same_words(db: State, id: Str, numbers: [Int]) -> List<Int> {
+  claim every number: Int {
+    result.has(number)
+      == (gets_mark(db, db, id, numbers, (id, number))
+        and not numbers.has(number)
+        and not db.offers((id, number)))
+  }
+
+  chosen = Set.of(numbers)
+  bad_words = words_in_any(db, id, chosen)
+  written = db.versions.all().under(id).keys().map(key => key.1)
+  prove every number: Int {
+    written.has(number) == (db.versions.row((id, number)) is not none)
+  }
+
+  written.filter(number => {
+    key: VersionKey = (id, number)
+    not chosen.has(number)
+      and not db.marks.has(key)
+      and not db.offers(key)
+      and bad_words.has(words_in(db, key))
+  })
+}
+
+fn words_in_any(db: State, id: Str, numbers: Set<Int>) -> Set<Text> {
+  claim every words: Text {
+    result.has(words) == any number in numbers {
+      db.versions.row((id, number)) is some(version) and words_of(version.text) == words
+    }
+  }
+
+  Set.of(
+    numbers.into_list()
+      .filter(number => db.versions.has((id, number)))
+      .map(number => words_in(db, (id, number)))
+  )
+}
+
+fn words_in(db: State, key: VersionKey) -> Text {
+  claim db.versions.row(key) is some(version) and result == words_of(version.text)
+
+  words_of(db.version(key).text)
+}
+
 // With `marks_again`, conversations that were given the old correction need the new one too.
 export mutation reword(
   user: User,
@@ -94,7 +193,7 @@ export mutation reword(
 ) -> Correction {
   claim if succeeds and not marks_again { owed.is_unchanged(old db, db) }
   claim if succeeds and marks_again and (old db).is_in_order() {
-    owed.is_taken_back(old db, db, id, [number])
+    owed.is_taken_back(old db, db, key => key == (id, number))
   }
 
   // A maintainer's edit of the correction as it stands is accepted, and saved.
@@ -160,15 +259,21 @@ export mutation set_retired(
 
 // Refuses a change that would leave the library handing out words that are known to mislead.
 pub fn check_what_is_offered(db: State, id: Str) {
+  claim if succeeds and db.answers.row(id) is some(offered) and not offered.is_retired {
+    every key: VersionKey {
+      if db.have_same_words(key, (id, offered.current)) { db.marks.row(key) is none }
+    }
+  }
+
   answer = db.answers.get(id) else return
   if answer.is_retired { return }
   if db.marks.has((id, answer.current)) {
     fail calls.invalid("The library can't offer a misleading version. Fix the reply first.")
   }
 
-  text = db.version((id, answer.current)).text
+  offered_words = words_in(db, (id, answer.current))
   for key in db.marks.all().under(id).keys() {
-    if db.version(key).text.trim() == text.trim() {
+    if words_in(db, key) == offered_words {
       fail calls.invalid(
         "The current reply can't have the same words as version {key.1} while that's marked as misleading."
       )

@@ -82,7 +82,7 @@ test "misleading words can't come back as a new version" {
     (ann, mo) = (new_helper("ann"), new_maintainer("mo"))
     id = add_fixed_answer(ann)
     take_back(mo, id, 1, "Don't.")
-    expect rewrite(ann, id, "Delete the cache.\n") fails e
+    expect rewrite(ann, id, each("Delete the cache.\n", "\u{a0}Delete the cache.")) fails e
       and e.message.contains("same words as version 1")
   })
 }
@@ -315,5 +315,14 @@ test "a retired answer's new reply is marked too if it has the same words" with 
     expect corrections(mo, id) == ["Don't.", "", "Don't."]
     expect notes
       == ["Versions 1 and 3 (your new reply) have the same words, so they're marked together."]
+  })
+}
+
+test "versions that have the same words can also both be chosen" {
+  play(() => {
+    mo = new_maintainer("mo")
+    id = add_versions(mo, ["Delete it.", "Wait.", "Delete it.", "Wait.", "Delete it.", "Prune."])
+    mo.send(Server.marking.mark(id, [3, 2, 1], "Don't."))
+    expect corrections(mo, id) == ["Don't.", "Don't.", "Don't.", "Don't.", "Don't.", ""]
   })
 }

@@ -50,11 +50,11 @@ pub spec fn is_unchanged(before: State, after: State) -> Bool {
     and every use: Use { is_uncorrected(after, use) == is_uncorrected(before, use) }
 }
 
-// After a change, everything that was sent of these versions needs correcting, whatever had been
-// followed up. Every other use needs just what it did.
-pub spec fn is_taken_back(before: State, after: State, answer_id: Str, numbers: [Int]) -> Bool {
+// After a change, everything that was sent of the chosen versions needs correcting, whatever had
+// been followed up. Every other use needs just what it did.
+pub spec fn is_taken_back(before: State, after: State, is_chosen: fn(VersionKey) -> Bool) -> Bool {
   identical(after.uses, before.uses) and every use: Use {
-    if use.version.0 == answer_id and numbers.has(use.version.1) {
+    if is_chosen(use.version) {
       is_uncorrected(after, use) == use.was_sent
     } else {
       is_uncorrected(after, use) == is_uncorrected(before, use)

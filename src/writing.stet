@@ -67,7 +67,9 @@ export mutation revise(
 
   // A fix by itself neither raises a correction nor clears one.
   claim if succeeds and misleading.is_empty() { owed.is_unchanged(old db, db) }
-  claim if succeeds and (old db).is_in_order() { owed.is_taken_back(old db, db, id, misleading) }
+  claim if succeeds and (old db).is_in_order() {
+    owed.is_taken_back(old db, db, key => marking.gets_mark(old db, db, id, misleading, key))
+  }
 
   viewer = access.viewer_for(user)
   var answer = access.answer_to_revise(db, viewer, id)

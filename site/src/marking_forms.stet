@@ -2,12 +2,15 @@
 import calls
 import editing { Draft }
 import icons { Icon }
+import locale
 import widgets/dialog
+import ../../share/same_words { words_of }
 import ../../src/answers { AnswerPage, ShownMark, ShownVersion }
 import ../../src/marking
 
-// The fields `misleading` and `correction`, which the form for a fix has too.
-pub view MarkFields(versions: [ShownVersion], ticked: Int? = none) {
+// The fields `misleading` and `correction`, which the form for a fix has too. That passes its
+// `new_reply`, if it's about to make a version.
+pub view MarkFields(versions: [ShownVersion], ticked: Int? = none, new_reply: Str? = none) {
   <fieldset name="misleading">
     <legend>"Which versions were misleading?"</legend>
     for version in versions.reversed() if version.mark is none {
@@ -21,6 +24,7 @@ pub view MarkFields(versions: [ShownVersion], ticked: Int? = none) {
         "Version {version.number}, sent to {version.reached.with_noun("conversation", "conversations")}"
       </label>
     }
+    <SameWords versions={versions} new_reply={new_reply}/>
   </fieldset>
   <div>
     <label>"Correction" <textarea name="correction"></textarea></label>
@@ -28,6 +32,32 @@ pub view MarkFields(versions: [ShownVersion], ticked: Int? = none) {
       "Helpers paste this into each conversation, so write it to the person who asked."
     </small>
   </div>
+}
+
+view SameWords(versions: [ShownVersion], new_reply: Str?) {
+  live groups = unmarked_by_words(versions)
+
+  for words, numbers in @groups key numbers[0] {
+    has_new_reply = new_reply is some(reply) and words_of(reply) == words
+    names = if has_new_reply { numbers + ["{versions.size + 1} (your new reply)"] } else { numbers }
+    if names.size > 1 {
+      <p class="alert">
+        "Versions {locale.list(names)} have the same words, so they're marked together."
+      </p>
+    }
+  }
+}
+
+// The numbers of the versions that have no mark, under their words.
+fn unmarked_by_words(versions: [ShownVersion]) -> Map<Text, List<Text>> {
+  var groups = Map<Text, List<Text>>()
+  for version in versions {
+    if version.mark is none {
+      groups.get_or_insert(words_of(version.text), []).push("{version.number}")
+    }
+  }
+
+  groups
 }
 
 pub view MarkButton(answer: AnswerPage, number: Int) {

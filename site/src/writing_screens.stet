@@ -74,7 +74,10 @@ view FixAnswerScreen(id: Text) at "/answers/{id}/fix" in Shell {
             <h2>"Did it mislead anyone?"</h2>
             <p class="muted">"Leave this blank if the old advice did no harm."</p>
           </hgroup>
-          <MarkFields versions={@answer.versions}/>
+          <MarkFields
+            versions={@answer.versions}
+            new_reply={if @is_rewritten { some(@draft.text.text()) } else { none }}
+          />
         </div>
       }
       <footer>

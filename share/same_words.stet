@@ -1,0 +1,5 @@
+// Which versions say the same thing. The server marks them together, and the forms say so first.
+import unicode
+
+// Two replies have the same words if this is the same for both.
+pub fn words_of(reply: Str) -> Str { unicode.trim(reply) }
