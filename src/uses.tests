@@ -2,8 +2,10 @@ import test_tabs { BrowserTab, css }
 import extra/data_table { Query }
 import server/scenarios { TestClient, kill, start, wait }
 import ./answers
+import ./corrections { to_correct }
 import ./library { add_answer }
 import ./main { play }
+import ./marking { take_back }
 import ./people { new_helper, new_maintainer }
 import ./writing { rewrite }
 import ./use_log
@@ -134,6 +136,53 @@ test "a use has the reference and the version that she last chose" with test_tab
 
       expect tab.value("Where are you sending it?") == typed
     }
+  })
+}
+
+// Ann has version 1 open, though there's a version 2. She records it for #41, and moves to version
+// 2 while her request takes five seconds. Returns her tab, Ann, Mo and the answer's id.
+fn move_during_a_slow_save() -> (BrowserTab, TestClient, TestClient, Text) {
+  (ann, mo) = (new_helper("ann"), new_maintainer("mo"))
+  id = add_answer(mo, "Slow build", "Delete the cache.")
+  tab = ann.open_tab("/answers/{id}")
+  rewrite(mo, id, "Prune the cache.")
+  wait(30s)
+  tab.set_network(:late_request(5s))
+  record_by_form(tab, "#41")
+  tab.click("Show version 2")
+  (tab, ann, mo, id)
+}
+
+test "a slow save is confirmed on whichever version she has moved to" with test_tabs {
+  play(() => {
+    (tab, ann, _, id) = move_during_a_slow_save()
+    wait(20s)
+    expect tab.value("Where are you sending it?") == ""
+    expect tab.is_visible("Version 1 was recorded for #41. It's copied and ready to paste.")
+    expect tab.texts(css("article .reply-text")) == ["Prune the cache."]
+    expect tab.copied() == "Delete the cache." and reach(ann, id) == [1, 0]
+
+    tab.set_network(:ok)
+    tab.set_clipboard("Something else")
+    tab.click("Copy the text")
+    expect tab.copied() == "Delete the cache."
+    tab.click("I didn't send it")
+    expect reach(ann, id) == [0, 0] and not tab.is_visible("I didn't send it")
+  })
+}
+
+test "she's warned of the version that was recorded, and keeps what she has typed since"
+    with test_tabs {
+  play(() => {
+    (tab, ann, mo, id) = move_during_a_slow_save()
+    take_back(mo, id, 1, "Don't.")
+    tab.type("Where are you sending it?", "#42")
+    wait(20s)
+    expect tab.is_visible(
+      "Version 1 was recorded for #41. That version has been taken back, so the conversation is now on your list to correct."
+    )
+    expect tab.copied() is none and not tab.is_visible("Copy the text")
+    expect tab.value("Where are you sending it?") == "#42" and to_correct(ann) == ["#41"]
   })
 }
 
