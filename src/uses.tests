@@ -186,6 +186,70 @@ test "she's warned of the version that was recorded, and keeps what she has type
   })
 }
 
+type Moves = List<Move> where it.size <= 8
+
+test "each slow save is confirmed as it was recorded, whatever she does meanwhile" (moves: Moves)
+    with test_tabs {
+  set_time_limit(2m)
+  play_during_slow_saves(moves)
+}
+
+test "slow saves that overlap are each confirmed" with test_tabs {
+  match each(0..3) {
+    0 => play_during_slow_saves([:read_second, :press])
+    1 => play_during_slow_saves([:read_second, :type_42, :press, :read_first, :press])
+    else => play_during_slow_saves([:read_second, :read_first, :type_42])
+  }
+}
+
+// She records version 1 for #41, and makes all of these moves before any reply comes.
+fn play_during_slow_saves(moves: [Move]) {
+  play(() => {
+    ann = new_helper("ann")
+    id = add_answer(ann, "Slow build", "Try 1.")
+    rewrite(ann, id, "Try 2.")
+    tab = ann.open_tab("/answers/{id}?version=1")
+    var typed = "", number = 1, is_waiting = false, sent = List<(Text, Int)>()
+    opening: [Move] = [:type_41, :press]
+    for move in opening + moves {
+      match move {
+        // A form takes no entry while it waits, but each version has a form of its own.
+        :type_41 | :type_42 => if not is_waiting {
+          typed = if move is :type_41 { "#41" } else { "#42" }
+          tab.type("Where are you sending it?", typed)
+        }
+        :read_first | :read_second => {
+          chosen = if move is :read_first { 1 } else { 2 }
+          (number, is_waiting) = (chosen, is_waiting and chosen == number)
+          tab.click("Read version {number}")
+        }
+        :press => if not is_waiting {
+          tab.set_network(:late_request(5s + 1s * sent.size))
+          tab.click("Record and copy")
+          sent.push((typed, number))
+          is_waiting = true
+        }
+      }
+    }
+
+    wait(1m)
+    saved = ann.send(Server.use_log.entries(none, Query {})).rows
+    expect saved.map(it => (copy it.reference, it.number)).sorted() == sent.sorted()
+    expect tab.value("Where are you sending it?")
+      == if sent.any(it => it.0 == typed) { "" } else { typed }
+
+    // Only the last can still be on the clipboard.
+    shown = tab.texts(css("article .notice p"))
+    expect shown.size == sent.size and tab.copied() == "Try {sent[sent.size - 1].1}."
+    for i, use in sent {
+      expect shown[i].starts_with("Version {use.1} was recorded for {use.0}.")
+      expect shown[i].contains("ready to paste") == (i == sent.size - 1)
+      tab.click(css("article .notice:nth-of-type({i + 1}) button", text: "Copy the text"))
+      expect tab.copied() == "Try {use.1}."
+    }
+  })
+}
+
 test "she's shown every word that she copies, even on a code fence's line" with test_tabs {
   play(() => {
     ann = new_helper("ann")
