@@ -50,6 +50,7 @@
 
 ### The record
 - A use is recorded against the version that the helper saw, however old her screen is.
+- The confirmation that a helper sees is about the text that was recorded for her.
 - A reply is drawn with all of its words, so a helper copies none that were hidden from her.
 - A version's text never changes, and no answer or version is ever deleted.
 - A use is never deleted, or moved to another version, conversation or helper.
@@ -63,6 +64,9 @@
   link. "#41" and a link to issue 41 are different conversations.
 - An open answer keeps showing the version that it opened with, and announces a newer one. What's
   typed as the reference stays when the helper moves to another version.
+- A use's confirmation names the version that was recorded, and its warnings and buttons are for that
+  version, whichever she's reading. It stays until she records again or leaves the answer. The field
+  empties, unless she has typed something else meanwhile.
 - A use of a misleading version or a retired answer can still be recorded, since it may already have
   been sent. Its text isn't copied.
 - A helper can strike out her own use, if she didn't send it or mistyped the reference. It stays in

@@ -197,7 +197,7 @@ test "a use that a retirement overtakes is recorded, but nothing is copied" with
     tab.set_network(:late_request(2s))
     tab.click("Record and copy")
     mo.send(Server.marking.set_retired(id, Seen.of(1), true))
-    expect becomes_true(10s, () => tab.has_text(css("article"), "Recorded for #41."))
+    expect becomes_true(10s, () => tab.has_text(css("article"), "Version 1 was recorded for #41."))
     expect tab.copied() is none
   })
 }
@@ -224,7 +224,7 @@ test "text is only handed out while it may be sent, whenever that changes" with 
       wait(20s)
     }
 
-    expect tab.has_text(css("article"), "Recorded for #41.")
+    expect tab.has_text(css("article"), "Version 1 was recorded for #41.")
     expect (tab.copied() == "Delete the cache.") == (may_send or changes_at == 40s)
     expect tab.is_visible("Copy the text") == may_send
     expect tab.has_text(css("article"), "ready to paste") == may_send

@@ -37,7 +37,7 @@ test "a helper notes a conversation, and gets the exact text to paste" with test
     tab = ann.open_tab("/answers/{add_answer(ann, "Slow build", "Run `clean`.\n\n  Then wait.")}")
     record_by_form(tab, "#41")
     expect tab.copied() == "Run `clean`.\n\n  Then wait."
-    expect tab.is_visible("Recorded for #41. It's copied and ready to paste.")
+    expect tab.is_visible("Version 1 was recorded for #41. It's copied and ready to paste.")
 
     record_by_form(tab, "#41")
     record_by_form(tab, "#42")
@@ -75,7 +75,7 @@ test "the conversation that she typed stays when she moves to a newer version" w
     wait(30s)
     tab.click("Show version 2")
     tab.click("Record and copy")
-    expect tab.is_visible("Recorded for #99. It's copied and ready to paste.")
+    expect tab.is_visible("Version 2 was recorded for #99. It's copied and ready to paste.")
   })
 }
 
@@ -90,7 +90,7 @@ test "the field follows the conversation in the address, and keeps its text at a
     tab.type("Where are you sending it?", "#99")
     tab.reload()
     tab.click("Record and copy")
-    expect tab.has_text(css("article"), "Recorded for #99.")
+    expect tab.has_text(css("article"), "Version 1 was recorded for #99.")
     tab.reload()
     expect not tab.screen().contains("#99")
   })
@@ -186,6 +186,21 @@ test "she's warned of the version that was recorded, and keeps what she has type
   })
 }
 
+test "she's told if the reply came too long after her press for the browser to copy"
+    with test_tabs {
+  play(() => {
+    ann = new_helper("ann")
+    tab = ann.open_tab("/answers/{add_answer(ann, "Slow build", "Wait.")}")
+    tab.set_network(:offline)
+    record_by_form(tab, "#41")
+    wait(10s)
+    tab.set_network(:ok)
+    wait(20s)
+    expect tab.is_visible("Version 1 was recorded for #41. The text hasn't been copied.")
+    expect tab.copied() is none and tab.is_visible("Copy the text")
+  })
+}
+
 type Moves = List<Move> where it.size <= 8
 
 test "each slow save is confirmed as it was recorded, whatever she does meanwhile" (moves: Moves)
@@ -195,9 +210,10 @@ test "each slow save is confirmed as it was recorded, whatever she does meanwhil
 }
 
 test "slow saves that overlap are each confirmed" with test_tabs {
-  match each(0..3) {
+  match each(0..4) {
     0 => play_during_slow_saves([:read_second, :press])
     1 => play_during_slow_saves([:read_second, :type_42, :press, :read_first, :press])
+    2 => play_during_slow_saves([:read_second, :read_first, :press])
     else => play_during_slow_saves([:read_second, :read_first, :type_42])
   }
 }
@@ -209,6 +225,7 @@ fn play_during_slow_saves(moves: [Move]) {
     id = add_answer(ann, "Slow build", "Try 1.")
     rewrite(ann, id, "Try 2.")
     tab = ann.open_tab("/answers/{id}?version=1")
+    tab.set_network(:late_request(5s))  // Her later saves wait behind this one.
     var typed = "", number = 1, is_waiting = false, sent = List<(Text, Int)>()
     opening: [Move] = [:type_41, :press]
     for move in opening + moves {
@@ -224,10 +241,11 @@ fn play_during_slow_saves(moves: [Move]) {
           tab.click("Read version {number}")
         }
         :press => if not is_waiting {
-          tab.set_network(:late_request(5s + 1s * sent.size))
           tab.click("Record and copy")
-          sent.push((typed, number))
           is_waiting = true
+
+          // Stet doesn't send a call again while the same one is on its way.
+          if not sent.has((typed, number)) { sent.push((typed, number)) }
         }
       }
     }
@@ -244,7 +262,7 @@ fn play_during_slow_saves(moves: [Move]) {
     for i, use in sent {
       expect shown[i].starts_with("Version {use.1} was recorded for {use.0}.")
       expect shown[i].contains("ready to paste") == (i == sent.size - 1)
-      tab.click(css("article .notice:nth-of-type({i + 1}) button", text: "Copy the text"))
+      tab.click(css("article form{" + .notice".repeat(i + 1)} button", text: "Copy the text"))
       expect tab.copied() == "Try {use.1}."
     }
   })

@@ -32,16 +32,19 @@ view Reader(answer: AnswerPage, version: Int?, suggestion: Str) {
   var reading = version else answer.current
   live shown = answer.versions.first_where(it => it.number == @reading)
 
-  // This is here, and not in the form, so that it stays when she moves to another version.
-  var reference = Text(suggestion)
-
   <div class="with-aside">
     <div class="stack">
       if @shown is some(chosen) {
         <Notice answer={answer} version={chosen} on.show_current={@reading = answer.current}/>
-        <VersionCard answer={answer} version={chosen} key={chosen.number}>
-          <UseForm answer={answer} version={chosen} typed={edit @reference}/>
-        </VersionCard>
+        if chosen.mark is some(mark) {
+          <MarkNotice mark={mark} may_change={answer.may_mark} key={chosen.number}/>
+        }
+        <article class="card stack">
+          <VersionText answer={answer} version={chosen} key={chosen.number}/>
+
+          // This has no key, so that her typing and her saves outlast a move to another version.
+          <UseForm answer={answer} version={chosen} suggestion={suggestion}/>
+        </article>
       } else {
         <p class="empty">"This answer has no version {@reading}."</p>
       }
@@ -83,34 +86,28 @@ view Notice(answer: AnswerPage, version: ShownVersion, on.show_current) {
   }
 }
 
-view VersionCard(answer: AnswerPage, version: ShownVersion, children: view()) {
+view VersionText(answer: AnswerPage, version: ShownVersion) {
   var shows_changes = false
   live previous = answer.versions.first_where(it => it.number + 1 == version.number)
   live is_offered = version.number == answer.current and not answer.is_retired
 
-  if version.mark is some(mark) {
-    <MarkNotice mark={mark} may_change={answer.may_mark}/>
-  }
-  <article class="card stack">
-    <div class="row">
-      <h2>"Version {version.number}"</h2>
-      if answer.may_mark and version.mark is none and not @is_offered {
-        <MarkButton answer={answer} number={version.number}/>
-      }
-      if @previous is not none {
-        <label class="end">
-          <input type="checkbox" role="switch" checked={edit @shows_changes}/>
-          "Show what changed"
-        </label>
-      }
-    </div>
-    if @shows_changes and @previous is some(earlier) {
-      <Changes before={earlier.text} after={version.text}/>
-    } else {
-      <ReplyText text={version.text}/>
+  <div class="row">
+    <h2>"Version {version.number}"</h2>
+    if answer.may_mark and version.mark is none and not @is_offered {
+      <MarkButton answer={answer} number={version.number}/>
     }
-    children()
-  </article>
+    if @previous is not none {
+      <label class="end">
+        <input type="checkbox" role="switch" checked={edit @shows_changes}/>
+        "Show what changed"
+      </label>
+    }
+  </div>
+  if @shows_changes and @previous is some(earlier) {
+    <Changes before={earlier.text} after={version.text}/>
+  } else {
+    <ReplyText text={version.text}/>
+  }
 }
 
 view MarkNotice(mark: ShownMark, may_change: Bool) {

@@ -7,21 +7,29 @@ import ./layout { Field }
 import ./reference { short_name }
 import ./striking_out { strike_out }
 
-data Recorded { reference: Text, receipt: Receipt, is_copied: Bool }
+data Recorded { number: Int, reference: Text, receipt: Receipt, is_copied: Bool }
 
-pub view UseForm(answer: AnswerPage, version: ShownVersion, edit typed: Text) {
-  var latest: Recorded? = none
+pub view UseForm(answer: AnswerPage, version: ShownVersion, suggestion: Str) {
+  var typed = Text(suggestion)
+
+  // The uses whose replies have come since her last press. Slow saves can overlap.
+  var latest = List<Recorded>()
 
   // Text that mustn't be sent can still be recorded, since she may have sent it already.
   live is_withdrawn = answer.is_retired or version.mark is not none
 
   fn record(reference: Reference) {
-    @latest = none
-    (text, wants_copy) = (copy version.text, not @is_withdrawn)
-    receipt = await Server.uses.record(answer.id, version.number, reference)
+    @latest.clear()
+    (number, text, wants_copy) = (version.number, copy version.text, not @is_withdrawn)
+    receipt = await Server.uses.record(answer.id, number, reference)
     may_send = not receipt.is_misleading and not receipt.is_retired
     is_copied = wants_copy and may_send and await Clipboard.write(text)
-    @latest = Recorded { reference, receipt, is_copied }
+    if is_copied {
+      for edit earlier in @latest { earlier.is_copied = false }
+    }
+
+    @latest.push(Recorded { number, reference, receipt, is_copied })
+    if @typed == reference { @typed = "" }
   }
 
   <form
@@ -29,7 +37,6 @@ pub view UseForm(answer: AnswerPage, version: ShownVersion, edit typed: Text) {
     on.submit={
       await record(form)
       form.reset()  // Otherwise the browser shows the emptied field as a mistake.
-      @typed = ""
     }
   >
     <Field
@@ -46,20 +53,27 @@ pub view UseForm(answer: AnswerPage, version: ShownVersion, edit typed: Text) {
       <button class="primary"><Icon name={icons.clipboard_copy}/>"Record and copy"</button>
     }
   </form>
-  if @latest is some(recorded) {
-    <Outcome recorded={recorded} answer={answer} version={version} on.struck_out={@latest = none}/>
+  for recorded in @latest key recorded.receipt.use_id {
+    <Outcome
+      recorded={recorded}
+      answer={answer}
+      on.struck_out={@latest.retain(it => it.receipt != recorded.receipt)}
+    />
   }
 }
 
-view Outcome(recorded: Recorded, answer: AnswerPage, version: ShownVersion, on.struck_out) {
-  live is_misleading = recorded.receipt.is_misleading or version.mark is not none
+// This is about the version that was recorded, which needn't be the one that she's reading.
+view Outcome(recorded: Recorded, answer: AnswerPage, on.struck_out) {
+  live version = answer.versions.first_where(it => it.number == recorded.number)
+    else panic("a version is never deleted")
+  live is_misleading = recorded.receipt.is_misleading or @version.mark is not none
   live may_send = not (@is_misleading or recorded.receipt.is_retired or answer.is_retired)
 
   <div class="alert notice" class.danger={@is_misleading} class.success={@may_send} role="status">
     <p>
-      "Recorded for {short_name(recorded.reference)}. "
+      "Version {recorded.number} was recorded for {short_name(recorded.reference)}. "
       if @is_misleading {
-        "This version has been taken back, so that conversation is now on your list to correct."
+        "That version has been taken back, so the conversation is now on your list to correct."
       } else if not @may_send {
         "This answer has been retired."
       } else if recorded.is_copied {
@@ -68,7 +82,7 @@ view Outcome(recorded: Recorded, answer: AnswerPage, version: ShownVersion, on.s
         "The text hasn't been copied."
       }
     </p>
-    if @may_send { <CopyButton text={version.text} label="Copy the text"/> }
+    if @may_send { <CopyButton text={@version.text} label="Copy the text"/> }
     <button
       class="small"
       on.click={
