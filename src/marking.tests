@@ -1,6 +1,6 @@
 import test_tabs { css }
 import server/scenarios { TestClient, becomes_true, checkpoint, move_clock, wait }
-import ./corrections { tick_first, to_correct }
+import ./corrections { set_up_correction, tick_first, to_correct }
 import ./library { add_answer }
 import ./main { play }
 import ./people { new_helper, new_maintainer }
@@ -324,5 +324,28 @@ test "versions that have the same words can also both be chosen" {
     id = add_versions(mo, ["Delete it.", "Wait.", "Delete it.", "Wait.", "Delete it.", "Prune."])
     mo.send(Server.marking.mark(id, [3, 2, 1], "Don't."))
     expect corrections(mo, id) == ["Don't.", "Don't.", "Don't.", "Don't.", "Don't.", ""]
+  })
+}
+
+// ## Whose words a correction has
+
+// The lines that say who marked version 1 and worded its correction.
+fn credits(reader: TestClient, id: Str) -> List<Text> {
+  reader.open_tab("/answers/{id}?version=1").texts(css(".correction small"))
+}
+
+test "the page shows who reworded a correction, and when" with test_tabs {
+  play(() => {
+    ((ann, mo, id), mel) = (set_up_correction(), new_maintainer("mel"))
+    _ = tick_first(ann)
+    wait(2h)
+    (tab, since) = (mel.open_tab("/answers/{id}?version=1"), checkpoint())
+    tab.click("Edit the correction")
+    tab.type("Correction", "Restore it.")
+    tab.click("Save")
+    wait(10m)
+    expect credits(mo, id)
+      == ["Marked by mo, Mar 1, 2027, 9:00 AM", "Reworded by mel, Mar 1, 2027, 11:00 AM"]
+    expect to_correct(ann).is_empty() and since.outgoing_calls("MAIL ann@example.com").is_empty()
   })
 }
