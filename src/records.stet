@@ -38,6 +38,9 @@ pub data Stamp { user_id: Text, at: Moment, step: Int }
 // A maintainer found a version to be misleading.
 pub data Mark { correction: Correction, stamp: Stamp }
 
+// Who gave the correction the words that it has now, and when.
+pub fn Mark.worded(self) -> Stamp { @stamp }
+
 // A helper passed a version on to a conversation. Its reference may name a private ticket or
 // whoever asked, so only access.stet can look inside that.
 pub data Use {

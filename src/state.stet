@@ -160,6 +160,12 @@ pub State is saved_state.Stored {
     kept_marks = tx.keeps_rule("a mark is stamped by its maintainer", marks_are_fresh)
     proved require kept_marks
 
+    kept_credits = tx.keeps_rule(
+      "a correction is credited to whoever last changed its words",
+      credits_are_honest(before, after, tx),
+    )
+    proved require kept_credits
+
     // This is proved and never run, since it compares every pair of an answer's versions.
     if not tx.skips_proof {
       proved require leaves_no_words_unmarked(before, after)
@@ -241,6 +247,17 @@ fn uses_are_honest(before: State, after: State, tx: saved_state.Tx) -> Bool {
   are_stamped and after.uses.all_changes(before.uses, (_, old_use, new_use) => {
     saved = old_use else return true
     saved.stamp.user_id == tx.user_id and new_use == Use { ..saved, was_sent: false }
+  })
+}
+
+fn credits_are_honest(before: State, after: State, tx: saved_state.Tx) -> Bool {
+  after.marks.all_changes(before.marks, (_, old_mark, new_mark) => {
+    mark = new_mark else return true
+    if old_mark is some(was) and was.correction == mark.correction {
+      return mark.worded() == was.worded()
+    }
+
+    is_fresh(mark.worded(), before, after, tx)
   })
 }
 
