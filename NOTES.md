@@ -55,6 +55,7 @@
 - A version's text never changes, and no answer or version is ever deleted.
 - A use is never deleted, or moved to another version, conversation or helper.
 - Nobody records anything in someone else's name, or out of order.
+- A correction is credited to whoever last changed its words.
 - A helper never learns the reference of a conversation that she had no part in.
 
 ## Other rules
@@ -85,6 +86,9 @@
   reworded, made again or removed by itself.
 - Editing a correction reopens nothing, unless the maintainer asks for that, which marks the version
   again. Removing a mark takes its correction off every list.
+- An answer's page shows who last marked a version, and who last changed its correction's words,
+  each with the time. Marking again in the same words leaves them under their writer's name. A
+  rewording that was saved before this was kept is still under the name of whoever marked it.
 - To mark an answer's current version, fix it in the same save, or retire the answer first. An
   answer that's on offer can't have the same words as one of its misleading versions, and a save
   that would leave it so is refused whole.

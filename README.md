@@ -54,6 +54,7 @@ These are about the server, and calls that don't panic. They trust Stet's store 
 - Nobody can save a version, a use, a new mark or a follow-up in someone else's name. Only a maintainer or an admin can change the marks, or undo another's follow-up.
 - A change in which a helper strikes out her last use in a conversation leaves no follow-up of hers there.
 - A helper can only change the title, topics or current version of an answer if she wrote its current version, and can't retire or restore one.
+- A correction's new words are saved under the name of whoever changed them, and words that aren't changed keep their credit. That the page shows it is only tested.
 - When a version is newly marked, no version of that answer with the same words is left unmarked.
 - An answer's current version is never marked as misleading, unless the answer is retired.
 - No use, mark or follow-up is ahead of the counter that puts them in order. Several of the proofs above rest on that.

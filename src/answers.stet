@@ -36,7 +36,11 @@ pub data ShownMark {
   maintainer: Text,
   at: Moment,
   step: Int,
+  wording: Wording?,  // This is none if the correction was written as the mark was made.
 }
+
+// Who gave a correction the words that it has now.
+pub data Wording { author: Text, at: Moment, is_rewording: Bool }
 
 export query one(user: User, db: State, id: Text) -> AnswerPage {
   // A use names its version by number, so each number has to come with its own text.
@@ -95,6 +99,13 @@ fn shown_version(db: State, key: VersionKey) -> ShownVersion {
 
 pub fn shown_mark(db: State, key: VersionKey, mark: Mark) -> ShownMark {
   maintainer = account.name_of(db, mark.stamp.user_id)
+  worded = mark.worded()
+  wording = Wording {
+    author: account.name_of(db, worded.user_id),
+    at: worded.at,
+    is_rewording: mark.reworded is not none,
+  }
+
   ShownMark {
     answer_id: key.0,
     number: key.1,
@@ -102,6 +113,7 @@ pub fn shown_mark(db: State, key: VersionKey, mark: Mark) -> ShownMark {
     maintainer,
     at: mark.stamp.at,
     step: mark.stamp.step,
+    wording: if worded == mark.stamp { none } else { wording },
   }
 }
 

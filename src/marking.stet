@@ -108,6 +108,17 @@ fn mark_each(
 
   claim identical(db.uses, old db.uses) and identical(db.follow_ups, old db.follow_ups)
 
+  // No mark is replaced, and each new one's words go under its own stamp.
+  claim every key: VersionKey {
+    if db.marks.row(key) != (old db).marks.row(key) {
+      (old db).marks.row(key) is none
+        and db.marks.row(key) is some(added)
+        and added.worded() == added.stamp
+        and added.stamp.user_id == tx.user_id
+        and (old db).last_step < added.stamp.step <= db.last_step
+    }
+  }
+
   if numbers.is_empty() {
     fail calls.invalid("Tick the versions that this correction is for.")
   }
@@ -204,8 +215,14 @@ export mutation reword(
   }
 
   var saved = access.mark(db, access.maintainer_for(user), (id, number))
-  saved.correction = change.over(saved.correction)
+  correction = change.over(saved.correction)
+  if correction != saved.correction {
+    saved.correction = correction
+    saved.reworded = db.next_stamp(tx)
+  }
+
   if marks_again {
+    saved.first_stamp = saved.first_stamp else saved.stamp
     saved.stamp = db.next_stamp(tx)
     correction_mail.notify_senders(db, edit tx, (id, number))
   }

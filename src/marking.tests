@@ -349,3 +349,27 @@ test "the page shows who reworded a correction, and when" with test_tabs {
     expect to_correct(ann).is_empty() and since.outgoing_calls("MAIL ann@example.com").is_empty()
   })
 }
+
+test "the credits follow any two edits, whether they reword it, mark it again or neither"
+    with test_tabs {
+  play(() => {
+    ((_, mo, id), mel) = (set_up_correction(), new_maintainer("mel"))
+    var marked = "mo, Mar 1, 2027, 9:00 AM", worded = "Written by {marked}"
+    var words: Correction = "Don't delete it.", has_two_lines = false
+    for (editor, stamp) in [
+      (mel, "mel, Mar 1, 2027, 10:00 AM"),
+      (copy mo, "mo, Mar 1, 2027, 11:00 AM"),
+    ] {
+      (rewords, marks_again) = (each(false, true), each(false, true))
+      typed: Correction = if rewords { "Again: {words}" } else { copy words }
+      wait(1h)
+      words = editor.send(Server.marking.reword(id, 1, Edit.of(words, typed), marks_again))
+      if rewords { worded = "Reworded by {stamp}" }
+      if marks_again { marked = stamp }
+      has_two_lines = has_two_lines or rewords or marks_again
+    }
+
+    expect credits(mo, id)
+      == if has_two_lines { ["Marked by {marked}", worded] } else { ["Marked by {marked}"] }
+  })
+}

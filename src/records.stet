@@ -35,11 +35,16 @@ pub data Version { text: AnswerText, note: Note, author_id: Text, written_at: Mo
 // a clock can give two of them the same time, or be set back.
 pub data Stamp { user_id: Text, at: Moment, step: Int }
 
-// A maintainer found a version to be misleading.
-pub data Mark { correction: Correction, stamp: Stamp }
+// A maintainer found a version to be misleading. Only `stamp` decides what needs correcting.
+pub data Mark {
+  correction: Correction,
+  stamp: Stamp,
+  first_stamp: Stamp? = none,  // This is there once the version has been marked again.
+  reworded: Stamp? = none,     // The latest change to the correction's words.
+}
 
 // Who gave the correction the words that it has now, and when.
-pub fn Mark.worded(self) -> Stamp { @stamp }
+pub fn Mark.worded(self) -> Stamp { @reworded else @first_stamp else @stamp }
 
 // A helper passed a version on to a conversation. Its reference may name a private ticket or
 // whoever asked, so only access.stet can look inside that.

@@ -114,6 +114,21 @@ test "only a maintainer can mark a version, and in their own name" {
   expect not is_allowed("ann", Role.helper.rank(), db => add_mark(edit db, 1, "ann"))
 }
 
+test "a correction is credited to whoever last changed its words" {
+  (credited, changes_words) = (each("mo", "mel"), each(false, true))
+  var before = State {}
+  add_mark(edit before, 1, "mo")
+  var after = copy before, tx = saved_state.fake_tx("mel", Moment.epoch(), maintainer)
+  stamp = stamp_by(edit after, "mel")
+  _ = after.marks.update(("cache", 1), mark => {
+    if changes_words { mark.correction = "Never." }
+    if credited == "mel" { mark.reworded = stamp }
+  })
+
+  saved_state.run_rules(before, after, edit tx)
+  expect (tx.broken_rule is none) == (changes_words == (credited == "mel"))
+}
+
 test "the library never offers a misleading version" {
   expect not is_allowed("mo", maintainer, db => add_mark(edit db, 2, "mo"))
   expect is_allowed("mo", maintainer, db => {

@@ -114,9 +114,13 @@ view MarkNotice(mark: ShownMark, may_change: Bool) {
   <div class="correction stack" role="status">
     <div class="row">
       <strong>"This version is misleading"</strong>
-      <small class="muted end">"{mark.maintainer}, {locale.date_time(mark.at)}"</small>
+      <small class="muted end">"Marked by {mark.maintainer}, {locale.date_time(mark.at)}"</small>
     </div>
     <ReplyText text={mark.correction}/>
+    if mark.wording is some(wording) {
+      verb = if wording.is_rewording { "Reworded" } else { "Written" }
+      <small class="muted">"{verb} by {wording.author}, {locale.date_time(wording.at)}"</small>
+    }
     if may_change {
       <MarkActions mark={mark}/>
     }
