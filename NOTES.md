@@ -1,30 +1,11 @@
 # Notes
 
 ## Open questions
-1. **Does a follow-up count for advice that was sent after it?** A version is marked, a conversation
-   is followed up, and then a helper with an old screen sends that version there. Read word for word,
-   the spec says that nothing is needed, since there has been a follow-up "since that version was
-   marked". The last thing that the person heard would then be bad advice, and nobody would be told.
-   We take a follow-up to cover only what was sent before it, so that conversation is listed again.
-   In every other case the two readings agree.
-2. **Is a follow-up for the conversation, or for one helper's part in it?** The spec's rule is about
-   the conversation, so one tick clears it for everyone. Whoever ticks is therefore shown every
-   correction that it needs, including those for what another helper sent. So a helper who has,
-   or guesses, a reference can record a use there and see what others sent. Her use stays on record.
-   She can then tick it off their lists, even if all that she sent was sound. If she strikes her use
-   out, as for a mistyped reference, her tick stands and she can still read the history. The
-   alternative is that a helper's tick clears only what she sent, and she sees only her own part.
-3. **Is it a version that misleads, or its words?** A mark is on one version. If version 3 went back
-   to the words of version 1, marking only version 1 lists nobody who got version 3. A helper can
-   also offer those words again in a new answer, or with other spacing. The alternative is to mark,
-   or warn of, every version that has the same words.
-4. **May two short references that look alike be different conversations?** "#41" in two trackers,
-   or the tickets "aB7" and "Ab7", are one conversation here, so one tick clears both. The
-   alternatives are to keep case everywhere, and to ask for a link.
-5. **Should a change that isn't a new version say who made it?** A correction that Mel rewords is
-   still shown under the name of Mo, who marked it. A helper who wrote the current version can undo
-   a maintainer's change to its title or topics. And two people can take the same name. The
-   alternative is to save each editor, and make names unique.
+1. **When a strike-out undoes a tick, should someone else's later tick still cover what it cleared?**
+   Bo ticks off Ann's bad advice in "#41". Cy then sends other bad advice there and ticks, seeing only
+   her own correction. Bo strikes out his use. Cy's follow-up came after Ann's use and its mark, so by
+   the spec's rule nothing needs correcting, though Cy never saw Ann's correction. We follow the spec.
+   The alternative is that a follow-up only ever covers the uses that were on its screen.
 
 ## Rules that always hold
 ### Who may do what
@@ -38,7 +19,9 @@
 
 ### Corrections
 - A conversation needs correcting exactly when it received a misleading version, and hasn't been
-  followed up since that version was marked and sent there.
+  followed up since that version was marked and sent there. So a follow-up covers only what was sent
+  before it.
+- One tick clears a conversation for everyone, so whoever ticks is shown every correction it needs.
 - A helper's list has exactly the conversations that need correcting for something that she sent.
 - A tick never clears a correction, or a use, that wasn't on the screen of whoever ticked.
 - A helper who strikes out her last use in a conversation leaves no tick of hers there. Striking out
@@ -56,13 +39,15 @@
 - A use is never deleted, or moved to another version, conversation or helper.
 - Nobody records anything in someone else's name, or out of order.
 - A correction is credited to whoever last changed its words.
+- Whoever has recorded a use in a conversation may read its history, even if she struck that out.
 - A helper never learns the reference of a conversation that she had no part in.
 
 ## Other rules
 - Two links are the same conversation if they differ only in http or https, the host's case, "www.",
   a final slash, whether accents after the host are escaped, or a GitHub or GitLab comment anchor.
   Other references ignore spacing, and case too unless they have a "/" or an "=", and so may hold a
-  link. "#41" and a link to issue 41 are different conversations.
+  link. "#41" and a link to issue 41 are different conversations. Short references that look alike
+  are one conversation, even if they're from two trackers, and the field says that a link is safer.
 - An open answer keeps showing the version that it opened with, and announces a newer one. What's
   typed as the reference stays when the helper moves to another version.
 - A use's confirmation names the version that was recorded, and its warnings and buttons are for that
@@ -82,8 +67,8 @@
   sends an email.
 - Marking a version, by itself or with a fix, also marks that answer's unmarked versions that have
   the same words, with the same correction. Both forms say which go together. One that's already
-  marked keeps its mark, and reopens nothing. Other answers are untouched. Afterwards each mark is
-  reworded, made again or removed by itself.
+  marked keeps its mark, and reopens nothing. A mark never reaches another answer, whatever its
+  words. Afterwards each mark is reworded, made again or removed by itself.
 - Editing a correction reopens nothing, unless the maintainer asks for that, which marks the version
   again. Removing a mark takes its correction off every list.
 - An answer's page shows who last marked a version, and who last changed its correction's words,
@@ -93,6 +78,9 @@
   answer that's on offer can't have the same words as one of its misleading versions, and a save
   that would leave it so is refused whole.
 - Only a change to the reply makes a new version. A fix doesn't bring back a retired answer.
+- Whoever may revise an answer may change its title and topics, even after a maintainer has. Who did
+  so isn't saved.
+- Names needn't be unique.
 - The library lists the most used answers first. Topics are kept in lower case.
 - A search goes by its first 50 words.
 - A helper is emailed when a version that she sent is marked, or marked again, unless her list is

@@ -4,7 +4,9 @@ A library of stock replies for an open source project's helpers, which remembers
 
 A helper finds an answer, notes the conversation, and gets the text to paste. When a maintainer fixes an answer, they can mark earlier versions as misleading and write a correction, which also reaches that answer's other versions with the same words. Each helper who sent one is emailed, gets a list of conversations to go back to, and ticks them off. Maintainers see how far each correction has got, and can follow up for someone who has left.
 
-[NOTES.md](NOTES.md) has the rules, who may do what, and five open questions about [SPEC.md](SPEC.md).
+Short references that look alike count as one conversation, since nothing can tell them apart. So one tick clears "#41" in two trackers, or the tickets "aB7" and "Ab7". A link is safer than a number.
+
+[NOTES.md](NOTES.md) has the rules, who may do what, and an open question about [SPEC.md](SPEC.md).
 
 ## Starting it
 It's written in Stet. Its tests and `stet run --watch` need Node 22.15 or later, and some tests need Chromium or Python 3.
@@ -75,7 +77,7 @@ Everything else, including the whole page. In particular:
 - Size and speed. test/real_size.py times the built server with 7,000 uses in one conversation, and with the longest searches. Nothing limits how much one helper may save, and an answer's versions and a conversation's history each come in one reply.
 - People acting at once, lost replies, crashes and restarts.
 - Whole histories. src/owed.tests generates them, with two answers, fixes, words that come back, retirements, ticks from old screens, late undos and a clock that's set back. After each action it compares the lists, the figures and any refusal with a plain model.
-- That references stay secret. src/access.tests plays a scene with two different ones, and compares all that an outsider is sent, including the replies to their own uses. It leaves out what a helper sees once she has recorded a use with the very reference (NOTES.md, question 2).
+- That references stay secret. src/access.tests plays a scene with two different ones, and compares all that an outsider is sent, including the replies to their own uses. It leaves out what a helper sees once she has recorded a use with the very reference, since she may then read that conversation's history.
 
 ## Parts of the page
 It uses Stet's look, data tables, diff and code views, dialogs, menus, toasts, MultiSelect, avatars, relative times and icons. These were left:

@@ -42,8 +42,8 @@ test "only maintainers can tell what a member's email address is" with scenarios
 }
 
 // The writes that two_worlds makes up would record a use with the secret itself, and a helper who
-// has a reference is meant to see what else was sent there (NOTES.md, question 2). So Bo records
-// his uses in the scene, where each reply is compared too.
+// has a reference is meant to see what else was sent there. So Bo records his uses in the scene,
+// where each reply is compared too.
 test "a helper can't tell where another helper sent an answer" with scenarios {
   set_time_limit(5m)
   two_worlds.run(

@@ -6,7 +6,7 @@ import ./state { State }
 // ## The rule
 
 // A misleading version was sent, and its conversation hasn't been followed up since that version
-// was marked. A follow-up from before it was sent doesn't count (NOTES.md, question 1).
+// was marked. A follow-up from before it was sent doesn't count.
 pub spec fn is_uncorrected(db: State, use: Use) -> Bool {
   use.was_sent
     and db.marks.row(use.version) is some(mark)

@@ -35,6 +35,7 @@ test "a helper notes a conversation, and gets the exact text to paste" with test
   play(() => {
     ann = new_helper("ann")
     tab = ann.open_tab("/answers/{add_answer(ann, "Slow build", "Run `clean`.\n\n  Then wait.")}")
+    expect tab.has_text(css("article form"), "A link is safer than a number")
     record_by_form(tab, "#41")
     expect tab.copied() == "Run `clean`.\n\n  Then wait."
     expect tab.is_visible("Version 1 was recorded for #41. It's copied and ready to paste.")

@@ -8,6 +8,7 @@ form {
 }
 
 form > button { align-self: end }
+#reference-hint { grid-column: 1 / -1; grid-row: 2; margin-top: -0.25rem }
 
 @media (max-width: 40rem) {
   form { grid-template-columns: minmax(0, 1fr) }

@@ -46,12 +46,16 @@ pub view UseForm(answer: AnswerPage, version: ShownVersion, suggestion: Str) {
       placeholder="A link to the thread, or a ticket number"
       required
       autocomplete="off"
+      aria-describedby="reference-hint"
     />
     if @is_withdrawn {
       <button>"Record that I sent it"</button>
     } else {
       <button class="primary"><Icon name={icons.clipboard_copy}/>"Record and copy"</button>
     }
+    <small id="reference-hint" class="muted">
+      "A link is safer than a number, since the same number in two trackers counts as one conversation."
+    </small>
   </form>
   for recorded in @latest key recorded.receipt.use_id {
     <Outcome
