@@ -74,7 +74,7 @@ Everything else, including the whole page. In particular:
 - The emails: who gets one, that it outlasts an outage, that it's skipped if her list has emptied meanwhile, and that no reference is in a mail or the log.
 - That an answer on offer doesn't have the text of one of its misleading versions.
 - That a use's confirmation is about the version that was recorded. src/uses.tests draws what a helper does while her saves are slow.
-- Size and speed. test/real_size.py times the built server with 7,000 uses in one conversation, and with the longest searches. Nothing limits how much one helper may save, and an answer's versions and a conversation's history each come in one reply.
+- Size and speed. test/real_size.py times the built server with 7,000 uses in one conversation, with 400 versions of one answer, and with the longest searches. Nothing limits how much one helper may save, and an answer's versions and a conversation's history each come in one reply.
 - People acting at once, lost replies, crashes and restarts.
 - Whole histories. src/owed.tests generates them, with two answers, fixes, words that come back, retirements, ticks from old screens, late undos and a clock that's set back. After each action it compares the lists, the figures and any refusal with a plain model.
 - That references stay secret. src/access.tests plays a scene with two different ones, and compares all that an outsider is sent, including the replies to their own uses. It leaves out what a helper sees once she has recorded a use with the very reference, since she may then read that conversation's history.

@@ -1,6 +1,6 @@
 #!/usr/bin/env python3
 """Takes the built server through corrections at their largest: the longest reply, many
-conversations, and one very long conversation. It also tries the longest searches.
+conversations, one very long conversation and many versions. It also tries the longest searches.
 
 To measure a larger team's history by hand, set USES.
 """
@@ -83,6 +83,22 @@ def correct_a_busy_channel():
     history = timed("conversations/history", id=receipt["conversation_id"])
     assert len(history["events"]) == 7_400
     timed("corrections/undo", id=timed("corrections/follow_up", seen=history["to_do"]["due"]))
+    timed("uses/strike_out", id=receipt["use_id"])
+
+
+def mark_a_much_revised_answer():
+    """Its versions go back and forth between two of the longest replies."""
+    contents = [{"title": "No memory", "topics": [], "text": letter * 10_000} for letter in "🐏🐑"]
+    answer_id = call("writing/add", content=contents[0])
+    for number in range(1, 400):
+        change = {"was": contents[1 - number % 2], "now": contents[number % 2]}
+        call("writing/revise", id=answer_id, change=change, note="", misleading=[], correction=None)
+
+    timed("marking/mark", id=answer_id, misleading=[1], correction="🧹" * 1_000)
+    change = {"was": "🧹" * 1_000, "now": "🧽" * 1_000}
+    timed("marking/reword", id=answer_id, number=1, change=change, marks_again=True)
+    versions = timed("answers/one", id=answer_id)["versions"]
+    assert [it["number"] for it in versions if "mark" in it] == list(range(1, 400, 2))
 
 
 def search_a_large_library():
@@ -105,6 +121,7 @@ try:
     correct_a_popular_answer()
     correct_a_busy_channel()
     search_a_large_library()
+    mark_a_much_revised_answer()
 finally:
     server.terminate()
     server.wait()
