@@ -2,4 +2,4 @@
 import unicode
 
 // Two replies have the same words if this is the same for both.
-pub fn words_of(reply: Str) -> Str { unicode.trim(reply) }
+pub fn bare_words(reply: Str) -> Str { unicode.trim(reply) }

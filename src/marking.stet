@@ -1,7 +1,7 @@
 // Taking advice back: marking versions as misleading, and retiring an answer that can't be fixed.
 import calls { Edit, Seen }
 import server/backend { Tx, User }
-import ../share/same_words { words_of }
+import ../share/same_words { bare_words }
 import ./access { Maintainer }
 import ./answers { ShownMark }
 import ./correction_mail
@@ -175,7 +175,7 @@ fn others_with_same_words(db: State, id: Str, numbers: [Int]) -> List<Int> {
 fn words_in_any(db: State, id: Str, numbers: Set<Int>) -> Set<Text> {
   claim every words: Text {
     result.has(words) == any number in numbers {
-      db.versions.row((id, number)) is some(version) and words_of(version.text) == words
+      db.versions.row((id, number)) is some(version) and bare_words(version.text) == words
     }
   }
 
@@ -187,9 +187,9 @@ fn words_in_any(db: State, id: Str, numbers: Set<Int>) -> Set<Text> {
 }
 
 fn words_in(db: State, key: VersionKey) -> Text {
-  claim db.versions.row(key) is some(version) and result == words_of(version.text)
+  claim db.versions.row(key) is some(version) and result == bare_words(version.text)
 
-  words_of(db.version(key).text)
+  bare_words(db.version(key).text)
 }
 
 // With `marks_again`, conversations that were given the old correction need the new one too.

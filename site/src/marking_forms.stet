@@ -4,7 +4,7 @@ import editing { Draft }
 import icons { Icon }
 import locale
 import widgets/dialog
-import ../../share/same_words { words_of }
+import ../../share/same_words { bare_words }
 import ../../src/answers { AnswerPage, ShownMark, ShownVersion }
 import ../../src/marking
 
@@ -38,7 +38,7 @@ view SameWords(versions: [ShownVersion], new_reply: Str?) {
   live groups = unmarked_by_words(versions)
 
   for words, numbers in @groups key numbers[0] {
-    has_new_reply = new_reply is some(reply) and words_of(reply) == words
+    has_new_reply = new_reply is some(reply) and bare_words(reply) == words
     names = if has_new_reply { numbers + ["{versions.size + 1} (your new reply)"] } else { numbers }
     if names.size > 1 {
       <p class="alert">
@@ -53,7 +53,7 @@ fn unmarked_by_words(versions: [ShownVersion]) -> Map<Text, List<Text>> {
   var groups = Map<Text, List<Text>>()
   for version in versions {
     if version.mark is none {
-      groups.get_or_insert(words_of(version.text), []).push("{version.number}")
+      groups.get_or_insert(bare_words(version.text), []).push("{version.number}")
     }
   }
 
