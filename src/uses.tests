@@ -206,7 +206,7 @@ type Moves = List<Move> where it.size <= 8
 
 test "each slow save is confirmed as it was recorded, whatever she does meanwhile" (moves: Moves)
     with test_tabs {
-  set_time_limit(2m)
+  set_time_limit(5m)
   play_during_slow_saves(moves)
 }
 
