@@ -1,11 +1,7 @@
 # Notes
 
 ## Open questions
-1. **When a strike-out undoes a tick, should someone else's later tick still cover what it cleared?**
-   Bo ticks off Ann's bad advice in "#41". Cy then sends other bad advice there and ticks, seeing only
-   her own correction. Bo strikes out his use. Cy's follow-up came after Ann's use and its mark, so by
-   the spec's rule nothing needs correcting, though Cy never saw Ann's correction. We follow the spec.
-   The alternative is that a follow-up only ever covers the uses that were on its screen.
+None.
 
 ## Rules that always hold
 ### Who may do what
@@ -13,16 +9,22 @@
 |-|-|
 | A visitor | Sign in, or create an account. |
 | A newcomer | Manage their own account, and wait for a maintainer to let them in. |
-| A helper | Read the library, add an answer, and revise one whose current version she wrote. Record her uses. See the conversations that she has recorded a use in, and follow up those that she sent something to. |
-| A maintainer | All of that. Also fix or retire any answer, mark versions as misleading, see and follow up every conversation, and let in, invite or disable helpers. |
+| A helper | Read the library, add an answer, and revise one whose current version she wrote. Record her uses. See the conversations that she has recorded a use in or been handed. Follow up those that she sent something to, or whose handover to her still lasts. Ask for cover on those in her list. |
+| A maintainer | All of that. Also fix or retire any answer, mark versions as misleading, see and follow up every conversation, hand conversations over and take them back, and let in, invite or disable helpers. |
 | An admin | All of that. Also give out roles, and demote or disable any other admin. |
+
+Someone is *active* if they're a helper or above, and neither disabled nor merely invited.
 
 ### Corrections
 - A conversation needs correcting exactly when it received a misleading version, and hasn't been
   followed up since that version was marked and sent there. So a follow-up covers only what was sent
-  before it.
+  before it. It covers all of that, even if an earlier tick is then undone by a strike-out.
 - One tick clears a conversation for everyone, so whoever ticks is shown every correction it needs.
-- A helper's list has exactly the conversations that need correcting for something that she sent.
+- A helper's list has exactly the conversations that need correcting for a use that's hers to
+  correct. That's the taker's while a handover covers it, and otherwise its sender's.
+- Every conversation that needs correcting is on someone's list.
+- Asking for cover, withdrawing, handing over and taking back never change what needs correcting.
+- Only a maintainer or an admin hands over or takes back.
 - A tick never clears a correction, or a use, that wasn't on the screen of whoever ticked.
 - A helper who strikes out her last use in a conversation leaves no tick of hers there. Striking out
   never clears anyone else's correction.
@@ -39,8 +41,11 @@
 - A use is never deleted, or moved to another version, conversation or helper.
 - Nobody records anything in someone else's name, or out of order.
 - A correction is credited to whoever last changed its words.
+- A request for cover, a withdrawal, a handover or a taking back is never changed or deleted.
 - Whoever has recorded a use in a conversation may read its history, even if she struck that out.
-- A helper never learns the reference of a conversation that she had no part in.
+  So may whoever has been handed it, even once that has ended.
+- A helper learns a conversation's reference, or a reason given there, only if she has recorded a
+  use there or been handed it. No email has either.
 
 ## Other rules
 - Two links are the same conversation if they differ only in http or https, the host's case, "www.",
@@ -60,8 +65,10 @@
 - If that was her last standing use there, all of her follow-ups there are undone, even those that
   aren't the latest, and the page tells her. Whatever no remaining follow-up covers needs correcting
   again. Recording there again doesn't bring them back. They stay if she's a maintainer or an admin
-  when she strikes out. Striking out the same use twice does nothing more.
+  when she strikes out, but not for being a taker. Striking out the same use twice does nothing more.
 - A conversation is shown by its first reference that wasn't struck out. A helper only sees her own.
+  Whoever has been handed it, even a maintainer, sees her own if she has typed one, struck out or
+  not. Otherwise she sees the one that the maintainer saw when he last chose it for her.
 - Sending the fixed answer isn't a follow-up. Only a tick is.
 - A conversation's latest follow-up can be undone, by whoever made it or by a maintainer. No undo
   sends an email.
@@ -80,9 +87,36 @@
 - Only a change to the reply makes a new version. A fix doesn't bring back a retired answer.
 - Whoever may revise an answer may change its title and topics, even after a maintainer has. Who did
   so isn't saved.
-- Names needn't be unique.
+- Names needn't be unique. On the progress screen, and in choosing a taker, a name is followed by its
+  email address if another account has it too, or if it has an "@" and so could pass for that.
 - The library lists the most used answers first. Topics are kept in lower case.
 - A search goes by its first 50 words.
-- A helper is emailed when a version that she sent is marked, or marked again, unless her list is
-  empty by then or she has been disabled. A disabled helper's conversations still need correcting.
-  A mail that can't be sent, or that the relay refuses, is tried again until then.
+- A helper is emailed when a version is marked, or marked again, if a use of it is hers to correct,
+  unless her list is empty by then or she isn't active. A disabled helper's conversations still need
+  correcting. A mail that can't be sent, or that the relay refuses, is tried again until then.
+
+### Asking for cover
+- A helper can ask for cover on a conversation in her list, with a reason of up to 200 characters
+  that isn't blank. It stays on her list, showing her request. Asking again replaces that, and she
+  can withdraw it until it has ended.
+- A handover or a follow-up there ends a request, and a taking back doesn't. One that hasn't ended
+  counts whenever the conversation is on her list, so it can stop counting and count again.
+- A request emails the active maintainers and admins, including one who asked, unless no request
+  counts by then. The mail counts the conversations where one does.
+- A waiting conversation *needs someone* if a request counts, or if none of the people whose lists
+  it's on is active. The progress screen shows those people and requests, counts those
+  conversations, and can be narrowed to them or to one person's list.
+
+### Handing over
+- A maintainer hands waiting conversations to one active taker, who gets one email. The save is
+  refused whole if she isn't active, or if any of them no longer needs correcting, or has been
+  handed over or taken back since he chose it. After a refusal for a conversation, he chooses afresh.
+- A handover covers everything sent there before it, even what's marked later. Anything sent
+  afterwards is its own sender's. Uses keep their senders, and no figure changes.
+- The taker's card says who handed it over. Senders can still tick from the conversation's screen.
+- It lasts until the next follow-up there, even if she's disabled or nothing needs correcting. A
+  follow-up that's undone, in any way, has ended no handover or request.
+- A new handover replaces it for good. While it lasts, a maintainer can take it back for good, from
+  the conversation's screen. That emails the senders of whatever it covered that needs correcting.
+- The history shows each request, withdrawal, handover and taking back, with who, when, and any
+  reason or taker.

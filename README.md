@@ -6,7 +6,9 @@ A helper finds an answer, notes the conversation, and gets the text to paste. Wh
 
 Short references that look alike count as one conversation, since nothing can tell them apart. So one tick clears "#41" in two trackers, or the tickets "aB7" and "Ab7". A link is safer than a number.
 
-[NOTES.md](NOTES.md) has the rules, who may do what, and an open question about [SPEC.md](SPEC.md).
+A follow-up covers all the bad advice that was sent and marked before it, as [SPEC.md](SPEC.md) says, and that has a limit. Say Bo ticks off Ann's advice, and Cy then sends other bad advice there and ticks, seeing only her own correction. If Bo's tick is now undone because he strikes out his use, Cy's covers Ann's use, though Cy never saw its correction.
+
+[NOTES.md](NOTES.md) has the rules, and who may do what.
 
 ## Starting it
 It's written in Stet. Its tests and `stet run --watch` need Node 22.15 or later, and some tests need Chromium or Python 3.
