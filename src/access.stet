@@ -2,9 +2,10 @@
 // user themselves.
 import calls
 import server/backend { User }
-import server/private_rows
+import server/members { Member }
+import server/private_rows { Private }
 import ./owed
-import ./records { Answer, FollowUp, Mark, Use, Version, VersionKey }
+import ./records { Answer, FollowUp, Mark, Reference, Use, Version, VersionKey }
 import ./roles { Role }
 import ./state { State }
 
@@ -32,6 +33,10 @@ pub fn maintainer_for(user: User) -> Maintainer {
   viewer = viewer_for(user)
   if not viewer.is_maintainer { fail calls.forbidden("Only a maintainer can do that.") }
   Maintainer { viewer }
+}
+
+pub fn is_active(member: Member) -> Bool {
+  member.role >= Role.helper.rank() and not member.disabled and not member.invited
 }
 
 // ## The library
@@ -67,17 +72,19 @@ pub fn answer_to_revise(db: State, viewer: Viewer, id: Str) -> Answer {
 }
 
 // ## Conversations
-// A helper sees those that she has recorded a use in, and a maintainer sees them all.
+// A helper sees those that she has recorded a use in or been handed, and a maintainer sees them
+// all.
 
 // This is the only way to look inside a saved reference, as main.stet claims.
-pub fn reference(viewer: Viewer, use: Use) -> Text? {
-  claim (result is not none) == (viewer.is_maintainer or use.reference.owner == viewer.id)
+pub fn reference(viewer: Viewer, saved: Private<Reference>) -> Reference? {
+  claim (result is not none) == (viewer.is_maintainer or saved.owner == viewer.id)
 
-  owner = if viewer.is_maintainer { use.reference.owner } else { viewer.id }
-  Text(try use.reference.read(private_rows.read_as(owner)))
+  owner = if viewer.is_maintainer { saved.owner } else { viewer.id }
+  copy try saved.read(private_rows.read_as(owner))
 }
 
-// A conversation that a viewer may see. A helper gets its reference as she typed it herself.
+// A conversation that a viewer may see. A helper gets its reference as she typed it herself, or
+// else as it was handed to her.
 pub check Conversation {
   pub readonly id: Text,
   pub readonly reference: Text,
@@ -95,41 +102,78 @@ pub spec fn has_sent_to(db: State, user_id: Str, conversation_id: Str) -> Bool {
   }
 }
 
-pub fn may_follow_up(db: State, viewer: Viewer, conversation_id: Str) -> Bool {
+pub spec fn has_recorded_in(db: State, user_id: Str, conversation_id: Str) -> Bool {
+  any use: Use {
+    owed.is_saved(db, use)
+      and use.conversation_id == conversation_id
+      and use.stamp.user_id == user_id
+  }
+}
+
+pub spec fn was_handed(db: State, user_id: Str, conversation_id: Str) -> Bool {
+  any step: Int { owed.hands_to(db, user_id, conversation_id, step) }
+}
+
+// This doesn't count being a taker, since that doesn't save a tick from a strike-out.
+pub fn keeps_follow_ups(db: State, viewer: Viewer, conversation_id: Str) -> Bool {
   claim result == (viewer.is_maintainer or has_sent_to(db, viewer.id, conversation_id))
 
   viewer.is_maintainer or db.has_standing_use(viewer.id, conversation_id)
 }
 
-pub fn find_conversation(db: State, viewer: Viewer, id: Str) -> Conversation? {
-  claim (result is not none) == any use: Use {
-    owed.is_saved(db, use)
-      and use.conversation_id == id
-      and (viewer.is_maintainer or use.stamp.user_id == viewer.id)
+// The reference that she was last handed a conversation by.
+fn handed_reference(db: State, viewer: Viewer, id: Str) -> Private<Reference>? {
+  claim (result is not none) == was_handed(db, viewer.id, id)
+  claim if result is some(found) {
+    found.owner == viewer.id and any step: Int {
+      owed.hands_to(db, viewer.id, id, step)
+        and db.handovers.row((id, step))?.taker?.reference == found
+    }
   }
+
+  handovers = db.handovers.all().under(id).values()
+  copy handovers.last_where(it => it.taker?.id == viewer.id)?.taker?.reference
+}
+
+pub fn find_conversation(db: State, viewer: Viewer, id: Str) -> Conversation? {
+  claim (result is not none)
+    == (was_handed(db, viewer.id, id) or any use: Use {
+      owed.is_saved(db, use)
+        and use.conversation_id == id
+        and (viewer.is_maintainer or use.stamp.user_id == viewer.id)
+    })
 
   claim if result is some(found) {
     found.id == id
-      and found.may_follow_up == (viewer.is_maintainer or has_sent_to(db, viewer.id, id))
+      and found.may_follow_up
+        == (viewer.is_maintainer
+          or has_sent_to(db, viewer.id, id)
+          or owed.is_taker(db, viewer.id, id))
   }
 
-  // It's known by a reference that something was sent to, if the viewer may read one.
+  // It's known by a reference that something was sent to, if the viewer may read one. For a
+  // maintainer who was handed it, that has to be one of his own.
   claim if result is some(found) {
     every use: Use {
-      if is_sent_to(db, use, id) and reference(viewer, use) is not none {
+      if is_sent_to(db, use, id)
+          and reference(viewer, use.reference) is not none
+          and (use.stamp.user_id == viewer.id or not was_handed(db, viewer.id, id)) {
         any named: Use {
-          is_sent_to(db, named, id) and reference(viewer, named) == found.reference
+          is_sent_to(db, named, id) and reference(viewer, named.reference) == found.reference
         }
       }
     }
   }
 
-  visible = owed.uses_in(db, id).filter(use => reference(viewer, use) is not none)
-  first = visible.first_where(use => use.was_sent) else try visible.first()
+  handed = handed_reference(db, viewer, id)
+  sees_all = viewer.is_maintainer and handed is none
+  visible = owed.uses_in(db, id).filter(use => sees_all or is_own_use(viewer, use))
+  first = visible.first_where(use => use.was_sent) else visible.first()
   Conversation {
     id,
-    reference: try reference(viewer, first),
-    may_follow_up: may_follow_up(db, viewer, id),
+    reference: try reference(viewer, first?.reference else try handed),
+    may_follow_up: keeps_follow_ups(db, viewer, id)
+      or owed.lasting_handover(db, id)?.taker_id == viewer.id,
   }
 }
 
@@ -142,7 +186,7 @@ pub fn conversation_to_follow_up(db: State, viewer: Viewer, id: Str) -> Conversa
   found = conversation(db, viewer, id)
   if not found.may_follow_up {
     fail calls.forbidden(
-      "Only a maintainer, or a helper who sent something there, can tick that off."
+      "Only a maintainer, its taker, or a helper who sent something there can tick that off."
     )
   }
 

@@ -119,7 +119,9 @@ fn set_up_users(name: Str) -> Customer {
   Customer {
     people: [user],
     staff: [copy admin, copy maintainer],  // They may see every user's data.
-    staff_only: ["/_calls/people/*", "/_calls/marking/*", "/_calls/progress/*"],
+    staff_only: [
+      "/_calls/people/*", "/_calls/marking/*", "/_calls/handovers/*", "/_calls/progress/*",
+    ],
     refused: [
       (signed_out, "/_calls/account/me"),
       (newcomer, only_for_the_team),

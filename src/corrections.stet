@@ -64,7 +64,7 @@ pub spec fn Due.is_exact(self, db: State) -> Bool {
 export query mine(user: User, db: State) -> List<Task> {
   claim succeeds == (user.role >= Role.helper.rank())
 
-  // It has exactly the conversations that need correcting for something that she sent, each once.
+  // It has exactly the conversations that are hers to correct, each once.
   claim if succeeds {
     every id: Text {
       owed.is_on_list(db, user.id, id) == (any item in result { item.due.conversation_id == id })
@@ -163,7 +163,9 @@ fn due_correction(db: State, key: VersionKey, uses: [Use]) -> DueCorrection {
 
 spec fn may_tick(user: User, db: State, conversation_id: Str) -> Bool {
   user.role >= Role.maintainer.rank()
-    or (user.role >= Role.helper.rank() and access.has_sent_to(db, user.id, conversation_id))
+    or (user.role >= Role.helper.rank()
+      and (access.has_sent_to(db, user.id, conversation_id)
+        or owed.is_taker(db, user.id, conversation_id)))
 }
 
 // Returns the follow-up's id.

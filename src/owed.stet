@@ -1,5 +1,6 @@
-// The rule for which conversations need correcting. That's never saved, but is worked out from the
-// uses, marks and follow-ups, so it can't fall out of step with them.
+// The rules for which conversations need correcting, and whose lists they're on. That's never
+// saved, but is worked out from the uses, marks, follow-ups and handovers, so it can't fall out of
+// step with them.
 import ./records { Use, VersionKey }
 import ./state { State }
 
@@ -34,12 +35,53 @@ pub spec fn needs_correcting(db: State, conversation_id: Str) -> Bool {
   }
 }
 
-// It needs correcting for something that this helper sent.
+// The handover at this step hasn't been replaced or taken back, and no follow-up has come since.
+pub spec fn lasts(db: State, conversation_id: Str, step: Int) -> Bool {
+  is_latest = every other: Int {
+    if db.handovers.row((conversation_id, other)) is not none { other <= step }
+  }
+
+  is_latest
+    and db.handovers.row((conversation_id, step))?.taker is not none
+    and not (any id: Text {
+      db.follow_ups.row(id) is some(follow_up)
+        and follow_up.conversation_id == conversation_id
+        and follow_up.stamp.step > step
+    })
+}
+
+pub spec fn hands_to(db: State, user_id: Str, conversation_id: Str, step: Int) -> Bool {
+  db.handovers.row((conversation_id, step))?.taker?.id == user_id
+}
+
+// She was handed the conversation, and that still lasts.
+pub spec fn is_taker(db: State, user_id: Str, conversation_id: Str) -> Bool {
+  any step: Int {
+    lasts(db, conversation_id, step) and hands_to(db, user_id, conversation_id, step)
+  }
+}
+
+// It was sent before a handover that still lasts.
+pub spec fn is_handed_over(db: State, use: Use) -> Bool {
+  any step: Int {
+    lasts(db, use.conversation_id, step) and use.stamp.step < step
+  }
+}
+
+// If this use needs correcting, it's for her to do.
+pub spec fn falls_to(db: State, user_id: Str, use: Use) -> Bool {
+  if is_handed_over(db, use) {
+    is_taker(db, user_id, use.conversation_id)
+  } else {
+    use.stamp.user_id == user_id
+  }
+}
+
 pub spec fn is_on_list(db: State, helper_id: Str, conversation_id: Str) -> Bool {
   any use: Use {
     is_outstanding(db, use)
       and use.conversation_id == conversation_id
-      and use.stamp.user_id == helper_id
+      and falls_to(db, helper_id, use)
   }
 }
 
@@ -110,17 +152,53 @@ pub fn in_conversation(db: State, id: Text) -> List<Use> {
   uses_in(db, id).filter(use => is_owed(db, use))
 }
 
-// One helper's uses that need correcting.
-pub fn by_helper(db: State, id: Text) -> List<Use> {
-  claim every use in result {
-    is_saved(db, use) and use.stamp.user_id == id and is_uncorrected(db, use)
+// A handover that still lasts.
+pub data Lasting { step: Int, taker_id: Text, maintainer_id: Text }
+
+pub fn lasting_handover(db: State, conversation_id: Text) -> Lasting? {
+  claim every step: Int { lasts(db, conversation_id, step) == (result?.step == step) }
+  claim if result is some(found) {
+    hands_to(db, found.taker_id, conversation_id, found.step)
+      and db.handovers.row((conversation_id, found.step))?.stamp.user_id == found.maintainer_id
   }
 
+  step = try db.last_handover_step(conversation_id)
+  saved = db.handovers.get((conversation_id, step)) else panic("that step came from a saved row")
+  if is_followed_up_since(db, conversation_id, step) { return none }
+  Lasting { step, taker_id: try saved.taker?.id, maintainer_id: saved.stamp.user_id }
+}
+
+// The id of whoever has to correct a use, if it needs that.
+pub fn corrector_of(db: State, use: Use) -> Text {
+  claim every user_id: Text { falls_to(db, user_id, use) == (user_id == result) }
+
+  match lasting_handover(db, use.conversation_id) {
+    some(handover) if use.stamp.step < handover.step => handover.taker_id
+    else => use.stamp.user_id
+  }
+}
+
+// The uses that one helper has to correct, oldest first. One that she both sent and was handed
+// comes twice.
+fn for_helper(db: State, id: Text) -> List<Use> {
+  claim every use in result { is_outstanding(db, use) and falls_to(db, id, use) }
   claim every use: Use {
-    if is_saved(db, use) and use.stamp.user_id == id and is_uncorrected(db, use) { result.has(use) }
+    if is_outstanding(db, use) and falls_to(db, id, use) { result.has(use) }
   }
 
-  db.uses.all_with_key(it => it.user, id).values().filter(use => is_owed(db, use))
+  sent = db.uses.all_with_key(it => it.user, id).values()
+  handed = taken_by(db, id).flat_map(conversation_id => uses_in(db, conversation_id))
+  (sent + handed)
+    .filter(use => is_owed(db, use) and corrector_of(db, use) == id)
+    .sorted_by(use => use.stamp.step)
+}
+
+// The ids of the conversations whose handovers to her still last.
+fn taken_by(db: State, user_id: Text) -> List<Text> {
+  claim every id: Text { result.has(id) == is_taker(db, user_id, id) }
+
+  keys = db.handovers.all_with_key(it => it.taker, user_id).keys()
+  keys.filter(key => lasting_handover(db, key.0)?.step == key.1).map(key => copy key.0)
 }
 
 // The conversations that these uses were in, each once, in the order of their first use.
@@ -149,7 +227,7 @@ pub fn list_for_helper(db: State, helper_id: Text) -> List<Text> {
   claim every id: Text { result.has(id) == is_on_list(db, helper_id, id) }
   claim result.all_distinct(id => id)
 
-  conversation_ids(by_helper(db, helper_id))
+  conversation_ids(for_helper(db, helper_id))
 }
 
 pub fn count_for_helper(db: State, id: Text) -> Int { list_for_helper(db, id).size }

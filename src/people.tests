@@ -17,7 +17,7 @@ pub fn invited(name: Str, role: Role = :helper) -> (TestClient, Text) {
 pub fn new_helper(name: Str) -> TestClient { invited(name).0 }
 pub fn new_maintainer(name: Str) -> TestClient { invited(name, :maintainer).0 }
 
-fn id_of(staff: TestClient, name: Str) -> Text {
+pub fn id_of(staff: TestClient, name: Str) -> Text {
   everyone = staff.send(Server.people.list())
   copy (everyone.first_where(it => it.email == "{name}@example.com") else panic("not listed")).id
 }

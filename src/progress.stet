@@ -3,6 +3,7 @@ import fields
 import server/backend { User }
 import ./access { Maintainer }
 import ./account
+import ./handovers { Choice }
 import ./owed
 import ./records { Mark, Use, VersionKey }
 import ./roles { Role }
@@ -22,7 +23,13 @@ pub data Retraction {
 }
 
 // A conversation that needs correcting, and the helpers whose lists it's on.
-pub data Waiting { conversation_id: Text, reference: Text, helpers: Text, since: Moment }
+pub data Waiting {
+  conversation_id: Text,
+  reference: Text,
+  helpers: Text,
+  since: Moment,
+  choice: Choice,
+}
 
 pub Waiting is fields.Fields
 
@@ -116,12 +123,14 @@ fn waiting_in(db: State, maintainer: Maintainer, id: Text) -> Waiting? {
 
   uses = owed.in_conversation(db, id)
   since = try uses.map(use => owed_since(db, use)).min()
-  helper_ids = Set.of(uses.map(use => copy use.stamp.user_id))
+  helper_ids = Set.of(uses.map(use => owed.corrector_of(db, use)))
+  conversation = access.conversation(db, maintainer.viewer, id)
   Waiting {
     conversation_id: id,
-    reference: access.conversation(db, maintainer.viewer, id).reference,
+    reference: conversation.reference,
     helpers: helper_ids.map(user_id => account.name_of(db, user_id)).join(", "),
     since,
+    choice: handovers.choice_of(db, maintainer, conversation),
   }
 }
 

@@ -58,3 +58,9 @@ pub data Use {
 
 // Someone went back to a conversation. This keeps the corrections as they were worded then.
 pub data FollowUp { conversation_id: Text, corrections: List<Text>, stamp: Stamp }
+
+// A maintainer handed a conversation over, or took it back if there's no `taker`.
+pub data Handover { taker: Taker?, stamp: Stamp }
+
+// `reference` is the one that the maintainer saw, which is now hers to read too.
+pub data Taker { id: Text, reference: Private<Reference> } where reference.owner == id

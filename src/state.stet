@@ -4,7 +4,7 @@ import unicode
 import server/members
 import server/saved_state
 import server/store
-import ./records { Answer, FollowUp, Mark, Stamp, Use, UserName, Version, VersionKey }
+import ./records { Answer, FollowUp, Handover, Mark, Stamp, Use, UserName, Version, VersionKey }
 import ./roles { Role }
 
 pub type State {
@@ -15,6 +15,10 @@ pub type State {
   pub marks: store.Table<VersionKey, Mark> = store.Table(),
   pub uses: store.Table<Text, Use, store.InMemory, UseIndexes> = store.Table(),
   pub follow_ups: store.Table<Text, FollowUp, store.InMemory, FollowUpIndexes> = store.Table(),
+
+  // By the conversation's id and the stamp's step.
+  pub handovers: store.Table<(Text, Int), Handover, store.InMemory, HandoverIndexes> =
+    store.Table(),
   pub readonly last_step: Int = 0,
 }
 
@@ -45,6 +49,14 @@ pub FollowUpIndexes is store.Indexes<Text, FollowUp> {
     @user.add(follow_up.stamp.user_id)
     @conversation.add(follow_up.conversation_id)
     @conversation_step.add((follow_up.conversation_id, follow_up.stamp.step))
+  }
+}
+
+pub data HandoverIndexes { taker: store.Index<Text> }
+
+pub HandoverIndexes is store.Indexes<(Text, Int), Handover> {
+  fn add_keys(edit self, _key: (Text, Int), handover: Handover) {
+    if handover.taker is some(taker) { @taker.add(taker.id) }
   }
 }
 
@@ -84,6 +96,16 @@ pub fn State.follow_ups_by(self, user_id: Str, conversation_id: Str) -> List<Tex
   ids.filter(id => @follow_ups.get(id)?.stamp.user_id == user_id)
 }
 
+// The step of a conversation's latest handover or taking back.
+pub fn State.last_handover_step(self, conversation_id: Str) -> Int? {
+  claim if result is some(last) { @handovers.row((conversation_id, last)) is not none }
+  claim every step: Int {
+    if @handovers.row((conversation_id, step)) is not none { result is some(last) and step <= last }
+  }
+
+  @handovers.all().under(conversation_id).reversed().limit(1).keys().first()?.1
+}
+
 // This is for a key that came from a saved row, since a version is never deleted.
 pub fn State.version(self, key: VersionKey) -> Version {
   @versions.get(key) else panic("a saved row names a version that doesn't exist")
@@ -114,7 +136,8 @@ pub State is saved_state.Stored {
   // This runs after every change, whichever mutation, job or sign-up made it. If a rule is broken,
   // nothing is saved. A `proved require` shows that no mutation can break its rule.
   fn rules(before: State, after: State, edit tx: saved_state.Tx) {
-    State { names, answers, versions, marks, uses: _, follow_ups: _, last_step: _ } = after
+    State { names, answers, versions, marks, uses: _, follow_ups: _, handovers, last_step: _ } =
+      after
 
     only_own_name = names.all_changes(before.names, (member_id, _, _) => member_id == tx.user_id)
     tx.guard_rule(
@@ -182,6 +205,18 @@ pub State is saved_state.Stored {
       tx.role >= Role.maintainer.rank() or leaves_no_stray_tick(before, after),
     )
     proved require kept_ticks
+
+    only_maintainers_hand_over =
+      handovers.all_changes(before.handovers, (_, _, _) => tx.role >= Role.maintainer.rank())
+    kept_handers =
+      tx.keeps_rule("only a maintainer can hand over or take back", only_maintainers_hand_over)
+    proved require kept_handers
+
+    kept_handovers = tx.keeps_rule(
+      "a handover is never forged, changed or deleted",
+      handovers_are_honest(before, after, tx),
+    )
+    proved require kept_handovers
   }
 
   // A release also tests these on the rows that it starts with.
@@ -226,6 +261,14 @@ pub State is saved_state.Stored {
     kept_mark_order = checks.keeps_rule("no mark is ahead of the steps", marks_in_order)
     proved require kept_mark_order
     proved require if before.marks_are_past() and checks.have_passed() { after.marks_are_past() }
+
+    handovers_in_order =
+      after.handovers.all_changes(before.handovers, (key, _, _) => key.1 <= after.last_step)
+    kept_handover_order = checks.keeps_rule("no handover is ahead of the steps", handovers_in_order)
+    proved require kept_handover_order
+    proved require if before.handovers_are_past() and checks.have_passed() {
+      after.handovers_are_past()
+    }
   }
 }
 
@@ -294,6 +337,13 @@ fn follow_ups_are_honest(before: State, after: State, tx: saved_state.Tx) -> Boo
   })
 }
 
+fn handovers_are_honest(before: State, after: State, tx: saved_state.Tx) -> Bool {
+  after.handovers.all_changes(before.handovers, (key, old_row, new_row) => {
+    added = new_row else return false
+    old_row is none and key.1 == added.stamp.step and is_fresh(added.stamp, before, after, tx)
+  })
+}
+
 fn leaves_no_stray_tick(before: State, after: State) -> Bool {
   after.uses.all_old_rows(before.uses, use => {
     not use.was_sent
@@ -315,7 +365,7 @@ pub fn State.offers(self, key: VersionKey) -> Bool {
 // No row is ahead of its time. So a new follow-up covers every mark and use so far, and none covers
 // one that's still to come. `invariants` proves each part of this for every saved State.
 pub spec fn State.is_in_order(self) -> Bool {
-  @follow_ups_are_past() and @uses_are_past() and @marks_are_past()
+  @follow_ups_are_past() and @uses_are_past() and @marks_are_past() and @handovers_are_past()
 }
 
 spec fn State.follow_ups_are_past(self) -> Bool {
@@ -333,6 +383,12 @@ spec fn State.uses_are_past(self) -> Bool {
 spec fn State.marks_are_past(self) -> Bool {
   every key: VersionKey {
     if @marks.row(key) is some(mark) { mark.stamp.step <= @last_step }
+  }
+}
+
+spec fn State.handovers_are_past(self) -> Bool {
+  every key: (Text, Int) {
+    if @handovers.row(key) is not none { key.1 <= @last_step }
   }
 }
 

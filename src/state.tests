@@ -161,3 +161,32 @@ test "a helper who strikes out her last use in a conversation leaves no tick the
 
   expect may_strike_out == (uses_again or undoes_tick)
 }
+
+fn add_handover(edit db: State, user_id: Str) {
+  stamp = stamp_by(edit db, user_id)
+  db.handovers.put(("41", stamp.step), Handover { taker: none, stamp })
+}
+
+test "only a maintainer can hand over or take back, in their own name and in order" {
+  expect is_allowed("mo", maintainer, db => add_handover(edit db, "mo"))
+  expect not is_allowed("mo", maintainer, db => add_handover(edit db, "mel"))
+  expect not is_allowed("ann", Role.helper.rank(), db => add_handover(edit db, "ann"))
+  expect not is_allowed("mo", maintainer, db => {
+    stamp = stamp_by(edit db, "mo")
+    db.handovers.put(("41", stamp.step + each(-1, 1)), Handover { taker: none, stamp })
+  })
+}
+
+test "a handover is never changed or deleted" {
+  var before = State {}
+  add_handover(edit before, "mo")
+  var after = copy before, tx = saved_state.fake_tx("mo", Moment.epoch(), maintainer)
+  if each(false, true) {
+    after.handovers.remove(("41", 1))
+  } else {
+    _ = after.handovers.update(("41", 1), handover => { handover.stamp.at += 1s })
+  }
+
+  saved_state.run_rules(before, after, edit tx)
+  expect tx.broken_rule is not none
+}

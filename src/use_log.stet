@@ -45,7 +45,7 @@ fn entry_for(db: State, viewer: Viewer, id: Str, use: Use) -> Entry {
   Entry {
     id,
     conversation_id: use.conversation_id,
-    reference: access.reference(viewer, use) else panic("a listed use can be read"),
+    reference: access.reference(viewer, use.reference) else panic("a listed use can be read"),
     title: db.title_of(use.version),
     number: use.version.1,
     sender: account.name_of(db, use.stamp.user_id),

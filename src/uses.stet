@@ -185,7 +185,7 @@ export mutation strike_out(user: User, edit db: State, id: Text) -> Bool {
   use = access.own_use(db, viewer, id)
   if not use.was_sent { return false }
   db.uses.put(id, Use { ..use, was_sent: false })
-  if access.may_follow_up(db, viewer, use.conversation_id) { return false }
+  if access.keeps_follow_ups(db, viewer, use.conversation_id) { return false }
 
   tick_ids = db.follow_ups_by(viewer.id, use.conversation_id)
   for done, tick_id in tick_ids {

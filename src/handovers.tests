@@ -1,0 +1,180 @@
+import calls { Edit, Seen }
+import tasks
+import server/scenarios { TestClient }
+import ./account { joined, signed_in }
+import ./conversations
+import ./corrections { first_due, set_up_correction, tick_first, to_correct }
+import ./main { play }
+import ./marking { add_fixed_answer }
+import ./people { id_of, invited, new_helper, new_maintainer }
+import ./progress
+import ./references { conversation_id }
+import ./uses { send_to }
+
+with scenarios
+
+// Every waiting conversation, as the maintainer now sees it.
+pub fn choose_all(maintainer: TestClient) -> List<Choice> {
+  maintainer.send(Server.progress.overview()).waiting.map(it => copy it.choice)
+}
+
+pub fn hand_all(maintainer: TestClient, name: Str) {
+  maintainer.send(Server.handovers.hand_over(choose_all(maintainer), id_of(maintainer, name)))
+}
+
+// The reference that she sees a conversation by, or none if she can't read its history.
+fn known_as(person: TestClient, reference: Str) -> Text? {
+  opening = Server.conversations.history(conversation_id(reference))
+  history = person.send(opening) catch e {
+    expect e.kind is :not_found
+    return none
+  }
+
+  history.reference
+}
+
+test "a handover covers what was sent before it, until the next follow-up" {
+  play(() => {
+    ((ann, mo, a), bo, cy) = (set_up_correction(), new_helper("bo"), new_helper("cy"))
+    b = add_fixed_answer(mo, "Full disk")
+    _ = send_to(ann, "#41", b)
+    hand_all(mo, "bo")
+    marking.take_back(mo, b, 1, "That frees nothing.")
+    earlier = first_due(bo)
+    expect earlier.value.corrections.map(it => "{it.sendings[0].sender}: {it.text}")
+      == ["ann: Don't delete it.", "ann: That frees nothing."]
+    expect to_correct(ann).is_empty() and known_as(cy, "#41") is none
+
+    _ = send_to(cy, "#41", a)
+    expect to_correct(cy) == ["#41"] and to_correct(bo) == ["#41"]
+    expect bo.send(Server.corrections.follow_up(earlier)) fails e
+      and e.message.contains("Read it again")
+    _ = tick_first(bo)
+    expect to_correct(cy).is_empty() and to_correct(bo).is_empty()
+
+    words: records.Correction = "That frees nothing."
+    _ = mo.send(Server.marking.reword(b, 1, Edit.of(words, words), true))
+    expect to_correct(ann) == ["#41"] and to_correct(bo).is_empty() and to_correct(cy).is_empty()
+    expect bo.send(Server.corrections.follow_up(first_due(ann))) fails e and e.kind is :forbidden
+  })
+}
+
+test "a handover is refused whole if one conversation has moved on" {
+  play(() => {
+    ((ann, mo, a), (bo, bo_id), cy) = (set_up_correction(), invited("bo"), new_helper("cy"))
+    _ = send_to(ann, "#42", a)
+    both = choose_all(mo)
+    _ = ann.send(Server.corrections.follow_up(Seen.of(ann.send(Server.corrections.mine())[1].due)))
+    expect mo.send(Server.handovers.hand_over(both, bo_id)) fails e
+      and e.message.contains("#42 no longer needs correcting")
+    expect to_correct(ann) == ["#41"]
+
+    alone = choose_all(mo)
+    hand_all(new_maintainer("mel"), "cy")
+    expect mo.send(Server.handovers.hand_over(alone, bo_id)) fails e
+      and e.message.contains("#41 has been handed over or taken back")
+    expect to_correct(cy) == ["#41"] and known_as(bo, "#41") is none and known_as(bo, "#42") is none
+  })
+}
+
+test "only a maintainer hands over, and only to someone who is active" {
+  play(() => {
+    ((ann, mo, _), (_, bo_id), _) = (set_up_correction(), invited("bo"), joined("new"))
+    mo.send(Server.people.set_disabled(bo_id, true))
+    mo.send(Server.people.invite("cy", "cy@example.com", :helper))
+    for name in ["new", "bo", "cy"] { expect hand_all(mo, name) fails e and e.kind is :invalid }
+    chosen = choose_all(mo)
+    expect mo.send(Server.handovers.hand_over(chosen, "nobody")) fails e and e.kind is :invalid
+    expect mo.send(Server.handovers.hand_over([], id_of(mo, "mo"))) fails e and e.kind is :invalid
+    expect ann.send(Server.handovers.hand_over(chosen, id_of(mo, "mo"))) fails e
+      and e.kind is :forbidden
+    expect to_correct(ann) == ["#41"]
+    hand_all(mo, "mo")
+    expect to_correct(ann).is_empty() and to_correct(mo) == ["#41"]
+  })
+}
+
+const anns_link: Reference = "https://code.example/acme/tool/issues/9#issuecomment-5"
+const bos_link: Reference = "http://www.code.example/acme/tool/issues/9/"
+
+test "a taker sees the reference that the maintainer saw, unless she has typed her own" {
+  play(() => {
+    ((ann, mo, a), bo) = (set_up_correction(), new_helper("bo"))
+    (cy, cy_id) = invited("cy", each(:helper, :maintainer))
+    anns_use = send_to(ann, anns_link, a).use_id
+    _ = send_to(bo, bos_link, a)
+    row = copy mo.send(Server.progress.overview()).waiting[1]
+    expect row.reference == anns_link
+
+    // Once Ann has struck out her use, Mo would see Bo's link.
+    if each(false, true) { _ = ann.send(Server.uses.strike_out(anns_use)) }
+    mo.send(Server.handovers.hand_over([copy row.choice], cy_id))
+    expect to_correct(cy) == [anns_link] and known_as(cy, bos_link) == anns_link
+
+    mo.send(Server.handovers.hand_over([copy choose_all(mo)[1]], id_of(mo, "bo")))
+    expect to_correct(bo) == [bos_link] and to_correct(cy).is_empty()
+    expect known_as(cy, bos_link) == anns_link
+  })
+}
+
+test "a taker who is handed it again sees what the maintainer saw that time" {
+  play(() => {
+    ((ann, mo, a), bo, cy) = (set_up_correction(), new_helper("bo"), new_helper("cy"))
+    anns_use = send_to(ann, anns_link, a).use_id
+    _ = send_to(bo, bos_link, a)
+    hand_all(mo, "cy")
+    _ = ann.send(Server.uses.strike_out(anns_use))
+    hand_all(mo, "cy")
+    expect to_correct(cy) == ["#41", bos_link]
+  })
+}
+
+test "a taker's tick goes with her last use there, and the handover is back" {
+  play(() => {
+    ((ann, mo, a), bo) = (set_up_correction(), new_helper("bo"))
+    hand_all(mo, "bo")
+    _ = tick_first(bo)
+    expect bo.send(Server.uses.strike_out(send_to(bo, "#41", a, 2).use_id))
+    expect to_correct(bo) == ["#41"] and to_correct(ann).is_empty()
+
+    anns_use = copy ann.send(Server.conversations.history(conversation_id("#41"))).events[0].id
+    _ = ann.send(Server.uses.strike_out(anns_use))
+    for person in [ann, bo, mo] { expect to_correct(person).is_empty() }
+  })
+}
+
+test "being the taker doesn't save an earlier tick from a strike-out" {
+  play(() => {
+    ((ann, mo, a), bo) = (set_up_correction(), new_helper("bo"))
+    bos_use = send_to(bo, "#41", a).use_id
+    _ = tick_first(bo)
+    _ = send_to(ann, "#41", a)
+    hand_all(mo, "bo")
+    expect bo.send(Server.uses.strike_out(bos_use))
+    expect first_due(bo).value.corrections[0].sendings.size == 2
+  })
+}
+
+test "of two maintainers who hand over at once, one gets all and the other none" {
+  play(() => {
+    ((ann, mo, a), (bo, bo_id), (cy, cy_id)) = (set_up_correction(), invited("bo"), invited("cy"))
+    _ = send_to(ann, "#42", a)
+    (chosen, admin) = (choose_all(mo), signed_in("admin"))
+    var statuses = List<Bool>()
+    simulate(only: [], () => {
+      statuses = tasks.map_index(2, i => {
+        reply = if i == 0 {
+          mo.post_call(Server.handovers.hand_over(chosen, bo_id))
+        } else {
+          admin.post_call(Server.handovers.hand_over(chosen.reversed(), cy_id))
+        }
+
+        reply.status() == 200
+      })
+    })
+
+    expect statuses[0] != statuses[1]
+    expect [to_correct(bo).size, to_correct(cy).size]
+      == statuses.map(won => if won { 2 } else { 0 })
+  })
+}
