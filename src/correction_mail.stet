@@ -5,10 +5,10 @@ import smtp
 import server/backend { Tx }
 import server/jobs
 import server/mail
+import ./access
 import ./mail_settings { Mailer }
 import ./owed
-import ./records { VersionKey }
-import ./roles { Role }
+import ./records { Use, VersionKey }
 import ./state { database, State }
 
 // Each job holds a helper's id.
@@ -16,14 +16,21 @@ data Notices {}
 
 Notices is jobs.Queue { name = "correction_notices" }
 
+// Call this in the change that puts something on her list.
+pub fn notify(edit tx: Tx, user_id: Str) {
+  // One mail covers her whole list, so this replaces any that's still waiting.
+  Notices {}.remove_for(edit tx, user_id)
+  Notices {}.add(edit tx, user_id, user_id)
+}
+
+// Tells whoever has to correct these uses.
+pub fn notify_correctors(db: State, edit tx: Tx, uses: [Use]) {
+  for user_id in Set.of(uses.map(use => owed.corrector_of(db, use))) { notify(edit tx, user_id) }
+}
+
 // Call this in the change that marks a version.
-pub fn notify_senders(db: State, edit tx: Tx, key: VersionKey) {
-  uses = db.uses.all_with_key(it => it.sent_version, key).values()
-  for user_id in Set.of(uses.map(use => copy use.stamp.user_id)) {
-    // One mail covers her whole list, so this replaces any that's still waiting.
-    Notices {}.remove_for(edit tx, user_id)
-    Notices {}.add(edit tx, user_id, user_id)
-  }
+pub fn notify_of_mark(db: State, edit tx: Tx, key: VersionKey) {
+  notify_correctors(db, edit tx, db.uses.all_with_key(it => it.sent_version, key).values())
 }
 
 // Sends the notices until the server stops. account_mail logs what's wrong with the settings.
@@ -43,8 +50,15 @@ pub fn send_notices() {
 // This counts her list afresh at each try, since it may have been dealt with meanwhile.
 fn send_notice(mailer: Mailer, site_url: Href, user_id: Text) {
   member = database.members().get(user_id) else return
-  count = owed.count_for_helper(database.state(), user_id)
-  if count == 0 or member.disabled or member.role < Role.helper.rank() { return }
+  ids = owed.list_for_helper(database.state(), user_id)
+  if ids.is_empty() or not access.is_active(member) { return }
+
+  is_taker = ids.any(id => owed.lasting_handover(database.state(), id)?.taker_id == user_id)
+  subject = if is_taker {
+    "You have corrections to make, including what was handed to you"
+  } else {
+    "An answer that you sent has been taken back"
+  }
 
   address =
     smtp.Address.parse_international(member.name) else fail jobs.give_up(error.other("bad address"))
@@ -52,8 +66,8 @@ fn send_notice(mailer: Mailer, site_url: Href, user_id: Text) {
   message = smtp.Mail {
     sender: smtp.Mailbox { name: "", address: mailer.sender },
     to: [smtp.Mailbox { name: "", address }],
-    subject: "An answer that you sent has been taken back",
-    text: "You have {count.with_noun("conversation", "conversations")} to go back to. The corrections are ready to copy:\n\n{link}\n",
+    subject,
+    text: "You have {ids.size.with_noun("conversation", "conversations")} to go back to. The corrections are ready to copy:\n\n{link}\n",
   }
 
   with mail.Transport = mailer.relay { jobs.require_sent(mail.try_send("", message)) }

@@ -1,6 +1,7 @@
 import calls { Edit, Seen }
-import server/scenarios { checkpoint, last_as_reply, set_peer, wait }
+import server/scenarios { Checkpoint, checkpoint, last_as_reply, set_peer, wait }
 import ./corrections { first_due, set_up_correction, tick_first }
+import ./handovers { hand_all }
 import ./main { play }
 import ./marking { add_fixed_answer, first_mark, take_back }
 import ./people { invited, new_helper, new_maintainer }
@@ -8,6 +9,19 @@ import ./uses { send_to }
 import ./writing { rewrite }
 
 with scenarios
+
+// Waits for the mail that's on its way, so that what's sent afterwards can be told from it.
+pub fn quiet_point() -> Checkpoint {
+  wait(1m)
+  checkpoint()
+}
+
+// Who has been mailed since, with a name for each mail.
+pub fn mailed(since: Checkpoint) -> List<Text> {
+  wait(1m)
+  everyone: List<Text> = ["admin", "ann", "bo", "cy", "mel", "mo"]
+  everyone.flat_map(name => since.outgoing_calls("MAIL {name}@example.com").map(_ => copy name))
+}
 
 test "each helper who sent a marked version gets one mail, unless she has left" {
   play(() => {
@@ -87,5 +101,33 @@ test "she's still told if mail was down for days" {
     set_peer("smtp", :ok)
     wait(30m)
     expect since.outgoing_calls("MAIL ann@example.com").size == 1
+  })
+}
+
+test "a taker gets one mail, and then the mail for whatever the handover covers" {
+  play(() => {
+    ((ann, mo, a), bo, cy) = (set_up_correction(), new_helper("bo"), new_helper("cy"))
+    b = add_fixed_answer(mo, "Full disk")
+    _ = send_to(ann, "#41", b)
+    _ = send_to(ann, "#42", a)
+    var since = quiet_point()
+    hand_all(mo, "bo")
+    expect mailed(since) == ["bo"]
+    mail = last_as_reply(since.outgoing_calls("MAIL bo@example.com"))
+    expect mail.contains("You have 2 conversations")
+      and mail.contains("https://app.example/corrections")
+    expect since.places_reached("handed to you").size == 1 and not mail.contains("#4")
+
+    // Ann's list isn't empty, so nothing else would hold back a mail to her.
+    _ = send_to(ann, "#43", a)
+    _ = send_to(cy, "#41", b)
+    since = checkpoint()
+    take_back(mo, b, 1, "That frees nothing.")
+    expect mailed(since) == ["bo", "cy"]
+
+    _ = tick_first(bo)
+    since = checkpoint()
+    _ = mo.send(Server.marking.reword(b, 1, Edit.of("That frees nothing.", "Nothing."), true))
+    expect mailed(since) == ["ann", "cy"]
   })
 }

@@ -3,6 +3,7 @@ import calls
 import server/backend { Tx, User }
 import server/private_rows { Private }
 import ./access { Conversation, Maintainer }
+import ./correction_mail
 import ./owed
 import ./records { Handover, Reference, Taker }
 import ./state { State }
@@ -42,6 +43,8 @@ export mutation hand_over(
     stamp = db.next_stamp(tx)
     db.handovers.insert((choice.conversation_id, stamp.step), Handover { taker, stamp })
   }
+
+  correction_mail.notify(edit tx, taker_id)
 }
 
 // The reference that he saw. This refuses a choice that's out of date.

@@ -3,6 +3,7 @@ import tasks
 import server/scenarios { TestClient }
 import ./account { joined, signed_in }
 import ./conversations
+import ./correction_mail { mailed, quiet_point }
 import ./corrections { first_due, set_up_correction, tick_first, to_correct }
 import ./main { play }
 import ./marking { add_fixed_answer }
@@ -63,11 +64,11 @@ test "a handover is refused whole if one conversation has moved on" {
   play(() => {
     ((ann, mo, a), (bo, bo_id), cy) = (set_up_correction(), invited("bo"), new_helper("cy"))
     _ = send_to(ann, "#42", a)
-    both = choose_all(mo)
+    (both, since) = (choose_all(mo), quiet_point())
     _ = ann.send(Server.corrections.follow_up(Seen.of(ann.send(Server.corrections.mine())[1].due)))
     expect mo.send(Server.handovers.hand_over(both, bo_id)) fails e
       and e.message.contains("#42 no longer needs correcting")
-    expect to_correct(ann) == ["#41"]
+    expect to_correct(ann) == ["#41"] and mailed(since).is_empty()
 
     alone = choose_all(mo)
     hand_all(new_maintainer("mel"), "cy")

@@ -142,7 +142,7 @@ fn mark_each(
 
     stamp = db.next_stamp(tx)
     db.marks.put((id, number), Mark { correction, stamp })
-    correction_mail.notify_senders(db, edit tx, (id, number))
+    correction_mail.notify_of_mark(db, edit tx, (id, number))
   }
 }
 
@@ -224,7 +224,7 @@ export mutation reword(
   if marks_again {
     saved.first_stamp = saved.first_stamp else saved.stamp
     saved.stamp = db.next_stamp(tx)
-    correction_mail.notify_senders(db, edit tx, (id, number))
+    correction_mail.notify_of_mark(db, edit tx, (id, number))
   }
 
   db.marks.put((id, number), saved)
