@@ -4,18 +4,31 @@ import ./access { Viewer }
 import ./account
 import ./corrections { Task }
 import ./owed
-import ./records { FollowUp, Use }
+import ./records { FollowUp, Stamp, Use }
 import ./state { State }
 
 // `events` has the oldest first. `to_do` is none unless the conversation needs correcting.
 // `texts` has each version that was sent there once, however often it was sent.
-pub data History { reference: Text, to_do: Task?, events: List<Event>, texts: List<VersionText> }
+pub data History {
+  reference: Text,
+  to_do: Task?,
+  handover: ShownHandover?,
+  events: List<Event>,
+  texts: List<VersionText>,
+}
+
+// A handover that still lasts.
+pub data ShownHandover { step: Int, taker: Text, may_take_back: Bool }
 
 pub data VersionText { answer_id: Text, number: Int, text: Text }
 
 pub data Event { key id: Text, person: Text, at: Moment, may_undo: Bool, what: Happening }
 
-pub type Happening = sent(SentText) | followed_up(corrections: List<Text>)
+pub type Happening =
+  | sent(SentText)
+  | followed_up(corrections: List<Text>)
+  | handed_over(taker: Text)
+  | taken_back
 
 pub data SentText { answer_id: Text, number: Int, title: Text, status: Status }
 
@@ -47,10 +60,24 @@ export query history(user: User, db: State, id: Text) -> History {
     by_step.push((saved.stamp.step, follow_up_event(db, viewer, follow_up_id, saved)))
   }
 
-  to_do = corrections.task_for(db, conversation)
+  for saved in db.handovers.all().under(id).values() {
+    what: Happening = match saved.taker {
+      some(taker) => :handed_over(account.name_of(db, taker.id))
+      none => :taken_back
+    }
+
+    by_step.push((saved.stamp.step, fixed_event(db, saved.stamp, what)))
+  }
+
+  to_do = corrections.task_for(db, viewer, conversation)
   History {
     reference: conversation.reference,
     to_do: if to_do.due.corrections.is_empty() { none } else { to_do },
+    handover: owed.lasting_handover(db, id).map(handover => ShownHandover {
+      step: handover.step,
+      taker: account.name_of(db, handover.taker_id),
+      may_take_back: viewer.is_maintainer,
+    }),
     events: by_step.sorted_by(entry => entry.0).map(entry => copy entry.1),
     texts: owed.version_keys(owed.uses_in(db, id))
       .map(key => VersionText { answer_id: key.0, number: key.1, text: db.version(key).text }),
@@ -85,5 +112,16 @@ fn follow_up_event(db: State, viewer: Viewer, id: Str, saved: FollowUp) -> Event
     at: saved.stamp.at,
     may_undo: access.may_undo(viewer, saved) and corrections.is_latest(db, saved),
     what: :followed_up(saved.corrections),
+  }
+}
+
+// An event that can't be undone, and so needs no id but its step.
+fn fixed_event(db: State, stamp: Stamp, what: Happening) -> Event {
+  Event {
+    id: "{stamp.step}",
+    person: account.name_of(db, stamp.user_id),
+    at: stamp.at,
+    may_undo: false,
+    what,
   }
 }

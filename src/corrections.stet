@@ -9,8 +9,14 @@ import ./roles { Role }
 import ./state { State }
 
 // A conversation that needs correcting. `fixed_answer_ids` are those of its answers that have a
-// better version to send.
-pub data Task { reference: Text, due: Due, fixed_answer_ids: List<Text>, may_follow_up: Bool }
+// better version to send. If the viewer is its taker, `handed_by` names who handed it over.
+pub data Task {
+  reference: Text,
+  due: Due,
+  fixed_answer_ids: List<Text>,
+  may_follow_up: Bool,
+  handed_by: Text?,
+}
 
 // All that a tick would clear. The page sends this back with the tick, which is refused if any of
 // it has changed, so that nobody clears a correction that they haven't seen.
@@ -85,7 +91,7 @@ export query mine(user: User, db: State) -> List<Task> {
 
   viewer = access.viewer_for(user)
   ids = owed.list_for_helper(db, viewer.id)
-  listed = ids.map(id => task_for(db, access.conversation(db, viewer, id)))
+  listed = ids.map(id => task_for(db, viewer, access.conversation(db, viewer, id)))
   prove every i, id in ids { listed[i].due.conversation_id == id }
   listed
 }
@@ -103,18 +109,25 @@ export query my_latest(user: User, db: State) -> List<Done> {
   })
 }
 
-pub fn task_for(db: State, conversation: Conversation) -> Task {
+pub fn task_for(db: State, viewer: Viewer, conversation: Conversation) -> Task {
   claim result.due.conversation_id == conversation.id and result.due.is_exact(db)
   claim result.due == due_in(db, conversation.id)
   claim result.may_follow_up == conversation.may_follow_up
 
   due = due_in(db, conversation.id)
   answer_ids = due.corrections.map(correction => copy correction.answer_id)
+  handed_by = match owed.lasting_handover(db, conversation.id) {
+    some(handover) if handover.taker_id == viewer.id =>
+      some(account.name_of(db, handover.maintainer_id))
+    else => none
+  }
+
   Task {
     reference: conversation.reference,
     due,
     fixed_answer_ids: answer_ids.filter(id => db.answers.get(id)?.is_retired == false),
     may_follow_up: conversation.may_follow_up,
+    handed_by,
   }
 }
 

@@ -1,5 +1,5 @@
-// Handing conversations to someone who can correct them.
-import calls
+// Handing conversations to someone who can correct them, and taking them back.
+import calls { Seen }
 import server/backend { Tx, User }
 import server/private_rows { Private }
 import ./access { Conversation, Maintainer }
@@ -67,4 +67,16 @@ fn chosen_reference(db: State, maintainer: Maintainer, choice: Choice) -> Refere
 
 fn out_of_date(why: Str) -> calls.CallError {
   calls.invalid("Nothing was handed over, because {why}. Choose again.").with_code("out_of_date")
+}
+
+// Returns a conversation to its senders. `seen_step` is that of the handover that he saw.
+export mutation take_back(user: User, edit db: State, edit tx: Tx, id: Text, seen_step: Seen<Int>) {
+  _ = access.maintainer_for(user)
+  handover =
+    owed.lasting_handover(db, id) else fail calls.invalid("That handover has already ended.")
+  seen_step.check_unchanged(handover.step, "It has been handed over again since you saw it.")
+  stamp = db.next_stamp(tx)
+  db.handovers.insert((id, stamp.step), Handover { taker: none, stamp })
+  returned = owed.in_conversation(db, id).filter(use => use.stamp.step < handover.step)
+  correction_mail.notify_correctors(db, edit tx, returned)
 }

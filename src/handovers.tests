@@ -1,5 +1,6 @@
 import calls { Edit, Seen }
 import tasks
+import test_tabs { css }
 import server/scenarios { TestClient }
 import ./account { joined, signed_in }
 import ./conversations
@@ -177,5 +178,89 @@ test "of two maintainers who hand over at once, one gets all and the other none"
     expect statuses[0] != statuses[1]
     expect [to_correct(bo).size, to_correct(cy).size]
       == statuses.map(won => if won { 2 } else { 0 })
+  })
+}
+
+// ## Taking back
+
+// The handover on the maintainer's screen of #41.
+pub fn seen_handover(maintainer: TestClient) -> Seen<Int> {
+  history = maintainer.send(Server.conversations.history(conversation_id("#41")))
+  Seen.of(history.handover?.step else panic("no handover lasts"))
+}
+
+pub fn take_41_back(person: TestClient, seen: Seen<Int>) {
+  person.send(Server.handovers.take_back(conversation_id("#41"), seen))
+}
+
+test "a maintainer takes a handover back, and the history has both" with test_tabs {
+  play(() => {
+    ((ann, mo, a), bo, cy) = (set_up_correction(), new_helper("bo"), new_helper("cy"))
+    hand_all(mo, "bo")
+    _ = send_to(cy, "#41", a)
+    expect bo.open_tab("/corrections").texts(css(".handed")) == ["Handed over to you by mo"]
+    anns = ann.open_tab("/conversations/{conversation_id("#41")}")
+    expect anns.texts(css(".handover")) == ["This has been handed to bo, until the next follow-up."]
+    expect anns.count(css(".handed")) == 0
+    expect take_41_back(bo, seen_handover(mo)) fails e and e.kind is :forbidden
+
+    tab = new_maintainer("mel").open_tab("/conversations/{conversation_id("#41")}")
+    since = quiet_point()
+    tab.click("Take it back")
+    expect to_correct(ann) == ["#41"] and to_correct(bo).is_empty() and mailed(since) == ["ann"]
+    expect tab.count(css(".handover")) == 0
+      and tab.texts(css(".summary")) == [
+        "ann sent version 1 of Slow build",
+        "mo handed it over to bo",
+        "cy sent version 1 of Slow build",
+        "mel took the handover back",
+      ]
+    expect known_as(bo, "#41") == "#41"
+    expect bo.send(Server.corrections.follow_up(first_due(ann))) fails e and e.kind is :forbidden
+  })
+}
+
+test "an old screen doesn't take back a newer handover, or hand over what was taken back" {
+  play(() => {
+    ((ann, mo, _), (bo, bo_id)) = (set_up_correction(), invited("bo"))
+    untouched = choose_all(mo)
+    hand_all(mo, "bo")
+    first = seen_handover(mo)
+    hand_all(mo, "bo")
+    expect take_41_back(mo, first) fails e and e.message.contains("handed over again")
+    (second, handed) = (seen_handover(mo), choose_all(mo))
+    take_41_back(mo, second)
+    expect take_41_back(mo, second) fails e and e.message.contains("already ended")
+    for chosen in [untouched, handed] {
+      expect mo.send(Server.handovers.hand_over(chosen, bo_id)) fails e and e.code == "out_of_date"
+    }
+
+    expect to_correct(ann) == ["#41"] and to_correct(bo).is_empty()
+  })
+}
+
+test "undoing a follow-up doesn't bring back a handover that was replaced since" {
+  play(() => {
+    ((ann, mo, a), bo, cy) = (set_up_correction(), new_helper("bo"), new_helper("cy"))
+    hand_all(mo, "bo")
+    tick = tick_first(bo)
+    _ = send_to(ann, "#41", a)
+    hand_all(mo, "cy")
+    takes_back = each(false, true)
+    if takes_back { take_41_back(mo, seen_handover(mo)) }
+    bo.send(Server.corrections.undo(tick))
+    expect to_correct(bo).is_empty()
+    expect to_correct(cy).is_empty() == takes_back and to_correct(ann).is_empty() != takes_back
+  })
+}
+
+test "a handover lasts while nothing needs correcting, and can be taken back then" {
+  play(() => {
+    ((ann, mo, a), bo, takes_back) = (set_up_correction(), new_helper("bo"), each(false, true))
+    hand_all(mo, "bo")
+    mo.send(Server.marking.unmark(Seen.of(marking.first_mark(mo, a))))
+    if takes_back { take_41_back(mo, seen_handover(mo)) }
+    marking.take_back(mo, a, 1, "Don't, after all.")
+    expect to_correct(bo).is_empty() == takes_back and to_correct(ann).is_empty() != takes_back
   })
 }

@@ -30,6 +30,7 @@ li::before {
 }
 
 .follow-up::before { background: var(--success) }
+.cover::before { background: var(--muted-foreground) }
 details { border: 0 }
 .summary { margin: 0; font-weight: 500 }
 .struck { text-decoration: line-through }

@@ -1,8 +1,11 @@
 // Everything that one conversation has been sent, and what it still needs.
+import calls
 import locale
 import widgets/dialog
-import ../../src/conversations { Event, SentText, VersionText }
+import widgets/toasts
+import ../../src/conversations { Event, SentText, ShownHandover, VersionText }
 import ../../src/corrections
+import ../../src/handovers
 import ./reference { OutsideLink, short_name }
 import ./reply_text { ReplyText }
 import ./shell { Shell }
@@ -24,6 +27,7 @@ view ConversationScreen(id: Text) at "/conversations/{id}" in Shell {
     } else {
       <p class="alert success">"Nothing here needs correcting."</p>
     }
+    if @history.handover is some(handover) { <HandoverNotice id={id} handover={handover}/> }
   </div>
   <h2>"What happened"</h2>
   <ol class="timeline reading" tabindex="-1">
@@ -31,9 +35,27 @@ view ConversationScreen(id: Text) at "/conversations/{id}" in Shell {
       match entry.what {
         :sent(sent) => <UseEntry entry={entry} sent={sent} texts={@history.texts}/>
         :followed_up(texts) => <FollowUpEntry entry={entry} texts={texts}/>
+        :handed_over(taker) => <CoverEntry entry={entry} deed="handed it over to {taker}"/>
+        :taken_back => <CoverEntry entry={entry} deed="took the handover back"/>
       }
     }
   </ol>
+}
+
+view HandoverNotice(id: Text, handover: ShownHandover) {
+  live decision = calls.deciding_on(handover.step)
+
+  fn take_back() {
+    await Server.handovers.take_back(id, @decision.seen)
+    toasts.show("It's back with its senders.", kind: :success)
+  }
+
+  <div class="alert notice handover">
+    <p>"This has been handed to {handover.taker}, until the next follow-up."</p>
+    if handover.may_take_back {
+      <button class="small" on.click={await take_back()}>"Take it back"</button>
+    }
+  </div>
 }
 
 view UseEntry(entry: Event, sent: SentText, texts: [VersionText]) {
@@ -89,5 +111,12 @@ view FollowUpEntry(entry: Event, texts: [Text]) {
     for i, text in texts key i {
       <div class="correction settled"><ReplyText text={text}/></div>
     }
+  </li>
+}
+
+view CoverEntry(entry: Event, deed: Str) {
+  <li class="cover">
+    <p class="summary">"{entry.person} {deed}"</p>
+    <small class="muted">{locale.date_time(entry.at)}</small>
   </li>
 }

@@ -15,7 +15,7 @@ view CorrectionsScreen() at "/corrections" in Shell {
     <hgroup>
       <h1>"To correct"</h1>
       <p>
-        "You sent advice here that has been taken back. Post the correction, and then tick it off."
+        "Advice that was sent here has been taken back. Post the correction, and then tick it off."
       </p>
     </hgroup>
   </header>

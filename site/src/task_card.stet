@@ -20,6 +20,9 @@ pub view TaskCard(item: Task, children: view()) {
 
   <article class="card stack task" tabindex="-1">
     <h2>children()</h2>
+    if item.handed_by is some(maintainer) {
+      <p class="handed muted">"Handed over to you by {maintainer}"</p>
+    }
     for correction in item.due.corrections key correction.marked_step {
       <CorrectionSlip item={item} correction={correction}/>
     }
