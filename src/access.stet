@@ -5,7 +5,7 @@ import server/backend { User }
 import server/members { Member }
 import server/private_rows { Private }
 import ./owed
-import ./records { Answer, FollowUp, Mark, Reference, Use, Version, VersionKey }
+import ./records { Answer, FollowUp, Mark, Reason, Reference, Use, Version, VersionKey }
 import ./roles { Role }
 import ./state { State }
 
@@ -180,6 +180,23 @@ pub fn find_conversation(db: State, viewer: Viewer, id: Str) -> Conversation? {
 pub fn conversation(db: State, viewer: Viewer, id: Str) -> Conversation {
   find_conversation(db, viewer, id)
     else fail calls.not_found("That isn't one of your conversations.")
+}
+
+// This is the only way to look inside a saved reason, as main.stet claims.
+pub fn reason(seen: Conversation, saved: Private<Reason>) -> Reason {
+  claim saved.owner == seen.id
+
+  copy saved.read(private_rows.read_as(seen.id))
+    else panic("a reason is saved for its conversation")
+}
+
+pub fn conversation_on_list(db: State, viewer: Viewer, id: Text) -> Conversation {
+  found = conversation(db, viewer, id)
+  if not owed.correctors_in(db, id).has(viewer.id) {
+    fail calls.forbidden("That conversation isn't on your list.")
+  }
+
+  found
 }
 
 pub fn conversation_to_follow_up(db: State, viewer: Viewer, id: Str) -> Conversation {

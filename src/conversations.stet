@@ -27,6 +27,8 @@ pub data Event { key id: Text, person: Text, at: Moment, may_undo: Bool, what: H
 pub type Happening =
   | sent(SentText)
   | followed_up(corrections: List<Text>)
+  | asked_for_cover(reason: Text)
+  | withdrew
   | handed_over(taker: Text)
   | taken_back
 
@@ -60,6 +62,15 @@ export query history(user: User, db: State, id: Text) -> History {
     by_step.push((saved.stamp.step, follow_up_event(db, viewer, follow_up_id, saved)))
   }
 
+  for saved in db.requests.all().under(id).values() {
+    what: Happening = match saved.reason {
+      some(reason) => :asked_for_cover(access.reason(conversation, reason))
+      none => :withdrew
+    }
+
+    by_step.push((saved.stamp.step, fixed_event(db, saved.stamp, what)))
+  }
+
   for saved in db.handovers.all().under(id).values() {
     what: Happening = match saved.taker {
       some(taker) => :handed_over(account.name_of(db, taker.id))
@@ -69,7 +80,7 @@ export query history(user: User, db: State, id: Text) -> History {
     by_step.push((saved.stamp.step, fixed_event(db, saved.stamp, what)))
   }
 
-  to_do = corrections.task_for(db, viewer, conversation)
+  to_do = corrections.task_for(db, viewer, conversation, owed.correctors_in(db, id).has(viewer.id))
   History {
     reference: conversation.reference,
     to_do: if to_do.due.corrections.is_empty() { none } else { to_do },

@@ -3,19 +3,23 @@ import calls { Seen }
 import server/backend { Tx, User }
 import ./access { Conversation, Viewer }
 import ./account
+import ./cover
 import ./owed
 import ./records { FollowUp, Use, VersionKey }
 import ./roles { Role }
 import ./state { State }
 
 // A conversation that needs correcting. `fixed_answer_ids` are those of its answers that have a
-// better version to send. If the viewer is its taker, `handed_by` names who handed it over.
+// better version to send. If the viewer is its taker, `handed_by` names who handed it over. If
+// it's on her list she may ask for cover, and `request` is her reason if she has.
 pub data Task {
   reference: Text,
   due: Due,
   fixed_answer_ids: List<Text>,
   may_follow_up: Bool,
   handed_by: Text?,
+  is_on_list: Bool,
+  request: Text?,
 }
 
 // All that a tick would clear. The page sends this back with the tick, which is refused if any of
@@ -91,7 +95,7 @@ export query mine(user: User, db: State) -> List<Task> {
 
   viewer = access.viewer_for(user)
   ids = owed.list_for_helper(db, viewer.id)
-  listed = ids.map(id => task_for(db, viewer, access.conversation(db, viewer, id)))
+  listed = ids.map(id => task_for(db, viewer, access.conversation(db, viewer, id), true))
   prove every i, id in ids { listed[i].due.conversation_id == id }
   listed
 }
@@ -109,7 +113,7 @@ export query my_latest(user: User, db: State) -> List<Done> {
   })
 }
 
-pub fn task_for(db: State, viewer: Viewer, conversation: Conversation) -> Task {
+pub fn task_for(db: State, viewer: Viewer, conversation: Conversation, is_on_list: Bool) -> Task {
   claim result.due.conversation_id == conversation.id and result.due.is_exact(db)
   claim result.due == due_in(db, conversation.id)
   claim result.may_follow_up == conversation.may_follow_up
@@ -122,12 +126,15 @@ pub fn task_for(db: State, viewer: Viewer, conversation: Conversation) -> Task {
     else => none
   }
 
+  asked = if is_on_list { cover.open_request(db, viewer.id, conversation.id) } else { none }
   Task {
     reference: conversation.reference,
     due,
     fixed_answer_ids: answer_ids.filter(id => db.answers.get(id)?.is_retired == false),
     may_follow_up: conversation.may_follow_up,
     handed_by,
+    is_on_list,
+    request: asked.map(saved => access.reason(conversation, saved)),
   }
 }
 

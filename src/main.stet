@@ -17,8 +17,8 @@ import ./people
 import ./routes
 import ./state { database }
 
-// Only access.reference can look inside a saved reference. This doesn't cover a copy of its text.
-claim never uses private_rows.read_as except [access.reference]
+// Only these can look inside a saved reference or reason. This doesn't cover a copy of its text.
+claim never uses private_rows.read_as except [access.reference, access.reason]
 
 fn main() {
   system.private_file_modes()  // so that this machine's other users can't read what it saves

@@ -178,6 +178,13 @@ pub fn corrector_of(db: State, use: Use) -> Text {
   }
 }
 
+// The ids of those whose lists a conversation is on, each once.
+pub fn correctors_in(db: State, id: Text) -> List<Text> {
+  claim every user_id: Text { result.has(user_id) == is_on_list(db, user_id, id) }
+
+  Set.of(in_conversation(db, id).map(use => corrector_of(db, use))).into_list()
+}
+
 // The uses that one helper has to correct, oldest first. One that she both sent and was handed
 // comes twice.
 fn for_helper(db: State, id: Text) -> List<Use> {

@@ -1,4 +1,5 @@
 // The rows that the server saves. A form shows the message that follows each `where`.
+import unicode
 import server/private_rows { Private }
 
 pub type UserName = Text
@@ -19,6 +20,10 @@ pub type Correction = Text
 pub type Reference = Text
   where not it.is_blank() and it.char_count() <= 500,
     "Enter a link or a reference, of up to 500 characters."
+
+pub type Reason = Text
+  where not unicode.trim(it).is_empty() and it.char_count() <= 200,
+    "Give a reason, of up to 200 characters."
 
 pub type Topics = List<Text> where it.size <= 6 and it.all(topic => topic.char_count() <= 30)
 
@@ -64,3 +69,7 @@ pub data Handover { taker: Taker?, stamp: Stamp }
 
 // `reference` is the one that the maintainer saw, which is now hers to read too.
 pub data Taker { id: Text, reference: Private<Reference> } where reference.owner == id
+
+// A helper asked for cover, or withdrew that if there's no `reason`. A reason's owner is its
+// conversation, so only whoever may see that can read it.
+pub data Request { reason: Private<Reason>?, stamp: Stamp }

@@ -7,6 +7,7 @@ import ./answers
 import ./conversations
 import ./correction_mail
 import ./corrections
+import ./cover
 import ./handovers
 import ./library
 import ./marking
@@ -31,6 +32,7 @@ pub fn add(edit router: backend.Router) {
   answers.add_routes(edit router)
   conversations.add_routes(edit router)
   corrections.add_routes(edit router)
+  cover.add_routes(edit router)
   handovers.add_routes(edit router)
   library.add_routes(edit router)
   marking.add_routes(edit router)

@@ -4,7 +4,9 @@ import unicode
 import server/members
 import server/saved_state
 import server/store
-import ./records { Answer, FollowUp, Handover, Mark, Stamp, Use, UserName, Version, VersionKey }
+import ./records {
+  Answer, FollowUp, Handover, Mark, Request, Stamp, Use, UserName, Version, VersionKey,
+}
 import ./roles { Role }
 
 pub type State {
@@ -19,6 +21,9 @@ pub type State {
   // By the conversation's id and the stamp's step.
   pub handovers: store.Table<(Text, Int), Handover, store.InMemory, HandoverIndexes> =
     store.Table(),
+
+  // By the conversation's id, the helper's id and the stamp's step.
+  pub requests: store.Table<(Text, Text, Int), Request> = store.Table(),
   pub readonly last_step: Int = 0,
 }
 
@@ -106,6 +111,18 @@ pub fn State.last_handover_step(self, conversation_id: Str) -> Int? {
   @handovers.all().under(conversation_id).reversed().limit(1).keys().first()?.1
 }
 
+// The step of her latest request or withdrawal in a conversation.
+pub fn State.last_request_step(self, user_id: Str, conversation_id: Str) -> Int? {
+  claim if result is some(last) { @requests.row((conversation_id, user_id, last)) is not none }
+  claim every step: Int {
+    if @requests.row((conversation_id, user_id, step)) is not none {
+      result is some(last) and step <= last
+    }
+  }
+
+  @requests.all().under((conversation_id, user_id)).reversed().limit(1).keys().first()?.2
+}
+
 // This is for a key that came from a saved row, since a version is never deleted.
 pub fn State.version(self, key: VersionKey) -> Version {
   @versions.get(key) else panic("a saved row names a version that doesn't exist")
@@ -136,8 +153,17 @@ pub State is saved_state.Stored {
   // This runs after every change, whichever mutation, job or sign-up made it. If a rule is broken,
   // nothing is saved. A `proved require` shows that no mutation can break its rule.
   fn rules(before: State, after: State, edit tx: saved_state.Tx) {
-    State { names, answers, versions, marks, uses: _, follow_ups: _, handovers, last_step: _ } =
-      after
+    State {
+      names,
+      answers,
+      versions,
+      marks,
+      uses: _,
+      follow_ups: _,
+      handovers,
+      requests: _,
+      last_step: _,
+    } = after
 
     only_own_name = names.all_changes(before.names, (member_id, _, _) => member_id == tx.user_id)
     tx.guard_rule(
@@ -217,6 +243,12 @@ pub State is saved_state.Stored {
       handovers_are_honest(before, after, tx),
     )
     proved require kept_handovers
+
+    kept_requests = tx.keeps_rule(
+      "a request for cover is never forged, changed or deleted",
+      requests_are_honest(before, after, tx),
+    )
+    proved require kept_requests
   }
 
   // A release also tests these on the rows that it starts with.
@@ -268,6 +300,14 @@ pub State is saved_state.Stored {
     proved require kept_handover_order
     proved require if before.handovers_are_past() and checks.have_passed() {
       after.handovers_are_past()
+    }
+
+    requests_in_order =
+      after.requests.all_changes(before.requests, (key, _, _) => key.2 <= after.last_step)
+    kept_request_order = checks.keeps_rule("no request is ahead of the steps", requests_in_order)
+    proved require kept_request_order
+    proved require if before.requests_are_past() and checks.have_passed() {
+      after.requests_are_past()
     }
   }
 }
@@ -344,6 +384,16 @@ fn handovers_are_honest(before: State, after: State, tx: saved_state.Tx) -> Bool
   })
 }
 
+fn requests_are_honest(before: State, after: State, tx: saved_state.Tx) -> Bool {
+  after.requests.all_changes(before.requests, (key, old_row, new_row) => {
+    added = new_row else return false
+    old_row is none
+      and key.1 == tx.user_id
+      and key.2 == added.stamp.step
+      and is_fresh(added.stamp, before, after, tx)
+  })
+}
+
 fn leaves_no_stray_tick(before: State, after: State) -> Bool {
   after.uses.all_old_rows(before.uses, use => {
     not use.was_sent
@@ -365,7 +415,11 @@ pub fn State.offers(self, key: VersionKey) -> Bool {
 // No row is ahead of its time. So a new follow-up covers every mark and use so far, and none covers
 // one that's still to come. `invariants` proves each part of this for every saved State.
 pub spec fn State.is_in_order(self) -> Bool {
-  @follow_ups_are_past() and @uses_are_past() and @marks_are_past() and @handovers_are_past()
+  @follow_ups_are_past()
+    and @uses_are_past()
+    and @marks_are_past()
+    and @handovers_are_past()
+    and @requests_are_past()
 }
 
 spec fn State.follow_ups_are_past(self) -> Bool {
@@ -389,6 +443,12 @@ spec fn State.marks_are_past(self) -> Bool {
 spec fn State.handovers_are_past(self) -> Bool {
   every key: (Text, Int) {
     if @handovers.row(key) is not none { key.1 <= @last_step }
+  }
+}
+
+spec fn State.requests_are_past(self) -> Bool {
+  every key: (Text, Text, Int) {
+    if @requests.row(key) is not none { key.2 <= @last_step }
   }
 }
 

@@ -190,3 +190,26 @@ test "a handover is never changed or deleted" {
   saved_state.run_rules(before, after, edit tx)
   expect tx.broken_rule is not none
 }
+
+fn add_request(edit db: State, user_id: Str, helper_id: Str) {
+  stamp = stamp_by(edit db, user_id)
+  db.requests.put(("41", helper_id, stamp.step), Request { reason: none, stamp })
+}
+
+test "a request for cover is never forged, changed or deleted" {
+  expect is_allowed("ann", db => add_request(edit db, "ann", "ann"))
+  expect not is_allowed("bo", maintainer, db => add_request(edit db, "ann", "bo"))
+  expect not is_allowed("bo", maintainer, db => add_request(edit db, "bo", "ann"))
+
+  var before = State {}
+  add_request(edit before, "ann", "ann")
+  var after = copy before, tx = saved_state.fake_tx("ann", Moment.epoch(), maintainer)
+  if each(false, true) {
+    after.requests.remove(("41", "ann", 1))
+  } else {
+    _ = after.requests.update(("41", "ann", 1), request => { request.stamp.at += 1s })
+  }
+
+  saved_state.run_rules(before, after, edit tx)
+  expect tx.broken_rule is not none
+}

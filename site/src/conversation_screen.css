@@ -36,3 +36,4 @@ details { border: 0 }
 .struck { text-decoration: line-through }
 summary { width: fit-content; padding-block: 0.25rem; color: var(--muted-foreground); font-weight: 400 }
 .settled { border-color: var(--border); background: var(--muted) }
+.reason { margin: 0 }

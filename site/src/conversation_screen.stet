@@ -35,6 +35,12 @@ view ConversationScreen(id: Text) at "/conversations/{id}" in Shell {
       match entry.what {
         :sent(sent) => <UseEntry entry={entry} sent={sent} texts={@history.texts}/>
         :followed_up(texts) => <FollowUpEntry entry={entry} texts={texts}/>
+        :asked_for_cover(reason) => <CoverEntry
+          entry={entry}
+          deed="asked for cover"
+          reason={reason}
+        />
+        :withdrew => <CoverEntry entry={entry} deed="withdrew the request for cover"/>
         :handed_over(taker) => <CoverEntry entry={entry} deed="handed it over to {taker}"/>
         :taken_back => <CoverEntry entry={entry} deed="took the handover back"/>
       }
@@ -114,9 +120,10 @@ view FollowUpEntry(entry: Event, texts: [Text]) {
   </li>
 }
 
-view CoverEntry(entry: Event, deed: Str) {
+view CoverEntry(entry: Event, deed: Str, reason: Str? = none) {
   <li class="cover">
     <p class="summary">"{entry.person} {deed}"</p>
     <small class="muted">{locale.date_time(entry.at)}</small>
+    if reason is some(words) { <p class="correction settled reason">{words}</p> }
   </li>
 }

@@ -5,6 +5,7 @@ import widgets/relative_time { RelativeTime }
 import widgets/toasts
 import ../../src/corrections { Due, DueCorrection, Task }
 import ./copying { CopyButton }
+import ./cover_request { AskButton, RequestNotice }
 import ./reference { OutsideLink, short_name }
 import ./reply_text { ReplyText }
 
@@ -26,9 +27,11 @@ pub view TaskCard(item: Task, children: view()) {
     for correction in item.due.corrections key correction.marked_step {
       <CorrectionSlip item={item} correction={correction}/>
     }
+    if item.request is some(reason) { <RequestNotice item={item} reason={reason}/> }
     <div class="row">
       <CopyButton text={message_for(item.due)} label="Copy the correction"/>
       <OutsideLink reference={item.reference}/>
+      if item.is_on_list { <AskButton item={item}/> }
       if item.may_follow_up {
         <button
           class="primary end"

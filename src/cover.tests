@@ -1,0 +1,106 @@
+import calls { Seen }
+import test_tabs { BrowserTab, css }
+import server/scenarios { TestClient }
+import ./corrections { set_up_correction, tick_first, to_correct }
+import ./handovers { hand_all, seen_handover, take_41_back }
+import ./main { play }
+import ./marking { first_mark, take_back }
+import ./people { new_helper }
+import ./references { conversation_id }
+import ./uses { send_to }
+import ./conversations
+
+with scenarios
+
+pub fn ask_about(person: TestClient, reference: Str, reason: Reason = "The thread is locked") {
+  person.send(Server.cover.ask(conversation_id(reference), reason))
+}
+
+pub fn withdraw_from(person: TestClient, reference: Str) {
+  person.send(Server.cover.withdraw(conversation_id(reference)))
+}
+
+pub fn ask_by_form(tab: BrowserTab, button: Str, reason: Str) {
+  tab.click(button)
+  tab.type("Why can't you correct it?", reason)
+  tab.click("Ask the maintainers")
+}
+
+// The reasons that her cards show.
+fn requests_of(person: TestClient) -> List<Text> {
+  person.send(Server.corrections.mine()).filter_map(item => copy item.request)
+}
+
+test "a helper asks for cover, asks again and withdraws" with test_tabs {
+  play(() => {
+    ann = set_up_correction().0
+    tab = ann.open_tab("/corrections")
+    ask_by_form(tab, "Ask for cover in #41", "The thread is locked")
+    expect tab.texts(css(".request p")) == ["You asked for cover: The thread is locked"]
+    ask_by_form(tab, "Ask again in #41", "é".repeat(200))
+    expect requests_of(ann) == ["é".repeat(200)]
+    tab.click("Withdraw my request in #41")
+    expect tab.count(css(".request")) == 0 and to_correct(ann) == ["#41"]
+    expect withdraw_from(ann, "#41") fails e and e.kind is :not_found
+
+    tab.click("#41")
+    expect tab.texts(css(".cover .summary"))
+      == ["ann asked for cover", "ann asked for cover", "ann withdrew the request for cover"]
+    expect tab.texts(css(".reason")) == ["The thread is locked", "é".repeat(200)]
+  })
+}
+
+test "a reason that's blank or too long is refused, by the page and by the server" with test_tabs {
+  play(() => {
+    (ann, reason) = (set_up_correction().0, each(Text("  "), Text("\u{a0}"), "x".repeat(201)))
+    tab = ann.open_tab("/corrections")
+    ask_by_form(tab, "Ask for cover in #41", reason)
+    expect tab.has_text(css("dialog"), "Give a reason, of up to 200 characters.")
+    post = ann.with_header("idempotency-key", "ask").post(
+      "/_calls/cover/ask",
+      "\{\"id\": \"{conversation_id("#41")}\", \"reason\": \"{reason}\"}",
+    )
+    expect post.contains("Give a reason") and requests_of(ann).is_empty()
+  })
+}
+
+test "she can only ask about a conversation that's on her list" {
+  play(() => {
+    ((ann, mo, a), bo) = (set_up_correction(), new_helper("bo"))
+    expect ask_about(bo, "#41") fails e and e.kind is :not_found
+    _ = send_to(bo, "#41", a, 2)
+    for person in [copy bo, copy mo] {
+      expect ask_about(person, "#41") fails e and e.kind is :forbidden
+    }
+
+    hand_all(mo, "bo")
+    expect ask_about(ann, "#41") fails e and e.kind is :forbidden
+    ask_about(bo, "#41", "I'm away")
+    expect requests_of(bo) == ["I'm away"]
+    expect ann.send(Server.conversations.history(conversation_id("#41"))).to_do is some(item)
+      and not item.is_on_list
+      and item.request is none
+  })
+}
+
+test "a handover or a follow-up ends a request, unless the follow-up is undone" {
+  play(() => {
+    (ann, mo, a) = set_up_correction()
+    ask_about(ann, "#41")
+    tick = tick_first(ann)
+    _ = send_to(ann, "#41", a)
+    expect requests_of(ann).is_empty()
+    ann.send(Server.corrections.undo(tick))
+    expect requests_of(ann) == ["The thread is locked"]
+
+    mo.send(Server.marking.unmark(Seen.of(first_mark(mo, a))))
+    take_back(mo, a, 1, "Don't, after all.")
+    expect requests_of(ann) == ["The thread is locked"]
+
+    hand_all(mo, "ann")
+    expect requests_of(ann).is_empty()
+    ask_about(ann, "#41", "It's still locked")
+    take_41_back(mo, seen_handover(mo))
+    expect requests_of(ann) == ["It's still locked"]
+  })
+}
