@@ -39,6 +39,10 @@ pub fn is_active(member: Member) -> Bool {
   member.role >= Role.helper.rank() and not member.disabled and not member.invited
 }
 
+pub fn is_active_maintainer(member: Member) -> Bool {
+  is_active(member) and member.role >= Role.maintainer.rank()
+}
+
 // ## The library
 // The whole team may read all of it.
 

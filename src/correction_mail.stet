@@ -1,11 +1,14 @@
 // Tells a helper by email that she has conversations to correct, since a volunteer may not open the
-// app for weeks. The mail has no references in it.
+// app for weeks, and tells maintainers when she asks for cover. No mail has a reference or a
+// reason.
 import error
 import smtp
 import server/backend { Tx }
 import server/jobs
 import server/mail
+import server/members { Member }
 import ./access
+import ./cover
 import ./mail_settings { Mailer }
 import ./owed
 import ./records { Use, VersionKey }
@@ -15,6 +18,11 @@ import ./state { database, State }
 data Notices {}
 
 Notices is jobs.Queue { name = "correction_notices" }
+
+// Each job holds a maintainer's id.
+data CoverNotices {}
+
+CoverNotices is jobs.Queue { name = "cover_notices" }
 
 // Call this in the change that puts something on her list.
 pub fn notify(edit tx: Tx, user_id: Str) {
@@ -33,6 +41,14 @@ pub fn notify_of_mark(db: State, edit tx: Tx, key: VersionKey) {
   notify_correctors(db, edit tx, db.uses.all_with_key(it => it.sent_version, key).values())
 }
 
+// Call this in the change that asks for cover. One mail counts all of the requests.
+pub fn notify_maintainers(edit tx: Tx) {
+  for member in tx.members.list().items.filter(access.is_active_maintainer) {
+    CoverNotices {}.remove_for(edit tx, member.id)
+    CoverNotices {}.add(edit tx, member.id, member.id)
+  }
+}
+
 // Sends the notices until the server stops. account_mail logs what's wrong with the settings.
 pub fn send_notices() {
   (mailer, site_url) = (mail_settings.mailer(), mail_settings.site_url()) catch _ { return }
@@ -44,6 +60,16 @@ pub fn send_notices() {
     :one_peer,
     job => send_notice(mailer, site_url, job.value),
     options,
+  )
+}
+
+pub fn send_cover_notices() {
+  (mailer, site_url) = (mail_settings.mailer(), mail_settings.site_url()) catch _ { return }
+  CoverNotices {}.run_calls(
+    database,
+    :one_peer,
+    job => send_cover_notice(mailer, site_url, job.value),
+    jobs.Options { give_up: :not_ever },
   )
 }
 
@@ -60,14 +86,30 @@ fn send_notice(mailer: Mailer, site_url: Href, user_id: Text) {
     "An answer that you sent has been taken back"
   }
 
+  link: Href = "{site_url}/corrections"
+  text = "You have {ids.size.with_noun("conversation", "conversations")} to go back to. The corrections are ready to copy:\n\n{link}\n"
+  send(mailer, member, subject, text)
+}
+
+// This too counts afresh, and the notice ends once no request counts.
+fn send_cover_notice(mailer: Mailer, site_url: Href, user_id: Text) {
+  member = database.members().get(user_id) else return
+  count = cover.asked_about(database.state()).size
+  if count == 0 or not access.is_active_maintainer(member) { return }
+
+  link: Href = "{site_url}/progress"
+  text = "Cover has been asked for in {count.with_noun("conversation", "conversations")}. You can hand corrections over here:\n\n{link}\n"
+  send(mailer, member, "A helper has asked for cover", text)
+}
+
+fn send(mailer: Mailer, member: Member, subject: Str, text: Str) {
   address =
     smtp.Address.parse_international(member.name) else fail jobs.give_up(error.other("bad address"))
-  link: Href = "{site_url}/corrections"
   message = smtp.Mail {
     sender: smtp.Mailbox { name: "", address: mailer.sender },
     to: [smtp.Mailbox { name: "", address }],
     subject,
-    text: "You have {ids.size.with_noun("conversation", "conversations")} to go back to. The corrections are ready to copy:\n\n{link}\n",
+    text,
   }
 
   with mail.Transport = mailer.relay { jobs.require_sent(mail.try_send("", message)) }

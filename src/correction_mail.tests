@@ -1,6 +1,8 @@
 import calls { Edit, Seen }
 import server/scenarios { Checkpoint, checkpoint, last_as_reply, set_peer, wait }
+import ./account { signed_in }
 import ./corrections { first_due, set_up_correction, tick_first }
+import ./cover { ask_about, withdraw_from }
 import ./handovers { hand_all }
 import ./main { play }
 import ./marking { add_fixed_answer, first_mark, take_back }
@@ -129,5 +131,45 @@ test "a taker gets one mail, and then the mail for whatever the handover covers"
     since = checkpoint()
     _ = mo.send(Server.marking.reword(b, 1, Edit.of("That frees nothing.", "Nothing."), true))
     expect mailed(since) == ["ann", "cy"]
+  })
+}
+
+test "a request is mailed to the active maintainers and admins, with only a count and a link" {
+  play(() => {
+    ((ann, _, a), bo, _) = (set_up_correction(), new_helper("bo"), new_maintainer("mel"))
+    admin = signed_in("admin")
+    admin.send(Server.people.set_disabled(invited("cy", :maintainer).1, true))
+    admin.send(Server.people.invite("di", "di@example.com", :maintainer))
+    for number in 41..=43 { _ = send_to(bo, "#{number}", a) }
+    ask_about(bo, "#41")
+    ask_about(bo, "#42")
+    since = quiet_point()
+    ask_about(ann, "#41")
+    expect mailed(since) == ["admin", "mel", "mo"]
+    expect since.outgoing_calls("MAIL di@example.com").is_empty()
+    mail = last_as_reply(since.outgoing_calls("MAIL mo@example.com"))
+    expect mail.contains("in 2 conversations") and mail.contains("https://app.example/progress")
+    expect since.places_reached("#41").is_empty() and since.places_reached("locked").is_empty()
+  })
+}
+
+test "a request's mail that was held up is skipped if no request counts, or he was demoted" {
+  play(() => {
+    ((ann, mo, a), (_, mel_id)) = (set_up_correction(), invited("mel", :maintainer))
+    since = quiet_point()
+    set_peer("smtp", :down)
+    ask_about(ann, "#41")
+    signed_in("admin").send(Server.people.set_role(mel_id, :helper))
+    change = each(0..4)
+    match change {
+      0 => wait(80h)
+      1 => withdraw_from(ann, "#41")
+      2 => _ = tick_first(ann)
+      else => mo.send(Server.marking.unmark(Seen.of(first_mark(mo, a))))
+    }
+
+    set_peer("smtp", :ok)
+    wait(30m)
+    expect mailed(since).join(" ") == if change == 0 { "admin mo" } else { "" }
   })
 }

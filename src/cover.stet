@@ -3,6 +3,7 @@ import calls
 import server/backend { Tx, User }
 import server/private_rows { Private }
 import ./access
+import ./correction_mail
 import ./owed
 import ./records { Request }
 import ./state { State }
@@ -57,6 +58,17 @@ pub fn open_request(db: State, user_id: Str, conversation_id: Text) -> Private<R
   db.requests.get((conversation_id, user_id, step))?.reason
 }
 
+// The ids of the conversations where a request counts, each once.
+pub fn asked_about(db: State) -> List<Text> {
+  claim every id: Text {
+    result.has(id) == any user_id: Text { is_asking(db, user_id, id) and owed.is_on_list(db, user_id, id) }
+  }
+
+  Set.of(db.requests.all().keys().map(key => copy key.0))
+    .into_list()
+    .filter(id => owed.correctors_in(db, id).any(user_id => open_request(db, user_id, id) is not none))
+}
+
 // ## Asking and withdrawing
 
 export mutation ask(user: User, edit db: State, edit tx: Tx, id: Text, reason: Reason) {
@@ -65,6 +77,7 @@ export mutation ask(user: User, edit db: State, edit tx: Tx, id: Text, reason: R
   stamp = db.next_stamp(tx)
   request = Request { reason: Private(conversation.id, reason), stamp }
   db.requests.insert((id, viewer.id, stamp.step), request)
+  correction_mail.notify_maintainers(edit tx)
 }
 
 export mutation withdraw(user: User, edit db: State, edit tx: Tx, id: Text) {

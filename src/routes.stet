@@ -46,6 +46,7 @@ pub fn add(edit router: backend.Router) {
   router.background(() => account_mail.send_codes(database))
   router.background(() => account_mail.send_links(database))
   router.background(() => correction_mail.send_notices())
+  router.background(() => correction_mail.send_cover_notices())
 }
 
 // Says who sent each request.
