@@ -33,7 +33,7 @@ pub fn notify(edit tx: Tx, user_id: Str) {
 
 // Tells whoever has to correct these uses.
 pub fn notify_correctors(db: State, edit tx: Tx, uses: [Use]) {
-  for user_id in Set.of(uses.map(use => owed.corrector_of(db, use))) { notify(edit tx, user_id) }
+  for user_id in owed.correctors_of(db, uses) { notify(edit tx, user_id) }
 }
 
 // Call this in the change that marks a version.

@@ -61,12 +61,16 @@ pub fn open_request(db: State, user_id: Str, conversation_id: Text) -> Private<R
 // The ids of the conversations where a request counts, each once.
 pub fn asked_about(db: State) -> List<Text> {
   claim every id: Text {
-    result.has(id) == any user_id: Text { is_asking(db, user_id, id) and owed.is_on_list(db, user_id, id) }
+    result.has(id) == any user_id: Text {
+      is_asking(db, user_id, id) and owed.is_on_list(db, user_id, id)
+    }
   }
 
   Set.of(db.requests.all().keys().map(key => copy key.0))
     .into_list()
-    .filter(id => owed.correctors_in(db, id).any(user_id => open_request(db, user_id, id) is not none))
+    .filter(
+      id => owed.correctors_in(db, id).any(user_id => open_request(db, user_id, id) is not none)
+    )
 }
 
 // ## Asking and withdrawing

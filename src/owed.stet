@@ -178,11 +178,20 @@ pub fn corrector_of(db: State, use: Use) -> Text {
   }
 }
 
+// The ids of those who have to correct these uses, each once.
+pub fn correctors_of(db: State, uses: [Use]) -> List<Text> {
+  claim every user_id: Text {
+    result.has(user_id) == any use in uses { falls_to(db, user_id, use) }
+  }
+
+  Set.of(uses.map(use => corrector_of(db, use))).into_list()
+}
+
 // The ids of those whose lists a conversation is on, each once.
 pub fn correctors_in(db: State, id: Text) -> List<Text> {
   claim every user_id: Text { result.has(user_id) == is_on_list(db, user_id, id) }
 
-  Set.of(in_conversation(db, id).map(use => corrector_of(db, use))).into_list()
+  correctors_of(db, in_conversation(db, id))
 }
 
 // The uses that one helper has to correct, oldest first. One that she both sent and was handed

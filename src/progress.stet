@@ -1,16 +1,27 @@
 // What maintainers see of how the team is getting on with its corrections.
 import fields
-import server/backend { User }
-import ./access { Maintainer }
+import unicode
+import server/backend { Request, User }
+import server/members { Member }
+import ./access { Conversation, Maintainer }
 import ./account
+import ./cover
 import ./handovers { Choice }
 import ./owed
 import ./records { Mark, Use, VersionKey }
 import ./roles { Role }
-import ./state { State }
+import ./state { database, State }
 
 // `retractions` has the newest first, and `waiting` has the longest wait first.
-pub data Progress { retractions: List<Retraction>, waiting: List<Waiting>, corrected: Int }
+pub data Progress {
+  retractions: List<Retraction>,
+  waiting: List<Waiting>,
+  corrected: Int,
+  team: List<Teammate>,
+}
+
+// Anyone with an account. No two have the same `name`.
+pub data Teammate { key id: Text, name: Text, is_active: Bool }
 
 // A misleading version. The two counts are of conversations.
 pub data Retraction {
@@ -22,31 +33,68 @@ pub data Retraction {
   corrected: Int,
 }
 
-// A conversation that needs correcting, and the helpers whose lists it's on.
+// A conversation that needs correcting, and the helpers whose lists it's on. `helpers` has their
+// names, to sort and search by.
 pub data Waiting {
   conversation_id: Text,
   reference: Text,
+  correctors: List<Corrector>,
   helpers: Text,
+  needs_someone: Bool,
   since: Moment,
   choice: Choice,
 }
 
+// `request` is her reason, if she has a request that counts.
+pub data Corrector { person: Teammate, request: Text? }
+
 pub Waiting is fields.Fields
 
-export query overview(user: User, db: State) -> Progress {
+// Who is active is kept with the accounts, which a query that takes the State can't read.
+export query overview(user: User, request: Request) -> Progress {
+  everyone = database.members().list().items
+  database.read(request, db => overview_of(user, db, everyone))
+}
+
+fn overview_of(user: User, db: State, everyone: [Member]) -> Progress {
   claim succeeds == (user.role >= Role.maintainer.rank())
   claim if succeeds { is_exact(db, result.waiting) }
 
   maintainer = access.maintainer_for(user)
   marks = db.marks.all().to_list().sorted_by(((_, mark)) => mark.stamp.step).reversed()
   misled = misled_conversations(db)
-  waiting = waiting_among(db, maintainer, misled)
+  team = teammates(db, everyone)
+  waiting = waiting_among(db, maintainer, Map.of(team, it => (copy it.id, copy it)), misled)
   Progress {
     retractions: marks.map(((key, mark)) => retraction(db, key, mark)),
     corrected: misled.size - waiting.size,
     waiting,
+    team,
   }
 }
+
+// A name that's shared is followed by its address. So is one that could pass for such a pair.
+fn teammates(db: State, everyone: [Member]) -> List<Teammate> {
+  var counts = Map<Text, Int>()
+  for member in everyone {
+    counts.get_or_insert(name_key(account.name_of(db, member.id)), 0) += 1
+  }
+
+  everyone
+    .map(member => {
+      name = account.name_of(db, member.id)
+      is_clear = counts.get(name_key(name)) == 1 and not name.has('@')
+      Teammate {
+        id: member.id,
+        name: if is_clear { name } else { "{name} ({member.name})" },
+        is_active: access.is_active(member),
+      }
+    })
+    .sorted_by(it => name_key(it.name))
+}
+
+// A page draws any run of spaces as one.
+fn name_key(name: Str) -> Text { unicode.name_key(unicode.words(name).join(" ")) }
 
 // These are exactly the conversations that need correcting, each once.
 spec fn is_exact(db: State, waiting: [Waiting]) -> Bool {
@@ -91,7 +139,12 @@ fn reached_ids(db: State, key: VersionKey) -> List<Text> {
   db.uses.all_with_key(it => it.sent_version, key).values().map(use => copy use.conversation_id)
 }
 
-fn waiting_among(db: State, maintainer: Maintainer, ids: [Text]) -> List<Waiting> {
+fn waiting_among(
+  db: State,
+  maintainer: Maintainer,
+  team: Map<Text, Teammate>,
+  ids: [Text],
+) -> List<Waiting> {
   claim succeeds and every id: Text {
     (ids.has(id) and owed.needs_correcting(db, id))
       == (any row in result { row.conversation_id == id })
@@ -99,7 +152,7 @@ fn waiting_among(db: State, maintainer: Maintainer, ids: [Text]) -> List<Waiting
 
   claim if succeeds and ids.all_distinct(id => id) { result.all_distinct(it => it.conversation_id) }
 
-  ids.filter_map(id => waiting_in(db, maintainer, id)).sorted_by(it => it.since)
+  ids.filter_map(id => waiting_in(db, maintainer, team, id)).sorted_by(it => it.since)
 }
 
 fn retraction(db: State, key: VersionKey, mark: Mark) -> Retraction {
@@ -117,20 +170,40 @@ fn retraction(db: State, key: VersionKey, mark: Mark) -> Retraction {
 }
 
 // Returns none if the conversation needs no correction.
-fn waiting_in(db: State, maintainer: Maintainer, id: Text) -> Waiting? {
+fn waiting_in(db: State, maintainer: Maintainer, team: Map<Text, Teammate>, id: Text) -> Waiting? {
   claim succeeds and (result is not none) == owed.needs_correcting(db, id)
   claim if succeeds and result is some(row) { row.conversation_id == id }
 
   uses = owed.in_conversation(db, id)
   since = try uses.map(use => owed_since(db, use)).min()
-  helper_ids = Set.of(uses.map(use => owed.corrector_of(db, use)))
   conversation = access.conversation(db, maintainer.viewer, id)
+  correctors =
+    owed.correctors_of(db, uses).map(user_id => corrector(db, team, conversation, user_id))
   Waiting {
     conversation_id: id,
     reference: conversation.reference,
-    helpers: helper_ids.map(user_id => account.name_of(db, user_id)).join(", "),
+    helpers: correctors.map(it => copy it.person.name).join(", "),
+    needs_someone: correctors.any(it => it.request is not none)
+      or not correctors.any(it => it.person.is_active),
+    correctors,
     since,
     choice: handovers.choice_of(db, maintainer, conversation),
+  }
+}
+
+fn corrector(
+  db: State,
+  team: Map<Text, Teammate>,
+  conversation: Conversation,
+  user_id: Str,
+) -> Corrector {
+  // Anyone who isn't in `team` has joined, and been active, since that was read a moment ago.
+  person = team.get(user_id)
+    else Teammate { id: user_id, name: account.name_of(db, user_id), is_active: true }
+  Corrector {
+    person,
+    request: cover.open_request(db, user_id, conversation.id)
+      .map(saved => access.reason(conversation, saved)),
   }
 }
 

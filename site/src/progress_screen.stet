@@ -1,10 +1,8 @@
 // How far each correction has got. For anyone but a maintainer, the query is refused.
 import locale
-import extra/data_table { DataTable }
-import widgets/relative_time { RelativeTime }
-import ../../src/progress { Retraction, Waiting }
-import ./reference { short_name }
+import ../../src/progress { Retraction }
 import ./shell { Shell }
+import ./waiting_table { WaitingTable }
 
 view ProgressScreen() at "/progress" in Shell {
   live overview = await Server.progress.overview()
@@ -18,13 +16,14 @@ view ProgressScreen() at "/progress" in Shell {
   </header>
   <dl class="stats">
     <div><dt>"Conversations to correct"</dt><dd>"{@overview.waiting.size}"</dd></div>
+    <div><dt>"Need someone"</dt><dd>"{@overview.waiting.count(it => it.needs_someone)}"</dd></div>
     <div><dt>"Conversations corrected"</dt><dd>"{@overview.corrected}"</dd></div>
     <div><dt>"Versions taken back"</dt><dd>"{@overview.retractions.size}"</dd></div>
   </dl>
   <div class="with-aside">
     <div class="stack">
       <h2>"Still waiting"</h2>
-      <WaitingTable waiting={@overview.waiting}/>
+      <WaitingTable waiting={@overview.waiting} team={@overview.team}/>
     </div>
     <aside class="stack">
       <h2>"Taken back"</h2>
@@ -36,32 +35,6 @@ view ProgressScreen() at "/progress" in Shell {
       }
     </aside>
   </div>
-}
-
-view WaitingTable(waiting: List<Waiting>) {
-  live columns = [
-    data_table.column("reference", "Conversation", cell_class: "wraps"),
-    data_table.column("helpers", "Helpers", cell_class: "wraps"),
-    data_table.column("since", "Listed", searchable: false),
-  ]
-  live table =
-    data_table.table(waiting, row => row.conversation_id, @columns, default_sort: "since")
-
-  <DataTable
-    table={@table}
-    label="Conversations to correct"
-    empty="Nobody is waiting for a correction."
-  >
-    view cell(row, field) {
-      match field {
-        "reference" => <a class="row-link" href="/conversations/{row.conversation_id}">
-          {short_name(row.reference)}
-        </a>
-        "since" => <RelativeTime at={row.since} is_past={true}/>
-        else => "{row.helpers}"
-      }
-    }
-  </DataTable>
 }
 
 view RetractionCard(retraction: Retraction) {
