@@ -33,7 +33,7 @@ export mutation hand_over(
 ) {
   maintainer = access.maintainer_for(user)
   if not (tx.members.get(taker_id) is some(member) and access.is_active(member)) {
-    fail calls.invalid("Choose someone who is active on the team.", field: "taker_id")
+    fail calls.invalid("Nothing was handed over. Choose someone who is active on the team.")
   }
 
   if chosen.is_empty() { fail calls.invalid("Choose the conversations to hand over.") }

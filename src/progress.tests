@@ -1,9 +1,10 @@
-import calls { Edit }
+import calls { Edit, Seen }
 import test_tabs { css }
-import server/scenarios { wait }
+import server/scenarios { becomes_true, wait }
 import ./account { signed_in }
-import ./corrections { set_up_correction, tick_first }
+import ./corrections { set_up_correction, tick_first, to_correct }
 import ./cover { ask_about, withdraw_from }
+import ./handovers { hand_all }
 import ./main { play }
 import ./marking { add_fixed_answer, take_back }
 import ./people { invited, new_helper, new_maintainer }
@@ -117,5 +118,75 @@ test "people with the same name are told apart" {
       == ["ann (ann@example.com)", "Ann (bo@example.com)", "ann (ann@example.com) (cy@example.com)"]
     tab.type("Whose list", "Ann (bo@example.com)")
     expect tab.texts(css("td a")) == ["#42"]
+  })
+}
+
+// ## Handing over
+
+test "a maintainer hands over a conversation, or all of a narrowed list's pages" {
+  play(() => {
+    ((ann, mo, a), bo, (cy, cy_id)) = (set_up_correction(), new_helper("bo"), invited("cy"))
+    for number in 1..=30 { _ = send_to(bo, "ticket {number}", a) }
+    mo.send(Server.people.invite("di", "di@example.com", :helper))
+    tab = mo.open_tab("/progress")
+    expect tab.texts(css("[name=taker_id] option"))
+      == ["Choose a taker", "Admin", "ann", "bo", "cy", "mo"]
+    expect tab.is_disabled("Hand over 0 conversations")
+    tab.type("Whose list", "bo")
+    tab.click("Choose all 30")
+    tab.type("Taker", "cy")
+    tab.click("Hand over 30 conversations")
+    expect to_correct(cy).size == 30 and to_correct(bo).is_empty() and to_correct(ann) == ["#41"]
+    expect tab.count(css("td a")) == 0
+
+    tab.type("Whose list", "Everyone's lists")
+    tab.click("Select #41")
+    tab.type("Taker", "mo")
+    tab.click("Hand over 1 conversation")
+    expect to_correct(mo) == ["#41"] and tab.texts(css("td .correctors"))[0] == "mo"
+    mo.send(Server.people.set_disabled(cy_id, true))
+    expect becomes_true(15s, () => tab.texts(css(".stats dd")) == ["31", "30", "0", "1"])
+  })
+}
+
+test "his save is refused if what he chose has moved on, even though his screen has followed" {
+  play(() => {
+    ((ann, mo, a), bo, cy) = (set_up_correction(), new_helper("bo"), new_helper("cy"))
+    _ = send_to(ann, "#42", a)
+    tab = mo.open_tab("/progress")
+    tab.type("Whose list", "ann")
+    tab.click("Choose all 2")
+    tab.type("Taker", "bo")
+    _ = ann.send(Server.corrections.follow_up(Seen.of(ann.send(Server.corrections.mine())[1].due)))
+    expect becomes_true(15s, () => tab.is_visible("No longer waiting"))
+    tab.click("Hand over 2 conversations")
+    expect tab.has_text(
+      css("body"),
+      "Nothing was handed over, because #42 no longer needs correcting.",
+    )
+    expect tab.texts(css("td a")) == ["#41"] and to_correct(ann) == ["#41"]
+
+    tab.click("Select #41")
+    hand_all(new_maintainer("mel"), "cy")
+    expect becomes_true(15s, () => tab.texts(css("td .correctors")) == ["cy"])
+    tab.click("Hand over 1 conversation")
+    expect tab.has_text(css("body"), "#41 has been handed over or taken back since you chose it.")
+    expect to_correct(cy) == ["#41"] and to_correct(bo).is_empty()
+  })
+}
+
+test "if the taker has been disabled meanwhile, nothing is handed over and his choice stays" {
+  play(() => {
+    ((ann, mo, _), (_, bo_id)) = (set_up_correction(), invited("bo"))
+    tab = mo.open_tab("/progress")
+    tab.click("Select #41")
+    tab.type("Taker", "bo")
+    mo.send(Server.people.set_disabled(bo_id, true))
+    has_followed = each(false, true)
+    if has_followed { wait(15s) }
+    tab.click("Hand over 1 conversation")
+    expect to_correct(ann) == ["#41"] and tab.is_checked("Select #41")
+    expect tab.value("Taker") == ""
+    expect has_followed or tab.has_text(css("main form"), "Choose someone who is active")
   })
 }

@@ -15,6 +15,7 @@ pub view AskButton(item: Task) {
   if @is_open {
     <dialog.Dialog aria-label="Ask for cover" on.close={@is_open = false}>
       <form
+        key={item.due.conversation_id}
         on.submit={
           await Server.cover.ask(item.due.conversation_id, form)
           @is_open = false

@@ -11,7 +11,9 @@ view ProgressScreen() at "/progress" in Shell {
   <header>
     <hgroup>
       <h1>"Progress"</h1>
-      <p>"If a helper is away or has left, open the conversation and follow it up yourself."</p>
+      <p>
+        "If a helper is away or has left, hand her conversations to someone else, or follow them up yourself."
+      </p>
     </hgroup>
   </header>
   <dl class="stats">

@@ -1,3 +1,3 @@
-.correctors { margin: 0; padding: 0; list-style: none }
+.correctors { margin: 0; padding: 0.25rem 0; list-style: none }
 .correctors small { display: block }
 select { width: auto; max-width: 16rem }
