@@ -1,15 +1,18 @@
 // Plays generated histories on the real server, and compares each person's list, the progress
 // figures and every refusal with a plain model. The model has no steps. It replays what happened,
-// keeping a flag on each use, which a mark raises and a follow-up lowers.
+// keeping a flag on each use, which a mark raises and a follow-up lowers. A second replay says who
+// holds each use, and who is asking for cover.
 import calls { Edit, Seen }
 import server/scenarios { Reply, TestClient, kill, move_clock, start }
 import ./answers
 import ./conversations
 import ./corrections { Due }
+import ./cover { Reason }
+import ./handovers { Choice }
 import ./library { add_answer }
 import ./main { play }
 import ./marking { Correction }
-import ./people { new_helper, new_maintainer }
+import ./people { invited }
 import ./progress
 import ./references
 import ./uses { send_to }
@@ -34,10 +37,14 @@ type Action =
   | tick_old_screen(Age)
   | undo(person: Person, age: Age)
   | retire_or_restore(Question)
+  | ask(person: Person, thread: Thread)
+  | hand_over(taker: Person, thread: Thread?, age: Age)  // With no thread, all that were waiting.
+  | go_back_on(Promise)
   | rare(Mishap)
 
+type Promise = request(person: Person, thread: Thread) | handover(Thread)
 type Mishap = unmark(Age) | strike_out(Age) | restart | set_clock_back
-type Actions = List<Action> where it.size <= 24
+type Actions = List<Action> where it.size <= 30
 
 // Every history starts with these, so that even a short one has something to correct and to undo.
 const opening: List<Action> = [
@@ -93,16 +100,40 @@ test "the model agrees on histories that are seldom generated" with scenarios {
   }
 }
 
+test "the model agrees on handovers and requests that are seldom generated" with scenarios {
+  match each(0..3) {
+    // An undone tick has ended neither Bo's handover nor his request, but the next handover does.
+    0 => play_history([
+      :hand_over(:bo, :forum, 0), :ask(:bo, :forum), :tick(:ann, :forum), :undo(:ann, 0),
+      :hand_over(:mo, :forum, 0), :go_back_on(:request(:bo, :forum)),
+      :go_back_on(:handover(:forum)), :hand_over(:bo, :forum, 1),
+    ])
+    // Ann takes the chat, where she sent nothing. Her tick there goes with a use that she strikes
+    // out.
+    1 => play_history([
+      :undo(:bo, 0), :hand_over(:ann, none, 0), :tick(:ann, :chat),
+      :send(:ann, :chat, :slow_build, 0), :rare(:strike_out(0)), :tick(:ann, :chat),
+      :reword(0, false, true), :tick(:ann, :chat),
+    ])
+    // Bo's request stops counting with the handover, and counts again once he sends bad advice.
+    else => play_history([
+      :hand_over(:bo, :forum, 0), :ask(:bo, :forum), :go_back_on(:handover(:forum)),
+      :rare(:restart), :send(:bo, :forum, :slow_build, 1), :go_back_on(:request(:bo, :forum)),
+    ])
+  }
+}
+
 fn play_history(actions: [Action]) {
   play(() => {
-    people = [new_helper("ann"), new_helper("bo"), new_maintainer("mo")]
+    accounts = [invited("ann"), invited("bo"), invited("mo", :maintainer)]
+    people = accounts.map(it => copy it.0)
     answer_ids = Question.all.map(it => add_answer(people[2], it.name, "Try 1."))
-    team = Team { people, answer_ids }
+    team = Team { people, user_ids: accounts.map(it => copy it.1), answer_ids }
     var model = Model {}
     for step in opening + actions {
       act(team, edit model, step)
       compare_lists(team, edit model)
-      compare_progress(team, model)
+      compare_progress(team, edit model)
     }
   })
 }
@@ -120,7 +151,23 @@ data ModelTick { id: Text, person: Person, thread: Thread }
 // `serial` is new whenever the version is marked, or marked again.
 data ModelMark { version: Wording, correction: Correction, serial: Int }
 
-type Event = sent(ModelUse) | marked(Wording) | unmarked(Wording) | ticked(ModelTick)
+type Event =
+  | sent(ModelUse)
+  | marked(Wording)
+  | unmarked(Wording)
+  | ticked(ModelTick)
+  | asked(person: Person, thread: Thread, reason: Text?)
+  | handed(thread: Thread, taker: Person?)
+
+// Who has taken each thread and each use, and who is asking for cover.
+data Cover {
+  takers: Map<Thread, Person> = Map(),
+  holders: Map<Text, Person> = Map(),
+  reasons: Map<(Person, Thread), Text> = Map(),
+}
+
+// A row that was once on the progress screen, and how often it had been handed over or taken back.
+data Row { thread: Thread, choice: Choice, handings: Int }
 
 // A card that was once on someone's list, and what the model said was needed then.
 data Screen { person: Person, thread: Thread, due: Due, needed: List<(ModelUse, ModelMark)> }
@@ -131,6 +178,7 @@ data Model {
   marks: List<ModelMark> = [],
   events: List<Event> = [],
   screens: List<Screen> = [],
+  overviews: List<List<Row>> = [],
   serial: Int = 0,
 }
 
@@ -142,7 +190,52 @@ fn Model.ticks(self) -> List<ModelTick> {
   @events.filter_map(event => if event is :ticked(tick) { some(copy tick) } else { none })
 }
 
+fn Model.cover(self) -> Cover {
+  var now = Cover {}, so_far = List<ModelUse>()
+  for event in @events {
+    ending: (Thread, Person?, Bool) = match event {
+      :sent(use) => {
+        so_far.push(use)
+        now.holders[use.id] = use.person
+        continue
+      }
+      :asked(person, thread, reason) => {
+        _ = now.reasons.swap_remove((person, thread))
+        if reason is some(words) { now.reasons[(person, thread)] = words }
+        continue
+      }
+      :handed(thread, taker) => (thread, taker, taker is not none)
+      :ticked(tick) => (tick.thread, none, true)
+      else => continue
+    }
+
+    (thread, taker, ends_requests) = ending
+    _ = now.takers.swap_remove(thread)
+    if taker is some(person) { now.takers[thread] = person }
+    for use in so_far.filter(it => it.thread == thread) {
+      now.holders[use.id] = taker else use.person
+    }
+
+    if ends_requests { now.reasons.retain((key, _) => key.1 != thread) }
+  }
+
+  now
+}
+
+fn Model.list_of(self, person: Person) -> List<Thread> {
+  holders = @cover().holders
+  threads_of(@flagged().filter(use => holders[use.id] == person))
+}
+
+fn Model.handings_in(self, thread: Thread) -> Int {
+  @events.count(event => event is :handed(there, _) and there == thread)
+}
+
 fn Model.may_tick(self, person: Person, thread: Thread) -> Bool {
+  @keeps_ticks(person, thread) or @cover().takers.get(thread) == person
+}
+
+fn Model.keeps_ticks(self, person: Person, thread: Thread) -> Bool {
   person == :mo or @sent().any(use => use.person == person and use.thread == thread)
 }
 
@@ -170,6 +263,7 @@ fn Model.flagged(self) -> List<ModelUse> {
       :ticked(tick) => for edit flag in flags {
         if flag.0.thread == tick.thread { flag.1 = false }
       }
+      :asked(_, _, _) | :handed(_, _) => {}
     }
   }
 
@@ -226,10 +320,12 @@ fn pick<T: Copy>(items: [T], age: Age) -> T? {
 
 // ## Taking each action on both the server and the model
 
-data Team { people: List<TestClient>, answer_ids: List<Text> }
+data Team { people: List<TestClient>, user_ids: List<Text>, answer_ids: List<Text> }
 
 fn Team.client(self, person: Person) -> read TestClient { @people[Int(person)] }
 fn Team.id_of(self, question: Question) -> Text { @answer_ids[Int(question)] }
+
+fn id_of(thread: Thread) -> Text { references.conversation_id(thread.name) }
 
 // Returns whether a call was accepted, once that agrees with the model. A refusal mustn't be a 500.
 fn is_accepted(reply: Reply, should_be: Bool) -> Bool {
@@ -259,7 +355,7 @@ fn act(team: Team, edit model: Model, step: Action) {
     }
     :tick(person, thread) => {
       // Mo's screen has every conversation, so this also tries ticks that aren't allowed.
-      opening_it = Server.conversations.history(references.conversation_id(thread.name))
+      opening_it = Server.conversations.history(id_of(thread))
       (to_do, needed) = (team.client(:mo).send(opening_it).to_do, model.needed_in(thread))
       expect (to_do is none) == needed.is_empty()
       if to_do is some(item) {
@@ -273,6 +369,31 @@ fn act(team: Team, edit model: Model, step: Action) {
       undo(team, edit model, person, tick)
     }
     :retire_or_restore(question) => retire_or_restore(team, edit model, question)
+    :ask(person, thread) => {
+      reason: Reason = "Reason {model.serial}."
+      reply = team.client(person).post_call(Server.cover.ask(id_of(thread), reason))
+      if is_accepted(reply, model.list_of(person).has(thread)) {
+        model.events.push(:asked(person, thread, reason))
+      }
+    }
+    :go_back_on(:request(person, thread)) => {
+      reply = team.client(person).post_call(Server.cover.withdraw(id_of(thread)))
+      if is_accepted(reply, model.cover().reasons.has((person, thread))) {
+        model.events.push(:asked(person, thread, none))
+      }
+    }
+    :hand_over(taker, thread, age) => if pick(model.overviews, age) is some(rows) {
+      hand_over(team, edit model, taker, rows.filter(row => thread is none or thread == row.thread))
+    }
+    :go_back_on(:handover(thread)) => {
+      shown = team.client(:mo).send(Server.conversations.history(id_of(thread))).handover
+      taker = copy model.cover().takers.get(thread)
+      expect shown?.taker == taker.map(person => Text(person.name))
+      taking_back = Server.handovers.take_back(id_of(thread), Seen.of(shown?.step else 0))
+      if is_accepted(team.client(:mo).post_call(taking_back), taker is not none) {
+        model.events.push(:handed(thread, none))
+      }
+    }
     :rare(:unmark(age)) => if pick(model.marks, age) is some(mark) {
       unmark(team, edit model, mark.version)
     }
@@ -361,10 +482,21 @@ fn undo(team: Team, edit model: Model, person: Person, tick: ModelTick) {
   }
 }
 
+fn hand_over(team: Team, edit model: Model, taker: Person, rows: [Row]) {
+  is_valid = not rows.is_empty() and rows.all(row => {
+    not model.needed_in(row.thread).is_empty() and row.handings == model.handings_in(row.thread)
+  })
+
+  handing = Server.handovers.hand_over(rows.map(row => copy row.choice), team.user_ids[Int(taker)])
+  if is_accepted(team.client(:mo).post_call(handing), is_valid) {
+    for row in rows { model.events.push(:handed(row.thread, taker)) }
+  }
+}
+
 fn strike_out(team: Team, edit model: Model, use: ModelUse) {
   model.events.retain(event => event != :sent(use))
   hers = model.ticks().filter(tick => tick.person == use.person and tick.thread == use.thread)
-  undone = hers.filter(tick => not model.may_tick(tick.person, tick.thread))
+  undone = hers.filter(tick => not model.keeps_ticks(tick.person, tick.thread))
   model.events.retain(event => not undone.any(tick => event == :ticked(tick)))
   expect team.client(use.person).send(Server.uses.strike_out(use.id)) == not undone.is_empty()
 }
@@ -374,12 +506,14 @@ fn strike_out(team: Team, edit model: Model, use: ModelUse) {
 // This also keeps each new card, for a later tick from an old screen.
 fn compare_lists(team: Team, edit model: Model) {
   for person in Person.all {
-    threads = threads_of(model.flagged().filter(use => use.person == person))
+    (threads, now) = (model.list_of(person), model.cover())
     listed = team.client(person).send(Server.corrections.mine())
     expect listed.map(item => copy item.reference) == threads.map(thread => Text(thread.name))
     for i, thread in threads {
       screen = Screen { person, thread, due: listed[i].due, needed: model.needed_in(thread) }
       compare_card(team, screen)
+      expect listed[i].request == now.reasons.get((person, thread))
+      expect (listed[i].handed_by == "mo") == (now.takers.get(thread) == person)
       if not model.screens.has(screen) { model.screens.push(screen) }
     }
   }
@@ -397,14 +531,24 @@ fn compare_card(team: Team, screen: Screen) {
   expect shown.sorted() == expected.sorted()
 }
 
-fn compare_progress(team: Team, model: Model) {
+// This also keeps each new set of rows, for a later handover from an old screen.
+fn compare_progress(team: Team, edit model: Model) {
   (overview, flagged) = (team.client(:mo).send(Server.progress.overview()), model.flagged())
-  waiting = threads_of(flagged).map(thread => {
-    senders = Set.of(flagged.filter(use => use.thread == thread).map(use => use.person))
-    "{thread.name}: {senders.map(person => person.name).join(", ")}"
-  })
+  (now, waiting) = (model.cover(), threads_of(flagged))
+  expect overview.waiting.size == waiting.size
+  var rows = List<Row>()
+  for thread in waiting {
+    row = overview.waiting.first_where(it => it.reference == thread.name)
+      else panic("it isn't waiting")
+    holders = Set.of(flagged.filter(use => use.thread == thread).map(use => now.holders[use.id]))
+    reasons = holders.map(person => copy now.reasons.get((person, thread)))
+    expect row.helpers == holders.map(person => person.name).join(", ")
+    expect row.correctors.map(it => copy it.request) == reasons
+    expect row.needs_someone == reasons.any(reason => reason is not none)
+    rows.push(Row { thread, choice: row.choice, handings: model.handings_in(thread) })
+  }
 
-  expect overview.waiting.map(it => "{it.reference}: {it.helpers}").sorted() == waiting.sorted()
+  if not rows.is_empty() and model.overviews.last() != rows { model.overviews.push(rows) }
 
   misled = model.sent().filter(use => model.mark_on(use.version) is not none)
   expect overview.corrected == threads_of(misled).size - waiting.size
