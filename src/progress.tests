@@ -154,7 +154,7 @@ test "his save is refused if what he chose has moved on, even though his screen 
     ((ann, mo, a), bo, cy) = (set_up_correction(), new_helper("bo"), new_helper("cy"))
     _ = send_to(ann, "#42", a)
     tab = mo.open_tab("/progress")
-    tab.type("Whose list", "ann")
+    tab.type(each("Whose list", "Search"), "ann")
     tab.click("Choose all 2")
     tab.type("Taker", "bo")
     _ = ann.send(Server.corrections.follow_up(Seen.of(ann.send(Server.corrections.mine())[1].due)))

@@ -13,13 +13,15 @@ pub view WaitingTable(waiting: List<Waiting>, team: [Teammate]) {
   // The selected rows as they were when he chose them. They stay in the table even if they've left
   // the list, so that his save is refused and doesn't quietly do less than he chose.
   var chosen = List<Waiting>()
-  live chosen_ids = Set.of(@chosen.map(row => copy row.conversation_id))
+  live chosen_by_id = Map.of(@chosen, row => (copy row.conversation_id, copy row))
   live waiting_ids = Set.of(waiting.map(row => copy row.conversation_id))
   live only_needy = @query.filter_value("needs") != ""
   live person_id = @query.filter_value("person")
-  live narrowed = waiting.filter(
-    row => @chosen_ids.has(row.conversation_id) or fits(row, @only_needy, @person_id)
-  )
+  live narrowed = waiting.filter_map(row => match @chosen_by_id.get(row.conversation_id) {
+    // The search goes by these two fields, and would unselect a row that stopped matching.
+    some(was) => some(Waiting { ..row, reference: was.reference, helpers: was.helpers })
+    none => if fits(row, @only_needy, @person_id) { some(copy row) } else { none }
+  })
   live rows = @narrowed + @chosen.filter(row => not @waiting_ids.has(row.conversation_id))
   live listed_ids = Set.of(waiting.flat_map(row => row.correctors.map(it => copy it.person.id)))
   live columns = [
