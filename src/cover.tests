@@ -104,3 +104,16 @@ test "a handover or a follow-up ends a request, unless the follow-up is undone" 
     expect requests_of(ann) == ["It's still locked"]
   })
 }
+
+test "a reason that she began on one card doesn't turn up on another" with test_tabs {
+  play(() => {
+    (ann, _, a) = set_up_correction()
+    _ = send_to(ann, "#42", a)
+    tab = ann.open_tab("/corrections")
+    tab.click("Ask for cover in #41")
+    tab.type("Why can't you correct it?", "Zoe blocked me")
+    if each(false, true) { tab.reload() } else { tab.click("Cancel") }
+    tab.click("Ask for cover in #42")
+    expect tab.value("Why can't you correct it?") == ""
+  })
+}

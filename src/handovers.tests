@@ -1,11 +1,12 @@
 import calls { Edit, Seen }
 import tasks
 import test_tabs { css }
-import server/scenarios { TestClient }
+import server/scenarios { TestClient, kill, start }
 import ./account { joined, signed_in }
 import ./conversations
 import ./correction_mail { mailed, quiet_point }
 import ./corrections { first_due, set_up_correction, tick_first, to_correct }
+import ./cover { ask_about, ask_by_form }
 import ./main { play }
 import ./marking { add_fixed_answer }
 import ./people { id_of, invited, new_helper, new_maintainer }
@@ -262,5 +263,149 @@ test "a handover lasts while nothing needs correcting, and can be taken back the
     if takes_back { take_41_back(mo, seen_handover(mo)) }
     marking.take_back(mo, a, 1, "Don't, after all.")
     expect to_correct(bo).is_empty() == takes_back and to_correct(ann).is_empty() != takes_back
+  })
+}
+
+// ## From start to finish
+
+fn needing_someone(maintainer: TestClient) -> List<Text> {
+  waiting = maintainer.send(Server.progress.overview()).waiting
+  waiting.filter(it => it.needs_someone).map(it => copy it.reference)
+}
+
+test "Ann asks for cover, Mo hands it to Bo, and Bo ticks it off" with test_tabs {
+  play(() => {
+    ((ann, mo, _), bo, cy) = (set_up_correction(), new_helper("bo"), new_helper("cy"))
+    _ = new_maintainer("mel")
+    var since = quiet_point()
+    anns = ann.open_tab("/corrections")
+    ask_by_form(anns, "Ask for cover in #41", "The thread is locked")
+    expect mailed(since) == ["admin", "mel", "mo"]
+    expect to_correct(ann) == ["#41"] and needing_someone(mo) == ["#41"]
+    anns.click("Withdraw my request in #41")
+    expect needing_someone(mo).is_empty()
+    ask_by_form(anns, "Ask for cover in #41", "It's still locked")
+
+    since = quiet_point()
+    mos = mo.open_tab("/progress")
+    mos.click("Select #41")
+    mos.type("Taker", "bo")
+    mos.click("Hand over 1 conversation")
+    expect to_correct(ann).is_empty() and mos.texts(css(".stats dd")) == ["1", "0", "0", "1"]
+    expect mailed(since) == ["bo"]
+
+    bos = bo.open_tab("/corrections")
+    expect bos.texts(css(".task h2")) == ["#41"] and bos.texts(css("nav .badge")) == ["1"]
+    expect bos.texts(css(".correction")) == ["Don't delete it."]
+    expect bos.has_text(css(".source"), "sent by ann")
+      and bos.is_visible("Handed over to you by mo")
+    bos.click("I've followed up in #41")
+    expect mo.open_tab("/progress").texts(css(".retraction p")) == ["1 of 1 corrected"]
+    bos.click("#41")
+    expect bos.texts(css(".summary")) == [
+      "ann sent version 1 of Slow build",
+      "ann asked for cover",
+      "ann withdrew the request for cover",
+      "ann asked for cover",
+      "mo handed it over to bo",
+      "bo followed up",
+    ]
+    expect known_as(cy, "#41") is none
+  })
+}
+
+test "Mo hands all of a disabled helper's 1,000 conversations to Cy" with test_tabs {
+  set_time_limit(5m)
+  play(() => {
+    ((ann, mo, a), bo, (cy, cy_id)) = (set_up_correction(), new_helper("bo"), invited("cy"))
+    for number in 1..=999 { _ = send_to(ann, "ticket {number}", a) }
+    _ = send_to(bo, "#41", a)
+    mo.send(Server.people.set_disabled(id_of(mo, "ann"), true))
+    expect choose_all(mo).size == 1000 and needing_someone(mo).size == 999
+    other_ann = new_helper("di")
+    _ = other_ann.send(Server.account.rename(Edit.of("di", "ann")))
+    _ = send_to(other_ann, "#x", a)
+
+    since = quiet_point()
+    tab = mo.open_tab("/progress")
+    tab.type("Whose list", "ann (ann@example.com)")
+    tab.click("Choose all 1000")
+    tab.type("Taker", "cy")
+    tab.click("Hand over 1,000 conversations")
+    expect tab.texts(css(".stats dd")) == ["1001", "0", "0", "1"]
+    expect tab.count(css("td a")) == 0 and not tab.has_text(css("main"), "Nobody is waiting")
+    tab.close()
+    expect to_correct(cy).size == 1000 and mailed(since) == ["cy"]
+    expect to_correct(bo).is_empty() and to_correct(other_ann) == ["#x"]
+    mo.send(Server.people.set_disabled(cy_id, true))
+    expect needing_someone(mo).size == 1000
+  })
+}
+
+test "a sender's undone tick ends neither the handover nor the taker's request" with test_tabs {
+  play(() => {
+    ((ann, mo, _), bo, cy) = (set_up_correction(), new_helper("bo"), new_helper("cy"))
+    mel = new_maintainer("mel")
+    hand_all(mo, "bo")
+    ask_about(bo, "#41", "I'm away")
+    ticking = Server.corrections.follow_up(first_due(bo))
+    tab = ann.open_tab("/conversations/{conversation_id("#41")}")
+    tab.click("I've followed up in #41")
+    expect to_correct(bo).is_empty()
+    tab.click("Undo this follow-up")
+    expect to_correct(bo) == ["#41"]
+      and to_correct(ann).is_empty()
+      and needing_someone(mo) == ["#41"]
+    expect mo.open_tab("/progress").texts(css("td .correctors")) == ["bo Asked for cover: I'm away"]
+
+    hand_all(mo, "cy")
+    expect known_as(bo, "#41") == "#41"
+    expect bo.send(ticking) fails e and e.kind is :forbidden
+    since = quiet_point()
+    take_41_back(mel, seen_handover(mel))
+    expect to_correct(ann) == ["#41"] and to_correct(bo).is_empty() and to_correct(cy).is_empty()
+    expect mailed(since) == ["ann"] and needing_someone(mo).is_empty()
+    expect cy.send(ticking) fails e and e.kind is :forbidden
+  })
+}
+
+test "a taker's card opens the link that the maintainer saw" with test_tabs {
+  play(() => {
+    ((ann, mo, a), (cy, cy_id)) = (set_up_correction(), invited("cy"))
+    _ = send_to(ann, anns_link, a)
+    _ = send_to(new_helper("bo"), bos_link, a)
+    mo.send(Server.handovers.hand_over([copy choose_all(mo)[1]], cy_id))
+    tab = cy.open_tab("/corrections")
+    expect tab.attribute("Open the conversation", "href") == anns_link
+    tab.click("Send the fixed answer too")
+    expect tab.value("Where are you sending it?") == anns_link
+  })
+}
+
+test "a handover and a request are as they were after a restart" {
+  play(() => {
+    ((ann, mo, _), bo) = (set_up_correction(), new_helper("bo"))
+    hand_all(mo, "bo")
+    ask_about(bo, "#41")
+    opening = Server.conversations.history(conversation_id("#41"))
+    (list, overview, history) =
+      (bo.send(Server.corrections.mine()), mo.send(Server.progress.overview()), bo.send(opening))
+    kill()
+    start([])
+    expect bo.send(Server.corrections.mine()) == list and to_correct(ann).is_empty()
+    expect mo.send(Server.progress.overview()) == overview and bo.send(opening) == history
+  })
+}
+
+test "a handover is saved whole and once, even if the server crashes or its disk fails" {
+  play(() => {
+    ((ann, mo, a), (bo, bo_id)) = (set_up_correction(), invited("bo"))
+    _ = send_to(ann, "#42", a)
+    handing = Server.handovers.hand_over(choose_all(mo), bo_id)
+    same_call = mo.with_header("idempotency-key", "hand")
+    _ = simulate(() => same_call.post_call(handing))
+    same_call.send(handing)
+    expect to_correct(bo) == ["#41", "#42"]
+    expect bo.send(Server.conversations.history(conversation_id("#42"))).events.size == 2
   })
 }
