@@ -1,13 +1,15 @@
-import calls { Edit }
+import calls { Edit, Seen }
 import server/access_test { Customer }
 import server/scenarios { TestClient, anonymous, checkpoint, wait }
 import server/two_worlds
 import ./account { joined, signed_in }
 import ./corrections { first_due, set_up_correction, tick_first }
+import ./cover { ask_about }
+import ./handovers { choose_all, hand_all }
 import ./library { add_answer }
 import ./main { play }
 import ./marking { add_fixed_answer, take_back }
-import ./people { invited, new_helper, new_maintainer }
+import ./people { id_of, invited, new_helper, new_maintainer }
 import ./uses { send_to }
 import ./writing { Content, rewrite }
 import ./conversations
@@ -38,6 +40,8 @@ test "only maintainers can tell what a member's email address is" with scenarios
       () => admin.post_call(Server.people.invite("Ann", "ann@example.com", :helper)),
       () => admin.post_call(Server.people.invite("Ann", "amy@example.com", :helper)),
     )
+
+    expect bo.send(Server.handovers.take_back("", Seen.of(1))) fails e and e.kind is :forbidden
   })
 }
 
@@ -83,15 +87,62 @@ test "a helper who joins a conversation can't tell what link another helper gave
   })
 }
 
-test "a reference never reaches the log or a mail" with scenarios {
+// Cy is handed the link's conversation, and neither the other form of that link nor #41.
+test "a taker can't tell what other link was given for her conversation" with scenarios {
+  set_time_limit(5m)
+  two_worlds.run(play, worlds => {
+    ((ann, mo, id), bo, cy) = (set_up_correction(), new_helper("bo"), new_helper("cy"))
+    _ = send_to(ann, "https://code.example/9#issuecomment-5", id)
+    _ = worlds.secretly_either(
+      owner: bo,
+      outsiders: [cy],
+      () => bo.post_call(Server.uses.record(id, 1, "http://www.code.example/9/")),
+      () => bo.post_call(Server.uses.record(id, 1, "http://www.code.example/9#note_1")),
+    )
+
+    mo.send(Server.handovers.hand_over([copy choose_all(mo)[1]], id_of(mo, "cy")))
+    expect cy.send(Server.corrections.mine()).map(it => copy it.reference)
+      == ["https://code.example/9#issuecomment-5"]
+  })
+}
+
+// A helper who records a use in #41 is meant to read its reasons, so that write is left out.
+test "a helper can't tell what reason was given in a conversation that she has no part in"
+    with scenarios {
+  set_time_limit(5m)
+  two_worlds.run(
+    play,
+    worlds => {
+      ((ann, mo, id), bo) = (set_up_correction(), new_helper("bo"))
+      _ = send_to(ann, "#42", id)
+      mo.send(Server.handovers.hand_over([copy choose_all(mo)[1]], id_of(mo, "bo")))
+      _ = worlds.secretly_either(
+        owner: ann,
+        outsiders: [bo, anonymous()],
+        () => ann.post_call(Server.cover.ask(references.conversation_id("#41"), "Zoe blocked me")),
+        () => ann.post_call(Server.cover.ask(references.conversation_id("#41"), "Yan blocked me")),
+      )
+
+      ask_about(bo, "#42")
+    },
+    except: ["POST /_calls/uses/record"],
+  )
+}
+
+test "a reference or a reason never reaches the log or a mail" with scenarios {
   play(() => {
     (ann, mo, since) = (new_helper("ann"), new_maintainer("mo"), checkpoint())
     id = add_fixed_answer(mo)
     _ = send_to(ann, "Mail from Zoe", id)
     take_back(mo, id, 1, "Don't.")
     wait(1m)
-    _ = tick_first(ann)
+    ask_about(ann, "Mail from Zoe", "Zoe blocked me")
+    wait(1m)
+    hand_all(mo, "mo")
+    wait(1m)
+    _ = tick_first(mo)
     expect since.outgoing_calls("MAIL ann@example.com").size == 1
+    expect since.outgoing_calls("MAIL mo@example.com").size == 2
     expect since.places_reached("Zoe").is_empty()
   })
 }
@@ -139,6 +190,7 @@ fn add_corrections(name: Str, user: TestClient, maintainer: TestClient) {
   fix = Edit.of(saved, Content { ..saved, text: "Upgrade." })
   _ = maintainer.send(Server.writing.revise(id, fix, "", [1], "Don't wait."))
   _ = tick_first(user)
+  ask_about(user, "{name}'s ticket 2")
   _ = user.send(Server.conversations.reference_of(references.conversation_id("{name}'s ticket 2")))
 }
 
