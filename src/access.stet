@@ -135,8 +135,14 @@ fn handed_reference(db: State, viewer: Viewer, id: Str) -> Private<Reference>? {
     }
   }
 
-  handovers = db.handovers.all().under(id).values()
-  copy handovers.last_where(it => it.taker?.id == viewer.id)?.taker?.reference
+  keys = db.handovers.all().under(id).keys()
+  prove every step: Int {
+    if owed.hands_to(db, viewer.id, id, step) { keys.has((id, step)) }
+  }
+
+  last = try keys.last_where(key => db.handovers.get(key)?.taker?.id == viewer.id)
+  prove owed.hands_to(db, viewer.id, id, last.1)
+  db.handovers.get(last)?.taker?.reference
 }
 
 pub fn find_conversation(db: State, viewer: Viewer, id: Str) -> Conversation? {
@@ -165,6 +171,24 @@ pub fn find_conversation(db: State, viewer: Viewer, id: Str) -> Conversation? {
         any named: Use {
           is_sent_to(db, named, id) and reference(viewer, named.reference) == found.reference
         }
+      }
+    }
+  }
+
+  // A helper never knows it by any but one that she typed, or else one that she was handed.
+  claim if result is some(found) and not viewer.is_maintainer {
+    if has_recorded_in(db, viewer.id, id) {
+      any own: Use {
+        owed.is_saved(db, own)
+          and own.conversation_id == id
+          and own.stamp.user_id == viewer.id
+          and reference(viewer, own.reference) == found.reference
+      }
+    } else {
+      any step: Int {
+        db.handovers.row((id, step))?.taker is some(taker)
+          and taker.id == viewer.id
+          and reference(viewer, taker.reference) == found.reference
       }
     }
   }

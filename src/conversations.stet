@@ -5,6 +5,7 @@ import ./account
 import ./corrections { Task }
 import ./owed
 import ./records { FollowUp, Stamp, Use }
+import ./roles { Role }
 import ./state { State }
 
 // `events` has the oldest first. `to_do` is none unless the conversation needs correcting.
@@ -46,6 +47,13 @@ pub fn status_of(db: State, use: Use) -> Status {
 }
 
 export query history(user: User, db: State, id: Text) -> History {
+  // A helper reads it, with its reference and reasons, only if she has had a part in it.
+  claim if user.role < Role.maintainer.rank() {
+    succeeds
+      == (user.role >= Role.helper.rank()
+        and (access.has_recorded_in(db, user.id, id) or access.was_handed(db, user.id, id)))
+  }
+
   claim if succeeds { (result.to_do is not none) == owed.needs_correcting(db, id) }
   claim if succeeds and result.to_do is some(item) {
     item.due.conversation_id == id and item.due.is_exact(db)

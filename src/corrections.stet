@@ -213,6 +213,16 @@ export mutation follow_up(user: User, edit db: State, edit tx: Tx, seen: Seen<Du
     not owed.needs_correcting(db, seen.value.conversation_id)
   }
 
+  // It ends any handover or request there just by being saved, so undoing it brings them back.
+  claim if succeeds and (old db).is_in_order() {
+    every user_id: Text {
+      not owed.is_taker(db, user_id, seen.value.conversation_id)
+        and not cover.is_asking(db, user_id, seen.value.conversation_id)
+    }
+  }
+
+  claim identical(db.handovers, old db.handovers) and identical(db.requests, old db.requests)
+
   // The rest of the record is as it was.
   claim if succeeds {
     (old db).follow_ups.row(result) is none

@@ -85,6 +85,23 @@ pub spec fn is_on_list(db: State, helper_id: Str, conversation_id: Str) -> Bool 
   }
 }
 
+// Whoever has been handed what, nothing is left off every list, and nothing else is on one.
+pub proof fn everything_is_on_a_list(db: State, id: Text) {
+  claim needs_correcting(db, id) == any user_id: Text { is_on_list(db, user_id, id) }
+
+  prove every use: Use {
+    if is_outstanding(db, use) and not is_handed_over(db, use) {
+      is_on_list(db, use.stamp.user_id, use.conversation_id)
+    }
+  }
+
+  prove every step: Int {
+    if lasts(db, id, step) {
+      db.handovers.row((id, step))?.taker is some(taker) and is_taker(db, taker.id, id)
+    }
+  }
+}
+
 // A change made no difference to what needs correcting. This and `is_taken_back` also cover uses
 // that aren't saved yet, since a version that nobody has sent may still be on someone's screen.
 pub spec fn is_unchanged(before: State, after: State) -> Bool {
@@ -203,18 +220,50 @@ fn for_helper(db: State, id: Text) -> List<Use> {
   }
 
   sent = db.uses.all_with_key(it => it.user, id).values()
-  handed = taken_by(db, id).flat_map(conversation_id => uses_in(db, conversation_id))
-  (sent + handed)
-    .filter(use => is_owed(db, use) and corrector_of(db, use) == id)
-    .sorted_by(use => use.stamp.step)
+  prove every use: Use {
+    if is_saved(db, use) and use.stamp.user_id == id { sent.has(use) }
+  }
+
+  candidates = sent + uses_in_any(db, taken_by(db, id))
+  prove every use in candidates { is_saved(db, use) }
+  prove every use: Use {
+    if is_saved(db, use) and falls_to(db, id, use) { candidates.has(use) }
+  }
+
+  hers = candidates.filter(use => is_owed(db, use) and corrector_of(db, use) == id)
+  prove every use in candidates {
+    if is_uncorrected(db, use) and falls_to(db, id, use) { hers.has(use) }
+  }
+
+  hers.sorted_by(use => use.stamp.step)
+}
+
+fn uses_in_any(db: State, ids: [Text]) -> List<Use> {
+  claim every use in result { is_saved(db, use) }
+  claim every use: Use {
+    if is_saved(db, use) and ids.has(use.conversation_id) { result.has(use) }
+  }
+
+  ids.flat_map(id => uses_in(db, id))
 }
 
 // The ids of the conversations whose handovers to her still last.
 fn taken_by(db: State, user_id: Text) -> List<Text> {
-  claim every id: Text { result.has(id) == is_taker(db, user_id, id) }
+  claim every id: Text {
+    if is_taker(db, user_id, id) { result.has(id) }
+  }
 
   keys = db.handovers.all_with_key(it => it.taker, user_id).keys()
-  keys.filter(key => lasting_handover(db, key.0)?.step == key.1).map(key => copy key.0)
+  prove every key: (Text, Int) {
+    if hands_to(db, user_id, key.0, key.1) { keys.has(key) }
+  }
+
+  lasting = keys.filter(key => lasting_handover(db, key.0)?.step == key.1)
+  prove every key in keys {
+    if lasts(db, key.0, key.1) { lasting.has(key) }
+  }
+
+  lasting.map(key => copy key.0)
 }
 
 // The conversations that these uses were in, each once, in the order of their first use.

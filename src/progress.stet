@@ -59,6 +59,9 @@ export query overview(user: User, request: Request) -> Progress {
 fn overview_of(user: User, db: State, everyone: [Member]) -> Progress {
   claim succeeds == (user.role >= Role.maintainer.rank())
   claim if succeeds { is_exact(db, result.waiting) }
+  claim if succeeds {
+    every row in result.waiting { row.is_right(db) }
+  }
 
   maintainer = access.maintainer_for(user)
   marks = db.marks.all().to_list().sorted_by(((_, mark)) => mark.stamp.step).reversed()
@@ -101,6 +104,27 @@ spec fn is_exact(db: State, waiting: [Waiting]) -> Bool {
   waiting.all_distinct(it => it.conversation_id) and every id: Text {
     owed.needs_correcting(db, id) == (any row in waiting { row.conversation_id == id })
   }
+}
+
+// It has exactly the people whose lists it's on, with the requests that count, and can be handed
+// over.
+spec fn Waiting.is_right(self, db: State) -> Bool {
+  has_everyone = every user_id: Text {
+    owed.is_on_list(db, user_id, @conversation_id)
+      == any it in @correctors { it.person.id == user_id }
+  }
+
+  has_requests = every it in @correctors {
+    (it.request is not none) == cover.is_asking(db, it.person.id, @conversation_id)
+  }
+
+  is_in_hand = (every it in @correctors { it.request is none })
+    and (any it in @correctors { it.person.is_active })
+  has_everyone
+    and has_requests
+    and @needs_someone != is_in_hand
+    and @choice.conversation_id == @conversation_id
+    and @choice.is_up_to_date(db)
 }
 
 // The ids of the conversations that were sent a misleading version, corrected or not.
@@ -151,6 +175,9 @@ fn waiting_among(
   }
 
   claim if succeeds and ids.all_distinct(id => id) { result.all_distinct(it => it.conversation_id) }
+  claim if succeeds {
+    every row in result { row.is_right(db) }
+  }
 
   ids.filter_map(id => waiting_in(db, maintainer, team, id)).sorted_by(it => it.since)
 }
@@ -172,7 +199,7 @@ fn retraction(db: State, key: VersionKey, mark: Mark) -> Retraction {
 // Returns none if the conversation needs no correction.
 fn waiting_in(db: State, maintainer: Maintainer, team: Map<Text, Teammate>, id: Text) -> Waiting? {
   claim succeeds and (result is not none) == owed.needs_correcting(db, id)
-  claim if succeeds and result is some(row) { row.conversation_id == id }
+  claim if succeeds and result is some(row) { row.conversation_id == id and row.is_right(db) }
 
   uses = owed.in_conversation(db, id)
   since = try uses.map(use => owed_since(db, use)).min()
@@ -197,9 +224,15 @@ fn corrector(
   conversation: Conversation,
   user_id: Str,
 ) -> Corrector {
+  claim result.person.id == user_id
+  claim (result.request is not none) == cover.is_asking(db, user_id, conversation.id)
+
   // Anyone who isn't in `team` has joined, and been active, since that was read a moment ago.
-  person = team.get(user_id)
-    else Teammate { id: user_id, name: account.name_of(db, user_id), is_active: true }
+  person = match team.get(user_id) {
+    some(known) => Teammate { ..known, id: user_id }
+    none => Teammate { id: user_id, name: account.name_of(db, user_id), is_active: true }
+  }
+
   Corrector {
     person,
     request: cover.open_request(db, user_id, conversation.id)

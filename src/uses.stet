@@ -52,6 +52,11 @@ export mutation record(
     db.uses.row(result.use_id) is some(saved) and owed.is_uncorrected(db, saved)
   }
 
+  // It's her own to correct, even if the conversation has been handed over.
+  claim if succeeds and (old db).is_in_order() {
+    db.uses.row(result.use_id) is some(saved) and owed.falls_to(db, user.id, saved)
+  }
+
   // No other use is changed, or starts or stops needing a correction.
   claim if succeeds {
     (old db).uses.row(result.use_id) is none and db.uses.differs_only_at(old db.uses, result.use_id)

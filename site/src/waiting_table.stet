@@ -22,6 +22,7 @@ pub view WaitingTable(waiting: List<Waiting>, team: [Teammate]) {
     some(was) => some(Waiting { ..row, reference: was.reference, helpers: was.helpers })
     none => if fits(row, @only_needy, @person_id) { some(copy row) } else { none }
   })
+
   live rows = @narrowed + @chosen.filter(row => not @waiting_ids.has(row.conversation_id))
   live listed_ids = Set.of(waiting.flat_map(row => row.correctors.map(it => copy it.person.id)))
   live columns = [
