@@ -1,0 +1,86 @@
+#!/usr/bin/env python3
+"""Opens data that was saved before there were handovers, and then hands over and restarts.
+
+In test/old_data, Ann has ticked off #40 and struck out #43. She and Bo sent bad advice to #41, and
+Bo to #42.
+"""
+import contextlib
+import gzip
+import http.client
+import json
+import os
+import pathlib
+import subprocess
+import tempfile
+import time
+import uuid
+
+PORT = int(os.environ["PORT"])
+
+
+@contextlib.contextmanager
+def running(data):
+    server = subprocess.Popen([os.environ["PROGRAM"]], env=os.environ | {"DATA": data})
+    try:
+        yield
+    finally:
+        server.terminate()
+        server.wait()
+
+
+def connect():
+    for _ in range(300):
+        try:
+            connection = http.client.HTTPConnection("127.0.0.1", PORT, timeout=60)
+            connection.connect()
+            return connection
+        except ConnectionRefusedError:
+            time.sleep(0.1)
+    raise SystemExit("the server didn't start")
+
+
+def call(headers, path, **arguments):
+    with contextlib.closing(connect()) as connection:
+        key = {"idempotency-key": uuid.uuid4().hex}
+        connection.request("POST", f"/_calls/{path}", json.dumps(arguments), headers | key)
+        reply = connection.getresponse()
+        body = reply.read()
+    assert reply.status == 200, (path, reply.status, body)
+    if cookie := reply.getheader("set-cookie"):
+        headers["cookie"] = cookie.split(";")[0]
+    return json.loads(body)
+
+
+def signed_in(name):
+    headers = {"content-type": "application/json", "origin": f"http://127.0.0.1:{PORT}"}
+    call(headers, "account/sign_in", email=f"{name}@example.com", password="a-password")
+    return headers
+
+
+def list_of(person):
+    return [item["reference"] for item in call(person, "corrections/mine")]
+
+
+def screens(conversation_id):
+    lists = [call(person, "corrections/mine") for person in (ann, bo)]
+    history = call(ann, "conversations/history", id=conversation_id)
+    return lists, history, call(admin, "progress/overview")
+
+
+with tempfile.TemporaryDirectory() as data:
+    for packed in (pathlib.Path(__file__).parent / "old_data").iterdir():
+        pathlib.Path(data, packed.stem).write_bytes(gzip.decompress(packed.read_bytes()))
+
+    with running(data):
+        admin, ann, bo = signed_in("admin"), signed_in("ann"), signed_in("bo")
+        assert (list_of(ann), list_of(bo)) == (["#41"], ["#41", "#42"])
+        overview = call(admin, "progress/overview")
+        row = next(it for it in overview["waiting"] if it["reference"] == "#42")
+        ann_id = next(it["id"] for it in overview["team"] if it["name"] == "ann")
+        call(admin, "handovers/hand_over", chosen=[row["choice"]], taker_id=ann_id)
+        call(ann, "cover/ask", id=row["conversation_id"], reason="The thread is locked")
+        assert (list_of(ann), list_of(bo)) == (["#41", "#42"], ["#41"])
+        before = screens(row["conversation_id"])
+
+    with running(data):
+        assert screens(row["conversation_id"]) == before
