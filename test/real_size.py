@@ -1,6 +1,7 @@
 #!/usr/bin/env python3
 """Takes the built server through corrections at their largest: the longest reply, many
-conversations, one very long conversation and many versions. It also tries the longest searches.
+conversations, one very long conversation and many versions. It also tries the longest searches,
+and hands all of those conversations over.
 
 To measure a larger team's history by hand, set USES.
 """
@@ -86,6 +87,27 @@ def correct_a_busy_channel():
     timed("uses/strike_out", id=receipt["use_id"])
 
 
+def hand_everything_over():
+    """The admin asks for cover everywhere, and is then the taker too."""
+    overview = call("progress/overview")
+    taker_id = overview["team"][0]["id"]
+    for row in overview["waiting"]:
+        call("cover/ask", id=row["conversation_id"], reason="🔒" * 200)
+    waiting = timed("progress/overview")["waiting"]
+    assert all(row["needs_someone"] for row in waiting)
+    timed("handovers/hand_over", chosen=[row["choice"] for row in waiting], taker_id=taker_id)
+    assert timed("account/me")["to_correct"] == USES
+    assert [item["handed_by"] for item in timed("corrections/mine")] == ["Admin"] * USES
+    waiting = timed("progress/overview")["waiting"]
+    assert not any(row["needs_someone"] for row in waiting)
+
+    busy_id = next(row["conversation_id"] for row in waiting if row["reference"] == "#help")
+    timed("cover/ask", id=busy_id, reason="🔒" * 200)
+    timed("cover/withdraw", id=busy_id)
+    handover = timed("conversations/history", id=busy_id)["handover"]
+    timed("handovers/take_back", id=busy_id, seen_step=handover["step"])
+
+
 def mark_a_much_revised_answer():
     """Its versions go back and forth between two of the longest replies."""
     contents = [{"title": "No memory", "topics": [], "text": letter * 10_000} for letter in "🐏🐑"]
@@ -120,6 +142,7 @@ try:
     connection = connect()
     correct_a_popular_answer()
     correct_a_busy_channel()
+    hand_everything_over()
     search_a_large_library()
     mark_a_much_revised_answer()
 finally:
