@@ -95,8 +95,20 @@ export query mine(user: User, db: State) -> List<Task> {
 
   viewer = access.viewer_for(user)
   ids = owed.list_for_helper(db, viewer.id)
+
+  // She may see and tick each of them.
+  prove every id in ids {
+    access.has_recorded_in(db, viewer.id, id) or access.was_handed(db, viewer.id, id)
+  }
+
+  prove every id in ids {
+    access.has_sent_to(db, viewer.id, id) or owed.is_taker(db, viewer.id, id)
+  }
+
   listed = ids.map(id => task_for(db, viewer, access.conversation(db, viewer, id), true))
   prove every i, id in ids { listed[i].due.conversation_id == id }
+  prove every i in 0..listed.size { listed[i].due.is_exact(db) }
+  prove every i in 0..listed.size { listed[i].may_follow_up }
   listed
 }
 

@@ -220,10 +220,6 @@ fn for_helper(db: State, id: Text) -> List<Use> {
   }
 
   sent = db.uses.all_with_key(it => it.user, id).values()
-  prove every use: Use {
-    if is_saved(db, use) and use.stamp.user_id == id { sent.has(use) }
-  }
-
   candidates = sent + uses_in_any(db, taken_by(db, id))
   prove every use in candidates { is_saved(db, use) }
   prove every use: Use {
