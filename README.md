@@ -2,7 +2,7 @@
 
 A library of stock replies for an open source project's helpers, which remembers where each version was used.
 
-A helper finds an answer, notes the conversation, and gets the text to paste. When a maintainer fixes an answer, they can mark earlier versions as misleading and write a correction, which also reaches that answer's other versions with the same words. Each helper who sent one is emailed, gets a list of conversations to go back to, and ticks them off. Maintainers see how far each correction has got, and can follow up for someone who has left.
+A helper finds an answer, notes the conversation, and gets the text to paste. When a maintainer fixes an answer, they can mark earlier versions as misleading and write a correction, which also reaches that answer's other versions with the same words. Each helper who sent one is emailed, gets a list of conversations to go back to, and ticks them off. A helper who can't go back to one asks for cover. Maintainers see how far each correction has got and which conversations need someone, and can hand those to another helper or follow up themselves.
 
 Short references that look alike count as one conversation, since nothing can tell them apart. So one tick clears "#41" in two trackers, or the tickets "aB7" and "Ab7". A link is safer than a number.
 
@@ -22,20 +22,21 @@ Open http://127.0.0.1:8081 and sign in as that admin. On the People screen, invi
     stet accept                      # records the saved types, after they change
     stet release                     # writes the server, with the page in it, to out/
 
-src/ is the server and site/ is the page. Start reading at src/records.stet for what's saved, src/owed.stet for which conversations need correcting, src/state.stet for the rules on every change, and src/access.stet for who may do what.
+src/ is the server and site/ is the page. Start reading at src/records.stet for what's saved, src/owed.stet for which conversations need correcting and whose lists they're on, src/state.stet for the rules on every change, and src/access.stet for who may do what.
 
 ## What's proved
-These are about the server, and calls that don't panic. They trust Stet's store and its sign-in, and take the ranks in src/roles.stet as given. A use *needs correcting* if it isn't struck out, its version is marked, and its conversation has had no follow-up since it was both marked and sent.
+These are about the server, and calls that don't panic. They trust Stet's store and its sign-in, and take the ranks in src/roles.stet as given. A use *needs correcting* if it isn't struck out, its version is marked, and its conversation has had no follow-up since it was both marked and sent. A handover *lasts* if it hasn't been replaced or taken back, and no later follow-up there is saved. A use is *the taker's to correct* if it was sent before a handover that lasts, and otherwise its sender's.
 
 **The lists**
-- A helper always gets her list, and it has exactly the conversations that need correcting for something that she sent, each once. Each has every correction that it needs, as now worded, and no other. A conversation's history has the same corrections.
-- A maintainer always gets the progress screen, and its waiting list has exactly the conversations that need correcting, each once.
-- Those proofs know a conversation by its id. The reference that's chosen for it is one that something was sent to, if the viewer may read any such. That each screen then shows it, the order, the figures, and the names, titles and times are only tested.
+- A helper always gets her list, and it has exactly the conversations with a use that needs correcting and is hers to correct, each once. Each has every correction that it needs, as now worded, and no other. A conversation's history has the same corrections.
+- Every conversation that needs correcting is on someone's list, though she may not be active.
+- The progress screen is worked out for any maintainer, and for nobody else. Its waiting list has exactly the conversations that need correcting, each once. Each has exactly the people whose lists it's on, says which of them have a request that counts, and needs someone just when one does or none is shown as active. Reading the accounts, and so who is active, is only tested.
+- Those proofs know a conversation by its id. The reference that's chosen for it is one that something was sent to, if the viewer may read any such, unless she has been handed it and has no standing use there. That each screen then shows it, the order, the figures, and the names, titles and times are only tested.
 
 **Uses**
 - A helper's use of any version is accepted, however old, marked or retired, if its reference is valid. It's saved as hers, against the version that the page names, in the conversation that her reference leads to. Which references lead to the same one is only tested.
 - The page is sent every version of an answer, each with its own number, text and correction, and which one is current. That it draws all of the text, and then names the one on its screen, is only tested.
-- A new use of a marked version needs correcting, whatever was followed up before, and its receipt says that it's marked. A receipt also says whether the answer is retired. That the page then copies nothing is only tested.
+- A new use of a marked version needs correcting, whatever was followed up before, and its receipt says that it's marked. It's its sender's to correct, whatever was handed over before. A receipt also says whether the answer is retired. That the page then copies nothing is only tested.
 - Recording a use makes no difference to any other.
 - A helper can strike out her own uses and nobody else's, and they then need no correction, whatever is marked later. That never clears another use's correction.
 - Striking out her last standing use in a conversation undoes all of her follow-ups there, unless she's a maintainer or an admin. No other follow-up is touched, and nothing is reopened elsewhere. The reply says whether any was undone. That the page then tells her is only tested.
@@ -48,24 +49,34 @@ These are about the server, and calls that don't panic. They trust Stet's store 
 - A maintainer whose screen is up to date can always reword or remove a mark. They can't remove one whose words are no longer those that they saw, or that has been made again since. That a valid new answer, fix, mark or retirement is accepted, and that a new text is saved as typed, is only tested.
 
 **Ticks**
-- A tick is accepted exactly when the conversation needs correcting, the corrections that it sends back are up to date, and it's from a maintainer or a helper who sent something there.
-- It's saved, leaves nothing to correct in that conversation, and makes no difference to any other.
+- A tick is accepted exactly when the conversation needs correcting, the corrections that it sends back are up to date, and it's from a maintainer, a helper who sent something there, or a taker whose handover lasts.
+- It's saved, leaves nothing to correct in that conversation, and makes no difference to what any other needs. It ends any handover or request there without erasing it, so one that's undone has ended nothing.
 - Every use that it clears was among those that it sent back, with the correction as it then stood. That the page sends back what it showed is only tested.
 - A follow-up can be undone by itself exactly when it's the conversation's latest, by the helper who made it or a maintainer. That clears nothing, and reopens nothing elsewhere. Straight after the tick, it brings back just what was cleared.
+
+**Cover and handovers**
+- A helper's request with a valid reason is accepted exactly when the conversation is on her list, and is then her open request there. She can withdraw it exactly while it hasn't ended. Neither changes what needs correcting, anyone's list, or another request. That each screen shows the reason that she gave is only tested.
+- A handover is accepted exactly when it's from a maintainer, the taker is active, and it has one or more conversations, each of which is named by one of its uses, needs correcting, and hasn't been handed over or taken back since the choice that's sent. That the page sends each as he chose it is only tested.
+- All that has been sent to those conversations is then the taker's to correct, and every request there has ended. No other conversation changes hands.
+- A maintainer can take back exactly a handover that lasts. Each use there is then its sender's to correct, and no other conversation changes hands.
+- Neither handing over nor taking back changes a use, or what needs correcting.
 
 **Every change, including any that's added later**
 - No change can delete an answer, alter or delete a version, or alter or delete a use, except that its helper can strike it out.
 - Nobody can save a version, a use, a new mark or a follow-up in someone else's name. Only a maintainer or an admin can change the marks, or undo another's follow-up.
+- Only a maintainer or an admin can hand over or take back. No handover, taking back, request or withdrawal can be saved in someone else's name, altered or deleted.
 - A change in which a helper strikes out her last use in a conversation leaves no follow-up of hers there.
 - A helper can only change the title, topics or current version of an answer if she wrote its current version, and can't retire or restore one.
 - A correction's new words are saved under the name of whoever changed them, and words that aren't changed keep their credit. That the page shows it is only tested.
 - When a version is newly marked, no version of that answer with the same words is left unmarked.
 - An answer's current version is never marked as misleading, unless the answer is retired.
-- No use, mark or follow-up is ahead of the counter that puts them in order. Several of the proofs above rest on that.
+- No use, mark, follow-up, handover or request is ahead of the counter that puts them in order. Several of the proofs above rest on that.
 
 **Access**
-- A saved reference can only be opened for the helper who typed it, a maintainer or an admin.
-- The reply to recording a use, whether a receipt or a refusal, is the same whatever other uses are saved. That leaves out how the new use's id is made, and how long the reply takes. That no other reply gives a reference away is only tested.
+- A saved reference can only be opened for the helper who typed it, a maintainer or an admin. A handover saves the taker a copy of one, which can only be opened for her or for them. That it's the one that the maintainer saw is only tested.
+- A helper gets a conversation's history exactly when she has recorded a use there or been handed it. The reference that's chosen for her is one that she typed, if she has, and otherwise one that she was handed.
+- A reason can only be opened by code that has found its conversation for someone who may see it.
+- The reply to recording a use, whether a receipt or a refusal, is the same whatever other uses are saved. That leaves out how the new use's id is made, and how long the reply takes. That no other reply gives a reference or a reason away is only tested.
 
 ## What's checked as it runs
 - Only a maintainer can set someone else's name. That's checked on every change.
@@ -73,18 +84,19 @@ These are about the server, and calls that don't panic. They trust Stet's store 
 
 ## What's only tested
 Everything else, including the whole page. In particular:
-- The emails: who gets one, that it outlasts an outage, that it's skipped if her list has emptied meanwhile, and that no reference is in a mail or the log.
+- The emails: who gets one, that it outlasts an outage, that it's skipped if her list has emptied or no request counts by then, and that no reference or reason is in a mail or the log.
 - That an answer on offer doesn't have the text of one of its misleading versions.
 - That a use's confirmation is about the version that was recorded. src/uses.tests draws what a helper does while her saves are slow.
-- Size and speed. test/real_size.py times the built server with 7,000 uses in one conversation, with 400 versions of one answer, and with the longest searches. Nothing limits how much one helper may save, and an answer's versions and a conversation's history each come in one reply.
-- People acting at once, lost replies, crashes and restarts.
-- Whole histories. src/owed.tests generates them, with two answers, fixes, words that come back, retirements, ticks from old screens, late undos and a clock that's set back. After each action it compares the lists, the figures and any refusal with a plain model.
-- That references stay secret. src/access.tests plays a scene with two different ones, and compares all that an outsider is sent, including the replies to their own uses. It leaves out what a helper sees once she has recorded a use with the very reference, since she may then read that conversation's history.
+- Size and speed. test/real_size.py times the built server with 7,000 uses in one conversation, with 400 versions of one answer, with the longest searches, and with a request and a handover in every conversation. One handover has to fit in a request of 2 MB, which is about 19,000 conversations. Nothing limits how much one helper may save, and an answer's versions and a conversation's history each come in one reply.
+- People acting at once, lost replies, crashes and restarts. test/old_data.py opens data that was saved before there were handovers.
+- Whole histories. src/owed.tests generates them, with two answers, fixes, words that come back, retirements, requests, ticks and handovers from old screens, takings back, late undos and a clock that's set back. After each action it compares the lists, the figures and any refusal with a plain model.
+- That references and reasons stay secret. src/access.tests plays a scene with two different ones, and compares all that an outsider is sent, including the replies to their own uses. It leaves out what a helper sees once she has recorded a use with the very reference, since she may then read that conversation's history.
 
 ## Parts of the page
 It uses Stet's look, data tables, diff and code views, dialogs, menus, toasts, MultiSelect, avatars, relative times and icons. These were left:
 - code_view's framed `Code`, whose Copy button would hand out text without recording a use. Its bare `Lines` are used.
 - Tabs, for choosing a version. That list is also the answer's history, with a note and a count in each row.
+- combobox's SearchableSelect, for choosing a taker or whose list to show. It's for more options than can be scrolled through, and a plain select holds a team.
 - Shortcuts and tooltips. The search has the focus on the first screen, and the main buttons all have words.
 
 ## Putting it online
@@ -95,4 +107,4 @@ For a hosting service, run `stet release --verify --target x86_64-linux-gnu` and
 - STET_BEHIND_PROXY=https says that a proxy in front of it handles TLS. With no proxy, as on a local network, set it to `none`. Passwords and cookies then travel unencrypted.
 - DATA is the folder that it saves in, which has to be on a disk that lasts. After the first start, set DATA_THERE=1, so that it won't start empty if that disk is missing. Back it up with `out/backup --from FOLDER --to NEW_FOLDER`, and never with cp.
 - ADMIN_EMAIL and ADMIN_PASSWORD add an admin. Use an address that's yours, since its mail can reset the password. If no admin can sign in, a new address adds another.
-- SMTP is the mail relay's HOST:PORT, and SMTP_LOGIN is user:password@HOST if it needs a login. MAIL_FROM is the sender's address, and SITE_URL is where a mail's links lead. Without these, nobody can join or be invited, and helpers aren't emailed.
+- SMTP is the mail relay's HOST:PORT, and SMTP_LOGIN is user:password@HOST if it needs a login. MAIL_FROM is the sender's address, and SITE_URL is where a mail's links lead. Without these, nobody can join or be invited, and nobody is emailed about corrections or cover.
