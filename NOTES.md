@@ -1,7 +1,9 @@
 # Notes
 
 ## Open questions
-None.
+- Should ticking off a version's conversations together tick one whose needs have changed since she
+  pressed the button? The ticket skips only those that have left her list. But a tick never clears
+  what wasn't on her screen, so for now that one is skipped too, and she's told.
 
 ## Rules that always hold
 ### Who may do what
@@ -26,6 +28,8 @@ Someone is *active* if they're a helper or above, and neither disabled nor merel
 - Asking for cover, withdrawing, handing over and taking back never change what needs correcting.
 - Only a maintainer or an admin hands over or takes back.
 - A tick never clears a correction, or a use, that wasn't on the screen of whoever ticked.
+- Ticking off a version's conversations together never ticks one that isn't on her own list, even
+  for a maintainer. The number that she's told is the number of follow-ups that were saved.
 - A helper who strikes out her last use in a conversation leaves no tick of hers there. Striking out
   never clears anyone else's correction.
 - Only a maintainer marks a version as misleading, and never without a correction.
@@ -94,6 +98,21 @@ Someone is *active* if they're a helper or above, and neither disabled nor merel
 - A helper is emailed when a version is marked, or marked again, if a use of it is hers to correct,
   unless her list is empty by then or she isn't active. A disabled helper's conversations still need
   correcting. A mail that can't be sent, or that the relay refuses, is tried again until then.
+
+### Ticking off together
+- A misleading version's page lists the conversations where that version needs correcting and is the
+  reader's to correct, each once, in the order of her list. With none, nothing is added to the page.
+- Each has its reference, a link to its history, and every sending of that version there that needs
+  correcting, whoever made it. It also shows any other correction that it needs, since a tick clears
+  that too.
+- One button ticks them all off in one save, once she has confirmed. The question gives their count,
+  and how many need another correction too. It says so if anything has been added or reworded since
+  she opened the list or last pressed. Only those that were listed when she pressed are ticked.
+- Each gets an ordinary follow-up in her name, which is undone singly. Nobody is emailed.
+- One that has left her "To correct" list before the save is skipped, and isn't counted. If none is
+  left, the page says so.
+- One that has gained a use or a correction since she pressed, or whose correction has been reworded
+  or marked again, is skipped too, and the page says how many. One that only needs less is ticked.
 
 ### Asking for cover
 - A helper can ask for cover on a conversation in her list, with a reason of up to 200 characters
