@@ -30,7 +30,7 @@ These are about the server, and calls that don't panic. They trust Stet's store 
 **The lists**
 - A helper always gets her list, and it has exactly the conversations with a use that needs correcting and is hers to correct, each once. Each has every correction that it needs, as now worded, and no other. A conversation's history has the same corrections.
 - Every conversation that needs correcting is on someone's list, though she may not be active.
-- The progress screen is worked out for any maintainer, and for nobody else. Its waiting list has exactly the conversations that need correcting, each once. Each has exactly the people whose lists it's on, says which of them have a request that counts, and needs someone just when one does or none is shown as active. Reading the accounts, and so who is active, is only tested.
+- Only a maintainer or an admin gets the progress screen's reply. Its waiting list has exactly the conversations that need correcting in the saved data that it read, each once. Each has exactly the people whose lists it's on, says which of them have a request that counts, and needs someone just when one does or none is shown as active. Working it out never fails for a maintainer. That the store then lets that read finish, which a busy server may not, is only tested. So is reading the accounts, and so who is active.
 - Those proofs know a conversation by its id. The reference that's chosen for it is one that something was sent to, if the viewer may read any such, unless she has been handed it and has no standing use there. That each screen then shows it, the order, the figures, and the names, titles and times are only tested.
 
 **Uses**

@@ -3,6 +3,7 @@ import fields
 import unicode
 import server/backend { Request, User }
 import server/members { Member }
+import server/saved_state
 import ./access { Conversation, Maintainer }
 import ./account
 import ./cover
@@ -52,6 +53,16 @@ pub Waiting is fields.Fields
 
 // Who is active is kept with the accounts, which a query that takes the State can't read.
 export query overview(user: User, request: Request) -> Progress {
+  // This says less than `overview_of` does, since a busy server may refuse anyone's read.
+  claim if succeeds { user.role >= Role.maintainer.rank() }
+
+  // The reply is right for the saved State, as this call read it.
+  claim if succeeds {
+    any saved_state.Database<State>.state(_) returned db {
+      is_exact(db, result.waiting) and every row in result.waiting { row.is_right(db) }
+    }
+  }
+
   everyone = database.members().list().items
   database.read(request, db => overview_of(user, db, everyone))
 }
