@@ -94,8 +94,11 @@ export query mine(user: User, db: State) -> List<Task> {
   }
 
   viewer = access.viewer_for(user)
-  ids = owed.list_for_helper(db, viewer.id)
+  tasks_for(db, viewer, owed.list_for_helper(db, viewer.id))
+}
 
+// The cards for conversations that are on her list.
+pub fn tasks_for(db: State, viewer: Viewer, ids: [Text]) -> List<Task> {
   // She may see and tick each of them.
   prove every id in ids {
     access.has_recorded_in(db, viewer.id, id) or access.was_handed(db, viewer.id, id)

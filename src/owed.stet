@@ -291,4 +291,11 @@ pub fn list_for_helper(db: State, helper_id: Text) -> List<Text> {
   conversation_ids(for_helper(db, helper_id))
 }
 
+// Those on her list where this version is hers to correct, in the same order.
+pub fn list_for_version(db: State, helper_id: Text, key: VersionKey) -> List<Text> {
+  hers = for_helper(db, helper_id)
+  reached = Set.of(conversation_ids(hers.filter(use => use.version == key)))
+  conversation_ids(hers).filter(id => reached.has(id))
+}
+
 pub fn count_for_helper(db: State, id: Text) -> Int { list_for_helper(db, id).size }

@@ -4,6 +4,7 @@ import server/http
 import ./account
 import ./account_mail
 import ./answers
+import ./batches
 import ./conversations
 import ./correction_mail
 import ./corrections
@@ -30,6 +31,7 @@ pub fn config() -> http.Config {
 pub fn add(edit router: backend.Router) {
   account.add_routes(edit router)
   answers.add_routes(edit router)
+  batches.add_routes(edit router)
   conversations.add_routes(edit router)
   corrections.add_routes(edit router)
   cover.add_routes(edit router)

@@ -3,6 +3,7 @@ import icons { Icon }
 import locale
 import ../../src/answers { AnswerPage, ShownMark, ShownVersion }
 import ../../src/conversations
+import ./batch_list { BatchList }
 import ./marking_forms { MarkActions, MarkButton, RetireButton }
 import ./reply_text { Changes, ReplyText }
 import ./shell { Shell }
@@ -45,6 +46,7 @@ view Reader(answer: AnswerPage, version: Int?, suggestion: Str) {
           // This has no key, so that her typing and her saves outlast a move to another version.
           <UseForm answer={answer} version={chosen} suggestion={suggestion}/>
         </article>
+        if chosen.mark is some(mark) { <BatchList mark={mark} key={chosen.number}/> }
       } else {
         <p class="empty">"This answer has no version {@reading}."</p>
       }

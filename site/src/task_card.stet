@@ -3,7 +3,7 @@ import calls
 import icons { Icon }
 import widgets/relative_time { RelativeTime }
 import widgets/toasts
-import ../../src/corrections { Due, DueCorrection, Task }
+import ../../src/corrections { Due, DueCorrection, Sending, Task }
 import ./copying { CopyButton }
 import ./cover_request { AskButton, RequestNotice }
 import ./reference { OutsideLink, short_name }
@@ -55,17 +55,13 @@ action offer_undo(follow_up_id: Text, reference: Text) {
   }
 }
 
-view CorrectionSlip(item: Task, correction: DueCorrection) {
+pub view CorrectionSlip(item: Task, correction: DueCorrection) {
   <div class="stack slip">
     <div class="source">
       <a href="/answers/{correction.answer_id}?version={correction.number}">{correction.title}</a>
       <small class="muted">
         "Version {correction.number}, sent"
-        for i, sending in correction.sendings key i {
-          if i > 0 { ", and" }
-          " by {sending.sender} "
-          <RelativeTime at={sending.at} is_past={true}/>
-        }
+        <Senders sendings={correction.sendings}/>
       </small>
     </div>
     <div class="correction"><ReplyText text={correction.text}/></div>
@@ -78,6 +74,15 @@ view CorrectionSlip(item: Task, correction: DueCorrection) {
       </a>
     }
   </div>
+}
+
+// This follows the word "sent".
+pub view Senders(sendings: [Sending]) {
+  for i, sending in sendings key i {
+    if i > 0 { ", and" }
+    " by {sending.sender} "
+    <RelativeTime at={sending.at} is_past={true}/>
+  }
 }
 
 // Versions that were marked together share a correction, which only has to be said once.
