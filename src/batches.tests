@@ -1,6 +1,10 @@
+import calls { Edit, Seen }
+import tasks
 import test_tabs { BrowserTab, css }
 import server/scenarios { TestClient, wait }
-import ./corrections { tick_first, to_correct }
+import ./account { joined }
+import ./conversations
+import ./corrections { first_due, tick_first, to_correct }
 import ./handovers { choose_all }
 import ./main { play }
 import ./marking { add_fixed_answer, take_back }
@@ -94,5 +98,134 @@ test "the list follows what others do" {
     hand_to(mo, "#43", "bo")
     wait(15s)
     expect listed(anns) == ["#42"] and listed(bos) == ["#43", "#50"]
+  })
+}
+
+// ## The save
+
+pub fn shown_to(person: TestClient, answer_id: Str) -> Shown {
+  person.send(Server.batches.for_version(answer_id, 1)).shown
+}
+
+// Who made each of a conversation's follow-ups, and with what corrections.
+fn follow_ups_in(maintainer: TestClient, reference: Str) -> List<Text> {
+  events = maintainer.send(Server.conversations.history(conversation_id(reference))).events
+  events.filter_map(event => match event.what {
+    :followed_up(texts) => some("{event.person}: {texts.join(" ")}")
+    else => none
+  })
+}
+
+test "each follow-up has every correction that its conversation needed" {
+  play(() => {
+    Cast { ann, bo, mo, a } = set_up()
+    _ = send_to(bo, "#42", add_bad_answer(mo))
+    expect ann.send(Server.batches.follow_up(shown_to(ann, a))) == Outcome { ticked: 3, changed: 0 }
+    expect follow_ups_in(mo, "#41") == ["ann: Don't delete it."]
+    expect follow_ups_in(mo, "#42") == ["ann: Don't delete it. That frees nothing."]
+    expect to_correct(ann).is_empty() and to_correct(bo) == ["#50"]
+  })
+}
+
+test "nobody ticks what's on another's list, though they could tick it singly" {
+  play(() => {
+    Cast { ann, bo, mo, a } = set_up()
+    ticking = Server.batches.follow_up(shown_to(ann, a))
+    for person in [copy bo, copy mo] { expect person.send(ticking).ticked == 0 }
+    expect joined("new").send(ticking) fails e and e.kind is :forbidden
+    hand_to(mo, "#42", "bo")
+    expect ann.send(ticking) == Outcome { ticked: 2, changed: 0 }
+    expect to_correct(bo) == ["#42", "#50"]
+  })
+}
+
+test "a conversation that's sent back twice is ticked once, and a new one not at all" {
+  play(() => {
+    Cast { ann, mo, a, .. } = set_up()
+    shown = shown_to(ann, a)
+    _ = send_to(ann, "#44", a)
+    twice = Shown { ..shown, conversation_ids: shown.conversation_ids + shown.conversation_ids }
+    expect ann.send(Server.batches.follow_up(twice)) == Outcome { ticked: 3, changed: 0 }
+    expect follow_ups_in(mo, "#41").size == 1 and to_correct(ann) == ["#44"]
+  })
+}
+
+test "one that has come to need something that she wasn't shown is skipped" {
+  play(() => {
+    Cast { ann, bo, mo, a } = set_up()
+    (b, unmarked) = (add_bad_answer(mo), add_fixed_answer(mo, "No memory"))
+    _ = send_to(bo, "#41", b)
+    _ = send_to(bo, "#42", unmarked)
+    earlier_tick =
+      mo.send(Server.corrections.follow_up(Seen.of(ann.send(Server.corrections.mine())[1].due)))
+    _ = send_to(ann, "#42", a)
+    shown = shown_to(ann, a)
+    match each(0..4) {
+      0 => _ = send_to(bo, "#42", a)
+      1 => _ = send_to(bo, "#42", b)  // She was shown that correction, but only for #41.
+      2 => take_back(mo, unmarked, 1, "That's not it.")
+      else => mo.send(Server.corrections.undo(earlier_tick))
+    }
+
+    expect ann.send(Server.batches.follow_up(shown)) == Outcome { ticked: 2, changed: 1 }
+    expect to_correct(ann) == ["#42"]
+  })
+}
+
+test "none is ticked if the correction has been reworded or marked again" {
+  play(() => {
+    Cast { ann, mo, a, .. } = set_up()
+    (shown, marks_again) = (shown_to(ann, a), each(false, true))
+    was: records.Correction = "Don't delete it."
+    now: records.Correction = if marks_again { was } else { "Restore it." }
+    _ = mo.send(Server.marking.reword(a, 1, Edit.of(was, now), marks_again))
+    expect ann.send(Server.batches.follow_up(shown)) == Outcome { ticked: 0, changed: 3 }
+    expect to_correct(ann).size == 3
+  })
+}
+
+test "one that has only come to need less is still ticked" {
+  play(() => {
+    Cast { ann, bo, mo, a } = set_up()
+    bos_use = send_to(bo, "#42", add_bad_answer(mo)).use_id
+    shown = shown_to(ann, a)
+    _ = bo.send(Server.uses.strike_out(bos_use))
+    expect ann.send(Server.batches.follow_up(shown)) == Outcome { ticked: 3, changed: 0 }
+    expect follow_ups_in(mo, "#42") == ["ann: Don't delete it."]
+  })
+}
+
+test "when several tick at once, each conversation gets one follow-up, and is counted once" {
+  play(() => {
+    Cast { ann, bo, mo, a } = set_up()
+    _ = send_to(bo, "#42", a)
+    (anns, bos, single) = (shown_to(ann, a), shown_to(bo, a), first_due(ann))
+    var told = List<Int>()
+    simulate(only: [], () => {
+      told = tasks.map_index(3, i => match i {
+        0 => ann.send(Server.batches.follow_up(anns)).ticked
+        1 => bo.send(Server.batches.follow_up(bos)).ticked
+        else => if mo.post_call(Server.corrections.follow_up(single)).status() == 200 {
+          1
+        } else {
+          0
+        }
+      })
+    })
+
+    saved = [41, 42, 43, 50].map(number => follow_ups_in(mo, "#{number}"))
+    expect saved.all(it => it.size == 1)
+    expect told == ["ann", "bo", "mo"].map(name => saved.count(it => it[0].starts_with(name)))
+  })
+}
+
+test "they're saved whole and once, even if the server crashes or its disk fails" {
+  play(() => {
+    Cast { ann, mo, a, .. } = set_up()
+    ticking = Server.batches.follow_up(shown_to(ann, a))
+    same_call = ann.with_header("idempotency-key", "all")
+    _ = simulate(() => same_call.post_call(ticking))
+    expect same_call.send(ticking) == Outcome { ticked: 3, changed: 0 }
+    for number in 41..=43 { expect follow_ups_in(mo, "#{number}").size == 1 }
   })
 }

@@ -153,7 +153,7 @@ pub fn task_for(db: State, viewer: Viewer, conversation: Conversation, is_on_lis
   }
 }
 
-fn due_in(db: State, conversation_id: Text) -> Due {
+pub fn due_in(db: State, conversation_id: Text) -> Due {
   claim result.conversation_id == conversation_id and result.is_exact(db)
 
   uses = owed.in_conversation(db, conversation_id)
@@ -266,9 +266,14 @@ export mutation follow_up(user: User, edit db: State, edit tx: Tx, seen: Seen<Du
     due,
     "What this conversation needs has changed since you saw it. Read it again before you tick it off.",
   )
+  save_follow_up(edit db, edit tx, due)
+}
+
+// Returns its id. The caller has checked that she may tick this, and was shown all of it.
+pub fn save_follow_up(edit db: State, edit tx: Tx, due: Due) -> Text {
   (id, stamp) = (tx.new_id(), db.next_stamp(tx))
   corrections = Set.of(due.corrections.map(correction => copy correction.text)).into_list()
-  db.follow_ups.insert(id, FollowUp { conversation_id: conversation.id, corrections, stamp })
+  db.follow_ups.insert(id, FollowUp { conversation_id: due.conversation_id, corrections, stamp })
   id
 }
 
