@@ -1,9 +1,12 @@
 import calls { Edit, Seen }
 import tasks
 import test_tabs { BrowserTab, css }
-import server/scenarios { TestClient, wait }
+import server/scenarios { TestClient, becomes_true, kill, start, wait }
 import ./account { joined }
 import ./conversations
+import ./correction_mail { mailed, quiet_point }
+import ./cover { ask_about }
+import ./progress
 import ./corrections { first_due, tick_first, to_correct }
 import ./handovers { choose_all }
 import ./main { play }
@@ -84,7 +87,7 @@ test "a conversation shows everyone's sendings, and any other correction that it
     wait(3h)
     expect open_page(ann, a).texts(css(".batch li")) == [
       "#41 Sent by ann 3 hours ago, and by bo 3 hours ago",
-      "#42 Sent by ann 3 hours ago It needs this correction too Full disk Version 1, sent by bo 3 hours ago That frees nothing. Send the fixed answer too",
+      "#42 Sent by ann 3 hours ago It needs this correction too Version 1 of Full disk, sent by bo 3 hours ago That frees nothing.",
       "#43 Sent by ann 3 hours ago",
     ]
   })
@@ -227,5 +230,221 @@ test "they're saved whole and once, even if the server crashes or its disk fails
     _ = simulate(() => same_call.post_call(ticking))
     expect same_call.send(ticking) == Outcome { ticked: 3, changed: 0 }
     for number in 41..=43 { expect follow_ups_in(mo, "#{number}").size == 1 }
+  })
+}
+
+// ## The button
+
+const button = "I've followed up in all of these"
+
+fn tick_all(tab: BrowserTab) {
+  tab.click(button)
+  tab.click("Tick off")
+}
+
+fn figures(maintainer: TestClient) -> List<Text> {
+  retractions = maintainer.send(Server.progress.overview()).retractions
+  retractions.map(it => "{it.corrected} of {it.reached}")
+}
+
+test "Ann is asked first, and then ticks off her three" {
+  play(() => {
+    Cast { ann, bo, mo, a } = set_up()
+    (since, tab) = (quiet_point(), open_page(ann, a))
+    expect not open_page(mo, a).is_visible(button)
+    tab.click(button)
+    expect tab.is_visible("Tick off 3 conversations?")
+    expect tab.is_visible("Follow-ups can only be undone one at a time.")
+    tab.click("Cancel")
+    expect to_correct(ann).size == 3
+
+    tick_all(tab)
+    expect tab.is_visible("Ticked off 3 conversations.") and tab.count(css(".batch")) == 0
+    expect to_correct(ann).is_empty() and to_correct(bo) == ["#50"] and mailed(since).is_empty()
+    expect mo.open_tab("/progress").texts(css(".retraction p")) == ["3 of 4 corrected"]
+  })
+}
+
+test "another answer's conversation stays, and a follow-up is undone singly" {
+  play(() => {
+    Cast { ann, mo, a, .. } = set_up()
+    _ = send_to(ann, "#60", add_bad_answer(mo))
+    tab = open_page(ann, a)
+    expect listed(tab) == ["#41", "#42", "#43"]
+    tick_all(tab)
+    expect to_correct(ann) == ["#60"] and follow_ups_in(mo, "#42") == ["ann: Don't delete it."]
+
+    tab.visit("/conversations/{conversation_id("#42")}")
+    tab.click("Undo this follow-up")
+    expect to_correct(ann) == ["#42", "#60"] and listed(open_page(ann, a)) == ["#42"]
+  })
+}
+
+test "a conversation that got it twice is ticked once, and a struck-out one isn't" {
+  play(() => {
+    Cast { ann, mo, a, .. } = set_up()
+    wait(1h)
+    _ = send_to(ann, "#41", a)
+    use_id = copy ann.send(Server.conversations.history(conversation_id("#43"))).events[0].id
+    _ = ann.send(Server.uses.strike_out(use_id))
+    wait(2h)
+    tab = open_page(ann, a)
+    expect tab.texts(css(".batch li"))
+      == ["#41 Sent by ann 3 hours ago, and by ann 2 hours ago", "#42 Sent by ann 3 hours ago"]
+    tick_all(tab)
+    expect tab.is_visible("Ticked off 2 conversations.")
+    expect follow_ups_in(mo, "#41").size == 1 and follow_ups_in(mo, "#43").is_empty()
+  })
+}
+
+test "a taker's ticks end his handover and his request" {
+  play(() => {
+    Cast { ann, bo, mo, a } = set_up()
+    hand_to(mo, "#43", "bo")
+    ask_about(bo, "#43")
+    wait(3h)
+    tab = open_page(bo, a)
+    expect listed(open_page(ann, a)) == ["#41", "#42"]
+    expect tab.texts(css(".batch li"))
+      == ["#43 Sent by ann 3 hours ago", "#50 Sent by bo 3 hours ago"]
+    tick_all(tab)
+    expect tab.is_visible("Ticked off 2 conversations.") and to_correct(ann) == ["#41", "#42"]
+    expect not mo.send(Server.progress.overview()).waiting.any(it => it.needs_someone)
+
+    words: records.Correction = "Don't delete it."
+    _ = mo.send(Server.marking.reword(a, 1, Edit.of(words, words), true))
+    expect to_correct(ann) == ["#41", "#42", "#43"] and to_correct(bo) == ["#50"]
+  })
+}
+
+// Her page hears of Mo's changes either while she's being asked, or while her save is on its way.
+test "those that have left her list are skipped, and aren't counted" {
+  play(() => {
+    (Cast { ann, mo, a, .. }, cy, is_sent) = (set_up(), new_helper("cy"), each(false, true))
+    tab = open_page(ann, a)
+    tab.click(button)
+    if is_sent { confirm_slowly(tab) }
+    _ = mo.send(Server.corrections.follow_up(first_due(ann)))
+    hand_to(mo, "#42", "cy")
+    if not is_sent {
+      expect becomes_true(15s, () => listed(tab) == ["#43"])
+      tab.click("Tick off")
+    }
+
+    expect becomes_true(20s, () => tab.is_visible("Ticked off 1 conversation."))
+    wait(10s)
+    expect follow_ups_in(mo, "#41") == ["mo: Don't delete it."] and to_correct(cy) == ["#42"]
+    expect follow_ups_in(mo, "#43") == ["ann: Don't delete it."] and figures(mo) == ["2 of 4"]
+  })
+}
+
+fn confirm_slowly(tab: BrowserTab) {
+  tab.set_network(:late_request(8s))
+  tab.click("Tick off")
+  tab.set_network(:ok)
+}
+
+test "she's told if none was left" {
+  play(() => {
+    (Cast { ann, mo, a, .. }, is_sent) = (set_up(), each(false, true))
+    tab = open_page(ann, a)
+    tab.click(button)
+    if is_sent { confirm_slowly(tab) }
+    for _ in 0..3 { _ = mo.send(Server.corrections.follow_up(first_due(ann))) }
+    if not is_sent {
+      expect becomes_true(15s, () => listed(tab).is_empty())
+      tab.click("Tick off")
+    }
+
+    expect becomes_true(20s, () => {
+      tab.is_visible("None of those was left on your list, so nothing was ticked off.")
+    })
+
+    wait(10s)
+    expect ann.send(Server.corrections.my_latest()).is_empty()
+  })
+}
+
+test "she's told the number even if she has moved on while it was being saved" {
+  play(() => {
+    Cast { ann, a, .. } = set_up()
+    tab = open_page(ann, a)
+    tab.click(button)
+    confirm_slowly(tab)
+    expect tab.is_disabled(button)
+    tab.click(each("Read version 2", "Library"))
+    expect becomes_true(20s, () => tab.is_visible("Ticked off 3 conversations."))
+    wait(10s)
+  })
+}
+
+test "what arrives while she's being asked isn't ticked, and the next question says so" {
+  play(() => {
+    Cast { ann, bo, mo, a } = set_up()
+    tab = open_page(ann, a)
+    tab.click(button)
+    _ = send_to(bo, "#42", add_bad_answer(mo))
+    hand_to(mo, "#50", "ann")
+    expect becomes_true(15s, () => listed(tab).size == 4)
+    tab.click("Tick off")
+    expect tab.has_text(css("body"), "Ticked off 2 conversations. Skipped 1 conversation ")
+    expect listed(tab) == ["#42", "#50"]
+
+    tab.click(button)
+    expect tab.is_visible("Tick off 2 conversations?")
+    expect tab.has_text(css("dialog"), "Something has been added or reworded")
+    expect tab.has_text(css("dialog"), "the other corrections shown for 1 conversation.")
+    tab.click("Tick off")
+    expect to_correct(ann).is_empty()
+  })
+}
+
+fn is_warned(tab: BrowserTab) -> Bool {
+  wait(15s)
+  tab.click(button)
+  found = tab.has_text(css("dialog"), "added or reworded")
+  tab.click("Cancel")
+  found
+}
+
+test "the question says once that the correction was reworded, but not that the list shrank" {
+  play(() => {
+    Cast { ann, mo, a, .. } = set_up()
+    tab = open_page(ann, a)
+    _ = tick_first(ann)
+    expect not is_warned(tab)
+    was: records.Correction = "Don't delete it."
+    _ = mo.send(Server.marking.reword(a, 1, Edit.of(was, "Restore it."), false))
+    expect is_warned(tab)
+    expect not is_warned(tab)
+  })
+}
+
+test "she's told the right number even if the reply was lost at first" {
+  play(() => {
+    Cast { ann, a, .. } = set_up()
+    tab = open_page(ann, a)
+    tab.click(button)
+    tab.set_network(:lost_reply(1))
+    tab.click("Tick off")
+    expect becomes_true(40s, () => tab.is_visible("Ticked off 3 conversations."))
+  })
+}
+
+test "one press ticks off 1,000, and they outlast a restart" {
+  set_time_limit(5m)
+  play(() => {
+    Cast { ann, mo, a, .. } = set_up()
+    for number in 1..=997 { _ = send_to(ann, "ticket {number}", a) }
+    tab = open_page(ann, a)
+    expect tab.texts(css(".batch h2")) == ["1,000 conversations for you to correct"]
+    expect listed(tab).size == 1000
+    tick_all(tab)
+    expect tab.is_visible("Ticked off 1,000 conversations.")
+    tab.close()
+    kill()
+    start([])
+    expect to_correct(ann).is_empty()
+    expect mo.open_tab("/progress").texts(css(".retraction p")) == ["1,000 of 1,001 corrected"]
   })
 }

@@ -1,22 +1,104 @@
-// The conversations where a misleading version is the reader's to correct.
+// The conversations where a misleading version is the reader's to correct, and the button that
+// ticks them all off.
+import icons { Icon }
+import widgets/dialog
+import widgets/toasts
 import ../../src/answers { ShownMark }
-import ../../src/batches
+import ../../src/batches { Batch, Outcome, Shown }
 import ../../src/corrections { DueCorrection, Task }
 import ./reference { short_name }
-import ./task_card { CorrectionSlip, Senders }
+import ./reply_text { ReplyText }
+import ./task_card { Senders }
 
 pub view BatchList(mark: ShownMark) {
   live found = Server.batches.for_version(mark.answer_id, mark.number)
+  var asking: Question? = none
+
+  action save(shown: Shown) {
+    skip if running
+
+    @asking = none
+    report(await Server.batches.follow_up(shown))
+  }
 
   if @found is some(batch) and not batch.tasks.is_empty() {
-    <section class="card stack batch">
-      <h2>"{conversations(batch.tasks.size)} for you to correct"</h2>
+    <BatchCard batch={batch} mark={mark} is_saving={save.running} on.ask={@asking = value}/>
+  }
 
-      // This has no pages, since she has to be shown all that she ticks.
-      <ul class="list">
-        for item in batch.tasks key item.due.conversation_id { <BatchRow item={item} mark={mark}/> }
-      </ul>
-    </section>
+  // `dialog.confirm` would withdraw its question if the list emptied, and not say that none is left.
+  if @asking is some(question) {
+    title = "Tick off {conversations(question.shown.conversation_ids.size)}?"
+    <dialog.AlertDialog aria-label={title} on.close={@asking = none}>
+      <h2>{title}</h2>
+      <p>{question.detail}</p>
+      <footer>
+        <button type="button" on.click={@asking = none}>"Cancel"</button>
+        <button class="primary" on.click={save(question.shown)}>"Tick off"</button>
+      </footer>
+    </dialog.AlertDialog>
+  }
+}
+
+// `shown` is the list as it was when she pressed.
+data Question { shown: Shown, detail: Text }
+
+view BatchCard(batch: Batch, mark: ShownMark, is_saving: Bool, on.ask: Question) {
+  // The list can grow while she's away posting the correction, so the question tells her if it has.
+  // `calls.deciding_on` would also stop her when a conversation has merely left it.
+  var noticed = batch.shown
+
+  fn press() {
+    detail = warnings(batch, mark, has_more(batch.shown, @noticed))
+    @noticed = batch.shown
+    on.ask(Question { shown: batch.shown, detail })
+  }
+
+  <section class="card stack batch">
+    <div class="row">
+      <h2>"{conversations(batch.tasks.size)} for you to correct"</h2>
+      <button class="primary end" disabled={is_saving} on.click={press()}>
+        <Icon name={icons.check_check}/>
+        "I've followed up in all of these"
+      </button>
+    </div>
+
+    // This has no pages, since she has to be shown all that she ticks.
+    <ul class="list">
+      for item in batch.tasks key item.due.conversation_id { <BatchRow item={item} mark={mark}/> }
+    </ul>
+  </section>
+}
+
+fn has_more(now: Shown, earlier: Shown) -> Bool {
+  steps = Set.of(earlier.use_steps)
+  now.use_steps.any(step => not steps.has(step))
+    or now.corrections.any(it => not earlier.corrections.has(it))
+}
+
+fn warnings(batch: Batch, mark: ShownMark, has_grown: Bool) -> Text {
+  var lines = List<Text>()
+  if has_grown { lines.push("Something has been added or reworded since you opened this list.") }
+  with_others = batch.tasks.count(item => not other_corrections(item, mark).is_empty())
+  if with_others > 0 {
+    lines.push("This also ticks off the other corrections shown for {conversations(with_others)}.")
+  }
+
+  lines.push("Follow-ups can only be undone one at a time.")
+  lines.join(" ")
+}
+
+fn report(outcome: Outcome) {
+  ticked: Text = "Ticked off {conversations(outcome.ticked)}."
+  if outcome.changed > 0 {
+    toasts.show(
+      "{ticked} Skipped {conversations(outcome.changed)} whose corrections have changed since you pressed. Read those again before you tick them off.",
+      kind: :warning,
+      duration: 0s,
+    )
+  } else if outcome.ticked == 0 {
+    toasts.show("None of those was left on your list, so nothing was ticked off.")
+  } else {
+    toasts.show(ticked, kind: :success)
   }
 }
 
@@ -28,13 +110,17 @@ view BatchRow(item: Task, mark: ShownMark) {
       </a>
       for correction in item.due.corrections key correction.marked_step {
         if is_for(mark, correction) {
-          <small class="senders">"Sent" <Senders sendings={correction.sendings}/></small>
+          <small>"Sent" <Senders sendings={correction.sendings}/></small>
         }
       }
       for correction in other_corrections(item, mark) key correction.marked_step {
         <div class="stack other">
           <strong>"It needs this correction too"</strong>
-          <CorrectionSlip item={item} correction={correction}/>
+          <small>
+            "Version {correction.number} of {correction.title}, sent"
+            <Senders sendings={correction.sendings}/>
+          </small>
+          <div class="correction"><ReplyText text={correction.text}/></div>
         </div>
       }
     </div>

@@ -53,7 +53,7 @@ view RetractionCard(retraction: Retraction) {
         value={retraction.corrected}
         max={retraction.reached}
       ></progress>
-      <p>"{retraction.corrected} of {retraction.reached} corrected"</p>
+      <p>"{retraction.corrected.with_commas()} of {retraction.reached.with_commas()} corrected"</p>
     }
   </div>
 }

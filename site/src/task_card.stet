@@ -55,7 +55,7 @@ action offer_undo(follow_up_id: Text, reference: Text) {
   }
 }
 
-pub view CorrectionSlip(item: Task, correction: DueCorrection) {
+view CorrectionSlip(item: Task, correction: DueCorrection) {
   <div class="stack slip">
     <div class="source">
       <a href="/answers/{correction.answer_id}?version={correction.number}">{correction.title}</a>
