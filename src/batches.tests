@@ -106,7 +106,7 @@ test "the list follows what others do" {
 
 // ## The save
 
-pub fn shown_to(person: TestClient, answer_id: Str) -> Shown {
+fn shown_to(person: TestClient, answer_id: Str) -> Shown {
   person.send(Server.batches.for_version(answer_id, 1)).shown
 }
 

@@ -5,6 +5,7 @@
 import calls { Edit, Seen }
 import server/scenarios { Reply, TestClient, kill, move_clock, start }
 import ./answers
+import ./batches { Outcome, Shown }
 import ./conversations
 import ./corrections { Due }
 import ./cover { Reason }
@@ -35,6 +36,7 @@ type Action =
   | reword(age: Age, has_new_words: Bool, marks_again: Bool)
   | tick(person: Person, thread: Thread)
   | tick_old_screen(Age)
+  | tick_together(person: Person, age: Age)  // From a version's page that she once had.
   | undo(person: Person, age: Age)
   | retire_or_restore(Question)
   | ask(person: Person, thread: Thread)
@@ -123,6 +125,23 @@ test "the model agrees on handovers and requests that are seldom generated" with
   }
 }
 
+test "the model agrees on ticking together from pages that are out of date" with scenarios {
+  match each(0..3) {
+    // Bo's use wasn't on Ann's page, until he strikes it out.
+    0 => play_history([
+      :send(:bo, :forum, :slow_build, 1), :tick_together(:ann, 1), :rare(:strike_out(0)),
+      :tick_together(:ann, 1), :tick_together(:ann, 0), :undo(:ann, 0),
+    ])
+    // Mo takes both, and loses one before he ticks.
+    1 => play_history([
+      :undo(:bo, 0), :hand_over(:mo, none, 0), :go_back_on(:handover(:chat)),
+      :tick_together(:ann, 0), :tick_together(:mo, 1), :tick_together(:bo, 0),
+    ])
+    // The forum comes to need a second correction, which only her newer page shows.
+    else => play_history([:mark(:full_disk, 1), :tick_together(:ann, 1), :tick_together(:ann, 0)])
+  }
+}
+
 fn play_history(actions: [Action]) {
   play(() => {
     accounts = [invited("ann"), invited("bo"), invited("mo", :maintainer)]
@@ -133,6 +152,7 @@ fn play_history(actions: [Action]) {
     for step in opening + actions {
       act(team, edit model, step)
       compare_lists(team, edit model)
+      compare_pages(team, edit model)
       compare_progress(team, edit model)
     }
   })
@@ -172,12 +192,16 @@ data Row { thread: Thread, choice: Choice, handings: Int }
 // A card that was once on someone's list, and what the model said was needed then.
 data Screen { person: Person, thread: Thread, due: Due, needed: List<(ModelUse, ModelMark)> }
 
+// A version's page that someone once had, and a card for each conversation that it listed.
+data Page { person: Person, shown: Shown, cards: List<Screen> }
+
 // Striking out a use or undoing a tick takes it out of `events`, as if it had never happened.
 data Model {
   answers: List<ModelAnswer> = [ModelAnswer {}, ModelAnswer {}],
   marks: List<ModelMark> = [],
   events: List<Event> = [],
   screens: List<Screen> = [],
+  pages: List<Page> = [],
   overviews: List<List<Row>> = [],
   serial: Int = 0,
 }
@@ -365,6 +389,10 @@ fn act(team: Team, edit model: Model, step: Action) {
     :tick_old_screen(age) => if pick(model.screens, age) is some(screen) {
       tick_from(team, edit model, screen)
     }
+    :tick_together(person, age) => if pick(model.pages.filter(it => it.person == person), age)
+        is some(page) {
+      tick_together(team, edit model, page)
+    }
     :undo(person, age) => if pick(model.ticks(), age) is some(tick) {
       undo(team, edit model, person, tick)
     }
@@ -474,6 +502,19 @@ fn tick_from(team: Team, edit model: Model, screen: Screen) {
   }
 }
 
+fn tick_together(team: Team, edit model: Model, page: Page) {
+  hers = page.cards.filter(card => model.list_of(page.person).has(card.thread))
+  ticked = hers.filter(card => model.needed_in(card.thread).all(it => card.needed.has(it)))
+  expect team.client(page.person).send(Server.batches.follow_up(page.shown))
+    == Outcome { ticked: ticked.size, changed: hers.size - ticked.size }
+  for card in ticked {
+    events = team.client(:mo).send(Server.conversations.history(id_of(card.thread))).events
+    last = events[events.size - 1]
+    expect last.what is :followed_up(_) and last.person == page.person.name
+    model.events.push(:ticked(ModelTick { id: last.id, person: page.person, thread: card.thread }))
+  }
+}
+
 fn undo(team: Team, edit model: Model, person: Person, tick: ModelTick) {
   is_latest = model.ticks().last_where(other => other.thread == tick.thread) == tick
   reply = team.client(person).post_call(Server.corrections.undo(tick.id))
@@ -515,6 +556,28 @@ fn compare_lists(team: Team, edit model: Model) {
       expect listed[i].request == now.reasons.get((person, thread))
       expect (listed[i].handed_by == "mo") == (now.takers.get(thread) == person)
       if not model.screens.has(screen) { model.screens.push(screen) }
+    }
+  }
+}
+
+// This also keeps each new page, for ticking together later.
+fn compare_pages(team: Team, edit model: Model) {
+  holders = model.cover().holders
+  for version in model.marks.map(mark => mark.version) {
+    sent = model.flagged().filter(use => use.version == version)
+    for person in Person.all {
+      hers = threads_of(sent.filter(use => holders[use.id] == person))
+      threads = model.list_of(person).filter(thread => hers.has(thread))
+      batch = team.client(person).send(Server.batches.for_version(team.id_of(version.0), version.1))
+      expect batch.tasks.map(item => copy item.reference) == threads.map(it => Text(it.name))
+      var page = Page { person, shown: batch.shown, cards: [] }
+      for i, thread in threads {
+        card = Screen { person, thread, due: batch.tasks[i].due, needed: model.needed_in(thread) }
+        compare_card(team, card)
+        page.cards.push(card)
+      }
+
+      if not threads.is_empty() and not model.pages.has(page) { model.pages.push(page) }
     }
   }
 }
