@@ -1,7 +1,7 @@
 #!/usr/bin/env python3
 """Takes the built server through corrections at their largest: the longest reply, many
 conversations, one very long conversation and many versions. It also tries the longest searches,
-and hands all of those conversations over.
+hands all of those conversations over, and ticks off a version's conversations together.
 
 To measure a larger team's history by hand, set USES.
 """
@@ -108,6 +108,23 @@ def hand_everything_over():
     timed("handovers/take_back", id=busy_id, seen_step=handover["step"])
 
 
+def tick_off_together():
+    """Each follow-up keeps the longest correction, and one conversation is the busy channel."""
+    content = {"title": "Lost key", "topics": [], "text": "Make another."}
+    answer_id = call("writing/add", content=content)
+    change = {"was": content, "now": content | {"text": "Look for it."}}
+    call("writing/revise", id=answer_id, change=change, note="", misleading=[1], correction="🔑" * 1_000)
+    count = max(USES, 1_000)
+    for reference in ["#help"] + [f"ticket {number}" for number in range(1, count)]:
+        call("uses/record", answer_id=answer_id, number=1, reference=reference)
+
+    batch = timed("batches/for_version", answer_id=answer_id, number=1)
+    assert len(batch["tasks"]) == count and len(batch["shown"]["use_steps"]) == count + 6_599
+    assert timed("batches/follow_up", shown=batch["shown"]) == {"ticked": count, "changed": 0}
+    assert timed("batches/follow_up", shown=batch["shown"]) == {"ticked": 0, "changed": 0}
+    assert timed("account/me")["to_correct"] == USES - 1
+
+
 def mark_a_much_revised_answer():
     """Its versions go back and forth between two of the longest replies."""
     contents = [{"title": "No memory", "topics": [], "text": letter * 10_000} for letter in "🐏🐑"]
@@ -145,6 +162,7 @@ try:
     hand_everything_over()
     search_a_large_library()
     mark_a_much_revised_answer()
+    tick_off_together()
 finally:
     server.terminate()
     server.wait()
