@@ -99,6 +99,17 @@ export query mine(user: User, db: State) -> List<Task> {
 
 // The cards for conversations that are on her list.
 pub fn tasks_for(db: State, viewer: Viewer, ids: [Text]) -> List<Task> {
+  proved require every id in ids { owed.is_on_list(db, viewer.id, id) }
+  claim succeeds and result.size == ids.size
+  claim if succeeds {
+    every i, item in result {
+      item.due.conversation_id == ids[i]
+        and item.due == due_in(db, ids[i])
+        and item.due.is_exact(db)
+        and item.may_follow_up
+    }
+  }
+
   // She may see and tick each of them.
   prove every id in ids {
     access.has_recorded_in(db, viewer.id, id) or access.was_handed(db, viewer.id, id)

@@ -85,6 +85,16 @@ pub spec fn is_on_list(db: State, helper_id: Str, conversation_id: Str) -> Bool 
   }
 }
 
+// This version needs correcting there, and that's for her to do.
+pub spec fn owes_version(db: State, helper_id: Str, conversation_id: Str, key: VersionKey) -> Bool {
+  any use: Use {
+    is_outstanding(db, use)
+      and use.conversation_id == conversation_id
+      and use.version == key
+      and falls_to(db, helper_id, use)
+  }
+}
+
 // Whoever has been handed what, nothing is left off every list, and nothing else is on one.
 pub proof fn everything_is_on_a_list(db: State, id: Text) {
   claim needs_correcting(db, id) == any user_id: Text { is_on_list(db, user_id, id) }
@@ -293,6 +303,9 @@ pub fn list_for_helper(db: State, helper_id: Text) -> List<Text> {
 
 // Those on her list where this version is hers to correct, in the same order.
 pub fn list_for_version(db: State, helper_id: Text, key: VersionKey) -> List<Text> {
+  claim every id: Text { result.has(id) == owes_version(db, helper_id, id, key) }
+  claim result.all_distinct(id => id)
+
   hers = for_helper(db, helper_id)
   reached = Set.of(conversation_ids(hers.filter(use => use.version == key)))
   conversation_ids(hers).filter(id => reached.has(id))

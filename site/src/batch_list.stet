@@ -25,7 +25,8 @@ pub view BatchList(mark: ShownMark) {
     <BatchCard batch={batch} mark={mark} is_saving={save.running} on.ask={@asking = value}/>
   }
 
-  // `dialog.confirm` would withdraw its question if the list emptied, and not say that none is left.
+  // `dialog.confirm` would withdraw its question if the list emptied, and not say that none is
+  // left.
   if @asking is some(question) {
     title = "Tick off {conversations(question.shown.conversation_ids.size)}?"
     <dialog.AlertDialog aria-label={title} on.close={@asking = none}>
@@ -77,7 +78,10 @@ fn has_more(now: Shown, earlier: Shown) -> Bool {
 
 fn warnings(batch: Batch, mark: ShownMark, has_grown: Bool) -> Text {
   var lines = List<Text>()
-  if has_grown { lines.push("Something has been added or reworded since you opened this list.") }
+  if has_grown {
+    lines.push("Something has been added or reworded since you opened this list.")
+  }
+
   with_others = batch.tasks.count(item => not other_corrections(item, mark).is_empty())
   if with_others > 0 {
     lines.push("This also ticks off the other corrections shown for {conversations(with_others)}.")
