@@ -3,6 +3,7 @@ import server/access_test { Customer }
 import server/scenarios { TestClient, anonymous, checkpoint, wait }
 import server/two_worlds
 import ./account { joined, signed_in }
+import ./batches
 import ./corrections { first_due, set_up_correction, tick_first }
 import ./cover { ask_about }
 import ./handovers { choose_all, hand_all }
@@ -84,6 +85,8 @@ test "a helper who joins a conversation can't tell what link another helper gave
 
     _ = send_to(bo, "https://code.example/issues/7", id)
     expect first_due(bo).value.corrections[0].sendings.map(it => copy it.sender) == ["ann", "bo"]
+    expect bo.send(Server.batches.for_version(id, 1)).tasks.map(it => copy it.reference)
+      == ["https://code.example/issues/7"]
   })
 }
 
@@ -103,6 +106,7 @@ test "a taker can't tell what other link was given for her conversation" with sc
     mo.send(Server.handovers.hand_over([copy choose_all(mo)[1]], id_of(mo, "cy")))
     expect cy.send(Server.corrections.mine()).map(it => copy it.reference)
       == ["https://code.example/9#issuecomment-5"]
+    expect cy.send(Server.batches.for_version(id, 1)).tasks == cy.send(Server.corrections.mine())
   })
 }
 
