@@ -2,7 +2,7 @@
 
 A library of stock replies for an open source project's helpers, which remembers where each version was used.
 
-A helper finds an answer, notes the conversation, and gets the text to paste. When a maintainer fixes an answer, they can mark earlier versions as misleading and write a correction, which also reaches that answer's other versions with the same words. Each helper who sent one is emailed, gets a list of conversations to go back to, and ticks them off. A helper who can't go back to one asks for cover. Maintainers see how far each correction has got and which conversations need someone, and can hand those to another helper or follow up themselves.
+A helper finds an answer, notes the conversation, and gets the text to paste. When a maintainer fixes an answer, they can mark earlier versions as misleading and write a correction, which also reaches that answer's other versions with the same words. Each helper who sent one is emailed, gets a list of conversations to go back to, and ticks them off, one at a time or all together from the misleading version's page. A helper who can't go back to one asks for cover. Maintainers see how far each correction has got and which conversations need someone, and can hand those to another helper or follow up themselves.
 
 Short references that look alike count as one conversation, since nothing can tell them apart. So one tick clears "#41" in two trackers, or the tickets "aB7" and "Ab7". A link is safer than a number.
 
@@ -48,11 +48,18 @@ These are about the server, and calls that don't panic. They trust Stet's store 
 - A fix never retires an answer, or brings one back.
 - A maintainer whose screen is up to date can always reword or remove a mark. They can't remove one whose words are no longer those that they saw, or that has been made again since. That a valid new answer, fix, mark or retirement is accepted, and that a new text is saved as typed, is only tested.
 
-**Ticks**
+**Single ticks**
 - A tick is accepted exactly when the conversation needs correcting, the corrections that it sends back are up to date, and it's from a maintainer, a helper who sent something there, or a taker whose handover lasts.
 - It's saved, leaves nothing to correct in that conversation, and makes no difference to what any other needs. It ends any handover or request there without erasing it, so one that's undone has ended nothing.
 - Every use that it clears was among those that it sent back, with the correction as it then stood. That the page sends back what it showed is only tested.
 - A follow-up can be undone by itself exactly when it's the conversation's latest, by the helper who made it or a maintainer. That clears nothing, and reopens nothing elsewhere. Straight after the tick, it brings back just what was cleared.
+
+**Ticking off together**
+- A helper always gets a version's list, and it has exactly the conversations where that version needs correcting and is hers to correct, each once. Each has every correction that it needs, and no other. What the page is given to send back names just those, and has all that they need. The order, and that the page draws it all and sends back what it showed, are only tested.
+- The save is accepted from any helper. It never ticks a conversation that isn't on her own list, even if she's a maintainer.
+- It ticks exactly those that she sent back which are still on her list, and which need no use or correction that she didn't send back. Each gets one follow-up, which leaves nothing to correct there and ends any handover or request. That the follow-up keeps the corrections' words is only tested.
+- Every use that it clears was among those that she sent back, with the correction as it then stood. It changes no use, mark, handover, request or earlier follow-up.
+- The number ticked in its reply is the number of follow-ups that were saved, and if that's 0 the record is as it was. That the page tells her that number, the count of those that were skipped, and that nobody is emailed are only tested.
 
 **Cover and handovers**
 - A helper's request with a valid reason is accepted exactly when the conversation is on her list, and is then her open request there. She can withdraw it exactly while it hasn't ended. Neither changes what needs correcting, anyone's list, or another request. That each screen shows the reason that she gave is only tested.
@@ -87,9 +94,9 @@ Everything else, including the whole page. In particular:
 - The emails: who gets one, that it outlasts an outage, that it's skipped if her list has emptied or no request counts by then, and that no reference or reason is in a mail or the log.
 - That an answer on offer doesn't have the text of one of its misleading versions.
 - That a use's confirmation is about the version that was recorded. src/uses.tests draws what a helper does while her saves are slow.
-- Size and speed. test/real_size.py times the built server with 7,000 uses in one conversation, with 400 versions of one answer, with the longest searches, and with a request and a handover in every conversation. One handover has to fit in a request of 2 MB, which is about 19,000 conversations. Nothing limits how much one helper may save, and an answer's versions and a conversation's history each come in one reply.
+- Size and speed. test/real_size.py times the built server with 7,000 uses in one conversation, with 400 versions of one answer, with the longest searches, with a request and a handover in every conversation, and with 1,000 ticked off together. One handover has to fit in a request of 2 MB, which is about 19,000 conversations. Ticking off together has to fit that too, which is about 45,000, and a save of 64 MiB, which is about 15,000 if the correction is 1,000 emoji. A larger one is refused whole. Nothing limits how much one helper may save, and an answer's versions and a conversation's history each come in one reply.
 - People acting at once, lost replies, crashes and restarts. test/old_data.py opens data that was saved before there were handovers.
-- Whole histories. src/owed.tests generates them, with two answers, fixes, words that come back, retirements, requests, ticks and handovers from old screens, takings back, late undos and a clock that's set back. After each action it compares the lists, the figures and any refusal with a plain model.
+- Whole histories. src/owed.tests generates them, with two answers, fixes, words that come back, retirements, requests, single ticks, ticks together and handovers from old screens, takings back, late undos and a clock that's set back. After each action it compares the lists, the figures and any refusal with a plain model.
 - That references and reasons stay secret. src/access.tests plays a scene with two different ones, and compares all that an outsider is sent, including the replies to their own uses. It leaves out what a helper sees once she has recorded a use with the very reference, since she may then read that conversation's history.
 
 ## Parts of the page
@@ -97,6 +104,8 @@ It uses Stet's look, data tables, diff and code views, dialogs, menus, toasts, M
 - code_view's framed `Code`, whose Copy button would hand out text without recording a use. Its bare `Lines` are used.
 - Tabs, for choosing a version. That list is also the answer's history, with a note and a count in each row.
 - combobox's SearchableSelect, for choosing a taker or whose list to show. It's for more options than can be scrolled through, and a plain select holds a team.
+- A data table, for a misleading version's conversations. Its pages, search and scrolling leave rows undrawn, and whoever ticks them all has to be shown them all.
+- `dialog.confirm`, for ticking those off. It withdraws its question if the list empties meanwhile, so an `AlertDialog` asks instead.
 - Shortcuts and tooltips. The search has the focus on the first screen, and the main buttons all have words.
 
 ## Putting it online
