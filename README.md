@@ -25,65 +25,79 @@ Open http://127.0.0.1:8081 and sign in as that admin. On the People screen, invi
 src/ is the server and site/ is the page. Start reading at src/records.stet for what's saved, src/owed.stet for which conversations need correcting and whose lists they're on, src/state.stet for the rules on every change, and src/access.stet for who may do what.
 
 ## What's proved
-These are about the server, and calls that don't panic. They trust Stet's store and its sign-in, and take the ranks in src/roles.stet as given. A use *needs correcting* if it isn't struck out, its version is marked, and its conversation has had no follow-up since it was both marked and sent. A handover *lasts* if it hasn't been replaced or taken back, and no later follow-up there is saved. A use is *the taker's to correct* if it was sent before a handover that lasts, and otherwise its sender's.
+The proofs are about the server, and calls that don't panic. They trust Stet's store and its sign-in. These limits apply to all of them:
+- **The page is only tested.** That includes drawing all that it's sent, and sending back just what it showed.
+- **"Always" and "accepted" mean that the app's own rules don't refuse.** The server can still refuse a call if it's busy or can't save, or if the call is too large (see "Size and speed" below).
+- **Which references are the same conversation is only tested.** So are the order of every list, the figures, and the names, titles and times that are shown.
+- **The roles' ranks, and who counts as active, are taken as given,** from src/roles.stet and `is_active` in src/access.stet. An admin counts as a maintainer here.
+
+These words have exact meanings:
+- A use *needs correcting* if it isn't struck out, its version is marked, and its conversation has had no follow-up since it was both marked and sent.
+- A handover *lasts* if it hasn't been replaced or taken back, and its conversation has no later follow-up.
+- A use is *the taker's to correct* if it was sent before a handover that lasts, and otherwise its sender's.
 
 **The lists**
 - A helper always gets her list, and it has exactly the conversations with a use that needs correcting and is hers to correct, each once. Each has every correction that it needs, as now worded, and no other. A conversation's history has the same corrections.
 - Every conversation that needs correcting is on someone's list, though she may not be active.
-- Only a maintainer or an admin gets the progress screen's reply. Its waiting list has exactly the conversations that need correcting in the saved data that it read, each once. Each has exactly the people whose lists it's on, says which of them have a request that counts, and needs someone just when one does or none is shown as active. Working it out never fails for a maintainer. That the store then lets that read finish, which a busy server may not, is only tested. So is reading the accounts, and so who is active.
-- Those proofs know a conversation by its id. The reference that's chosen for it is one that something was sent to, if the viewer may read any such, unless she has been handed it and has no standing use there. That each screen then shows it, the order, the figures, and the names, titles and times are only tested.
+- Only a maintainer gets the progress screen's reply. It lists exactly the conversations that needed correcting when it read the data, each once. That a maintainer always gets it is proved of working it out, and only tested of the whole call.
+- Each conversation there names exactly the people whose lists it's on, and says which of them are asking for cover. It needs someone just when one of them is asking, or none is shown as active. That the right people are shown as active is only tested.
+- A conversation isn't named by a struck-out reference if the viewer may read one that stands. The exception is someone who has been handed it and has no standing use there. That each screen shows the reference that was chosen is only tested.
 
 **Uses**
-- A helper's use of any version is accepted, however old, marked or retired, if its reference is valid. It's saved as hers, against the version that the page names, in the conversation that her reference leads to. Which references lead to the same one is only tested.
-- The page is sent every version of an answer, each with its own number, text and correction, and which one is current. That it draws all of the text, and then names the one on its screen, is only tested.
-- A new use of a marked version needs correcting, whatever was followed up before, and its receipt says that it's marked. It's its sender's to correct, whatever was handed over before. A receipt also says whether the answer is retired. That the page then copies nothing is only tested.
-- Recording a use makes no difference to any other.
+- A helper's use of any version is accepted, however old, marked or retired, if its reference is valid. It's saved as hers, against the version that the page names, in the conversation that her reference leads to. That the reference is kept as she typed it is only tested.
+- When an answer is opened, the page is sent every version, each with its own number, text and correction, and which one is current. That every helper can open it is only tested.
+- A new use of a marked version needs correcting, whatever was followed up before, and is its sender's to correct, whatever was handed over before. The reply says whether the version is marked, and whether the answer is retired.
+- Recording a use changes no other use, or whether it needs correcting.
 - A helper can strike out her own uses and nobody else's, and they then need no correction, whatever is marked later. That never clears another use's correction.
-- Striking out her last standing use in a conversation undoes all of her follow-ups there, unless she's a maintainer or an admin. No other follow-up is touched, and nothing is reopened elsewhere. The reply says whether any was undone. That the page then tells her is only tested.
+- Striking out her last standing use in a conversation undoes all of her follow-ups there, unless she's a maintainer. No other follow-up is touched, and nothing is reopened elsewhere. The reply says whether any was undone.
 
 **Marks**
-- Marking a version, by itself, with a fix, or again while rewording its correction, makes every use of it that isn't struck out need correcting. Removing a mark means that none does. Marking again, or removing a mark, makes no difference to any other version.
-- A new mark also goes on that answer's unmarked versions that have the same words, with the same correction and the same effect. No other mark changes. That the forms say so first is only tested.
+- Marking a version, by itself, with a fix, or again while rewording its correction, makes every use of it that isn't struck out need correcting. Removing a mark means that none does. Marking again, or removing a mark, makes no difference to which uses of other versions need correcting.
+- A new mark also goes on that answer's unmarked versions that have the same words, with the same effect, and reaches no other version. That they all get the correction that was typed, and that no other mark's words change, is proved of the step that saves the marks, and only tested of the whole call.
 - Rewording without marking again, fixing without marking, and adding, retiring or restoring an answer make no difference to what needs correcting.
 - A fix never retires an answer, or brings one back.
 - A maintainer whose screen is up to date can always reword or remove a mark. They can't remove one whose words are no longer those that they saw, or that has been made again since. That a valid new answer, fix, mark or retirement is accepted, and that a new text is saved as typed, is only tested.
 
+**All ticks**
+- When a tick is saved, it clears only uses that the page sent back with it, each with its correction as that then stood. It can come to cover others later, if a strike-out undoes an earlier tick, as in the example of Bo and Cy above.
+- That a follow-up keeps the words of its corrections is only tested.
+
 **Single ticks**
-- A tick is accepted exactly when the conversation needs correcting, the corrections that it sends back are up to date, and it's from a maintainer, a helper who sent something there, or a taker whose handover lasts.
-- It's saved, leaves nothing to correct in that conversation, and makes no difference to what any other needs. It ends any handover or request there without erasing it, so one that's undone has ended nothing.
-- Every use that it clears was among those that it sent back, with the correction as it then stood. That the page sends back what it showed is only tested.
+- A tick is accepted exactly when the conversation needs correcting, what the page sends back with it is up to date, and it's from a maintainer, a helper who sent something there, or a taker whose handover lasts.
+- It's saved, leaves nothing to correct in that conversation, and makes no difference to what any other needs. It ends any handover or request there, unless it's undone.
 - A follow-up can be undone by itself exactly when it's the conversation's latest, by the helper who made it or a maintainer. That clears nothing, and reopens nothing elsewhere. Straight after the tick, it brings back just what was cleared.
 
 **Ticking off together**
-- A helper always gets a version's list, and it has exactly the conversations where that version needs correcting and is hers to correct, each once. Each has every correction that it needs, and no other. What the page is given to send back names just those, and has all that they need. The order, and that the page draws it all and sends back what it showed, are only tested.
+- A helper always gets a version's list, and it has exactly the conversations where that version needs correcting and is hers to correct, each once. Each has every correction that it needs, and no other. If nothing changes meanwhile, sending that list back ticks exactly those conversations.
 - The save is accepted from any helper. It never ticks a conversation that isn't on her own list, even if she's a maintainer.
-- It ticks exactly those that she sent back which are still on her list, and which need no use or correction that she didn't send back. Each gets one follow-up, which leaves nothing to correct there and ends any handover or request. That the follow-up keeps the corrections' words is only tested.
-- Every use that it clears was among those that she sent back, with the correction as it then stood. It changes no use, mark, handover, request or earlier follow-up.
-- The number ticked in its reply is the number of follow-ups that were saved, and if that's 0 the record is as it was. That the page tells her that number, the count of those that were skipped, and that nobody is emailed are only tested.
+- It ticks exactly those that she sent back which are still on her list, and which need no use or correction that she didn't send back. Each gets one follow-up, which leaves nothing to correct there and ends any handover or request.
+- It changes no use, mark, handover, request or earlier follow-up.
+- The number ticked in its reply is the number of follow-ups that were saved, and if that's 0 the record is as it was. The count of those that were skipped, and that nobody is emailed, are only tested.
 
 **Cover and handovers**
 - A helper's request with a valid reason is accepted exactly when the conversation is on her list, and is then her open request there. She can withdraw it exactly while it hasn't ended. Neither changes what needs correcting, anyone's list, or another request. That each screen shows the reason that she gave is only tested.
-- A handover is accepted exactly when it's from a maintainer, the taker is active, and it has one or more conversations, each of which is named by one of its uses, needs correcting, and hasn't been handed over or taken back since the choice that's sent. That the page sends each as he chose it is only tested.
+- A handover is accepted exactly when it's from a maintainer, the taker is active, and he has chosen at least one conversation. Each has to be named by one of its own uses, still need correcting, and not have been handed over or taken back since he chose it.
 - All that has been sent to those conversations is then the taker's to correct, and every request there has ended. No other conversation changes hands.
 - A maintainer can take back exactly a handover that lasts. Each use there is then its sender's to correct, and no other conversation changes hands.
 - Neither handing over nor taking back changes a use, or what needs correcting.
 
 **Every change, including any that's added later**
 - No change can delete an answer, alter or delete a version, or alter or delete a use, except that its helper can strike it out.
-- Nobody can save a version, a use, a new mark or a follow-up in someone else's name. Only a maintainer or an admin can change the marks, or undo another's follow-up.
-- Only a maintainer or an admin can hand over or take back. No handover, taking back, request or withdrawal can be saved in someone else's name, altered or deleted.
-- A change in which a helper strikes out her last use in a conversation leaves no follow-up of hers there.
-- A helper can only change the title, topics or current version of an answer if she wrote its current version, and can't retire or restore one.
-- A correction's new words are saved under the name of whoever changed them, and words that aren't changed keep their credit. That the page shows it is only tested.
-- When a version is newly marked, no version of that answer with the same words is left unmarked.
+- Nobody can save a version, a use, a new mark or a follow-up in someone else's name. Only a maintainer can change the marks, or undo another's follow-up.
+- Only a maintainer can hand over or take back. No handover, taking back, request or withdrawal can be saved in someone else's name, altered or deleted.
+- A helper who strikes out her last use in a conversation leaves no follow-up of hers there, unless she's a maintainer.
+- Only a maintainer can retire or restore an answer. Anyone else can only change its title, topics or current version if she wrote its current version.
+- A correction's new words are saved under the name of whoever changed them, and words that aren't changed keep their credit.
+- When a version is newly marked, no version of that answer with the same words is left unmarked. That doesn't cover one that's written later, while the answer is retired.
 - An answer's current version is never marked as misleading, unless the answer is retired.
-- No use, mark, follow-up, handover or request is ahead of the counter that puts them in order. Several of the proofs above rest on that.
+- Uses, marks, follow-ups, handovers and requests are put in order by a counter, and not by the clock. The counter never goes back, and none of them is ahead of it.
 
 **Access**
-- A saved reference can only be opened for the helper who typed it, a maintainer or an admin. A handover saves the taker a copy of one, which can only be opened for her or for them. That it's the one that the maintainer saw is only tested.
-- A helper gets a conversation's history exactly when she has recorded a use there or been handed it. The reference that's chosen for her is one that she typed, if she has, and otherwise one that she was handed.
-- A reason can only be opened by code that has found its conversation for someone who may see it.
-- The reply to recording a use, whether a receipt or a refusal, is the same whatever other uses are saved. That leaves out how the new use's id is made, and how long the reply takes. That no other reply gives a reference or a reason away is only tested.
+- A helper who isn't a maintainer gets a conversation's history exactly when she has recorded a use there or been handed it. But she can record a use anywhere. So if she knows or guesses a reference, she can read that history, with its reasons, and tick the conversation off.
+- The server only reads a saved reference for the helper who typed it, or for a maintainer. A handover saves a copy for the taker, on the same terms. That it's the one that the maintainer saw is only tested.
+- For anyone but a maintainer, a conversation is named by a reference that she typed, if there is one, and otherwise by one that she was handed.
+- The server only reads a reason for someone who may see its conversation.
+- The reply to recording a use is the same whatever other uses are saved, apart from the new use's id and how long it takes. That no other reply passes a reference or a reason to the wrong person is only tested.
 
 ## What's checked as it runs
 - Only a maintainer can set someone else's name. That's checked on every change.
