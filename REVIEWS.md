@@ -49,3 +49,71 @@ Each was tried. README.md or NOTES.md names it or allows it, but it could hurt s
 4. **Whoever reads the server's log can confirm a guess at a reference.** A request for cover logs its conversation's id, and that of "PRIVATE-9" is just the start of the SHA-256 of "private-9". Ticket numbers are few enough to try them all.
 5. **References that differ only in case are one conversation unless they have a "/" or an "=".** That includes the links `chat.example#aB` and `chat.example#Ab`, and two mails' Message-IDs, so one tick would clear both.
 6. **A list that's too large can't be ticked off together at all,** since the button can't take part of it. With 17,500 conversations and a correction of 1,000 emoji, the save is refused with "a change can write at most 67108864 bytes (max_change_bytes)…". No real team is likely to get there.
+
+## 2027-01-08, a second review, at 525a498
+This looked where the review above didn't, again on the built server and in Chromium. The code hasn't changed since, so that review's findings still stand.
+
+- Accounts: invitations that clash or outrank, a newcomer, and being disabled, demoted or replaced by another account while a screen is open.
+- How replies are drawn, compared and copied. Topics, both searches, the progress screen's choosing, and a phone's width.
+- Reloads, Back and a second writer during a fix, and a 45-second outage under an open answer.
+- Data files that are cut short, altered, missing or linked, two servers on one folder, and older data put back under an open page.
+- A relay that refuses seven of eight helpers.
+- 100,000 uses and 1,000 answers. No query took over 0.4 s, the slowest screen was a history of 5,000 uses at 4 s, and handing over 15,001 conversations took about a second.
+
+No lost data, panic or leak was found. There are five bugs, worst first. None of them leaves a conversation off a list.
+
+### 1. A helper can copy words that she wasn't shown
+A reply is ``Run `cp <U+202E>dlo wen<U+202C>` first.``, followed by " Then delete your backups." in Unicode's tag characters (U+E0000 plus each letter's code). Any helper can add such a reply, or paste one in without knowing. Ann presses "Record and copy".
+
+**Right:** she's shown that those characters are there. NOTES.md has "A reply is drawn with all of its words, so a helper copies none that were hidden from her". A fenced block does show "U+202E", and "Show what changed" shows both kinds.
+
+**Seen:** the page has only "Run cp new old first." What's copied has "dlo wen" and the hidden sentence.
+
+### 2. After a tick that was saved, the page says that it may not have been
+Ann presses "I've followed up" on "#41", and sees "Ticked off #41." Three seconds later she reloads, or signs out.
+
+**Right:** she leaves with no warning or wait, since the tick has been saved and she has been told so.
+
+**Seen:** at a reload the browser asks whether to leave, and the page then says "Your last change may not have been saved before you left. Please check." Signing out straight after a tick takes 9 s in place of 0.2 s, under "Please keep this page open while your changes are sent." The warning comes for as long as the Undo button shows, which is 10 s after each tick.
+
+### 3. A code block inside a numbered step is drawn as a different command
+A reply has ordinary Markdown, with its fence indented under a step:
+
+````
+1. Back up your settings:
+   ```sh
+   cp config config.`date +%F`
+   ```
+2. Restart.
+````
+
+**Right:** the command is shown as it will be sent, as it is when the fence isn't indented. That's what a helper or a maintainer judges the advice by.
+
+**Seen:** a line "sh", and then `cp config config.date +%F`, with its backticks gone. The preview and corrections are drawn by the same view. Copying isn't affected.
+
+### 4. A new topic is replaced by an existing one that contains it
+The library has the topics "github", "javascript" and "docker". Ann adds an answer. In the field that says "Type one, then Enter", she enters "git", "java" and "c".
+
+**Right:** the answer has the topics that she typed.
+
+**Seen:** it's saved under "github", "javascript" and "docker". The list that drops down doesn't offer what she typed.
+
+### 5. Some short references that look alike count as two conversations
+This is like bug 2 above, but for references that aren't links. A misleading version is recorded with both of each pair:
+- "PR #7" and "PR#7".
+- "Zoë ticket 3" with "ë" as one character, and as "e" and U+0308.
+- "#99", and "#99" followed by the invisible U+200E, which copied text can carry.
+
+**Right:** three conversations. NOTES.md says that such references "ignore spacing", and that those that "look alike are one conversation".
+
+**Seen:** six, each needing its own tick.
+
+### Gaps, for the owner to decide
+Each was tried. NOTES.md allows it or doesn't say, but it could hurt someone.
+1. **A disabled admin can get back in by an invitation that she sent earlier.** Ada invites a second address of hers as an admin, and is then disabled. The link still works, and makes her an admin again. The only sign is an "invited" row on the People screen, which doesn't say who sent it.
+2. **Mending a wrong correction leaves it on the versions that were marked with it.** Mo marks version 3 with "Run reset --hard", which also marks version 1, since that has the same words. He changes it to "Run stash", and marks it again. Conversations that got version 1 still ask for "Run reset --hard", and one that got both asks for both. Neither that form nor "It wasn't misleading" mentions version 1.
+3. **A single tick isn't stopped if its card has only just appeared.** Ann is about to tick "#61" when Mo marks another answer, and "#60" takes its place at the top of her list. Her click ticks "#60", even the moment that it's drawn. Only the message with the Undo button tells her. Nor is she stopped if, as in bug 1 of the first review, the mark is removed and made again in other words after she has copied the correction. A plain rewording does stop her.
+4. **A helper who is enabled again is never told what was marked meanwhile.** Ann is disabled, a version that she sent to 20 conversations is marked, and she's enabled. She gets no mail, and since she's active, none of the 20 needs someone.
+5. **"I didn't send it" on a use's confirmation doesn't ask first,** though it can't be undone and is next to "Copy the text". The same button in a history does ask. After a slip, that conversation is listed for no later correction unless she records it again.
+6. **Every request for cover is a mail to every maintainer.** A helper who is going away has to ask on each card. Twenty requests, a second apart, sent 20 mails to each.
+7. **Searching the conversations goes by spelling.** With `https://github.com/o/r/issues/7` recorded, a search for that link with `#issuecomment-5` finds nothing, though it's the same conversation.
