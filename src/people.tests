@@ -1,5 +1,5 @@
 import test_tabs { css, open_tab }
-import server/scenarios { TestClient, anonymous, becomes_true, checkpoint }
+import server/scenarios { TestClient, anonymous, becomes_true, checkpoint, kill, start, wait }
 import ./account { join_by_form, mailed_code, signed_in }
 import ./main { play }
 import ./people
@@ -80,5 +80,58 @@ test "letting someone in from an old screen doesn't demote them" with scenarios 
     (mo, mo_id) = invited("mo", :maintainer)
     signed_in("admin").send(Server.people.let_in(mo_id))
     expect mo.send(Server.account.me()).role is :maintainer
+  })
+}
+
+// ## Invitations that outlast their senders
+
+// Returns the code in the link that's mailed.
+fn invite_by(sender: TestClient, name: Str, role: Role = :helper) -> Text {
+  since = checkpoint()
+  sender.send(Server.people.invite(name, "{name}@example.com", role))
+  mailed_code(name, since)
+}
+
+fn gets_in(name: Str, code: Str) -> Bool {
+  _ = anonymous().post_call(Server.reset.set_password(code, "a-password"))
+  anonymous().post_call(Server.account.sign_in("{name}@example.com", "a-password")).status() == 200
+}
+
+fn is_mailed_a_reset(name: Str) -> Bool {
+  wait(15m)  // No link is sent soon after another.
+  since = checkpoint()
+  anonymous().send(Server.reset.send_link("{name}@example.com"))
+  becomes_true(1m, () => not since.outgoing_calls("MAIL {name}@example.com").is_empty())
+}
+
+test "disabling an admin withdraws the invitations that she last sent, for good"
+    with scenarios, test_tabs {
+  play(() => {
+    ((ada, ada_id), (al, _)) = (invited("ada", :admin), invited("al", :admin))
+    (xis, first_yus) = (invite_by(ada, "xi", :admin), invite_by(ada, "yu"))
+    expect gets_in("zoe", invite_by(ada, "zoe"))
+    yus = invite_by(al, "yu")
+    kill()
+    start([])
+
+    tab = al.open_tab("/people")
+    for is_disabled in [true, false] {
+      al.send(Server.people.set_disabled(ada_id, is_disabled))
+      expect not gets_in("xi", xis) and not is_mailed_a_reset("xi")
+      expect not tab.is_visible("xi@example.com") and tab.is_visible("yu@example.com")
+    }
+
+    expect signed_in("zoe").send(Server.account.me()).role is :helper
+    expect not gets_in("yu", first_yus) and gets_in("yu", yus)
+  })
+}
+
+test "demoting someone withdraws his invitations, and promoting doesn't" with scenarios {
+  play(() => {
+    ((mo, mo_id), (mel, mel_id)) = (invited("mo", :maintainer), invited("mel", :maintainer))
+    (xis, yus, al) = (invite_by(mo, "xi"), invite_by(mel, "yu"), invited("al", :admin).0)
+    al.send(Server.people.set_role(mo_id, :helper))
+    al.send(Server.people.set_role(mel_id, :admin))
+    expect not gets_in("xi", xis) and gets_in("yu", yus)
   })
 }
