@@ -1,5 +1,7 @@
 import test_tabs { css, open_tab }
-import server/scenarios { TestClient, anonymous, becomes_true, checkpoint, kill, start, wait }
+import server/scenarios {
+  TestClient, anonymous, as_user, becomes_true, checkpoint, kill, start, wait,
+}
 import ./account { join_by_form, mailed_code, signed_in }
 import ./main { play }
 import ./people
@@ -133,5 +135,90 @@ test "demoting someone withdraws his invitations, and promoting doesn't" with sc
     al.send(Server.people.set_role(mo_id, :helper))
     al.send(Server.people.set_role(mel_id, :admin))
     expect not gets_in("xi", xis) and gets_in("yu", yus)
+  })
+}
+
+// Ada starts as an admin and Mo as a maintainer. The others can send invitations once they're in.
+type Who = ada | mo | xi | yu
+
+type Move =
+  | invite(sender: Who, invitee: Who, role: Role)
+  | accept(Who)
+  | withdraw(Who)
+  | set_role(Who, Role)
+  | set_disabled(Who, Bool)
+  | restart
+
+type Moves = List<Move> where it.size <= 10
+
+// What the test expects of an account. It has a `sender` until it's accepted, and a `code` while
+// its link should work.
+data Expected { id: Text, role: Role, sender: Who? = none, code: Text? = none }
+
+fn make_move(edit accounts: Map<Who, Expected>, admin: TestClient, move: Move) {
+  match move {
+    :invite(sender, invitee, role) => {
+      login =
+        anonymous().post_call(Server.account.sign_in("{sender.name}@example.com", "a-password"))
+      if login.status() != 200 { return }
+      code = invite_by(as_user(sender.name).with_login(login), invitee.name, role) catch _ {
+        return
+      }
+
+      accounts[invitee] = Expected { id: id_of(admin, invitee.name), role, sender, code }
+    }
+    :accept(who) => if edit accounts.get(who) is some(found) and found.code.take() is some(code) {
+      expect gets_in(who.name, code)
+      found.sender = none
+    }
+    :withdraw(who) => if accounts.get(who) is some(found) and found.sender is not none {
+      admin.send(Server.people.withdraw(found.id))
+      _ = accounts.swap_remove(who)
+    }
+    :set_role(who, role) => if accounts.get(who) is some(was) {
+      admin.send(Server.people.set_role(was.id, role))
+      is_demoted = Int(role) < Int(was.role)
+      accounts[who] = Expected { ..was, role }
+      if is_demoted { accounts.retain((_, it) => it.sender != who) }
+    }
+    :set_disabled(who, is_disabled) => if accounts.get(who) is some(was) {
+      admin.send(Server.people.set_disabled(was.id, is_disabled))
+      if not is_disabled { return }
+      accounts[who] = Expected { ..was, code: none }
+      accounts.retain((_, it) => it.sender != who)
+    }
+    :restart => {
+      kill()
+      start([])
+    }
+  }
+}
+
+test "an invitation works just until its sender is disabled or demoted" (moves: Moves)
+    with scenarios {
+  set_time_limit(5m)
+  play(() => {
+    admin = signed_in("admin")
+    var accounts = Map<Who, Expected>(), links = Map<Text, Who>()
+    for (who, role) in [(Who.ada, Role.admin), (:mo, :maintainer)] {
+      accounts[who] = Expected { id: invited(who.name, role).1, role }
+    }
+
+    opening: List<Move> = [:invite(:ada, :xi, :admin), :invite(:mo, :yu, :helper)]
+    for move in opening + moves {
+      make_move(edit accounts, admin, move)
+      for who, it in accounts {
+        if it.code is some(code) { links[code] = who }
+      }
+
+      listed = admin.send(Server.people.list()).filter(it => it.email != "admin@example.com")
+      expect listed.map(it => (copy it.id, it.is_invited)).sorted()
+        == accounts.map((_, it) => (copy it.id, it.sender is not none)).sorted()
+    }
+
+    for code, who in links {
+      reply = anonymous().post_call(Server.reset.set_password(code, "a-password"))
+      expect (reply.status() == 200) == (accounts.get(who)?.code == code)
+    }
   })
 }
