@@ -1,9 +1,7 @@
 # Notes
 
 ## Open questions
-- Should ticking off a version's conversations together tick one whose needs have changed since she
-  pressed the button? The ticket skips only those that have left her list. But a tick never clears
-  what wasn't on her screen, so for now that one is skipped too, and she's told.
+None.
 
 ## Rules that always hold
 ### Who may do what
@@ -16,6 +14,8 @@
 | An admin | All of that. Also give out roles, and demote or disable any other admin. |
 
 Someone is *active* if they're a helper or above, and neither disabled nor merely invited.
+
+Nobody gets in by an invitation whose sender has since been disabled or demoted.
 
 ### Corrections
 - A conversation needs correcting exactly when it received a misleading version, and hasn't been
@@ -52,6 +52,8 @@ Someone is *active* if they're a helper or above, and neither disabled nor merel
   use there or been handed it. No email has either.
 
 ## Other rules
+- An invitation's sender is whoever last invited that address. Disabling her, or lowering her role
+  at all, withdraws every one of hers that hasn't been accepted. Enabling her brings none back.
 - Two links are the same conversation if they differ only in http or https, the host's case, "www.",
   a final slash, whether accents after the host are escaped, or a GitHub or GitLab comment anchor.
   Other references ignore spacing, and case too unless they have a "/" or an "=", and so may hold a

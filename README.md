@@ -8,6 +8,8 @@ Short references that look alike count as one conversation, since nothing can te
 
 A follow-up covers all the bad advice that was sent and marked before it, as [SPEC.md](SPEC.md) says, and that has a limit. Say Bo ticks off Ann's advice, and Cy then sends other bad advice there and ticks, seeing only her own correction. If Bo's tick is now undone because he strikes out his use, Cy's covers Ann's use, though Cy never saw its correction.
 
+Disabling or demoting someone withdraws the invitations that she sent and nobody has accepted. Invitations that were saved with no sender, by an earlier release, stay. Withdraw those on the People screen, or send them again to give them one.
+
 [NOTES.md](NOTES.md) has the rules, and who may do what.
 
 ## Starting it
@@ -83,7 +85,7 @@ These words have exact meanings:
 
 **Every change, including any that's added later**
 - No change can delete an answer, alter or delete a version, or alter or delete a use, except that its helper can strike it out.
-- Nobody can save a version, a use, a new mark or a follow-up in someone else's name. Only a maintainer can change the marks, or undo another's follow-up.
+- Nobody can save a version, a use, a new mark, a follow-up or an invitation's sender in someone else's name. Only a maintainer can change the marks, or undo another's follow-up.
 - Only a maintainer can hand over or take back. No handover, taking back, request or withdrawal can be saved in someone else's name, altered or deleted.
 - A helper who strikes out her last use in a conversation leaves no follow-up of hers there, unless she's a maintainer.
 - Only a maintainer can retire or restore an answer. Anyone else can only change its title, topics or current version if she wrote its current version.
@@ -106,6 +108,7 @@ These words have exact meanings:
 ## What's only tested
 Everything else, including the whole page. In particular:
 - The emails: who gets one, that it outlasts an outage, that it's skipped if her list has emptied or no request counts by then, and that no reference or reason is in a mail or the log.
+- That an invitation stops working once its sender is disabled or demoted. The prover can't see into Stet's accounts, so src/people.tests generates histories of invitations and tries every link.
 - That an answer on offer doesn't have the text of one of its misleading versions.
 - That a use's confirmation is about the version that was recorded. src/uses.tests draws what a helper does while her saves are slow.
 - Size and speed. test/real_size.py times the built server with 7,000 uses in one conversation, with 400 versions of one answer, with the longest searches, with a request and a handover in every conversation, and with 1,000 ticked off together. One handover has to fit in a request of 2 MB, which is about 19,000 conversations. Ticking off together has to fit that too, which is about 45,000, and a save of 64 MiB, which is about 15,000 if the correction is 1,000 emoji. A larger one is refused whole. Nothing limits how much one helper may save, and an answer's versions and a conversation's history each come in one reply.

@@ -66,6 +66,7 @@ Invitation is backend.Change {
     member = password_reset.invite(edit tx, @email, members.as_staff(staff), database)
     members.set_role(edit tx, member.id, @role.rank(), members.as_staff(staff), database)
     db.names.put(member.id, @name)
+    db.inviters.put(member.id, tx.user_id)
   }
 }
 
@@ -73,6 +74,17 @@ Invitation is backend.Change {
 export mutation withdraw(staff: Staff, edit db: State, edit tx: Tx, id: Text) {
   members.withdraw_invitation(edit tx, id, members.as_staff(staff), database)
   db.names.remove(id)
+  db.inviters.remove(id)
+}
+
+// Call this wherever someone is disabled or demoted. Otherwise she could get her place back, by
+// having invited another address of hers.
+fn withdraw_all_from(staff: Staff, edit db: State, edit tx: Tx, sender_id: Str) {
+  for id in db.inviters.all().keys() {
+    if db.inviters.get(id) == sender_id and tx.members.get(id)?.invited == true {
+      withdraw(staff, edit db, edit tx, id)
+    }
+  }
 }
 
 // This leaves anyone but a newcomer as they are, so that an old screen can't demote them.
@@ -82,21 +94,24 @@ export mutation let_in(staff: Staff, edit _db: State, edit tx: Tx, id: Text) {
   members.set_role(edit tx, id, Role.helper.rank(), members.as_staff(staff), database)
 }
 
-export mutation set_role(staff: Staff, edit _db: State, edit tx: Tx, id: Text, role: Role) {
+export mutation set_role(staff: Staff, edit db: State, edit tx: Tx, id: Text, role: Role) {
   roles.check_is_admin(staff.role)
+  is_demoted = tx.members.get(id) is some(member) and role.rank() < member.role
   members.set_role(edit tx, id, role.rank(), members.as_staff(staff), database)
+  if is_demoted { withdraw_all_from(staff, edit db, edit tx, id) }
 }
 
 // For someone who has left. They're signed out and can't sign in, and their rows stay.
 export mutation set_disabled(
   staff: Staff,
-  edit _db: State,
+  edit db: State,
   edit tx: Tx,
   id: Text,
   is_disabled: Bool,
 ) {
   if is_disabled {
     members.disable(edit tx, id, members.as_staff(staff), database)
+    withdraw_all_from(staff, edit db, edit tx, id)
   } else {
     members.enable(edit tx, id, members.as_staff(staff), database)
   }

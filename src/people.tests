@@ -1,3 +1,4 @@
+import tasks
 import test_tabs { css, open_tab }
 import server/scenarios {
   TestClient, anonymous, as_user, becomes_true, checkpoint, kill, start, wait,
@@ -135,6 +136,24 @@ test "demoting someone withdraws his invitations, and promoting doesn't" with sc
     al.send(Server.people.set_role(mo_id, :helper))
     al.send(Server.people.set_role(mel_id, :admin))
     expect not gets_in("xi", xis) and gets_in("yu", yus)
+  })
+}
+
+test "an invitation that's sent just as its sender is disabled or demoted doesn't last"
+    with scenarios {
+  play(() => {
+    ((ada, ada_id), al) = (invited("ada", :admin), signed_in("admin"))
+    is_demoted = each(false, true)
+    simulate(only: [], () => {
+      _ = tasks.map_index(3, i => match i {
+        0 => ada.post_call(Server.people.invite("xi", "xi@example.com", :admin))
+        1 if is_demoted => al.post_call(Server.people.set_role(ada_id, :helper))
+        1 => al.post_call(Server.people.set_disabled(ada_id, true))
+        else => ada.post_call(Server.people.invite("yu", "yu@example.com", :helper))
+      })
+    })
+
+    expect not al.send(Server.people.list()).any(it => it.is_invited)
   })
 }
 

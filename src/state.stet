@@ -12,6 +12,9 @@ import ./roles { Role }
 pub type State {
   // By user id. Show these to others, and not email addresses.
   pub names: store.Table<Text, UserName> = store.Table(),
+
+  // The id of whoever last invited someone, by the invitee's id. It stays once she has accepted.
+  pub inviters: store.Table<Text, Text> = store.Table(),
   pub answers: store.Table<Text, Answer> = store.Table(),
   pub versions: store.Table<VersionKey, Version> = store.Table(),
   pub marks: store.Table<VersionKey, Mark> = store.Table(),
@@ -155,6 +158,7 @@ pub State is saved_state.Stored {
   fn rules(before: State, after: State, edit tx: saved_state.Tx) {
     State {
       names,
+      inviters,
       answers,
       versions,
       marks,
@@ -170,6 +174,10 @@ pub State is saved_state.Stored {
       "only a maintainer can set someone else's name",
       only_own_name or tx.role >= Role.maintainer.rank(),
     )
+
+    is_sender = inviters.all_changes(before.inviters, (_, _, id) => id is none or id == tx.user_id)
+    kept_senders = tx.keeps_rule("nobody sends an invitation in someone else's name", is_sender)
+    proved require kept_senders
 
     answers_stay = answers.all_changes(before.answers, (_, _, answer) => answer is not none)
     kept_answers = tx.keeps_rule("an answer is never deleted", answers_stay)

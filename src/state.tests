@@ -24,6 +24,11 @@ test "only a maintainer can set someone else's name" {
   expect is_allowed("bo", maintainer, current => current.names.put("ann", "Ann"))
 }
 
+test "nobody sends an invitation in someone else's name" {
+  expect is_allowed("mo", maintainer, db => db.inviters.put("xi", "mo"))
+  expect not is_allowed("mo", maintainer, db => db.inviters.put("xi", "mel"))
+}
+
 fn version_by(author_id: Str, text: records.AnswerText = "Clear the cache.") -> Version {
   Version { text, note: "", author_id, written_at: Moment.epoch() }
 }
