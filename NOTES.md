@@ -54,6 +54,7 @@ Nobody gets in by an invitation whose sender has since been disabled or demoted.
 ## Other rules
 - An invitation's sender is whoever last invited that address. Disabling her, or lowering her role
   at all, withdraws every one of hers that hasn't been accepted. Enabling her brings none back.
+  The People screen names the sender until it's accepted.
 - Two links are the same conversation if they differ only in http or https, the host's case, "www.",
   a final slash, whether accents after the host are escaped, or a GitHub or GitLab comment anchor.
   Other references ignore spacing, and case too unless they have a "/" or an "=", and so may hold a
@@ -93,8 +94,9 @@ Nobody gets in by an invitation whose sender has since been disabled or demoted.
 - Only a change to the reply makes a new version. A fix doesn't bring back a retired answer.
 - Whoever may revise an answer may change its title and topics, even after a maintainer has. Who did
   so isn't saved.
-- Names needn't be unique. On the progress screen, and in choosing a taker, a name is followed by its
-  email address if another account has it too, or if it has an "@" and so could pass for that.
+- Names needn't be unique. On the progress screen, in choosing a taker, and as an invitation's
+  sender, a name is followed by its email address if another account has it too, or if it has an "@"
+  and so could pass for that.
 - The library lists the most used answers first. Topics are kept in lower case.
 - A search goes by its first 50 words.
 - A helper is emailed when a version is marked, or marked again, if a use of it is hers to correct,

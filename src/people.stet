@@ -11,6 +11,7 @@ import server/password_reset
 import ./account
 import ./account { UserName }
 import ./account_mail
+import ./progress
 import ./roles
 import ./roles { Role }
 import ./state { database, State }
@@ -33,17 +34,25 @@ pub data Person {
   email: Text,
   role: Role,
   is_invited: Bool,
+  invited_by: Text?,  // This is none once she has accepted, or if no sender was saved.
   is_disabled: Bool,
   may_change: Bool,
 }
 
 export query list(staff: Staff) -> List<Person> {
-  database.members().list().items.map(member => Person {
+  (db, everyone) = (database.state(), database.members().list().items)
+  clear_names = Map.of(progress.teammates(db, everyone), it => (copy it.id, copy it.name))
+  everyone.map(member => Person {
     id: member.id,
-    name: account.name_of(database.state(), member.id),
+    name: account.name_of(db, member.id),
     email: member.name,
     role: roles.with_rank(member.role),
     is_invited: member.invited,
+    invited_by: if member.invited and db.inviters.get(member.id) is some(sender_id) {
+      copy clear_names.get(sender_id)
+    } else {
+      none
+    },
     is_disabled: member.disabled,
     may_change: member.role < staff.role
       or (member.role == staff.role and staff.role >= Role.admin.rank() and member.id != staff.id),

@@ -1,3 +1,4 @@
+import calls { Edit }
 import tasks
 import test_tabs { css, open_tab }
 import server/scenarios {
@@ -118,6 +119,8 @@ test "disabling an admin withdraws the invitations that she last sent, for good"
     start([])
 
     tab = al.open_tab("/people")
+    expect tab.texts(css("li:has(.sender) small"))
+      == ["xi@example.com", "Invited by ada", "yu@example.com", "Invited by al"]
     for is_disabled in [true, false] {
       al.send(Server.people.set_disabled(ada_id, is_disabled))
       expect not gets_in("xi", xis) and not is_mailed_a_reset("xi")
@@ -126,6 +129,16 @@ test "disabling an admin withdraws the invitations that she last sent, for good"
 
     expect signed_in("zoe").send(Server.account.me()).role is :helper
     expect not gets_in("yu", first_yus) and gets_in("yu", yus)
+  })
+}
+
+test "a sender can't pass for someone else by taking his name" with scenarios {
+  play(() => {
+    (ada, al) = (invited("ada", :admin).0, invited("al", :admin).0)
+    _ = invite_by(ada, "xi", :admin)
+    _ = ada.send(Server.account.rename(Edit.of(ada.send(Server.account.me()).name, "al")))
+    expect al.send(Server.people.list()).filter_map(it => copy it.invited_by)
+      == ["al (ada@example.com)"]
   })
 }
 

@@ -88,7 +88,7 @@ fn overview_of(user: User, db: State, everyone: [Member]) -> Progress {
 }
 
 // A name that's shared is followed by its address. So is one that could pass for such a pair.
-fn teammates(db: State, everyone: [Member]) -> List<Teammate> {
+pub fn teammates(db: State, everyone: [Member]) -> List<Teammate> {
   var counts = Map<Text, Int>()
   for member in everyone {
     counts.get_or_insert(name_key(account.name_of(db, member.id)), 0) += 1

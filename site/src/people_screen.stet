@@ -52,6 +52,7 @@ view PersonRow(person: Person, is_admin: Bool) {
     <div>
       {person.name}
       <small>{person.email}</small>
+      if person.invited_by is some(sender) { <small class="sender">"Invited by {sender}"</small> }
     </div>
     if person.is_invited { <span class="badge">"invited"</span> }
     if person.is_disabled { <span class="badge warning">"disabled"</span> }

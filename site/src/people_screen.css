@@ -1,0 +1,1 @@
+.sender { white-space: normal; overflow-wrap: anywhere }
