@@ -1,11 +1,13 @@
 // How replies and corrections are drawn.
-import test_tabs { css }
+import test_tabs { BrowserTab, css }
 import server/scenarios
+import ./corrections { tick_first }
 import ./library { add_answer }
 import ./main { play }
 import ./marking { add_fixed_answer, take_back }
 import ./people { new_helper, new_maintainer }
 import ./uses { send_to }
+import ./writing { rewrite }
 
 with scenarios, test_tabs
 
@@ -58,4 +60,85 @@ test "ordinary emoji and right-to-left writing get none" {
     tab = ann.open_tab("/answers/{add_answer(ann, "Thanks", reply)}")
     expect tab.texts(css(".reply-text")) == [copy reply]
   })
+}
+
+// `sign` is what has to be drawn for a piece that can't be seen.
+table Piece       | text: Str      | sign: Str {
+  fence           | "\n```"        | ""
+  new_line        | "\n"           | ""
+  backtick        | "`"            | ""
+  word            | "make"         | ""
+  hebrew          | "ש"            | ""
+  emoji           | "👩\u{200d}💻" | ""
+  override        | "\u{202e}"     | "202E"
+  isolate         | "\u{2067}"     | "2067"
+  direction_mark  | "\u{200f}"     | "200F"
+  zero_width      | "\u{200b}"     | "200B"
+  byte_order_mark | "\u{feff}"     | "FEFF"
+  filler          | "\u{3164}"     | "3164"
+  form_feed       | "\u{c}"        | "000C"
+  tag             | "\u{e0041}"    | "E0041"
+  selector        | "\u{fe01}"     | "FE01"
+  letter_selector | "\u{e0151}"    | "E0151"
+}
+
+type Pieces = List<Piece> where it.size <= 12
+
+fn signs_in(tab: BrowserTab, selector: Str) -> List<Text> {
+  [drawn] = tab.texts(css(selector)) else panic("{selector} should be drawn once")
+  after_each = drawn.split_text("U+").list()[1..]
+  after_each.map(rest => Text(rest[..rest.bytes.skip(0, ascii_set("0123456789ABCDEF"))]))
+}
+
+fn check_every_screen(pieces: [Piece]) {
+  text: Text = "{pieces.map(piece => piece.text).join("")}\nDone."
+  signs = pieces.map(piece => Text(piece.sign)).filter(sign => not sign.is_empty())
+  play(() => {
+    mo = new_maintainer("mo")
+    (id, other) = (add_fixed_answer(mo), add_fixed_answer(mo, "Full disk"))
+    rewrite(mo, id, text)
+    conversation_id = send_to(mo, "#41", id, 3).conversation_id
+    _ = send_to(mo, "#41", other)
+    _ = send_to(mo, "#41", id)
+    take_back(mo, id, 1, text)
+    take_back(mo, other, 1, "Don't.")
+
+    tab = mo.open_tab("/answers/{id}")
+    expect signs_in(tab, ".reply-text") == signs
+    tab.click("Show what changed")
+    expect signs_in(tab, "article") == signs
+    for address in ["/answers/{id}?version=1", "/answers/{other}?version=1", "/corrections"] {
+      tab.visit(address)
+      expect signs_in(tab, "main") == signs
+    }
+
+    tab.visit("/answers/{id}/fix")
+    expect signs_in(tab, ".reply-text") == signs
+    _ = tick_first(mo)
+    tab.visit("/conversations/{conversation_id}")
+    tab.click(css(".timeline li:first-child summary"))
+    expect signs_in(tab, "main") == signs + signs
+
+    // The library only has an excerpt, which needn't have them all.
+    tab.visit("/")
+    listing = tab.texts(css(".excerpt")).join("")
+    expect pieces.all(piece => piece.sign.is_empty() or not listing.contains(piece.text))
+  })
+}
+
+test "each hidden character gets its sign, wherever it stands and on every screen" (
+  pieces: Pieces,
+) {
+  set_time_limit(5m)
+  check_every_screen(pieces)
+}
+
+test "that includes a fence's line, a paragraph that looks blank, and a selector on each letter" {
+  match each(0..3) {
+    0 => check_every_screen([:byte_order_mark, :fence, :tag, :form_feed])
+    1 => check_every_screen([:zero_width, :zero_width, :fence, :new_line, :zero_width, :fence])
+    else => check_every_screen([
+      :hebrew, :letter_selector, :emoji, :selector, :fence, :new_line, :hebrew, :letter_selector,
+    ])
+  }
 }
