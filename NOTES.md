@@ -40,7 +40,8 @@ Nobody gets in by an invitation whose sender has since been disabled or demoted.
 ### The record
 - A use is recorded against the version that the helper saw, however old her screen is.
 - The confirmation that a helper sees is about the text that was recorded for her.
-- A reply is drawn with all of its words, so a helper copies none that were hidden from her.
+- A reply or a correction is drawn with all of its words, and with a sign for each hidden character,
+  so a helper copies no words that were hidden from her. What she copies is what was saved.
 - A version's text never changes, and no answer or version is ever deleted.
 - A use is never deleted, or moved to another version, conversation or helper.
 - Nobody records anything in someone else's name, or out of order.

@@ -8,6 +8,8 @@ Short references that look alike count as one conversation, since nothing can te
 
 A follow-up covers all the bad advice that was sent and marked before it, as [SPEC.md](SPEC.md) says, and that has a limit. Say Bo ticks off Ann's advice, and Cy then sends other bad advice there and ticks, seeing only her own correction. If Bo's tick is now undone because he strikes out his use, Cy's covers Ann's use, though Cy never saw its correction.
 
+Wherever a reply or a correction is drawn, each invisible character is shown as a sign such as `<U+202E>`, and doesn't reorder the text. That means the control characters, the line and paragraph separators, and those that Unicode says to draw as nothing, which include direction marks and tag characters. The exceptions are tabs, line breaks, and what emoji and joined writing need: a single joiner (U+200C or U+200D) or emoji selector (U+FE0E or U+FE0F) after a character outside ASCII, or the selector in a keycap such as 1️⃣. So the flags of England, Scotland and Wales, which are spelled in tag characters, get signs. What's copied has the characters themselves, and so does the field that a text is typed in.
+
 Disabling or demoting someone withdraws the invitations that she sent and nobody has accepted. Invitations that were saved with no sender, by an earlier release, stay. Withdraw those on the People screen, or send them again to give them one.
 
 [NOTES.md](NOTES.md) has the rules, and who may do what.
@@ -109,6 +111,7 @@ These words have exact meanings:
 Everything else, including the whole page. In particular:
 - The emails: who gets one, that it outlasts an outage, that it's skipped if her list has emptied or no request counts by then, and that no reference or reason is in a mail or the log.
 - That an invitation stops working once its sender is disabled or demoted. The prover can't see into Stet's accounts, so src/people.tests generates histories of invitations and tries every link.
+- That hidden characters get their signs. src/answers.tests generates texts, and reads them back from each screen.
 - That an answer on offer doesn't have the text of one of its misleading versions.
 - That a use's confirmation is about the version that was recorded. src/uses.tests draws what a helper does while her saves are slow.
 - Size and speed. test/real_size.py times the built server with 7,000 uses in one conversation, with 400 versions of one answer, with the longest searches, with a request and a handover in every conversation, and with 1,000 ticked off together. One handover has to fit in a request of 2 MB, which is about 19,000 conversations. Ticking off together has to fit that too, which is about 45,000, and a save of 64 MiB, which is about 15,000 if the correction is 1,000 emoji. A larger one is refused whole. Nothing limits how much one helper may save, and an answer's versions and a conversation's history each come in one reply.

@@ -62,6 +62,15 @@ test "ordinary emoji and right-to-left writing get none" {
   })
 }
 
+test "a sign doesn't change the order of right-to-left words" {
+  play(() => {
+    ann = new_helper("ann")
+    tab = ann.open_tab("/answers/{add_answer(ann, "Hello", "`שלום` \u{200f} `עולם`")}")
+    words = tab.bounding_boxes(css(".reply-text code"))
+    expect words[0].x > words[1].x
+  })
+}
+
 // `sign` is what has to be drawn for a piece that can't be seen.
 table Piece       | text: Str      | sign: Str {
   fence           | "\n```"        | ""

@@ -2,6 +2,7 @@
 import icons { Icon }
 import ../../src/library { Listing }
 import ./shell { Shell }
+import ./signs { SignedText, with_signs }
 
 view LibraryScreen(edit search: Text = "", edit topic: Text = "") at "/" in Shell {
   live found = await Server.library.find(@search)
@@ -67,7 +68,7 @@ view TopicFilter(topics: [Text], edit chosen: Text) {
 view AnswerCard(answer: Listing) {
   <li class="card">
     <h2><a href="/answers/{answer.id}">{answer.title}</a></h2>
-    <p class="excerpt muted">{answer.excerpt}</p>
+    <p class="excerpt muted"><SignedText text={with_signs(answer.excerpt)}/></p>
     <div class="row">
       for topic in answer.topics { <span class="badge">{topic}</span> }
       <small class="muted end">

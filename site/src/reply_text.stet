@@ -1,13 +1,15 @@
 // Draws the text of a reply or a correction. Helpers paste these where Markdown is understood, so
-// code is set apart here too. Everything else is shown as it was typed.
+// code is set apart here too. Everything else is shown as it was typed, with a sign for each
+// hidden character. Those go in first, so that trimming a block can't drop one.
 import extra/code_view
 import extra/diff_view
 import extra/prose_diff
 import ../../share/fences
+import ./signs { SignedText, with_signs }
 
 pub view ReplyText(text: Str) {
   <div class="reply-text">
-    for i, block in blocks(text) key i {
+    for i, block in blocks(with_signs(text)) key i {
       match block {
         :prose(words) => <Prose text={words}/>
         :code(language, source) => <div class="code">
@@ -22,8 +24,8 @@ pub view ReplyText(text: Str) {
 
 pub view Changes(before: Str, after: Str) {
   <diff_view.Prose
-    before={prose_diff.from_text(before)}
-    after={prose_diff.from_text(after)}
+    before={prose_diff.from_text(with_signs(before))}
+    after={prose_diff.from_text(with_signs(after))}
     whole_text={true}
   />
 }
@@ -34,10 +36,10 @@ view Prose(text: Str) {
   <p>
     // An even number of parts means that a backtick has no partner.
     if @parts.size % 2 == 0 {
-      {text}
+      <SignedText text={text}/>
     } else {
       for i, part in @parts key i {
-        if i % 2 == 1 { <code>{part}</code> } else { {part} }
+        if i % 2 == 1 { <code><SignedText text={part}/></code> } else { <SignedText text={part}/> }
       }
     }
   </p>
