@@ -10,7 +10,7 @@ import ./progress
 import ./corrections { first_due, tick_first, to_correct }
 import ./handovers { choose_all }
 import ./main { play }
-import ./marking { add_fixed_answer, take_back }
+import ./marking { add_fixed_answer, first_mark, take_back }
 import ./people { id_of, new_helper, new_maintainer }
 import ./references { conversation_id }
 import ./uses { send_to }
@@ -417,6 +417,34 @@ test "the question says once that the correction was reworded, but not that the 
     _ = mo.send(Server.marking.reword(a, 1, Edit.of(was, "Restore it."), false))
     expect is_warned(tab)
     expect not is_warned(tab)
+  })
+}
+
+test "it warns of a mark that was removed and made again, though her list was empty in between" {
+  play(() => {
+    Cast { ann, mo, a, .. } = set_up()
+    tab = open_page(ann, a)
+    mo.send(Server.marking.unmark(Seen.of(first_mark(mo, a))))
+    expect becomes_true(15s, () => listed(tab).is_empty())
+    take_back(mo, a, 1, "Restore it from a backup.")
+    expect is_warned(tab)
+    expect not is_warned(tab)
+  })
+}
+
+test "it warns when hers are handed away and she's handed others, but not when one merely goes" {
+  play(() => {
+    (Cast { ann, bo, mo, a }, _) = (set_up(), new_helper("cy"))
+    for number in 51..=52 { _ = send_to(bo, "#{number}", a) }
+    tab = open_page(ann, a)
+    hand_to(mo, "#41", "cy")
+    expect not is_warned(tab)
+    for number in 42..=43 { hand_to(mo, "#{number}", "cy") }
+    expect becomes_true(15s, () => listed(tab).is_empty())
+    bos = [50, 51, 52].map(number => conversation_id("#{number}"))
+    chosen = choose_all(mo).filter(it => bos.has(it.conversation_id))
+    mo.send(Server.handovers.hand_over(chosen, id_of(mo, "ann")))
+    expect is_warned(tab) and listed(tab) == ["#50", "#51", "#52"]
   })
 }
 
