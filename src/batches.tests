@@ -14,6 +14,7 @@ import ./marking { add_fixed_answer, first_mark, take_back }
 import ./people { id_of, new_helper, new_maintainer }
 import ./references { conversation_id }
 import ./uses { send_to }
+import ./answers
 
 with scenarios, test_tabs
 
@@ -445,6 +446,95 @@ test "it warns when hers are handed away and she's handed others, but not when o
     chosen = choose_all(mo).filter(it => bos.has(it.conversation_id))
     mo.send(Server.handovers.hand_over(chosen, id_of(mo, "ann")))
     expect is_warned(tab) and listed(tab) == ["#50", "#51", "#52"]
+  })
+}
+
+// What happens while Ann has version 1's page open.
+type Turn =
+  | word(is_first_wording: Bool)  // This marks the version if it has no mark.
+  | unmark
+  | hand(is_all: Bool, is_to_ann: Bool)
+  | send_to_41(is_by_ann: Bool)
+  | reopen
+  | press
+
+type Turns = List<Turn> where it.size <= 8
+
+// Each sending that the button would clear, with its correction.
+fn to_clear(person: TestClient, answer_id: Str) -> List<Text> {
+  person.send(Server.batches.for_version(answer_id, 1)).tasks.flat_map(item => {
+    item.due.corrections.flat_map(correction => {
+      correction.sendings.map(
+        it => "{item.reference} {it.at} {correction.marked_step} {correction.text}"
+      )
+    })
+  })
+}
+
+fn take_turn(cast: Cast, turn: Turn) {
+  Cast { ann, bo, mo, a } = cast
+  mark = copy mo.send(Server.answers.one(a)).versions[0].mark
+  match turn {
+    :word(is_first_wording) => {
+      words: records.Correction = if is_first_wording { "Don't delete it." } else { "Restore it." }
+      was = mark else return take_back(mo, a, 1, words)
+      _ = mo.send(Server.marking.reword(a, 1, Edit.of(was.correction, words), false))
+    }
+    :unmark => if mark is some(seen) { mo.send(Server.marking.unmark(Seen.of(seen))) }
+    :hand(is_all, is_to_ann) => if mark is not none {
+      waiting = choose_all(mo)
+      chosen = if is_all { waiting[..] } else { waiting[..1] }
+      mo.send(Server.handovers.hand_over(chosen, id_of(mo, if is_to_ann { "ann" } else { "bo" })))
+    }
+    :send_to_41(is_by_ann) => _ = send_to(if is_by_ann { ann } else { bo }, "#41", a)
+    :reopen | :press => {}
+  }
+}
+
+fn check_warnings(turns: [Turn]) {
+  play(() => {
+    cast = set_up()
+    tab = open_page(cast.ann, cast.a)
+    var there_all_along = to_clear(cast.ann, cast.a)
+    for turn in turns + [Turn.press] {
+      take_turn(cast, turn)
+      wait(15s)
+      now = to_clear(cast.ann, cast.a)
+      there_all_along.retain(it => now.has(it))
+      if turn is :reopen {
+        tab.reload()
+        there_all_along = now
+      } else if turn is :press and not now.is_empty() {
+        expect is_warned(tab) == (there_all_along.size < now.size)
+        there_all_along = now
+      }
+    }
+  })
+}
+
+test "it warns just if something hasn't been there since she opened or pressed" (turns: Turns) {
+  set_time_limit(5m)
+  check_warnings(turns)
+}
+
+test "it warns if she opened with nothing to correct, or if something went and came back" {
+  match each(0..4) {
+    0 => check_warnings([:unmark, :reopen, :word(true)])
+    1 => check_warnings([:hand(true, false), :reopen, :hand(false, true)])
+    2 => check_warnings([:word(false), :word(true)])
+    else => check_warnings([:hand(false, false), :hand(false, true)])
+  }
+}
+
+test "it warns of a rewording that came after she read the correction, but before her list did" {
+  play(() => {
+    cast = set_up()
+    tab = cast.ann.open_tab("/answers/{cast.a}")
+    tab.set_network(:late_request(8s), only: "batches/for_version")
+    tab.click("Read version 1")
+    expect tab.has_text(css(".correction"), "Don't delete it.") and listed(tab).is_empty()
+    take_turn(cast, :word(false))
+    expect is_warned(tab)
   })
 }
 
