@@ -30,6 +30,7 @@ Nobody gets in by an invitation whose sender has since been disabled or demoted.
 - A tick never clears a correction, or a use, that wasn't on the screen of whoever ticked.
 - Ticking off a version's conversations together never ticks one that isn't on her own list, even
   for a maintainer. The number that she's told is the number of follow-ups that were saved.
+- Ticking off together never clears anything that's new to her without warning her first.
 - A helper who strikes out her last use in a conversation leaves no tick of hers there. Striking out
   never clears anyone else's correction.
 - Only a maintainer marks a version as misleading, and never without a correction.
@@ -111,8 +112,10 @@ Nobody gets in by an invitation whose sender has since been disabled or demoted.
   correcting, whoever made it. It also shows any other correction that it needs, since a tick clears
   that too.
 - One button ticks them all off in one save, once she has confirmed. The question gives their count,
-  and how many need another correction too. It says so if anything has been added or reworded since
-  she opened the list or last pressed. Only those that were listed when she pressed are ticked.
+  and how many need another correction too. Only those that were listed when she pressed are ticked.
+- The question warns if anything that it would clear has been added or reworded since she opened
+  that version or last pressed, even if her list was empty or the mark was gone in between. What
+  left her list and came back counts as added.
 - Each gets an ordinary follow-up in her name, which is undone singly. Nobody is emailed.
 - One that has left her "To correct" list before the save is skipped, and isn't counted. If none is
   left, the page says so.

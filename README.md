@@ -113,6 +113,7 @@ Everything else, including the whole page. In particular:
 - That an invitation stops working once its sender is disabled or demoted. The prover can't see into Stet's accounts, so src/people.tests generates histories of invitations and tries every link.
 - That hidden characters get their signs. src/answers.tests generates texts, and reads them back from each screen.
 - That an answer on offer doesn't have the text of one of its misleading versions.
+- That ticking off together warns her of anything new. src/batches.tests generates what others do while she has the page open.
 - That a use's confirmation is about the version that was recorded. src/uses.tests draws what a helper does while her saves are slow.
 - Size and speed. test/real_size.py times the built server with 7,000 uses in one conversation, with 400 versions of one answer, with the longest searches, with a request and a handover in every conversation, and with 1,000 ticked off together. One handover has to fit in a request of 2 MB, which is about 19,000 conversations. Ticking off together has to fit that too, which is about 45,000, and a save of 64 MiB, which is about 15,000 if the correction is 1,000 emoji. A larger one is refused whole. Nothing limits how much one helper may save, and an answer's versions and a conversation's history each come in one reply.
 - People acting at once, lost replies, crashes and restarts. test/old_data.py opens data that was saved before there were handovers.

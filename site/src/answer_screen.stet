@@ -46,7 +46,7 @@ view Reader(answer: AnswerPage, version: Int?, suggestion: Str) {
           // This has no key, so that her typing and her saves outlast a move to another version.
           <UseForm answer={answer} version={chosen} suggestion={suggestion}/>
         </article>
-        if chosen.mark is some(mark) { <BatchList mark={mark} key={chosen.number}/> }
+        <BatchList mark={chosen.mark} key={chosen.number}/>
       } else {
         <p class="empty">"This answer has no version {@reading}."</p>
       }

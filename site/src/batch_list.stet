@@ -4,15 +4,43 @@ import icons { Icon }
 import widgets/dialog
 import widgets/toasts
 import ../../src/answers { ShownMark }
-import ../../src/batches { Batch, Outcome, Shown }
+import ../../src/batches { Batch, Outcome, Shown, ShownCorrection }
 import ../../src/corrections { DueCorrection, Task }
 import ./reference { short_name }
 import ./reply_text { ReplyText }
 import ./task_card { Senders }
 
-pub view BatchList(mark: ShownMark) {
+// Draw this for as long as she has the version open, even while it has no mark, since it remembers
+// what she has seen.
+pub view BatchList(mark: ShownMark?) {
+  var opened_with = mark
+
+  // What has been on her list all along, since she opened the version or last pressed. More can
+  // come while she's away posting the correction, so the question tells her if it has.
+  // `calls.deciding_on` would also stop her when a conversation has merely left the list.
+  var noticed: Shown? = none
+
+  if mark is some(current) {
+    <MarkedList mark={current} opened_with={@opened_with} noticed={edit @noticed}/>
+  }
+}
+
+view MarkedList(mark: ShownMark, opened_with: ShownMark?, edit noticed: Shown?) {
   live found = Server.batches.for_version(mark.answer_id, mark.number)
   var asking: Question? = none
+
+  task forget_what_has_gone {
+    restart on @found
+
+    batch = @found else return
+    @noticed = in_both(@noticed else first_noticed(batch.shown, opened_with), batch.shown)
+  }
+
+  fn press(batch: Batch) {
+    detail = warnings(batch, mark, @noticed != batch.shown)
+    @noticed = batch.shown
+    @asking = Question { shown: batch.shown, detail }
+  }
 
   action save(shown: Shown) {
     skip if running
@@ -22,7 +50,7 @@ pub view BatchList(mark: ShownMark) {
   }
 
   if @found is some(batch) and not batch.tasks.is_empty() {
-    <BatchCard batch={batch} mark={mark} is_saving={save.running} on.ask={@asking = value}/>
+    <BatchCard batch={batch} mark={mark} is_saving={save.running} on.press={press(batch)}/>
   }
 
   // `dialog.confirm` would withdraw its question if the list emptied, and not say that none is
@@ -43,21 +71,11 @@ pub view BatchList(mark: ShownMark) {
 // `shown` is the list as it was when she pressed.
 data Question { shown: Shown, detail: Text }
 
-view BatchCard(batch: Batch, mark: ShownMark, is_saving: Bool, on.ask: Question) {
-  // The list can grow while she's away posting the correction, so the question tells her if it has.
-  // `calls.deciding_on` would also stop her when a conversation has merely left it.
-  var noticed = batch.shown
-
-  fn press() {
-    detail = warnings(batch, mark, has_more(batch.shown, @noticed))
-    @noticed = batch.shown
-    on.ask(Question { shown: batch.shown, detail })
-  }
-
+view BatchCard(batch: Batch, mark: ShownMark, is_saving: Bool, on.press) {
   <section class="card stack batch">
     <div class="row">
       <h2>"{conversations(batch.tasks.size)} for you to correct"</h2>
-      <button class="primary end" disabled={is_saving} on.click={press()}>
+      <button class="primary end" disabled={is_saving} on.click={on.press()}>
         <Icon name={icons.check_check}/>
         "I've followed up in all of these"
       </button>
@@ -70,10 +88,27 @@ view BatchCard(batch: Batch, mark: ShownMark, is_saving: Bool, on.ask: Question)
   </section>
 }
 
-fn has_more(now: Shown, earlier: Shown) -> Bool {
-  steps = Set.of(earlier.use_steps)
-  now.use_steps.any(step => not steps.has(step))
-    or now.corrections.any(it => not earlier.corrections.has(it))
+// The first list comes after the page's notice, and the mark may have changed in between.
+fn first_noticed(first: Shown, opened_with: ShownMark?) -> Shown {
+  if opened_with is some(mark) and first.corrections.has(ShownCorrection {
+    version: (mark.answer_id, mark.number),
+    text: mark.correction,
+    marked_step: mark.step,
+  }) {
+    return first
+  }
+
+  Shown { conversation_ids: [], use_steps: [], corrections: [] }
+}
+
+// This is all of `now` unless that has something new.
+fn in_both(earlier: Shown, now: Shown) -> Shown {
+  (ids, steps) = (Set.of(earlier.conversation_ids), Set.of(earlier.use_steps))
+  Shown {
+    conversation_ids: now.conversation_ids.filter(id => ids.has(id)),
+    use_steps: now.use_steps.filter(step => steps.has(step)),
+    corrections: now.corrections.filter(it => earlier.corrections.has(it)),
+  }
 }
 
 fn warnings(batch: Batch, mark: ShownMark, has_grown: Bool) -> Text {
