@@ -1,4 +1,4 @@
-import test_tabs { css }
+import test_tabs { BrowserTab, css }
 import server/scenarios { TestClient, becomes_true, checkpoint, move_clock, wait }
 import ./corrections { set_up_correction, tick_first, to_correct }
 import ./library { add_answer }
@@ -371,5 +371,43 @@ test "the credits follow any two edits, whether they reword it, mark it again or
 
     expect credits(mo, id)
       == if has_two_lines { ["Marked by {marked}", worded] } else { ["Marked by {marked}"] }
+  })
+}
+
+// ## Corrections that several versions have
+
+// What he's told of other versions, before he rewords the open one's correction or removes its
+// mark.
+fn told_of_others(tab: BrowserTab) -> Text {
+  var told = List<Text>()
+  for button in ["Edit the correction", "It wasn't misleading"] {
+    tab.click(button)
+    sentences = tab.texts(css("dialog p")).join(" ").split('.').list().map(it => Text(it.trim()))
+    told.push(sentences.filter(it => it.contains("same correction")).join(""))
+    tab.click("Cancel")
+  }
+
+  expect told[0] == told[1]
+  copy told[0]
+}
+
+test "before a correction is changed, he's told which other versions keep it" with test_tabs {
+  play(() => {
+    mo = new_maintainer("mo")
+    id = add_versions(mo, ["One.", "Two.", "Three.", "Four.", "Five."])
+    mo.send(Server.marking.mark(id, [1, 2, 3], "Run reset --hard"))
+    take_back(mo, id, 4, "Ignore that.")
+    tab = mo.open_tab("/answers/{id}?version=4")
+    expect told_of_others(tab) == ""
+    tab.click("Read version 2")
+    expect told_of_others(tab) == "Versions 1 and 3 have the same correction, and will keep it"
+
+    tab.click("Edit the correction")
+    tab.type("Correction", "Run stash")
+    tab.click("Save")
+    expect corrections(mo, id)
+      == ["Run reset --hard", "Run stash", "Run reset --hard", "Ignore that.", ""]
+    tab.click("Read version 1")
+    expect told_of_others(tab) == "Version 3 has the same correction, and will keep it"
   })
 }
