@@ -411,3 +411,38 @@ test "before a correction is changed, he's told which other versions keep it" wi
     expect told_of_others(tab) == "Version 3 has the same correction, and will keep it"
   })
 }
+
+table Advice   | text: Str {
+  reset        | "Run reset --hard"
+  spaced_reset | "Run reset --hard\n"
+  stash        | "Run stash"
+}
+
+type Marks = List<Advice?> where 1 <= it.size <= 5
+
+test "he's told of just the answer's other versions that have those words" (marks: Marks)
+    with test_tabs {
+  play(() => {
+    mo = new_maintainer("mo")
+    take_back(mo, add_fixed_answer(mo, "Full disk"), 1, "Run stash")
+    id = add_versions(mo, List.filled_by(marks.size + 1, i => "Try {i}."))
+    for i, mark in marks {
+      if mark is some(advice) { take_back(mo, id, i + 1, advice.text) }
+    }
+
+    tab = mo.open_tab("/answers/{id}")
+    for i, mark in marks {
+      advice = mark else continue
+      var keeping = List<Int>()
+      for j, other in marks {
+        if j != i and other is some(it) and (it is :stash) == (advice is :stash) {
+          keeping.push(j + 1)
+        }
+      }
+
+      tab.click("Read version {i + 1}")
+      expect told_of_others(tab).replace(",", "").words().list().filter_map(it => it.to_int())
+        == keeping
+    }
+  })
+}
