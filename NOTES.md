@@ -85,6 +85,8 @@ Nobody gets in by an invitation whose sender has since been disabled or demoted.
   the same words, with the same correction. Both forms say which go together. One that's already
   marked keeps its mark, and reopens nothing. A mark never reaches another answer, whatever its
   words. Afterwards each mark is reworded, made again or removed by itself.
+- The forms for rewording a correction and removing a mark name the answer's other versions whose
+  correction has the same words, and say that they keep it.
 - Editing a correction reopens nothing, unless the maintainer asks for that, which marks the version
   again. Removing a mark takes its correction off every list.
 - An answer's page shows who last marked a version, and who last changed its correction's words,

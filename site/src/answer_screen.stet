@@ -38,7 +38,7 @@ view Reader(answer: AnswerPage, version: Int?, suggestion: Str) {
       if @shown is some(chosen) {
         <Notice answer={answer} version={chosen} on.show_current={@reading = answer.current}/>
         if chosen.mark is some(mark) {
-          <MarkNotice mark={mark} may_change={answer.may_mark} key={chosen.number}/>
+          <MarkNotice answer={answer} mark={mark} key={chosen.number}/>
         }
         <article class="card stack">
           <VersionText answer={answer} version={chosen} key={chosen.number}/>
@@ -112,7 +112,7 @@ view VersionText(answer: AnswerPage, version: ShownVersion) {
   }
 }
 
-view MarkNotice(mark: ShownMark, may_change: Bool) {
+view MarkNotice(answer: AnswerPage, mark: ShownMark) {
   <div class="correction stack" role="status">
     <div class="row">
       <strong>"This version is misleading"</strong>
@@ -123,8 +123,8 @@ view MarkNotice(mark: ShownMark, may_change: Bool) {
       verb = if wording.is_rewording { "Reworded" } else { "Written" }
       <small class="muted">"{verb} by {wording.author}, {locale.date_time(wording.at)}"</small>
     }
-    if may_change {
-      <MarkActions mark={mark}/>
+    if answer.may_mark {
+      <MarkActions mark={mark} versions={answer.versions}/>
     }
   </div>
 }

@@ -86,14 +86,34 @@ pub view MarkButton(answer: AnswerPage, number: Int) {
   }
 }
 
-pub view MarkActions(mark: ShownMark) {
+// Each mark is changed by itself, so this warns him of the others that have its correction.
+fn kept_elsewhere(mark: ShownMark, versions: [ShownVersion]) -> Text? {
+  numbers = versions
+    .filter(it => {
+      it.number != mark.number
+        and it.mark is some(other)
+        and bare_words(other.correction) == bare_words(mark.correction)
+    })
+    .map(it => "{it.number}")
+
+  match numbers {
+    [] => none
+    [number] => "Version {number} has the same correction, and will keep it."
+    else => "Versions {locale.list(numbers)} have the same correction, and will keep it."
+  }
+}
+
+pub view MarkActions(mark: ShownMark, versions: [ShownVersion]) {
   var is_rewording = false
   live decision = calls.deciding_on(mark)
+  live warning = kept_elsewhere(mark, versions)
 
   fn unmark() {
+    var detail = "Its correction will be taken off every helper's list."
+    if @warning is some(warning) { detail += " {warning}" }
     is_sure = await dialog.confirm(
       "Was version {mark.number} marked by mistake?",
-      detail: "Its correction will be taken off every helper's list.",
+      detail: detail,
       accept: "Remove the mark",
       is_destructive: true,
     )
@@ -105,11 +125,11 @@ pub view MarkActions(mark: ShownMark) {
     <button class="small ghost" on.click={await unmark()}>"It wasn't misleading"</button>
   </div>
   if @is_rewording {
-    <RewordDialog mark={mark} on.close={@is_rewording = false}/>
+    <RewordDialog mark={mark} warning={@warning} on.close={@is_rewording = false}/>
   }
 }
 
-view RewordDialog(mark: ShownMark, on.close) {
+view RewordDialog(mark: ShownMark, warning: Str?, on.close) {
   var draft = Draft.of(mark.correction)
 
   <dialog.Dialog aria-label="The correction for version {mark.number}" on.close={on.close()}>
@@ -122,6 +142,7 @@ view RewordDialog(mark: ShownMark, on.close) {
       }
     >
       <h2>"The correction for version {mark.number}"</h2>
+      if warning is some(words) { <p class="alert warning">{words}</p> }
       <div><label>"Correction" <textarea value={edit @draft} required></textarea></label></div>
       <label>
         <input type="checkbox" name="marks_again"/>
