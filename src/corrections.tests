@@ -31,6 +31,27 @@ pub fn set_up_correction() -> (TestClient, TestClient, Text) {
   (ann, mo, id)
 }
 
+test "one tick clears a thread, whichever of its links each helper recorded" {
+  pull = "https://code.example/o/r/pull/7"
+  (anns, bos): (records.Reference, records.Reference) = each(
+    ("{pull}", "{pull}#discussion_r123"),
+    ("{pull}", "{pull}#pullrequestreview-5"),
+    ("{pull}", "{pull}#commitcomment-1"),
+    ("{pull}", "{pull}#issue-5"),
+    ("https://forum.example/t/Größe", "https://forum.example/t/Gr%c3%b6%c3%9fe"),
+    ("https://bücher.example/t/7", "http://www.Bücher.example/t/7/"),
+  )
+
+  play(() => {
+    ((ann, _, id), bo) = (set_up_correction(), new_helper("bo"))
+    _ = tick_first(ann)
+    _ = send_to(ann, anns, id)
+    _ = send_to(bo, bos, id)
+    _ = tick_first(ann)
+    expect to_correct(bo).is_empty()
+  })
+}
+
 test "a follow-up doesn't cover a version that's marked later" {
   play(() => {
     (ann, mo, _) = set_up_correction()
