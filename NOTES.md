@@ -58,7 +58,10 @@ Nobody gets in by an invitation whose sender has since been disabled or demoted.
   at all, withdraws every one of hers that hasn't been accepted. Enabling her brings none back.
   The People screen names the sender until it's accepted.
 - Two links are the same conversation if they differ only in http or https, the host's case, "www.",
-  a final slash, whether accents after the host are escaped, or a GitHub or GitLab comment anchor.
+  a final slash, whether or how accents after the host are escaped, or a GitHub or GitLab comment
+  anchor. That's a number after "#issue-", "#issuecomment-", "#pullrequestreview-", "#discussion_r",
+  "#discussioncomment-", "#commitcomment-", "#gistcomment-" or "#note_". A host may have accents,
+  but its "xn--" spelling counts as another host.
   Other references ignore spacing, and case too unless they have a "/" or an "=", and so may hold a
   link. "#41" and a link to issue 41 are different conversations. Short references that look alike
   are one conversation, even if they're from two trackers, and the field says that a link is safer.

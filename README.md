@@ -6,6 +6,8 @@ A helper finds an answer, notes the conversation, and gets the text to paste. Wh
 
 Short references that look alike count as one conversation, since nothing can tell them apart. So one tick clears "#41" in two trackers, or the tickets "aB7" and "Ab7". A link is safer than a number.
 
+Links to one thread count as one conversation, by the rule in NOTES.md. But a saved use stays in its conversation, and an earlier release told more links apart: some comment anchors, such as `#discussion_r123`, escaped accents, and the spellings of a host with accents. A thread that was recorded by such a link may be listed twice, and then needs a tick for each.
+
 A follow-up covers all the bad advice that was sent and marked before it, as [SPEC.md](SPEC.md) says, and that has a limit. Say Bo ticks off Ann's advice, and Cy then sends other bad advice there and ticks, seeing only her own correction. If Bo's tick is now undone because he strikes out his use, Cy's covers Ann's use, though Cy never saw its correction.
 
 Wherever a reply or a correction is drawn, each invisible character is shown as a sign such as `<U+202E>`, and doesn't reorder the text. That means the control characters, the line and paragraph separators, and those that Unicode says to draw as nothing, which include direction marks and tag characters. The exceptions are tabs, line breaks, and what emoji and joined writing need: a single joiner (U+200C or U+200D) or emoji selector (U+FE0E or U+FE0F) after a character outside ASCII, or the selector in a keycap such as 1️⃣. So the flags of England, Scotland and Wales, which are spelled in tag characters, get signs. What's copied has the characters themselves, and so does the field that a text is typed in.
@@ -116,7 +118,7 @@ Everything else, including the whole page. In particular:
 - That ticking off together warns her of anything new. src/batches.tests generates what others do while she has the page open.
 - That a use's confirmation is about the version that was recorded. src/uses.tests draws what a helper does while her saves are slow.
 - Size and speed. test/real_size.py times the built server with 7,000 uses in one conversation, with 400 versions of one answer, with the longest searches, with a request and a handover in every conversation, and with 1,000 ticked off together. One handover has to fit in a request of 2 MB, which is about 19,000 conversations. Ticking off together has to fit that too, which is about 45,000, and a save of 64 MiB, which is about 15,000 if the correction is 1,000 emoji. A larger one is refused whole. Nothing limits how much one helper may save, and an answer's versions and a conversation's history each come in one reply.
-- People acting at once, lost replies, crashes and restarts. test/old_data.py opens data that was saved before there were handovers.
+- People acting at once, lost replies, crashes and restarts. test/old_data.py opens data that was saved before there were handovers, and data with older links, reasons and invitations.
 - Whole histories. src/owed.tests generates them, with two answers, fixes, words that come back, retirements, requests, single ticks, ticks together and handovers from old screens, takings back, late undos and a clock that's set back. After each action it compares the lists, the figures and any refusal with a plain model.
 - That references and reasons stay secret. src/access.tests plays a scene with two different ones, and compares all that an outsider is sent, including the replies to their own uses. It leaves out what a helper sees once she has recorded a use with the very reference, since she may then read that conversation's history.
 

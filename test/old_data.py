@@ -1,8 +1,12 @@
 #!/usr/bin/env python3
-"""Opens data that was saved before there were handovers, and then hands over and restarts.
+"""Opens data that earlier releases saved.
 
-In test/old_data, Ann has ticked off #40 and struck out #43. She and Bo sent bad advice to #41, and
-Bo to #42.
+test/old_data is from before there were handovers. Ann has ticked off #40 and struck out #43. She and
+Bo sent bad advice to #41, and Bo to #42.
+
+In test/old_links, they sent it to 13 links that were then all different conversations. Ann has
+ticked off the first, and asked for cover with a reason that's only U+200B. Ada has invited Xi, and
+no sender was saved.
 """
 import contextlib
 import gzip
@@ -67,10 +71,15 @@ def screens(conversation_id):
     return lists, history, call(admin, "progress/overview")
 
 
-with tempfile.TemporaryDirectory() as data:
-    for packed in (pathlib.Path(__file__).parent / "old_data").iterdir():
-        pathlib.Path(data, packed.stem).write_bytes(gzip.decompress(packed.read_bytes()))
+@contextlib.contextmanager
+def unpacked(folder):
+    with tempfile.TemporaryDirectory() as data:
+        for packed in (pathlib.Path(__file__).parent / folder).iterdir():
+            pathlib.Path(data, packed.stem).write_bytes(gzip.decompress(packed.read_bytes()))
+        yield data
 
+
+with unpacked("old_data") as data:
     with running(data):
         admin, ann, bo = signed_in("admin"), signed_in("ann"), signed_in("bo")
         assert (list_of(ann), list_of(bo)) == (["#41"], ["#41", "#42"])
@@ -84,3 +93,28 @@ with tempfile.TemporaryDirectory() as data:
 
     with running(data):
         assert screens(row["conversation_id"]) == before
+
+with unpacked("old_links") as data, running(data):
+    admin, ann, bo = signed_in("admin"), signed_in("ann"), signed_in("bo")
+    assert list_of(ann) == [
+        "https://forum.example/t/Größe",
+        "https://bücher.example/t/7",
+        "https://chat.example/#narrow/a",
+        "https://forum.example/t/aB",
+    ]
+    anchors = ["discussion_r123", "pullrequestreview-5", "commitcomment-1", "issue-5"]
+    assert list_of(bo) == [f"https://code.example/o/r/pull/7#{anchor}" for anchor in anchors] + [
+        "https://forum.example/t/Gr%c3%b6%c3%9fe",
+        "http://www.Bücher.example/t/7/",
+        "https://chat.example/#narrow/b",
+        "https://forum.example/t/Ab",
+    ]
+    overview = call(admin, "progress/overview")
+    assert (overview["corrected"], len(overview["waiting"])) == (1, 12)
+    assert [(it["corrected"], it["reached"]) for it in overview["retractions"]] == [(1, 13)]
+    assert call(ann, "corrections/mine")[-1]["request"] == "\u200b"
+
+    ada_id = next(it["id"] for it in call(admin, "people/list") if it["name"] == "ada")
+    call(admin, "people/set_disabled", id=ada_id, is_disabled=True)
+    invited = [it for it in call(admin, "people/list") if it["is_invited"]]
+    assert [(it["name"], it.get("invited_by")) for it in invited] == [("xi", None)]
