@@ -94,6 +94,25 @@ test "a conversation shows everyone's sendings, and any other correction that it
   })
 }
 
+test "on a phone, every sending can be read" {
+  play(() => {
+    (ann, bo, mo) = (new_helper("annabel"), new_helper("bonifacio"), new_maintainer("mo"))
+    a = add_fixed_answer(mo)
+    for sender in [copy ann, copy bo, copy ann] { _ = send_to(sender, "#41", a) }
+    _ = send_to(bo, "#41", add_bad_answer(mo))
+    take_back(mo, a, 1, "Don't delete it.")
+    wait(3h)
+    tab = open_page(ann, a)
+    tab.resize(390, 800)
+    expect tab.texts(css(".batch small")) == [
+      "Sent by annabel 3 hours ago, and by bonifacio 3 hours ago, and by annabel 3 hours ago",
+      "Version 1 of Full disk, sent by bonifacio 3 hours ago",
+    ]
+    expect not tab.overflows_horizontally(css(".batch small"))
+    expect tab.bounding_boxes(css(".batch time")).all(box => box.x + box.width <= 390.0)
+  })
+}
+
 test "the list follows what others do" {
   play(() => {
     Cast { ann, bo, mo, a } = set_up()
