@@ -113,6 +113,32 @@ test "on a phone, every sending can be read" {
   })
 }
 
+test "no screen with a tick cuts off any part of what it would clear, however long" {
+  set_time_limit(2m)
+  play(() => {
+    (ann, bo, mo) = (new_helper("ann"), new_helper("bo"), new_maintainer("mo"))
+    _ = bo.send(Server.account.rename(Edit.of(bo.send(Server.account.me()).name, "W".repeat(100))))
+    (a, b) = (add_fixed_answer(mo), add_fixed_answer(mo, "W".repeat(150)))
+    reference: records.Reference = "W".repeat(500)
+    for id in [copy a, copy b] {
+      _ = send_to(ann, reference, id)
+      for _ in 0..4 { _ = send_to(bo, reference, id) }
+      take_back(mo, id, 1, "{"W".repeat(400)}\n```\n{"W".repeat(400)}")
+    }
+
+    tab = open_page(ann, a)
+    history: Text = "/conversations/{conversation_id(reference)}"
+    for address in [tab.address(), "/corrections", history] {
+      tab.visit(address)
+      for width in [320, 390, 1280] {
+        tab.resize(width, 800)
+        expect tab.count(css(":is(.batch, .task) time")) == 10
+        expect not tab.overflows_horizontally(css("html, .batch, .task, :is(.batch, .task) *"))
+      }
+    }
+  })
+}
+
 test "the list follows what others do" {
   play(() => {
     Cast { ann, bo, mo, a } = set_up()
