@@ -123,7 +123,7 @@ test "no screen with a tick cuts off any part of what it would clear, however lo
     for id in [copy a, copy b] {
       _ = send_to(ann, reference, id)
       for _ in 0..4 { _ = send_to(bo, reference, id) }
-      take_back(mo, id, 1, "{"W".repeat(400)}\n```\n{"W".repeat(400)}")
+      take_back(mo, id, 1, "{"W".repeat(300)}\n```{"W".repeat(300)}\n{"W".repeat(300)}")
     }
 
     tab = open_page(ann, a)
