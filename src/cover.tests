@@ -1,6 +1,7 @@
 import calls { Seen }
 import test_tabs { BrowserTab, css }
-import server/scenarios { TestClient }
+import server/scenarios { Reply, TestClient }
+import ./correction_mail { mailed, quiet_point }
 import ./corrections { set_up_correction, tick_first, to_correct }
 import ./handovers { hand_all, seen_handover, take_41_back }
 import ./main { play }
@@ -50,17 +51,36 @@ test "a helper asks for cover, asks again and withdraws" with test_tabs {
   })
 }
 
+// Asks about #41 as the page never would, with any reason at all.
+fn post_request(person: TestClient, reason: Str) -> Reply {
+  person.with_header("idempotency-key", "ask")
+    .post("/_calls/cover/ask", "\{\"id\": \"{conversation_id("#41")}\", \"reason\": \"{reason}\"}")
+}
+
 test "a reason that's blank or too long is refused, by the page and by the server" with test_tabs {
   play(() => {
     (ann, reason) = (set_up_correction().0, each(Text("  "), Text("\u{a0}"), "x".repeat(201)))
     tab = ann.open_tab("/corrections")
     ask_by_form(tab, "Ask for cover in #41", reason)
     expect tab.has_text(css("dialog"), "Give a reason, of up to 200 characters.")
-    post = ann.with_header("idempotency-key", "ask").post(
-      "/_calls/cover/ask",
-      "\{\"id\": \"{conversation_id("#41")}\", \"reason\": \"{reason}\"}",
-    )
-    expect post.contains("Give a reason") and requests_of(ann).is_empty()
+    expect post_request(ann, reason).contains("Give a reason") and requests_of(ann).is_empty()
+  })
+}
+
+test "a reason of zero-width spaces is blank, so nothing is saved and nobody is emailed"
+    with test_tabs {
+  play(() => {
+    (ann, since) = (set_up_correction().0, quiet_point())
+    reason = each(Text("\u{200b}"), Text(" \u{200b}"), Text("\u{200b}\u{a0}\u{2060}"))
+    tab = ann.open_tab("/corrections")
+    ask_by_form(tab, "Ask for cover in #41", reason)
+    expect tab.has_text(css("dialog"), "Give a reason, of up to 200 characters.")
+    expect post_request(ann, reason).contains("Give a reason")
+    expect requests_of(ann).is_empty() and mailed(since).is_empty()
+
+    tab.type("Why can't you correct it?", "Away")
+    tab.click("Ask the maintainers")
+    expect requests_of(ann) == ["Away"] and not mailed(since).is_empty()
   })
 }
 
