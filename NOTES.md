@@ -129,8 +129,8 @@ Nobody gets in by an invitation whose sender has since been disabled or demoted.
 
 ### Asking for cover
 - A helper can ask for cover on a conversation in her list, with a reason of up to 200 characters
-  that isn't blank. It stays on her list, showing her request. Asking again replaces that, and she
-  can withdraw it until it has ended.
+  that isn't blank. Zero-width spaces count as blank. It stays on her list, showing her request.
+  Asking again replaces that, and she can withdraw it until it has ended.
 - A handover or a follow-up there ends a request, and a taking back doesn't. One that hasn't ended
   counts whenever the conversation is on her list, so it can stop counting and count again.
 - A request emails the active maintainers and admins, including one who asked, unless no request
