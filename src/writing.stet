@@ -15,7 +15,7 @@ pub data Content { title: Title, topics: List<Text> = [], text: AnswerText }
 // Makes "Builds" and " builds" the same topic.
 fn tidied(topics: [Text]) -> Topics {
   names = topics.map(topic => unicode.lower(unicode.trim(topic)))
-  Topics.of(Set.of(names).into_list().filter(name => not name.is_empty()))
+  Topics.of(Set.of(names).into_list().filter(name => not name.is_blank()))
     else fail calls.invalid("Choose up to 6 topics, of up to 30 characters each.")
 }
 

@@ -27,6 +27,14 @@ test "a helper adds an answer, and its topics are tidied" with test_tabs {
   })
 }
 
+test "a topic of zero-width spaces is dropped, as a blank one is" {
+  play(() => {
+    ann = new_helper("ann")
+    _ = add_answer(ann, "Slow build", "Wait.", ["builds", " ", "\u{200b}"])
+    expect ann.send(Server.library.topics()) == ["builds"]
+  })
+}
+
 test "a mistake in an answer is explained, and what was typed stays" with test_tabs {
   play(() => {
     tab = new_helper("ann").open_tab("/answers/new")
