@@ -104,7 +104,8 @@ Nobody gets in by an invitation whose sender has since been disabled or demoted.
 - Names needn't be unique. On the progress screen, in choosing a taker, and as an invitation's
   sender, a name is followed by its email address if another account has it too, or if it has an "@"
   and so could pass for that.
-- The library lists the most used answers first. Topics are kept in lower case.
+- The library lists the most used answers first. Topics are kept in lower case, and a blank one is
+  dropped.
 - A search goes by its first 50 words.
 - A helper is emailed when a version is marked, or marked again, if a use of it is hers to correct,
   unless her list is empty by then or she isn't active. A disabled helper's conversations still need

@@ -116,6 +116,7 @@ Everything else, including the whole page. In particular:
 - That hidden characters get their signs. src/answers.tests generates texts, and reads them back from each screen.
 - That an answer on offer doesn't have the text of one of its misleading versions.
 - That ticking off together warns her of anything new. src/batches.tests generates what others do while she has the page open.
+- That a maintainer is told which other versions keep a correction, and that a phone shows all that a tick would clear.
 - That a use's confirmation is about the version that was recorded. src/uses.tests draws what a helper does while her saves are slow.
 - Size and speed. test/real_size.py times the built server with 7,000 uses in one conversation, with 400 versions of one answer, with the longest searches, with a request and a handover in every conversation, and with 1,000 ticked off together. One handover has to fit in a request of 2 MB, which is about 19,000 conversations. Ticking off together has to fit that too, which is about 45,000, and a save of 64 MiB, which is about 15,000 if the correction is 1,000 emoji. A larger one is refused whole. Nothing limits how much one helper may save, and an answer's versions and a conversation's history each come in one reply.
 - People acting at once, lost replies, crashes and restarts. test/old_data.py opens data that was saved before there were handovers, and data with older links, reasons and invitations.
@@ -123,7 +124,7 @@ Everything else, including the whole page. In particular:
 - That references and reasons stay secret. src/access.tests plays a scene with two different ones, and compares all that an outsider is sent, including the replies to their own uses. It leaves out what a helper sees once she has recorded a use with the very reference, since she may then read that conversation's history.
 
 ## Parts of the page
-It uses Stet's look, data tables, diff and code views, dialogs, menus, toasts, MultiSelect, avatars, relative times and icons. These were left:
+It uses Stet's look, data tables, diff and code views, dialogs, menus, toasts, MultiSelect, avatars, relative times and icons, and the viewers' names for invisible characters. These were left:
 - code_view's framed `Code`, whose Copy button would hand out text without recording a use. Its bare `Lines` are used.
 - Tabs, for choosing a version. That list is also the answer's history, with a note and a count in each row.
 - combobox's SearchableSelect, for choosing a taker or whose list to show. It's for more options than can be scrolled through, and a plain select holds a team.
