@@ -2,19 +2,21 @@ import calls { Edit, Seen }
 import server/access_test { Customer }
 import server/scenarios { TestClient, anonymous, checkpoint, wait }
 import server/two_worlds
-import ./account { joined, signed_in }
 import ./batches
-import ./corrections { first_due, set_up_correction, tick_first }
-import ./cover { ask_about }
-import ./handovers { choose_all, hand_all }
-import ./library { add_answer }
-import ./main { play }
-import ./marking { add_fixed_answer, take_back }
-import ./people { id_of, invited, new_helper, new_maintainer }
-import ./uses { send_to }
-import ./writing { Content, rewrite }
 import ./conversations
+import ./corrections
+import ./cover
+import ./handovers
+import ./helpers {
+  add_answer, add_fixed_answer, ask_about, choose_all, first_due, hand_all, id_of, invited, joined,
+  new_helper, new_maintainer, rewrite, send_to, set_up_correction, signed_in, take_back, tick_first,
+}
+import ./main { play }
+import ./marking
+import ./people
 import ./references
+import ./uses
+import ./writing { Content }
 
 // This fails if a user can see or change what's another's, or use what's only for maintainers. It
 // finds each export by itself. What the team is meant to share is listed here.

@@ -1,13 +1,10 @@
 // How replies and corrections are drawn.
 import test_tabs { BrowserTab, css }
 import server/scenarios
-import ./corrections { tick_first }
-import ./library { add_answer }
+import ./helpers {
+  add_answer, add_fixed_answer, new_helper, new_maintainer, rewrite, send_to, take_back, tick_first,
+}
 import ./main { play }
-import ./marking { add_fixed_answer, take_back }
-import ./people { new_helper, new_maintainer }
-import ./uses { send_to }
-import ./writing { rewrite }
 
 with scenarios, test_tabs
 

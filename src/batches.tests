@@ -2,19 +2,20 @@ import calls { Edit, Seen }
 import tasks
 import test_tabs { BrowserTab, css }
 import server/scenarios { TestClient, becomes_true, kill, start, wait }
-import ./account { joined }
-import ./conversations
-import ./correction_mail { mailed, quiet_point }
-import ./cover { ask_about }
-import ./progress
-import ./corrections { first_due, tick_first, to_correct }
-import ./handovers { choose_all }
-import ./main { play }
-import ./marking { add_fixed_answer, first_mark, take_back }
-import ./people { id_of, new_helper, new_maintainer }
-import ./references { conversation_id }
-import ./uses { send_to }
+import ./account
 import ./answers
+import ./conversations
+import ./corrections
+import ./handovers
+import ./helpers {
+  add_fixed_answer, ask_about, choose_all, first_due, first_mark, id_of, joined, mailed, new_helper,
+  new_maintainer, quiet_point, send_to, take_back, tick_first, to_correct,
+}
+import ./main { play }
+import ./marking
+import ./progress
+import ./references { conversation_id }
+import ./uses
 
 with scenarios, test_tabs
 

@@ -2,14 +2,17 @@ import calls { Edit }
 import tasks
 import test_tabs { css }
 import server/scenarios { TestClient, becomes_true, checkpoint, wait }
-import ./account { signed_in }
-import ./corrections { first_due, set_up_correction, tick_first, to_correct }
+import ./corrections
+import ./helpers {
+  add_fixed_answer, first_due, invited, new_helper, new_maintainer, send_to, set_up_correction,
+  signed_in, take_back, tick_first, to_correct,
+}
 import ./main { play }
-import ./marking { add_fixed_answer, take_back }
-import ./people { invited, new_helper, new_maintainer }
+import ./marking
+import ./people
 import ./progress
 import ./references { conversation_id }
-import ./uses { send_to }
+import ./uses
 
 with scenarios
 

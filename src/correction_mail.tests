@@ -1,29 +1,17 @@
 import calls { Edit, Seen }
 import server/scenarios { Checkpoint, checkpoint, last_as_reply, set_peer, wait }
-import ./account { signed_in }
-import ./corrections { first_due, set_up_correction, tick_first }
-import ./cover { ask_about, withdraw_from }
-import ./handovers { hand_all }
+import ./corrections
+import ./helpers {
+  add_fixed_answer, ask_about, first_due, first_mark, hand_all, invited, mailed, new_helper,
+  new_maintainer, quiet_point, rewrite, send_to, set_up_correction, signed_in, take_back,
+  tick_first, withdraw_from,
+}
 import ./main { play }
-import ./marking { add_fixed_answer, first_mark, take_back }
-import ./people { invited, new_helper, new_maintainer }
-import ./uses { send_to }
-import ./writing { rewrite }
+import ./marking
+import ./people
+import ./uses
 
 with scenarios
-
-// Waits for the mail that's on its way, so that what's sent afterwards can be told from it.
-pub fn quiet_point() -> Checkpoint {
-  wait(1m)
-  checkpoint()
-}
-
-// Who has been mailed since, with a name for each mail.
-pub fn mailed(since: Checkpoint) -> List<Text> {
-  wait(1m)
-  everyone: List<Text> = ["admin", "ann", "bo", "cy", "mel", "mo"]
-  everyone.flat_map(name => since.outgoing_calls("MAIL {name}@example.com").map(_ => copy name))
-}
 
 test "each helper who sent a marked version gets one mail, unless she has left" {
   play(() => {

@@ -2,34 +2,16 @@ import calls { Edit }
 import tasks
 import test_tabs { css }
 import server/scenarios { TestClient, becomes_true, move_clock, wait }
+import ./helpers {
+  add_fixed_answer, first_due, new_helper, new_maintainer, send_to, set_up_correction, take_back,
+  tick_first, to_correct,
+}
 import ./main { play }
-import ./marking { add_fixed_answer, take_back }
-import ./people { new_helper, new_maintainer }
-import ./uses { send_to }
+import ./marking
 import ./progress
+import ./uses
 
 with scenarios
-
-pub fn to_correct(person: TestClient) -> List<Text> {
-  person.send(Server.corrections.mine()).map(listed => copy listed.reference)
-}
-
-pub fn first_due(person: TestClient) -> Seen<Due> {
-  Seen.of(person.send(Server.corrections.mine())[0].due)
-}
-
-pub fn tick_first(person: TestClient) -> Text {
-  person.send(Server.corrections.follow_up(first_due(person)))
-}
-
-// Ann has sent version 1 of an answer to #41, and Mo has marked it.
-pub fn set_up_correction() -> (TestClient, TestClient, Text) {
-  (ann, mo) = (new_helper("ann"), new_maintainer("mo"))
-  id = add_fixed_answer(mo)
-  _ = send_to(ann, "#41", id)
-  take_back(mo, id, 1, "Don't delete it.")
-  (ann, mo, id)
-}
 
 test "one tick clears a thread, whichever of its links each helper recorded" {
   pull = "https://code.example/o/r/pull/7"

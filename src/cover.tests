@@ -1,31 +1,17 @@
 import calls { Seen }
 import test_tabs { BrowserTab, css }
 import server/scenarios { Reply, TestClient }
-import ./correction_mail { mailed, quiet_point }
-import ./corrections { set_up_correction, tick_first, to_correct }
-import ./handovers { hand_all, seen_handover, take_41_back }
-import ./main { play }
-import ./marking { first_mark, take_back }
-import ./people { new_helper }
-import ./references { conversation_id }
-import ./uses { send_to }
 import ./conversations
+import ./corrections
+import ./helpers {
+  ask_about, ask_by_form, first_mark, hand_all, mailed, new_helper, quiet_point, seen_handover,
+  send_to, set_up_correction, take_41_back, take_back, tick_first, to_correct, withdraw_from,
+}
+import ./main { play }
+import ./marking
+import ./references { conversation_id }
 
 with scenarios
-
-pub fn ask_about(person: TestClient, reference: Str, reason: Reason = "The thread is locked") {
-  person.send(Server.cover.ask(conversation_id(reference), reason))
-}
-
-pub fn withdraw_from(person: TestClient, reference: Str) {
-  person.send(Server.cover.withdraw(conversation_id(reference)))
-}
-
-pub fn ask_by_form(tab: BrowserTab, button: Str, reason: Str) {
-  tab.click(button)
-  tab.type("Why can't you correct it?", reason)
-  tab.click("Ask the maintainers")
-}
 
 // The reasons that her cards show.
 fn requests_of(person: TestClient) -> List<Text> {

@@ -2,28 +2,22 @@ import calls { Edit, Seen }
 import tasks
 import test_tabs { css }
 import server/scenarios { TestClient, kill, start }
-import ./account { joined, signed_in }
+import ./account
 import ./conversations
-import ./correction_mail { mailed, quiet_point }
-import ./corrections { first_due, set_up_correction, tick_first, to_correct }
-import ./cover { ask_about, ask_by_form }
+import ./corrections
+import ./helpers {
+  add_fixed_answer, ask_about, ask_by_form, choose_all, first_due, first_mark, hand_all, id_of,
+  invited, joined, mailed, new_helper, new_maintainer, quiet_point, seen_handover, send_to,
+  set_up_correction, signed_in, take_41_back, take_back, tick_first, to_correct,
+}
 import ./main { play }
-import ./marking { add_fixed_answer }
-import ./people { id_of, invited, new_helper, new_maintainer }
+import ./marking
+import ./people
 import ./progress
 import ./references { conversation_id }
-import ./uses { send_to }
+import ./uses
 
 with scenarios
-
-// Every waiting conversation, as the maintainer now sees it.
-pub fn choose_all(maintainer: TestClient) -> List<Choice> {
-  maintainer.send(Server.progress.overview()).waiting.map(it => copy it.choice)
-}
-
-pub fn hand_all(maintainer: TestClient, name: Str) {
-  maintainer.send(Server.handovers.hand_over(choose_all(maintainer), id_of(maintainer, name)))
-}
 
 // The reference that she sees a conversation by, or none if she can't read its history.
 fn known_as(person: TestClient, reference: Str) -> Text? {
@@ -42,7 +36,7 @@ test "a handover covers what was sent before it, until the next follow-up" {
     b = add_fixed_answer(mo, "Full disk")
     _ = send_to(ann, "#41", b)
     hand_all(mo, "bo")
-    marking.take_back(mo, b, 1, "That frees nothing.")
+    take_back(mo, b, 1, "That frees nothing.")
     earlier = first_due(bo)
     expect earlier.value.corrections.map(it => "{it.sendings[0].sender}: {it.text}")
       == ["ann: Don't delete it.", "ann: That frees nothing."]
@@ -184,16 +178,6 @@ test "of two maintainers who hand over at once, one gets all and the other none"
 
 // ## Taking back
 
-// The handover on the maintainer's screen of #41.
-pub fn seen_handover(maintainer: TestClient) -> Seen<Int> {
-  history = maintainer.send(Server.conversations.history(conversation_id("#41")))
-  Seen.of(history.handover?.step else panic("no handover lasts"))
-}
-
-pub fn take_41_back(person: TestClient, seen: Seen<Int>) {
-  person.send(Server.handovers.take_back(conversation_id("#41"), seen))
-}
-
 test "a maintainer takes a handover back, and the history has both" with test_tabs {
   play(() => {
     ((ann, mo, a), bo, cy) = (set_up_correction(), new_helper("bo"), new_helper("cy"))
@@ -259,9 +243,9 @@ test "a handover lasts while nothing needs correcting, and can be taken back the
   play(() => {
     ((ann, mo, a), bo, takes_back) = (set_up_correction(), new_helper("bo"), each(false, true))
     hand_all(mo, "bo")
-    mo.send(Server.marking.unmark(Seen.of(marking.first_mark(mo, a))))
+    mo.send(Server.marking.unmark(Seen.of(first_mark(mo, a))))
     if takes_back { take_41_back(mo, seen_handover(mo)) }
-    marking.take_back(mo, a, 1, "Don't, after all.")
+    take_back(mo, a, 1, "Don't, after all.")
     expect to_correct(bo).is_empty() == takes_back and to_correct(ann).is_empty() != takes_back
   })
 }

@@ -1,13 +1,7 @@
 import test_tabs { css }
 import server/scenarios { TestClient, anonymous, becomes_true }
+import ./helpers { add_answer, new_helper }
 import ./main { play }
-import ./people { new_helper }
-import ./records { AnswerText, Title, Topics }
-import ./writing { Content }
-
-pub fn add_answer(author: TestClient, title: Title, text: AnswerText, topics: Topics = []) -> Text {
-  author.send(Server.writing.add(Content { title, topics, text }))
-}
 
 test "a helper finds an answer by its words, or by its topic" with scenarios, test_tabs {
   play(() => {

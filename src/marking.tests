@@ -1,24 +1,13 @@
 import test_tabs { BrowserTab, css }
 import server/scenarios { TestClient, becomes_true, checkpoint, move_clock, wait }
-import ./corrections { set_up_correction, tick_first, to_correct }
-import ./library { add_answer }
+import ./helpers {
+  add_answer, add_fixed_answer, first_mark, new_helper, new_maintainer, rewrite, send_to,
+  set_up_correction, take_back, tick_first, to_correct,
+}
 import ./main { play }
-import ./people { new_helper, new_maintainer }
-import ./uses { send_to }
-import ./writing { Content, rewrite }
+import ./writing { Content }
 
 with scenarios
-
-pub fn take_back(maintainer: TestClient, id: Str, number: Int, correction: Correction) {
-  maintainer.send(Server.marking.mark(id, [number], correction))
-}
-
-// Returns the id of an answer that has two versions.
-pub fn add_fixed_answer(maintainer: TestClient, title: records.Title = "Slow build") -> Text {
-  id = add_answer(maintainer, title, "Delete the cache.")
-  rewrite(maintainer, id, "Prune the cache.")
-  id
-}
 
 // Returns the id of an answer whose versions have these texts.
 fn add_versions(maintainer: TestClient, texts: [records.AnswerText]) -> Text {
@@ -31,10 +20,6 @@ fn add_versions(maintainer: TestClient, texts: [records.AnswerText]) -> Text {
 fn corrections(reader: TestClient, id: Str) -> List<Text> {
   reader.send(Server.answers.one(id)).versions
     .map(version => Text(version.mark?.correction else ""))
-}
-
-pub fn first_mark(reader: TestClient, id: Str) -> ShownMark {
-  copy reader.send(Server.answers.one(id)).versions[0].mark else panic("it isn't marked")
 }
 
 test "a helper can't take anything back, even her own answer" {

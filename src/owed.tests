@@ -10,13 +10,12 @@ import ./conversations
 import ./corrections { Due }
 import ./cover { Reason }
 import ./handovers { Choice }
-import ./library { add_answer }
+import ./helpers { add_answer, invited, send_to }
 import ./main { play }
 import ./marking { Correction }
-import ./people { invited }
 import ./progress
 import ./references
-import ./uses { send_to }
+import ./uses
 import ./writing { Content }
 
 // ## Histories

@@ -4,27 +4,12 @@ import test_tabs { css, open_tab }
 import server/scenarios {
   TestClient, anonymous, as_user, becomes_true, checkpoint, kill, start, wait,
 }
-import ./account { join_by_form, mailed_code, signed_in }
+import ./account
+import ./helpers { id_of, invited, join_by_form, mailed_code, new_maintainer, signed_in }
 import ./main { play }
 import ./people
 import ./reset
 import ./roles { Role }
-
-// Returns someone whom the admin has invited, and their account's id.
-pub fn invited(name: Str, role: Role = :helper) -> (TestClient, Text) {
-  (admin, since) = (signed_in("admin"), checkpoint())
-  admin.send(Server.people.invite(name, "{name}@example.com", role))
-  anonymous().send(Server.reset.set_password(mailed_code(name, since), "a-password"))
-  (signed_in(name), id_of(admin, name))
-}
-
-pub fn new_helper(name: Str) -> TestClient { invited(name).0 }
-pub fn new_maintainer(name: Str) -> TestClient { invited(name, :maintainer).0 }
-
-pub fn id_of(staff: TestClient, name: Str) -> Text {
-  everyone = staff.send(Server.people.list())
-  copy (everyone.first_where(it => it.email == "{name}@example.com") else panic("not listed")).id
-}
 
 test "an admin invites someone as a maintainer, demotes them, and disables them"
     with scenarios, test_tabs {

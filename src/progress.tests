@@ -1,14 +1,14 @@
 import calls { Edit, Seen }
 import test_tabs { css }
 import server/scenarios { becomes_true, wait }
-import ./account { signed_in }
-import ./corrections { set_up_correction, tick_first, to_correct }
-import ./cover { ask_about, withdraw_from }
-import ./handovers { hand_all }
+import ./account
+import ./corrections
+import ./helpers {
+  add_fixed_answer, ask_about, hand_all, invited, new_helper, new_maintainer, send_to,
+  set_up_correction, signed_in, take_back, tick_first, to_correct, withdraw_from,
+}
 import ./main { play }
-import ./marking { add_fixed_answer, take_back }
-import ./people { invited, new_helper, new_maintainer }
-import ./uses { send_to }
+import ./people
 
 with scenarios, test_tabs
 

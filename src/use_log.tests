@@ -1,10 +1,7 @@
 import test_tabs { BrowserTab, css }
 import server/scenarios { wait }
-import ./corrections { set_up_correction }
-import ./library { add_answer }
+import ./helpers { add_answer, new_helper, send_to, set_up_correction }
 import ./main { play }
-import ./people { new_helper }
-import ./uses { send_to }
 
 fn listed(tab: BrowserTab) -> List<Text> { tab.texts(css(".row-link")) }
 

@@ -2,24 +2,12 @@ import test_tabs { BrowserTab, css }
 import extra/data_table { Query }
 import server/scenarios { TestClient, kill, start, wait }
 import ./answers
-import ./corrections { to_correct }
-import ./library { add_answer }
+import ./helpers { add_answer, new_helper, new_maintainer, rewrite, send_to, take_back, to_correct }
+import ./library
 import ./main { play }
-import ./marking { take_back }
-import ./people { new_helper, new_maintainer }
-import ./writing { rewrite }
 import ./use_log
 
 with scenarios
-
-pub fn send_to(
-  person: TestClient,
-  reference: Reference,
-  answer_id: Str,
-  number: Int = 1,
-) -> Receipt {
-  person.send(Server.uses.record(answer_id, number, reference))
-}
 
 fn record_by_form(tab: BrowserTab, reference: Str) {
   tab.type("Where are you sending it?", reference)

@@ -1,17 +1,11 @@
 import test_tabs { css }
 import server/scenarios { TestClient, becomes_true, wait }
-import ./main { play }
-import ./people { new_helper, new_maintainer }
 import ./answers
-import ./library { add_answer }
+import ./helpers { add_answer, new_helper, new_maintainer, rewrite }
+import ./library
+import ./main { play }
 
 with scenarios
-
-// Publishes a new version.
-pub fn rewrite(editor: TestClient, id: Str, text: AnswerText) {
-  saved = editor.send(Server.writing.content_to_fix(id))
-  _ = editor.send(Server.writing.revise(id, Edit.of(saved, Content { ..saved, text })))
-}
 
 test "a helper adds an answer, and its topics are tidied" with test_tabs {
   play(() => {

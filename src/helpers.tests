@@ -1,0 +1,203 @@
+// The helpers that several test files share, and `play` is in main.tests. Look here before you
+// write another. Test files import helpers from these two alone, and never from each other.
+//
+// `Server.FILE.NAME(…)` makes the call that the page would. A client's `send` sends it and returns
+// the result, or fails as it would on the page. `post_call` returns the whole reply.
+import calls { Edit, Seen }
+import test_tabs { BrowserTab }
+import server/scenarios {
+  Checkpoint, Reply, TestClient, anonymous, as_user, becomes_true, checkpoint, last_as_reply, wait,
+}
+import ../share/joining { anyone_may_join }
+import ./account
+import ./answers { ShownMark }
+import ./conversations
+import ./corrections { Due }
+import ./cover { Reason }
+import ./handovers { Choice }
+import ./marking
+import ./people
+import ./progress
+import ./records { AnswerText, Correction, Reference, Title, Topics }
+import ./references { conversation_id }
+import ./reset
+import ./roles { Role }
+import ./uses { Receipt }
+import ./writing { Content }
+
+// ## People
+
+pub fn joined(name: Str) -> TestClient {
+  if not anyone_may_join { return invited(name).0 }
+  since = checkpoint()
+  _ = post_join(name, none)
+  as_user(name).with_login(post_join(name, mailed_code(name, since)))
+}
+
+pub fn post_join(name: Str, code: Text?) -> Reply {
+  anonymous().post_call(Server.account.join(name, "{name}@example.com", "a-password", code))
+}
+
+// The settings in `play` add an admin, who is `signed_in("admin")`.
+pub fn signed_in(name: Str) -> TestClient {
+  signing_in = Server.account.sign_in("{name}@example.com", "a-password")
+  as_user(name).with_login(anonymous().post_call(signing_in))
+}
+
+// Returns someone whom the admin has invited, and their account's id.
+pub fn invited(name: Str, role: Role = :helper) -> (TestClient, Text) {
+  (admin, since) = (signed_in("admin"), checkpoint())
+  admin.send(Server.people.invite(name, "{name}@example.com", role))
+  anonymous().send(Server.reset.set_password(mailed_code(name, since), "a-password"))
+  (signed_in(name), id_of(admin, name))
+}
+
+pub fn new_helper(name: Str) -> TestClient { invited(name).0 }
+pub fn new_maintainer(name: Str) -> TestClient { invited(name, :maintainer).0 }
+
+pub fn id_of(staff: TestClient, name: Str) -> Text {
+  everyone = staff.send(Server.people.list())
+  copy (everyone.first_where(it => it.email == "{name}@example.com") else panic("not listed")).id
+}
+
+pub fn join_by_form(tab: BrowserTab, name: Str) {
+  if not anyone_may_join {
+    _ = invited(name)
+    return sign_in_by_form(tab, name, "a-password")
+  }
+
+  tab.click("Create an account")
+  tab.type("Email", "{name}@example.com")
+  tab.type("Name", name)
+  tab.type("Password", "a-password")
+  since = checkpoint()
+  tab.click("Join")
+  tab.type("Code", mailed_code(name, since))
+  tab.click("Join")
+}
+
+pub fn sign_in_by_form(tab: BrowserTab, name: Str, password: Str) {
+  tab.type("Email", "{name}@example.com")
+  tab.type("Password", password)
+  tab.click("Sign in")
+}
+
+// ## Mail
+
+// Returns the code in the newest mail to them, which starts with that or with a link that ends in
+// it.
+pub fn mailed_code(name: Str, since: Checkpoint) -> Text {
+  to_them: Text = "MAIL {name.lower_ascii()}@example.com"
+  expect becomes_true(20s, () => not since.outgoing_calls(to_them).is_empty())
+  line = copy last_as_reply(since.outgoing_calls(to_them)).body.lines()[0]
+  Text(line.cut('#').1 else line)
+}
+
+// Waits for the mail that's on its way, so that what's sent afterwards can be told from it.
+pub fn quiet_point() -> Checkpoint {
+  wait(1m)
+  checkpoint()
+}
+
+// Who has been mailed since, with a name for each mail.
+pub fn mailed(since: Checkpoint) -> List<Text> {
+  wait(1m)
+  everyone: List<Text> = ["admin", "ann", "bo", "cy", "mel", "mo"]
+  everyone.flat_map(name => since.outgoing_calls("MAIL {name}@example.com").map(_ => copy name))
+}
+
+// ## Answers and marks
+
+pub fn add_answer(author: TestClient, title: Title, text: AnswerText, topics: Topics = []) -> Text {
+  author.send(Server.writing.add(Content { title, topics, text }))
+}
+
+// Publishes a new version.
+pub fn rewrite(editor: TestClient, id: Str, text: AnswerText) {
+  saved = editor.send(Server.writing.content_to_fix(id))
+  _ = editor.send(Server.writing.revise(id, Edit.of(saved, Content { ..saved, text })))
+}
+
+// Returns the id of an answer that has two versions.
+pub fn add_fixed_answer(maintainer: TestClient, title: Title = "Slow build") -> Text {
+  id = add_answer(maintainer, title, "Delete the cache.")
+  rewrite(maintainer, id, "Prune the cache.")
+  id
+}
+
+pub fn take_back(maintainer: TestClient, id: Str, number: Int, correction: Correction) {
+  maintainer.send(Server.marking.mark(id, [number], correction))
+}
+
+pub fn first_mark(reader: TestClient, id: Str) -> ShownMark {
+  copy reader.send(Server.answers.one(id)).versions[0].mark else panic("it isn't marked")
+}
+
+// ## Uses and ticks
+
+pub fn send_to(
+  person: TestClient,
+  reference: Reference,
+  answer_id: Str,
+  number: Int = 1,
+) -> Receipt {
+  person.send(Server.uses.record(answer_id, number, reference))
+}
+
+pub fn to_correct(person: TestClient) -> List<Text> {
+  person.send(Server.corrections.mine()).map(listed => copy listed.reference)
+}
+
+pub fn first_due(person: TestClient) -> Seen<Due> {
+  Seen.of(person.send(Server.corrections.mine())[0].due)
+}
+
+pub fn tick_first(person: TestClient) -> Text {
+  person.send(Server.corrections.follow_up(first_due(person)))
+}
+
+// ## Cover and handovers
+
+pub fn ask_about(person: TestClient, reference: Str, reason: Reason = "The thread is locked") {
+  person.send(Server.cover.ask(conversation_id(reference), reason))
+}
+
+pub fn ask_by_form(tab: BrowserTab, button: Str, reason: Str) {
+  tab.click(button)
+  tab.type("Why can't you correct it?", reason)
+  tab.click("Ask the maintainers")
+}
+
+pub fn withdraw_from(person: TestClient, reference: Str) {
+  person.send(Server.cover.withdraw(conversation_id(reference)))
+}
+
+// Every waiting conversation, as the maintainer now sees it.
+pub fn choose_all(maintainer: TestClient) -> List<Choice> {
+  maintainer.send(Server.progress.overview()).waiting.map(it => copy it.choice)
+}
+
+pub fn hand_all(maintainer: TestClient, name: Str) {
+  maintainer.send(Server.handovers.hand_over(choose_all(maintainer), id_of(maintainer, name)))
+}
+
+// The handover on the maintainer's screen of #41.
+pub fn seen_handover(maintainer: TestClient) -> Seen<Int> {
+  history = maintainer.send(Server.conversations.history(conversation_id("#41")))
+  Seen.of(history.handover?.step else panic("no handover lasts"))
+}
+
+pub fn take_41_back(person: TestClient, seen: Seen<Int>) {
+  person.send(Server.handovers.take_back(conversation_id("#41"), seen))
+}
+
+// ## The scene that most tests begin with
+
+// Ann has sent version 1 of an answer to #41, and Mo has marked it.
+pub fn set_up_correction() -> (TestClient, TestClient, Text) {
+  (ann, mo) = (new_helper("ann"), new_maintainer("mo"))
+  id = add_fixed_answer(mo)
+  _ = send_to(ann, "#41", id)
+  take_back(mo, id, 1, "Don't delete it.")
+  (ann, mo, id)
+}
