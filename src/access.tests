@@ -8,8 +8,9 @@ import ./corrections
 import ./cover
 import ./handovers
 import ./helpers {
-  add_answer, add_fixed_answer, ask_about, choose_all, first_due, hand_all, id_of, invited, joined,
-  new_helper, new_maintainer, rewrite, send_to, set_up_correction, signed_in, take_back, tick_first,
+  Scene, add_answer, add_fixed_answer, ask_about, choose_all, first_due, hand_all, id_of, invited,
+  joined, new_helper, new_maintainer, rewrite, send_to, set_up_correction, signed_in, take_back,
+  tick_first,
 }
 import ./main { play }
 import ./marking
@@ -56,7 +57,7 @@ test "a helper can't tell where another helper sent an answer" with scenarios {
   two_worlds.run(
     play,
     worlds => {
-      ((ann, _, id), bo) = (set_up_correction(), new_helper("bo"))
+      Scene { ann, bo, id, .. } = set_up_correction()
       _ = send_to(bo, "#41", id)
       _ = worlds.secretly_either(
         owner: ann,
@@ -77,7 +78,7 @@ test "a helper who joins a conversation can't tell what link another helper gave
     with scenarios {
   set_time_limit(5m)
   two_worlds.run(play, worlds => {
-    ((ann, _, id), bo) = (set_up_correction(), new_helper("bo"))
+    Scene { ann, bo, id, .. } = set_up_correction()
     _ = worlds.secretly_either(
       owner: ann,
       outsiders: [bo],
@@ -96,7 +97,8 @@ test "a helper who joins a conversation can't tell what link another helper gave
 test "a taker can't tell what other link was given for her conversation" with scenarios {
   set_time_limit(5m)
   two_worlds.run(play, worlds => {
-    ((ann, mo, id), bo, cy) = (set_up_correction(), new_helper("bo"), new_helper("cy"))
+    Scene { ann, bo, mo, id } = set_up_correction()
+    cy = new_helper("cy")
     _ = send_to(ann, "https://code.example/9#issuecomment-5", id)
     _ = worlds.secretly_either(
       owner: bo,
@@ -119,7 +121,7 @@ test "a helper can't tell what reason was given in a conversation that she has n
   two_worlds.run(
     play,
     worlds => {
-      ((ann, mo, id), bo) = (set_up_correction(), new_helper("bo"))
+      Scene { ann, bo, mo, id } = set_up_correction()
       _ = send_to(ann, "#42", id)
       mo.send(Server.handovers.hand_over([copy choose_all(mo)[1]], id_of(mo, "bo")))
       _ = worlds.secretly_either(

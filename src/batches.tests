@@ -8,8 +8,9 @@ import ./conversations
 import ./corrections
 import ./handovers
 import ./helpers {
-  add_fixed_answer, ask_about, choose_all, first_due, first_mark, id_of, joined, mailed, new_helper,
-  new_maintainer, quiet_point, send_to, take_back, tick_first, to_correct,
+  Scene, add_fixed_answer, ask_about, choose_all, first_due, first_mark, first_use, id_of, joined,
+  mailed, new_helper, new_maintainer, quiet_point, send_to, set_up_correction, take_back,
+  tick_first, to_correct,
 }
 import ./main { play }
 import ./marking
@@ -19,17 +20,8 @@ import ./uses
 
 with scenarios, test_tabs
 
-data Cast { ann: TestClient, bo: TestClient, mo: TestClient, a: Text }
-
-// Ann has sent version 1 of A to #41, #42 and #43, Bo has sent it to #50, and Mo has marked it.
-fn set_up() -> Cast {
-  (ann, bo, mo) = (new_helper("ann"), new_helper("bo"), new_maintainer("mo"))
-  a = add_fixed_answer(mo)
-  for number in 41..=43 { _ = send_to(ann, "#{number}", a) }
-  _ = send_to(bo, "#50", a)
-  take_back(mo, a, 1, "Don't delete it.")
-  Cast { ann, bo, mo, a }
-}
+// Most of these tests begin with three conversations on Ann's list, and another on Bo's.
+fn set_up_lists() -> Scene { set_up_correction(anns: ["#41", "#42", "#43"], bos: ["#50"]) }
 
 // The id of a second answer, whose version 1 is marked.
 fn add_bad_answer(maintainer: TestClient) -> Text {
@@ -53,14 +45,14 @@ fn listed(tab: BrowserTab) -> List<Text> { tab.texts(css(".batch .reference")) }
 
 test "a misleading version lists only the reader's own conversations" {
   play(() => {
-    Cast { ann, bo, mo, a } = set_up()
+    Scene { ann, bo, mo, id } = set_up_lists()
     wait(3h)
-    tab = open_page(ann, a)
+    tab = open_page(ann, id)
     expect tab.texts(css(".batch h2")) == ["3 conversations for you to correct"]
     expect tab.texts(css(".batch li"))
       == ["#41", "#42", "#43"].map(it => "{it} Sent by ann 3 hours ago")
-    expect listed(open_page(bo, a)) == ["#50"]
-    for person in [new_helper("cy"), mo] { expect open_page(person, a).count(css(".batch")) == 0 }
+    expect listed(open_page(bo, id)) == ["#50"]
+    for person in [new_helper("cy"), mo] { expect open_page(person, id).count(css(".batch")) == 0 }
 
     tab.click("Read version 2")
     expect tab.count(css(".batch")) == 0
@@ -72,22 +64,22 @@ test "a misleading version lists only the reader's own conversations" {
 
 test "it's in the order of her list, and leaves out where the version is someone else's" {
   play(() => {
-    Cast { ann, bo, mo, a } = set_up()
-    b = add_bad_answer(mo)
-    for number in [43, 42] { _ = send_to(ann, "#{number}", b) }
-    _ = send_to(bo, "#41", b)
-    expect listed(open_page(ann, b)) == ["#42", "#43"]
-    expect listed(open_page(bo, a)) == ["#50"] and to_correct(bo) == ["#50", "#41"]
+    Scene { ann, bo, mo, id } = set_up_lists()
+    other = add_bad_answer(mo)
+    for number in [43, 42] { _ = send_to(ann, "#{number}", other) }
+    _ = send_to(bo, "#41", other)
+    expect listed(open_page(ann, other)) == ["#42", "#43"]
+    expect listed(open_page(bo, id)) == ["#50"] and to_correct(bo) == ["#50", "#41"]
   })
 }
 
 test "a conversation shows everyone's sendings, and any other correction that it needs" {
   play(() => {
-    Cast { ann, bo, mo, a } = set_up()
-    _ = send_to(bo, "#41", a)
+    Scene { ann, bo, mo, id } = set_up_lists()
+    _ = send_to(bo, "#41", id)
     _ = send_to(bo, "#42", add_bad_answer(mo))
     wait(3h)
-    expect open_page(ann, a).texts(css(".batch li")) == [
+    expect open_page(ann, id).texts(css(".batch li")) == [
       "#41 Sent by ann 3 hours ago, and by bo 3 hours ago",
       "#42 Sent by ann 3 hours ago It needs this correction too Version 1 of Full disk, sent by bo 3 hours ago That frees nothing.",
       "#43 Sent by ann 3 hours ago",
@@ -98,12 +90,12 @@ test "a conversation shows everyone's sendings, and any other correction that it
 test "on a phone, every sending can be read" {
   play(() => {
     (ann, bo, mo) = (new_helper("annabel"), new_helper("bonifacio"), new_maintainer("mo"))
-    a = add_fixed_answer(mo)
-    for sender in [copy ann, copy bo, copy ann] { _ = send_to(sender, "#41", a) }
+    id = add_fixed_answer(mo)
+    for sender in [copy ann, copy bo, copy ann] { _ = send_to(sender, "#41", id) }
     _ = send_to(bo, "#41", add_bad_answer(mo))
-    take_back(mo, a, 1, "Don't delete it.")
+    take_back(mo, id, 1, "Don't delete it.")
     wait(3h)
-    tab = open_page(ann, a)
+    tab = open_page(ann, id)
     tab.resize(390, 800)
     expect tab.texts(css(".batch small")) == [
       "Sent by annabel 3 hours ago, and by bonifacio 3 hours ago, and by annabel 3 hours ago",
@@ -119,15 +111,15 @@ test "no screen with a tick cuts off any part of what it would clear, however lo
   play(() => {
     (ann, bo, mo) = (new_helper("ann"), new_helper("bo"), new_maintainer("mo"))
     _ = bo.send(Server.account.rename(Edit.of(bo.send(Server.account.me()).name, "W".repeat(100))))
-    (a, b) = (add_fixed_answer(mo), add_fixed_answer(mo, "W".repeat(150)))
+    (id, other) = (add_fixed_answer(mo), add_fixed_answer(mo, "W".repeat(150)))
     reference: records.Reference = "W".repeat(500)
-    for id in [copy a, copy b] {
-      _ = send_to(ann, reference, id)
-      for _ in 0..4 { _ = send_to(bo, reference, id) }
-      take_back(mo, id, 1, "{"W".repeat(300)}\n```{"W".repeat(300)}\n{"W".repeat(300)}")
+    for answer_id in [copy id, copy other] {
+      _ = send_to(ann, reference, answer_id)
+      for _ in 0..4 { _ = send_to(bo, reference, answer_id) }
+      take_back(mo, answer_id, 1, "{"W".repeat(300)}\n```{"W".repeat(300)}\n{"W".repeat(300)}")
     }
 
-    tab = open_page(ann, a)
+    tab = open_page(ann, id)
     history: Text = "/conversations/{conversation_id(reference)}"
     for address in [tab.address(), "/corrections", history] {
       tab.visit(address)
@@ -142,8 +134,8 @@ test "no screen with a tick cuts off any part of what it would clear, however lo
 
 test "the list follows what others do" {
   play(() => {
-    Cast { ann, bo, mo, a } = set_up()
-    (anns, bos) = (open_page(ann, a), open_page(bo, a))
+    Scene { ann, bo, mo, id } = set_up_lists()
+    (anns, bos) = (open_page(ann, id), open_page(bo, id))
     _ = tick_first(ann)
     hand_to(mo, "#43", "bo")
     wait(15s)
@@ -168,9 +160,10 @@ fn follow_ups_in(maintainer: TestClient, reference: Str) -> List<Text> {
 
 test "each follow-up has every correction that its conversation needed" {
   play(() => {
-    Cast { ann, bo, mo, a } = set_up()
+    Scene { ann, bo, mo, id } = set_up_lists()
     _ = send_to(bo, "#42", add_bad_answer(mo))
-    expect ann.send(Server.batches.follow_up(shown_to(ann, a))) == Outcome { ticked: 3, changed: 0 }
+    expect ann.send(Server.batches.follow_up(shown_to(ann, id)))
+      == Outcome { ticked: 3, changed: 0 }
     expect follow_ups_in(mo, "#41") == ["ann: Don't delete it."]
     expect follow_ups_in(mo, "#42") == ["ann: Don't delete it. That frees nothing."]
     expect to_correct(ann).is_empty() and to_correct(bo) == ["#50"]
@@ -179,8 +172,8 @@ test "each follow-up has every correction that its conversation needed" {
 
 test "nobody ticks what's on another's list, though they could tick it singly" {
   play(() => {
-    Cast { ann, bo, mo, a } = set_up()
-    ticking = Server.batches.follow_up(shown_to(ann, a))
+    Scene { ann, bo, mo, id } = set_up_lists()
+    ticking = Server.batches.follow_up(shown_to(ann, id))
     for person in [copy bo, copy mo] { expect person.send(ticking).ticked == 0 }
     expect joined("new").send(ticking) fails e and e.kind is :forbidden
     hand_to(mo, "#42", "bo")
@@ -191,9 +184,9 @@ test "nobody ticks what's on another's list, though they could tick it singly" {
 
 test "a conversation that's sent back twice is ticked once, and a new one not at all" {
   play(() => {
-    Cast { ann, mo, a, .. } = set_up()
-    shown = shown_to(ann, a)
-    _ = send_to(ann, "#44", a)
+    Scene { ann, mo, id, .. } = set_up_lists()
+    shown = shown_to(ann, id)
+    _ = send_to(ann, "#44", id)
     twice = Shown { ..shown, conversation_ids: shown.conversation_ids + shown.conversation_ids }
     expect ann.send(Server.batches.follow_up(twice)) == Outcome { ticked: 3, changed: 0 }
     expect follow_ups_in(mo, "#41").size == 1 and to_correct(ann) == ["#44"]
@@ -202,17 +195,17 @@ test "a conversation that's sent back twice is ticked once, and a new one not at
 
 test "one that has come to need something that she wasn't shown is skipped" {
   play(() => {
-    Cast { ann, bo, mo, a } = set_up()
-    (b, unmarked) = (add_bad_answer(mo), add_fixed_answer(mo, "No memory"))
-    _ = send_to(bo, "#41", b)
+    Scene { ann, bo, mo, id } = set_up_lists()
+    (other, unmarked) = (add_bad_answer(mo), add_fixed_answer(mo, "No memory"))
+    _ = send_to(bo, "#41", other)
     _ = send_to(bo, "#42", unmarked)
     earlier_tick =
       mo.send(Server.corrections.follow_up(Seen.of(ann.send(Server.corrections.mine())[1].due)))
-    _ = send_to(ann, "#42", a)
-    shown = shown_to(ann, a)
+    _ = send_to(ann, "#42", id)
+    shown = shown_to(ann, id)
     match each(0..4) {
-      0 => _ = send_to(bo, "#42", a)
-      1 => _ = send_to(bo, "#42", b)  // She was shown that correction, but only for #41.
+      0 => _ = send_to(bo, "#42", id)
+      1 => _ = send_to(bo, "#42", other)  // She was shown that correction, but only for #41.
       2 => take_back(mo, unmarked, 1, "That's not it.")
       else => mo.send(Server.corrections.undo(earlier_tick))
     }
@@ -224,11 +217,11 @@ test "one that has come to need something that she wasn't shown is skipped" {
 
 test "none is ticked if the correction has been reworded or marked again" {
   play(() => {
-    Cast { ann, mo, a, .. } = set_up()
-    (shown, marks_again) = (shown_to(ann, a), each(false, true))
+    Scene { ann, mo, id, .. } = set_up_lists()
+    (shown, marks_again) = (shown_to(ann, id), each(false, true))
     was: records.Correction = "Don't delete it."
     now: records.Correction = if marks_again { was } else { "Restore it." }
-    _ = mo.send(Server.marking.reword(a, 1, Edit.of(was, now), marks_again))
+    _ = mo.send(Server.marking.reword(id, 1, Edit.of(was, now), marks_again))
     expect ann.send(Server.batches.follow_up(shown)) == Outcome { ticked: 0, changed: 3 }
     expect to_correct(ann).size == 3
   })
@@ -236,9 +229,9 @@ test "none is ticked if the correction has been reworded or marked again" {
 
 test "one that has only come to need less is still ticked" {
   play(() => {
-    Cast { ann, bo, mo, a } = set_up()
+    Scene { ann, bo, mo, id } = set_up_lists()
     bos_use = send_to(bo, "#42", add_bad_answer(mo)).use_id
-    shown = shown_to(ann, a)
+    shown = shown_to(ann, id)
     _ = bo.send(Server.uses.strike_out(bos_use))
     expect ann.send(Server.batches.follow_up(shown)) == Outcome { ticked: 3, changed: 0 }
     expect follow_ups_in(mo, "#42") == ["ann: Don't delete it."]
@@ -247,9 +240,9 @@ test "one that has only come to need less is still ticked" {
 
 test "when several tick at once, each conversation gets one follow-up, and is counted once" {
   play(() => {
-    Cast { ann, bo, mo, a } = set_up()
-    _ = send_to(bo, "#42", a)
-    (anns, bos, single) = (shown_to(ann, a), shown_to(bo, a), first_due(ann))
+    Scene { ann, bo, mo, id } = set_up_lists()
+    _ = send_to(bo, "#42", id)
+    (anns, bos, single) = (shown_to(ann, id), shown_to(bo, id), first_due(ann))
     var told = List<Int>()
     simulate(only: [], () => {
       told = tasks.map_index(3, i => match i {
@@ -271,8 +264,8 @@ test "when several tick at once, each conversation gets one follow-up, and is co
 
 test "they're saved whole and once, even if the server crashes or its disk fails" {
   play(() => {
-    Cast { ann, mo, a, .. } = set_up()
-    ticking = Server.batches.follow_up(shown_to(ann, a))
+    Scene { ann, mo, id, .. } = set_up_lists()
+    ticking = Server.batches.follow_up(shown_to(ann, id))
     same_call = ann.with_header("idempotency-key", "all")
     _ = simulate(() => same_call.post_call(ticking))
     expect same_call.send(ticking) == Outcome { ticked: 3, changed: 0 }
@@ -296,9 +289,9 @@ fn figures(maintainer: TestClient) -> List<Text> {
 
 test "Ann is asked first, and then ticks off her three" {
   play(() => {
-    Cast { ann, bo, mo, a } = set_up()
-    (since, tab) = (quiet_point(), open_page(ann, a))
-    expect not open_page(mo, a).is_visible(button)
+    Scene { ann, bo, mo, id } = set_up_lists()
+    (since, tab) = (quiet_point(), open_page(ann, id))
+    expect not open_page(mo, id).is_visible(button)
     tab.click(button)
     expect tab.is_visible("Tick off 3 conversations?")
     expect tab.is_visible("Follow-ups can only be undone one at a time.")
@@ -314,28 +307,28 @@ test "Ann is asked first, and then ticks off her three" {
 
 test "another answer's conversation stays, and a follow-up is undone singly" {
   play(() => {
-    Cast { ann, mo, a, .. } = set_up()
+    Scene { ann, mo, id, .. } = set_up_lists()
     _ = send_to(ann, "#60", add_bad_answer(mo))
-    tab = open_page(ann, a)
+    tab = open_page(ann, id)
     expect listed(tab) == ["#41", "#42", "#43"]
     tick_all(tab)
     expect to_correct(ann) == ["#60"] and follow_ups_in(mo, "#42") == ["ann: Don't delete it."]
 
     tab.visit("/conversations/{conversation_id("#42")}")
     tab.click("Undo this follow-up")
-    expect to_correct(ann) == ["#42", "#60"] and listed(open_page(ann, a)) == ["#42"]
+    expect to_correct(ann) == ["#42", "#60"] and listed(open_page(ann, id)) == ["#42"]
   })
 }
 
 test "a conversation that got it twice is ticked once, and a struck-out one isn't" {
   play(() => {
-    Cast { ann, mo, a, .. } = set_up()
+    Scene { ann, mo, id, .. } = set_up_lists()
     wait(1h)
-    _ = send_to(ann, "#41", a)
-    use_id = copy ann.send(Server.conversations.history(conversation_id("#43"))).events[0].id
+    _ = send_to(ann, "#41", id)
+    use_id = first_use(ann, "#43")
     _ = ann.send(Server.uses.strike_out(use_id))
     wait(2h)
-    tab = open_page(ann, a)
+    tab = open_page(ann, id)
     expect tab.texts(css(".batch li"))
       == ["#41 Sent by ann 3 hours ago, and by ann 2 hours ago", "#42 Sent by ann 3 hours ago"]
     tick_all(tab)
@@ -346,12 +339,12 @@ test "a conversation that got it twice is ticked once, and a struck-out one isn'
 
 test "a taker's ticks end his handover and his request" {
   play(() => {
-    Cast { ann, bo, mo, a } = set_up()
+    Scene { ann, bo, mo, id } = set_up_lists()
     hand_to(mo, "#43", "bo")
     ask_about(bo, "#43")
     wait(3h)
-    tab = open_page(bo, a)
-    expect listed(open_page(ann, a)) == ["#41", "#42"]
+    tab = open_page(bo, id)
+    expect listed(open_page(ann, id)) == ["#41", "#42"]
     expect tab.texts(css(".batch li"))
       == ["#43 Sent by ann 3 hours ago", "#50 Sent by bo 3 hours ago"]
     tick_all(tab)
@@ -359,7 +352,7 @@ test "a taker's ticks end his handover and his request" {
     expect not mo.send(Server.progress.overview()).waiting.any(it => it.needs_someone)
 
     words: records.Correction = "Don't delete it."
-    _ = mo.send(Server.marking.reword(a, 1, Edit.of(words, words), true))
+    _ = mo.send(Server.marking.reword(id, 1, Edit.of(words, words), true))
     expect to_correct(ann) == ["#41", "#42", "#43"] and to_correct(bo) == ["#50"]
   })
 }
@@ -367,8 +360,8 @@ test "a taker's ticks end his handover and his request" {
 // Her page hears of Mo's changes either while she's being asked, or while her save is on its way.
 test "those that have left her list are skipped, and aren't counted" {
   play(() => {
-    (Cast { ann, mo, a, .. }, cy, is_sent) = (set_up(), new_helper("cy"), each(false, true))
-    tab = open_page(ann, a)
+    (Scene { ann, mo, id, .. }, cy, is_sent) = (set_up_lists(), new_helper("cy"), each(false, true))
+    tab = open_page(ann, id)
     tab.click(button)
     if is_sent { confirm_slowly(tab) }
     _ = mo.send(Server.corrections.follow_up(first_due(ann)))
@@ -393,8 +386,8 @@ fn confirm_slowly(tab: BrowserTab) {
 
 test "she's told if none was left" {
   play(() => {
-    (Cast { ann, mo, a, .. }, is_sent) = (set_up(), each(false, true))
-    tab = open_page(ann, a)
+    (Scene { ann, mo, id, .. }, is_sent) = (set_up_lists(), each(false, true))
+    tab = open_page(ann, id)
     tab.click(button)
     if is_sent { confirm_slowly(tab) }
     for _ in 0..3 { _ = mo.send(Server.corrections.follow_up(first_due(ann))) }
@@ -414,8 +407,8 @@ test "she's told if none was left" {
 
 test "she's told the number even if she has moved on while it was being saved" {
   play(() => {
-    Cast { ann, a, .. } = set_up()
-    tab = open_page(ann, a)
+    Scene { ann, id, .. } = set_up_lists()
+    tab = open_page(ann, id)
     tab.click(button)
     confirm_slowly(tab)
     expect tab.is_disabled(button)
@@ -427,8 +420,8 @@ test "she's told the number even if she has moved on while it was being saved" {
 
 test "what arrives while she's being asked isn't ticked, and the next question says so" {
   play(() => {
-    Cast { ann, bo, mo, a } = set_up()
-    tab = open_page(ann, a)
+    Scene { ann, bo, mo, id } = set_up_lists()
+    tab = open_page(ann, id)
     tab.click(button)
     _ = send_to(bo, "#42", add_bad_answer(mo))
     hand_to(mo, "#50", "ann")
@@ -456,12 +449,12 @@ fn is_warned(tab: BrowserTab) -> Bool {
 
 test "the question says once that the correction was reworded, but not that the list shrank" {
   play(() => {
-    Cast { ann, mo, a, .. } = set_up()
-    tab = open_page(ann, a)
+    Scene { ann, mo, id, .. } = set_up_lists()
+    tab = open_page(ann, id)
     _ = tick_first(ann)
     expect not is_warned(tab)
     was: records.Correction = "Don't delete it."
-    _ = mo.send(Server.marking.reword(a, 1, Edit.of(was, "Restore it."), false))
+    _ = mo.send(Server.marking.reword(id, 1, Edit.of(was, "Restore it."), false))
     expect is_warned(tab)
     expect not is_warned(tab)
   })
@@ -469,11 +462,11 @@ test "the question says once that the correction was reworded, but not that the 
 
 test "it warns of a mark that was removed and made again, though her list was empty in between" {
   play(() => {
-    Cast { ann, mo, a, .. } = set_up()
-    tab = open_page(ann, a)
-    mo.send(Server.marking.unmark(Seen.of(first_mark(mo, a))))
+    Scene { ann, mo, id, .. } = set_up_lists()
+    tab = open_page(ann, id)
+    mo.send(Server.marking.unmark(Seen.of(first_mark(mo, id))))
     expect becomes_true(15s, () => listed(tab).is_empty())
-    take_back(mo, a, 1, "Restore it from a backup.")
+    take_back(mo, id, 1, "Restore it from a backup.")
     expect is_warned(tab)
     expect not is_warned(tab)
   })
@@ -481,9 +474,9 @@ test "it warns of a mark that was removed and made again, though her list was em
 
 test "it warns when hers are handed away and she's handed others, but not when one merely goes" {
   play(() => {
-    (Cast { ann, bo, mo, a }, _) = (set_up(), new_helper("cy"))
-    for number in 51..=52 { _ = send_to(bo, "#{number}", a) }
-    tab = open_page(ann, a)
+    (Scene { ann, bo, mo, id }, _) = (set_up_lists(), new_helper("cy"))
+    for number in 51..=52 { _ = send_to(bo, "#{number}", id) }
+    tab = open_page(ann, id)
     hand_to(mo, "#41", "cy")
     expect not is_warned(tab)
     for number in 42..=43 { hand_to(mo, "#{number}", "cy") }
@@ -517,14 +510,14 @@ fn to_clear(person: TestClient, answer_id: Str) -> List<Text> {
   })
 }
 
-fn take_turn(cast: Cast, turn: Turn) {
-  Cast { ann, bo, mo, a } = cast
-  mark = copy mo.send(Server.answers.one(a)).versions[0].mark
+fn take_turn(scene: Scene, turn: Turn) {
+  Scene { ann, bo, mo, id } = scene
+  mark = copy mo.send(Server.answers.one(id)).versions[0].mark
   match turn {
     :word(is_first_wording) => {
       words: records.Correction = if is_first_wording { "Don't delete it." } else { "Restore it." }
-      was = mark else return take_back(mo, a, 1, words)
-      _ = mo.send(Server.marking.reword(a, 1, Edit.of(was.correction, words), false))
+      was = mark else return take_back(mo, id, 1, words)
+      _ = mo.send(Server.marking.reword(id, 1, Edit.of(was.correction, words), false))
     }
     :unmark => if mark is some(seen) { mo.send(Server.marking.unmark(Seen.of(seen))) }
     :hand(is_all, is_to_ann) => if mark is not none {
@@ -532,20 +525,20 @@ fn take_turn(cast: Cast, turn: Turn) {
       chosen = if is_all { waiting[..] } else { waiting[..1] }
       mo.send(Server.handovers.hand_over(chosen, id_of(mo, if is_to_ann { "ann" } else { "bo" })))
     }
-    :send_to_41(is_by_ann) => _ = send_to(if is_by_ann { ann } else { bo }, "#41", a)
+    :send_to_41(is_by_ann) => _ = send_to(if is_by_ann { ann } else { bo }, "#41", id)
     :reopen | :press => {}
   }
 }
 
 fn check_warnings(turns: [Turn]) {
   play(() => {
-    cast = set_up()
-    tab = open_page(cast.ann, cast.a)
-    var there_all_along = to_clear(cast.ann, cast.a)
+    scene = set_up_lists()
+    tab = open_page(scene.ann, scene.id)
+    var there_all_along = to_clear(scene.ann, scene.id)
     for turn in turns + [Turn.press] {
-      take_turn(cast, turn)
+      take_turn(scene, turn)
       wait(15s)
-      now = to_clear(cast.ann, cast.a)
+      now = to_clear(scene.ann, scene.id)
       there_all_along.retain(it => now.has(it))
       if turn is :reopen {
         tab.reload()
@@ -574,20 +567,20 @@ test "it warns if she opened with nothing to correct, or if something went and c
 
 test "it warns of a rewording that came after she read the correction, but before her list did" {
   play(() => {
-    cast = set_up()
-    tab = cast.ann.open_tab("/answers/{cast.a}")
+    scene = set_up_lists()
+    tab = scene.ann.open_tab("/answers/{scene.id}")
     tab.set_network(:late_request(8s), only: "batches/for_version")
     tab.click("Read version 1")
     expect tab.has_text(css(".correction"), "Don't delete it.") and listed(tab).is_empty()
-    take_turn(cast, :word(false))
+    take_turn(scene, :word(false))
     expect is_warned(tab)
   })
 }
 
 test "she's told the right number even if the reply was lost at first" {
   play(() => {
-    Cast { ann, a, .. } = set_up()
-    tab = open_page(ann, a)
+    Scene { ann, id, .. } = set_up_lists()
+    tab = open_page(ann, id)
     tab.click(button)
     tab.set_network(:lost_reply(1))
     tab.click("Tick off")
@@ -598,9 +591,9 @@ test "she's told the right number even if the reply was lost at first" {
 test "one press ticks off 1,000, and they outlast a restart" {
   set_time_limit(5m)
   play(() => {
-    Cast { ann, mo, a, .. } = set_up()
-    for number in 1..=997 { _ = send_to(ann, "ticket {number}", a) }
-    tab = open_page(ann, a)
+    Scene { ann, mo, id, .. } = set_up_lists()
+    for number in 1..=997 { _ = send_to(ann, "ticket {number}", id) }
+    tab = open_page(ann, id)
     expect tab.texts(css(".batch h2")) == ["1,000 conversations for you to correct"]
     expect listed(tab).size == 1000
     tick_all(tab)

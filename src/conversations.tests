@@ -4,12 +4,10 @@ import test_tabs { css }
 import server/scenarios { TestClient, becomes_true, checkpoint, wait }
 import ./corrections
 import ./helpers {
-  add_fixed_answer, first_due, invited, new_helper, new_maintainer, send_to, set_up_correction,
-  signed_in, take_back, tick_first, to_correct,
+  Scene, first_due, first_use, give_role, send_to, set_up_correction, tick_first, to_correct,
 }
 import ./main { play }
 import ./marking
-import ./people
 import ./progress
 import ./references { conversation_id }
 import ./uses
@@ -18,10 +16,10 @@ with scenarios
 
 test "a conversation shows what was sent and what was corrected, in order" with test_tabs {
   play(() => {
-    (ann, mo, id) = set_up_correction()
+    Scene { ann, bo, mo, id } = set_up_correction()
     _ = tick_first(ann)
     _ = send_to(ann, "#41", id, 2)
-    _ = send_to(new_helper("bo"), "#41", id, 1)
+    _ = send_to(bo, "#41", id, 1)
     _ = mo.send(Server.marking.reword(id, 1, Edit.of("Don't delete it.", "Restore it."), false))
     tab = ann.open_tab("/conversations/{conversation_id("#41")}")
     expect tab.texts(css(".summary")) == [
@@ -42,7 +40,7 @@ test "a conversation shows what was sent and what was corrected, in order" with 
 
 test "she ticks a conversation, undoes that, and strikes out her use" with test_tabs {
   play(() => {
-    tab = set_up_correction().0.open_tab("/corrections")
+    tab = set_up_correction().ann.open_tab("/corrections")
     tab.click("#41")
     tab.click("I've followed up in #41")
     expect tab.is_visible("Nothing here needs correcting.")
@@ -56,7 +54,7 @@ test "she ticks a conversation, undoes that, and strikes out her use" with test_
 
 test "marking a version again reopens it, and only the latest tick can be undone" {
   play(() => {
-    (ann, mo, id) = set_up_correction()
+    Scene { ann, mo, id, .. } = set_up_correction()
     first = tick_first(ann)
     _ = mo.send(Server.marking.reword(id, 1, Edit.of("Don't delete it.", "Restore it."), true))
     expect to_correct(ann) == ["#41"]
@@ -70,9 +68,8 @@ test "marking a version again reopens it, and only the latest tick can be undone
 
 test "a helper can't open a conversation that she had no part in, but a maintainer can" {
   play(() => {
-    (_, mo, _) = set_up_correction()
+    Scene { bo, mo, .. } = set_up_correction()
     opening = Server.conversations.history(conversation_id("#41"))
-    bo = new_helper("bo")
     expect bo.send(Server.conversations.reference_of(conversation_id("#41"))) is none
     expect bo.send(opening) fails e and e.kind is :not_found
     expect mo.send(opening).reference == "#41"
@@ -80,17 +77,6 @@ test "a helper can't open a conversation that she had no part in, but a maintain
 }
 
 // ## Striking out a use after a tick
-
-// Ann and `other` have each sent version 1 to #41, and Mo has marked it. Returns Ann, Mo, the
-// answer's id and the id of the other's use.
-fn set_up_shared(other: TestClient) -> (TestClient, TestClient, Text, Text) {
-  (ann, mo) = (new_helper("ann"), new_maintainer("mo"))
-  id = add_fixed_answer(mo)
-  _ = send_to(ann, "#41", id)
-  receipt = send_to(other, "#41", id)
-  take_back(mo, id, 1, "Don't.")
-  (ann, mo, id, receipt.use_id)
-}
 
 // Who made each of the follow-ups in #41, oldest first.
 fn followed_up_by(reader: TestClient) -> List<Text> {
@@ -100,8 +86,7 @@ fn followed_up_by(reader: TestClient) -> List<Text> {
 
 test "striking out his last use undoes his tick, and he's told so" with test_tabs {
   play(() => {
-    bo = new_helper("bo")
-    (ann, mo, id, _) = set_up_shared(bo)
+    Scene { ann, bo, mo, id } = set_up_correction(bos: ["#41"])
     wait(1m)
     _ = tick_first(bo)
     expect to_correct(ann).is_empty() and to_correct(bo).is_empty()
@@ -122,7 +107,8 @@ test "striking out his last use undoes his tick, and he's told so" with test_tab
 
 test "he's told on the answer's page too, and only if a tick was undone" with test_tabs {
   play(() => {
-    ((ann, _, id), bo, ticks) = (set_up_correction(), new_helper("bo"), each(false, true))
+    Scene { ann, bo, id, .. } = set_up_correction()
+    ticks = each(false, true)
     tab = bo.open_tab("/answers/{id}?version=1")
     tab.type("Already sent it? Say where", "#41")
     tab.click("Record that I sent it")
@@ -137,24 +123,24 @@ test "he's told on the answer's page too, and only if a tick was undone" with te
 
 test "a tick stays while its helper has a use standing there, and a maintainer's stays anyway" {
   play(() => {
+    Scene { ann, bo, id, .. } = set_up_correction(bos: ["#41"])
     is_maintainer = each(false, true)
-    other = if is_maintainer { new_maintainer("mel") } else { new_helper("bo") }
-    (ann, _, id, first) = set_up_shared(other)
-    second = send_to(other, "#41", id, 2).use_id
-    _ = tick_first(other)
-    _ = other.send(Server.uses.strike_out(first))
+    if is_maintainer { give_role("bo", :maintainer) }
+    (first, second) = (first_use(bo, "#41"), send_to(bo, "#41", id, 2).use_id)
+    _ = tick_first(bo)
+    _ = bo.send(Server.uses.strike_out(first))
     expect to_correct(ann).is_empty()
-    _ = other.send(Server.uses.strike_out(second))
+    _ = bo.send(Server.uses.strike_out(second))
     expect to_correct(ann).is_empty() == is_maintainer
   })
 }
 
 test "his tick is undone even if it isn't the latest, and hers stays" {
   play(() => {
-    bo = new_helper("bo")
-    (ann, mo, id, use_id) = set_up_shared(bo)
+    Scene { ann, bo, mo, id } = set_up_correction(bos: ["#41"])
+    use_id = first_use(bo, "#41")
     _ = tick_first(bo)
-    _ = mo.send(Server.marking.reword(id, 1, Edit.of("Don't.", "Don't."), true))
+    _ = mo.send(Server.marking.reword(id, 1, Edit.of("Don't delete it.", "Don't delete it."), true))
     hers = tick_first(ann)
     _ = bo.send(Server.uses.strike_out(use_id))
     expect followed_up_by(mo) == ["ann"]
@@ -164,21 +150,22 @@ test "his tick is undone even if it isn't the latest, and hers stays" {
   })
 }
 
-test "it goes by her role when she strikes out, and striking out twice undoes nothing" {
+test "it goes by his role when he strikes out, and striking out twice undoes nothing" {
   play(() => {
-    ((mel, mel_id), is_demoted_first) = (invited("mel", :maintainer), each(false, true))
-    (ann, _, _, use_id) = set_up_shared(mel)
-    _ = tick_first(mel)
-    if not is_demoted_first { expect not mel.send(Server.uses.strike_out(use_id)) }
-    signed_in("admin").send(Server.people.set_role(mel_id, :helper))
-    expect mel.send(Server.uses.strike_out(use_id)) == is_demoted_first
+    Scene { ann, bo, .. } = set_up_correction(bos: ["#41"])
+    (use_id, is_demoted_first) = (first_use(bo, "#41"), each(false, true))
+    give_role("bo", :maintainer)
+    _ = tick_first(bo)
+    if not is_demoted_first { expect not bo.send(Server.uses.strike_out(use_id)) }
+    give_role("bo", :helper)
+    expect bo.send(Server.uses.strike_out(use_id)) == is_demoted_first
     expect to_correct(ann).is_empty() != is_demoted_first
   })
 }
 
 test "a tick that races with his striking out doesn't stand, whichever comes first" {
   play(() => {
-    ((ann, mo, id), bo) = (set_up_correction(), new_helper("bo"))
+    Scene { ann, bo, mo, id } = set_up_correction()
     use_ids = [send_to(bo, "#41", id, 2).use_id, send_to(bo, "#41", id, 2).use_id]
     ticking = Server.corrections.follow_up(first_due(ann))
     simulate(only: [], () => {

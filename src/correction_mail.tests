@@ -2,7 +2,7 @@ import calls { Edit, Seen }
 import server/scenarios { Checkpoint, checkpoint, last_as_reply, set_peer, wait }
 import ./corrections
 import ./helpers {
-  add_fixed_answer, ask_about, first_due, first_mark, hand_all, invited, mailed, new_helper,
+  Scene, add_fixed_answer, ask_about, first_due, first_mark, hand_all, invited, mailed, new_helper,
   new_maintainer, quiet_point, rewrite, send_to, set_up_correction, signed_in, take_back,
   tick_first, withdraw_from,
 }
@@ -39,7 +39,8 @@ test "each helper who sent a marked version gets one mail, unless she has left" 
 
 test "rewording a correction sends mail only if the version is marked again" {
   play(() => {
-    ((_, mo, id), marks_again) = (set_up_correction(), each(false, true))
+    Scene { mo, id, .. } = set_up_correction()
+    marks_again = each(false, true)
     wait(1m)
     since = checkpoint()
     _ = mo.send(
@@ -96,10 +97,11 @@ test "she's still told if mail was down for days" {
 
 test "a taker gets one mail, and then the mail for whatever the handover covers" {
   play(() => {
-    ((ann, mo, a), bo, cy) = (set_up_correction(), new_helper("bo"), new_helper("cy"))
-    b = add_fixed_answer(mo, "Full disk")
-    _ = send_to(ann, "#41", b)
-    _ = send_to(ann, "#42", a)
+    Scene { ann, bo, mo, id } = set_up_correction()
+    cy = new_helper("cy")
+    other = add_fixed_answer(mo, "Full disk")
+    _ = send_to(ann, "#41", other)
+    _ = send_to(ann, "#42", id)
     var since = quiet_point()
     hand_all(mo, "bo")
     expect mailed(since) == ["bo"]
@@ -109,26 +111,27 @@ test "a taker gets one mail, and then the mail for whatever the handover covers"
     expect since.places_reached("handed to you").size == 1 and not mail.contains("#4")
 
     // Ann's list isn't empty, so nothing else would hold back a mail to her.
-    _ = send_to(ann, "#43", a)
-    _ = send_to(cy, "#41", b)
+    _ = send_to(ann, "#43", id)
+    _ = send_to(cy, "#41", other)
     since = checkpoint()
-    take_back(mo, b, 1, "That frees nothing.")
+    take_back(mo, other, 1, "That frees nothing.")
     expect mailed(since) == ["bo", "cy"]
 
     _ = tick_first(bo)
     since = checkpoint()
-    _ = mo.send(Server.marking.reword(b, 1, Edit.of("That frees nothing.", "Nothing."), true))
+    _ = mo.send(Server.marking.reword(other, 1, Edit.of("That frees nothing.", "Nothing."), true))
     expect mailed(since) == ["ann", "cy"]
   })
 }
 
 test "a request is mailed to the active maintainers and admins, with only a count and a link" {
   play(() => {
-    ((ann, _, a), bo, _) = (set_up_correction(), new_helper("bo"), new_maintainer("mel"))
+    Scene { ann, bo, id, .. } = set_up_correction()
+    _ = new_maintainer("mel")
     admin = signed_in("admin")
     admin.send(Server.people.set_disabled(invited("cy", :maintainer).1, true))
     admin.send(Server.people.invite("di", "di@example.com", :maintainer))
-    for number in 41..=43 { _ = send_to(bo, "#{number}", a) }
+    for number in 41..=43 { _ = send_to(bo, "#{number}", id) }
     ask_about(bo, "#41")
     ask_about(bo, "#42")
     since = quiet_point()
@@ -143,7 +146,8 @@ test "a request is mailed to the active maintainers and admins, with only a coun
 
 test "a request's mail that was held up is skipped if no request counts, or he was demoted" {
   play(() => {
-    ((ann, mo, a), (_, mel_id)) = (set_up_correction(), invited("mel", :maintainer))
+    Scene { ann, mo, id, .. } = set_up_correction()
+    (_, mel_id) = invited("mel", :maintainer)
     since = quiet_point()
     set_peer("smtp", :down)
     ask_about(ann, "#41")
@@ -153,7 +157,7 @@ test "a request's mail that was held up is skipped if no request counts, or he w
       0 => wait(80h)
       1 => withdraw_from(ann, "#41")
       2 => _ = tick_first(ann)
-      else => mo.send(Server.marking.unmark(Seen.of(first_mark(mo, a))))
+      else => mo.send(Server.marking.unmark(Seen.of(first_mark(mo, id))))
     }
 
     set_peer("smtp", :ok)

@@ -3,8 +3,8 @@ import tasks
 import test_tabs { css }
 import server/scenarios { TestClient, becomes_true, move_clock, wait }
 import ./helpers {
-  add_fixed_answer, first_due, new_helper, new_maintainer, send_to, set_up_correction, take_back,
-  tick_first, to_correct,
+  Scene, add_fixed_answer, first_due, new_helper, new_maintainer, send_to, set_up_correction,
+  take_back, tick_first, to_correct,
 }
 import ./main { play }
 import ./marking
@@ -25,7 +25,7 @@ test "one tick clears a thread, whichever of its links each helper recorded" {
   )
 
   play(() => {
-    ((ann, _, id), bo) = (set_up_correction(), new_helper("bo"))
+    Scene { ann, bo, id, .. } = set_up_correction()
     _ = tick_first(ann)
     _ = send_to(ann, anns, id)
     _ = send_to(bo, bos, id)
@@ -36,7 +36,7 @@ test "one tick clears a thread, whichever of its links each helper recorded" {
 
 test "a follow-up doesn't cover a version that's marked later" {
   play(() => {
-    (ann, mo, _) = set_up_correction()
+    Scene { ann, mo, .. } = set_up_correction()
     other = add_fixed_answer(mo, "Full disk")
     _ = send_to(ann, "#41", other)
     _ = tick_first(ann)
@@ -48,9 +48,8 @@ test "a follow-up doesn't cover a version that's marked later" {
 
 test "a follow-up doesn't cover bad advice that's sent after it" {
   play(() => {
-    (ann, _, id) = set_up_correction()
+    Scene { ann, bo, id, .. } = set_up_correction()
     _ = tick_first(ann)
-    bo = new_helper("bo")
     _ = send_to(bo, "#41", id)
     expect to_correct(bo) == ["#41"] and to_correct(ann).is_empty()
   })
@@ -58,7 +57,7 @@ test "a follow-up doesn't cover bad advice that's sent after it" {
 
 test "two links that differ in case each need their own tick, however they're written" {
   play(() => {
-    (ann, _, id) = set_up_correction()
+    Scene { ann, id, .. } = set_up_correction()
     _ = tick_first(ann)
     site = each("chat.example", "https://chat.example/größe")
     for thread in ["aB", "Ab"] { _ = send_to(ann, "{site}/{thread}", id) }
@@ -69,7 +68,7 @@ test "two links that differ in case each need their own tick, however they're wr
 
 test "a link that was mistyped and struck out isn't the one to go back to" {
   play(() => {
-    (ann, mo, id) = set_up_correction()
+    Scene { ann, mo, id, .. } = set_up_correction()
     _ = tick_first(ann)
     _ = ann.send(
       Server.uses.strike_out(send_to(ann, "http://www.code.example/7#note_1", id).use_id)
@@ -83,8 +82,8 @@ test "a link that was mistyped and struck out isn't the one to go back to" {
 
 test "a tick from an old screen doesn't clear a correction that wasn't on it" {
   play(() => {
-    (ann, mo, id) = set_up_correction()
-    (bo, other) = (new_helper("bo"), add_fixed_answer(mo, "Full disk"))
+    Scene { ann, bo, mo, id } = set_up_correction()
+    other = add_fixed_answer(mo, "Full disk")
     _ = send_to(bo, "#41", other)
     seen = first_due(ann)
     as_it_was: records.Correction = "Don't delete it."
@@ -104,7 +103,7 @@ test "a tick from an old screen doesn't clear a correction that wasn't on it" {
 // The server's time stands still while its clock catches up, so both uses are stamped alike.
 test "an old tick doesn't clear the same advice sent again, even if the clock was set back" {
   play(() => {
-    (ann, _, id) = set_up_correction()
+    Scene { ann, id, .. } = set_up_correction()
     _ = tick_first(ann)
     move_clock(-30s)
     _ = send_to(ann, "#41", id)
@@ -118,8 +117,8 @@ test "an old tick doesn't clear the same advice sent again, even if the clock wa
 
 test "of several helpers who tick one conversation at once, one succeeds for them all" {
   play(() => {
-    (ann, _, id) = set_up_correction()
-    team = [ann, new_helper("bo"), new_helper("cy")]
+    Scene { ann, bo, id, .. } = set_up_correction()
+    team = [ann, bo, new_helper("cy")]
     for person in team[1..] { _ = send_to(person, "#41", id) }
     ticking = Server.corrections.follow_up(first_due(team[0]))
     simulate(only: [], () => {
@@ -148,7 +147,7 @@ test "a use that races with its version's mark is listed, whichever comes first"
 
 test "a tick is saved once, even if the server crashes or its disk fails" {
   play(() => {
-    (ann, _, _) = set_up_correction()
+    Scene { ann, .. } = set_up_correction()
     ticking = Server.corrections.follow_up(first_due(ann))
     same_call = ann.with_header("idempotency-key", "tick")
     _ = simulate(() => same_call.post_call(ticking))
@@ -161,8 +160,8 @@ test "a tick is saved once, even if the server crashes or its disk fails" {
 
 test "a helper who sent nothing to a conversation can't tick it, or undo a tick" {
   play(() => {
-    (ann, mo, id) = set_up_correction()
-    (bo, ticking) = (new_helper("bo"), Server.corrections.follow_up(first_due(ann)))
+    Scene { ann, bo, mo, id } = set_up_correction()
+    ticking = Server.corrections.follow_up(first_due(ann))
     expect bo.send(ticking) fails e and e.kind is :not_found
     _ = bo.send(Server.uses.strike_out(send_to(bo, "#41", id).use_id))
     expect bo.send(ticking) fails e and e.kind is :forbidden
@@ -178,11 +177,11 @@ test "a helper who sent nothing to a conversation can't tick it, or undo a tick"
 
 test "a helper sees only where she sent a misleading version, and ticks it off" with test_tabs {
   play(() => {
-    (ann, _, id) = set_up_correction()
+    Scene { ann, bo, id, .. } = set_up_correction()
     _ = send_to(ann, " https://code.example/issues/7", id)
     _ = send_to(ann, "#41", id)
     _ = send_to(ann, "got the good one", id, 2)
-    _ = send_to(new_helper("bo"), "Bo's", id)
+    _ = send_to(bo, "Bo's", id)
     _ = ann.send(Server.uses.strike_out(send_to(ann, "never sent", id).use_id))
     tab = ann.open_tab("/corrections")
     expect tab.texts(css(".task h2")) == ["#41", "code.example/issues/7"]
@@ -201,8 +200,7 @@ test "a helper sees only where she sent a misleading version, and ticks it off" 
 
 test "she's shown the corrections for what others sent too, and copies each once" with test_tabs {
   play(() => {
-    (ann, mo, _) = set_up_correction()
-    bo = new_helper("bo")
+    Scene { ann, bo, mo, .. } = set_up_correction()
     (disk, memory) = (add_fixed_answer(mo, "Full disk"), add_fixed_answer(mo, "No memory"))
     for id in [copy disk, copy memory] { _ = send_to(bo, "#41", id) }
     take_back(mo, disk, 1, "That frees nothing.")
@@ -221,7 +219,7 @@ test "she's shown the corrections for what others sent too, and copies each once
 
 test "a tick is stopped once if a correction arrived while her list was open" with test_tabs {
   play(() => {
-    (ann, mo, _) = set_up_correction()
+    Scene { ann, mo, .. } = set_up_correction()
     other = add_fixed_answer(mo, "Full disk")
     _ = send_to(ann, "#41", other)
     tab = ann.open_tab("/corrections")
@@ -236,7 +234,7 @@ test "a tick is stopped once if a correction arrived while her list was open" wi
 
 test "a tick can be undone, even if its reply was lost at first" with test_tabs {
   play(() => {
-    tab = set_up_correction().0.open_tab("/corrections")
+    tab = set_up_correction().ann.open_tab("/corrections")
     tab.set_network(each(:ok, :lost_reply(1)))
     tab.click("I've followed up in #41")
     expect becomes_true(40s, () => tab.is_visible("Undo"))
@@ -247,7 +245,7 @@ test "a tick can be undone, even if its reply was lost at first" with test_tabs 
 
 test "a reference that isn't a web address is never made into a link" with test_tabs {
   play(() => {
-    (ann, _, id) = set_up_correction()
+    Scene { ann, id, .. } = set_up_correction()
     _ = send_to(ann, "javascript:alert(1)", id)
     expect not ann.open_tab("/corrections").is_visible("Open the conversation")
   })
@@ -255,7 +253,7 @@ test "a reference that isn't a web address is never made into a link" with test_
 
 test "she sends the fixed answer from her list, and still has to tick it off" with test_tabs {
   play(() => {
-    (ann, mo, id) = set_up_correction()
+    Scene { ann, mo, id, .. } = set_up_correction()
     tab = ann.open_tab("/corrections")
     tab.click("Send the fixed answer too")
     expect tab.value("Where are you sending it?") == "#41"

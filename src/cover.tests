@@ -4,8 +4,8 @@ import server/scenarios { Reply, TestClient }
 import ./conversations
 import ./corrections
 import ./helpers {
-  ask_about, ask_by_form, first_mark, hand_all, mailed, new_helper, quiet_point, seen_handover,
-  send_to, set_up_correction, take_41_back, take_back, tick_first, to_correct, withdraw_from,
+  Scene, ask_about, ask_by_form, first_mark, hand_all, mailed, quiet_point, seen_handover, send_to,
+  set_up_correction, take_41_back, take_back, tick_first, to_correct, withdraw_from,
 }
 import ./main { play }
 import ./marking
@@ -20,7 +20,7 @@ fn requests_of(person: TestClient) -> List<Text> {
 
 test "a helper asks for cover, asks again and withdraws" with test_tabs {
   play(() => {
-    ann = set_up_correction().0
+    ann = set_up_correction().ann
     tab = ann.open_tab("/corrections")
     ask_by_form(tab, "Ask for cover in #41", "The thread is locked")
     expect tab.texts(css(".request p")) == ["You asked for cover: The thread is locked"]
@@ -45,7 +45,7 @@ fn post_request(person: TestClient, reason: Str) -> Reply {
 
 test "a reason that's blank or too long is refused, by the page and by the server" with test_tabs {
   play(() => {
-    (ann, reason) = (set_up_correction().0, each(Text("  "), Text("\u{a0}"), "x".repeat(201)))
+    (ann, reason) = (set_up_correction().ann, each(Text("  "), Text("\u{a0}"), "x".repeat(201)))
     tab = ann.open_tab("/corrections")
     ask_by_form(tab, "Ask for cover in #41", reason)
     expect tab.has_text(css("dialog"), "Give a reason, of up to 200 characters.")
@@ -56,7 +56,7 @@ test "a reason that's blank or too long is refused, by the page and by the serve
 test "a reason of zero-width spaces is blank, so nothing is saved and nobody is emailed"
     with test_tabs {
   play(() => {
-    (ann, since) = (set_up_correction().0, quiet_point())
+    (ann, since) = (set_up_correction().ann, quiet_point())
     reason = each(Text("\u{200b}"), Text(" \u{200b}"), Text("\u{200b}\u{a0}\u{2060}"))
     tab = ann.open_tab("/corrections")
     ask_by_form(tab, "Ask for cover in #41", reason)
@@ -72,9 +72,9 @@ test "a reason of zero-width spaces is blank, so nothing is saved and nobody is 
 
 test "she can only ask about a conversation that's on her list" {
   play(() => {
-    ((ann, mo, a), bo) = (set_up_correction(), new_helper("bo"))
+    Scene { ann, bo, mo, id } = set_up_correction()
     expect ask_about(bo, "#41") fails e and e.kind is :not_found
-    _ = send_to(bo, "#41", a, 2)
+    _ = send_to(bo, "#41", id, 2)
     for person in [copy bo, copy mo] {
       expect ask_about(person, "#41") fails e and e.kind is :forbidden
     }
@@ -91,16 +91,16 @@ test "she can only ask about a conversation that's on her list" {
 
 test "a handover or a follow-up ends a request, unless the follow-up is undone" {
   play(() => {
-    (ann, mo, a) = set_up_correction()
+    Scene { ann, mo, id, .. } = set_up_correction()
     ask_about(ann, "#41")
     tick = tick_first(ann)
-    _ = send_to(ann, "#41", a)
+    _ = send_to(ann, "#41", id)
     expect requests_of(ann).is_empty()
     ann.send(Server.corrections.undo(tick))
     expect requests_of(ann) == ["The thread is locked"]
 
-    mo.send(Server.marking.unmark(Seen.of(first_mark(mo, a))))
-    take_back(mo, a, 1, "Don't, after all.")
+    mo.send(Server.marking.unmark(Seen.of(first_mark(mo, id))))
+    take_back(mo, id, 1, "Don't, after all.")
     expect requests_of(ann) == ["The thread is locked"]
 
     hand_all(mo, "ann")
@@ -113,8 +113,8 @@ test "a handover or a follow-up ends a request, unless the follow-up is undone" 
 
 test "a reason that she began on one card doesn't turn up on another" with test_tabs {
   play(() => {
-    (ann, _, a) = set_up_correction()
-    _ = send_to(ann, "#42", a)
+    Scene { ann, id, .. } = set_up_correction()
+    _ = send_to(ann, "#42", id)
     tab = ann.open_tab("/corrections")
     tab.click("Ask for cover in #41")
     tab.type("Why can't you correct it?", "Zoe blocked me")

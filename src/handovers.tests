@@ -6,9 +6,9 @@ import ./account
 import ./conversations
 import ./corrections
 import ./helpers {
-  add_fixed_answer, ask_about, ask_by_form, choose_all, first_due, first_mark, hand_all, id_of,
-  invited, joined, mailed, new_helper, new_maintainer, quiet_point, seen_handover, send_to,
-  set_up_correction, signed_in, take_41_back, take_back, tick_first, to_correct,
+  Scene, add_fixed_answer, ask_about, ask_by_form, choose_all, first_due, first_mark, first_use,
+  hand_all, id_of, invited, joined, mailed, new_helper, new_maintainer, quiet_point, seen_handover,
+  send_to, set_up_correction, signed_in, take_41_back, take_back, tick_first, to_correct,
 }
 import ./main { play }
 import ./marking
@@ -32,17 +32,18 @@ fn known_as(person: TestClient, reference: Str) -> Text? {
 
 test "a handover covers what was sent before it, until the next follow-up" {
   play(() => {
-    ((ann, mo, a), bo, cy) = (set_up_correction(), new_helper("bo"), new_helper("cy"))
-    b = add_fixed_answer(mo, "Full disk")
-    _ = send_to(ann, "#41", b)
+    Scene { ann, bo, mo, id } = set_up_correction()
+    cy = new_helper("cy")
+    other = add_fixed_answer(mo, "Full disk")
+    _ = send_to(ann, "#41", other)
     hand_all(mo, "bo")
-    take_back(mo, b, 1, "That frees nothing.")
+    take_back(mo, other, 1, "That frees nothing.")
     earlier = first_due(bo)
     expect earlier.value.corrections.map(it => "{it.sendings[0].sender}: {it.text}")
       == ["ann: Don't delete it.", "ann: That frees nothing."]
     expect to_correct(ann).is_empty() and known_as(cy, "#41") is none
 
-    _ = send_to(cy, "#41", a)
+    _ = send_to(cy, "#41", id)
     expect to_correct(cy) == ["#41"] and to_correct(bo) == ["#41"]
     expect bo.send(Server.corrections.follow_up(earlier)) fails e
       and e.message.contains("Read it again")
@@ -50,7 +51,7 @@ test "a handover covers what was sent before it, until the next follow-up" {
     expect to_correct(cy).is_empty() and to_correct(bo).is_empty()
 
     words: records.Correction = "That frees nothing."
-    _ = mo.send(Server.marking.reword(b, 1, Edit.of(words, words), true))
+    _ = mo.send(Server.marking.reword(other, 1, Edit.of(words, words), true))
     expect to_correct(ann) == ["#41"] and to_correct(bo).is_empty() and to_correct(cy).is_empty()
     expect bo.send(Server.corrections.follow_up(first_due(ann))) fails e and e.kind is :forbidden
   })
@@ -58,8 +59,9 @@ test "a handover covers what was sent before it, until the next follow-up" {
 
 test "a handover is refused whole if one conversation has moved on" {
   play(() => {
-    ((ann, mo, a), (bo, bo_id), cy) = (set_up_correction(), invited("bo"), new_helper("cy"))
-    _ = send_to(ann, "#42", a)
+    Scene { ann, bo, mo, id } = set_up_correction()
+    (bo_id, cy) = (id_of(mo, "bo"), new_helper("cy"))
+    _ = send_to(ann, "#42", id)
     (both, since) = (choose_all(mo), quiet_point())
     _ = ann.send(Server.corrections.follow_up(Seen.of(ann.send(Server.corrections.mine())[1].due)))
     expect mo.send(Server.handovers.hand_over(both, bo_id)) fails e
@@ -76,7 +78,8 @@ test "a handover is refused whole if one conversation has moved on" {
 
 test "only a maintainer hands over, and only to someone who is active" {
   play(() => {
-    ((ann, mo, _), (_, bo_id), _) = (set_up_correction(), invited("bo"), joined("new"))
+    Scene { ann, mo, .. } = set_up_correction()
+    (bo_id, _) = (id_of(mo, "bo"), joined("new"))
     mo.send(Server.people.set_disabled(bo_id, true))
     mo.send(Server.people.invite("cy", "cy@example.com", :helper))
     for name in ["new", "bo", "cy"] { expect hand_all(mo, name) fails e and e.kind is :invalid }
@@ -96,10 +99,10 @@ const bos_link: Reference = "http://www.code.example/acme/tool/issues/9/"
 
 test "a taker sees the reference that the maintainer saw, unless she has typed her own" {
   play(() => {
-    ((ann, mo, a), bo) = (set_up_correction(), new_helper("bo"))
+    Scene { ann, bo, mo, id } = set_up_correction()
     (cy, cy_id) = invited("cy", each(:helper, :maintainer))
-    anns_use = send_to(ann, anns_link, a).use_id
-    _ = send_to(bo, bos_link, a)
+    anns_use = send_to(ann, anns_link, id).use_id
+    _ = send_to(bo, bos_link, id)
     row = copy mo.send(Server.progress.overview()).waiting[1]
     expect row.reference == anns_link
 
@@ -116,9 +119,10 @@ test "a taker sees the reference that the maintainer saw, unless she has typed h
 
 test "a taker who is handed it again sees what the maintainer saw that time" {
   play(() => {
-    ((ann, mo, a), bo, cy) = (set_up_correction(), new_helper("bo"), new_helper("cy"))
-    anns_use = send_to(ann, anns_link, a).use_id
-    _ = send_to(bo, bos_link, a)
+    Scene { ann, bo, mo, id } = set_up_correction()
+    cy = new_helper("cy")
+    anns_use = send_to(ann, anns_link, id).use_id
+    _ = send_to(bo, bos_link, id)
     hand_all(mo, "cy")
     _ = ann.send(Server.uses.strike_out(anns_use))
     hand_all(mo, "cy")
@@ -128,13 +132,13 @@ test "a taker who is handed it again sees what the maintainer saw that time" {
 
 test "a taker's tick goes with her last use there, and the handover is back" {
   play(() => {
-    ((ann, mo, a), bo) = (set_up_correction(), new_helper("bo"))
+    Scene { ann, bo, mo, id } = set_up_correction()
     hand_all(mo, "bo")
     _ = tick_first(bo)
-    expect bo.send(Server.uses.strike_out(send_to(bo, "#41", a, 2).use_id))
+    expect bo.send(Server.uses.strike_out(send_to(bo, "#41", id, 2).use_id))
     expect to_correct(bo) == ["#41"] and to_correct(ann).is_empty()
 
-    anns_use = copy ann.send(Server.conversations.history(conversation_id("#41"))).events[0].id
+    anns_use = first_use(ann, "#41")
     _ = ann.send(Server.uses.strike_out(anns_use))
     for person in [ann, bo, mo] { expect to_correct(person).is_empty() }
   })
@@ -142,10 +146,10 @@ test "a taker's tick goes with her last use there, and the handover is back" {
 
 test "being the taker doesn't save an earlier tick from a strike-out" {
   play(() => {
-    ((ann, mo, a), bo) = (set_up_correction(), new_helper("bo"))
-    bos_use = send_to(bo, "#41", a).use_id
+    Scene { ann, bo, mo, id } = set_up_correction()
+    bos_use = send_to(bo, "#41", id).use_id
     _ = tick_first(bo)
-    _ = send_to(ann, "#41", a)
+    _ = send_to(ann, "#41", id)
     hand_all(mo, "bo")
     expect bo.send(Server.uses.strike_out(bos_use))
     expect first_due(bo).value.corrections[0].sendings.size == 2
@@ -154,8 +158,9 @@ test "being the taker doesn't save an earlier tick from a strike-out" {
 
 test "of two maintainers who hand over at once, one gets all and the other none" {
   play(() => {
-    ((ann, mo, a), (bo, bo_id), (cy, cy_id)) = (set_up_correction(), invited("bo"), invited("cy"))
-    _ = send_to(ann, "#42", a)
+    Scene { ann, bo, mo, id } = set_up_correction()
+    (bo_id, (cy, cy_id)) = (id_of(mo, "bo"), invited("cy"))
+    _ = send_to(ann, "#42", id)
     (chosen, admin) = (choose_all(mo), signed_in("admin"))
     var statuses = List<Bool>()
     simulate(only: [], () => {
@@ -180,9 +185,10 @@ test "of two maintainers who hand over at once, one gets all and the other none"
 
 test "a maintainer takes a handover back, and the history has both" with test_tabs {
   play(() => {
-    ((ann, mo, a), bo, cy) = (set_up_correction(), new_helper("bo"), new_helper("cy"))
+    Scene { ann, bo, mo, id } = set_up_correction()
+    cy = new_helper("cy")
     hand_all(mo, "bo")
-    _ = send_to(cy, "#41", a)
+    _ = send_to(cy, "#41", id)
     expect bo.open_tab("/corrections").texts(css(".handed")) == ["Handed over to you by mo"]
     anns = ann.open_tab("/conversations/{conversation_id("#41")}")
     expect anns.texts(css(".handover")) == ["This has been handed to bo, until the next follow-up."]
@@ -207,7 +213,8 @@ test "a maintainer takes a handover back, and the history has both" with test_ta
 
 test "an old screen doesn't take back a newer handover, or hand over what was taken back" {
   play(() => {
-    ((ann, mo, _), (bo, bo_id)) = (set_up_correction(), invited("bo"))
+    Scene { ann, bo, mo, .. } = set_up_correction()
+    bo_id = id_of(mo, "bo")
     untouched = choose_all(mo)
     hand_all(mo, "bo")
     first = seen_handover(mo)
@@ -226,10 +233,11 @@ test "an old screen doesn't take back a newer handover, or hand over what was ta
 
 test "undoing a follow-up doesn't bring back a handover that was replaced since" {
   play(() => {
-    ((ann, mo, a), bo, cy) = (set_up_correction(), new_helper("bo"), new_helper("cy"))
+    Scene { ann, bo, mo, id } = set_up_correction()
+    cy = new_helper("cy")
     hand_all(mo, "bo")
     tick = tick_first(bo)
-    _ = send_to(ann, "#41", a)
+    _ = send_to(ann, "#41", id)
     hand_all(mo, "cy")
     takes_back = each(false, true)
     if takes_back { take_41_back(mo, seen_handover(mo)) }
@@ -241,11 +249,12 @@ test "undoing a follow-up doesn't bring back a handover that was replaced since"
 
 test "a handover lasts while nothing needs correcting, and can be taken back then" {
   play(() => {
-    ((ann, mo, a), bo, takes_back) = (set_up_correction(), new_helper("bo"), each(false, true))
+    Scene { ann, bo, mo, id } = set_up_correction()
+    takes_back = each(false, true)
     hand_all(mo, "bo")
-    mo.send(Server.marking.unmark(Seen.of(first_mark(mo, a))))
+    mo.send(Server.marking.unmark(Seen.of(first_mark(mo, id))))
     if takes_back { take_41_back(mo, seen_handover(mo)) }
-    take_back(mo, a, 1, "Don't, after all.")
+    take_back(mo, id, 1, "Don't, after all.")
     expect to_correct(bo).is_empty() == takes_back and to_correct(ann).is_empty() != takes_back
   })
 }
@@ -259,7 +268,8 @@ fn needing_someone(maintainer: TestClient) -> List<Text> {
 
 test "Ann asks for cover, Mo hands it to Bo, and Bo ticks it off" with test_tabs {
   play(() => {
-    ((ann, mo, _), bo, cy) = (set_up_correction(), new_helper("bo"), new_helper("cy"))
+    Scene { ann, bo, mo, .. } = set_up_correction()
+    cy = new_helper("cy")
     _ = new_maintainer("mel")
     var since = quiet_point()
     anns = ann.open_tab("/corrections")
@@ -301,14 +311,15 @@ test "Ann asks for cover, Mo hands it to Bo, and Bo ticks it off" with test_tabs
 test "Mo hands all of a disabled helper's 1,000 conversations to Cy" with test_tabs {
   set_time_limit(5m)
   play(() => {
-    ((ann, mo, a), bo, (cy, cy_id)) = (set_up_correction(), new_helper("bo"), invited("cy"))
-    for number in 1..=999 { _ = send_to(ann, "ticket {number}", a) }
-    _ = send_to(bo, "#41", a)
+    Scene { ann, bo, mo, id } = set_up_correction()
+    (cy, cy_id) = invited("cy")
+    for number in 1..=999 { _ = send_to(ann, "ticket {number}", id) }
+    _ = send_to(bo, "#41", id)
     mo.send(Server.people.set_disabled(id_of(mo, "ann"), true))
     expect choose_all(mo).size == 1000 and needing_someone(mo).size == 999
     other_ann = new_helper("di")
     _ = other_ann.send(Server.account.rename(Edit.of("di", "ann")))
-    _ = send_to(other_ann, "#x", a)
+    _ = send_to(other_ann, "#x", id)
 
     since = quiet_point()
     tab = mo.open_tab("/progress")
@@ -328,7 +339,8 @@ test "Mo hands all of a disabled helper's 1,000 conversations to Cy" with test_t
 
 test "a sender's undone tick ends neither the handover nor the taker's request" with test_tabs {
   play(() => {
-    ((ann, mo, _), bo, cy) = (set_up_correction(), new_helper("bo"), new_helper("cy"))
+    Scene { ann, bo, mo, .. } = set_up_correction()
+    cy = new_helper("cy")
     mel = new_maintainer("mel")
     hand_all(mo, "bo")
     ask_about(bo, "#41", "I'm away")
@@ -355,9 +367,10 @@ test "a sender's undone tick ends neither the handover nor the taker's request" 
 
 test "a taker's card opens the link that the maintainer saw" with test_tabs {
   play(() => {
-    ((ann, mo, a), (cy, cy_id)) = (set_up_correction(), invited("cy"))
-    _ = send_to(ann, anns_link, a)
-    _ = send_to(new_helper("bo"), bos_link, a)
+    Scene { ann, bo, mo, id } = set_up_correction()
+    (cy, cy_id) = invited("cy")
+    _ = send_to(ann, anns_link, id)
+    _ = send_to(bo, bos_link, id)
     mo.send(Server.handovers.hand_over([copy choose_all(mo)[1]], cy_id))
     tab = cy.open_tab("/corrections")
     expect tab.attribute("Open the conversation", "href") == anns_link
@@ -368,7 +381,7 @@ test "a taker's card opens the link that the maintainer saw" with test_tabs {
 
 test "a handover and a request are as they were after a restart" {
   play(() => {
-    ((ann, mo, _), bo) = (set_up_correction(), new_helper("bo"))
+    Scene { ann, bo, mo, .. } = set_up_correction()
     hand_all(mo, "bo")
     ask_about(bo, "#41")
     opening = Server.conversations.history(conversation_id("#41"))
@@ -383,8 +396,9 @@ test "a handover and a request are as they were after a restart" {
 
 test "a handover is saved whole and once, even if the server crashes or its disk fails" {
   play(() => {
-    ((ann, mo, a), (bo, bo_id)) = (set_up_correction(), invited("bo"))
-    _ = send_to(ann, "#42", a)
+    Scene { ann, bo, mo, id } = set_up_correction()
+    bo_id = id_of(mo, "bo")
+    _ = send_to(ann, "#42", id)
     handing = Server.handovers.hand_over(choose_all(mo), bo_id)
     same_call = mo.with_header("idempotency-key", "hand")
     _ = simulate(() => same_call.post_call(handing))

@@ -60,6 +60,11 @@ pub fn id_of(staff: TestClient, name: Str) -> Text {
   copy (everyone.first_where(it => it.email == "{name}@example.com") else panic("not listed")).id
 }
 
+pub fn give_role(name: Str, role: Role) {
+  admin = signed_in("admin")
+  admin.send(Server.people.set_role(id_of(admin, name), role))
+}
+
 pub fn join_by_form(tab: BrowserTab, name: Str) {
   if not anyone_may_join {
     _ = invited(name)
@@ -144,6 +149,12 @@ pub fn send_to(
   person.send(Server.uses.record(answer_id, number, reference))
 }
 
+// The id of her first use there that she could still strike out.
+pub fn first_use(person: TestClient, reference: Str) -> Text {
+  events = person.send(Server.conversations.history(conversation_id(reference))).events
+  copy (events.first_where(it => it.what is :sent(_) and it.may_undo) else panic("she has none")).id
+}
+
 pub fn to_correct(person: TestClient) -> List<Text> {
   person.send(Server.corrections.mine()).map(listed => copy listed.reference)
 }
@@ -193,11 +204,16 @@ pub fn take_41_back(person: TestClient, seen: Seen<Int>) {
 
 // ## The scene that most tests begin with
 
-// Ann has sent version 1 of an answer to #41, and Mo has marked it.
-pub fn set_up_correction() -> (TestClient, TestClient, Text) {
-  (ann, mo) = (new_helper("ann"), new_maintainer("mo"))
+// Ann and Bo are helpers, and Mo is a maintainer. `id` is that of their answer, "Slow build".
+pub data Scene { ann: TestClient, bo: TestClient, mo: TestClient, id: Text }
+
+// Ann and Bo have sent version 1 to these references. Mo has then marked it, with the correction
+// "Don't delete it."
+pub fn set_up_correction(anns: [Reference] = ["#41"], bos: [Reference] = []) -> Scene {
+  (ann, bo, mo) = (new_helper("ann"), new_helper("bo"), new_maintainer("mo"))
   id = add_fixed_answer(mo)
-  _ = send_to(ann, "#41", id)
+  for reference in anns { _ = send_to(ann, reference, id) }
+  for reference in bos { _ = send_to(bo, reference, id) }
   take_back(mo, id, 1, "Don't delete it.")
-  (ann, mo, id)
+  Scene { ann, bo, mo, id }
 }

@@ -1,7 +1,7 @@
 import test_tabs { BrowserTab, css }
 import server/scenarios { TestClient, becomes_true, checkpoint, move_clock, wait }
 import ./helpers {
-  add_answer, add_fixed_answer, first_mark, new_helper, new_maintainer, rewrite, send_to,
+  Scene, add_answer, add_fixed_answer, first_mark, new_helper, new_maintainer, rewrite, send_to,
   set_up_correction, take_back, tick_first, to_correct,
 }
 import ./main { play }
@@ -321,7 +321,8 @@ fn credits(reader: TestClient, id: Str) -> List<Text> {
 
 test "the page shows who reworded a correction, and when" with test_tabs {
   play(() => {
-    ((ann, mo, id), mel) = (set_up_correction(), new_maintainer("mel"))
+    Scene { ann, mo, id, .. } = set_up_correction()
+    mel = new_maintainer("mel")
     _ = tick_first(ann)
     wait(2h)
     (tab, since) = (mel.open_tab("/answers/{id}?version=1"), checkpoint())
@@ -338,7 +339,8 @@ test "the page shows who reworded a correction, and when" with test_tabs {
 test "the credits follow any two edits, whether they reword it, mark it again or neither"
     with test_tabs {
   play(() => {
-    ((_, mo, id), mel) = (set_up_correction(), new_maintainer("mel"))
+    Scene { mo, id, .. } = set_up_correction()
+    mel = new_maintainer("mel")
     var marked = "mo, Mar 1, 2027, 9:00 AM", worded = "Written by {marked}"
     var words: Correction = "Don't delete it.", has_two_lines = false
     for (editor, stamp) in [

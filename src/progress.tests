@@ -4,7 +4,7 @@ import server/scenarios { becomes_true, wait }
 import ./account
 import ./corrections
 import ./helpers {
-  add_fixed_answer, ask_about, hand_all, invited, new_helper, new_maintainer, send_to,
+  Scene, add_fixed_answer, ask_about, hand_all, id_of, invited, new_helper, new_maintainer, send_to,
   set_up_correction, signed_in, take_back, tick_first, to_correct, withdraw_from,
 }
 import ./main { play }
@@ -14,15 +14,15 @@ with scenarios, test_tabs
 
 test "the figures count conversations, and not uses" {
   play(() => {
-    ((ann, mo, build), bo) = (set_up_correction(), new_helper("bo"))
+    Scene { ann, bo, mo, id } = set_up_correction()
     _ = tick_first(ann)
     (disk, unused) = (add_fixed_answer(mo, "Full disk"), add_fixed_answer(mo, "No memory"))
-    _ = send_to(ann, "#42", build)
-    _ = send_to(bo, "#42", build)
+    _ = send_to(ann, "#42", id)
+    _ = send_to(bo, "#42", id)
     _ = send_to(bo, "#42", disk)
     _ = send_to(bo, "#43", disk)
     _ = send_to(ann, "#43", disk, 2)
-    _ = send_to(bo, "#44", build, 2)
+    _ = send_to(bo, "#44", id, 2)
     wait(3h)
     take_back(mo, disk, 1, "That frees nothing.")
     take_back(mo, unused, 1, "That's not it.")
@@ -66,7 +66,7 @@ test "a helper isn't offered the team's progress, and can't get it" {
 
 test "advice that's sent after its mark has only been waiting since it was sent" {
   play(() => {
-    (ann, mo, id) = set_up_correction()
+    Scene { ann, mo, id, .. } = set_up_correction()
     wait(3h)
     _ = send_to(ann, "#42", id)
     wait(2h)
@@ -77,10 +77,11 @@ test "advice that's sent after its mark has only been waiting since it was sent"
 
 test "a conversation needs someone if a request counts, or nobody whose list it's on is active" {
   play(() => {
-    ((ann, mo, a), (bo, bo_id), (cy, cy_id)) = (set_up_correction(), invited("bo"), invited("cy"))
-    for reference in ["#42", "#43"] { _ = send_to(bo, reference, a) }
-    for reference in ["#43", "#44"] { _ = send_to(ann, reference, a) }
-    _ = send_to(cy, "#45", a)
+    Scene { ann, bo, mo, id } = set_up_correction()
+    (bo_id, (cy, cy_id)) = (id_of(mo, "bo"), invited("cy"))
+    for reference in ["#42", "#43"] { _ = send_to(bo, reference, id) }
+    for reference in ["#43", "#44"] { _ = send_to(ann, reference, id) }
+    _ = send_to(cy, "#45", id)
     ask_about(ann, "#41")
     ask_about(ann, "#44")
     withdraw_from(ann, "#44")
@@ -108,11 +109,12 @@ test "a conversation needs someone if a request counts, or nobody whose list it'
 
 test "people with the same name are told apart" {
   play(() => {
-    ((_, mo, a), bo, cy) = (set_up_correction(), new_helper("bo"), new_helper("cy"))
+    Scene { bo, mo, id, .. } = set_up_correction()
+    cy = new_helper("cy")
     _ = bo.send(Server.account.rename(Edit.of("bo", " Ann")))
     _ = cy.send(Server.account.rename(Edit.of("cy", "ann (ann@example.com)")))
-    _ = send_to(bo, "#42", a)
-    _ = send_to(cy, "#43", a)
+    _ = send_to(bo, "#42", id)
+    _ = send_to(cy, "#43", id)
     tab = mo.open_tab("/progress")
     expect tab.texts(css("td .correctors"))
       == ["ann (ann@example.com)", "Ann (bo@example.com)", "ann (ann@example.com) (cy@example.com)"]
@@ -125,8 +127,9 @@ test "people with the same name are told apart" {
 
 test "a maintainer hands over a conversation, or all of a narrowed list's pages" {
   play(() => {
-    ((ann, mo, a), bo, (cy, cy_id)) = (set_up_correction(), new_helper("bo"), invited("cy"))
-    for number in 1..=30 { _ = send_to(bo, "ticket {number}", a) }
+    Scene { ann, bo, mo, id } = set_up_correction()
+    (cy, cy_id) = invited("cy")
+    for number in 1..=30 { _ = send_to(bo, "ticket {number}", id) }
     mo.send(Server.people.invite("di", "di@example.com", :helper))
     tab = mo.open_tab("/progress")
     expect tab.texts(css("[name=taker_id] option"))
@@ -151,8 +154,9 @@ test "a maintainer hands over a conversation, or all of a narrowed list's pages"
 
 test "his save is refused if what he chose has moved on, even though his screen has followed" {
   play(() => {
-    ((ann, mo, a), bo, cy) = (set_up_correction(), new_helper("bo"), new_helper("cy"))
-    _ = send_to(ann, "#42", a)
+    Scene { ann, bo, mo, id } = set_up_correction()
+    cy = new_helper("cy")
+    _ = send_to(ann, "#42", id)
     tab = mo.open_tab("/progress")
     tab.type(each("Whose list", "Search"), "ann")
     tab.click("Choose all 2")
@@ -177,7 +181,8 @@ test "his save is refused if what he chose has moved on, even though his screen 
 
 test "if the taker has been disabled meanwhile, nothing is handed over and his choice stays" {
   play(() => {
-    ((ann, mo, _), (_, bo_id)) = (set_up_correction(), invited("bo"))
+    Scene { ann, mo, .. } = set_up_correction()
+    bo_id = id_of(mo, "bo")
     tab = mo.open_tab("/progress")
     tab.click("Select #41")
     tab.type("Taker", "bo")

@@ -1,6 +1,6 @@
 import test_tabs { BrowserTab, css }
 import server/scenarios { wait }
-import ./helpers { add_answer, new_helper, send_to, set_up_correction }
+import ./helpers { Scene, add_answer, new_helper, send_to, set_up_correction }
 import ./main { play }
 
 fn listed(tab: BrowserTab) -> List<Text> { tab.texts(css(".row-link")) }
@@ -8,7 +8,7 @@ fn listed(tab: BrowserTab) -> List<Text> { tab.texts(css(".row-link")) }
 test "a helper's table has her own uses, and a maintainer's has everyone's"
     with scenarios, test_tabs {
   play(() => {
-    ((ann, mo, id), bo) = (set_up_correction(), new_helper("bo"))
+    Scene { ann, bo, mo, id } = set_up_correction()
     expect bo.open_tab("/conversations").has_text(css("main"), "Nothing has been recorded yet.")
     _ = send_to(bo, "#42", id, 2)
     _ = send_to(ann, "#43", add_answer(mo, "Full disk", "Tidy up."))
@@ -45,7 +45,7 @@ test "the second page starts where the first one ends" with scenarios {
 
 test "a long reference doesn't push the status out of view" with scenarios, test_tabs {
   play(() => {
-    (ann, mo, id) = set_up_correction()
+    Scene { ann, mo, id, .. } = set_up_correction()
     _ = send_to(ann, "https://forum.example/t/{"hangs".repeat(40)}", id)
     tab = mo.open_tab("/conversations")
     expect tab.bounding_boxes(css("td .badge")).all(box => box.x + box.width < 1250.0)
