@@ -8,8 +8,8 @@ import ./corrections
 import ./cover
 import ./handovers
 import ./helpers {
-  Scene, add_answer, add_fixed_answer, ask_about, choose_all, first_due, hand_all, id_of, invited,
-  joined, new_helper, new_maintainer, rewrite, send_to, set_up_correction, signed_in, take_back,
+  Scene, add_answer, add_fixed_answer, ask_about, first_due, hand_to, invited, joined,
+  mark_misleading, new_helper, new_maintainer, rewrite, send_to, set_up_correction, signed_in,
   tick_first,
 }
 import ./main { play }
@@ -107,7 +107,7 @@ test "a taker can't tell what other link was given for her conversation" with sc
       () => bo.post_call(Server.uses.record(id, 1, "http://www.code.example/9#note_1")),
     )
 
-    mo.send(Server.handovers.hand_over([copy choose_all(mo)[1]], id_of(mo, "cy")))
+    hand_to(mo, "cy", only: ["https://code.example/9"])
     expect cy.send(Server.corrections.mine()).map(it => copy it.reference)
       == ["https://code.example/9#issuecomment-5"]
     expect cy.send(Server.batches.for_version(id, 1)).tasks == cy.send(Server.corrections.mine())
@@ -123,7 +123,7 @@ test "a helper can't tell what reason was given in a conversation that she has n
     worlds => {
       Scene { ann, bo, mo, id } = set_up_correction()
       _ = send_to(ann, "#42", id)
-      mo.send(Server.handovers.hand_over([copy choose_all(mo)[1]], id_of(mo, "bo")))
+      hand_to(mo, "bo", only: ["#42"])
       _ = worlds.secretly_either(
         owner: ann,
         outsiders: [bo, anonymous()],
@@ -142,11 +142,11 @@ test "a reference or a reason never reaches the log or a mail" with scenarios {
     (ann, mo, since) = (new_helper("ann"), new_maintainer("mo"), checkpoint())
     id = add_fixed_answer(mo)
     _ = send_to(ann, "Mail from Zoe", id)
-    take_back(mo, id, 1, "Don't.")
+    mark_misleading(mo, id, 1, "Don't.")
     wait(1m)
     ask_about(ann, "Mail from Zoe", "Zoe blocked me")
     wait(1m)
-    hand_all(mo, "mo")
+    hand_to(mo, "mo")
     wait(1m)
     _ = tick_first(mo)
     expect since.outgoing_calls("MAIL ann@example.com").size == 1

@@ -2,7 +2,8 @@
 import test_tabs { BrowserTab, css }
 import server/scenarios
 import ./helpers {
-  add_answer, add_fixed_answer, new_helper, new_maintainer, rewrite, send_to, take_back, tick_first,
+  add_answer, add_fixed_answer, mark_misleading, new_helper, new_maintainer, rewrite, send_to,
+  tick_first,
 }
 import ./main { play }
 
@@ -41,7 +42,7 @@ test "they get signs in a correction too" {
     (ann, mo) = (new_helper("ann"), new_maintainer("mo"))
     id = add_fixed_answer(mo)
     _ = send_to(ann, "#41", id)
-    take_back(mo, id, 1, sly_reply())
+    mark_misleading(mo, id, 1, sly_reply())
     tab = ann.open_tab("/corrections")
     expect tab.texts(css(".correction")) == [sly_reply_as_drawn()]
     tab.click("Copy the correction")
@@ -106,8 +107,8 @@ fn check_every_screen(pieces: [Piece]) {
     conversation_id = send_to(mo, "#41", id, 3).conversation_id
     _ = send_to(mo, "#41", other)
     _ = send_to(mo, "#41", id)
-    take_back(mo, id, 1, text)
-    take_back(mo, other, 1, "Don't.")
+    mark_misleading(mo, id, 1, text)
+    mark_misleading(mo, other, 1, "Don't.")
 
     tab = mo.open_tab("/answers/{id}")
     expect signs_in(tab, ".reply-text") == signs

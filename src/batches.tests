@@ -4,16 +4,14 @@ import test_tabs { BrowserTab, css }
 import server/scenarios { TestClient, becomes_true, kill, start, wait }
 import ./account
 import ./answers
-import ./conversations
 import ./corrections
 import ./handovers
 import ./helpers {
-  Scene, add_fixed_answer, ask_about, choose_all, first_due, first_mark, first_use, id_of, joined,
-  mailed, new_helper, new_maintainer, quiet_point, send_to, set_up_correction, take_back,
-  tick_first, to_correct,
+  Scene, add_fixed_answer, ask_about, choose_all, first_due, first_use, follow_ups_in, hand_to,
+  id_of, joined, mailed, mark_again, mark_misleading, new_helper, new_maintainer, quiet_point,
+  remove_mark, reword_correction, send_to, set_up_correction, tick_first, to_correct,
 }
 import ./main { play }
-import ./marking
 import ./progress
 import ./references { conversation_id }
 import ./uses
@@ -26,13 +24,8 @@ fn set_up_lists() -> Scene { set_up_correction(anns: ["#41", "#42", "#43"], bos:
 // The id of a second answer, whose version 1 is marked.
 fn add_bad_answer(maintainer: TestClient) -> Text {
   id = add_fixed_answer(maintainer, "Full disk")
-  take_back(maintainer, id, 1, "That frees nothing.")
+  mark_misleading(maintainer, id, 1, "That frees nothing.")
   id
-}
-
-fn hand_to(maintainer: TestClient, reference: Str, name: Str) {
-  chosen = choose_all(maintainer).filter(it => it.conversation_id == conversation_id(reference))
-  maintainer.send(Server.handovers.hand_over(chosen, id_of(maintainer, name)))
 }
 
 fn open_page(person: TestClient, answer_id: Str) -> BrowserTab {
@@ -93,7 +86,7 @@ test "on a phone, every sending can be read" {
     id = add_fixed_answer(mo)
     for sender in [copy ann, copy bo, copy ann] { _ = send_to(sender, "#41", id) }
     _ = send_to(bo, "#41", add_bad_answer(mo))
-    take_back(mo, id, 1, "Don't delete it.")
+    mark_misleading(mo, id, 1, "Don't delete it.")
     wait(3h)
     tab = open_page(ann, id)
     tab.resize(390, 800)
@@ -116,7 +109,12 @@ test "no screen with a tick cuts off any part of what it would clear, however lo
     for answer_id in [copy id, copy other] {
       _ = send_to(ann, reference, answer_id)
       for _ in 0..4 { _ = send_to(bo, reference, answer_id) }
-      take_back(mo, answer_id, 1, "{"W".repeat(300)}\n```{"W".repeat(300)}\n{"W".repeat(300)}")
+      mark_misleading(
+        mo,
+        answer_id,
+        1,
+        "{"W".repeat(300)}\n```{"W".repeat(300)}\n{"W".repeat(300)}",
+      )
     }
 
     tab = open_page(ann, id)
@@ -137,7 +135,7 @@ test "the list follows what others do" {
     Scene { ann, bo, mo, id } = set_up_lists()
     (anns, bos) = (open_page(ann, id), open_page(bo, id))
     _ = tick_first(ann)
-    hand_to(mo, "#43", "bo")
+    hand_to(mo, "bo", only: ["#43"])
     wait(15s)
     expect listed(anns) == ["#42"] and listed(bos) == ["#43", "#50"]
   })
@@ -147,15 +145,6 @@ test "the list follows what others do" {
 
 fn shown_to(person: TestClient, answer_id: Str) -> Shown {
   person.send(Server.batches.for_version(answer_id, 1)).shown
-}
-
-// Who made each of a conversation's follow-ups, and with what corrections.
-fn follow_ups_in(maintainer: TestClient, reference: Str) -> List<Text> {
-  events = maintainer.send(Server.conversations.history(conversation_id(reference))).events
-  events.filter_map(event => match event.what {
-    :followed_up(texts) => some("{event.person}: {texts.join(" ")}")
-    else => none
-  })
 }
 
 test "each follow-up has every correction that its conversation needed" {
@@ -176,7 +165,7 @@ test "nobody ticks what's on another's list, though they could tick it singly" {
     ticking = Server.batches.follow_up(shown_to(ann, id))
     for person in [copy bo, copy mo] { expect person.send(ticking).ticked == 0 }
     expect joined("new").send(ticking) fails e and e.kind is :forbidden
-    hand_to(mo, "#42", "bo")
+    hand_to(mo, "bo", only: ["#42"])
     expect ann.send(ticking) == Outcome { ticked: 2, changed: 0 }
     expect to_correct(bo) == ["#42", "#50"]
   })
@@ -206,7 +195,7 @@ test "one that has come to need something that she wasn't shown is skipped" {
     match each(0..4) {
       0 => _ = send_to(bo, "#42", id)
       1 => _ = send_to(bo, "#42", other)  // She was shown that correction, but only for #41.
-      2 => take_back(mo, unmarked, 1, "That's not it.")
+      2 => mark_misleading(mo, unmarked, 1, "That's not it.")
       else => mo.send(Server.corrections.undo(earlier_tick))
     }
 
@@ -218,10 +207,13 @@ test "one that has come to need something that she wasn't shown is skipped" {
 test "none is ticked if the correction has been reworded or marked again" {
   play(() => {
     Scene { ann, mo, id, .. } = set_up_lists()
-    (shown, marks_again) = (shown_to(ann, id), each(false, true))
-    was: records.Correction = "Don't delete it."
-    now: records.Correction = if marks_again { was } else { "Restore it." }
-    _ = mo.send(Server.marking.reword(id, 1, Edit.of(was, now), marks_again))
+    shown = shown_to(ann, id)
+    if each(false, true) {
+      mark_again(mo, id, 1)
+    } else {
+      reword_correction(mo, id, 1, "Restore it.")
+    }
+
     expect ann.send(Server.batches.follow_up(shown)) == Outcome { ticked: 0, changed: 3 }
     expect to_correct(ann).size == 3
   })
@@ -340,7 +332,7 @@ test "a conversation that got it twice is ticked once, and a struck-out one isn'
 test "a taker's ticks end his handover and his request" {
   play(() => {
     Scene { ann, bo, mo, id } = set_up_lists()
-    hand_to(mo, "#43", "bo")
+    hand_to(mo, "bo", only: ["#43"])
     ask_about(bo, "#43")
     wait(3h)
     tab = open_page(bo, id)
@@ -351,8 +343,7 @@ test "a taker's ticks end his handover and his request" {
     expect tab.is_visible("Ticked off 2 conversations.") and to_correct(ann) == ["#41", "#42"]
     expect not mo.send(Server.progress.overview()).waiting.any(it => it.needs_someone)
 
-    words: records.Correction = "Don't delete it."
-    _ = mo.send(Server.marking.reword(id, 1, Edit.of(words, words), true))
+    mark_again(mo, id, 1)
     expect to_correct(ann) == ["#41", "#42", "#43"] and to_correct(bo) == ["#50"]
   })
 }
@@ -365,7 +356,7 @@ test "those that have left her list are skipped, and aren't counted" {
     tab.click(button)
     if is_sent { confirm_slowly(tab) }
     _ = mo.send(Server.corrections.follow_up(first_due(ann)))
-    hand_to(mo, "#42", "cy")
+    hand_to(mo, "cy", only: ["#42"])
     if not is_sent {
       expect becomes_true(15s, () => listed(tab) == ["#43"])
       tab.click("Tick off")
@@ -424,7 +415,7 @@ test "what arrives while she's being asked isn't ticked, and the next question s
     tab = open_page(ann, id)
     tab.click(button)
     _ = send_to(bo, "#42", add_bad_answer(mo))
-    hand_to(mo, "#50", "ann")
+    hand_to(mo, "ann", only: ["#50"])
     expect becomes_true(15s, () => listed(tab).size == 4)
     tab.click("Tick off")
     expect tab.has_text(css("body"), "Ticked off 2 conversations. Skipped 1 conversation ")
@@ -453,8 +444,7 @@ test "the question says once that the correction was reworded, but not that the 
     tab = open_page(ann, id)
     _ = tick_first(ann)
     expect not is_warned(tab)
-    was: records.Correction = "Don't delete it."
-    _ = mo.send(Server.marking.reword(id, 1, Edit.of(was, "Restore it."), false))
+    reword_correction(mo, id, 1, "Restore it.")
     expect is_warned(tab)
     expect not is_warned(tab)
   })
@@ -464,9 +454,9 @@ test "it warns of a mark that was removed and made again, though her list was em
   play(() => {
     Scene { ann, mo, id, .. } = set_up_lists()
     tab = open_page(ann, id)
-    mo.send(Server.marking.unmark(Seen.of(first_mark(mo, id))))
+    remove_mark(mo, id, 1)
     expect becomes_true(15s, () => listed(tab).is_empty())
-    take_back(mo, id, 1, "Restore it from a backup.")
+    mark_misleading(mo, id, 1, "Restore it from a backup.")
     expect is_warned(tab)
     expect not is_warned(tab)
   })
@@ -477,13 +467,11 @@ test "it warns when hers are handed away and she's handed others, but not when o
     (Scene { ann, bo, mo, id }, _) = (set_up_lists(), new_helper("cy"))
     for number in 51..=52 { _ = send_to(bo, "#{number}", id) }
     tab = open_page(ann, id)
-    hand_to(mo, "#41", "cy")
+    hand_to(mo, "cy", only: ["#41"])
     expect not is_warned(tab)
-    for number in 42..=43 { hand_to(mo, "#{number}", "cy") }
+    for number in 42..=43 { hand_to(mo, "cy", only: ["#{number}"]) }
     expect becomes_true(15s, () => listed(tab).is_empty())
-    bos = [50, 51, 52].map(number => conversation_id("#{number}"))
-    chosen = choose_all(mo).filter(it => bos.has(it.conversation_id))
-    mo.send(Server.handovers.hand_over(chosen, id_of(mo, "ann")))
+    hand_to(mo, "ann", only: ["#50", "#51", "#52"])
     expect is_warned(tab) and listed(tab) == ["#50", "#51", "#52"]
   })
 }
@@ -512,15 +500,18 @@ fn to_clear(person: TestClient, answer_id: Str) -> List<Text> {
 
 fn take_turn(scene: Scene, turn: Turn) {
   Scene { ann, bo, mo, id } = scene
-  mark = copy mo.send(Server.answers.one(id)).versions[0].mark
+  is_marked = mo.send(Server.answers.one(id)).versions[0].mark is not none
   match turn {
     :word(is_first_wording) => {
       words: records.Correction = if is_first_wording { "Don't delete it." } else { "Restore it." }
-      was = mark else return take_back(mo, id, 1, words)
-      _ = mo.send(Server.marking.reword(id, 1, Edit.of(was.correction, words), false))
+      if is_marked {
+        reword_correction(mo, id, 1, words)
+      } else {
+        mark_misleading(mo, id, 1, words)
+      }
     }
-    :unmark => if mark is some(seen) { mo.send(Server.marking.unmark(Seen.of(seen))) }
-    :hand(is_all, is_to_ann) => if mark is not none {
+    :unmark => if is_marked { remove_mark(mo, id, 1) }
+    :hand(is_all, is_to_ann) => if is_marked {
       waiting = choose_all(mo)
       chosen = if is_all { waiting[..] } else { waiting[..1] }
       mo.send(Server.handovers.hand_over(chosen, id_of(mo, if is_to_ann { "ann" } else { "bo" })))

@@ -4,10 +4,10 @@ import test_tabs { css }
 import server/scenarios { TestClient, becomes_true, checkpoint, wait }
 import ./corrections
 import ./helpers {
-  Scene, first_due, first_use, give_role, send_to, set_up_correction, tick_first, to_correct,
+  Scene, first_due, first_use, follow_ups_in, give_role, history_of, mark_again, reword_correction,
+  send_to, set_up_correction, tick_first, to_correct,
 }
 import ./main { play }
-import ./marking
 import ./progress
 import ./references { conversation_id }
 import ./uses
@@ -20,7 +20,7 @@ test "a conversation shows what was sent and what was corrected, in order" with 
     _ = tick_first(ann)
     _ = send_to(ann, "#41", id, 2)
     _ = send_to(bo, "#41", id, 1)
-    _ = mo.send(Server.marking.reword(id, 1, Edit.of("Don't delete it.", "Restore it."), false))
+    reword_correction(mo, id, 1, "Restore it.")
     tab = ann.open_tab("/conversations/{conversation_id("#41")}")
     expect tab.texts(css(".summary")) == [
       "ann sent version 1 of Slow build",
@@ -56,10 +56,10 @@ test "marking a version again reopens it, and only the latest tick can be undone
   play(() => {
     Scene { ann, mo, id, .. } = set_up_correction()
     first = tick_first(ann)
-    _ = mo.send(Server.marking.reword(id, 1, Edit.of("Don't delete it.", "Restore it."), true))
+    reword_correction(mo, id, 1, "Restore it.", marks_again: true)
     expect to_correct(ann) == ["#41"]
     _ = tick_first(ann)
-    events = ann.send(Server.conversations.history(conversation_id("#41"))).events
+    events = history_of(ann, "#41").events
     expect events.map(it => it.may_undo) == [true, false, true]
     expect ann.send(Server.corrections.undo(first)) fails e
       and e.message.contains("followed up again")
@@ -77,12 +77,6 @@ test "a helper can't open a conversation that she had no part in, but a maintain
 }
 
 // ## Striking out a use after a tick
-
-// Who made each of the follow-ups in #41, oldest first.
-fn followed_up_by(reader: TestClient) -> List<Text> {
-  events = reader.send(Server.conversations.history(conversation_id("#41"))).events
-  events.filter(it => it.what is :followed_up(_)).map(it => copy it.person)
-}
 
 test "striking out his last use undoes his tick, and he's told so" with test_tabs {
   play(() => {
@@ -140,10 +134,10 @@ test "his tick is undone even if it isn't the latest, and hers stays" {
     Scene { ann, bo, mo, id } = set_up_correction(bos: ["#41"])
     use_id = first_use(bo, "#41")
     _ = tick_first(bo)
-    _ = mo.send(Server.marking.reword(id, 1, Edit.of("Don't delete it.", "Don't delete it."), true))
+    mark_again(mo, id, 1)
     hers = tick_first(ann)
     _ = bo.send(Server.uses.strike_out(use_id))
-    expect followed_up_by(mo) == ["ann"]
+    expect follow_ups_in(mo, "#41") == ["ann: Don't delete it."]
     expect mo.send(Server.progress.overview()).waiting.is_empty()
     ann.send(Server.corrections.undo(hers))
     expect to_correct(ann) == ["#41"]
@@ -178,6 +172,6 @@ test "a tick that races with his striking out doesn't stand, whichever comes fir
       })
     })
 
-    expect followed_up_by(mo).is_empty() and to_correct(ann) == ["#41"]
+    expect follow_ups_in(mo, "#41").is_empty() and to_correct(ann) == ["#41"]
   })
 }

@@ -2,9 +2,9 @@ import calls { Edit, Seen }
 import server/scenarios { Checkpoint, checkpoint, last_as_reply, set_peer, wait }
 import ./corrections
 import ./helpers {
-  Scene, add_fixed_answer, ask_about, first_due, first_mark, hand_all, invited, mailed, new_helper,
-  new_maintainer, quiet_point, rewrite, send_to, set_up_correction, signed_in, take_back,
-  tick_first, withdraw_from,
+  Scene, add_fixed_answer, ask_about, first_due, hand_to, invited, mailed, mark_misleading,
+  new_helper, new_maintainer, quiet_point, remove_mark, reword_correction, rewrite, send_to,
+  set_up_correction, signed_in, tick_first, withdraw_from,
 }
 import ./main { play }
 import ./marking
@@ -43,9 +43,7 @@ test "rewording a correction sends mail only if the version is marked again" {
     marks_again = each(false, true)
     wait(1m)
     since = checkpoint()
-    _ = mo.send(
-      Server.marking.reword(id, 1, Edit.of("Don't delete it.", "Restore it."), marks_again)
-    )
+    reword_correction(mo, id, 1, "Restore it.", marks_again: marks_again)
     wait(1m)
     expect since.outgoing_calls("MAIL ann@example.com").is_empty() != marks_again
   })
@@ -61,15 +59,15 @@ test "a mail that was held up is skipped if her list has emptied, and otherwise 
 
     since = checkpoint()
     set_peer("smtp", :down)
-    take_back(mo, id, 1, "Don't.")
-    take_back(mo, other, 1, "That frees nothing.")
+    mark_misleading(mo, id, 1, "Don't.")
+    mark_misleading(mo, other, 1, "That frees nothing.")
     wait(1m)
     _ = tick_first(bo)
     match each(0..4) {
       0 => _ = tick_first(ann)
       1 => _ = mo.send(Server.corrections.follow_up(first_due(ann)))
       2 => _ = ann.send(Server.uses.strike_out(receipt.use_id))
-      else => mo.send(Server.marking.unmark(Seen.of(first_mark(mo, id))))
+      else => remove_mark(mo, id, 1)
     }
 
     set_peer("smtp", :ok)
@@ -87,7 +85,7 @@ test "she's still told if mail was down for days" {
     _ = send_to(ann, "#41", id)
     since = checkpoint()
     set_peer("smtp", :down)
-    take_back(mo, id, 1, "Don't.")
+    mark_misleading(mo, id, 1, "Don't.")
     wait(80h)
     set_peer("smtp", :ok)
     wait(30m)
@@ -103,7 +101,7 @@ test "a taker gets one mail, and then the mail for whatever the handover covers"
     _ = send_to(ann, "#41", other)
     _ = send_to(ann, "#42", id)
     var since = quiet_point()
-    hand_all(mo, "bo")
+    hand_to(mo, "bo")
     expect mailed(since) == ["bo"]
     mail = last_as_reply(since.outgoing_calls("MAIL bo@example.com"))
     expect mail.contains("You have 2 conversations")
@@ -114,12 +112,12 @@ test "a taker gets one mail, and then the mail for whatever the handover covers"
     _ = send_to(ann, "#43", id)
     _ = send_to(cy, "#41", other)
     since = checkpoint()
-    take_back(mo, other, 1, "That frees nothing.")
+    mark_misleading(mo, other, 1, "That frees nothing.")
     expect mailed(since) == ["bo", "cy"]
 
     _ = tick_first(bo)
     since = checkpoint()
-    _ = mo.send(Server.marking.reword(other, 1, Edit.of("That frees nothing.", "Nothing."), true))
+    reword_correction(mo, other, 1, "Nothing.", marks_again: true)
     expect mailed(since) == ["ann", "cy"]
   })
 }
@@ -157,7 +155,7 @@ test "a request's mail that was held up is skipped if no request counts, or he w
       0 => wait(80h)
       1 => withdraw_from(ann, "#41")
       2 => _ = tick_first(ann)
-      else => mo.send(Server.marking.unmark(Seen.of(first_mark(mo, id))))
+      else => remove_mark(mo, id, 1)
     }
 
     set_peer("smtp", :ok)

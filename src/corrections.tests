@@ -3,8 +3,8 @@ import tasks
 import test_tabs { css }
 import server/scenarios { TestClient, becomes_true, move_clock, wait }
 import ./helpers {
-  Scene, add_fixed_answer, first_due, new_helper, new_maintainer, send_to, set_up_correction,
-  take_back, tick_first, to_correct,
+  Scene, add_fixed_answer, first_due, mark_again, mark_misleading, new_helper, new_maintainer,
+  reword_correction, send_to, set_up_correction, tick_first, to_correct,
 }
 import ./main { play }
 import ./marking
@@ -41,7 +41,7 @@ test "a follow-up doesn't cover a version that's marked later" {
     _ = send_to(ann, "#41", other)
     _ = tick_first(ann)
     expect to_correct(ann).is_empty()
-    take_back(mo, other, 1, "That frees nothing.")
+    mark_misleading(mo, other, 1, "That frees nothing.")
     expect first_due(ann).value.corrections.map(it => copy it.text) == ["That frees nothing."]
   })
 }
@@ -86,11 +86,10 @@ test "a tick from an old screen doesn't clear a correction that wasn't on it" {
     other = add_fixed_answer(mo, "Full disk")
     _ = send_to(bo, "#41", other)
     seen = first_due(ann)
-    as_it_was: records.Correction = "Don't delete it."
     match each(0..4) {
-      0 => take_back(mo, other, 1, "That frees nothing.")
-      1 => _ = mo.send(Server.marking.reword(id, 1, Edit.of(as_it_was, "Restore it."), false))
-      2 => _ = mo.send(Server.marking.reword(id, 1, Edit.of(as_it_was, as_it_was), true))
+      0 => mark_misleading(mo, other, 1, "That frees nothing.")
+      1 => reword_correction(mo, id, 1, "Restore it.")
+      2 => mark_again(mo, id, 1)
       else => _ = send_to(bo, "#41", id)
     }
 
@@ -137,7 +136,7 @@ test "a use that races with its version's mark is listed, whichever comes first"
     id = add_fixed_answer(mo)
     simulate(only: [], () => {
       _ = tasks.map_index(2, i => {
-        if i == 0 { _ = send_to(ann, "#41", id) } else { take_back(mo, id, 1, "Don't.") }
+        if i == 0 { _ = send_to(ann, "#41", id) } else { mark_misleading(mo, id, 1, "Don't.") }
       })
     })
 
@@ -203,8 +202,8 @@ test "she's shown the corrections for what others sent too, and copies each once
     Scene { ann, bo, mo, .. } = set_up_correction()
     (disk, memory) = (add_fixed_answer(mo, "Full disk"), add_fixed_answer(mo, "No memory"))
     for id in [copy disk, copy memory] { _ = send_to(bo, "#41", id) }
-    take_back(mo, disk, 1, "That frees nothing.")
-    take_back(mo, memory, 1, "That frees nothing.")
+    mark_misleading(mo, disk, 1, "That frees nothing.")
+    mark_misleading(mo, memory, 1, "That frees nothing.")
     wait(3h)
     tab = ann.open_tab("/corrections")
     expect tab.texts(css(".source")) == [
@@ -223,7 +222,7 @@ test "a tick is stopped once if a correction arrived while her list was open" wi
     other = add_fixed_answer(mo, "Full disk")
     _ = send_to(ann, "#41", other)
     tab = ann.open_tab("/corrections")
-    take_back(mo, other, 1, "That frees nothing.")
+    mark_misleading(mo, other, 1, "That frees nothing.")
     expect becomes_true(15s, () => tab.count(css(".correction")) == 2)
     tab.click("I've followed up in #41")
     expect tab.has_text(css("body"), "has changed since") and to_correct(ann) == ["#41"]

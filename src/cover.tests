@@ -1,14 +1,13 @@
 import calls { Seen }
 import test_tabs { BrowserTab, css }
 import server/scenarios { Reply, TestClient }
-import ./conversations
 import ./corrections
 import ./helpers {
-  Scene, ask_about, ask_by_form, first_mark, hand_all, mailed, quiet_point, seen_handover, send_to,
-  set_up_correction, take_41_back, take_back, tick_first, to_correct, withdraw_from,
+  Scene, ask_about, ask_by_form, hand_to, history_of, mailed, mark_misleading, quiet_point,
+  remove_mark, seen_handover, send_to, set_up_correction, take_handover_back, tick_first,
+  to_correct, withdraw_from,
 }
 import ./main { play }
-import ./marking
 import ./references { conversation_id }
 
 with scenarios
@@ -79,11 +78,11 @@ test "she can only ask about a conversation that's on her list" {
       expect ask_about(person, "#41") fails e and e.kind is :forbidden
     }
 
-    hand_all(mo, "bo")
+    hand_to(mo, "bo")
     expect ask_about(ann, "#41") fails e and e.kind is :forbidden
     ask_about(bo, "#41", "I'm away")
     expect requests_of(bo) == ["I'm away"]
-    expect ann.send(Server.conversations.history(conversation_id("#41"))).to_do is some(item)
+    expect history_of(ann, "#41").to_do is some(item)
       and not item.is_on_list
       and item.request is none
   })
@@ -99,14 +98,14 @@ test "a handover or a follow-up ends a request, unless the follow-up is undone" 
     ann.send(Server.corrections.undo(tick))
     expect requests_of(ann) == ["The thread is locked"]
 
-    mo.send(Server.marking.unmark(Seen.of(first_mark(mo, id))))
-    take_back(mo, id, 1, "Don't, after all.")
+    remove_mark(mo, id, 1)
+    mark_misleading(mo, id, 1, "Don't, after all.")
     expect requests_of(ann) == ["The thread is locked"]
 
-    hand_all(mo, "ann")
+    hand_to(mo, "ann")
     expect requests_of(ann).is_empty()
     ask_about(ann, "#41", "It's still locked")
-    take_41_back(mo, seen_handover(mo))
+    take_handover_back(mo, "#41", seen_handover(mo, "#41"))
     expect requests_of(ann) == ["It's still locked"]
   })
 }

@@ -6,12 +6,12 @@ import ./account
 import ./conversations
 import ./corrections
 import ./helpers {
-  Scene, add_fixed_answer, ask_about, ask_by_form, choose_all, first_due, first_mark, first_use,
-  hand_all, id_of, invited, joined, mailed, new_helper, new_maintainer, quiet_point, seen_handover,
-  send_to, set_up_correction, signed_in, take_41_back, take_back, tick_first, to_correct,
+  Scene, add_fixed_answer, ask_about, ask_by_form, choose_all, first_due, first_use, hand_to,
+  history_of, id_of, invited, joined, mailed, mark_again, mark_misleading, new_helper,
+  new_maintainer, quiet_point, remove_mark, seen_handover, send_to, set_up_correction, signed_in,
+  take_handover_back, tick_first, to_correct,
 }
 import ./main { play }
-import ./marking
 import ./people
 import ./progress
 import ./references { conversation_id }
@@ -21,8 +21,7 @@ with scenarios
 
 // The reference that she sees a conversation by, or none if she can't read its history.
 fn known_as(person: TestClient, reference: Str) -> Text? {
-  opening = Server.conversations.history(conversation_id(reference))
-  history = person.send(opening) catch e {
+  history = history_of(person, reference) catch e {
     expect e.kind is :not_found
     return none
   }
@@ -36,8 +35,8 @@ test "a handover covers what was sent before it, until the next follow-up" {
     cy = new_helper("cy")
     other = add_fixed_answer(mo, "Full disk")
     _ = send_to(ann, "#41", other)
-    hand_all(mo, "bo")
-    take_back(mo, other, 1, "That frees nothing.")
+    hand_to(mo, "bo")
+    mark_misleading(mo, other, 1, "That frees nothing.")
     earlier = first_due(bo)
     expect earlier.value.corrections.map(it => "{it.sendings[0].sender}: {it.text}")
       == ["ann: Don't delete it.", "ann: That frees nothing."]
@@ -50,8 +49,7 @@ test "a handover covers what was sent before it, until the next follow-up" {
     _ = tick_first(bo)
     expect to_correct(cy).is_empty() and to_correct(bo).is_empty()
 
-    words: records.Correction = "That frees nothing."
-    _ = mo.send(Server.marking.reword(other, 1, Edit.of(words, words), true))
+    mark_again(mo, other, 1)
     expect to_correct(ann) == ["#41"] and to_correct(bo).is_empty() and to_correct(cy).is_empty()
     expect bo.send(Server.corrections.follow_up(first_due(ann))) fails e and e.kind is :forbidden
   })
@@ -69,7 +67,7 @@ test "a handover is refused whole if one conversation has moved on" {
     expect to_correct(ann) == ["#41"] and mailed(since).is_empty()
 
     alone = choose_all(mo)
-    hand_all(new_maintainer("mel"), "cy")
+    hand_to(new_maintainer("mel"), "cy")
     expect mo.send(Server.handovers.hand_over(alone, bo_id)) fails e
       and e.message.contains("#41 has been handed over or taken back")
     expect to_correct(cy) == ["#41"] and known_as(bo, "#41") is none and known_as(bo, "#42") is none
@@ -82,14 +80,14 @@ test "only a maintainer hands over, and only to someone who is active" {
     (bo_id, _) = (id_of(mo, "bo"), joined("new"))
     mo.send(Server.people.set_disabled(bo_id, true))
     mo.send(Server.people.invite("cy", "cy@example.com", :helper))
-    for name in ["new", "bo", "cy"] { expect hand_all(mo, name) fails e and e.kind is :invalid }
+    for name in ["new", "bo", "cy"] { expect hand_to(mo, name) fails e and e.kind is :invalid }
     chosen = choose_all(mo)
     expect mo.send(Server.handovers.hand_over(chosen, "nobody")) fails e and e.kind is :invalid
     expect mo.send(Server.handovers.hand_over([], id_of(mo, "mo"))) fails e and e.kind is :invalid
     expect ann.send(Server.handovers.hand_over(chosen, id_of(mo, "mo"))) fails e
       and e.kind is :forbidden
     expect to_correct(ann) == ["#41"]
-    hand_all(mo, "mo")
+    hand_to(mo, "mo")
     expect to_correct(ann).is_empty() and to_correct(mo) == ["#41"]
   })
 }
@@ -111,7 +109,7 @@ test "a taker sees the reference that the maintainer saw, unless she has typed h
     mo.send(Server.handovers.hand_over([copy row.choice], cy_id))
     expect to_correct(cy) == [anns_link] and known_as(cy, bos_link) == anns_link
 
-    mo.send(Server.handovers.hand_over([copy choose_all(mo)[1]], id_of(mo, "bo")))
+    hand_to(mo, "bo", only: [anns_link])
     expect to_correct(bo) == [bos_link] and to_correct(cy).is_empty()
     expect known_as(cy, bos_link) == anns_link
   })
@@ -123,9 +121,9 @@ test "a taker who is handed it again sees what the maintainer saw that time" {
     cy = new_helper("cy")
     anns_use = send_to(ann, anns_link, id).use_id
     _ = send_to(bo, bos_link, id)
-    hand_all(mo, "cy")
+    hand_to(mo, "cy")
     _ = ann.send(Server.uses.strike_out(anns_use))
-    hand_all(mo, "cy")
+    hand_to(mo, "cy")
     expect to_correct(cy) == ["#41", bos_link]
   })
 }
@@ -133,7 +131,7 @@ test "a taker who is handed it again sees what the maintainer saw that time" {
 test "a taker's tick goes with her last use there, and the handover is back" {
   play(() => {
     Scene { ann, bo, mo, id } = set_up_correction()
-    hand_all(mo, "bo")
+    hand_to(mo, "bo")
     _ = tick_first(bo)
     expect bo.send(Server.uses.strike_out(send_to(bo, "#41", id, 2).use_id))
     expect to_correct(bo) == ["#41"] and to_correct(ann).is_empty()
@@ -150,7 +148,7 @@ test "being the taker doesn't save an earlier tick from a strike-out" {
     bos_use = send_to(bo, "#41", id).use_id
     _ = tick_first(bo)
     _ = send_to(ann, "#41", id)
-    hand_all(mo, "bo")
+    hand_to(mo, "bo")
     expect bo.send(Server.uses.strike_out(bos_use))
     expect first_due(bo).value.corrections[0].sendings.size == 2
   })
@@ -187,13 +185,13 @@ test "a maintainer takes a handover back, and the history has both" with test_ta
   play(() => {
     Scene { ann, bo, mo, id } = set_up_correction()
     cy = new_helper("cy")
-    hand_all(mo, "bo")
+    hand_to(mo, "bo")
     _ = send_to(cy, "#41", id)
     expect bo.open_tab("/corrections").texts(css(".handed")) == ["Handed over to you by mo"]
     anns = ann.open_tab("/conversations/{conversation_id("#41")}")
     expect anns.texts(css(".handover")) == ["This has been handed to bo, until the next follow-up."]
     expect anns.count(css(".handed")) == 0
-    expect take_41_back(bo, seen_handover(mo)) fails e and e.kind is :forbidden
+    expect take_handover_back(bo, "#41", seen_handover(mo, "#41")) fails e and e.kind is :forbidden
 
     tab = new_maintainer("mel").open_tab("/conversations/{conversation_id("#41")}")
     since = quiet_point()
@@ -216,13 +214,13 @@ test "an old screen doesn't take back a newer handover, or hand over what was ta
     Scene { ann, bo, mo, .. } = set_up_correction()
     bo_id = id_of(mo, "bo")
     untouched = choose_all(mo)
-    hand_all(mo, "bo")
-    first = seen_handover(mo)
-    hand_all(mo, "bo")
-    expect take_41_back(mo, first) fails e and e.message.contains("handed over again")
-    (second, handed) = (seen_handover(mo), choose_all(mo))
-    take_41_back(mo, second)
-    expect take_41_back(mo, second) fails e and e.message.contains("already ended")
+    hand_to(mo, "bo")
+    first = seen_handover(mo, "#41")
+    hand_to(mo, "bo")
+    expect take_handover_back(mo, "#41", first) fails e and e.message.contains("handed over again")
+    (second, handed) = (seen_handover(mo, "#41"), choose_all(mo))
+    take_handover_back(mo, "#41", second)
+    expect take_handover_back(mo, "#41", second) fails e and e.message.contains("already ended")
     for chosen in [untouched, handed] {
       expect mo.send(Server.handovers.hand_over(chosen, bo_id)) fails e and e.code == "out_of_date"
     }
@@ -235,12 +233,12 @@ test "undoing a follow-up doesn't bring back a handover that was replaced since"
   play(() => {
     Scene { ann, bo, mo, id } = set_up_correction()
     cy = new_helper("cy")
-    hand_all(mo, "bo")
+    hand_to(mo, "bo")
     tick = tick_first(bo)
     _ = send_to(ann, "#41", id)
-    hand_all(mo, "cy")
+    hand_to(mo, "cy")
     takes_back = each(false, true)
-    if takes_back { take_41_back(mo, seen_handover(mo)) }
+    if takes_back { take_handover_back(mo, "#41", seen_handover(mo, "#41")) }
     bo.send(Server.corrections.undo(tick))
     expect to_correct(bo).is_empty()
     expect to_correct(cy).is_empty() == takes_back and to_correct(ann).is_empty() != takes_back
@@ -251,10 +249,10 @@ test "a handover lasts while nothing needs correcting, and can be taken back the
   play(() => {
     Scene { ann, bo, mo, id } = set_up_correction()
     takes_back = each(false, true)
-    hand_all(mo, "bo")
-    mo.send(Server.marking.unmark(Seen.of(first_mark(mo, id))))
-    if takes_back { take_41_back(mo, seen_handover(mo)) }
-    take_back(mo, id, 1, "Don't, after all.")
+    hand_to(mo, "bo")
+    remove_mark(mo, id, 1)
+    if takes_back { take_handover_back(mo, "#41", seen_handover(mo, "#41")) }
+    mark_misleading(mo, id, 1, "Don't, after all.")
     expect to_correct(bo).is_empty() == takes_back and to_correct(ann).is_empty() != takes_back
   })
 }
@@ -342,7 +340,7 @@ test "a sender's undone tick ends neither the handover nor the taker's request" 
     Scene { ann, bo, mo, .. } = set_up_correction()
     cy = new_helper("cy")
     mel = new_maintainer("mel")
-    hand_all(mo, "bo")
+    hand_to(mo, "bo")
     ask_about(bo, "#41", "I'm away")
     ticking = Server.corrections.follow_up(first_due(bo))
     tab = ann.open_tab("/conversations/{conversation_id("#41")}")
@@ -354,11 +352,11 @@ test "a sender's undone tick ends neither the handover nor the taker's request" 
       and needing_someone(mo) == ["#41"]
     expect mo.open_tab("/progress").texts(css("td .correctors")) == ["bo Asked for cover: I'm away"]
 
-    hand_all(mo, "cy")
+    hand_to(mo, "cy")
     expect known_as(bo, "#41") == "#41"
     expect bo.send(ticking) fails e and e.kind is :forbidden
     since = quiet_point()
-    take_41_back(mel, seen_handover(mel))
+    take_handover_back(mel, "#41", seen_handover(mel, "#41"))
     expect to_correct(ann) == ["#41"] and to_correct(bo).is_empty() and to_correct(cy).is_empty()
     expect mailed(since) == ["ann"] and needing_someone(mo).is_empty()
     expect cy.send(ticking) fails e and e.kind is :forbidden
@@ -368,10 +366,10 @@ test "a sender's undone tick ends neither the handover nor the taker's request" 
 test "a taker's card opens the link that the maintainer saw" with test_tabs {
   play(() => {
     Scene { ann, bo, mo, id } = set_up_correction()
-    (cy, cy_id) = invited("cy")
+    cy = new_helper("cy")
     _ = send_to(ann, anns_link, id)
     _ = send_to(bo, bos_link, id)
-    mo.send(Server.handovers.hand_over([copy choose_all(mo)[1]], cy_id))
+    hand_to(mo, "cy", only: [anns_link])
     tab = cy.open_tab("/corrections")
     expect tab.attribute("Open the conversation", "href") == anns_link
     tab.click("Send the fixed answer too")
@@ -382,7 +380,7 @@ test "a taker's card opens the link that the maintainer saw" with test_tabs {
 test "a handover and a request are as they were after a restart" {
   play(() => {
     Scene { ann, bo, mo, .. } = set_up_correction()
-    hand_all(mo, "bo")
+    hand_to(mo, "bo")
     ask_about(bo, "#41")
     opening = Server.conversations.history(conversation_id("#41"))
     (list, overview, history) =
@@ -404,6 +402,6 @@ test "a handover is saved whole and once, even if the server crashes or its disk
     _ = simulate(() => same_call.post_call(handing))
     same_call.send(handing)
     expect to_correct(bo) == ["#41", "#42"]
-    expect bo.send(Server.conversations.history(conversation_id("#42"))).events.size == 2
+    expect history_of(bo, "#42").events.size == 2
   })
 }

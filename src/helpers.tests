@@ -11,7 +11,7 @@ import server/scenarios {
 import ../share/joining { anyone_may_join }
 import ./account
 import ./answers { ShownMark }
-import ./conversations
+import ./conversations { History }
 import ./corrections { Due }
 import ./cover { Reason }
 import ./handovers { Choice }
@@ -130,12 +130,34 @@ pub fn add_fixed_answer(maintainer: TestClient, title: Title = "Slow build") -> 
   id
 }
 
-pub fn take_back(maintainer: TestClient, id: Str, number: Int, correction: Correction) {
+pub fn mark_misleading(maintainer: TestClient, id: Str, number: Int, correction: Correction) {
   maintainer.send(Server.marking.mark(id, [number], correction))
 }
 
-pub fn first_mark(reader: TestClient, id: Str) -> ShownMark {
-  copy reader.send(Server.answers.one(id)).versions[0].mark else panic("it isn't marked")
+pub fn mark_on(reader: TestClient, id: Str, number: Int) -> ShownMark {
+  copy reader.send(Server.answers.one(id)).versions[number - 1].mark else panic("it isn't marked")
+}
+
+pub fn reword_correction(
+  maintainer: TestClient,
+  id: Str,
+  number: Int,
+  correction: Correction,
+  marks_again: Bool = false,
+) {
+  change = Edit.of(mark_on(maintainer, id, number).correction, correction)
+  saved = maintainer.send(Server.marking.reword(id, number, change, marks_again))
+  expect saved == correction
+}
+
+// The correction keeps its words.
+pub fn mark_again(maintainer: TestClient, id: Str, number: Int) {
+  correction = mark_on(maintainer, id, number).correction
+  reword_correction(maintainer, id, number, correction, marks_again: true)
+}
+
+pub fn remove_mark(maintainer: TestClient, id: Str, number: Int) {
+  maintainer.send(Server.marking.unmark(Seen.of(mark_on(maintainer, id, number))))
 }
 
 // ## Uses and ticks
@@ -149,9 +171,13 @@ pub fn send_to(
   person.send(Server.uses.record(answer_id, number, reference))
 }
 
+pub fn history_of(reader: TestClient, reference: Str) -> History {
+  reader.send(Server.conversations.history(conversation_id(reference)))
+}
+
 // The id of her first use there that she could still strike out.
 pub fn first_use(person: TestClient, reference: Str) -> Text {
-  events = person.send(Server.conversations.history(conversation_id(reference))).events
+  events = history_of(person, reference).events
   copy (events.first_where(it => it.what is :sent(_) and it.may_undo) else panic("she has none")).id
 }
 
@@ -165,6 +191,14 @@ pub fn first_due(person: TestClient) -> Seen<Due> {
 
 pub fn tick_first(person: TestClient) -> Text {
   person.send(Server.corrections.follow_up(first_due(person)))
+}
+
+// Who made each of a conversation's follow-ups, and with what corrections, oldest first.
+pub fn follow_ups_in(reader: TestClient, reference: Str) -> List<Text> {
+  history_of(reader, reference).events.filter_map(event => match event.what {
+    :followed_up(texts) => some("{event.person}: {texts.join(" ")}")
+    else => none
+  })
 }
 
 // ## Cover and handovers
@@ -188,18 +222,24 @@ pub fn choose_all(maintainer: TestClient) -> List<Choice> {
   maintainer.send(Server.progress.overview()).waiting.map(it => copy it.choice)
 }
 
-pub fn hand_all(maintainer: TestClient, name: Str) {
-  maintainer.send(Server.handovers.hand_over(choose_all(maintainer), id_of(maintainer, name)))
+// Hands over the conversations with these references, or else all that are waiting.
+pub fn hand_to(maintainer: TestClient, name: Str, only: List<Text>? = none) {
+  var chosen = choose_all(maintainer)
+  if only is some(wanted) {
+    chosen.retain(it => wanted.any(reference => conversation_id(reference) == it.conversation_id))
+    expect chosen.size == wanted.size
+  }
+
+  maintainer.send(Server.handovers.hand_over(chosen, id_of(maintainer, name)))
 }
 
-// The handover on the maintainer's screen of #41.
-pub fn seen_handover(maintainer: TestClient) -> Seen<Int> {
-  history = maintainer.send(Server.conversations.history(conversation_id("#41")))
-  Seen.of(history.handover?.step else panic("no handover lasts"))
+// The handover on the maintainer's screen of a conversation.
+pub fn seen_handover(maintainer: TestClient, reference: Str) -> Seen<Int> {
+  Seen.of(history_of(maintainer, reference).handover?.step else panic("no handover lasts"))
 }
 
-pub fn take_41_back(person: TestClient, seen: Seen<Int>) {
-  person.send(Server.handovers.take_back(conversation_id("#41"), seen))
+pub fn take_handover_back(person: TestClient, reference: Str, seen: Seen<Int>) {
+  person.send(Server.handovers.take_back(conversation_id(reference), seen))
 }
 
 // ## The scene that most tests begin with
@@ -214,6 +254,6 @@ pub fn set_up_correction(anns: [Reference] = ["#41"], bos: [Reference] = []) -> 
   id = add_fixed_answer(mo)
   for reference in anns { _ = send_to(ann, reference, id) }
   for reference in bos { _ = send_to(bo, reference, id) }
-  take_back(mo, id, 1, "Don't delete it.")
+  mark_misleading(mo, id, 1, "Don't delete it.")
   Scene { ann, bo, mo, id }
 }

@@ -1,8 +1,9 @@
 import test_tabs { BrowserTab, css }
 import server/scenarios { TestClient, becomes_true, checkpoint, move_clock, wait }
 import ./helpers {
-  Scene, add_answer, add_fixed_answer, first_mark, new_helper, new_maintainer, rewrite, send_to,
-  set_up_correction, take_back, tick_first, to_correct,
+  Scene, add_answer, add_fixed_answer, mark_again, mark_misleading, mark_on, new_helper,
+  new_maintainer, remove_mark, reword_correction, rewrite, send_to, set_up_correction, tick_first,
+  to_correct,
 }
 import ./main { play }
 import ./writing { Content }
@@ -26,17 +27,16 @@ test "a helper can't take anything back, even her own answer" {
   play(() => {
     (ann, mo) = (new_helper("ann"), new_maintainer("mo"))
     id = add_fixed_answer(ann)
-    expect take_back(ann, id, 1, "Don't.") fails e and e.message == "Only a maintainer can do that."
+    expect mark_misleading(ann, id, 1, "Don't.") fails e
+      and e.message == "Only a maintainer can do that."
     saved = ann.send(Server.writing.content_to_fix(id))
     fix = Edit.of(saved, Content { ..saved, text: "Upgrade." })
     expect ann.send(Server.writing.revise(id, fix, "", [1], "Don't.")) fails e
       and e.kind is :forbidden
 
-    take_back(mo, id, 1, "Don't.")
-    expect ann.send(Server.marking.reword(id, 1, Edit.of("Don't.", "Do."), false)) fails e
-      and e.kind is :forbidden
-    expect ann.send(Server.marking.unmark(Seen.of(first_mark(ann, id)))) fails e
-      and e.kind is :forbidden
+    mark_misleading(mo, id, 1, "Don't.")
+    expect reword_correction(ann, id, 1, "Do.") fails e and e.kind is :forbidden
+    expect remove_mark(ann, id, 1) fails e and e.kind is :forbidden
     expect ann.send(Server.marking.set_retired(id, Seen.of(2), true)) fails e
       and e.kind is :forbidden
     expect corrections(ann, id) == ["Don't.", ""]
@@ -52,7 +52,7 @@ test "the current version can only be misleading while its answer is retired" {
     expect corrections(mo, id) == ["", ""]
 
     mo.send(Server.marking.set_retired(id, Seen.of(2), true))
-    take_back(mo, id, 2, "Don't.")
+    mark_misleading(mo, id, 2, "Don't.")
     expect mo.send(Server.marking.set_retired(id, Seen.of(2), false)) fails e
       and e.message.contains("can't offer")
     rewrite(mo, id, "Upgrade.")
@@ -66,7 +66,7 @@ test "misleading words can't come back as a new version" {
   play(() => {
     (ann, mo) = (new_helper("ann"), new_maintainer("mo"))
     id = add_fixed_answer(ann)
-    take_back(mo, id, 1, "Don't.")
+    mark_misleading(mo, id, 1, "Don't.")
     expect rewrite(ann, id, each("Delete the cache.\n", "\u{a0}Delete the cache.")) fails e
       and e.message.contains("same words as version 1")
   })
@@ -76,10 +76,11 @@ test "a maintainer on an old screen doesn't overwrite or remove another's correc
   play(() => {
     (mo, mel) = (new_maintainer("mo"), new_maintainer("mel"))
     id = add_fixed_answer(mo)
-    take_back(mel, id, 1, "Don't.")
-    expect take_back(mo, id, 1, "Never.") fails e and e.message.contains("already been marked")
-    seen = first_mark(mo, id)
-    _ = mel.send(Server.marking.reword(id, 1, Edit.of("Don't.", "It loses data."), false))
+    mark_misleading(mel, id, 1, "Don't.")
+    expect mark_misleading(mo, id, 1, "Never.") fails e
+      and e.message.contains("already been marked")
+    seen = mark_on(mo, id, 1)
+    reword_correction(mel, id, 1, "It loses data.")
     expect mo.send(Server.marking.unmark(Seen.of(seen))) fails e and e.code == "changed_elsewhere"
     expect corrections(mo, id) == ["It loses data.", ""]
   })
@@ -90,9 +91,9 @@ test "an old screen doesn't remove a mark that was made again, even if the clock
     (mo, mel) = (new_maintainer("mo"), new_maintainer("mel"))
     id = add_fixed_answer(mo)
     move_clock(-30s)
-    take_back(mel, id, 1, "Don't.")
-    unmarking = Server.marking.unmark(Seen.of(first_mark(mo, id)))
-    _ = mel.send(Server.marking.reword(id, 1, Edit.of("Don't.", "Don't."), true))
+    mark_misleading(mel, id, 1, "Don't.")
+    unmarking = Server.marking.unmark(Seen.of(mark_on(mo, id, 1)))
+    mark_again(mel, id, 1)
     expect mo.send(unmarking) fails e and e.code == "changed_elsewhere"
   })
 }
@@ -166,7 +167,7 @@ test "a use that a mark overtakes is recorded, but she's warned and nothing is c
     tab.set_network(:late_request(2s))
     tab.click("Record and copy")
     rewrite(mo, id, "Prune the cache.")
-    take_back(mo, id, 1, "Don't.")
+    mark_misleading(mo, id, 1, "Don't.")
     expect becomes_true(10s, () => tab.has_text(css("article"), "now on your list to correct"))
     expect tab.copied() is none
     expect tab.texts(css(".reach")) == ["Sent to 0 conversations", "Sent to 1 conversation"]
@@ -202,7 +203,7 @@ test "text is only handed out while it may be sent, whenever that changes" with 
       }
 
       if now == changes_at {
-        if is_marked { take_back(mo, id, 1, "Don't.") }
+        if is_marked { mark_misleading(mo, id, 1, "Don't.") }
         mo.send(Server.marking.set_retired(id, Seen.of(2), is_retired))
       }
 
@@ -247,7 +248,8 @@ test "words that are on offer can only be marked along with a fix" with test_tab
   play(() => {
     mo = new_maintainer("mo")
     id = add_versions(mo, ["Delete the cache.", "Wait.", "Delete the cache."])
-    expect take_back(mo, id, 1, "Don't.") fails e and e.message.contains("same words as version 1")
+    expect mark_misleading(mo, id, 1, "Don't.") fails e
+      and e.message.contains("same words as version 1")
     expect corrections(mo, id) == ["", "", ""]
 
     tab = mo.open_tab("/answers/{id}/fix")
@@ -267,20 +269,17 @@ test "a version that's already marked keeps its mark, and reopens nothing" with 
     (ann, mo) = (new_helper("ann"), new_maintainer("mo"))
     id = add_versions(mo, ["Delete it.", "\u{a0}Delete it.", "Delete it. ", "delete it."])
     _ = send_to(ann, "#41", id)
-    take_back(mo, id, 3, "Don't.")
+    mark_misleading(mo, id, 3, "Don't.")
     expect corrections(mo, id) == ["Don't.", "Don't.", "Don't.", ""]
     _ = tick_first(ann)
-    for version in mo.send(Server.answers.one(id)).versions[1..3] {
-      mo.send(Server.marking.unmark(Seen.of(version.mark else panic("it isn't marked"))))
-    }
-
+    for number in 2..=3 { remove_mark(mo, id, number) }
     wait(1m)
-    (was, since) = (first_mark(mo, id), checkpoint())
+    (was, since) = (mark_on(mo, id, 1), checkpoint())
     expect mo.open_tab("/answers/{id}/fix").texts(css("fieldset p"))
       == ["Versions 2 and 3 have the same words, so they're marked together."]
-    take_back(mo, id, 2, "Never.")
+    mark_misleading(mo, id, 2, "Never.")
     wait(1m)
-    expect corrections(mo, id) == ["Don't.", "Never.", "Never.", ""] and first_mark(mo, id) == was
+    expect corrections(mo, id) == ["Don't.", "Never.", "Never.", ""] and mark_on(mo, id, 1) == was
     expect to_correct(ann).is_empty() and since.outgoing_calls("MAIL ann@example.com").is_empty()
   })
 }
@@ -348,9 +347,9 @@ test "the credits follow any two edits, whether they reword it, mark it again or
       (copy mo, "mo, Mar 1, 2027, 11:00 AM"),
     ] {
       (rewords, marks_again) = (each(false, true), each(false, true))
-      typed: Correction = if rewords { "Again: {words}" } else { copy words }
+      if rewords { words = "Again: {words}" }
       wait(1h)
-      words = editor.send(Server.marking.reword(id, 1, Edit.of(words, typed), marks_again))
+      reword_correction(editor, id, 1, words, marks_again: marks_again)
       if rewords { worded = "Reworded by {stamp}" }
       if marks_again { marked = stamp }
       has_two_lines = has_two_lines or rewords or marks_again
@@ -383,7 +382,7 @@ test "before a correction is changed, he's told which other versions keep it" wi
     mo = new_maintainer("mo")
     id = add_versions(mo, ["One.", "Two.", "Three.", "Four.", "Five."])
     mo.send(Server.marking.mark(id, [1, 2, 3], "Run reset --hard"))
-    take_back(mo, id, 4, "Ignore that.")
+    mark_misleading(mo, id, 4, "Ignore that.")
     tab = mo.open_tab("/answers/{id}?version=4")
     expect told_of_others(tab) == ""
     tab.click("Read version 2")
@@ -411,10 +410,10 @@ test "he's told of just the answer's other versions that have those words" (mark
     with test_tabs {
   play(() => {
     mo = new_maintainer("mo")
-    take_back(mo, add_fixed_answer(mo, "Full disk"), 1, "Run stash")
+    mark_misleading(mo, add_fixed_answer(mo, "Full disk"), 1, "Run stash")
     id = add_versions(mo, List.filled_by(marks.size + 1, i => "Try {i}."))
     for i, mark in marks {
-      if mark is some(advice) { take_back(mo, id, i + 1, advice.text) }
+      if mark is some(advice) { mark_misleading(mo, id, i + 1, advice.text) }
     }
 
     tab = mo.open_tab("/answers/{id}")

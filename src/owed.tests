@@ -10,7 +10,7 @@ import ./conversations
 import ./corrections { Due }
 import ./cover { Reason }
 import ./handovers { Choice }
-import ./helpers { add_answer, invited, send_to }
+import ./helpers { add_answer, invited, mark_on, send_to }
 import ./main { play }
 import ./marking { Correction }
 import ./progress

@@ -4,8 +4,8 @@ import server/scenarios { becomes_true, wait }
 import ./account
 import ./corrections
 import ./helpers {
-  Scene, add_fixed_answer, ask_about, hand_all, id_of, invited, new_helper, new_maintainer, send_to,
-  set_up_correction, signed_in, take_back, tick_first, to_correct, withdraw_from,
+  Scene, add_fixed_answer, ask_about, hand_to, id_of, invited, mark_misleading, new_helper,
+  new_maintainer, send_to, set_up_correction, signed_in, tick_first, to_correct, withdraw_from,
 }
 import ./main { play }
 import ./people
@@ -24,8 +24,8 @@ test "the figures count conversations, and not uses" {
     _ = send_to(ann, "#43", disk, 2)
     _ = send_to(bo, "#44", id, 2)
     wait(3h)
-    take_back(mo, disk, 1, "That frees nothing.")
-    take_back(mo, unused, 1, "That's not it.")
+    mark_misleading(mo, disk, 1, "That frees nothing.")
+    mark_misleading(mo, unused, 1, "That's not it.")
     wait(2h)
 
     tab = mo.open_tab("/progress")
@@ -45,7 +45,7 @@ test "a maintainer follows up for a helper who has left" {
     id = add_fixed_answer(mo)
     _ = send_to(ann, "#41", id)
     mo.send(Server.people.set_disabled(ann_id, true))
-    take_back(mo, id, 1, "Don't.")
+    mark_misleading(mo, id, 1, "Don't.")
     tab = mo.open_tab("/progress")
     tab.click("#41")
     tab.click("I've followed up in #41")
@@ -171,7 +171,7 @@ test "his save is refused if what he chose has moved on, even though his screen 
     expect tab.texts(css("td a")) == ["#41"] and to_correct(ann) == ["#41"]
 
     tab.click("Select #41")
-    hand_all(new_maintainer("mel"), "cy")
+    hand_to(new_maintainer("mel"), "cy")
     expect becomes_true(15s, () => tab.texts(css("td .correctors")) == ["cy"])
     tab.click("Hand over 1 conversation")
     expect tab.has_text(css("body"), "#41 has been handed over or taken back since you chose it.")

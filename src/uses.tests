@@ -2,7 +2,9 @@ import test_tabs { BrowserTab, css }
 import extra/data_table { Query }
 import server/scenarios { TestClient, kill, start, wait }
 import ./answers
-import ./helpers { add_answer, new_helper, new_maintainer, rewrite, send_to, take_back, to_correct }
+import ./helpers {
+  add_answer, mark_misleading, new_helper, new_maintainer, rewrite, send_to, to_correct,
+}
 import ./library
 import ./main { play }
 import ./use_log
@@ -164,7 +166,7 @@ test "she's warned of the version that was recorded, and keeps what she has type
     with test_tabs {
   play(() => {
     (tab, ann, mo, id) = move_during_a_slow_save()
-    take_back(mo, id, 1, "Don't.")
+    mark_misleading(mo, id, 1, "Don't.")
     tab.type("Where are you sending it?", "#42")
     wait(20s)
     expect tab.is_visible(
