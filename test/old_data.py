@@ -10,55 +10,10 @@ no sender was saved.
 """
 import contextlib
 import gzip
-import http.client
-import json
-import os
 import pathlib
-import subprocess
 import tempfile
-import time
-import uuid
 
-PORT = int(os.environ["PORT"])
-
-
-@contextlib.contextmanager
-def running(data):
-    server = subprocess.Popen([os.environ["PROGRAM"]], env=os.environ | {"DATA": data})
-    try:
-        yield
-    finally:
-        server.terminate()
-        server.wait()
-
-
-def connect():
-    for _ in range(300):
-        try:
-            connection = http.client.HTTPConnection("127.0.0.1", PORT, timeout=60)
-            connection.connect()
-            return connection
-        except ConnectionRefusedError:
-            time.sleep(0.1)
-    raise SystemExit("the server didn't start")
-
-
-def call(headers, path, **arguments):
-    with contextlib.closing(connect()) as connection:
-        key = {"idempotency-key": uuid.uuid4().hex}
-        connection.request("POST", f"/_calls/{path}", json.dumps(arguments), headers | key)
-        reply = connection.getresponse()
-        body = reply.read()
-    assert reply.status == 200, (path, reply.status, body)
-    if cookie := reply.getheader("set-cookie"):
-        headers["cookie"] = cookie.split(";")[0]
-    return json.loads(body)
-
-
-def signed_in(name):
-    headers = {"content-type": "application/json", "origin": f"http://127.0.0.1:{PORT}"}
-    call(headers, "account/sign_in", email=f"{name}@example.com", password="a-password")
-    return headers
+from built_server import call, running, signed_in
 
 
 def list_of(person):
@@ -80,7 +35,7 @@ def unpacked(folder):
 
 
 with unpacked("old_data") as data:
-    with running(data):
+    with running(DATA=data):
         admin, ann, bo = signed_in("admin"), signed_in("ann"), signed_in("bo")
         assert (list_of(ann), list_of(bo)) == (["#41"], ["#41", "#42"])
         overview = call(admin, "progress/overview")
@@ -91,10 +46,10 @@ with unpacked("old_data") as data:
         assert (list_of(ann), list_of(bo)) == (["#41", "#42"], ["#41"])
         before = screens(row["conversation_id"])
 
-    with running(data):
+    with running(DATA=data):
         assert screens(row["conversation_id"]) == before
 
-with unpacked("old_links") as data, running(data):
+with unpacked("old_links") as data, running(DATA=data):
     admin, ann, bo = signed_in("admin"), signed_in("ann"), signed_in("bo")
     assert list_of(ann) == [
         "https://forum.example/t/Größe",

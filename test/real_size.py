@@ -5,44 +5,18 @@ hands all of those conversations over, and ticks off a version's conversations t
 
 To measure a larger team's history by hand, set USES.
 """
-import http.client
-import json
 import os
-import subprocess
 import time
 import uuid
 
-PORT = int(os.environ["PORT"])
+from built_server import call, running, signed_in
+
 USES = int(os.environ.get("USES", "300"))
-ADMIN = {"email": "admin@example.com", "password": uuid.uuid4().hex}
-headers = {"content-type": "application/json", "origin": f"http://127.0.0.1:{PORT}"}
-
-
-def connect():
-    for _ in range(300):
-        try:
-            connection = http.client.HTTPConnection("127.0.0.1", PORT, timeout=60)
-            connection.connect()
-            return connection
-        except ConnectionRefusedError:
-            time.sleep(0.1)
-    raise SystemExit("the server didn't start")
-
-
-def call(path, **arguments):
-    key = {"idempotency-key": uuid.uuid4().hex}
-    connection.request("POST", f"/_calls/{path}", json.dumps(arguments), headers | key)
-    reply = connection.getresponse()
-    body = reply.read()
-    assert reply.status == 200, (path, reply.status, body)
-    if cookie := reply.getheader("set-cookie"):
-        headers["cookie"] = cookie.split(";")[0]
-    return json.loads(body)
 
 
 def timed(path, **arguments):
     start = time.monotonic()
-    result = call(path, **arguments)
+    result = call(admin, path, **arguments)
     seconds = time.monotonic() - start
     print(f"{path}: {seconds * 1000:.0f} ms")
     assert seconds < 2, f"{path} held up the server for {seconds:.1f} s"
@@ -50,12 +24,11 @@ def timed(path, **arguments):
 
 
 def correct_a_popular_answer():
-    call("account/sign_in", **ADMIN)
     content = {"title": "Slow build", "topics": [], "text": "🔥" * 10_000}
-    answer_id = call("writing/add", content=content)
+    answer_id = call(admin, "writing/add", content=content)
     for number in range(USES):
         reference = f"https://code.example/issues/{number}"
-        call("uses/record", answer_id=answer_id, number=1, reference=reference)
+        call(admin, "uses/record", answer_id=answer_id, number=1, reference=reference)
 
     change = {"was": content, "now": content | {"text": "🧯" * 10_000}}
     timed("writing/revise", id=answer_id, change=change, note="", misleading=[1], correction="Don't.")
@@ -69,13 +42,14 @@ def correct_a_popular_answer():
 def correct_a_busy_channel():
     """A chat channel is one conversation, however many people ask there."""
     content = {"title": "Full disk", "topics": [], "text": "💾" * 10_000}
-    answer_id = call("writing/add", content=content)
+    answer_id = call(admin, "writing/add", content=content)
     change = {"was": content, "now": content | {"text": "Tidy up."}}
-    call("writing/revise", id=answer_id, change=change, note="", misleading=[1], correction="🧹" * 1_000)
+    marking = {"misleading": [1], "correction": "🧹" * 1_000}
+    call(admin, "writing/revise", id=answer_id, change=change, note="", **marking)
     for number in range(7_000):
-        receipt = call("uses/record", answer_id=answer_id, number=1, reference="#help")
+        receipt = call(admin, "uses/record", answer_id=answer_id, number=1, reference="#help")
         if number < 400:
-            call("corrections/follow_up", seen=call("corrections/mine")[-1]["due"])
+            call(admin, "corrections/follow_up", seen=call(admin, "corrections/mine")[-1]["due"])
 
     assert timed("account/me")["to_correct"] == USES
     assert len(timed("corrections/mine")[-1]["due"]["corrections"][0]["sendings"]) == 6_600
@@ -89,10 +63,10 @@ def correct_a_busy_channel():
 
 def hand_everything_over():
     """The admin asks for cover everywhere, and is then the taker too."""
-    overview = call("progress/overview")
+    overview = call(admin, "progress/overview")
     taker_id = overview["team"][0]["id"]
     for row in overview["waiting"]:
-        call("cover/ask", id=row["conversation_id"], reason="🔒" * 200)
+        call(admin, "cover/ask", id=row["conversation_id"], reason="🔒" * 200)
     waiting = timed("progress/overview")["waiting"]
     assert all(row["needs_someone"] for row in waiting)
     timed("handovers/hand_over", chosen=[row["choice"] for row in waiting], taker_id=taker_id)
@@ -111,12 +85,13 @@ def hand_everything_over():
 def tick_off_together():
     """Each follow-up keeps the longest correction, and one conversation is the busy channel."""
     content = {"title": "Lost key", "topics": [], "text": "Make another."}
-    answer_id = call("writing/add", content=content)
+    answer_id = call(admin, "writing/add", content=content)
     change = {"was": content, "now": content | {"text": "Look for it."}}
-    call("writing/revise", id=answer_id, change=change, note="", misleading=[1], correction="🔑" * 1_000)
+    marking = {"misleading": [1], "correction": "🔑" * 1_000}
+    call(admin, "writing/revise", id=answer_id, change=change, note="", **marking)
     count = max(USES, 1_000)
     for reference in ["#help"] + [f"ticket {number}" for number in range(1, count)]:
-        call("uses/record", answer_id=answer_id, number=1, reference=reference)
+        call(admin, "uses/record", answer_id=answer_id, number=1, reference=reference)
 
     batch = timed("batches/for_version", answer_id=answer_id, number=1)
     assert len(batch["tasks"]) == count and len(batch["shown"]["use_steps"]) == count + 6_599
@@ -128,10 +103,10 @@ def tick_off_together():
 def mark_a_much_revised_answer():
     """Its versions go back and forth between two of the longest replies."""
     contents = [{"title": "No memory", "topics": [], "text": letter * 10_000} for letter in "🐏🐑"]
-    answer_id = call("writing/add", content=contents[0])
+    answer_id = call(admin, "writing/add", content=contents[0])
     for number in range(1, 400):
         change = {"was": contents[1 - number % 2], "now": contents[number % 2]}
-        call("writing/revise", id=answer_id, change=change, note="", misleading=[], correction=None)
+        call(admin, "writing/revise", id=answer_id, change=change, note="", misleading=[], correction=None)
 
     timed("marking/mark", id=answer_id, misleading=[1], correction="🧹" * 1_000)
     change = {"was": "🧹" * 1_000, "now": "🧽" * 1_000}
@@ -143,7 +118,7 @@ def mark_a_much_revised_answer():
 def search_a_large_library():
     text = "".join(str(number) for number in range(2_700)) + "z"
     for _ in range(200):
-        call("writing/add", content={"title": "Wordy", "topics": [], "text": text})
+        call(admin, "writing/add", content={"title": "Wordy", "topics": [], "text": text})
 
     # Words that all match are the costliest, whether they differ or not.
     different = " ".join(text[at : at + size] for at in range(len(text)) for size in range(3, 11))
@@ -153,16 +128,12 @@ def search_a_large_library():
         assert timed("use_log/entries", answer_id=None, query={"search": search})["total"] == count
 
 
-settings = {"ADMIN_EMAIL": ADMIN["email"], "ADMIN_PASSWORD": ADMIN["password"]}
-server = subprocess.Popen([os.environ["PROGRAM"]], env=os.environ | settings)
-try:
-    connection = connect()
+password = uuid.uuid4().hex
+with running(ADMIN_EMAIL="admin@example.com", ADMIN_PASSWORD=password):
+    admin = signed_in("admin", password)
     correct_a_popular_answer()
     correct_a_busy_channel()
     hand_everything_over()
     search_a_large_library()
     mark_a_much_revised_answer()
     tick_off_together()
-finally:
-    server.terminate()
-    server.wait()
