@@ -12,9 +12,9 @@ connection = None  # to the server that's running
 
 
 @contextlib.contextmanager
-def running(**settings):
+def running(log=None, **settings):
     global connection
-    server = subprocess.Popen([os.environ["PROGRAM"]], env=os.environ | settings)
+    server = subprocess.Popen([os.environ["PROGRAM"]], env=os.environ | settings, stderr=log)
     try:
         with contextlib.closing(connect()) as connection:
             yield

@@ -7,11 +7,16 @@ Bo sent bad advice to #41, and Bo to #42.
 In test/old_links, they sent it to 13 links that were then all different conversations. Ann has
 ticked off the first, and asked for cover with a reason that's only U+200B. Ada has invited Xi, and
 no sender was saved.
+
+test/old_mail is test/old_data after the admin took #42 and Ann asked for cover in #41. No mail could
+be sent, so one of each kind is waiting for him.
 """
 import contextlib
 import gzip
 import pathlib
+import re
 import tempfile
+import time
 
 from built_server import call, running, signed_in
 
@@ -24,6 +29,10 @@ def screens(conversation_id):
     lists = [call(person, "corrections/mine") for person in (ann, bo)]
     history = call(ann, "conversations/history", id=conversation_id)
     return lists, history, call(admin, "progress/overview")
+
+
+def printed_mail(log):
+    return sorted(re.findall(r'mail: not sent, to "(.*)": "(.*)"', log.read_text()))
 
 
 @contextlib.contextmanager
@@ -73,3 +82,15 @@ with unpacked("old_links") as data, running(DATA=data):
     call(admin, "people/set_disabled", id=ada_id, is_disabled=True)
     invited = [it for it in call(admin, "people/list") if it["is_invited"]]
     assert [(it["name"], it.get("invited_by")) for it in invited] == [("xi", None)]
+
+with unpacked("old_mail") as data, tempfile.NamedTemporaryFile() as file:
+    log = pathlib.Path(file.name)
+    with running(log=file, DATA=data, SMTP="log"):
+        deadline = time.monotonic() + 30
+        while len(printed_mail(log)) < 2 and time.monotonic() < deadline:
+            time.sleep(0.1)
+
+    assert printed_mail(log) == [
+        ("admin@example.com", "A helper has asked for cover"),
+        ("admin@example.com", "You have corrections to make, including what was handed to you"),
+    ], log.read_text()
