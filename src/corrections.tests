@@ -3,8 +3,8 @@ import tasks
 import test_tabs { css }
 import server/scenarios { TestClient, becomes_true, move_clock, wait }
 import ./helpers {
-  Scene, add_fixed_answer, first_due, mark_again, mark_misleading, new_helper, new_maintainer,
-  reword_correction, send_to, set_up_correction, tick_first, to_correct,
+  Scene, add_fixed_answer, first_due, give_role, mark_again, mark_misleading, new_helper,
+  new_maintainer, reword_correction, send_to, set_up_correction, tick_first, to_correct,
 }
 import ./main { play }
 import ./marking
@@ -194,6 +194,28 @@ test "a helper sees only where she sent a misleading version, and ticks it off" 
     expect tab.is_visible("Nobody is waiting for a correction from you.")
     expect tab.texts(css("aside a")) == ["code.example/issues/7", "#41"]
     expect tab.count(css("nav .badge")) == 0
+  })
+}
+
+fn recently_followed_up(person: TestClient) -> List<Text> {
+  person.open_tab("/corrections").texts(css("aside a"))
+}
+
+test "she's shown her last eight follow-ups, newest first" with test_tabs {
+  play(() => {
+    ann = set_up_correction(anns: List.filled_by(9, i => "#{i + 1}")).ann
+    for _ in 1..=9 { _ = tick_first(ann) }
+    expect recently_followed_up(ann) == ["#9", "#8", "#7", "#6", "#5", "#4", "#3", "#2"]
+  })
+}
+
+test "a former maintainer's tick stands, but she no longer sees where it was" with test_tabs {
+  play(() => {
+    (ann, mel) = (set_up_correction().ann, new_maintainer("mel"))
+    _ = mel.send(Server.corrections.follow_up(first_due(ann)))
+    expect recently_followed_up(mel) == ["#41"]
+    give_role("mel", :helper)
+    expect recently_followed_up(mel).is_empty() and to_correct(ann).is_empty()
   })
 }
 

@@ -120,6 +120,20 @@ test "a maintainer fixes an answer and marks earlier versions in one save" with 
   })
 }
 
+test "a fix that has a correction for no version is refused, and what he typed stays"
+    with test_tabs {
+  play(() => {
+    mo = new_maintainer("mo")
+    id = add_fixed_answer(mo)
+    tab = mo.open_tab("/answers/{id}/fix")
+    tab.type("Reply", "Upgrade.")
+    tab.type("Correction", "Pruning doesn't help.")
+    tab.click("Save")
+    expect tab.has_text(css("main form"), "Tick the versions that this correction is for.")
+    expect tab.value("Reply") == "Upgrade." and corrections(mo, id) == ["", ""]
+  })
+}
+
 test "a maintainer marks an old version, edits the correction, and removes it" with test_tabs {
   play(() => {
     (ann, mo) = (new_helper("ann"), new_maintainer("mo"))
@@ -185,6 +199,23 @@ test "a use that a retirement overtakes is recorded, but nothing is copied" with
     mo.send(Server.marking.set_retired(id, Seen.of(1), true))
     expect becomes_true(10s, () => tab.has_text(css("article"), "Version 1 was recorded for #41."))
     expect tab.copied() is none
+  })
+}
+
+test "her confirmation says if the answer has been retired since" with test_tabs {
+  play(() => {
+    (ann, mo) = (new_helper("ann"), new_maintainer("mo"))
+    id = add_fixed_answer(mo)
+    tab = ann.open_tab("/answers/{id}")
+    tab.type("Where are you sending it?", "#41")
+    tab.click("Record and copy")
+    expect tab.is_visible("Copy the text")
+    mo.send(Server.marking.set_retired(id, Seen.of(2), true))
+    expect becomes_true(15s, () => {
+      tab.is_visible("Version 2 was recorded for #41. This answer has been retired.")
+    })
+
+    expect not tab.is_visible("Copy the text") and to_correct(ann).is_empty()
   })
 }
 

@@ -117,6 +117,19 @@ test "disabling an admin withdraws the invitations that she last sent, for good"
   })
 }
 
+test "a withdrawn invitation's link is refused, and its address can be invited again"
+    with scenarios, test_tabs {
+  play(() => {
+    mo = new_maintainer("mo")
+    first = invite_by(mo, "xi")
+    tab = mo.open_tab("/people")
+    tab.click("Change xi@example.com")
+    tab.click("Withdraw invitation")
+    expect not tab.is_visible("xi@example.com") and not gets_in("xi", first)
+    expect gets_in("xi", invite_by(mo, "xi"))
+  })
+}
+
 test "a sender can't pass for someone else by taking his name" with scenarios {
   play(() => {
     (ada, al) = (invited("ada", :admin).0, invited("al", :admin).0)

@@ -1,7 +1,11 @@
 import test_tabs { BrowserTab, css }
 import server/scenarios { wait }
-import ./helpers { Scene, add_answer, new_helper, send_to, set_up_correction }
+import ./helpers {
+  Scene, add_answer, add_fixed_answer, mark_misleading, new_helper, new_maintainer, send_to,
+  set_up_correction,
+}
 import ./main { play }
+import ./uses
 
 fn listed(tab: BrowserTab) -> List<Text> { tab.texts(css(".row-link")) }
 
@@ -30,6 +34,28 @@ test "a helper's table has her own uses, and a maintainer's has everyone's"
     tab.visit("/answers/{id}")
     tab.click("See where it was sent")
     expect listed(tab) == ["#42", "#41"]
+  })
+}
+
+test "the table sorts by conversation, by helper and by status" with scenarios, test_tabs {
+  play(() => {
+    (ann, bo, cy) = (new_helper("ann"), new_helper("bo"), new_helper("cy"))
+    mo = new_maintainer("mo")
+    id = add_fixed_answer(mo)
+    _ = send_to(cy, "b", id, 2)
+    _ = send_to(ann, "C", id)
+    _ = bo.send(Server.uses.strike_out(send_to(bo, "a", id).use_id))
+    mark_misleading(mo, id, 1, "Don't.")
+
+    tab = mo.open_tab("/conversations?sort=reference")
+    expect listed(tab) == ["a", "b", "C"]
+    tab.visit("/conversations?sort=sender")
+    expect listed(tab) == ["C", "a", "b"]
+    tab.visit("/conversations?sort=status")
+    expect listed(tab) == ["C", "b", "a"]
+    expect tab.texts(css("td .badge")) == ["Needs correcting", "Still stands", "Not sent"]
+    tab.visit("/conversations?sort=-status")
+    expect listed(tab) == ["a", "b", "C"]
   })
 }
 

@@ -3,7 +3,8 @@ import extra/data_table { Query }
 import server/scenarios { TestClient, kill, start, wait }
 import ./answers
 import ./helpers {
-  add_answer, mark_misleading, new_helper, new_maintainer, rewrite, send_to, to_correct,
+  add_answer, add_fixed_answer, mark_misleading, new_helper, new_maintainer, rewrite, send_to,
+  to_correct,
 }
 import ./library
 import ./main { play }
@@ -290,6 +291,16 @@ test "a use needs a reference and a version that exists" with test_tabs {
     record_by_form(tab, "  ")
     expect tab.is_visible("Enter a link or a reference, of up to 500 characters.")
     expect tab.copied() is none
+  })
+}
+
+test "an address with no such version has no form, until she chooses one" with test_tabs {
+  play(() => {
+    id = add_fixed_answer(new_maintainer("mo"))
+    tab = new_helper("ann").open_tab("/answers/{id}?version=3")
+    expect tab.is_visible("This answer has no version 3.") and tab.count(css("main form")) == 0
+    tab.click("Read version 2")
+    expect tab.is_visible("Record and copy")
   })
 }
 
