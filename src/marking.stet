@@ -37,10 +37,12 @@ export mutation mark(
     owed.is_taken_back(old db, db, key => gets_mark(old db, db, id, misleading, key))
   }
 
-  mark_versions(edit db, edit tx, access.maintainer_for(user), id, misleading, correction)
+  mark_with_same_words(edit db, edit tx, access.maintainer_for(user), id, misleading, correction)
 }
 
-pub fn mark_versions(
+// Saves a form's marks, along with those for the same words, and tells whoever has to correct them.
+// This ends with `check_what_is_offered`, so save any fix first.
+pub fn mark_with_same_words(
   edit db: State,
   edit tx: Tx,
   maintainer: Maintainer,
@@ -72,61 +74,55 @@ pub fn mark_versions(
 
   claim identical(db.uses, old db.uses) and identical(db.follow_ups, old db.follow_ups)
 
+  correction = checked_correction(numbers, typed)
   to_mark = numbers + others_with_same_words(db, id, numbers)
-  mark_each(edit db, edit tx, maintainer, id, to_mark, typed)
+  insert_marks(edit db, tx, maintainer, id, to_mark, correction)
   check_what_is_offered(db, id)
+  for number in to_mark { correction_mail.notify_of_mark(db, edit tx, (id, number)) }
   prove every key: VersionKey {
     gets_mark(old db, db, id, numbers, key) == (key.0 == id and to_mark.has(key.1))
   }
 }
 
-fn mark_each(
+// Refuses a form that lacks its versions or its correction.
+fn checked_correction(numbers: [Int], typed: Correction?) -> Correction {
+  if numbers.is_empty() {
+    fail calls.invalid("Tick the versions that this correction is for.")
+  }
+
+  typed else fail calls.invalid(
+    "Write the correction that helpers should pass on.",
+    field: "correction",
+  )
+}
+
+fn insert_marks(
   edit db: State,
-  edit tx: Tx,
+  tx: Tx,
   maintainer: Maintainer,
   id: Str,
   numbers: [Int],
-  typed: Correction?,
+  correction: Correction,
 ) {
-  claim if succeeds and (old db).is_in_order() {
-    every use: Use {
-      if use.was_sent and use.version.0 == id and numbers.has(use.version.1) {
-        owed.is_uncorrected(db, use)
-      }
-    }
-  }
-
   claim if succeeds {
     every number in numbers {
-      db.marks.row((id, number)) is some(saved) and saved.correction == typed
+      db.marks.row((id, number)) != (old db).marks.row((id, number))
     }
   }
-
-  claim every key: VersionKey {
-    (key.0 == id and numbers.has(key.1)) or db.marks.row(key) == (old db).marks.row(key)
-  }
-
-  claim identical(db.uses, old db.uses) and identical(db.follow_ups, old db.follow_ups)
 
   // No mark is replaced, and each new one's words go under its own stamp.
   claim every key: VersionKey {
     if db.marks.row(key) != (old db).marks.row(key) {
-      (old db).marks.row(key) is none
+      key.0 == id
+        and numbers.has(key.1)
+        and (old db).marks.row(key) is none
         and db.marks.row(key) is some(added)
+        and added.correction == correction
         and added.worded() == added.stamp
         and added.stamp.user_id == tx.user_id
         and (old db).last_step < added.stamp.step <= db.last_step
     }
   }
-
-  if numbers.is_empty() {
-    fail calls.invalid("Tick the versions that this correction is for.")
-  }
-
-  correction = typed else fail calls.invalid(
-    "Write the correction that helpers should pass on.",
-    field: "correction",
-  )
 
   for number in numbers {
     _ = access.version(db, maintainer.viewer, (id, number))
@@ -142,7 +138,6 @@ fn mark_each(
 
     stamp = db.next_stamp(tx)
     db.marks.put((id, number), Mark { correction, stamp })
-    correction_mail.notify_of_mark(db, edit tx, (id, number))
   }
 }
 

@@ -28,6 +28,9 @@ export mutation add(user: User, edit db: State, edit tx: Tx, content: Content) -
   id = tx.new_id()
   db.answers.insert(id, Answer { title, topics: tidied(topics), current: 1 })
   db.versions.insert((id, 1), Version { text, note: "", author_id: viewer.id, written_at: tx.now })
+
+  // This never refuses, since a new answer has no marks. But a proof starts from any rows at all,
+  // and needs it to show that the library never offers a misleading version.
   marking.check_what_is_offered(db, id)
   id
 }
@@ -85,9 +88,11 @@ export mutation revise(
 
   db.answers.put(id, answer)
   if not misleading.is_empty() or correction is not none {
-    marking.mark_versions(edit db, edit tx, access.maintainer_for(user), id, misleading, correction)
+    maintainer = access.maintainer_for(user)
+    marking.mark_with_same_words(edit db, edit tx, maintainer, id, misleading, correction)
+  } else {
+    marking.check_what_is_offered(db, id)
   }
 
-  marking.check_what_is_offered(db, id)
   content_of(db, id, answer)
 }
