@@ -28,7 +28,8 @@ pub data ShownVersion {
   mark: ShownMark?,
 }
 
-// `step` changes if the version is marked again, even in the same words and at the same time.
+// A corrections.ShownCorrection, with who made the mark and who worded it. `step` changes if the
+// version is marked again, even in the same words and at the same time.
 pub data ShownMark {
   answer_id: Text,
   number: Int,

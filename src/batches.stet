@@ -1,7 +1,7 @@
 // The conversations where one version is a helper's to correct, and ticking them off together.
 import server/backend { Tx, User }
 import ./access
-import ./corrections { Task }
+import ./corrections { ShownCorrection, Task, shown_correction }
 import ./cover
 import ./owed
 import ./records { Use, VersionKey }
@@ -9,21 +9,19 @@ import ./roles { Role }
 import ./state { State }
 
 // `tasks` are in the order of her list.
-pub data Batch { tasks: List<Task>, shown: Shown }
+pub data Batch { tasks: List<Task>, shown: BatchDue }
 
-// All that ticking them would clear, which the page sends back. This has each correction once, and
-// a use's step stands in for the use, so that thousands of conversations fit in one request.
-pub data Shown {
+// All that ticking them would clear, which the page sends back, as it does a Due for a single tick.
+// This has each correction once, and a use's step stands in for the use, so that thousands of
+// conversations fit in one request.
+pub data BatchDue {
   conversation_ids: List<Text>,
   use_steps: List<Int>,
   corrections: List<ShownCorrection>,
 }
 
-// `marked_step` changes if the version is marked again, even in the same words.
-pub data ShownCorrection { version: VersionKey, text: Text, marked_step: Int }
-
 // Whether this has a use, with its version's correction as that now stands.
-spec fn Shown.has_use(self, db: State, use: Use) -> Bool {
+spec fn BatchDue.has_use(self, db: State, use: Use) -> Bool {
   @conversation_ids.has(use.conversation_id)
     and @use_steps.has(use.stamp.step)
     and db.marks.row(use.version) is some(mark)
@@ -34,7 +32,7 @@ spec fn Shown.has_use(self, db: State, use: Use) -> Bool {
     })
 }
 
-spec fn Shown.has_all_of(self, db: State, id: Str) -> Bool {
+spec fn BatchDue.has_all_of(self, db: State, id: Str) -> Bool {
   every use: Use {
     if owed.is_outstanding(db, use) and use.conversation_id == id { @has_use(db, use) }
   }
@@ -69,10 +67,10 @@ export query for_version(user: User, db: State, answer_id: Text, number: Int) ->
 
   viewer = access.viewer_for(user)
   ids = owed.list_for_version(db, viewer.id, (answer_id, number))
-  Batch { tasks: corrections.tasks_for(db, viewer, ids), shown: shown_in(db, ids) }
+  Batch { tasks: corrections.tasks_for(db, viewer, ids), shown: due_in_all(db, ids) }
 }
 
-fn shown_in(db: State, ids: [Text]) -> Shown {
+fn due_in_all(db: State, ids: [Text]) -> BatchDue {
   claim result.conversation_ids == ids and every id in ids { result.has_all_of(db, id) }
 
   uses = ids.flat_map(id => owed.in_conversation(db, id))
@@ -81,22 +79,21 @@ fn shown_in(db: State, ids: [Text]) -> Shown {
   }
 
   versions = owed.version_keys(uses)
-  worded = versions.map(key => correction_for(db, key))
-  prove every key in versions { worded.has(correction_for(db, key)) }
-  prove every use in uses { worded.has(correction_for(db, use.version)) }
-  Shown { conversation_ids: ids, use_steps: uses.map(use => use.stamp.step), corrections: worded }
-}
-
-fn correction_for(db: State, version: VersionKey) -> ShownCorrection {
-  mark = db.marks.get(version) else panic("only a marked version needs correcting")
-  ShownCorrection { version, text: mark.correction, marked_step: mark.stamp.step }
+  worded = versions.map(key => shown_correction(db, key))
+  prove every key in versions { worded.has(shown_correction(db, key)) }
+  prove every use in uses { worded.has(shown_correction(db, use.version)) }
+  BatchDue {
+    conversation_ids: ids,
+    use_steps: uses.map(use => use.stamp.step),
+    corrections: worded,
+  }
 }
 
 // `changed` counts those that stay on her list, because they need something that she wasn't shown.
 pub data Outcome { ticked: Int, changed: Int }
 
 // It's still on her list, and needs nothing that she wasn't shown.
-spec fn is_to_tick(db: State, user_id: Str, shown: Shown, id: Str) -> Bool {
+spec fn is_to_tick(db: State, user_id: Str, shown: BatchDue, id: Str) -> Bool {
   owed.is_on_list(db, user_id, id) and shown.has_all_of(db, id)
 }
 
@@ -116,7 +113,7 @@ spec fn adds_one_each(before: State, after: State) -> Bool {
   }
 }
 
-export mutation follow_up(user: User, edit db: State, edit tx: Tx, shown: Shown) -> Outcome {
+export mutation follow_up(user: User, edit db: State, edit tx: Tx, shown: BatchDue) -> Outcome {
   claim succeeds == (user.role >= Role.helper.rank())
 
   // It never ticks a conversation that isn't on her own list, whatever her role.
@@ -197,7 +194,7 @@ export mutation follow_up(user: User, edit db: State, edit tx: Tx, shown: Shown)
 }
 
 // Those of these conversations that need nothing but what she was shown.
-fn fully_shown(db: State, shown: Shown, ids: [Text]) -> List<Text> {
+fn fully_shown(db: State, shown: BatchDue, ids: [Text]) -> List<Text> {
   proved require every id in ids { shown.conversation_ids.has(id) }
   claim every id: Text { result.has(id) == (ids.has(id) and shown.has_all_of(db, id)) }
   claim if ids.all_distinct(id => id) { result.all_distinct(id => id) }
@@ -205,6 +202,6 @@ fn fully_shown(db: State, shown: Shown, ids: [Text]) -> List<Text> {
   (steps, worded) = (Set.of(shown.use_steps), Set.of(shown.corrections))
   ids.filter(id => {
     owed.in_conversation(db, id)
-      .all(use => steps.has(use.stamp.step) and worded.has(correction_for(db, use.version)))
+      .all(use => steps.has(use.stamp.step) and worded.has(shown_correction(db, use.version)))
   })
 }

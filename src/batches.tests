@@ -143,7 +143,7 @@ test "the list follows what others do" {
 
 // ## The save
 
-fn shown_to(person: TestClient, answer_id: Str) -> Shown {
+fn shown_to(person: TestClient, answer_id: Str) -> BatchDue {
   person.send(Server.batches.for_version(answer_id, 1)).shown
 }
 
@@ -176,7 +176,7 @@ test "a conversation that's sent back twice is ticked once, and a new one not at
     Scene { ann, mo, id, .. } = set_up_lists()
     shown = shown_to(ann, id)
     _ = send_to(ann, "#44", id)
-    twice = Shown { ..shown, conversation_ids: shown.conversation_ids + shown.conversation_ids }
+    twice = BatchDue { ..shown, conversation_ids: shown.conversation_ids + shown.conversation_ids }
     expect ann.send(Server.batches.follow_up(twice)) == Outcome { ticked: 3, changed: 0 }
     expect follow_ups_in(mo, "#41").size == 1 and to_correct(ann) == ["#44"]
   })

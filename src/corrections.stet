@@ -26,7 +26,20 @@ pub data Task {
 // it has changed, so that nobody clears a correction that they haven't seen.
 pub data Due { conversation_id: Text, corrections: List<DueCorrection> }
 
-// `marked_step` changes if the version is marked again, even in the same words.
+// A version's correction, as someone was shown it. `marked_step` changes if the version is marked
+// again, even in the same words.
+//
+// This is the shape to compare. DueCorrection and answers.ShownMark hold the same three things, but
+// their fields are names in the calls' JSON, which scripts and open pages rely on. So the page
+// turns each into this, in site/src/shown_corrections.stet.
+pub data ShownCorrection { version: VersionKey, text: Text, marked_step: Int }
+
+pub fn shown_correction(db: State, version: VersionKey) -> ShownCorrection {
+  mark = db.mark_on(version)
+  ShownCorrection { version, text: mark.correction, marked_step: mark.stamp.step }
+}
+
+// A ShownCorrection, with its answer's title and the uses that need it.
 pub data DueCorrection {
   answer_id: Text,
   number: Int,
@@ -192,13 +205,13 @@ fn due_correction(db: State, key: VersionKey, uses: [Use]) -> DueCorrection {
     if use.version == key { result.is_for(db, use) }
   }
 
-  mark = db.marks.get(key) else panic("only a marked version needs correcting")
+  shown = shown_correction(db, key)
   DueCorrection {
     answer_id: key.0,
     number: key.1,
     title: db.title_of(key),
-    text: mark.correction,
-    marked_step: mark.stamp.step,
+    text: shown.text,
+    marked_step: shown.marked_step,
     sendings: uses.map(use => Sending {
       sender: account.name_of(db, use.stamp.user_id),
       at: use.stamp.at,

@@ -5,7 +5,7 @@
 import calls { Edit, Seen }
 import server/scenarios { Reply, TestClient, kill, move_clock, start }
 import ./answers
-import ./batches { Outcome, Shown }
+import ./batches { Outcome, BatchDue }
 import ./conversations
 import ./corrections { Due }
 import ./cover { Reason }
@@ -192,7 +192,7 @@ data Row { thread: Thread, choice: Choice, handings: Int }
 data Screen { person: Person, thread: Thread, due: Due, needed: List<(ModelUse, ModelMark)> }
 
 // A version's page that someone once had, and a card for each conversation that it listed.
-data Page { person: Person, shown: Shown, cards: List<Screen> }
+data Page { person: Person, shown: BatchDue, cards: List<Screen> }
 
 // Striking out a use or undoing a tick takes it out of `events`, as if it had never happened.
 data Model {

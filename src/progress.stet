@@ -251,7 +251,4 @@ fn corrector(
   }
 }
 
-fn owed_since(db: State, use: Use) -> Moment {
-  mark = db.marks.get(use.version) else panic("only a marked version needs correcting")
-  max(mark.stamp.at, use.stamp.at)
-}
+fn owed_since(db: State, use: Use) -> Moment { max(db.mark_on(use.version).stamp.at, use.stamp.at) }

@@ -4,45 +4,41 @@ import icons { Icon }
 import widgets/dialog
 import widgets/toasts
 import ../../src/answers { ShownMark }
-import ../../src/batches { Batch, Outcome, Shown, ShownCorrection }
-import ../../src/corrections { DueCorrection, Task }
+import ../../src/batches { Batch, BatchDue, Outcome }
+import ../../src/corrections { DueCorrection, ShownCorrection, Task }
+import ./noticing { Noticed }
 import ./reference { short_name }
 import ./reply_text { ReplyText }
+import ./shown_corrections { from_due, from_mark }
 import ./task_card { Senders }
 
 // Draw this for as long as she has the version open, even while it has no mark, since it remembers
 // what she has seen.
 pub view BatchList(mark: ShownMark?) {
-  var opened_with = mark
-
-  // What has been on her list all along, since she opened the version or last pressed. More can
-  // come while she's away posting the correction, so the question tells her if it has.
-  // `calls.deciding_on` would also stop her when a conversation has merely left the list.
-  var noticed: Shown? = none
+  var noticed = Noticed(mark.map(from_mark))
 
   if mark is some(current) {
-    <MarkedList mark={current} opened_with={@opened_with} noticed={edit @noticed}/>
+    <MarkedList notice={from_mark(current)} noticed={edit @noticed}/>
   }
 }
 
-view MarkedList(mark: ShownMark, opened_with: ShownMark?, edit noticed: Shown?) {
-  live found = Server.batches.for_version(mark.answer_id, mark.number)
+// `notice` is the correction that the page shows above this list.
+view MarkedList(notice: ShownCorrection, edit noticed: Noticed) {
+  live found = Server.batches.for_version(notice.version.0, notice.version.1)
   var asking: Question? = none
 
-  task forget_what_has_gone {
+  task follow_list {
     restart on @found
 
-    batch = @found else return
-    @noticed = in_both(@noticed else first_noticed(batch.shown, opened_with), batch.shown)
+    if @found is some(batch) { @noticed.follow(batch.shown) }
   }
 
   fn press(batch: Batch) {
-    detail = warnings(batch, mark, @noticed != batch.shown)
-    @noticed = batch.shown
-    @asking = Question { shown: batch.shown, detail }
+    has_news = @noticed.catch_up(batch.shown)
+    @asking = Question { shown: batch.shown, detail: warnings(batch, notice, has_news) }
   }
 
-  action save(shown: Shown) {
+  action save(shown: BatchDue) {
     skip if running
 
     @asking = none
@@ -50,7 +46,7 @@ view MarkedList(mark: ShownMark, opened_with: ShownMark?, edit noticed: Shown?) 
   }
 
   if @found is some(batch) and not batch.tasks.is_empty() {
-    <BatchCard batch={batch} mark={mark} is_saving={save.running} on.press={press(batch)}/>
+    <BatchCard batch={batch} notice={notice} is_saving={save.running} on.press={press(batch)}/>
   }
 
   // `dialog.confirm` would withdraw its question if the list emptied, and not say that none is
@@ -69,9 +65,9 @@ view MarkedList(mark: ShownMark, opened_with: ShownMark?, edit noticed: Shown?) 
 }
 
 // `shown` is the list as it was when she pressed.
-data Question { shown: Shown, detail: Text }
+data Question { shown: BatchDue, detail: Text }
 
-view BatchCard(batch: Batch, mark: ShownMark, is_saving: Bool, on.press) {
+view BatchCard(batch: Batch, notice: ShownCorrection, is_saving: Bool, on.press) {
   <section class="card stack batch">
     <div class="row">
       <h2>"{conversations(batch.tasks.size)} for you to correct"</h2>
@@ -83,41 +79,20 @@ view BatchCard(batch: Batch, mark: ShownMark, is_saving: Bool, on.press) {
 
     // This has no pages, since she has to be shown all that she ticks.
     <ul class="list">
-      for item in batch.tasks key item.due.conversation_id { <BatchRow item={item} mark={mark}/> }
+      for item in batch.tasks key item.due.conversation_id {
+        <BatchRow item={item} notice={notice}/>
+      }
     </ul>
   </section>
 }
 
-// The first list comes after the page's notice, and the mark may have changed in between.
-fn first_noticed(first: Shown, opened_with: ShownMark?) -> Shown {
-  if opened_with is some(mark) and first.corrections.has(ShownCorrection {
-    version: (mark.answer_id, mark.number),
-    text: mark.correction,
-    marked_step: mark.step,
-  }) {
-    return first
-  }
-
-  Shown { conversation_ids: [], use_steps: [], corrections: [] }
-}
-
-// This is all of `now` unless that has something new.
-fn in_both(earlier: Shown, now: Shown) -> Shown {
-  (ids, steps) = (Set.of(earlier.conversation_ids), Set.of(earlier.use_steps))
-  Shown {
-    conversation_ids: now.conversation_ids.filter(id => ids.has(id)),
-    use_steps: now.use_steps.filter(step => steps.has(step)),
-    corrections: now.corrections.filter(it => earlier.corrections.has(it)),
-  }
-}
-
-fn warnings(batch: Batch, mark: ShownMark, has_grown: Bool) -> Text {
+fn warnings(batch: Batch, notice: ShownCorrection, has_news: Bool) -> Text {
   var lines = List<Text>()
-  if has_grown {
+  if has_news {
     lines.push("Something has been added or reworded since you opened this list.")
   }
 
-  with_others = batch.tasks.count(item => not other_corrections(item, mark).is_empty())
+  with_others = batch.tasks.count(item => not other_corrections(item, notice).is_empty())
   if with_others > 0 {
     lines.push("This also ticks off the other corrections shown for {conversations(with_others)}.")
   }
@@ -141,18 +116,18 @@ fn report(outcome: Outcome) {
   }
 }
 
-view BatchRow(item: Task, mark: ShownMark) {
+view BatchRow(item: Task, notice: ShownCorrection) {
   <li>
     <div>
       <a class="reference" href="/conversations/{item.due.conversation_id}">
         {short_name(item.reference)}
       </a>
       for correction in item.due.corrections key correction.marked_step {
-        if is_for(mark, correction) {
+        if from_due(correction).version == notice.version {
           <small>"Sent" <Senders sendings={correction.sendings}/></small>
         }
       }
-      for correction in other_corrections(item, mark) key correction.marked_step {
+      for correction in other_corrections(item, notice) key correction.marked_step {
         <div class="stack other">
           <strong>"It needs this correction too"</strong>
           <small>
@@ -166,13 +141,11 @@ view BatchRow(item: Task, mark: ShownMark) {
   </li>
 }
 
-fn is_for(mark: ShownMark, correction: DueCorrection) -> Bool {
-  (correction.answer_id, correction.number) == (mark.answer_id, mark.number)
-}
-
 // Those that the page's notice doesn't show. It comes from another query, and so may be behind.
-fn other_corrections(item: Task, mark: ShownMark) -> List<DueCorrection> {
-  item.due.corrections.filter(it => not is_for(mark, it) or it.text != mark.correction)
+fn other_corrections(item: Task, notice: ShownCorrection) -> List<DueCorrection> {
+  item.due.corrections.filter(
+    it => from_due(it).version != notice.version or it.text != notice.text
+  )
 }
 
 fn conversations(count: Int) -> Text { count.with_noun("conversation", "conversations") }

@@ -59,3 +59,10 @@ fn keep_marks_off_offer(before: State, after: State, edit checks: saved_state.Ch
   )
   proved require kept_offers
 }
+
+// ## Lookups
+
+// This is for the version of a use that needs correcting.
+pub fn State.mark_on(self, key: VersionKey) -> Mark {
+  @marks.get(key) else panic("only a marked version needs correcting")
+}
