@@ -3,7 +3,7 @@ import calls
 import server/backend { Tx, User }
 import server/private_rows { Private }
 import ./access
-import ./correction_mail
+import ./notices
 import ./owed
 import ./records { Request }
 import ./roles { Role }
@@ -128,7 +128,7 @@ export mutation ask(user: User, edit db: State, edit tx: Tx, id: Text, reason: R
   stamp = db.next_stamp(tx)
   request = Request { reason: Private<records.Reason>(conversation.id, reason), stamp }
   db.requests.insert((id, viewer.id, stamp.step), request)
-  correction_mail.notify_maintainers(edit tx)
+  notices.notify_maintainers(edit tx)
 }
 
 export mutation withdraw(user: User, edit db: State, edit tx: Tx, id: Text) {

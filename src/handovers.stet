@@ -3,7 +3,7 @@ import calls { Seen }
 import server/backend { Tx, User }
 import server/private_rows { Private }
 import ./access { Conversation, Maintainer }
-import ./correction_mail
+import ./notices
 import ./cover
 import ./owed
 import ./records { Handover, Reference, Taker, Use }
@@ -111,7 +111,7 @@ export mutation hand_over(
     }
   }
 
-  correction_mail.notify(edit tx, taker_id)
+  notices.notify(edit tx, taker_id)
 }
 
 spec fn is_all_hers(db: State, taker_id: Str, conversation_id: Str) -> Bool {
@@ -173,5 +173,5 @@ export mutation take_back(user: User, edit db: State, edit tx: Tx, id: Text, see
   stamp = db.next_stamp(tx)
   db.handovers.insert((id, stamp.step), Handover { taker: none, stamp })
   returned = owed.in_conversation(db, id).filter(use => use.stamp.step < handover.step)
-  correction_mail.notify_correctors(db, edit tx, returned)
+  notices.notify_correctors(db, edit tx, returned)
 }

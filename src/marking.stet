@@ -4,7 +4,7 @@ import server/backend { Tx, User }
 import ../share/same_words { bare_words }
 import ./access { Maintainer }
 import ./answers { ShownMark }
-import ./correction_mail
+import ./notices
 import ./owed
 import ./records { Mark, Use, VersionKey }
 import ./roles { Role }
@@ -78,7 +78,7 @@ pub fn mark_with_same_words(
   to_mark = numbers + others_with_same_words(db, id, numbers)
   insert_marks(edit db, tx, maintainer, id, to_mark, correction)
   check_what_is_offered(db, id)
-  for number in to_mark { correction_mail.notify_of_mark(db, edit tx, (id, number)) }
+  for number in to_mark { notices.notify_of_mark(db, edit tx, (id, number)) }
   prove every key: VersionKey {
     gets_mark(old db, db, id, numbers, key) == (key.0 == id and to_mark.has(key.1))
   }
@@ -219,7 +219,7 @@ export mutation reword(
   if marks_again {
     saved.first_stamp = saved.first_stamp else saved.stamp
     saved.stamp = db.next_stamp(tx)
-    correction_mail.notify_of_mark(db, edit tx, (id, number))
+    notices.notify_of_mark(db, edit tx, (id, number))
   }
 
   db.marks.put((id, number), saved)

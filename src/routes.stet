@@ -6,7 +6,7 @@ import ./account_mail
 import ./answers
 import ./batches
 import ./conversations
-import ./correction_mail
+import ./notices
 import ./corrections
 import ./cover
 import ./handovers
@@ -47,8 +47,8 @@ pub fn add(edit router: backend.Router) {
   backend.add_sign_out(edit router, database)
   router.background(() => account_mail.send_codes(database))
   router.background(() => account_mail.send_links(database))
-  router.background(() => correction_mail.send_notices())
-  router.background(() => correction_mail.send_cover_notices())
+  router.background(() => notices.send_all(notices.CorrectionNotice {}))
+  router.background(() => notices.send_all(notices.CoverNotice {}))
 }
 
 // Says who sent each request.
