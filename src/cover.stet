@@ -5,12 +5,12 @@ import server/private_rows { Private }
 import ./access
 import ./notices
 import ./owed
-import ./records { Request }
+import ./records { Reason, Request }
 import ./roles { Role }
 import ./state { State }
 
 // A saved reason may be only zero-width spaces, and still has to open. A new one can't be.
-pub type Reason = records.Reason where not it.is_blank(), "Give a reason, of up to 200 characters."
+pub type NewReason = Reason where not it.is_blank(), "Give a reason, of up to 200 characters."
 
 // ## The rule
 
@@ -49,7 +49,7 @@ spec fn has_request(db: State, id: Str) -> Bool {
 }
 
 // The reason for her request, if that hasn't ended.
-pub fn open_request(db: State, user_id: Str, conversation_id: Text) -> Private<records.Reason>? {
+pub fn open_request(db: State, user_id: Str, conversation_id: Text) -> Private<Reason>? {
   claim (result is not none) == is_asking(db, user_id, conversation_id)
   claim every step: Int {
     if is_open(db, user_id, conversation_id, step) {
@@ -115,10 +115,10 @@ spec fn changes_only_her_request(before: State, after: State, user_id: Str, id: 
     }
 }
 
-export mutation ask(user: User, edit db: State, edit tx: Tx, id: Text, reason: Reason) {
+export mutation ask(user: User, edit db: State, edit tx: Tx, id: Text, reason: NewReason) {
   claim succeeds == (user.role >= Role.helper.rank() and owed.is_on_list(old db, user.id, id))
   claim if succeeds and (old db).is_in_order() {
-    open_request(db, user.id, id) == Private<records.Reason>(id, reason)
+    open_request(db, user.id, id) == Private<Reason>(id, reason)
   }
 
   claim changes_only_her_request(old db, db, user.id, id)
@@ -126,7 +126,7 @@ export mutation ask(user: User, edit db: State, edit tx: Tx, id: Text, reason: R
   viewer = access.viewer_for(user)
   conversation = access.conversation_on_list(db, viewer, id)
   stamp = db.next_stamp(tx)
-  request = Request { reason: Private<records.Reason>(conversation.id, reason), stamp }
+  request = Request { reason: Private<Reason>(conversation.id, reason), stamp }
   db.requests.insert((id, viewer.id, stamp.step), request)
   notices.notify_maintainers(edit tx)
 }

@@ -13,7 +13,7 @@ import ./account
 import ./answers { ShownMark }
 import ./conversations { History }
 import ./corrections { Due }
-import ./cover { Reason }
+import ./cover { NewReason }
 import ./handovers { Choice }
 import ./marking
 import ./people
@@ -203,7 +203,7 @@ pub fn follow_ups_in(reader: TestClient, reference: Str) -> List<Text> {
 
 // ## Cover and handovers
 
-pub fn ask_about(person: TestClient, reference: Str, reason: Reason = "The thread is locked") {
+pub fn ask_about(person: TestClient, reference: Str, reason: NewReason = "The thread is locked") {
   person.send(Server.cover.ask(conversation_id(reference), reason))
 }
 

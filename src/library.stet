@@ -5,6 +5,7 @@ import ../share/fences
 import ./access
 import ./records { Answer }
 import ./state { State }
+import ./searching
 
 pub data Listing {
   key id: Text,
@@ -19,11 +20,11 @@ const excerpt_bytes = 280
 
 // The answers that have every word of `search`, with the most used first.
 export query find(user: User, db: State, search: Text) -> List<Listing> {
-  words = words_of(search)
+  words = searching.words_of(search)
   var found = List<Listing>()
   for (id, answer) in access.answers(db, access.viewer_for(user)) {
     text = db.version((id, answer.current)).text
-    if has_words("{answer.title} {answer.topics.join(" ")} {text}", words) {
+    if searching.has_words("{answer.title} {answer.topics.join(" ")} {text}", words) {
       found.push(listing(db, id, answer, text))
     }
   }
@@ -35,24 +36,6 @@ export query find(user: User, db: State, search: Text) -> List<Listing> {
 export query topics(user: User, db: State) -> List<Text> {
   all = access.answers(db, access.viewer_for(user)).flat_map(((_, answer)) => copy answer.topics)
   Set.of(all).into_list().sorted()
-}
-
-// Each word is looked for in every row, so this limits what one search can cost.
-const max_words = 50
-
-pub type SearchWords = List<Text> where it.size <= max_words
-
-pub fn words_of(search: Str) -> SearchWords {
-  if search.is_blank() { return [] }
-  var words = text_search.fold(search).words().list().map(word => Text(word))
-  words.truncate(max_words)
-  words
-}
-
-pub fn has_words(text: Str, words: SearchWords) -> Bool {
-  if words.is_empty() { return true }
-  folded = text_search.fold(text)
-  words.all(word => folded.contains(word))
 }
 
 fn listing(db: State, id: Str, answer: Answer, text: Str) -> Listing {

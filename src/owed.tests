@@ -8,7 +8,7 @@ import ./answers
 import ./batches { Outcome, BatchDue }
 import ./conversations
 import ./corrections { Due }
-import ./cover { Reason }
+import ./cover { NewReason }
 import ./handovers { Choice }
 import ./helpers { add_answer, invited, mark_on, send_to }
 import ./main { play }
@@ -397,7 +397,7 @@ fn act(team: Team, edit model: Model, step: Action) {
     }
     :retire_or_restore(question) => retire_or_restore(team, edit model, question)
     :ask(person, thread) => {
-      reason: Reason = "Reason {model.serial}."
+      reason: NewReason = "Reason {model.serial}."
       reply = team.client(person).post_call(Server.cover.ask(id_of(thread), reason))
       if is_accepted(reply, model.list_of(person).has(thread)) {
         model.events.push(:asked(person, thread, reason))

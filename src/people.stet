@@ -15,6 +15,7 @@ import ./progress
 import ./roles
 import ./roles { Role }
 import ./state { database, State }
+import ./team
 
 // If the role went to whoever joined first, a stranger could take over a new server. If no admin
 // can sign in, a new ADMIN_EMAIL adds another, who can then disable the old ones.
@@ -41,7 +42,7 @@ pub data Person {
 
 export query list(staff: Staff) -> List<Person> {
   (db, everyone) = (database.state(), database.members().list().items)
-  clear_names = Map.of(progress.teammates(db, everyone), it => (copy it.id, copy it.name))
+  clear_names = Map.of(team.teammates(db, everyone), it => (copy it.id, copy it.name))
   everyone.map(member => Person {
     id: member.id,
     name: account.name_of(db, member.id),

@@ -1,6 +1,5 @@
 // What maintainers see of how the team is getting on with its corrections.
 import fields
-import unicode
 import server/backend { Request, User }
 import server/members { Member }
 import server/saved_state
@@ -12,6 +11,7 @@ import ./owed
 import ./records { Mark, Use, VersionKey }
 import ./roles { Role }
 import ./state { database, State }
+import ./team { Teammate, teammates }
 
 // `retractions` has the newest first, and `waiting` has the longest wait first.
 pub data Progress {
@@ -20,9 +20,6 @@ pub data Progress {
   corrected: Int,
   team: List<Teammate>,
 }
-
-// Anyone with an account. No two have the same `name`.
-pub data Teammate { key id: Text, name: Text, is_active: Bool }
 
 // A misleading version. The two counts are of conversations.
 pub data Retraction {
@@ -86,29 +83,6 @@ fn overview_of(user: User, db: State, everyone: [Member]) -> Progress {
     team,
   }
 }
-
-// A name that's shared is followed by its address. So is one that could pass for such a pair.
-pub fn teammates(db: State, everyone: [Member]) -> List<Teammate> {
-  var counts = Map<Text, Int>()
-  for member in everyone {
-    counts.get_or_insert(name_key(account.name_of(db, member.id)), 0) += 1
-  }
-
-  everyone
-    .map(member => {
-      name = account.name_of(db, member.id)
-      is_clear = counts.get(name_key(name)) == 1 and not name.has('@')
-      Teammate {
-        id: member.id,
-        name: if is_clear { name } else { "{name} ({member.name})" },
-        is_active: access.is_active(member),
-      }
-    })
-    .sorted_by(it => name_key(it.name))
-}
-
-// A page draws any run of spaces as one.
-fn name_key(name: Str) -> Text { unicode.name_key(unicode.words(name).join(" ")) }
 
 // These are exactly the conversations that need correcting, each once.
 spec fn is_exact(db: State, waiting: [Waiting]) -> Bool {

@@ -9,6 +9,7 @@ import ./conversations { Status }
 import ./library
 import ./records { Use }
 import ./state { State }
+import ./searching
 
 pub data Entry {
   id: Text,
@@ -26,13 +27,13 @@ pub Entry is fields.Fields
 // With an `answer_id`, this has only the uses of that answer.
 export query entries(user: User, db: State, answer_id: Text?, query: Query) -> ServerPage<Entry> {
   viewer = access.viewer_for(user)
-  (statuses, words) = (query.filter_values("status"), library.words_of(query.search))
+  (statuses, words) = (query.filter_values("status"), searching.words_of(query.search))
   var found = List<Entry>()
   for (id, use) in access.listed_uses(db, viewer) {
     if answer_id is some(wanted) and use.version.0 != wanted { continue }
     entry = entry_for(db, viewer, id, use)
     has_status = statuses.is_empty() or statuses.has(entry.status.name)
-    if has_status and library.has_words("{entry.reference} {entry.title} {entry.sender}", words) {
+    if has_status and searching.has_words("{entry.reference} {entry.title} {entry.sender}", words) {
       found.push(entry)
     }
   }

@@ -25,6 +25,8 @@ view UseLogScreen(
     page_size: @page_size,
   }
 
+  // This can't pass `@query`, since an awaited query's arguments may only use the view's
+  // parameters.
   live found = await Server.use_log.entries(answer, Query {
     search: @search,
     filter: @filter,

@@ -4,8 +4,9 @@ import extra/data_table { Query }
 import widgets/relative_time { RelativeTime }
 import widgets/toasts
 import ../../src/handovers
-import ../../src/progress { Corrector, Teammate, Waiting }
+import ../../src/progress { Corrector, Waiting }
 import ./reference { short_name }
+import ../../src/team { Teammate }
 
 pub view WaitingTable(waiting: List<Waiting>, team: [Teammate]) {
   var query = Query {}
