@@ -1,7 +1,7 @@
 // Who may do what. Queries and mutations get their rows from these functions, and don't test the
 // user themselves.
 import calls
-import server/backend { User }
+import server/backend { Staff, User }
 import server/members { Member }
 import server/private_rows { Private }
 import ./owed
@@ -22,8 +22,11 @@ pub fn viewer_for(user: User) -> Viewer {
     fail calls.forbidden("A maintainer has to let you in first.").with_code("newcomer")
   }
 
-  Viewer { id: user.id, is_maintainer: user.role >= Role.maintainer.rank() }
+  Viewer { id: user.id, is_maintainer: is_maintainer(user) }
 }
+
+// An admin is one too.
+pub fn is_maintainer(user: User) -> Bool { user.role >= Role.maintainer.rank() }
 
 pub check Maintainer { pub readonly viewer: Viewer } where viewer.is_maintainer
 
@@ -41,6 +44,19 @@ pub fn is_active(member: Member) -> Bool {
 
 pub fn is_active_maintainer(member: Member) -> Bool {
   is_active(member) and member.role >= Role.maintainer.rank()
+}
+
+// ## Accounts
+
+// This is only for what the People screen offers. Stet's accounts enforce it themselves, by
+// `store_options` in state.stet.
+pub fn may_change(staff: Staff, member: Member) -> Bool {
+  member.role < staff.role
+    or (member.role == staff.role and staff.role >= Role.admin.rank() and member.id != staff.id)
+}
+
+pub fn check_may_give_roles(staff: Staff) {
+  if staff.role < Role.admin.rank() { fail calls.forbidden("Only an admin can give out roles.") }
 }
 
 // ## The library
@@ -118,7 +134,14 @@ pub spec fn was_handed(db: State, user_id: Str, conversation_id: Str) -> Bool {
   any step: Int { owed.hands_to(db, user_id, conversation_id, step) }
 }
 
-// This doesn't count being a taker, since that doesn't save a tick from a strike-out.
+fn may_follow_up(db: State, viewer: Viewer, conversation_id: Text) -> Bool {
+  viewer.is_maintainer
+    or db.has_standing_use(viewer.id, conversation_id)
+    or owed.lasting_handover(db, conversation_id)?.taker_id == viewer.id
+}
+
+// Whether her ticks there outlast a strike-out that she has just made. Being its taker lets her
+// tick, but doesn't count here.
 pub fn keeps_follow_ups(db: State, viewer: Viewer, conversation_id: Str) -> Bool {
   claim result == (viewer.is_maintainer or has_sent_to(db, viewer.id, conversation_id))
 
@@ -200,8 +223,7 @@ pub fn find_conversation(db: State, viewer: Viewer, id: Str) -> Conversation? {
   Conversation {
     id,
     reference: try reference(viewer, first?.reference else try handed),
-    may_follow_up: keeps_follow_ups(db, viewer, id)
-      or owed.lasting_handover(db, id)?.taker_id == viewer.id,
+    may_follow_up: may_follow_up(db, viewer, id),
   }
 }
 

@@ -2,6 +2,7 @@
 import calls { Edit }
 import server/backend { Password, Session, User }
 import ../share/joining { anyone_may_join }
+import ./access
 import ./account_mail
 import ./owed
 import ./records
@@ -19,7 +20,7 @@ export query me(user: User, db: State) -> Me {
   Me {
     name: db.names.get(user.id) else panic("every account is made with a name"),
     role: roles.with_rank(user.role),
-    is_maintainer: user.role >= Role.maintainer.rank(),
+    is_maintainer: access.is_maintainer(user),
     to_correct: owed.count_for_helper(db, user.id),
   }
 }

@@ -8,10 +8,10 @@ import calls
 import server/backend { After, Staff, Tx }
 import server/members
 import server/password_reset
+import ./access
 import ./account
 import ./account { UserName }
 import ./account_mail
-import ./progress
 import ./roles
 import ./roles { Role }
 import ./state { database, State }
@@ -55,8 +55,7 @@ export query list(staff: Staff) -> List<Person> {
       none
     },
     is_disabled: member.disabled,
-    may_change: member.role < staff.role
-      or (member.role == staff.role and staff.role >= Role.admin.rank() and member.id != staff.id),
+    may_change: access.may_change(staff, member),
   })
 }
 
@@ -72,7 +71,7 @@ data Invitation { name: UserName, email: Text, role: Role }
 
 Invitation is backend.Change {
   fn save(self, staff: Staff, edit db: State, edit tx: Tx) {
-    if @role is not :helper { roles.check_is_admin(staff.role) }
+    if @role is not :helper { access.check_may_give_roles(staff) }
     member = password_reset.invite(edit tx, @email, members.as_staff(staff), database)
     members.set_role(edit tx, member.id, @role.rank(), members.as_staff(staff), database)
     db.names.put(member.id, @name)
@@ -105,7 +104,7 @@ export mutation let_in(staff: Staff, edit _db: State, edit tx: Tx, id: Text) {
 }
 
 export mutation set_role(staff: Staff, edit db: State, edit tx: Tx, id: Text, role: Role) {
-  roles.check_is_admin(staff.role)
+  access.check_may_give_roles(staff)
   is_demoted = tx.members.get(id) is some(member) and role.rank() < member.role
   members.set_role(edit tx, id, role.rank(), members.as_staff(staff), database)
   if is_demoted { withdraw_all_from(staff, edit db, edit tx, id) }

@@ -1,6 +1,5 @@
 // Each account has one role, which is saved as its rank (`user.role`). An export that takes `Staff`
 // in place of `User` refuses anyone below a maintainer.
-import calls
 
 // Whoever joins by themselves is a newcomer. If they began as a helper, any stranger could record a
 // use in a public conversation, and then tick off the corrections that it needs.
@@ -16,8 +15,4 @@ pub table Role.rank(self) -> Int {
 
 pub fn with_rank(rank: Int) -> Role {
   Role.all.filter(role => role.rank() <= rank).max_by(role => role.rank()) else :newcomer
-}
-
-pub fn check_is_admin(rank: Int) {
-  if rank < Role.admin.rank() { fail calls.forbidden("Only an admin can give out roles.") }
 }
