@@ -6,7 +6,6 @@ import server/backend { User }
 import ./access { Viewer }
 import ./account
 import ./conversations { Status }
-import ./library
 import ./records { Use }
 import ./state { State }
 import ./searching
