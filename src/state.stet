@@ -97,6 +97,8 @@ pub State is saved_state.Stored {
   fn invariants(before: State, after: State, edit checks: saved_state.Checks) {
     keep_marks_off_offer(before, after, edit checks)
     keep_steps_in_order(before, after, edit checks)
+
+    // This follows from the parts' lines. As in `rules`, it also passes those on to each mutation.
     proved require if before.is_in_order() and checks.have_passed() { after.is_in_order() }
   }
 }

@@ -27,6 +27,25 @@ fn keep_follow_up_rules(before: State, after: State, edit tx: saved_state.Tx) {
   proved require kept_ticks
 }
 
+fn keep_follow_ups_past(before: State, after: State, edit checks: saved_state.Checks) {
+  are_past = after.follow_ups.all_new_values(
+    before.follow_ups,
+    it => it.stamp.step,
+    step => step <= after.last_step,
+  )
+  kept_order = checks.keeps_rule("no follow-up is ahead of the steps", are_past)
+  proved require kept_order
+  proved require if before.follow_ups_are_past() and checks.have_passed() {
+    after.follow_ups_are_past()
+  }
+}
+
+spec fn State.follow_ups_are_past(self) -> Bool {
+  every id: Text {
+    if @follow_ups.row(id) is some(saved) { saved.stamp.step <= @last_step }
+  }
+}
+
 // ## Lookups
 
 pub data FollowUpIndexes {

@@ -15,6 +15,21 @@ fn keep_handover_rules(before: State, after: State, edit tx: saved_state.Tx) {
   proved require kept_handovers
 }
 
+fn keep_handovers_past(before: State, after: State, edit checks: saved_state.Checks) {
+  are_past = after.handovers.all_changes(before.handovers, (key, _, _) => key.1 <= after.last_step)
+  kept_order = checks.keeps_rule("no handover is ahead of the steps", are_past)
+  proved require kept_order
+  proved require if before.handovers_are_past() and checks.have_passed() {
+    after.handovers_are_past()
+  }
+}
+
+spec fn State.handovers_are_past(self) -> Bool {
+  every key: (Text, Int) {
+    if @handovers.row(key) is not none { key.1 <= @last_step }
+  }
+}
+
 // ## Lookups
 
 pub data HandoverIndexes { taker: store.Index<Text> }

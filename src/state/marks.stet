@@ -60,6 +60,20 @@ fn keep_marks_off_offer(before: State, after: State, edit checks: saved_state.Ch
   proved require kept_offers
 }
 
+fn keep_marks_past(before: State, after: State, edit checks: saved_state.Checks) {
+  are_past =
+    after.marks.all_new_values(before.marks, it => it.stamp.step, step => step <= after.last_step)
+  kept_order = checks.keeps_rule("no mark is ahead of the steps", are_past)
+  proved require kept_order
+  proved require if before.marks_are_past() and checks.have_passed() { after.marks_are_past() }
+}
+
+spec fn State.marks_are_past(self) -> Bool {
+  every key: VersionKey {
+    if @marks.row(key) is some(mark) { mark.stamp.step <= @last_step }
+  }
+}
+
 // ## Lookups
 
 // This is for the version of a use that needs correcting.

@@ -15,6 +15,21 @@ fn keep_request_rules(before: State, after: State, edit tx: saved_state.Tx) {
   proved require kept_requests
 }
 
+fn keep_requests_past(before: State, after: State, edit checks: saved_state.Checks) {
+  are_past = after.requests.all_changes(before.requests, (key, _, _) => key.2 <= after.last_step)
+  kept_order = checks.keeps_rule("no request is ahead of the steps", are_past)
+  proved require kept_order
+  proved require if before.requests_are_past() and checks.have_passed() {
+    after.requests_are_past()
+  }
+}
+
+spec fn State.requests_are_past(self) -> Bool {
+  every key: (Text, Text, Int) {
+    if @requests.row(key) is not none { key.2 <= @last_step }
+  }
+}
+
 // ## Lookups
 
 // The step of her latest request or withdrawal in a conversation.

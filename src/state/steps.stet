@@ -12,39 +12,27 @@ fn is_fresh(stamp: Stamp, before: State, after: State, tx: saved_state.Tx) -> Bo
 }
 
 fn keep_steps_in_order(before: State, after: State, edit checks: saved_state.Checks) {
-  last = after.last_step
-  kept_counter = checks.keeps_rule("the steps never go back", last >= before.last_step)
+  kept_counter = checks.keeps_rule("the steps never go back", after.last_step >= before.last_step)
   proved require kept_counter
 
-  are_past = after.uses.all_new_values(before.uses, it => it.stamp.step, it => it <= last)
-    and after.marks.all_new_values(before.marks, it => it.stamp.step, it => it <= last)
-    and after.follow_ups.all_new_values(before.follow_ups, it => it.stamp.step, it => it <= last)
-    and after.handovers.all_changes(before.handovers, (key, _, _) => key.1 <= last)
-    and after.requests.all_changes(before.requests, (key, _, _) => key.2 <= last)
-  kept_order = checks.keeps_rule("no row is ahead of the steps", are_past)
-  proved require kept_order
+  // Each table has its own copy of one rule, which the prover needs. It only shows that a start's
+  // rows are past if each table's `proved require` comes straight after that table's own guard.
+  // `stet prove --thorough` fails if they're merged, though a plain `stet prove` passes.
+  keep_follow_ups_past(before, after, edit checks)
+  keep_uses_past(before, after, edit checks)
+  keep_marks_past(before, after, edit checks)
+  keep_handovers_past(before, after, edit checks)
+  keep_requests_past(before, after, edit checks)
 }
 
 // No row is ahead of its time. So a new follow-up covers every mark and use so far, and none covers
 // one that's still to come. `invariants` proves this for every saved State.
 pub spec fn State.is_in_order(self) -> Bool {
-  uses_are_past = every id: Text {
-    if @uses.row(id) is some(use) { use.stamp.step <= @last_step }
-  }
-
-  marks_are_past = every key: VersionKey {
-    if @marks.row(key) is some(mark) { mark.stamp.step <= @last_step }
-  }
-
-  follow_ups_are_past = every id: Text {
-    if @follow_ups.row(id) is some(saved) { saved.stamp.step <= @last_step }
-  }
-
-  uses_are_past
-    and marks_are_past
-    and follow_ups_are_past
-    and (every key: (Text, Int) { @handovers.row(key) is none or key.1 <= @last_step })
-    and (every key: (Text, Text, Int) { @requests.row(key) is none or key.2 <= @last_step })
+  @follow_ups_are_past()
+    and @uses_are_past()
+    and @marks_are_past()
+    and @handovers_are_past()
+    and @requests_are_past()
 }
 
 pub proof fn new_state_is_in_order() { claim State {}.is_in_order() }

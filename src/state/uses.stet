@@ -20,6 +20,20 @@ fn keep_use_rules(before: State, after: State, edit tx: saved_state.Tx) {
   proved require kept_uses
 }
 
+fn keep_uses_past(before: State, after: State, edit checks: saved_state.Checks) {
+  are_past =
+    after.uses.all_new_values(before.uses, it => it.stamp.step, step => step <= after.last_step)
+  kept_order = checks.keeps_rule("no use is ahead of the steps", are_past)
+  proved require kept_order
+  proved require if before.uses_are_past() and checks.have_passed() { after.uses_are_past() }
+}
+
+spec fn State.uses_are_past(self) -> Bool {
+  every id: Text {
+    if @uses.row(id) is some(use) { use.stamp.step <= @last_step }
+  }
+}
+
 // ## Lookups
 
 pub data UseIndexes {
